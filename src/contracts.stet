@@ -1,0 +1,67 @@
+// A candidate payout rule: what it pays for an insured animal, and when.
+import ./history { Season, max_season_months }
+import ./units { Pasture, Price, Shillings }
+
+pub type WatchMonths = Int where 1 <= it <= max_season_months
+pub type DelayMonths = Int where 0 <= it <= 1000
+pub type Loading = Int where 0 <= it <= 1000
+
+pub data Contract {
+  name: Text,
+  trigger: Pasture,           // Payouts start below this index,
+  exit: Pasture,              // and rise in a straight line to the sum insured at this one.
+  watch_months: WatchMonths,  // The index is the mean of this many months, from a season's start.
+  delay_months: DelayMonths,  // The money takes this long to arrive after that.
+  sum_insured: Price,         // This is the most that one animal is paid in a season.
+  loading: Loading,           // The insurer adds this percentage to the mean payout.
+} where exit < trigger, "exit has to be below trigger"
+
+fn Contract.months_watched(self, season: Season) -> WatchMonths {
+  min(@watch_months, season.months.size)
+}
+
+// The mean of the watched months' readings, rounded down.
+pub fn Contract.index(self, season: Season) -> Int {
+  watched = season.months[..@months_watched(season)]
+  watched.sum(month => month.pasture) / watched.size
+}
+
+pub fn Contract.payout_at(self, index: Int) -> Shillings {
+  claim result <= @sum_insured
+  claim if index >= @trigger { result == 0 }
+  claim if index <= @exit { result == @sum_insured }
+
+  if index >= @trigger { return 0 }
+  if index <= @exit { return @sum_insured }
+  @sum_insured * (@trigger - index) / (@trigger - @exit)
+}
+
+pub fn Contract.payout(self, season: Season) -> Shillings { @payout_at(@index(season)) }
+
+// The month at whose start the payout arrives, counting the season's first as 0. It may be past the
+// season's end.
+pub fn Contract.arrival_month(self, season: Season) -> Size {
+  claim result == min(@watch_months, season.months.size) + @delay_months
+
+  @months_watched(season) + @delay_months
+}
+
+// Two seasons with the same readings up to the payout's arrival pay the same. So prices don't
+// matter, and nor does any month that's still to come.
+pub proof fn only_past_pasture_counts(contract: Contract, a: Season, b: Season) {
+  require a.months.size == b.months.size
+  require every month in 0..min(contract.arrival_month(a), a.months.size) {
+    a.months[month].pasture == b.months[month].pasture
+  }
+
+  claim contract.payout(a) == contract.payout(b)
+}
+
+pub proof fn worse_pasture_never_pays_less(contract: Contract, worse: Season, better: Season) {
+  require worse.months.size == better.months.size
+  require every month in 0..worse.months.size {
+    worse.months[month].pasture <= better.months[month].pasture
+  }
+
+  claim contract.payout(worse) >= contract.payout(better)
+}
