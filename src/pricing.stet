@@ -1,0 +1,89 @@
+// Prices each contract on the past seasons, and scales its cover so that all cost the same.
+import ./contracts { Contract }
+import ./history { History }
+import ./units { Price, Shillings }
+
+// What every household is paid for one past season.
+pub data Award { amount: Size, arrival_month: Size }
+
+// As much of a contract as the budget buys for one household.
+pub data Policy {
+  name: Text,
+  premium: Int,         // This is for one animal and one season.
+  awards: List<Award>,  // There's one for each past season.
+}
+
+pub fn price(contract: Contract, history: History, budget: Price) -> Policy {
+  claim result.awards.size == history.size
+  claim every at, season in history {
+    result.awards[at].arrival_month == contract.arrival_month(season)
+  }
+
+  // The premium is the mean payout with its loading, rounded up.
+  spec loaded_payouts = history.sum(season => contract.payout(season)) * (100 + contract.loading)
+  claim (result.premium - 1) * 100 * history.size < loaded_payouts
+  claim loaded_payouts <= result.premium * 100 * history.size
+
+  // The awards and their loading never cost more than the budget. If the contract pays at all, then
+  // another shilling in each season would.
+  claim result.awards.sum(award => award.amount) * (100 + contract.loading)
+    <= budget * 100 * history.size
+  claim if result.premium > 0 {
+    (result.awards.sum(award => award.amount) + history.size) * (100 + contract.loading)
+      > budget * 100 * history.size
+  }
+
+  // A household's award follows the contract's payout.
+  claim every at, season in history {
+    if contract.payout(season) == 0 { result.awards[at].amount == 0 }
+  }
+
+  claim every a in 0..history.size {
+    every b in 0..history.size {
+      if contract.payout(history[a]) <= contract.payout(history[b]) {
+        result.awards[a].amount <= result.awards[b].amount
+      }
+    }
+  }
+
+  payouts = history.map(season => contract.payout(season))
+  premium = (payouts.sum() * (100 + contract.loading)).ceil_div(100 * history.size)
+  pool = budget * 100 * history.size / (100 + contract.loading)
+  amounts = share_out(pool, payouts)
+  awards = List.filled_by(history.size, at => Award {
+    amount: amounts[at],
+    arrival_month: contract.arrival_month(history[at]),
+  })
+
+  Policy { name: contract.name, premium, awards }
+}
+
+// Divides the pool in proportion to the weights. The odd shillings are left over, since giving them
+// out would pay different amounts for the same index.
+fn share_out(pool: Size, weights: [Shillings]) -> List<Size> {
+  claim result.size == weights.size
+  claim result.sum() <= pool
+  claim if weights.sum() > 0 { result.sum() + weights.size > pool }
+  claim every at, weight in weights {
+    result[at] == if weights.sum() == 0 { 0 } else { pool * weight / weights.sum() }
+  }
+
+  total = weights.sum()
+  if total == 0 { return List.filled(weights.size, Size(0)) }
+
+  var shares = List<Size>()
+  for at, weight in weights {
+    invariant shares.sum() * total <= pool * weights[..at].sum()
+    invariant pool * weights[..at].sum() <= shares.sum() * total + at * (total - 1)
+
+    shares.push(Size(i128(pool) * weight / total))
+  }
+
+  shares
+}
+
+// The policy that the others are measured against.
+pub fn no_insurance(history: History) -> Policy {
+  awards = List.filled(history.size, Award { amount: 0, arrival_month: 0 })
+  Policy { name: "no insurance", premium: 0, awards }
+}
