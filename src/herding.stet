@@ -1,0 +1,154 @@
+// One family's season, written plainly. This is the definition of the model.
+import ./books { Flows, Holdings, reconciles }
+import ./history { Month, Season }
+import ./luck { Chance, Luck, Offset, Roll, certain, count_struck }
+import ./units { Animals, Pasture, Percent, Price, Shillings }
+
+pub type HungerLine = Int where 1 <= it <= 100
+pub type BadPercent = Int where 1 <= it <= 100
+
+pub data Herding {
+  viable_herd: Animals,            // A family can live on this many animals.
+  largest_herd: Animals,           // Births and restocking stop here.
+  living_cost: Shillings,          // A family needs this much each month.
+  milk_value: Shillings,           // An animal covers this much of that, on normal pasture.
+  restock_price: Price,            // An animal costs this much at a season's end.
+  birth_percent: Percent,          // A herd grows this much in a season that isn't bad.
+  hunger_line: HungerLine,         // Unfed animals start to die below this pasture,
+  bare_death_percent: Percent,     // and this many die each month when there's none.
+  bad_season_percent: BadPercent,  // A season is bad if its monthly risks add up to this.
+  local_spread: Pasture,           // A family's grazing is within this of the satellite's reading.
+} where viable_herd <= largest_herd, "viable_herd can't be above largest_herd"
+
+pub fn chance_of(percent: Percent) -> Chance { percent * certain / 100 }
+
+// Each point of pasture below the hunger line adds this much to an unfed animal's monthly risk.
+pub fn Herding.risk_per_point(self) -> Chance { chance_of(@bare_death_percent) / @hunger_line }
+
+fn own_pasture(month: Month, offset: Offset) -> Size { max(month.pasture + offset, 0) }
+
+fn Herding.death_risk(self, pasture: Size) -> Chance {
+  max(@hunger_line - pasture, 0) * @risk_per_point()
+}
+
+fn Herding.is_bad(self, season: Season, offset: Offset) -> Bool {
+  season.months.sum(month => @death_risk(own_pasture(month, offset)))
+    >= chance_of(@bad_season_percent)
+}
+
+// A family feeds its animals only if that costs no more than replacing those that would die.
+fn Herding.is_worth_feeding(self, risk: Chance, fodder_cost: Price) -> Bool {
+  risk * @restock_price >= fodder_cost * certain
+}
+
+// One month of a family's books.
+pub data Entry { own_pasture: Size, flows: Flows, closing: Holdings }
+
+// One season of them. The births and the restocking are in its last month.
+pub data Ledger {
+  opening: Holdings,
+  months: List<Entry>,
+  total: Flows,
+  closing: Holdings,
+  is_bad: Bool,
+}
+
+fn Herding.live_month(
+  self,
+  opening: Holdings,
+  month: Month,
+  arrived: Size,
+  offset: Offset,
+  roll: Roll,
+) -> Entry {
+  claim reconciles(opening, result.flows, result.closing)
+  claim result.flows.payouts == arrived
+  claim result.closing.fund + result.flows.feed <= opening.fund + arrived
+
+  pasture = own_pasture(month, offset)
+  risk = @death_risk(pasture)
+  var herd = opening.herd, fund = opening.fund + arrived, savings = opening.savings
+
+  // Fed animals are safe for the month.
+  to_feed = if @is_worth_feeding(risk, month.fodder_cost) { herd } else { 0 }
+  fed = min(to_feed, fund / month.fodder_cost)
+  feed = fed * month.fodder_cost
+  fund -= feed
+  died = count_struck(herd - fed, risk, roll)
+  herd -= died
+
+  // What milk doesn't cover comes from savings, then from the fund, and last from selling animals.
+  need = max(@living_cost - herd * (@milk_value * min(pasture, 100) / 100), 0)
+  sold = min(max(need - savings - fund, 0).ceil_div(month.sale_price), herd)
+  sales = sold * month.sale_price
+  herd -= sold
+  from_fund = min(max(need - savings, 0), fund)
+  from_savings = min(need - from_fund, savings + sales)
+  fund -= from_fund
+  savings += sales - from_savings
+
+  Entry {
+    own_pasture: pasture,
+    flows: Flows { died, sold, payouts: arrived, sales, feed, food: from_fund + from_savings },
+    closing: Holdings { herd, fund, savings },
+  }
+}
+
+// Adds the births to a season's last month, and spends what's left of the fund on animals.
+fn Herding.close_season(self, last: Entry, is_bad: Bool, roll: Roll) -> Entry {
+  Holdings { herd, fund, savings } = last.closing
+  room = max(@largest_herd - herd, 0)
+  birth_chance = if is_bad { 0 } else { chance_of(@birth_percent) }
+  born = min(count_struck(herd, birth_chance, roll), room)
+  bought = min(fund / @restock_price, room - born)
+  restocking = bought * @restock_price
+
+  Entry {
+    ..last,
+    flows: last.flows.plus(Flows { born, bought, restocking }),
+    closing: Holdings { herd: herd + born + bought, fund: fund - restocking, savings },
+  }
+}
+
+// `arrivals` has the payout money that reaches the family at the start of each month.
+pub fn Herding.live_season(
+  self,
+  opening: Holdings,
+  season: Season,
+  arrivals: [Size],
+  own_luck: Luck,
+) -> Ledger {
+  require arrivals.size == season.months.size
+
+  claim result.opening == opening and result.months.size == arrivals.size
+  claim reconciles(opening, result.total, result.closing)
+  claim every at, month in result.months { month.flows.payouts == arrivals[at] }
+  claim result.total.payouts == arrivals.sum()
+
+  // By the end of any month, feed has cost no more than the payouts that have arrived.
+  claim every end in 0..=arrivals.size {
+    result.months[..end].sum(month => month.flows.feed) <= opening.fund + arrivals[..end].sum()
+  }
+
+  claim result.closing.fund + result.total.feed <= opening.fund + arrivals.sum()
+
+  is_bad = @is_bad(season, own_luck.pasture_offset)
+  var months = List<Entry>(), total = Flows {}, holdings = opening
+  for at, month in season.months {
+    invariant reconciles(opening, total, holdings)
+    invariant total.feed == months.sum(done => done.flows.feed)
+    invariant holdings.fund + total.feed <= opening.fund + arrivals[..at].sum()
+    invariant every end in 0..=at {
+      months[..end].sum(done => done.flows.feed) <= opening.fund + arrivals[..end].sum()
+    }
+
+    var entry =
+      @live_month(holdings, month, arrivals[at], own_luck.pasture_offset, own_luck.death_rolls[at])
+    if at == season.months.size - 1 { entry = @close_season(entry, is_bad, own_luck.birth_roll) }
+    holdings = entry.closing
+    total = total.plus(entry.flows)
+    months.push(entry)
+  }
+
+  Ledger { opening, months, total, closing: holdings, is_bad }
+}
