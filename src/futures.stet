@@ -1,0 +1,74 @@
+// Possible futures, made by replaying past seasons in new orders.
+import random
+import ./history { History }
+import ./pricing { Policy }
+
+pub type Count = Int where 1 <= it <= 1_000_000
+
+pub data Sampling {
+  futures: Count,  // This is rounded up to whole rounds.
+  seasons: Count,  // Each future is this long.
+  block: Count,    // This many seasons in a row follow history, so droughts still come in runs.
+  seed: Int,
+}
+
+// One season of a future.
+pub data Draw {
+  season: Size,  // This is its position in the history.
+  key: u32,      // This decides each household's luck.
+}
+
+// A round has one future for each past season.
+pub fn Sampling.future_count(self, past: History) -> Size { @futures.round_up(past.size) }
+
+// The futures of a round are one sequence, shifted through the history. So a round has each past
+// season once at each position, and every contract is charged for exactly its past payouts.
+pub fn Sampling.future(self, past: History, number: Size) -> List<Draw> {
+  claim result.size == @seasons and every draw in result { draw.season < past.size }
+
+  var starts = random.stream(@seed, 2 * (number / past.size))
+  var keys = random.stream(@seed, 2 * number + 1)
+  var draws = List<Draw>(), season = 0
+  for at in 0..@seasons {
+    season = if at % @block == 0 { starts.below(past.size) + number } else { season + 1 }
+    draws.push(Draw { season: season % past.size, key: u32.wrap(keys.next()) })
+  }
+
+  draws
+}
+
+spec fn months_in(past: History, draws: [Draw]) -> Int {
+  draws.sum(draw => if past.get(draw.season) is some(season) { season.months.size } else { 0 })
+}
+
+// What the season at this position of the future pays at the start of this month.
+spec fn paid_in(policy: Policy, past: History, future: [Draw], position: Int, month: Int) -> Int {
+  draw = future.get(position) else return 0
+  award = policy.awards.get(draw.season) else return 0
+  if months_in(past, future[..position]) + award.arrival_month == month { award.amount } else { 0 }
+}
+
+// The money that reaches a household at the start of each month of a future. An award that's still
+// on its way when the future ends is left out.
+pub fn arrivals(policy: Policy, past: History, future: [Draw]) -> List<Size> {
+  claim result.size == months_in(past, future)
+  claim every month, amount in result {
+    amount == range_list(0, future.size).sum(at => paid_in(policy, past, future, at, month))
+  }
+
+  var by_month = List.filled(future.sum(draw => past[draw.season].months.size), Size(0))
+  var start = 0
+  for position, draw in future {
+    invariant start == months_in(past, future[..position])
+    invariant every month, amount in by_month {
+      amount == range_list(0, position).sum(at => paid_in(policy, past, future, at, month))
+    }
+
+    award = policy.awards[draw.season]
+    due = start + award.arrival_month
+    if due < by_month.size { by_month[due] += award.amount }
+    start += past[draw.season].months.size
+  }
+
+  by_month
+}
