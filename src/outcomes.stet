@@ -1,0 +1,28 @@
+// What became of the herds under one policy, summed over households and futures.
+import ./books { Flows, Holdings }
+
+pub data Outcome {
+  herds: Size = 0,
+  stayed_viable: Size = 0,  // These herds were large enough at the end of every season,
+  ended_viable: Size = 0,   // and these at the end of the last one.
+  bad_seasons: Size = 0,    // Each household counts its own.
+  bad_unpaid: Size = 0,
+  bad_paid_late: Size = 0,  // These paid, but only after they were over.
+  opening: Holdings = Holdings {},
+  flows: Flows = Flows {},
+  closing: Holdings = Holdings {},
+}
+
+pub fn Outcome.plus(self, other: Outcome) -> Outcome {
+  Outcome {
+    herds: @herds + other.herds,
+    stayed_viable: @stayed_viable + other.stayed_viable,
+    ended_viable: @ended_viable + other.ended_viable,
+    bad_seasons: @bad_seasons + other.bad_seasons,
+    bad_unpaid: @bad_unpaid + other.bad_unpaid,
+    bad_paid_late: @bad_paid_late + other.bad_paid_late,
+    opening: @opening.plus(other.opening),
+    flows: @flows.plus(other.flows),
+    closing: @closing.plus(other.closing),
+  }
+}

@@ -1,0 +1,80 @@
+import ./books { Flows }
+import ./contracts { Contract }
+import ./samples { early_contract, goats, season_of }
+
+// The first season is good. The second starts poorly and ends in drought, and the third looks good
+// until its drought.
+fn district_of(take herds: List<Animals>) -> District {
+  history: History = [
+    season_of([100, 100, 100, 100]),
+    season_of([70, 70, 32, 32]),
+    season_of([100, 100, 32, 32]),
+  ]
+
+  District { history, herds, herding: Herding { ..goats(), living_cost: 0 } }
+}
+
+fn future_of(seasons: [Size]) -> List<Draw> { seasons.map(season => Draw { season, key: 0 }) }
+
+// The second season is the only one that pays, so it gets 96,000.
+fn outcome_with(
+  delay_months: contracts.DelayMonths,
+  take herds: List<Animals>,
+  seasons: [Size],
+) -> Outcome {
+  district = district_of(herds)
+  policy = pricing.price(Contract { ..early_contract(), delay_months }, district.history, 32_000)
+  run_future(district, [policy], future_of(seasons))[0]
+}
+
+test "a prompt payout keeps a herd that the same payout loses by being late" {
+  prompt = outcome_with(0, [160], [1, 0])
+  expect (prompt.stayed_viable, prompt.flows.died, prompt.flows.feed) == (1, 0, 32_000)
+  expect (prompt.bad_seasons, prompt.bad_unpaid, prompt.bad_paid_late) == (1, 0, 0)
+
+  late = outcome_with(2, [160], [1, 0])
+  expect (late.stayed_viable, late.flows.died, late.flows.feed) == (0, 70, 0)
+  expect (late.bad_seasons, late.bad_unpaid, late.bad_paid_late) == (1, 0, 1)
+  expect late.flows.payouts == prompt.flows.payouts
+  expect late.ended_viable == 1
+}
+
+test "a payout in a season's last month isn't late" {
+  outcome = outcome_with(1, [160], [1])
+  expect (outcome.bad_paid_late, outcome.flows.died, outcome.flows.feed) == (0, 40, 12_000)
+}
+
+test "a drought that the index missed counts once for each household" {
+  outcome = outcome_with(0, [160, 320], [2])
+  expect (outcome.herds, outcome.bad_seasons, outcome.bad_unpaid) == (2, 2, 2)
+  expect outcome.flows == Flows { died: 210 }
+  expect outcome.closing == Holdings { herd: 270 }
+}
+
+test "a herd of exactly the viable size has stayed" {
+  expect outcome_with(0, [80], [0]).stayed_viable == 1
+  expect outcome_with(0, [76], [0]).stayed_viable == 0
+}
+
+type PastSeason = Int where 0 <= it <= 2
+
+test "until money arrives, an insured family lives as an uninsured one does" (
+  seasons: List<PastSeason>,
+  delay_months: u8,
+  herd: u8,
+) {
+  district = district_of([herd])
+  future = future_of(seasons.map(season => Size(season)))
+  contract = Contract { ..early_contract(), delay_months: delay_months % 10 }
+  [insured, uninsured] = [
+    pricing.price(contract, district.history, 5000),
+    pricing.no_insurance(district.history),
+  ].map(policy => {
+    follow(district, 0, future, futures.arrivals(policy, district.history, future))
+      .flat_map(ledger => ledger.months)
+  }) else panic("there are two policies")
+
+  first_arrival = (seasons.find(1) else seasons.size) * 4 + 2 + contract.delay_months
+  expect insured.first_items(first_arrival) == uninsured.first_items(first_arrival)
+  if first_arrival < insured.size { expect insured[first_arrival].flows.payouts == 15_000 }
+}
