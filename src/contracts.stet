@@ -1,13 +1,15 @@
 // A candidate payout rule: what it pays for an insured animal, and when.
+import csv
 import ./history { Season, max_season_months }
 import ./units { Pasture, Price, Shillings }
 
+pub type Name = Text where not it.is_blank(), "can't be blank"
 pub type WatchMonths = Int where 1 <= it <= max_season_months
 pub type DelayMonths = Int where 0 <= it <= 1000
 pub type Loading = Int where 0 <= it <= 1000
 
 pub data Contract {
-  name: Text,
+  name: Name,                 // Each contract has its own.
   trigger: Pasture,           // Payouts start below this index,
   exit: Pasture,              // and rise in a straight line to the sum insured at this one.
   watch_months: WatchMonths,  // The index is the mean of this many months, from a season's start.
@@ -15,6 +17,8 @@ pub data Contract {
   sum_insured: Price,         // This is the most that one animal is paid in a season.
   loading: Loading,           // The insurer adds this percentage to the mean payout.
 } where exit < trigger, "exit has to be below trigger"
+
+Contract is csv.Csv
 
 fn Contract.months_watched(self, season: Season) -> WatchMonths {
   min(@watch_months, season.months.size)

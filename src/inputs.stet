@@ -1,0 +1,86 @@
+// Turns the text of a designer's four files into a study.
+import csv
+import json { Json }
+import ./comparison { Study }
+import ./contracts { Contract }
+import ./herding { Herding }
+import ./history { History, Month, Months, Season, max_season_months }
+import ./plain { District }
+import ./units { Animals, Pasture, Price, Shillings }
+
+pub table Input | file_name: Str {
+  pasture       | "pasture.csv"
+  herds         | "herds.csv"
+  contracts     | "contracts.csv"
+  scheme        | "scheme.json"
+}
+
+pub data Invalid { input: Input, message: Text }
+
+data MonthRow { season: Text, pasture: Pasture, fodder_cost: Price, sale_price: Price }
+data HerdRow { animals: Animals }
+data Scheme { budget: Price, premium_limit: Shillings, herding: Herding }
+
+MonthRow is csv.Csv
+HerdRow is csv.Csv
+Scheme is Json
+
+pub fn read_study<E>(read: fn(Input) -> Text fails E) -> Study {
+  history = parse_history(read(:pasture))
+  herds = parse_rows<HerdRow>(:herds, read(:herds)).map(row => row.animals)
+  candidates = parse_contracts(read(:contracts))
+  Scheme { budget, premium_limit, herding } = parse_scheme(read(:scheme))
+  district = District { history, herds, herding }
+  Study { district, contracts: candidates, budget, premium_limit }
+}
+
+fn parse_rows<T: csv.Csv + Owned>(input: Input, text: Str) -> List<T> {
+  rows = csv.decode<T>(text, ',', csv.RecordOptions { trim_cells: true }) catch e {
+    fail Invalid { input, message: "{e}" }
+  }
+
+  if rows.is_empty() { fail Invalid { input, message: "it has no rows" } }
+  rows
+}
+
+// Each row is a month, and a run of rows with the same name is a season.
+fn parse_history(text: Str) -> History {
+  rows = parse_rows<MonthRow>(:pasture, text)
+  var seasons = List<Season>(), names = Set<Text>()
+  for run in rows.chunks_by(row => row.season) {
+    name = run[0].season
+    if not names.add(name) {
+      fail Invalid { input: :pasture, message: "the months of season \"{name}\" aren't together" }
+    }
+
+    months = Months.of(run.map(row => Month {
+      pasture: row.pasture,
+      fodder_cost: row.fodder_cost,
+      sale_price: row.sale_price,
+    }))
+      else fail Invalid {
+        input: :pasture,
+        message: "season \"{name}\" has more than {max_season_months} months",
+      }
+
+    seasons.push(Season { name, months })
+  }
+
+  seasons
+}
+
+fn parse_contracts(text: Str) -> List<Contract> {
+  candidates = parse_rows<Contract>(:contracts, text)
+  var names = Set<Text>()
+  for contract in candidates {
+    if not names.add(contract.name) {
+      fail Invalid { input: :contracts, message: "two contracts are named \"{contract.name}\"" }
+    }
+  }
+
+  candidates
+}
+
+fn parse_scheme(text: Str) -> Scheme {
+  json.decode_strict<Scheme>(text) catch e { fail Invalid { input: :scheme, message: "{e}" } }
+}
