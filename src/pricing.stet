@@ -82,8 +82,10 @@ fn share_out(pool: Size, weights: [Shillings]) -> List<Size> {
   shares
 }
 
+pub const uninsured_name = "no insurance"
+
 // The policy that the others are measured against.
 pub fn no_insurance(history: History) -> Policy {
   awards = List.filled(history.size, Award { amount: 0, arrival_month: 0 })
-  Policy { name: "no insurance", premium: 0, awards }
+  Policy { name: uninsured_name, premium: 0, awards }
 }

@@ -1,0 +1,82 @@
+// The text that the command prints.
+import printf
+import unicode
+import ./comparison { Candidate, Comparison, Study }
+import ./futures { Sampling }
+import ./outcomes { Outcome }
+import ./pricing
+import ./units { Shillings }
+
+// Sets out the study, ranks the contracts, and ends with the recommendation.
+pub fn summary(study: Study, sampling: Sampling, compared: Comparison) -> Text {
+  [
+    introduction(study, sampling, compared.uninsured),
+    ranking(compared, study.premium_limit),
+    verdict(compared, study.premium_limit),
+  ].join("\n")
+}
+
+fn introduction(study: Study, sampling: Sampling, uninsured: Outcome) -> Text {
+  district = study.district
+  figures: List<List<Text>> = [
+    ["households", district.herds.size.with_commas()],
+    ["futures", sampling.future_count(district.history).with_commas()],
+    ["seasons in each future", sampling.seasons.with_commas()],
+    ["herds followed", uninsured.herds.with_commas()],
+    ["bad seasons that they met", uninsured.bad_seasons.with_commas()],
+    ["animals needed to live on", district.herding.viable_herd.with_commas()],
+    ["budget, KSh a household a season", study.budget.with_commas()],
+    ["premium limit, KSh an animal a season", study.premium_limit.with_commas()],
+  ]
+
+  unicode.format_table(figures, [:left, :right])
+}
+
+// The candidates from best to worst, and then no insurance.
+fn in_order(compared: Comparison) -> List<Candidate> {
+  uninsured = Candidate { name: pricing.uninsured_name, premium: 0, outcome: compared.uninsured }
+  compared.candidates.sorted_by(candidate => candidate.rank()) + [uninsured]
+}
+
+fn ranking(compared: Comparison, premium_limit: Shillings) -> Text {
+  var rows: List<List<Text>> = [
+    ["contract", "premium", "herds stayed", "share", "at end", "bad, unpaid", "bad, late"],
+  ]
+
+  for candidate in in_order(compared) {
+    outcome = candidate.outcome
+    var row: List<Text> = [
+      candidate.name,
+      candidate.premium.with_commas(),
+      outcome.stayed_viable.with_commas(),
+      percentage(outcome.stayed_viable, outcome.herds),
+      percentage(outcome.ended_viable, outcome.herds),
+      outcome.bad_unpaid.with_commas(),
+      outcome.bad_paid_late.with_commas(),
+    ]
+
+    if not candidate.is_within(premium_limit) { row.push("above the limit") }
+    rows.push(row)
+  }
+
+  unicode.format_table(rows, [:left, :right, :right, :right, :right, :right, :right])
+}
+
+fn percentage(part: Size, whole: Size) -> Text {
+  tenths = part.mul_div(1000, whole, :half_up) else panic("a study follows at least one herd")
+  "{tenths / 10}.{tenths % 10}%"
+}
+
+fn verdict(compared: Comparison, premium_limit: Shillings) -> Text {
+  if compared.recommended is some(at) {
+    return "Recommended: {printf.replace_control_chars(compared.candidates[at].name)}\n"
+  }
+
+  if compared.candidates.any(candidate => candidate.is_within(premium_limit)) {
+    "No recommendation: nothing within the limit keeps more herds than no insurance.\n"
+  } else {
+    "No recommendation: every contract is above the premium limit.\n"
+  }
+}
+
+expect [percentage(0, 7), percentage(2, 3), percentage(7, 7)] == ["0.0%", "66.7%", "100.0%"]
