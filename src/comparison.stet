@@ -3,6 +3,7 @@ import parallel
 import ./books { reconciles }
 import ./contracts { Contract }
 import ./futures { Sampling }
+import ./lanes
 import ./outcomes { Outcome }
 import ./plain { District }
 import ./pricing { Policy }
@@ -23,7 +24,10 @@ pub data Comparison {
   recommended: Int?,
 }
 
-pub fn compare(study: Study, sampling: Sampling) -> Comparison {
+// Both give the same outcomes, and lanes are much faster.
+pub type Engine = lanes | plain
+
+pub fn compare(study: Study, sampling: Sampling, engine: Engine = :lanes) -> Comparison {
   claim result.candidates.size == study.contracts.size
   claim every at, candidate in result.candidates { candidate.name == study.contracts[at].name }
   claim result.recommended == recommend(result.candidates, result.uninsured, study.premium_limit)
@@ -37,7 +41,7 @@ pub fn compare(study: Study, sampling: Sampling) -> Comparison {
 
   history = study.district.history
   policies = study.contracts.map(contract => pricing.price(contract, history, study.budget))
-  totals = run_futures(study.district, policies + [pricing.no_insurance(history)], sampling)
+  totals = run_futures(study.district, policies + [pricing.no_insurance(history)], sampling, engine)
   candidates = List.filled_by(policies.size, at => {
     Candidate { name: policies[at].name, premium: policies[at].premium, outcome: totals[at] }
   })
@@ -53,14 +57,22 @@ pub fn compare(study: Study, sampling: Sampling) -> Comparison {
 // The futures are split into this many parts, which the cores share.
 const parts = 64
 
-fn run_futures(district: District, policies: [Policy], sampling: Sampling) -> List<Outcome> {
+fn run_futures(
+  district: District,
+  policies: [Policy],
+  sampling: Sampling,
+  engine: Engine,
+) -> List<Outcome> {
   parallel.fold(
     sampling.future_count(district.history),
     parts,
     List.filled(policies.size, Outcome {}),
     (edit totals, number) => {
       future = sampling.future(district.history, number)
-      add_outcomes(edit totals, plain.run_future(district, policies, future))
+      add_outcomes(edit totals, match engine {
+        :lanes => lanes.run_future(district, policies, future)
+        :plain => plain.run_future(district, policies, future)
+      })
     },
     (edit totals, take part) => add_outcomes(edit totals, part),
   )

@@ -15,6 +15,7 @@ data Options {
   seasons: Count = 20,    // how many seasons each future lasts
   block: Count = 4,       // how many past seasons are replayed in a row
   seed: Int = 1,          // chooses the futures and the luck
+  plain: Bool,            // follow one household at a time, to check the SIMD lanes
 }
 
 Options is cli.Cli { folder as "FOLDER" }
@@ -29,7 +30,8 @@ fn run(options: Options) -> Text {
     seed: options.seed,
   }
 
-  report.summary(study, sampling, comparison.compare(study, sampling))
+  compared = comparison.compare(study, sampling, if options.plain { :plain } else { :lanes })
+  report.summary(study, sampling, compared)
 }
 
 // Prints the message on standard error, with any control characters escaped, and returns the code.

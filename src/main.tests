@@ -39,6 +39,7 @@ test "the contracts are ranked, and the best is recommended" with scenarios {
 
       """
     expect run_command(one_round) == CommandResult { stdout: expected }
+    expect run_command("{one_round} --plain") == CommandResult { stdout: expected }
   })
 }
 

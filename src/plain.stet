@@ -69,6 +69,9 @@ fn household_outcome(
 
 // Returns an outcome for each policy.
 pub fn run_future(district: District, policies: [Policy], future: [Draw]) -> List<Outcome> {
+  require every draw in future { draw.season < district.history.size }
+  require every policy in policies { policy.awards.size == district.history.size }
+
   policies.map(policy => {
     arrivals = futures.arrivals(policy, district.history, future)
     var total = Outcome {}

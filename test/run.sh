@@ -10,3 +10,6 @@ grep -qx 'Recommended: early' out
 "$PROGRAM" "$example" | cmp - out
 "$PROGRAM" "$example" --seed 2 > other
 if cmp -s out other; then echo "the seed changed nothing"; exit 1; fi
+
+# The real vector instructions give the plain version's answers.
+"$PROGRAM" "$example" --plain | cmp - out
