@@ -42,6 +42,9 @@ test "a small payout feeds some of the herd, and the change is kept" {
 test "feed isn't bought when it costs more than the animals that it would save" {
   expect live(with_no_needs(), 10, [61], [1000]).total.feed == 0
   expect live(with_no_needs(), 10, [60], [1000]).total.feed == 1000
+
+  break_even = Herding { ..with_no_needs(), restock_price: 3200 }
+  expect live(break_even, 10, [60], [1000]).total.feed == 1000
 }
 
 test "a family that's short of milk sells an animal, and lives on the change" {

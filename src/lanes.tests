@@ -120,3 +120,10 @@ test "money that would overflow a lane falls back" {
   expect not check_agreement(goats(), 400, 100, max_total)
   expect not check_agreement(Herding { ..goats(), milk_value: 10_000_000 }, 400, 100, 0)
 }
+
+// On pasture of 60, one animal in 32 dies, and fodder costs 100.
+test "the lanes agree when feed exactly breaks even, and on either side" {
+  for restock_price in 3199..=3201 {
+    expect check_agreement(Herding { ..goats(), restock_price }, 400, 60, 50_000)
+  }
+}
