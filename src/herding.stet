@@ -42,7 +42,7 @@ fn Herding.is_worth_feeding(self, risk: Chance, fodder_cost: Price) -> Bool {
 }
 
 // One month of a family's books.
-pub data Entry { own_pasture: Size, flows: Flows, closing: Holdings }
+pub data Entry { flows: Flows, closing: Holdings }
 
 // One season of them. The births and the restocking are in its last month.
 pub data Ledger {
@@ -88,7 +88,6 @@ fn Herding.live_month(
   savings += sales - from_savings
 
   Entry {
-    own_pasture: pasture,
     flows: Flows { died, sold, payouts: arrived, sales, feed, food: from_fund + from_savings },
     closing: Holdings { herd, fund, savings },
   }
@@ -104,7 +103,6 @@ fn Herding.close_season(self, last: Entry, is_bad: Bool, roll: Roll) -> Entry {
   restocking = bought * @restock_price
 
   Entry {
-    ..last,
     flows: last.flows.plus(Flows { born, bought, restocking }),
     closing: Holdings { herd: herd + born + bought, fund: fund - restocking, savings },
   }

@@ -15,6 +15,7 @@ data Options {
   seasons: Count = 20,    // how many seasons each future lasts
   block: Count = 4,       // how many past seasons are replayed in a row
   seed: Int = 1,          // chooses the futures and the luck
+  books: Bool,            // also print where the animals and the money went
   plain: Bool,            // follow one household at a time, to check the SIMD lanes
 }
 
@@ -31,7 +32,8 @@ fn run(options: Options) -> Text {
   }
 
   compared = comparison.compare(study, sampling, if options.plain { :plain } else { :lanes })
-  report.summary(study, sampling, compared)
+  summary = report.summary(study, sampling, compared)
+  if options.books { "{summary}\n{report.books(compared)}" } else { summary }
 }
 
 // Prints the message on standard error, with any control characters escaped, and returns the code.

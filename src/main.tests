@@ -43,6 +43,27 @@ test "the contracts are ranked, and the best is recommended" with scenarios {
   })
 }
 
+// In the drought, the prompt contract pays each family 32,000 after the first month has cost the
+// larger herd a few animals. The slow one's 25,600 is still on its way when the future ends.
+test "the books show where the animals and the money went" with scenarios {
+  with_small_study(() => {
+    (_, books) = run_command("{one_round} --books").stdout.cut_text("Recommended: prompt\n\n")
+    expected = """
+      animals       at start  + born  + bought  - died  - sold  = at end
+      prompt             400      50         6       6       0       450
+      slow               400      50         0      91       0       359
+      no insurance       400      50         0      91       0       359
+
+      KSh           payouts  + sales  - feed  - food  - restocking  = left
+      prompt         64,000        0  38,800       0        24,000   1,200
+      slow                0        0       0       0             0       0
+      no insurance        0        0       0       0             0       0
+
+      """
+    expect books == expected
+  })
+}
+
 test "a contract above the limit is marked, and isn't recommended" with scenarios {
   with_small_study(() => {
     change(:scheme, "250", "249")

@@ -59,6 +59,46 @@ fn ranking(compared: Comparison, premium_limit: Shillings) -> Text {
     rows.push(row)
   }
 
+  name_and_six_numbers(rows)
+}
+
+// Where every animal and every shilling came from and went, over all households and futures.
+pub fn books(compared: Comparison) -> Text {
+  var animals: List<List<Text>> = [
+    ["animals", "at start", "+ born", "+ bought", "- died", "- sold", "= at end"],
+  ]
+  var money: List<List<Text>> = [
+    ["KSh", "payouts", "+ sales", "- feed", "- food", "- restocking", "= left"],
+  ]
+  for candidate in in_order(compared) {
+    Outcome { opening, flows, closing, .. } = candidate.outcome
+    animals.push(books_row(candidate.name, [
+      opening.herd,
+      flows.born,
+      flows.bought,
+      flows.died,
+      flows.sold,
+      closing.herd,
+    ]))
+    left = closing.fund + closing.savings
+    money.push(books_row(candidate.name, [
+      flows.payouts,
+      flows.sales,
+      flows.feed,
+      flows.food,
+      flows.restocking,
+      left,
+    ]))
+  }
+
+  "{name_and_six_numbers(animals)}\n{name_and_six_numbers(money)}"
+}
+
+fn books_row(name: Str, amounts: [Size]) -> List<Text> {
+  [Text(name)] + amounts.map(amount => amount.with_commas())
+}
+
+fn name_and_six_numbers(rows: [List<Text>]) -> Text {
   unicode.format_table(rows, [:left, :right, :right, :right, :right, :right, :right])
 }
 

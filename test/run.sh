@@ -3,13 +3,13 @@
 set -eu
 example=$(dirname "$0")/../example
 
-"$PROGRAM" "$example" > out
+"$PROGRAM" "$example" --books > out
 grep -qx 'Recommended: early' out
 
 # The same seed repeats a run exactly, and another seed doesn't.
-"$PROGRAM" "$example" | cmp - out
-"$PROGRAM" "$example" --seed 2 > other
+"$PROGRAM" "$example" --books | cmp - out
+"$PROGRAM" "$example" --books --seed 2 > other
 if cmp -s out other; then echo "the seed changed nothing"; exit 1; fi
 
 # The real vector instructions give the plain version's answers.
-"$PROGRAM" "$example" --plain | cmp - out
+"$PROGRAM" "$example" --books --plain | cmp - out
