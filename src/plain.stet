@@ -11,31 +11,24 @@ import ./units { Animals }
 // The households that share one satellite reading.
 pub data District { history: History, herds: List<Animals>, herding: Herding }
 
-// Returns a household's books for each season of the future.
-pub fn follow(
-  district: District,
-  household: Size,
-  future: [Draw],
-  arrivals: [Size],
-) -> List<Ledger> {
-  claim result.size == future.size
-  claim every ledger in result { reconciles(ledger.opening, ledger.total, ledger.closing) }
-  claim every at, ledger in result {
-    ledger.opening
-      == if at == 0 { Holdings { herd: district.herds[household] } } else { result[at - 1].closing }
-  }
+// A household that's partway through a future.
+data Family { household: Size, holdings: Holdings, months_lived: Size = 0 }
 
-  var ledgers = List<Ledger>(), holdings = Holdings { herd: district.herds[household] }, start = 0
-  for draw in future {
-    season = district.history[draw.season]
-    end = start + season.months.size
-    own_luck = luck.draw(draw.key, household, district.herding.local_spread)
-    ledger = district.herding.live_season(holdings, season, arrivals[start..end], own_luck)
-    (holdings, start) = (ledger.closing, end)
-    ledgers.push(ledger)
-  }
+// `arrivals` covers the whole future.
+fn Family.live(edit self, district: District, draw: Draw, arrivals: [Size]) -> Ledger {
+  claim reconciles(old @holdings, result.total, @holdings)
+  claim @months_lived == old @months_lived + result.months.size
 
-  ledgers
+  // The family gets the money that's due in these months, and no other.
+  claim every at, month in result.months { month.flows.payouts == arrivals[old @months_lived + at] }
+
+  season = district.history[draw.season]
+  own_luck = luck.draw(draw.key, @household, district.herding.local_spread)
+  arriving = arrivals[@months_lived..][..season.months.size]
+  ledger = district.herding.live_season(@holdings, season, arriving, own_luck)
+  @holdings = ledger.closing
+  @months_lived += season.months.size
+  ledger
 }
 
 fn household_outcome(
@@ -45,16 +38,26 @@ fn household_outcome(
   household: Size,
   arrivals: [Size],
 ) -> Outcome {
+  claim result.opening == Holdings { herd: district.herds[household] }
+  claim reconciles(result.opening, result.flows, result.closing)
+  claim result.flows.feed <= result.flows.payouts
+
   viable_herd = district.herding.viable_herd
   opening = Holdings { herd: district.herds[household] }
   var outcome = Outcome { herds: 1, stayed_viable: 1, opening, closing: opening }
-  for at, ledger in follow(district, household, future, arrivals) {
+  var family = Family { household, holdings: opening }
+  for draw in future {
+    invariant outcome.closing == family.holdings
+      and reconciles(opening, outcome.flows, outcome.closing)
+    invariant family.holdings.fund + outcome.flows.feed <= outcome.flows.payouts
+
+    ledger = family.live(district, draw, arrivals)
     outcome.flows = outcome.flows.plus(ledger.total)
     outcome.closing = ledger.closing
     if ledger.closing.herd < viable_herd { outcome.stayed_viable = 0 }
     if not ledger.is_bad { continue }
 
-    award = policy.awards[future[at].season]
+    award = policy.awards[draw.season]
     outcome.bad_seasons += 1
     if award.amount == 0 {
       outcome.bad_unpaid += 1

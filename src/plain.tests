@@ -56,6 +56,14 @@ test "a herd of exactly the viable size has stayed" {
   expect outcome_with(0, [76], [0]).stayed_viable == 0
 }
 
+fn months_under(policy: Policy, district: District, future: [Draw]) -> List<herding.Entry> {
+  arrivals = futures.arrivals(policy, district.history, future)
+  var family = Family { household: 0, holdings: Holdings { herd: district.herds[0] } }
+  var months = List<herding.Entry>()
+  for draw in future { months.extend(family.live(district, draw, arrivals).months) }
+  months
+}
+
 type PastSeason = Int where 0 <= it <= 2
 
 test "until money arrives, an insured family lives as an uninsured one does" (
@@ -66,13 +74,8 @@ test "until money arrives, an insured family lives as an uninsured one does" (
   district = district_of([herd])
   future = future_of(seasons.map(season => Size(season)))
   contract = Contract { ..early_contract(), delay_months: delay_months % 10 }
-  [insured, uninsured] = [
-    pricing.price(contract, district.history, 5000),
-    pricing.no_insurance(district.history),
-  ].map(policy => {
-    follow(district, 0, future, futures.arrivals(policy, district.history, future))
-      .flat_map(ledger => ledger.months)
-  }) else panic("there are two policies")
+  insured = months_under(pricing.price(contract, district.history, 5000), district, future)
+  uninsured = months_under(pricing.no_insurance(district.history), district, future)
 
   first_arrival = (seasons.find(1) else seasons.size) * 4 + 2 + contract.delay_months
   expect insured.first_items(first_arrival) == uninsured.first_items(first_arrival)
