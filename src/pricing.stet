@@ -33,7 +33,15 @@ pub fn price(contract: Contract, history: History, budget: Price) -> Policy {
       > budget * 100 * history.size
   }
 
-  // A household's award follows the contract's payout.
+  // A household's award follows the contract's payouts, and nothing else in the history.
+  spec total_payouts = history.sum(season => contract.payout(season))
+  spec after_loading = budget * 100 * history.size / (100 + contract.loading)
+  claim every at, season in history {
+    if total_payouts > 0 {
+      result.awards[at].amount == after_loading * contract.payout(season) / total_payouts
+    }
+  }
+
   claim every at, season in history {
     if contract.payout(season) == 0 { result.awards[at].amount == 0 }
   }
