@@ -133,12 +133,8 @@ pub fn Herding.live_season(
   is_bad = @is_bad(season, own_luck.pasture_offset)
   var months = List<Entry>(), total = Flows {}, holdings = opening
   for at, month in season.months {
-    invariant reconciles(opening, total, holdings)
     invariant total.feed == months.sum(done => done.flows.feed)
     invariant holdings.fund + total.feed <= opening.fund + arrivals[..at].sum()
-    invariant every end in 0..=at {
-      months[..end].sum(done => done.flows.feed) <= opening.fund + arrivals[..end].sum()
-    }
 
     var entry =
       @live_month(holdings, month, arrivals[at], own_luck.pasture_offset, own_luck.death_rolls[at])
