@@ -16,3 +16,17 @@ SPEC.md is a brief, so these were decided here. The owner may want them otherwis
 4. A payout can't buy feed before it arrives, and can't arrive before the months that it measures are over.
 5. Contracts are compared at equal cost, on the same seasons and the same luck.
 6. A contract above the premium limit is never recommended.
+
+## Other rules
+- A contract is recommended only if it keeps more herds than no insurance. A tie goes to fewer unpaid bad seasons, and then to the first listed.
+- A premium is rounded up to a shilling, and one that equals the limit is allowed. An index and a payout are rounded down.
+- Every household gets the same payout, whatever its herd, and even if it has none left. Its bad seasons still count too.
+- A contract that never triggers in the history costs nothing and pays nothing, so it can't be brought up to the budget.
+- A contract that watches more months than a season has watches the whole season.
+- A payout that's still on its way when a future ends is never received, so a slow contract's books show less than it cost.
+- A block of seasons can start at any past season, and wraps around from the last to the first.
+- A fed animal can't die that month, and drought is the only cause of death. `birth_percent` is therefore net of other deaths.
+- A family that has nothing left goes without, and owes nothing. Milk beyond its needs isn't saved.
+- A herd may start above `largest_herd`. It can't grow until it's below.
+- To keep the arithmetic in 64 bits, a herd is at most 1,000,000 animals, an amount 10,000,000 shillings, and a reading, a delay or a loading 1,000. Anything larger is refused.
+- Two contracts can't share a name, and a season's name can't come back later in pasture.csv.
