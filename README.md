@@ -54,7 +54,7 @@ output was lost.
 A study covers one district, whose households share a satellite reading. All numbers are whole, and
 money is in shillings. Other CSV columns are ignored.
 
-**pasture.csv** has a row for each month, oldest first. Up to 12 rows in a row with the same `season`
+**pasture.csv** has a row for each month, oldest first. Up to 12 adjacent rows with the same `season`
 make a season. `pasture` is the reading as a percentage of normal, `fodder_cost` feeds one animal for
 the month, and `sale_price` is what a forced sale brings.
 
