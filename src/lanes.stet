@@ -11,7 +11,8 @@ import ./luck { certain }
 import ./outcomes { Outcome }
 import ./plain { District }
 import ./pricing { Policy }
-import ./units { Animals, Price }
+import ./rows { Lane, WideDivisor, max_herd, max_total }
+import ./units { Animals }
 
 const width = 16
 
@@ -19,12 +20,6 @@ const width = 16
 type Row = [i32; width]
 
 const zeros: Row = [0; width]
-
-// A herd times a chance, plus a roll, has to fit in a lane.
-const max_herd = (1 << 15) - 1
-
-// This bounds a household's totals over a future. It leaves room to add two of them, or a price.
-const max_total = 1_000_000_000
 
 // Returns an outcome for each policy.
 pub fn run_future(district: District, policies: [Policy], future: [Draw]) -> List<Outcome> {
@@ -67,31 +62,11 @@ fn fits_in_lanes(district: District, future: [Draw], arrivals: [List<Size>]) -> 
     and arrivals.all(amounts => amounts.sum() <= max_total)
 }
 
-// A price, prepared for dividing by, since vectors have no integer division.
-data Divisor { price: i32, inverse: F32 }
-
-// The inverse is made too small by more than rounding can add, so an estimate is never too high.
-fn Divisor.new(price: Price) -> Divisor {
-  Divisor { price: i32(price), inverse: F32((1.0 - 1.0 / F64(1 << 20)) / F64(price)) }
-}
-
-// How many the money pays for, up to `most`, and what they cost. The estimate is short by about one
-// part in a million, so for counts up to `max_herd`, it's at most one too low.
-inline fn Divisor.afford(self, money: i32, most: i32) -> (i32, i32) {
-  estimate = min(i32((F32(money) * @inverse).to_int_clamped(0, 1 << 30)), most)
-  cost = estimate *% @price
-  has_one_more = (money -% cost >= @price) & (estimate < most)
-  (
-    if has_one_more { estimate +% 1 } else { estimate },
-    if has_one_more { cost +% @price } else { cost },
-  )
-}
-
 data MonthPlan {
   pasture: i32,
   feeding_risk: i32,  // Feed is worth buying from this risk up.
-  fodder: Divisor,
-  sale: Divisor,
+  fodder: WideDivisor,
+  sale: WideDivisor,
 }
 
 fn MonthPlan.new(month: Month, rules: Herding) -> MonthPlan {
@@ -99,8 +74,8 @@ fn MonthPlan.new(month: Month, rules: Herding) -> MonthPlan {
   MonthPlan {
     pasture: i32(month.pasture),
     feeding_risk: i32(min(break_even, certain + 1)),  // No risk is above `certain`.
-    fodder: Divisor(month.fodder_cost),
-    sale: Divisor(month.sale_price),
+    fodder: i32.divisor(month.fodder_cost),
+    sale: i32.divisor(month.sale_price),
   }
 }
 
@@ -173,7 +148,7 @@ simd fn follow_groups(plan: Plan, first_household: u32, edit groups: [Group]) {
   birth_chance = i32(chance_of(rules.birth_percent))
   largest_herd = i32(rules.largest_herd)
   viable_herd = i32(rules.viable_herd)
-  restock = Divisor(rules.restock_price)
+  restock = i32.divisor(rules.restock_price)
 
   var month_number = 0
   for season_number, (season_key, month_count) in plan.seasons {
@@ -237,7 +212,7 @@ inline fn Group.face_drought(edit self, month: MonthPlan, risk: Row, rolls: Row)
   for k in 0..width {
     herd = @herd[k]
     (fed, cost) =
-      month.fodder.afford(@fund[k], if risk[k] >= month.feeding_risk { herd } else { 0 })
+      @fund[k].afford(month.fodder, if risk[k] >= month.feeding_risk { herd } else { 0 })
     died = ((herd -% fed) *% risk[k] +% rolls[k]) >> 16
     @herd[k] = herd -% died
     @fund[k] = @fund[k] -% cost
@@ -246,13 +221,13 @@ inline fn Group.face_drought(edit self, month: MonthPlan, risk: Row, rolls: Row)
   }
 }
 
-inline fn Group.pay_for_living(edit self, living_cost: i32, milk: Row, sale: Divisor) {
+inline fn Group.pay_for_living(edit self, living_cost: i32, milk: Row, sale: WideDivisor) {
   for k in 0..width {
     (herd, fund, savings) = (@herd[k], @fund[k], @savings[k])
     need = max(living_cost -% herd *% milk[k], 0)
     after_savings = max(need -% savings, 0)
     from_fund = min(after_savings, fund)
-    (sold, sales) = sale.afford(after_savings -% from_fund +% (sale.price -% 1), herd)
+    (sold, sales) = from_fund.raise_to(after_savings, sale, herd)
     from_savings = min(need -% from_fund, savings +% sales)
     @herd[k] = herd -% sold
     @fund[k] = fund -% from_fund
@@ -263,12 +238,12 @@ inline fn Group.pay_for_living(edit self, living_cost: i32, milk: Row, sale: Div
   }
 }
 
-inline fn Group.grow(edit self, chances: Row, rolls: Row, largest_herd: i32, restock: Divisor) {
+inline fn Group.grow(edit self, chances: Row, rolls: Row, largest_herd: i32, restock: WideDivisor) {
   for k in 0..width {
     herd = @herd[k]
     room = max(largest_herd -% herd, 0)
     born = min((herd *% chances[k] +% rolls[k]) >> 16, room)
-    (bought, cost) = restock.afford(@fund[k], room -% born)
+    (bought, cost) = @fund[k].afford(restock, room -% born)
     @herd[k] = herd +% born +% bought
     @fund[k] = @fund[k] -% cost
     @born[k] = @born[k] +% born

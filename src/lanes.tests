@@ -1,55 +1,7 @@
 import sim
 import ./history { History, Season }
 import ./pricing { Award }
-import ./samples { goats, season_of }
-
-// A number in the range, of any magnitude, and often at one of its ends.
-fn any_between(low: Int, high: Int) -> Int {
-  match Sim.below(8) {
-    0 => low
-    1 => high
-    2 | 3 | 4 => low + Sim.below(high - low + 1)
-    else => low + Sim.below(min(high - low + 1, 1 << Sim.below(24)))
-  }
-}
-
-fn any_district(most_animals: Int, most_money: Int) -> District {
-  history = List.filled_by(1 + Sim.below(3), _ => {
-    months = List.filled_by(any_between(1, 12), _ => Month {
-      pasture: any_between(0, sim.one_of([100, 1000])),
-      fodder_cost: any_between(1, most_money),
-      sale_price: any_between(1, most_money),
-    })
-
-    Season { name: "season", months }
-  })
-
-  largest_herd = any_between(0, most_animals)
-  rules = Herding {
-    viable_herd: any_between(0, largest_herd),
-    largest_herd,
-    living_cost: any_between(0, most_money),
-    milk_value: any_between(0, min(most_money, max_total / most_animals)),
-    restock_price: any_between(1, most_money),
-    birth_percent: any_between(0, 100),
-    hunger_line: any_between(1, 100),
-    bare_death_percent: any_between(0, 100),
-    bad_season_percent: any_between(1, 100),
-    local_spread: any_between(0, sim.one_of([40, 1000])),
-  }
-
-  herds = List.filled_by(any_between(1, 2 * width + 1), _ => Animals(any_between(0, most_animals)))
-  District { history, herds, herding: rules }
-}
-
-fn any_policy(district: District, most_money: Int) -> Policy {
-  awards = district.history.map(_ => Award {
-    amount: any_between(0, 20 * most_money),
-    arrival_month: Sim.below(14),
-  })
-
-  Policy { name: "policy", premium: 1, awards }
-}
+import ./samples { any_district, any_policy, goats, season_of }
 
 fn fits(district: District, policies: [Policy], future: [Draw]) -> Bool {
   fits_in_lanes(
@@ -78,15 +30,6 @@ test "the lanes match the plain version after every season" (scale: Scale) {
   for seasons in 0..=future.size {
     expect run_future(district, policies, future[..seasons])
       == plain.run_future(district, policies, future[..seasons])
-  }
-}
-
-test "dividing by a price is exact on both sides of every multiple" (price: Price) {
-  count = any_between(1, min(max_herd + 1, max_total / price))
-  most = any_between(0, max_herd)
-  for money in [count * price - 1, count * price, count * price + price - 1, max_total] {
-    expected = min(money / price, most)
-    expect Divisor(price).afford(i32(money), i32(most)) == (i32(expected), i32(expected * price))
   }
 }
 

@@ -1,9 +1,13 @@
-// Small values that several modules' tests share.
+// Small values and generators that several modules' tests share.
+import sim
 import ./contracts { Contract }
 import ./herding { Herding }
 import ./history { Month, Season }
 import ./inputs { Input }
-import ./units { Pasture }
+import ./plain { District }
+import ./pricing { Award, Policy }
+import ./rows { max_total }
+import ./units { Animals, Pasture }
 
 pub fn season_of(readings: [Pasture]) -> Season {
   months = readings.map(pasture => Month { pasture, fodder_cost: 100, sale_price: 2000 })
@@ -64,4 +68,52 @@ pub fn small_file(input: Input) -> Text {
       }}
       """
   }
+}
+
+// A number in the range, of any magnitude, and often at one of its ends.
+pub fn any_between(low: Int, high: Int) -> Int {
+  match Sim.below(8) {
+    0 => low
+    1 => high
+    2 | 3 | 4 => low + Sim.below(high - low + 1)
+    else => low + Sim.below(min(high - low + 1, 1 << Sim.below(24)))
+  }
+}
+
+pub fn any_district(most_animals: Int, most_money: Int) -> District {
+  history = List.filled_by(1 + Sim.below(3), _ => {
+    months = List.filled_by(any_between(1, 12), _ => Month {
+      pasture: any_between(0, sim.one_of([100, 1000])),
+      fodder_cost: any_between(1, most_money),
+      sale_price: any_between(1, most_money),
+    })
+
+    Season { name: "season", months }
+  })
+
+  largest_herd = any_between(0, most_animals)
+  rules = Herding {
+    viable_herd: any_between(0, largest_herd),
+    largest_herd,
+    living_cost: any_between(0, most_money),
+    milk_value: any_between(0, min(most_money, max_total / most_animals)),
+    restock_price: any_between(1, most_money),
+    birth_percent: any_between(0, 100),
+    hunger_line: any_between(1, 100),
+    bare_death_percent: any_between(0, 100),
+    bad_season_percent: any_between(1, 100),
+    local_spread: any_between(0, sim.one_of([40, 1000])),
+  }
+
+  herds = List.filled_by(any_between(1, 33), _ => Animals(any_between(0, most_animals)))
+  District { history, herds, herding: rules }
+}
+
+pub fn any_policy(district: District, most_money: Int) -> Policy {
+  awards = district.history.map(_ => Award {
+    amount: any_between(0, 20 * most_money),
+    arrival_month: Sim.below(14),
+  })
+
+  Policy { name: "policy", premium: 1, awards }
 }

@@ -1,0 +1,127 @@
+// The model's arithmetic in the two sizes of SIMD lane. A vector holds twice as many u16s as i32s.
+//
+// It uses wrapping operators because they need no overflow test. A caller first checks that its
+// numbers fit the lane, so that no result wraps.
+import ./units { Price }
+
+// A herd times a chance, plus a roll, has to fit in an i32.
+pub const max_herd = (1 << 15) - 1
+
+// This bounds a household's money in an i32. It leaves room to add two amounts, or a price.
+pub const max_total = 1_000_000_000
+
+// This bounds it in a u16, and leaves room for a divisor's `bias`.
+pub const max_narrow = (1 << 16) - 2
+
+// A whole number of animals or shillings, or a chance. It's never negative.
+pub trait Lane: Plain + Ordered {
+  // A price, prepared for dividing by, since vectors have no integer division.
+  type Divisor: Plain
+
+  divisor(price: Price) -> Self.Divisor
+  from_int(n: Int) -> Self
+  from_wide(n: i32) -> Self
+  wide(self) -> i32
+  plus(self, other: Self) -> Self
+  minus(self, other: Self) -> Self
+  times(self, other: Self) -> Self
+
+  // The difference, or 0 if `other` is larger.
+  excess_over(self, other: Self) -> Self
+
+  // This is `luck.count_struck`.
+  struck(self, chance: Self, roll: Self) -> Self
+
+  // How many this money pays for, up to `most`, and what they cost.
+  afford(self, price: Self.Divisor, most: Self) -> (Self, Self)
+
+  // How many have to be sold, up to `most`, to bring this money up to `need`, and what they fetch.
+  raise_to(self, need: Self, price: Self.Divisor, most: Self) -> (Self, Self)
+}
+
+pub type WideDivisor { price: i32, inverse: F32 }
+
+pub i32 is Lane {
+  Divisor = WideDivisor
+
+  // The inverse is made too small by more than rounding can add, so an estimate is never too high.
+  fn divisor(price: Price) -> WideDivisor {
+    WideDivisor { price: i32(price), inverse: F32((1.0 - 1.0 / F64(1 << 20)) / F64(price)) }
+  }
+
+  inline fn from_int(n: Int) -> i32 { i32(n) }
+  inline fn from_wide(n: i32) -> i32 { n }
+  inline fn wide(self) -> i32 { self }
+  inline fn plus(self, other: i32) -> i32 { self +% other }
+  inline fn minus(self, other: i32) -> i32 { self -% other }
+  inline fn times(self, other: i32) -> i32 { self *% other }
+  inline fn excess_over(self, other: i32) -> i32 { max(self -% other, 0) }
+  inline fn struck(self, chance: i32, roll: i32) -> i32 { (self *% chance +% roll) >> 16 }
+
+  // The estimate is short by about one part in a million, so for counts up to `max_herd`, it's at
+  // most one too low.
+  inline fn afford(self, price: WideDivisor, most: i32) -> (i32, i32) {
+    estimate = min(i32((F32(self) * price.inverse).to_int_clamped(0, 1 << 30)), most)
+    cost = estimate *% price.price
+    has_one_more = (self -% cost >= price.price) & (estimate < most)
+    (
+      if has_one_more { estimate +% 1 } else { estimate },
+      if has_one_more { cost +% price.price } else { cost },
+    )
+  }
+
+  inline fn raise_to(self, need: i32, price: WideDivisor, most: i32) -> (i32, i32) {
+    (need +% (price.price -% 1) -% self).afford(price, most)
+  }
+}
+
+// Money over the price is `(money + bias) * multiplier >> 16 + shift`.
+pub type NarrowDivisor { price: u16, bias: u16, multiplier: u16, shift: u16 }
+
+inline fn high_half(a: u16, b: u16) -> u16 { u16((u32(a) * u32(b)) >> 16) }
+
+inline fn NarrowDivisor.count_and_cost(self, biased_money: u16, most: u16) -> (u16, u16) {
+  count = min(high_half(biased_money, @multiplier) >> Int(@shift & 15), most)
+  (count, count *% @price)
+}
+
+pub u16 is Lane {
+  Divisor = NarrowDivisor
+
+  // Either the reciprocal is near enough when it's rounded up, or it is when it's rounded down and
+  // the money is raised by one. See Robison, "N-Bit Unsigned Division via N-Bit Multiply-Add".
+  fn divisor(price: Price) -> NarrowDivisor {
+    shift = price.bit_width() - 1
+    scale = 1 << (16 + shift)
+    below = (scale - 1) / price
+    rounds_up = below < u16.max_value() and (below + 1) * price - scale <= 1 << shift
+    NarrowDivisor {
+      price: u16(price),
+      bias: u16(not rounds_up),
+      multiplier: u16(below + Int(rounds_up)),
+      shift: u16(shift),
+    }
+  }
+
+  inline fn from_int(n: Int) -> u16 { u16(n) }
+  inline fn from_wide(n: i32) -> u16 { u16.wrap(n) }
+  inline fn wide(self) -> i32 { i32(self) }
+  inline fn plus(self, other: u16) -> u16 { self +% other }
+  inline fn minus(self, other: u16) -> u16 { self -% other }
+  inline fn times(self, other: u16) -> u16 { self *% other }
+  inline fn excess_over(self, other: u16) -> u16 { @saturating_sub(other) }
+
+  // The roll adds one if it carries out of the product's low half.
+  inline fn struck(self, chance: u16, roll: u16) -> u16 {
+    whole = high_half(self, chance)
+    if self *% chance > ~roll { whole +% 1 } else { whole }
+  }
+
+  inline fn afford(self, price: NarrowDivisor, most: u16) -> (u16, u16) {
+    price.count_and_cost(self +% price.bias, most)
+  }
+
+  inline fn raise_to(self, need: u16, price: NarrowDivisor, most: u16) -> (u16, u16) {
+    price.count_and_cost((need +% (price.price -% 1) +% price.bias).saturating_sub(self), most)
+  }
+}
