@@ -2,6 +2,7 @@
 //
 // It uses wrapping operators because they need no overflow test. A caller first checks that its
 // numbers fit the lane, so that no result wraps.
+import masks
 import ./units { Price }
 
 // A herd times a chance, plus a roll, has to fit in an i32.
@@ -37,6 +38,18 @@ pub trait Lane: Plain + Ordered {
 
   // How many have to be sold, up to `most`, to bring this money up to `need`, and what they fetch.
   raise_to(self, need: Self, price: Self.Divisor, most: Self) -> (Self, Self)
+}
+
+pub const width = 32
+
+// One number for each household of a group.
+pub type Row<T> = [T; width]
+
+pub inline fn filled<T: Lane>(n: Int) -> Row<T> { [T.from_int(n); width] }
+
+// Returns a bit for each lane, which is set if the lane's number is at least `least`.
+pub inline fn at_least<T: Lane>(row: Row<T>, least: T) -> u32 {
+  masks.bitmask_x32(k => row[k] >= least)
 }
 
 pub type WideDivisor { price: i32, inverse: F32 }

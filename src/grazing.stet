@@ -1,0 +1,62 @@
+// What a season brings to 32 households, one in each lane. It's the same under every policy.
+import arrays
+import ./luck
+import ./rows { Lane, Row, width }
+import ./terms { MonthTerms, Rules }
+
+// Each lane's position in the district's list of herds.
+pub type Households = [u32; width]
+
+pub type Grazing<T: Lane> {
+  keys: [u32; width],
+  lifts: Row<T>,  // These are the pasture offsets plus the spread, so that none is negative.
+}
+
+pub inline fn Grazing.new(rules: Rules<T>, season_key: u32, households: Households) -> Grazing<T> {
+  var keys = [u32(0); width], lifts = rows.filled<T>(0)
+  for k in 0..width { keys[k] = luck.household_key(season_key, households[k]) }
+  for k in 0..width {
+    offset = luck.pasture_offset(keys[k], rules.local_spread)
+    lifts[k] = T.from_wide(offset +% i32(rules.local_spread))
+  }
+
+  Grazing { keys, lifts }
+}
+
+inline fn Grazing.pasture(self, rules: Rules<T>, month: MonthTerms<T>) -> Row<T> {
+  spread = T.from_int(rules.local_spread)
+  arrays.map(@lifts, lift => lift.plus(month.pasture).excess_over(spread))
+}
+
+// How many points each household's pasture is below the hunger line.
+pub inline fn Grazing.hunger(self, rules: Rules<T>, month: MonthTerms<T>) -> Row<T> {
+  arrays.map(@pasture(rules, month), pasture => rules.hunger_line.excess_over(pasture))
+}
+
+// What an animal's milk is worth. Rounding the remainder up adds less than a hundredth of a
+// shilling, so this is exact.
+pub inline fn Grazing.milk(self, rules: Rules<T>, month: MonthTerms<T>) -> Row<T> {
+  arrays.map(@pasture(rules, month), pasture => {
+    points = min(pasture, T.from_int(100))
+    points.times(rules.milk_per_point).plus(points.struck(rules.milk_remainder, T.from_int(0)))
+  })
+}
+
+// The hunger of the whole season, which is bad if that reaches `rules.bad_points`.
+pub inline fn Grazing.total_hunger(self, rules: Rules<T>, months: [MonthTerms<T>]) -> Row<T> {
+  var total = rows.filled<T>(0)
+  for month in months {
+    hunger = @hunger(rules, month)
+    for k in 0..width { total[k] = total[k].plus(hunger[k]) }
+  }
+
+  total
+}
+
+pub inline fn Grazing.death_rolls(self, month: Size) -> Row<T> {
+  arrays.map(@keys, key => T.from_wide(luck.death_roll(key, month)))
+}
+
+pub inline fn Grazing.birth_rolls(self) -> Row<T> {
+  arrays.map(@keys, key => T.from_wide(luck.birth_roll(key)))
+}

@@ -1,0 +1,95 @@
+// A district's rules and a future's months, as numbers of one size of lane.
+import ./futures { Draw }
+import ./herding { Herding, chance_of }
+import ./history { Month, max_season_months }
+import ./luck { certain }
+import ./plain { District }
+import ./rows { Lane, max_herd, max_narrow, max_total }
+import ./units { Pasture }
+
+pub data Rules<T: Lane> {
+  local_spread: Pasture,
+  hunger_line: T,
+  risk_per_point: T,
+  bad_points: T,      // A season is bad if its months are this far below the hunger line in all.
+  milk_per_point: T,  // Each point of pasture gives this many shillings of milk,
+  milk_remainder: T,  // and this chance of another.
+  living_cost: T,
+  birth_chance: T,
+  largest_herd: T,
+  viable_herd: T,
+  restock: T.Divisor,
+}
+
+pub fn Rules.new(rules: Herding) -> Rules<T> {
+  unreachable = max_season_months * rules.hunger_line + 1
+  per_point = rules.risk_per_point()
+  bad_points = if per_point > 0 {
+    chance_of(rules.bad_season_percent).ceil_div(per_point)
+  } else {
+    unreachable
+  }
+
+  Rules {
+    local_spread: rules.local_spread,
+    hunger_line: T.from_int(rules.hunger_line),
+    risk_per_point: T.from_int(per_point),
+    bad_points: T.from_int(min(bad_points, unreachable)),
+    milk_per_point: T.from_int(rules.milk_value / 100),
+    milk_remainder: T.from_int((rules.milk_value % 100 * certain).ceil_div(100)),
+    living_cost: T.from_int(rules.living_cost),
+    birth_chance: T.from_int(chance_of(rules.birth_percent)),
+    largest_herd: T.from_int(rules.largest_herd),
+    viable_herd: T.from_int(rules.viable_herd),
+    restock: T.divisor(rules.restock_price),
+  }
+}
+
+pub data MonthTerms<T: Lane> {
+  pasture: T,
+  feeding_points: T,  // Feed is worth buying from this far below the hunger line.
+  fodder: T.Divisor,
+  sale: T.Divisor,
+}
+
+pub fn MonthTerms.new(month: Month, rules: Herding) -> MonthTerms<T> {
+  unreachable = rules.hunger_line + 1
+  loss_per_point = rules.risk_per_point() * rules.restock_price
+  feeding_points = if loss_per_point > 0 {
+    (month.fodder_cost * certain).ceil_div(loss_per_point)
+  } else {
+    unreachable
+  }
+
+  MonthTerms {
+    pasture: T.from_int(month.pasture),
+    feeding_points: T.from_int(min(feeding_points, unreachable)),
+    fodder: T.divisor(month.fodder_cost),
+    sale: T.divisor(month.sale_price),
+  }
+}
+
+// No herd of the district is ever larger than this.
+pub fn herd_limit(district: District) -> Size {
+  max(district.herding.largest_herd, district.herds.max() else 0)
+}
+
+// Whether the herds and their milk fit in an i32. Prices always do, and payouts may not.
+pub fn fits_wide(district: District) -> Bool {
+  limit = herd_limit(district)
+  limit <= max_herd and limit * district.herding.milk_value <= max_total
+}
+
+// Whether everything but the payouts fits in a u16.
+pub fn fits_narrow(district: District, future: [Draw]) -> Bool {
+  rules = district.herding
+  limit = herd_limit(district)
+  limit <= max_herd
+    and (limit + 1) * rules.milk_value <= max_narrow
+    and rules.hunger_line * rules.risk_per_point() < certain
+    and chance_of(rules.birth_percent) < certain
+    and rules.restock_price <= max_narrow
+    and future.all(draw => district.history[draw.season].months.all(month => {
+      max(month.fodder_cost, rules.living_cost + month.sale_price) <= max_narrow
+    }))
+}
