@@ -53,6 +53,12 @@ pub inline fn Grazing.total_hunger(self, rules: Rules<T>, months: [MonthTerms<T>
   total
 }
 
+pub inline fn birth_chances<T: Lane>(rules: Rules<T>, total_hunger: Row<T>) -> Row<T> {
+  arrays.map(total_hunger, total => {
+    if total >= rules.bad_points { T.from_int(0) } else { rules.birth_chance }
+  })
+}
+
 pub inline fn Grazing.death_rolls(self, month: Size) -> Row<T> {
   arrays.map(@keys, key => T.from_wide(luck.death_roll(key, month)))
 }

@@ -1,7 +1,7 @@
 import sim
 import ./history { History, Season }
 import ./pricing { Award }
-import ./samples { any_district, any_policy, goats, season_of }
+import ./samples { any_district, any_future, any_policy, goats, season_of }
 
 fn fits(district: District, policies: [Policy], future: [Draw]) -> Bool {
   fits_in_lanes(
@@ -21,11 +21,7 @@ table Scale | animals: Int | money: Int {
 test "the lanes match the plain version after every season" (scale: Scale) {
   district = any_district(scale.animals, scale.money)
   policies = List.filled_by(1 + Sim.below(3), _ => any_policy(district, scale.money))
-  future = List.filled_by(5, _ => Draw {
-    season: Sim.below(district.history.size),
-    key: u32(Sim.below(1 << 32)),
-  })
-
+  future = any_future(district, 5)
   expect fits(district, policies, future)
   for seasons in 0..=future.size {
     expect run_future(district, policies, future[..seasons])

@@ -19,6 +19,8 @@ pub trait Lane: Plain + Ordered {
   // A price, prepared for dividing by, since vectors have no integer division.
   type Divisor: Plain
 
+  const max_money: Int
+
   divisor(price: Price) -> Self.Divisor
   from_int(n: Int) -> Self
   from_wide(n: i32) -> Self
@@ -56,6 +58,7 @@ pub type WideDivisor { price: i32, inverse: F32 }
 
 pub i32 is Lane {
   Divisor = WideDivisor
+  max_money = 2 * max_total
 
   // The inverse is made too small by more than rounding can add, so an estimate is never too high.
   fn divisor(price: Price) -> WideDivisor {
@@ -100,6 +103,7 @@ inline fn NarrowDivisor.count_and_cost(self, biased_money: u16, most: u16) -> (u
 
 pub u16 is Lane {
   Divisor = NarrowDivisor
+  max_money = max_narrow
 
   // Either the reciprocal is near enough when it's rounded up, or it is when it's rounded down and
   // the money is raised by one. See Robison, "N-Bit Unsigned Division via N-Bit Multiply-Add".

@@ -1,12 +1,14 @@
 // Small values and generators that several modules' tests share.
 import sim
 import ./contracts { Contract }
+import ./futures { Draw }
 import ./herding { Herding }
 import ./history { Month, Season }
 import ./inputs { Input }
 import ./plain { District }
 import ./pricing { Award, Policy }
-import ./rows { max_total }
+import ./rows { max_herd, max_narrow, max_total }
+import ./terms
 import ./units { Animals, Pasture }
 
 pub fn season_of(readings: [Pasture]) -> Season {
@@ -107,6 +109,27 @@ pub fn any_district(most_animals: Int, most_money: Int) -> District {
 
   herds = List.filled_by(any_between(1, 33), _ => Animals(any_between(0, most_animals)))
   District { history, herds, herding: rules }
+}
+
+// One in which everything but the payouts fits a u16, often with nothing to spare.
+pub fn any_narrow_district() -> District {
+  var district = any_district(sim.one_of([5, 400, max_herd]), max_narrow / 2)
+  rules = district.herding
+  district.herding = Herding {
+    ..rules,
+    milk_value: any_between(0, max_narrow / (terms.herd_limit(district) + 1)),
+    birth_percent: min(rules.birth_percent, 99),
+    bare_death_percent: min(rules.bare_death_percent, 99),
+  }
+
+  district
+}
+
+pub fn any_future(district: District, seasons: Size) -> List<Draw> {
+  List.filled_by(seasons, _ => Draw {
+    season: Sim.below(district.history.size),
+    key: u32(Sim.below(1 << 32)),
+  })
 }
 
 pub fn any_policy(district: District, most_money: Int) -> Policy {

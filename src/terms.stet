@@ -5,7 +5,7 @@ import ./history { Month, max_season_months }
 import ./luck { certain }
 import ./plain { District }
 import ./rows { Lane, max_herd, max_narrow, max_total }
-import ./units { Pasture }
+import ./units { Pasture, Price }
 
 pub data Rules<T: Lane> {
   local_spread: Pasture,
@@ -67,6 +67,38 @@ pub fn MonthTerms.new(month: Month, rules: Herding) -> MonthTerms<T> {
     fodder: T.divisor(month.fodder_cost),
     sale: T.divisor(month.sale_price),
   }
+}
+
+pub data Terms<T: Lane> {
+  rules: Rules<T>,
+  keys: List<u32>,  // Each season has one.
+  months: List<MonthTerms<T>>,
+  bounds: List<Size>,  // These are each season's first month, and then the number of months.
+  best_sale: Price,    // No month's sale price is higher.
+}
+
+pub fn Terms.new(district: District, future: [Draw]) -> Terms<T> {
+  var months = List<MonthTerms<T>>(), bounds: List<Size> = [0], best_sale: Price = 1
+  for draw in future {
+    for month in district.history[draw.season].months {
+      months.push(MonthTerms(month, district.herding))
+      best_sale = max(best_sale, month.sale_price)
+    }
+
+    bounds.push(months.size)
+  }
+
+  Terms {
+    rules: Rules(district.herding),
+    keys: future.map(draw => draw.key),
+    months,
+    bounds,
+    best_sale,
+  }
+}
+
+pub inline fn Terms.months_of(self, season: Size) -> [MonthTerms<T>] {
+  @months[@bounds[season]..@bounds[season + 1]]
 }
 
 // No herd of the district is ever larger than this.

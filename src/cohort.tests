@@ -1,0 +1,100 @@
+import sim
+import ./books { Holdings }
+import ./futures { Draw }
+import ./herding { Herding }
+import ./history { Month, Season }
+import ./luck
+import ./plain { District }
+import ./pricing { Award, Policy }
+import ./samples { any_district, any_future, any_narrow_district, any_policy, goats, season_of }
+
+fn Stock.holdings(self, k: Size) -> Holdings {
+  fund = Int(@fund[k].wide())
+  Holdings { herd: Int(@herd[k].wide()), fund, savings: @cash[k].wide() - fund }
+}
+
+// Compares each household's holdings with the plain version's after every season. Returns how many
+// times a policy was left in wide lanes.
+fn check_seasons<T: Lane>(district: District, policies: [Policy], future: [Draw]) -> Int {
+  (lane_terms, wide_terms) = (Terms<T>.new(district, future), Terms<i32>.new(district, future))
+  arrivals = policies.map(policy => futures.arrivals(policy, district.history, future))
+  payments = Schedule(arrivals, lane_terms.bounds)
+  herds = district.herds.first_items(width)
+  var households = [u32(0); width], row = rows.filled<T>(0)
+  for k, herd in herds { (households[k], row[k]) = (u32(k), T.from_int(herd)) }
+
+  slots = bit(policies.size) - 1
+  var cohort = Cohort<T>.new(), times_wide = 0
+  cohort.start(slots, row)
+  var expected = policies.map(_ => herds.map(herd => Holdings { herd }))
+  for at, draw in future {
+    cohort.live_season(slots, lane_terms, wide_terms, payments, at, households)
+    times_wide += cohort.wide_slots.count_ones()
+    for slot, amounts in arrivals {
+      arriving = amounts[lane_terms.bounds[at]..lane_terms.bounds[at + 1]]
+      is_wide = cohort.wide_slots & bit(slot) != 0
+      stock = if is_wide { cohort.wide[slot] } else { converted<T, i32>(cohort.owned[slot]) }
+      for k, edit holdings in expected[slot] {
+        own = luck.draw(draw.key, k, district.herding.local_spread)
+        season = district.history[draw.season]
+        holdings = district.herding.live_season(holdings, season, arriving, own).closing
+        expect stock.holdings(k) == holdings
+        expect cohort.herds(slot)[k].wide() == holdings.herd
+      }
+    }
+  }
+
+  times_wide
+}
+
+test "narrow lanes hold what the plain version does after every season" (_run: u32) {
+  district = any_narrow_district()
+  policies = [100, 3000, 100_000].map(money => any_policy(district, money))
+  future = any_future(district, 6)
+  expect terms.fits_narrow(district, future)
+  _ = check_seasons<u16>(district, policies, future)
+}
+
+test "and so do wide lanes" (_run: u32) {
+  (animals, money) = sim.one_of([(5, 5), (400, 5000), (rows.max_herd, 5_000_000)])
+  district = any_district(animals, money)
+  policies = List.filled_by(2, _ => any_policy(district, money))
+  expect check_seasons<i32>(district, policies, any_future(district, 6)) == 0
+}
+
+// The herd is as large as it may be and lives on its milk, so the payouts pile up.
+test "money that fills a narrow lane stays, and a shilling more moves to a wide one" {
+  herding = Herding { ..goats(), living_cost: 1534 }
+  district = District { history: [season_of([100])], herds: [400], herding }
+  future = List.filled(2, Draw { season: 0, key: 7 })
+  for (amount, times_wide) in [(32_000, 0), (32_001, 1), (64_000, 1), (64_001, 2)] {
+    policy = Policy { name: "policy", premium: 1, awards: [Award { amount, arrival_month: 0 }] }
+    expect check_seasons<u16>(district, [policy], future) == times_wide
+  }
+}
+
+test "there's room for a payout on top of the change from a sale" {
+  months: history.Months =
+    List.filled(2, Month { pasture: 100, fodder_cost: 1, sale_price: 32_000 })
+  district = District { history: [Season { name: "dear", months }], herds: [5], herding: goats() }
+  policy = Policy {
+    name: "policy",
+    premium: 1,
+    awards: [Award { amount: 60_000, arrival_month: 1 }],
+  }
+
+  _ = check_seasons<u16>(district, [policy], [Draw { season: 0, key: 7 }])
+}
+
+// On pasture of 60, one animal in 32 dies, and fodder costs 100.
+test "the lanes agree when feed exactly breaks even, and on either side" {
+  herding = Herding { ..goats(), restock_price: each(3199, 3200, 3201) }
+  district = District { history: [season_of([60, 60])], herds: [400, 1], herding }
+  policy = Policy {
+    name: "policy",
+    premium: 1,
+    awards: [Award { amount: 50_000, arrival_month: 0 }],
+  }
+
+  _ = check_seasons<u16>(district, [policy], [Draw { season: 0, key: 7 }])
+}
