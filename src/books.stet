@@ -41,6 +41,17 @@ pub fn Flows.plus(self, other: Flows) -> Flows {
   }
 }
 
+// What some families started with, all that came and went, and what they ended with.
+pub data Books { opening: Holdings, flows: Flows, closing: Holdings }
+
+pub fn Books.plus(self, other: Books) -> Books {
+  Books {
+    opening: @opening.plus(other.opening),
+    flows: @flows.plus(other.flows),
+    closing: @closing.plus(other.closing),
+  }
+}
+
 // Whether the flows account for every animal and every shilling.
 pub fn reconciles(opening: Holdings, flows: Flows, closing: Holdings) -> Bool {
   opening.herd + flows.born + flows.bought == closing.herd + flows.died + flows.sold

@@ -2,6 +2,7 @@
 import parallel
 import ./books { reconciles }
 import ./contracts { Contract }
+import ./counting
 import ./futures { Sampling }
 import ./lanes
 import ./outcomes { Outcome }
@@ -24,8 +25,8 @@ pub data Comparison {
   recommended: Int?,
 }
 
-// Both give the same outcomes, and lanes are much faster.
-pub type Engine = lanes | plain
+// All give the same counts. Counting is the fastest by far, but it doesn't keep the books.
+pub type Engine = counting | lanes | plain
 
 pub fn compare(study: Study, sampling: Sampling, engine: Engine = :lanes) -> Comparison {
   claim result.candidates.size == study.contracts.size
@@ -70,6 +71,7 @@ fn run_futures(
     (edit totals, number) => {
       future = sampling.future(district.history, number)
       add_outcomes(edit totals, match engine {
+        :counting => counting.run_future(district, policies, future)
         :lanes => lanes.run_future(district, policies, future)
         :plain => plain.run_future(district, policies, future)
       })
@@ -80,7 +82,7 @@ fn run_futures(
 
 fn add_outcomes(edit totals: [Outcome], more: [Outcome]) {
   for at, outcome in more {
-    if not reconciles(outcome.opening, outcome.flows, outcome.closing) {
+    if outcome.books is some(kept) and not reconciles(kept.opening, kept.flows, kept.closing) {
       panic("the books don't balance")
     }
 

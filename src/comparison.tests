@@ -42,7 +42,7 @@ test "contracts pay the same in all, meet the same bad seasons, and the prompt o
   comparison = compare(study_of([slow, prompt]), short_run)
   for each_one in comparison.candidates {
     expect each_one.outcome.herds == 5 * 6
-    expect each_one.outcome.flows.payouts == 24_000 * 5 * 6 * 4
+    expect each_one.outcome.books?.flows.payouts == 24_000 * 5 * 6 * 4
     expect each_one.outcome.bad_seasons == comparison.uninsured.bad_seasons
   }
 
@@ -55,4 +55,12 @@ test "a contract's outcome doesn't depend on the other candidates" {
   alone = compare(study_of([early_contract()]), short_run)
   expect compare(study_of([other, early_contract()]), short_run).candidates[1]
     == alone.candidates[0]
+}
+
+test "counting gives the same comparison, less the books" {
+  study = study_of([Contract { ..early_contract(), watch_months: 1 }, early_contract()])
+  var expected = compare(study, short_run, :plain)
+  expected.uninsured.books = none
+  for edit each_one in expected.candidates { each_one.outcome.books = none }
+  expect compare(study, short_run, :counting) == expected
 }

@@ -3,7 +3,7 @@
 //
 // The arithmetic uses wrapping operators because they need no overflow test. Nothing does wrap,
 // since `fits_in_lanes` sends any future whose numbers are too large to the plain version.
-import ./books { Flows, Holdings }
+import ./books { Books, Flows, Holdings }
 import ./futures { Draw }
 import ./herding { Herding, chance_of }
 import ./history { Month }
@@ -271,22 +271,24 @@ fn Group.outcome(self, herds: [Animals], rules: Herding) -> Outcome {
     bad_seasons: total(@bad_seasons, used),
     bad_unpaid: total(@bad_unpaid, used),
     bad_paid_late: total(@bad_paid_late, used),
-    opening: Holdings { herd: herds.sum() },
-    flows: Flows {
-      born: total(@born, used),
-      bought: total(@bought, used),
-      died: total(@died, used),
-      sold: total(@sold, used),
-      payouts: total(@payouts, used),
-      sales: total(@sales, used),
-      feed: total(@feed, used),
-      food: total(@food, used),
-      restocking: total(@restocking, used),
-    },
-    closing: Holdings {
-      herd: total(@herd, used),
-      fund: total(@fund, used),
-      savings: total(@savings, used),
+    books: Books {
+      opening: Holdings { herd: herds.sum() },
+      flows: Flows {
+        born: total(@born, used),
+        bought: total(@bought, used),
+        died: total(@died, used),
+        sold: total(@sold, used),
+        payouts: total(@payouts, used),
+        sales: total(@sales, used),
+        feed: total(@feed, used),
+        food: total(@food, used),
+        restocking: total(@restocking, used),
+      },
+      closing: Holdings {
+        herd: total(@herd, used),
+        fund: total(@fund, used),
+        savings: total(@savings, used),
+      },
     },
   }
 }

@@ -31,7 +31,15 @@ fn run(options: Options) -> Text {
     seed: options.seed,
   }
 
-  compared = comparison.compare(study, sampling, if options.plain { :plain } else { :lanes })
+  engine: comparison.Engine = if options.plain {
+    :plain
+  } else if options.books {
+    :lanes
+  } else {
+    :counting
+  }
+
+  compared = comparison.compare(study, sampling, engine)
   summary = report.summary(study, sampling, compared)
   if options.books { "{summary}\n{report.books(compared)}" } else { summary }
 }

@@ -1,5 +1,5 @@
 // What became of the herds under one policy, summed over households and futures.
-import ./books { Flows, Holdings }
+import ./books { Books }
 
 pub data Outcome {
   herds: Size = 0,
@@ -8,9 +8,7 @@ pub data Outcome {
   bad_seasons: Size = 0,    // Each household counts its own.
   bad_unpaid: Size = 0,
   bad_paid_late: Size = 0,  // These paid, but only after they were over.
-  opening: Holdings = Holdings {},
-  flows: Flows = Flows {},
-  closing: Holdings = Holdings {},
+  books: Books? = none,     // A run that only counts doesn't keep them.
 }
 
 pub fn Outcome.plus(self, other: Outcome) -> Outcome {
@@ -21,8 +19,10 @@ pub fn Outcome.plus(self, other: Outcome) -> Outcome {
     bad_seasons: @bad_seasons + other.bad_seasons,
     bad_unpaid: @bad_unpaid + other.bad_unpaid,
     bad_paid_late: @bad_paid_late + other.bad_paid_late,
-    opening: @opening.plus(other.opening),
-    flows: @flows.plus(other.flows),
-    closing: @closing.plus(other.closing),
+    books: if @books is some(own) and other.books is some(more) {
+      own.plus(more)
+    } else {
+      @books else other.books
+    },
   }
 }

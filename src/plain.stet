@@ -1,5 +1,5 @@
 // Follows the households through a future, one at a time.
-import ./books { Holdings, reconciles }
+import ./books { Books, Flows, Holdings, reconciles }
 import ./futures { Draw }
 import ./herding { Herding, Ledger }
 import ./history { History }
@@ -38,22 +38,20 @@ fn household_outcome(
   household: Size,
   arrivals: [Size],
 ) -> Outcome {
-  claim result.opening == Holdings { herd: district.herds[household] }
-  claim reconciles(result.opening, result.flows, result.closing)
-  claim result.flows.feed <= result.flows.payouts
+  claim result.books is some(kept) and kept.opening == Holdings { herd: district.herds[household] }
+  claim result.books is some(kept) and reconciles(kept.opening, kept.flows, kept.closing)
+  claim result.books is some(kept) and kept.flows.feed <= kept.flows.payouts
 
   viable_herd = district.herding.viable_herd
   opening = Holdings { herd: district.herds[household] }
-  var outcome = Outcome { herds: 1, stayed_viable: 1, opening, closing: opening }
+  var outcome = Outcome { herds: 1, stayed_viable: 1 }, flows = Flows {}
   var family = Family { household, holdings: opening }
   for draw in future {
-    invariant outcome.closing == family.holdings
-      and reconciles(opening, outcome.flows, outcome.closing)
-    invariant family.holdings.fund + outcome.flows.feed <= outcome.flows.payouts
+    invariant reconciles(opening, flows, family.holdings)
+    invariant family.holdings.fund + flows.feed <= flows.payouts
 
     ledger = family.live(district, draw, arrivals)
-    outcome.flows = outcome.flows.plus(ledger.total)
-    outcome.closing = ledger.closing
+    flows = flows.plus(ledger.total)
     if ledger.closing.herd < viable_herd { outcome.stayed_viable = 0 }
     if not ledger.is_bad { continue }
 
@@ -66,7 +64,8 @@ fn household_outcome(
     }
   }
 
-  outcome.ended_viable = if outcome.closing.herd >= viable_herd { 1 } else { 0 }
+  outcome.ended_viable = if family.holdings.herd >= viable_herd { 1 } else { 0 }
+  outcome.books = Books { opening, flows, closing: family.holdings }
   outcome
 }
 
@@ -84,4 +83,12 @@ pub fn run_future(district: District, policies: [Policy], future: [Draw]) -> Lis
 
     total
   })
+}
+
+// The same, without the books.
+pub fn count_future(district: District, policies: [Policy], future: [Draw]) -> List<Outcome> {
+  require every draw in future { draw.season < district.history.size }
+  require every policy in policies { policy.awards.size == district.history.size }
+
+  run_future(district, policies, future).map(outcome => Outcome { ..outcome, books: none })
 }

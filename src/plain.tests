@@ -1,4 +1,3 @@
-import ./books { Flows }
 import ./contracts { Contract }
 import ./samples { early_contract, goats, season_of }
 
@@ -27,28 +26,32 @@ fn outcome_with(
   run_future(district, [policy], future_of(seasons))[0]
 }
 
+fn Outcome.kept(self) -> Books { @books else panic("the plain version keeps the books") }
+
 test "a prompt payout keeps a herd that the same payout loses by being late" {
   prompt = outcome_with(0, [160], [1, 0])
-  expect (prompt.stayed_viable, prompt.flows.died, prompt.flows.feed) == (1, 0, 32_000)
+  expect (prompt.stayed_viable, prompt.kept().flows.died, prompt.kept().flows.feed)
+    == (1, 0, 32_000)
   expect (prompt.bad_seasons, prompt.bad_unpaid, prompt.bad_paid_late) == (1, 0, 0)
 
   late = outcome_with(2, [160], [1, 0])
-  expect (late.stayed_viable, late.flows.died, late.flows.feed) == (0, 70, 0)
+  expect (late.stayed_viable, late.kept().flows.died, late.kept().flows.feed) == (0, 70, 0)
   expect (late.bad_seasons, late.bad_unpaid, late.bad_paid_late) == (1, 0, 1)
-  expect late.flows.payouts == prompt.flows.payouts
+  expect late.kept().flows.payouts == prompt.kept().flows.payouts
   expect late.ended_viable == 1
 }
 
 test "a payout in a season's last month isn't late" {
   outcome = outcome_with(1, [160], [1])
-  expect (outcome.bad_paid_late, outcome.flows.died, outcome.flows.feed) == (0, 40, 12_000)
+  expect (outcome.bad_paid_late, outcome.kept().flows.died, outcome.kept().flows.feed)
+    == (0, 40, 12_000)
 }
 
 test "a drought that the index missed counts once for each household" {
   outcome = outcome_with(0, [160, 320], [2])
   expect (outcome.herds, outcome.bad_seasons, outcome.bad_unpaid) == (2, 2, 2)
-  expect outcome.flows == Flows { died: 210 }
-  expect outcome.closing == Holdings { herd: 270 }
+  expect outcome.kept().flows == Flows { died: 210 }
+  expect outcome.kept().closing == Holdings { herd: 270 }
 }
 
 test "a herd of exactly the viable size has stayed" {

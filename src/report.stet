@@ -1,6 +1,7 @@
 // The text that the command prints.
 import printf
 import unicode
+import ./books { Books }
 import ./comparison { Candidate, Comparison, Study }
 import ./futures { Sampling }
 import ./outcomes { Outcome }
@@ -71,7 +72,7 @@ pub fn books(compared: Comparison) -> Text {
     ["KSh", "payouts", "+ sales", "- feed", "- food", "- restocking", "= left"],
   ]
   for candidate in in_order(compared) {
-    Outcome { opening, flows, closing, .. } = candidate.outcome
+    Books { opening, flows, closing } = candidate.outcome.books else panic("the books weren't kept")
     animals.push(books_row(candidate.name, [
       opening.herd,
       flows.born,

@@ -120,7 +120,7 @@ pub fn fits_narrow(district: District, future: [Draw]) -> Bool {
     and (limit + 1) * rules.milk_value <= max_narrow
     and rules.hunger_line * rules.risk_per_point() < certain
     and chance_of(rules.birth_percent) < certain
-    and rules.restock_price <= max_narrow
+    and max(rules.restock_price, rules.living_cost) <= max_narrow
     and future.all(draw => district.history[draw.season].months.all(month => {
       max(month.fodder_cost, rules.living_cost + month.sale_price) <= max_narrow
     }))

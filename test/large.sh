@@ -8,6 +8,8 @@ check_agreement() {
   "$PROGRAM" --books "$@" > lanes.out
   "$PROGRAM" --books --plain "$@" > plain.out
   diff lanes.out plain.out
+  "$PROGRAM" "$@" > counts.out
+  sed '/ecommend/q' plain.out | diff counts.out -
 }
 
 cp -R "$example" long

@@ -13,3 +13,5 @@ if cmp -s out other; then echo "the seed changed nothing"; exit 1; fi
 
 # The real vector instructions give the plain version's answers.
 "$PROGRAM" "$example" --books --plain | cmp - out
+"$PROGRAM" "$example" > counts
+sed '/^Recommended/q' out | cmp - counts

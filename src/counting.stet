@@ -1,0 +1,132 @@
+// Counts the herds that stay viable and the bad seasons, without keeping any books.
+import ./cohort { Cohort, each_slot }
+import ./futures { Draw }
+import ./grazing { Grazing, Households }
+import ./outcomes { Outcome }
+import ./plain { District }
+import ./pricing { Policy }
+import ./rows { Lane, Row, max_total, width }
+import ./schedule { Schedule, batch_size }
+import ./terms { Terms }
+import ./units { Animals }
+
+// Returns an outcome for each policy.
+pub fn run_future(district: District, policies: [Policy], future: [Draw]) -> List<Outcome> {
+  require every draw in future { draw.season < district.history.size }
+  require every policy in policies { policy.awards.size == district.history.size }
+
+  tested claim same as plain.count_future
+
+  arrivals = policies.map(policy => futures.arrivals(policy, district.history, future))
+  if not terms.fits_wide(district) or arrivals.any(amounts => amounts.sum() > max_total) {
+    return plain.count_future(district, policies, future)
+  }
+
+  counts = if terms.fits_narrow(district, future) {
+    count<u16>(district, future, arrivals)
+  } else {
+    count<i32>(district, future, arrivals)
+  }
+
+  List.filled_by(policies.size, at => {
+    var outcome = Outcome {
+      herds: district.herds.size,
+      stayed_viable: counts.survivors[at].stayed,
+      ended_viable: counts.survivors[at].ended,
+    }
+
+    for season, draw in future {
+      award = policies[at].awards[draw.season]
+      bad = counts.bad_seasons[season]
+      outcome.bad_seasons += bad
+      if award.amount == 0 {
+        outcome.bad_unpaid += bad
+      } else if award.arrival_month >= district.history[draw.season].months.size {
+        outcome.bad_paid_late += bad
+      }
+    }
+
+    outcome
+  })
+}
+
+data Survivors { stayed: Size = 0, ended: Size = 0 }
+
+data Counts {
+  survivors: List<Survivors>,  // Each policy has its own.
+  bad_seasons: List<Size>,     // These are the households for which each season is bad.
+}
+
+// Up to 32 households. Any other lanes are left empty, and aren't counted.
+data Group<T: Lane> { households: Households, herds: Row<T>, used: u32 }
+
+inline fn Group.new(herds: [Animals], size: Size, household_at: fn(Size) -> Size) -> Group<T> {
+  var group = Group { households: [0; width], herds: rows.filled<T>(0), used: u32((1 << size) - 1) }
+  for k in 0..size {
+    household = household_at(k)
+    group.households[k] = u32.wrap(household)
+    group.herds[k] = T.from_int(herds[household])
+  }
+
+  group
+}
+
+simd fn count<T: Lane>(district: District, future: [Draw], arrivals: [List<Size>]) -> Counts {
+  (own_terms, wide_terms) = (Terms<T>.new(district, future), Terms<i32>.new(district, future))
+  schedules = arrivals.chunks(batch_size).map(batch => Schedule(batch, own_terms.bounds))
+  var survivors = List.filled(arrivals.size, Survivors {})
+  var bad_seasons = List.filled(future.size, Size(0))
+  var stocks = Cohort<T>.new()
+  for first in 0..district.herds.size by width {
+    size = min(district.herds.size - first, width)
+    group = Group<T>.new(district.herds, size, k => first + k)
+    count_bad_seasons(own_terms, group, edit bad_seasons)
+    for batch, payments in schedules {
+      follow(
+        own_terms,
+        wide_terms,
+        payments,
+        group,
+        edit stocks,
+        edit survivors[batch * batch_size..],
+      )
+    }
+  }
+
+  Counts { survivors, bad_seasons }
+}
+
+simd fn count_bad_seasons<T: Lane>(own_terms: Terms<T>, group: Group<T>, edit counts: [Size]) {
+  rules = copy own_terms.rules
+  for season, key in own_terms.keys {
+    hunger = Grazing(rules, key, group.households).total_hunger(rules, own_terms.months_of(season))
+    counts[season] += (rows.at_least(hunger, rules.bad_points) & group.used).count_ones()
+  }
+}
+
+// Takes the group through the future under a batch of policies.
+simd fn follow<T: Lane>(
+  own_terms: Terms<T>,
+  wide_terms: Terms<i32>,
+  payments: Schedule,
+  group: Group<T>,
+  edit stocks: Cohort<T>,
+  edit survivors: [Survivors],
+) {
+  viable_herd = own_terms.rules.viable_herd
+  slots = u64.max_value() >> (batch_size - payments.size)
+  var stayed = [group.used; batch_size]
+  stocks.start(slots, group.herds)
+  for season in 0..own_terms.keys.size {
+    stocks.live_season(slots, own_terms, wide_terms, payments, season, group.households)
+    each_slot(slots, slot => {
+      stayed[slot] &= rows.at_least(stocks.herds(slot), viable_herd)
+    })
+  }
+
+  each_slot(slots, slot => {
+    survivors[slot].stayed += stayed[slot].count_ones()
+    survivors[slot].ended += (rows.at_least(stocks.herds(slot), viable_herd)
+      & group.used).count_ones()
+  })
+}

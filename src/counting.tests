@@ -1,0 +1,39 @@
+import sim
+import ./herding { Herding }
+import ./pricing { Award }
+import ./samples { any_district, any_future, any_narrow_district, any_policy, goats, season_of }
+
+fn check_agreement(district: District, policies: [Policy], future: [Draw]) {
+  expect run_future(district, policies, future) == plain.count_future(district, policies, future)
+}
+
+test "the counts match the plain version's after every season" (is_narrow: Bool) {
+  (animals, money) = sim.one_of([(5, 5), (400, 5000), (rows.max_herd, 10_000_000)])
+  district = if is_narrow { any_narrow_district() } else { any_district(animals, money) }
+  policies = List.filled_by(Sim.below(4), _ => any_policy(district, money))
+  future = any_future(district, 5)
+  for seasons in 0..=future.size { check_agreement(district, policies, future[..seasons]) }
+}
+
+test "the counts match on either side of each limit of the lanes" {
+  herding = each(
+    goats(),
+    Herding { ..goats(), milk_value: each(163, 164, 2_500_000, 10_000_000) },
+    Herding { ..goats(), milk_value: 1, largest_herd: each(32_767, 32_768, 1_000_000) },
+    Herding { ..goats(), living_cost: each(63_534, 63_535) },
+    Herding { ..goats(), restock_price: each(65_534, 65_535, 65_536) },
+    Herding { ..goats(), birth_percent: 100 },
+    Herding { ..goats(), bare_death_percent: 100 },
+  )
+
+  herds: List<Animals> = [0, 60, 150, 399, herding.largest_herd]
+  district = District { history: [season_of([100, 100]), season_of([60, 0])], herds, herding }
+  policies = [0, 70_000, each(max_total / 4, max_total)].map(amount => Policy {
+    name: "policy",
+    premium: 1,
+    awards: List.filled(2, Award { amount, arrival_month: 1 }),
+  })
+
+  future = List.filled_by(4, at => Draw { season: Int(at == 2), key: 7 })
+  check_agreement(district, policies, future)
+}
