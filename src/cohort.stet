@@ -1,8 +1,7 @@
 // Follows a group of 32 households through a season under a batch of policies, without keeping
 // their books. herding.stet explains each step.
-import arrays
 import ./grazing { Grazing, Households, birth_chances }
-import ./rows { Lane, Row, width }
+import ./rows { Lane, Row, bit, each_bit, width }
 import ./schedule { Payment, Schedule, batch_size }
 import ./terms { MonthTerms, Rules, Terms }
 
@@ -11,9 +10,9 @@ pub data Stock<T: Lane> { herd: Row<T>, cash: Row<T>, fund: Row<T> }
 
 inline fn converted<T: Lane, U: Lane>(stock: Stock<T>) -> Stock<U> {
   Stock {
-    herd: arrays.map(stock.herd, n => U.from_wide(n.wide())),
-    cash: arrays.map(stock.cash, n => U.from_wide(n.wide())),
-    fund: arrays.map(stock.fund, n => U.from_wide(n.wide())),
+    herd: rows.filled_by(k => U.from_wide(stock.herd[k].wide())),
+    cash: rows.filled_by(k => U.from_wide(stock.cash[k].wide())),
+    fund: rows.filled_by(k => U.from_wide(stock.fund[k].wide())),
   }
 }
 
@@ -71,17 +70,6 @@ inline fn Stock.grow(edit self, rules: Rules<T>, chances: Row<T>, rolls: Row<T>)
   }
 }
 
-// Calls `visit` with each slot in the set.
-pub inline fn each_slot(slots: u64, visit: fn(Size)) {
-  var left = slots
-  while left != 0 {
-    visit(left.trailing_zeros())
-    left &= left - 1
-  }
-}
-
-pub inline fn bit(slot: Size) -> u64 { u64(1) << slot }
-
 // Each month goes through all the policies in turn. Their steps are independent, so the processor
 // overlaps them.
 simd fn live_season<T: Lane>(
@@ -105,13 +93,13 @@ simd fn live_season<T: Lane>(
     hunger = land.hunger(rules, month)
     milk = land.milk(rules, month)
     if rows.at_least(hunger, T.from_int(1)) == 0 {
-      each_slot(slots, slot => owned[slot].pay_for_living(rules.living_cost, milk, month.sale))
+      each_bit(slots, slot => owned[slot].pay_for_living(rules.living_cost, milk, month.sale))
       continue
     }
 
-    risk = arrays.map(hunger, points => points.times(rules.risk_per_point))
+    risk = rules.risk(hunger)
     rolls = land.death_rolls(at)
-    each_slot(slots, slot => {
+    each_bit(slots, slot => {
       var own = owned[slot]
       own.face_drought(month, hunger, risk, rolls)
       own.pay_for_living(rules.living_cost, milk, month.sale)
@@ -121,7 +109,7 @@ simd fn live_season<T: Lane>(
 
   chances = birth_chances(rules, land.total_hunger(rules, months))
   rolls = land.birth_rolls()
-  each_slot(slots, slot => owned[slot].grow(rules, chances, rolls))
+  each_bit(slots, slot => owned[slot].grow(rules, chances, rolls))
 }
 
 // A policy whose money is too much for a T moves to wide lanes, until enough of it is spent.
@@ -143,7 +131,7 @@ pub inline fn Cohort.new() -> Cohort<T> {
 }
 
 pub inline fn Cohort.start(edit self, slots: u64, herds: Row<T>) {
-  each_slot(slots, slot => { @owned[slot] = penniless(herds) })
+  each_bit(slots, slot => { @owned[slot] = penniless(herds) })
   @wide_slots = 0
 }
 
@@ -174,12 +162,12 @@ pub inline fn Cohort.live_season(
   if wide_slots == 0 { return }
 
   live_season(edit @wide, wide_slots, wide_terms, schedule, season, households)
-  each_slot(wide_slots, slot => {
+  each_bit(wide_slots, slot => {
     if rows.at_least(@wide[slot].cash, i32(max_cash + 1)) == 0 {
       @owned[slot] = converted(@wide[slot])
       @wide_slots &= ~bit(slot)
     } else {
-      @owned[slot].herd = arrays.map(@wide[slot].herd, herd => T.from_wide(herd))
+      @owned[slot].herd = rows.filled_by(k => T.from_wide(@wide[slot].herd[k]))
     }
   })
 }

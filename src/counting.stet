@@ -1,11 +1,13 @@
 // Counts the herds that stay viable and the bad seasons, without keeping any books.
-import ./cohort { Cohort, each_slot }
+import masks
+import ./cohort { Cohort }
 import ./futures { Draw }
-import ./grazing { Grazing, Households }
+import ./grazing { Households }
 import ./outcomes { Outcome }
 import ./plain { District }
 import ./pricing { Policy }
-import ./rows { Lane, Row, max_total, width }
+import ./rows { Lane, Row, each_bit, max_total, width }
+import ./safety
 import ./schedule { Schedule, batch_size }
 import ./terms { Terms }
 import ./units { Animals }
@@ -74,13 +76,13 @@ inline fn Group.new(herds: [Animals], size: Size, household_at: fn(Size) -> Size
 simd fn count<T: Lane>(district: District, future: [Draw], arrivals: [List<Size>]) -> Counts {
   (own_terms, wide_terms) = (Terms<T>.new(district, future), Terms<i32>.new(district, future))
   schedules = arrivals.chunks(batch_size).map(batch => Schedule(batch, own_terms.bounds))
-  var survivors = List.filled(arrivals.size, Survivors {})
   var bad_seasons = List.filled(future.size, Size(0))
+  at_risk = screen(district.herds, own_terms, edit bad_seasons)
+  safe = district.herds.size - at_risk.size
+  var survivors = List.filled(arrivals.size, Survivors { stayed: safe, ended: safe })
   var stocks = Cohort<T>.new()
-  for first in 0..district.herds.size by width {
-    size = min(district.herds.size - first, width)
-    group = Group<T>.new(district.herds, size, k => first + k)
-    count_bad_seasons(own_terms, group, edit bad_seasons)
+  for households in at_risk.chunks(width) {
+    group = Group<T>.new(district.herds, households.size, k => households[k])
     for batch, payments in schedules {
       follow(
         own_terms,
@@ -96,12 +98,26 @@ simd fn count<T: Lane>(district: District, future: [Draw], arrivals: [List<Size>
   Counts { survivors, bad_seasons }
 }
 
-simd fn count_bad_seasons<T: Lane>(own_terms: Terms<T>, group: Group<T>, edit counts: [Size]) {
-  rules = copy own_terms.rules
-  for season, key in own_terms.keys {
-    hunger = Grazing(rules, key, group.households).total_hunger(rules, own_terms.months_of(season))
-    counts[season] += (rows.at_least(hunger, rules.bad_points) & group.used).count_ones()
+// Returns the households that may fall short under some policy, and counts everyone's bad seasons.
+simd fn screen<T: Lane>(
+  herds: [Animals],
+  own_terms: Terms<T>,
+  edit bad_seasons: [Size],
+) -> List<Size> {
+  var at_risk = List<Size>()
+  for first in 0..herds.size by width {
+    group = Group<T>.new(herds, min(herds.size - first, width), k => first + k)
+    var safe_herds = [own_terms.rules.viable_herd; width]
+    safety.trace_back(own_terms, group.households, (season, line, is_bad) => {
+      bad_seasons[season] += (is_bad & group.used).count_ones()
+      safe_herds = line
+    })
+
+    is_short = masks.bitmask_x32(k => group.herds[k] < safe_herds[k])
+    each_bit(is_short & group.used, k => at_risk.push(first + k))
   }
+
+  at_risk
 }
 
 // Takes the group through the future under a batch of policies.
@@ -119,12 +135,12 @@ simd fn follow<T: Lane>(
   stocks.start(slots, group.herds)
   for season in 0..own_terms.keys.size {
     stocks.live_season(slots, own_terms, wide_terms, payments, season, group.households)
-    each_slot(slots, slot => {
+    each_bit(slots, slot => {
       stayed[slot] &= rows.at_least(stocks.herds(slot), viable_herd)
     })
   }
 
-  each_slot(slots, slot => {
+  each_bit(slots, slot => {
     survivors[slot].stayed += stayed[slot].count_ones()
     survivors[slot].ended += (rows.at_least(stocks.herds(slot), viable_herd)
       & group.used).count_ones()

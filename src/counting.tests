@@ -1,7 +1,10 @@
 import sim
 import ./herding { Herding }
 import ./pricing { Award }
-import ./samples { any_district, any_future, any_narrow_district, any_policy, goats, season_of }
+import ./samples {
+  any_district, any_future, any_marginal_district, any_narrow_district, any_policy, goats,
+  season_of,
+}
 
 fn check_agreement(district: District, policies: [Policy], future: [Draw]) {
   expect run_future(district, policies, future) == plain.count_future(district, policies, future)
@@ -13,6 +16,13 @@ test "the counts match the plain version's after every season" (is_narrow: Bool)
   policies = List.filled_by(Sim.below(4), _ => any_policy(district, money))
   future = any_future(district, 5)
   for seasons in 0..=future.size { check_agreement(district, policies, future[..seasons]) }
+}
+
+test "and they do where families live near the edge" (_run: u32) {
+  district = any_marginal_district()
+  price = district.herding.restock_price
+  policies = [0, price / 20, price].map(money => any_policy(district, money))
+  check_agreement(district, policies, any_future(district, 1 + Sim.below(8)))
 }
 
 test "the counts match on either side of each limit of the lanes" {

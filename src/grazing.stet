@@ -1,5 +1,4 @@
 // What a season brings to 32 households, one in each lane. It's the same under every policy.
-import arrays
 import ./luck
 import ./rows { Lane, Row, width }
 import ./terms { MonthTerms, Rules }
@@ -25,20 +24,22 @@ pub inline fn Grazing.new(rules: Rules<T>, season_key: u32, households: Househol
 
 inline fn Grazing.pasture(self, rules: Rules<T>, month: MonthTerms<T>) -> Row<T> {
   spread = T.from_int(rules.local_spread)
-  arrays.map(@lifts, lift => lift.plus(month.pasture).excess_over(spread))
+  rows.filled_by(k => @lifts[k].plus(month.pasture).excess_over(spread))
 }
 
 // How many points each household's pasture is below the hunger line.
 pub inline fn Grazing.hunger(self, rules: Rules<T>, month: MonthTerms<T>) -> Row<T> {
-  arrays.map(@pasture(rules, month), pasture => rules.hunger_line.excess_over(pasture))
+  pasture = @pasture(rules, month)
+  rows.filled_by(k => rules.hunger_line.excess_over(pasture[k]))
 }
 
 // What an animal's milk is worth. Rounding the remainder up adds less than a hundredth of a
 // shilling, so this is exact.
 pub inline fn Grazing.milk(self, rules: Rules<T>, month: MonthTerms<T>) -> Row<T> {
-  arrays.map(@pasture(rules, month), pasture => {
-    points = min(pasture, T.from_int(100))
-    points.times(rules.milk_per_point).plus(points.struck(rules.milk_remainder, T.from_int(0)))
+  pasture = @pasture(rules, month)
+  rows.filled_by(k => {
+    points = min(pasture[k], T.from_int(100))
+    points.times(rules.milk_per_point).plus(points.share(rules.milk_remainder))
   })
 }
 
@@ -54,15 +55,15 @@ pub inline fn Grazing.total_hunger(self, rules: Rules<T>, months: [MonthTerms<T>
 }
 
 pub inline fn birth_chances<T: Lane>(rules: Rules<T>, total_hunger: Row<T>) -> Row<T> {
-  arrays.map(total_hunger, total => {
-    if total >= rules.bad_points { T.from_int(0) } else { rules.birth_chance }
+  rows.filled_by(k => {
+    if total_hunger[k] >= rules.bad_points { T.from_int(0) } else { rules.birth_chance }
   })
 }
 
 pub inline fn Grazing.death_rolls(self, month: Size) -> Row<T> {
-  arrays.map(@keys, key => T.from_wide(luck.death_roll(key, month)))
+  rows.filled_by(k => T.from_wide(luck.death_roll(@keys[k], month)))
 }
 
 pub inline fn Grazing.birth_rolls(self) -> Row<T> {
-  arrays.map(@keys, key => T.from_wide(luck.birth_roll(key)))
+  rows.filled_by(k => T.from_wide(luck.birth_roll(@keys[k])))
 }

@@ -8,7 +8,7 @@ import ./samples { any_district }
 fn check_season<T: Lane>(district: District) {
   herding = district.herding
   season = district.history[0]
-  rules = Rules<T>.new(herding)
+  rules = Rules<T>.new(district)
   months = season.months.map(month => MonthTerms<T>.new(month, herding))
   key = u32(Sim.below(1 << 32))
   households = arrays.map([0; width], _ => u32(Sim.below(1 << 32)))

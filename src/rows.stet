@@ -35,6 +35,9 @@ pub trait Lane: Plain + Ordered {
   // This is `luck.count_struck`.
   struck(self, chance: Self, roll: Self) -> Self
 
+  // This number times `chance / certain`, rounded down. Both are below `certain`.
+  share(self, chance: Self) -> Self
+
   // How many this money pays for, up to `most`, and what they cost.
   afford(self, price: Self.Divisor, most: Self) -> (Self, Self)
 
@@ -49,9 +52,27 @@ pub type Row<T> = [T; width]
 
 pub inline fn filled<T: Lane>(n: Int) -> Row<T> { [T.from_int(n); width] }
 
+// `arrays.map` would do the first lane by itself.
+pub inline fn filled_by<T: Lane>(lane: fn(masks.Lane32) -> T) -> Row<T> {
+  var row = filled<T>(0)
+  for k in 0..width { row[k] = lane(k) }
+  row
+}
+
 // Returns a bit for each lane, which is set if the lane's number is at least `least`.
 pub inline fn at_least<T: Lane>(row: Row<T>, least: T) -> u32 {
   masks.bitmask_x32(k => row[k] >= least)
+}
+
+pub inline fn bit(position: Size) -> u64 { u64(1) << position }
+
+// Calls `visit` with the position of each bit that's set.
+pub inline fn each_bit(bits: u64, visit: fn(Size)) {
+  var left = bits
+  while left != 0 {
+    visit(left.trailing_zeros())
+    left &= left - 1
+  }
 }
 
 pub type WideDivisor { price: i32, inverse: F32 }
@@ -73,6 +94,7 @@ pub i32 is Lane {
   inline fn times(self, other: i32) -> i32 { self *% other }
   inline fn excess_over(self, other: i32) -> i32 { max(self -% other, 0) }
   inline fn struck(self, chance: i32, roll: i32) -> i32 { (self *% chance +% roll) >> 16 }
+  inline fn share(self, chance: i32) -> i32 { i32((u32.wrap(self) *% u32.wrap(chance)) >> 16) }
 
   // The estimate is short by about one part in a million, so for counts up to `max_herd`, it's at
   // most one too low.
@@ -127,6 +149,8 @@ pub u16 is Lane {
   inline fn minus(self, other: u16) -> u16 { self -% other }
   inline fn times(self, other: u16) -> u16 { self *% other }
   inline fn excess_over(self, other: u16) -> u16 { @saturating_sub(other) }
+
+  inline fn share(self, chance: u16) -> u16 { high_half(self, chance) }
 
   // The roll adds one if it carries out of the product's low half.
   inline fn struck(self, chance: u16, roll: u16) -> u16 {

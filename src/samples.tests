@@ -125,6 +125,39 @@ pub fn any_narrow_district() -> District {
   district
 }
 
+// One in which families live near the edge, so that a payout or an animal can decide their fate.
+pub fn any_marginal_district() -> District {
+  price = sim.one_of([3, 40, 4000, 200_000])
+  history = List.filled_by(1 + Sim.below(4), _ => {
+    level = sim.one_of([35, 60, 90, 120])
+    months = List.filled_by(any_between(1, 7), _ => Month {
+      pasture: level + Sim.below(20),
+      fodder_cost: 1 + Sim.below(price / 20 + 1),
+      sale_price: 1 + price / 4 + Sim.below(price),
+    })
+
+    Season { name: "season", months }
+  })
+
+  viable_herd = any_between(1, 60)
+  living_cost = Sim.below(2 * price)
+  rules = Herding {
+    viable_herd,
+    largest_herd: viable_herd + any_between(0, 200),
+    living_cost,
+    milk_value: Sim.below(living_cost / viable_herd + 2),
+    restock_price: 1 + price / 2 + Sim.below(price),
+    birth_percent: any_between(0, 60),
+    hunger_line: 65,
+    bare_death_percent: any_between(0, 40),
+    bad_season_percent: any_between(1, 40),
+    local_spread: any_between(0, 30),
+  }
+
+  herds = List.filled_by(any_between(1, 70), _ => Animals(Sim.below(3 * viable_herd)))
+  District { history, herds, herding: rules }
+}
+
 pub fn any_future(district: District, seasons: Size) -> List<Draw> {
   List.filled_by(seasons, _ => Draw {
     season: Sim.below(district.history.size),

@@ -4,7 +4,7 @@ import ./herding { Herding, chance_of }
 import ./history { Month, max_season_months }
 import ./luck { certain }
 import ./plain { District }
-import ./rows { Lane, max_herd, max_narrow, max_total }
+import ./rows { Lane, Row, max_herd, max_narrow, max_total }
 import ./units { Pasture, Price }
 
 pub data Rules<T: Lane> {
@@ -16,12 +16,17 @@ pub data Rules<T: Lane> {
   milk_remainder: T,  // and this chance of another.
   living_cost: T,
   birth_chance: T,
+  newborn_share: T,  // After births, at least this much of a herd is newborn,
+  parent_share: T,   // and at least this much isn't.
   largest_herd: T,
+  out_of_reach: T,  // No herd is ever this large.
   viable_herd: T,
   restock: T.Divisor,
 }
 
-pub fn Rules.new(rules: Herding) -> Rules<T> {
+pub fn Rules.new(district: District) -> Rules<T> {
+  rules = district.herding
+  births = chance_of(rules.birth_percent)
   unreachable = max_season_months * rules.hunger_line + 1
   per_point = rules.risk_per_point()
   bad_points = if per_point > 0 {
@@ -38,11 +43,18 @@ pub fn Rules.new(rules: Herding) -> Rules<T> {
     milk_per_point: T.from_int(rules.milk_value / 100),
     milk_remainder: T.from_int((rules.milk_value % 100 * certain).ceil_div(100)),
     living_cost: T.from_int(rules.living_cost),
-    birth_chance: T.from_int(chance_of(rules.birth_percent)),
+    birth_chance: T.from_int(births),
+    newborn_share: T.from_int(certain * births / (certain + births)),
+    parent_share: T.from_int((certain * certain - 1) / (certain + births)),
     largest_herd: T.from_int(rules.largest_herd),
+    out_of_reach: T.from_int(herd_limit(district) + 1),
     viable_herd: T.from_int(rules.viable_herd),
     restock: T.divisor(rules.restock_price),
   }
+}
+
+pub inline fn Rules.risk(self, hunger: Row<T>) -> Row<T> {
+  rows.filled_by(k => hunger[k].times(@risk_per_point))
 }
 
 pub data MonthTerms<T: Lane> {
@@ -88,13 +100,7 @@ pub fn Terms.new(district: District, future: [Draw]) -> Terms<T> {
     bounds.push(months.size)
   }
 
-  Terms {
-    rules: Rules(district.herding),
-    keys: future.map(draw => draw.key),
-    months,
-    bounds,
-    best_sale,
-  }
+  Terms { rules: Rules(district), keys: future.map(draw => draw.key), months, bounds, best_sale }
 }
 
 pub inline fn Terms.months_of(self, season: Size) -> [MonthTerms<T>] {
