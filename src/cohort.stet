@@ -2,7 +2,7 @@
 // their books. herding.stet explains each step.
 import ./grazing { Grazing, Households, birth_chances }
 import ./rows { Lane, Row, bit, each_bit, width }
-import ./schedule { Payment, Schedule, batch_size }
+import ./schedule { Fork, Payment, Schedule, batch_size }
 import ./terms { MonthTerms, Rules, Terms }
 
 // What the group owns under one policy. `cash` is the fund and the savings together.
@@ -130,9 +130,18 @@ pub inline fn Cohort.new() -> Cohort<T> {
   }
 }
 
-pub inline fn Cohort.start(edit self, slots: u64, herds: Row<T>) {
-  each_bit(slots, slot => { @owned[slot] = penniless(herds) })
+// The first policy starts with these herds, and the others fork from it.
+pub inline fn Cohort.start(edit self, herds: Row<T>) {
+  @owned[0] = penniless(herds)
   @wide_slots = 0
+}
+
+pub inline fn Cohort.fork(edit self, fork: Fork) {
+  @owned[fork.slot] = @owned[fork.parent]
+  if @wide_slots & bit(fork.parent) != 0 {
+    @wide[fork.slot] = @wide[fork.parent]
+    @wide_slots |= bit(fork.slot)
+  }
 }
 
 pub inline fn Cohort.herds(self, slot: Size) -> Row<T> { @owned[slot].herd }

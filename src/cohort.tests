@@ -13,6 +13,18 @@ fn Stock.holdings(self, k: Size) -> Holdings {
   Holdings { herd: Int(@herd[k].wide()), fund, savings: @cash[k].wide() - fund }
 }
 
+// The followed policy that stands for this one.
+fn leader_of(slot: Size, followed: u64, payments: Schedule, seasons: Size) -> Size {
+  var leader = slot
+  for season in reverse 0..=seasons {
+    for fork in payments.forks.run(season) {
+      if fork.slot == leader and followed & bit(leader) == 0 { leader = fork.parent }
+    }
+  }
+
+  leader
+}
+
 // Compares each household's holdings with the plain version's after every season. Returns how many
 // times a policy was left in wide lanes.
 fn check_seasons<T: Lane>(district: District, policies: [Policy], future: [Draw]) -> Int {
@@ -23,23 +35,28 @@ fn check_seasons<T: Lane>(district: District, policies: [Policy], future: [Draw]
   var households = [u32(0); width], row = rows.filled<T>(0)
   for k, herd in herds { (households[k], row[k]) = (u32(k), T.from_int(herd)) }
 
-  slots = bit(policies.size) - 1
-  var cohort = Cohort<T>.new(), times_wide = 0
-  cohort.start(slots, row)
+  var cohort = Cohort<T>.new(), times_wide = 0, slots = bit(0)
+  cohort.start(row)
   var expected = policies.map(_ => herds.map(herd => Holdings { herd }))
   for at, draw in future {
+    for fork in payments.forks.run(at) {
+      cohort.fork(fork)
+      slots |= bit(fork.slot)
+    }
+
     cohort.live_season(slots, lane_terms, wide_terms, payments, at, households)
     times_wide += cohort.wide_slots.count_ones()
     for slot, amounts in arrivals {
       arriving = amounts[lane_terms.bounds[at]..lane_terms.bounds[at + 1]]
-      is_wide = cohort.wide_slots & bit(slot) != 0
-      stock = if is_wide { cohort.wide[slot] } else { converted<T, i32>(cohort.owned[slot]) }
+      leader = leader_of(slot, slots, payments, future.size)
+      is_wide = cohort.wide_slots & bit(leader) != 0
+      stock = if is_wide { cohort.wide[leader] } else { converted<T, i32>(cohort.owned[leader]) }
       for k, edit holdings in expected[slot] {
         own = luck.draw(draw.key, k, district.herding.local_spread)
         season = district.history[draw.season]
         holdings = district.herding.live_season(holdings, season, arriving, own).closing
         expect stock.holdings(k) == holdings
-        expect cohort.herds(slot)[k].wide() == holdings.herd
+        expect cohort.herds(leader)[k].wide() == holdings.herd
       }
     }
   }

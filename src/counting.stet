@@ -63,7 +63,12 @@ data Counts {
 data Group<T: Lane> { households: Households, herds: Row<T>, used: u32 }
 
 inline fn Group.new(herds: [Animals], size: Size, household_at: fn(Size) -> Size) -> Group<T> {
-  var group = Group { households: [0; width], herds: rows.filled<T>(0), used: u32((1 << size) - 1) }
+  var group = Group {
+    households: [0; width],
+    herds: rows.filled<T>(0),
+    used: u32(rows.first_bits(size)),
+  }
+
   for k in 0..size {
     household = household_at(k)
     group.households[k] = u32.wrap(household)
@@ -130,10 +135,16 @@ simd fn follow<T: Lane>(
   edit survivors: [Survivors],
 ) {
   viable_herd = own_terms.rules.viable_herd
-  slots = u64.max_value() >> (batch_size - payments.size)
-  var stayed = [group.used; batch_size]
-  stocks.start(slots, group.herds)
-  for season in 0..own_terms.keys.size {
+  seasons = own_terms.keys.size
+  var stayed = [group.used; batch_size], ended = [u32(0); batch_size], slots = rows.bit(0)
+  stocks.start(group.herds)
+  for season in 0..seasons {
+    for fork in payments.forks.run(season) {
+      stocks.fork(fork)
+      stayed[fork.slot] = stayed[fork.parent]
+      slots |= rows.bit(fork.slot)
+    }
+
     stocks.live_season(slots, own_terms, wide_terms, payments, season, group.households)
     each_bit(slots, slot => {
       stayed[slot] &= rows.at_least(stocks.herds(slot), viable_herd)
@@ -141,8 +152,15 @@ simd fn follow<T: Lane>(
   }
 
   each_bit(slots, slot => {
-    survivors[slot].stayed += stayed[slot].count_ones()
-    survivors[slot].ended += (rows.at_least(stocks.herds(slot), viable_herd)
-      & group.used).count_ones()
+    ended[slot] = rows.at_least(stocks.herds(slot), viable_herd) & group.used
   })
+
+  for fork in payments.forks.run(seasons) {
+    (stayed[fork.slot], ended[fork.slot]) = (stayed[fork.parent], ended[fork.parent])
+  }
+
+  for slot in 0..payments.size {
+    survivors[slot].stayed += stayed[slot].count_ones()
+    survivors[slot].ended += ended[slot].count_ones()
+  }
 }

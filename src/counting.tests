@@ -25,6 +25,27 @@ test "and they do where families live near the edge" (_run: u32) {
   check_agreement(district, policies, any_future(district, 1 + Sim.below(8)))
 }
 
+// Each is an earlier one with one season's award changed, if that.
+fn related_policies(district: District, count: Size) -> List<Policy> {
+  price = district.herding.restock_price
+  var policies: List<Policy> = [any_policy(district, price / 4)]
+  while policies.size < count {
+    var policy = policies[Sim.below(policies.size)]
+    amount = sim.one_of([0, 3 * price, 20 * price])
+    policy.awards[Sim.below(district.history.size)] = Award { amount, arrival_month: Sim.below(3) }
+    policies.push(policy)
+  }
+
+  policies
+}
+
+test "and where many policies pay alike for a while" (_run: u32) {
+  var district = any_marginal_district()
+  district.herds.truncate(6)
+  policies = related_policies(district, sim.one_of([9, batch_size, batch_size + 1, 140]))
+  check_agreement(district, policies, any_future(district, 4))
+}
+
 test "the counts match on either side of each limit of the lanes" {
   herding = each(
     goats(),

@@ -66,6 +66,10 @@ pub inline fn at_least<T: Lane>(row: Row<T>, least: T) -> u32 {
 
 pub inline fn bit(position: Size) -> u64 { u64(1) << position }
 
+pub inline fn first_bits(count: Size) -> u64 {
+  if count == 0 { 0 } else { u64.max_value() >> (64 - count) }
+}
+
 // Calls `visit` with the position of each bit that's set.
 pub inline fn each_bit(bits: u64, visit: fn(Size)) {
   var left = bits
