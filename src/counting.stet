@@ -20,9 +20,8 @@ pub fn run_future(district: District, policies: [Policy], future: [Draw]) -> Lis
   tested claim same as plain.count_future
 
   arrivals = policies.map(policy => futures.arrivals(policy, district.history, future))
-  if not terms.fits_wide(district) or arrivals.any(amounts => amounts.sum() > max_total) {
-    return plain.count_future(district, policies, future)
-  }
+  fits = terms.fits_wide(district) and arrivals.all(amounts => amounts.sum() <= max_total)
+  if not fits or future.is_empty() { return plain.count_future(district, policies, future) }
 
   counts = if terms.fits_narrow(district, future) {
     count<u16>(district, future, arrivals)
@@ -54,6 +53,11 @@ pub fn run_future(district: District, policies: [Policy], future: [Draw]) -> Lis
 
 data Survivors { stayed: Size = 0, ended: Size = 0 }
 
+inline fn Survivors.add(edit self, stayed: Size, ended: Size) {
+  @stayed += stayed
+  @ended += ended
+}
+
 data Counts {
   survivors: List<Survivors>,  // Each policy has its own.
   bad_seasons: List<Size>,     // These are the households for which each season is bad.
@@ -78,40 +82,38 @@ inline fn Group.new(herds: [Animals], size: Size, household_at: fn(Size) -> Size
   group
 }
 
-simd fn count<T: Lane>(district: District, future: [Draw], arrivals: [List<Size>]) -> Counts {
+// The households are screened and sorted this many at a time, which bounds the memory that it
+// takes.
+const block_size = 1 << 13
+
+fn count<T: Lane>(district: District, future: [Draw], arrivals: [List<Size>]) -> Counts {
   (own_terms, wide_terms) = (Terms<T>.new(district, future), Terms<i32>.new(district, future))
   schedules = arrivals.chunks(batch_size).map(batch => Schedule(batch, own_terms.bounds))
   var bad_seasons = List.filled(future.size, Size(0))
-  at_risk = screen(district.herds, own_terms, edit bad_seasons)
-  safe = district.herds.size - at_risk.size
-  var survivors = List.filled(arrivals.size, Survivors { stayed: safe, ended: safe })
-  var stocks = Cohort<T>.new()
-  for households in at_risk.chunks(width) {
-    group = Group<T>.new(district.herds, households.size, k => households[k])
-    for batch, payments in schedules {
-      follow(
-        own_terms,
-        wide_terms,
-        payments,
-        group,
-        edit stocks,
-        edit survivors[batch * batch_size..],
-      )
-    }
+  var survivors = List.filled(arrivals.size, Survivors {})
+  for first in 0..district.herds.size by block_size {
+    end = min(first + block_size, district.herds.size)
+    at_risk = screen(district.herds[..end], first, own_terms, edit bad_seasons)
+    safe = end - first - at_risk.size
+    for edit each_one in survivors { each_one.add(safe, safe) }
+    follow_all(district.herds, at_risk, own_terms, wide_terms, schedules, edit survivors)
   }
 
   Counts { survivors, bad_seasons }
 }
 
-// Returns the households that may fall short under some policy, and counts everyone's bad seasons.
+// Returns the households from `first` on that may fall short under some policy, and counts
+// everyone's bad seasons. They're ordered by how far short of safety they start, so that a group's
+// households are alike, and their fates are settled at about the same time.
 simd fn screen<T: Lane>(
   herds: [Animals],
+  first: Size,
   own_terms: Terms<T>,
   edit bad_seasons: [Size],
 ) -> List<Size> {
-  var at_risk = List<Size>()
-  for first in 0..herds.size by width {
-    group = Group<T>.new(herds, min(herds.size - first, width), k => first + k)
+  var at_risk = List<(Size, u8)>()
+  for start in first..herds.size by width {
+    group = Group<T>.new(herds, min(herds.size - start, width), k => start + k)
     var safe_herds = [own_terms.rules.viable_herd; width]
     safety.trace_back(own_terms, group.households, (season, line, is_bad) => {
       bad_seasons[season] += (is_bad & group.used).count_ones()
@@ -119,48 +121,86 @@ simd fn screen<T: Lane>(
     })
 
     is_short = masks.bitmask_x32(k => group.herds[k] < safe_herds[k])
-    each_bit(is_short & group.used, k => at_risk.push(first + k))
+    each_bit(is_short & group.used, k => {
+      at_risk.push((start + k, u8(256 * group.herds[k].wide() / safe_herds[k].wide())))
+    })
   }
 
-  at_risk
+  at_risk.sort_by_int(((_, share)) => share)
+  at_risk.map(((household, _)) => household)
 }
 
-// Takes the group through the future under a batch of policies.
+simd fn follow_all<T: Lane>(
+  herds: [Animals],
+  at_risk: [Size],
+  own_terms: Terms<T>,
+  wide_terms: Terms<i32>,
+  schedules: [Schedule],
+  edit survivors: [Survivors],
+) {
+  var stocks = Cohort<T>.new()
+
+  // Each season has those of its start, and the last are for the future's end.
+  var safe_herds = List.filled(own_terms.keys.size + 1, [own_terms.rules.viable_herd; width])
+  for households in at_risk.chunks(width) {
+    group = Group<T>.new(herds, households.size, k => households[k])
+    safety.trace_back(own_terms, group.households, (season, line, _) => {
+      safe_herds[season] = line
+    })
+
+    for batch, payments in schedules {
+      follow(
+        own_terms,
+        wide_terms,
+        payments,
+        group,
+        safe_herds,
+        edit stocks,
+        edit survivors[batch * batch_size..],
+      )
+    }
+  }
+}
+
+// Takes the group through the future under a batch of policies. It drops a policy as soon as every
+// household's fate under it is settled.
 simd fn follow<T: Lane>(
   own_terms: Terms<T>,
   wide_terms: Terms<i32>,
   payments: Schedule,
   group: Group<T>,
+  safe_herds: [Row<T>],
   edit stocks: Cohort<T>,
   edit survivors: [Survivors],
 ) {
   viable_herd = own_terms.rules.viable_herd
   seasons = own_terms.keys.size
-  var stayed = [group.used; batch_size], ended = [u32(0); batch_size], slots = rows.bit(0)
+
+  // These are the lanes that have been viable so far, and those that are sure to be from now on.
+  var stayed = [group.used; batch_size], safe = [u32(0); batch_size]
+  var slots = rows.bit(0)
   stocks.start(group.herds)
-  for season in 0..seasons {
+  for season in 0..=seasons {
     for fork in payments.forks.run(season) {
+      (stayed[fork.slot], safe[fork.slot]) = (stayed[fork.parent], safe[fork.parent])
+      if slots & rows.bit(fork.parent) == 0 { continue }
       stocks.fork(fork)
-      stayed[fork.slot] = stayed[fork.parent]
       slots |= rows.bit(fork.slot)
     }
 
+    if slots == 0 or season == seasons { continue }
+
     stocks.live_season(slots, own_terms, wide_terms, payments, season, group.households)
+    line = copy safe_herds[season + 1]
     each_bit(slots, slot => {
-      stayed[slot] &= rows.at_least(stocks.herds(slot), viable_herd)
+      herds = stocks.herds(slot)
+      stayed[slot] &= rows.at_least(herds, viable_herd)
+      safe[slot] |= masks.bitmask_x32(k => herds[k] >= line[k]) & group.used
+      slots ^= u64(safe[slot] == group.used) << slot
     })
   }
 
-  each_bit(slots, slot => {
-    ended[slot] = rows.at_least(stocks.herds(slot), viable_herd) & group.used
-  })
-
-  for fork in payments.forks.run(seasons) {
-    (stayed[fork.slot], ended[fork.slot]) = (stayed[fork.parent], ended[fork.parent])
-  }
-
   for slot in 0..payments.size {
-    survivors[slot].stayed += stayed[slot].count_ones()
-    survivors[slot].ended += ended[slot].count_ones()
+    survivors[slot].add((stayed[slot] & safe[slot]).count_ones(), safe[slot].count_ones())
   }
 }
