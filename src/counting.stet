@@ -3,6 +3,7 @@ import masks
 import ./cohort { Cohort }
 import ./futures { Draw }
 import ./grazing { Households }
+import ./hope
 import ./outcomes { Outcome }
 import ./plain { District }
 import ./pricing { Policy }
@@ -63,6 +64,9 @@ data Counts {
   bad_seasons: List<Size>,     // These are the households for which each season is bad.
 }
 
+// Up to 64 policies.
+data Batch<T: Lane> { payments: Schedule, least_herds: List<[T; batch_size]> }
+
 // Up to 32 households. Any other lanes are left empty, and aren't counted.
 data Group<T: Lane> { households: Households, herds: Row<T>, used: u32 }
 
@@ -88,7 +92,11 @@ const block_size = 1 << 13
 
 fn count<T: Lane>(district: District, future: [Draw], arrivals: [List<Size>]) -> Counts {
   (own_terms, wide_terms) = (Terms<T>.new(district, future), Terms<i32>.new(district, future))
-  schedules = arrivals.chunks(batch_size).map(batch => Schedule(batch, own_terms.bounds))
+  batches = arrivals.chunks(batch_size).map(amounts => {
+    payments = Schedule(amounts, own_terms.bounds)
+    Batch { least_herds: hope.least_herds(district, future, own_terms, payments), payments }
+  })
+
   var bad_seasons = List.filled(future.size, Size(0))
   var survivors = List.filled(arrivals.size, Survivors {})
   for first in 0..district.herds.size by block_size {
@@ -96,7 +104,7 @@ fn count<T: Lane>(district: District, future: [Draw], arrivals: [List<Size>]) ->
     at_risk = screen(district.herds[..end], first, own_terms, edit bad_seasons)
     safe = end - first - at_risk.size
     for edit each_one in survivors { each_one.add(safe, safe) }
-    follow_all(district.herds, at_risk, own_terms, wide_terms, schedules, edit survivors)
+    follow_all(district.herds, at_risk, own_terms, wide_terms, batches, edit survivors)
   }
 
   Counts { survivors, bad_seasons }
@@ -135,7 +143,7 @@ simd fn follow_all<T: Lane>(
   at_risk: [Size],
   own_terms: Terms<T>,
   wide_terms: Terms<i32>,
-  schedules: [Schedule],
+  batches: [Batch<T>],
   edit survivors: [Survivors],
 ) {
   var stocks = Cohort<T>.new()
@@ -148,15 +156,15 @@ simd fn follow_all<T: Lane>(
       safe_herds[season] = line
     })
 
-    for batch, payments in schedules {
+    for at, batch in batches {
       follow(
         own_terms,
         wide_terms,
-        payments,
+        batch,
         group,
         safe_herds,
         edit stocks,
-        edit survivors[batch * batch_size..],
+        edit survivors[at * batch_size..],
       )
     }
   }
@@ -167,7 +175,7 @@ simd fn follow_all<T: Lane>(
 simd fn follow<T: Lane>(
   own_terms: Terms<T>,
   wide_terms: Terms<i32>,
-  payments: Schedule,
+  batch: Batch<T>,
   group: Group<T>,
   safe_herds: [Row<T>],
   edit stocks: Cohort<T>,
@@ -181,7 +189,7 @@ simd fn follow<T: Lane>(
   var slots = rows.bit(0)
   stocks.start(group.herds)
   for season in 0..=seasons {
-    for fork in payments.forks.run(season) {
+    for fork in batch.payments.forks.run(season) {
       (stayed[fork.slot], safe[fork.slot]) = (stayed[fork.parent], safe[fork.parent])
       if slots & rows.bit(fork.parent) == 0 { continue }
       stocks.fork(fork)
@@ -190,17 +198,19 @@ simd fn follow<T: Lane>(
 
     if slots == 0 or season == seasons { continue }
 
-    stocks.live_season(slots, own_terms, wide_terms, payments, season, group.households)
+    stocks.live_season(slots, own_terms, wide_terms, batch.payments, season, group.households)
     line = copy safe_herds[season + 1]
+    least_herds = batch.least_herds[season + 1]
     each_bit(slots, slot => {
       herds = stocks.herds(slot)
       stayed[slot] &= rows.at_least(herds, viable_herd)
       safe[slot] |= masks.bitmask_x32(k => herds[k] >= line[k]) & group.used
-      slots ^= u64(safe[slot] == group.used) << slot
+      has_hope = rows.at_least(herds, least_herds[slot]) & group.used
+      slots ^= u64(has_hope & ~safe[slot] == 0) << slot
     })
   }
 
-  for slot in 0..payments.size {
+  for slot in 0..batch.payments.size {
     survivors[slot].add((stayed[slot] & safe[slot]).count_ones(), safe[slot].count_ones())
   }
 }
