@@ -1,4 +1,4 @@
-// Follows a group of 32 households through a season under a batch of policies, without keeping
+// Follows a group of 64 households through a season under a batch of policies, without keeping
 // their books. herding.stet explains each step.
 import ./grazing { Grazing, Households, birth_chances }
 import ./rows { Lane, Row, bit, each_bit, width }

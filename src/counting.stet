@@ -67,14 +67,14 @@ data Counts {
 // Up to 64 policies.
 data Batch<T: Lane> { payments: Schedule, least_herds: List<[T; batch_size]> }
 
-// Up to 32 households. Any other lanes are left empty, and aren't counted.
-data Group<T: Lane> { households: Households, herds: Row<T>, used: u32 }
+// Up to 64 households. Any other lanes are left empty, and aren't counted.
+data Group<T: Lane> { households: Households, herds: Row<T>, used: u64 }
 
 inline fn Group.new(herds: [Animals], size: Size, household_at: fn(Size) -> Size) -> Group<T> {
   var group = Group {
     households: [0; width],
     herds: rows.filled<T>(0),
-    used: u32(rows.first_bits(size)),
+    used: rows.first_bits(size),
   }
 
   for k in 0..size {
@@ -128,7 +128,7 @@ simd fn screen<T: Lane>(
       safe_herds = line
     })
 
-    is_short = masks.bitmask_x32(k => group.herds[k] < safe_herds[k])
+    is_short = masks.bitmask_x64(k => group.herds[k] < safe_herds[k])
     each_bit(is_short & group.used, k => {
       at_risk.push((start + k, u8(256 * group.herds[k].wide() / safe_herds[k].wide())))
     })
@@ -185,7 +185,7 @@ simd fn follow<T: Lane>(
   seasons = own_terms.keys.size
 
   // These are the lanes that have been viable so far, and those that are sure to be from now on.
-  var stayed = [group.used; batch_size], safe = [u32(0); batch_size]
+  var stayed = [group.used; batch_size], safe = [u64(0); batch_size]
   var slots = rows.bit(0)
   stocks.start(group.herds)
   for season in 0..=seasons {
@@ -204,7 +204,7 @@ simd fn follow<T: Lane>(
     each_bit(slots, slot => {
       herds = stocks.herds(slot)
       stayed[slot] &= rows.at_least(herds, viable_herd)
-      safe[slot] |= masks.bitmask_x32(k => herds[k] >= line[k]) & group.used
+      safe[slot] |= masks.bitmask_x64(k => herds[k] >= line[k]) & group.used
       has_hope = rows.at_least(herds, least_herds[slot]) & group.used
       slots ^= u64(has_hope & ~safe[slot] == 0) << slot
     })

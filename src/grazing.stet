@@ -1,4 +1,4 @@
-// What a season brings to 32 households, one in each lane. It's the same under every policy.
+// What a season brings to 64 households, one in each lane. It's the same under every policy.
 import ./luck
 import ./rows { Lane, Row, width }
 import ./terms { MonthTerms, Rules }

@@ -45,7 +45,8 @@ pub trait Lane: Plain + Ordered {
   raise_to(self, need: Self, price: Self.Divisor, most: Self) -> (Self, Self)
 }
 
-pub const width = 32
+// A row of u16s is two vectors with AVX-512. Their steps overlap, and share the work around them.
+pub const width = 64
 
 // One number for each household of a group.
 pub type Row<T> = [T; width]
@@ -53,15 +54,15 @@ pub type Row<T> = [T; width]
 pub inline fn filled<T: Lane>(n: Int) -> Row<T> { [T.from_int(n); width] }
 
 // `arrays.map` would do the first lane by itself.
-pub inline fn filled_by<T: Lane>(lane: fn(masks.Lane32) -> T) -> Row<T> {
+pub inline fn filled_by<T: Lane>(lane: fn(masks.Lane64) -> T) -> Row<T> {
   var row = filled<T>(0)
   for k in 0..width { row[k] = lane(k) }
   row
 }
 
 // Returns a bit for each lane, which is set if the lane's number is at least `least`.
-pub inline fn at_least<T: Lane>(row: Row<T>, least: T) -> u32 {
-  masks.bitmask_x32(k => row[k] >= least)
+pub inline fn at_least<T: Lane>(row: Row<T>, least: T) -> u64 {
+  masks.bitmask_x64(k => row[k] >= least)
 }
 
 pub inline fn bit(position: Size) -> u64 { u64(1) << position }

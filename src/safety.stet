@@ -64,7 +64,7 @@ inline fn Line.undo_deaths(edit self, rules: Rules<T>, risk: Row<T>, rolls: Row<
 pub inline fn trace_back<T: Lane>(
   terms: Terms<T>,
   households: Households,
-  visit: fn(Size, Row<T>, u32),
+  visit: fn(Size, Row<T>, u64),
 ) {
   rules = copy terms.rules
   var line = Line { herd: rows.filled<T>(0), savings: rows.filled<T>(0) }

@@ -154,7 +154,7 @@ pub fn any_marginal_district() -> District {
     local_spread: any_between(0, 30),
   }
 
-  herds = List.filled_by(any_between(1, 70), _ => Animals(Sim.below(3 * viable_herd)))
+  herds = List.filled_by(any_between(1, 140), _ => Animals(Sim.below(3 * viable_herd)))
   District { history, herds, herding: rules }
 }
 
