@@ -90,13 +90,13 @@ simd fn live_season<T: Lane>(
     }
 
     // In most months no household's animals are hungry.
-    hunger = land.hunger(rules, month)
     milk = land.milk(rules, month)
-    if rows.at_least(hunger, T.from_int(1)) == 0 {
+    if not month.is_lean {
       each_bit(slots, slot => owned[slot].pay_for_living(rules.living_cost, milk, month.sale))
       continue
     }
 
+    hunger = land.hunger(rules, month)
     risk = rules.risk(hunger)
     rolls = land.death_rolls(at)
     each_bit(slots, slot => {

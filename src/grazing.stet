@@ -47,6 +47,7 @@ pub inline fn Grazing.milk(self, rules: Rules<T>, month: MonthTerms<T>) -> Row<T
 pub inline fn Grazing.total_hunger(self, rules: Rules<T>, months: [MonthTerms<T>]) -> Row<T> {
   var total = rows.filled<T>(0)
   for month in months {
+    if not month.is_lean { continue }
     hunger = @hunger(rules, month)
     for k in 0..width { total[k] = total[k].plus(hunger[k]) }
   }

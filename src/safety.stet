@@ -7,9 +7,8 @@
 // fund, since a fund can only feed animals, spare a sale or restock. So the line holds under every
 // policy, and where it's too cautious, it only costs time.
 import ./grazing { Grazing, Households, birth_chances }
-import ./luck { certain }
 import ./rows { Lane, Row, width }
-import ./terms { Rules, Terms }
+import ./terms { MonthTerms, Rules, Terms }
 
 // Once the herd is `out_of_reach`, it stays there.
 data Line<T: Lane> { herd: Row<T>, savings: Row<T> }
@@ -48,14 +47,23 @@ inline fn Line.undo_living(edit self, rules: Rules<T>, milk: Row<T>, sale: T.Div
   }
 }
 
-// The largest unfed herd that leaves the line's herd has `(herd * risk + roll) / (certain - risk)`
-// more animals. The float is raised by more than its rounding, and is infinite if all would die.
-inline fn Line.undo_deaths(edit self, rules: Rules<T>, risk: Row<T>, rolls: Row<T>) {
+// The largest unfed herd that leaves the line's herd has `(herd * risk + roll) / (1 - risk)` more
+// animals. That's at most `(herd + 1) * odds + roll`, where the odds are `risk / (1 - risk)`.
+// They're also `risk + risk * odds`, which turns a rough bound on them into a close one.
+inline fn Line.undo_deaths(
+  edit self,
+  rules: Rules<T>,
+  month: MonthTerms<T>,
+  hunger: Row<T>,
+  rolls: Row<T>,
+) {
+  one = T.from_int(1)
   for k in 0..width {
-    (herd, chance) = (@herd[k].wide(), F32(risk[k].wide()))
-    struck = F32(herd).mul_add(chance, F32(rolls[k].wide()) + 0.5) * (1.0 + 1.0 / F32(1 << 20))
-    died = i32((struck / (F32(certain) - chance)).to_int_clamped(0, 1 << 15))
-    @herd[k] = T.from_wide(min(herd +% died, rules.out_of_reach.wide()))
+    (herd, points) = (@herd[k], min(hunger[k], month.bearable_points))
+    risk = points.times(rules.risk_per_point)
+    odds = risk.plus(risk.share(points.times(month.odds_per_point))).plus(min(points, one))
+    before = min(herd.plus(herd.plus(one).struck(odds, rolls[k])), rules.out_of_reach)
+    @herd[k] = if hunger[k] > points { rules.out_of_reach } else { before }
   }
 }
 
@@ -77,9 +85,8 @@ pub inline fn trace_back<T: Lane>(
     for at in reverse 0..months.size {
       month = copy months[at]
       line.undo_living(rules, land.milk(rules, month), month.sale)
-      hunger = land.hunger(rules, month)
-      if rows.at_least(hunger, T.from_int(1)) != 0 {
-        line.undo_deaths(rules, rules.risk(hunger), land.death_rolls(at))
+      if month.is_lean {
+        line.undo_deaths(rules, month, land.hunger(rules, month), land.death_rolls(at))
       }
     }
 

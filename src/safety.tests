@@ -6,6 +6,7 @@ import ./plain { District }
 import ./samples {
   any_district, any_future, any_marginal_district, any_narrow_district, goats, season_of,
 }
+import ./luck
 
 fn safe_herds<T: Lane>(district: District, future: [Draw]) -> List<Int> {
   var households = [u32(0); width], found = List<Int>()

@@ -59,23 +59,33 @@ pub inline fn Rules.risk(self, hunger: Row<T>) -> Row<T> {
 
 pub data MonthTerms<T: Lane> {
   pasture: T,
-  feeding_points: T,  // Feed is worth buying from this far below the hunger line.
+  is_lean: Bool,       // Some family's pasture could be below the hunger line.
+  feeding_points: T,   // Feed is worth buying from this far below the hunger line.
+  bearable_points: T,  // Up to this much hunger, the risk is at most a third,
+  odds_per_point: T,   // and each point adds at most this to the odds of dying.
   fodder: T.Divisor,
   sale: T.Divisor,
 }
 
 pub fn MonthTerms.new(month: Month, rules: Herding) -> MonthTerms<T> {
   unreachable = rules.hunger_line + 1
-  loss_per_point = rules.risk_per_point() * rules.restock_price
+  per_point = rules.risk_per_point()
+  loss_per_point = per_point * rules.restock_price
   feeding_points = if loss_per_point > 0 {
     (month.fodder_cost * certain).ceil_div(loss_per_point)
   } else {
     unreachable
   }
 
+  most_points = max(rules.hunger_line - max(month.pasture - rules.local_spread, 0), 0)
+  bearable_points = min(certain / 3 / max(per_point, 1), most_points)
+  odds_per_point = (per_point * certain).ceil_div(certain - per_point * bearable_points)
   MonthTerms {
     pasture: T.from_int(month.pasture),
+    is_lean: most_points > 0,
     feeding_points: T.from_int(min(feeding_points, unreachable)),
+    bearable_points: T.from_int(bearable_points),
+    odds_per_point: T.from_int(odds_per_point),
     fodder: T.divisor(month.fodder_cost),
     sale: T.divisor(month.sale_price),
   }
