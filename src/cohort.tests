@@ -8,9 +8,9 @@ import ./plain { District }
 import ./pricing { Award, Policy }
 import ./samples { any_district, any_future, any_narrow_district, any_policy, goats, season_of }
 
-fn Stock.holdings(self, k: Size) -> Holdings {
-  fund = Int(@fund[k].wide())
-  Holdings { herd: Int(@herd[k].wide()), fund, savings: @cash[k].wide() - fund }
+fn Stock.holdings(self, k: Size, living_cost: Int) -> Holdings {
+  (fund, cash) = (max(@fund[k].wide() - living_cost, 0), max(@cash[k].wide() - living_cost, 0))
+  Holdings { herd: Int(@herd[k].wide()), fund, savings: cash - fund }
 }
 
 // The followed policy that stands for this one.
@@ -36,7 +36,7 @@ fn check_seasons<T: Lane>(district: District, policies: [Policy], future: [Draw]
   for k, herd in herds { (households[k], row[k]) = (u32(k), T.from_int(herd)) }
 
   var cohort = Cohort<T>.new(), times_wide = 0, slots = bit(0)
-  cohort.start(row)
+  cohort.start(row, lane_terms.rules.living_cost)
   var expected = policies.map(_ => herds.map(herd => Holdings { herd }))
   for at, draw in future {
     for fork in payments.forks.run(at) {
@@ -50,12 +50,13 @@ fn check_seasons<T: Lane>(district: District, policies: [Policy], future: [Draw]
       arriving = amounts[lane_terms.bounds[at]..lane_terms.bounds[at + 1]]
       leader = leader_of(slot, slots, payments, future.size)
       is_wide = cohort.wide_slots & bit(leader) != 0
-      stock = if is_wide { cohort.wide[leader] } else { converted<T, i32>(cohort.owned[leader]) }
+      var stock = copy cohort.wide.by_slot[leader]
+      if not is_wide { convert(cohort.own.by_slot[leader], edit stock) }
       for k, edit holdings in expected[slot] {
         own = luck.draw(draw.key, k, district.herding.local_spread)
         season = district.history[draw.season]
         holdings = district.herding.live_season(holdings, season, arriving, own).closing
-        expect stock.holdings(k) == holdings
+        expect stock.holdings(k, district.herding.living_cost) == holdings
         expect cohort.herds(leader)[k].wide() == holdings.herd
       }
     }

@@ -187,7 +187,7 @@ simd fn follow<T: Lane>(
   // These are the lanes that have been viable so far, and those that are sure to be from now on.
   var stayed = [group.used; batch_size], safe = [u64(0); batch_size]
   var slots = rows.bit(0)
-  stocks.start(group.herds)
+  stocks.start(group.herds, own_terms.rules.living_cost)
   for season in 0..=seasons {
     for fork in batch.payments.forks.run(season) {
       (stayed[fork.slot], safe[fork.slot]) = (stayed[fork.parent], safe[fork.parent])

@@ -22,6 +22,10 @@ pub inline fn Grazing.new(rules: Rules<T>, season_key: u32, households: Househol
   Grazing { keys, lifts }
 }
 
+pub inline fn Grazing.widened(self) -> Grazing<i32> {
+  Grazing { keys: @keys, lifts: rows.filled_by(k => @lifts[k].wide()) }
+}
+
 inline fn Grazing.pasture(self, rules: Rules<T>, month: MonthTerms<T>) -> Row<T> {
   spread = T.from_int(rules.local_spread)
   rows.filled_by(k => @lifts[k].plus(month.pasture).excess_over(spread))

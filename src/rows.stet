@@ -65,6 +65,10 @@ pub inline fn at_least<T: Lane>(row: Row<T>, least: T) -> u64 {
   masks.bitmask_x64(k => row[k] >= least)
 }
 
+pub inline fn any_above<T: Lane>(row: Row<T>, most: T) -> Bool {
+  masks.bitmask_x32(k => max(row[k], row[k + width / 2]) > most) != 0
+}
+
 pub inline fn bit(position: Size) -> u64 { u64(1) << position }
 
 pub inline fn first_bits(count: Size) -> u64 {
@@ -153,7 +157,9 @@ pub u16 is Lane {
   inline fn plus(self, other: u16) -> u16 { self +% other }
   inline fn minus(self, other: u16) -> u16 { self -% other }
   inline fn times(self, other: u16) -> u16 { self *% other }
-  inline fn excess_over(self, other: u16) -> u16 { @saturating_sub(other) }
+
+  // The compiler widens the lanes where one `saturating_sub` feeds another, and not for this.
+  inline fn excess_over(self, other: u16) -> u16 { self -% min(self, other) }
 
   inline fn share(self, chance: u16) -> u16 { high_half(self, chance) }
 
@@ -168,6 +174,6 @@ pub u16 is Lane {
   }
 
   inline fn raise_to(self, need: u16, price: NarrowDivisor, most: u16) -> (u16, u16) {
-    price.count_and_cost((need +% (price.price -% 1) +% price.bias).saturating_sub(self), most)
+    price.count_and_cost((need +% (price.price -% 1) +% price.bias).excess_over(self), most)
   }
 }

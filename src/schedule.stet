@@ -24,12 +24,11 @@ pub data Schedule {
   size: Size,
   forks: Runs<Fork>,  // Each season has a run, and a last one has the policies that never differ.
   by_month: Runs<Payment>,
-  by_season: Runs<Payment>,  // These are each policy's totals.
 }
 
 // `arrivals` has each policy's money by month, and `bounds` has the months between the seasons.
 pub fn Schedule.new(arrivals: [List<Size>], bounds: [Size]) -> Schedule {
-  var forks = Runs<Fork> {}, by_month = Runs<Payment> {}, by_season = Runs<Payment> {}
+  var forks = Runs<Fork> {}, by_month = Runs<Payment> {}
   var parents = [Slot(0); batch_size], followed = bit(0)
   for season in 0..bounds.size - 1 {
     (start, end) = (bounds[season], bounds[season + 1])
@@ -54,9 +53,6 @@ pub fn Schedule.new(arrivals: [List<Size>], bounds: [Size]) -> Schedule {
       each_bit(followed, slot => add_payment(edit by_month, slot, arrivals[slot][month]))
       by_month.end_run()
     }
-
-    each_bit(followed, slot => add_payment(edit by_season, slot, arrivals[slot][start..end].sum()))
-    by_season.end_run()
   }
 
   each_bit(rows.first_bits(arrivals.size) & ~followed, slot => {
@@ -64,7 +60,7 @@ pub fn Schedule.new(arrivals: [List<Size>], bounds: [Size]) -> Schedule {
   })
 
   forks.end_run()
-  Schedule { size: arrivals.size, forks, by_month, by_season }
+  Schedule { size: arrivals.size, forks, by_month }
 }
 
 inline fn add_payment(edit payments: Runs<Payment>, slot: Size, amount: Size) {

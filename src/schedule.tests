@@ -11,6 +11,6 @@ test "a policy forks in the season in which its payments first differ from all t
   expect payments.forks.run(1) == [Fork { slot: 2, parent: 1 }, Fork { slot: 3, parent: 0 }]
   expect payments.forks.run(2) == [Fork { slot: 4, parent: 1 }]
   expect payments.by_month.run(1) == [Payment { slot: 1, amount: 5 }]
-  expect payments.by_season.run(1)
-    == [Payment { slot: 2, amount: 8 }, Payment { slot: 3, amount: 8 }]
+  expect payments.by_month.run(2)
+    == [Payment { slot: 2, amount: 7 }, Payment { slot: 3, amount: 7 }]
 }

@@ -4,7 +4,7 @@ import ./herding { Herding, chance_of }
 import ./history { Month, max_season_months }
 import ./luck { certain }
 import ./plain { District }
-import ./rows { Lane, Row, max_herd, max_narrow, max_total }
+import ./rows { Lane, max_herd, max_narrow, max_total }
 import ./units { Pasture, Price }
 
 pub data Rules<T: Lane> {
@@ -51,10 +51,6 @@ pub fn Rules.new(district: District) -> Rules<T> {
     viable_herd: T.from_int(rules.viable_herd),
     restock: T.divisor(rules.restock_price),
   }
-}
-
-pub inline fn Rules.risk(self, hunger: Row<T>) -> Row<T> {
-  rows.filled_by(k => hunger[k].times(@risk_per_point))
 }
 
 pub data MonthTerms<T: Lane> {
