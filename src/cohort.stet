@@ -92,44 +92,40 @@ inline fn Stocks.live_month(
   land: Grazing<T>,
   at: Size,
 ) {
-  (cost, milk) = (rules.living_cost, land.milk(rules, month))
-  if not month.is_lean {
-    each_bit(slots & ~@funded, slot => {
-      @by_slot[slot].update(
-        false,
-        (k, edit family) => family.pay_for_living(cost, milk[k], month.sale),
-      )
+  cost = rules.living_cost
+  if month.is_lean {
+    (hunger, rolls) = (land.hunger(rules, month), land.death_rolls(at))
+    risk = rows.filled_by(k => hunger[k].times(rules.risk_per_point))
+    floors = rows.filled_by(k => if hunger[k] >= month.feeding_points {
+      cost
+    } else {
+      T.from_int(T.max_money)
     })
 
-    each_bit(slots & @funded, slot => {
-      @by_slot[slot].update(
-        true,
-        (k, edit family) => family.pay_for_living(cost, milk[k], month.sale),
-      )
-    })
+    each_bit(slots & ~@funded, slot => @by_slot[slot].update(false, (k, edit family) => {
+      family.face_drought(T.from_int(0), risk[k], rolls[k])
+    }))
 
-    return
+    each_bit(slots & @funded, slot => @by_slot[slot].update(true, (k, edit family) => {
+      fed = family.buy(floors[k], month.fodder, family.herd)
+      family.face_drought(fed, risk[k], rolls[k])
+    }))
   }
 
-  (hunger, rolls) = (land.hunger(rules, month), land.death_rolls(at))
-  risk = rows.filled_by(k => hunger[k].times(rules.risk_per_point))
-  each_bit(slots & ~@funded, slot => @by_slot[slot].update(false, (k, edit family) => {
-    family.face_drought(T.from_int(0), risk[k], rolls[k])
-    family.pay_for_living(cost, milk[k], month.sale)
-  }))
-
-  // Where feed isn't worth buying, the floor is above any fund.
-  floors = rows.filled_by(k => if hunger[k] >= month.feeding_points {
-    cost
-  } else {
-    T.from_int(T.max_money)
+  milk = land.milk(rules, month)
+  each_bit(slots & ~@funded, slot => {
+    @by_slot[slot].update(
+      false,
+      (k, edit family) => family.pay_for_living(cost, milk[k], month.sale),
+    )
   })
 
-  each_bit(slots & @funded, slot => @by_slot[slot].update(true, (k, edit family) => {
-    fed = family.buy(floors[k], month.fodder, family.herd)
-    family.face_drought(fed, risk[k], rolls[k])
-    family.pay_for_living(cost, milk[k], month.sale)
-  }))
+  each_bit(slots & @funded, slot => {
+    @by_slot[slot].update(
+      true,
+      (k, edit family) => family.pay_for_living(cost, milk[k], month.sale),
+    )
+  })
 }
 
 inline fn Stocks.close_season(
