@@ -156,18 +156,24 @@ inline fn Stocks.close_season(
 }
 
 // A policy whose money is too much for a T moves to wide lanes, until enough of it is spent.
-pub type Cohort<T: Lane> { own: Stocks<T>, wide: Stocks<i32>, wide_slots: u64 = 0 }
+pub type Cohort<T: Lane> {
+  own: Stocks<T>,
+  wide: Stocks<i32>,
+  pub readonly slots: u64 = 0,  // These policies are being followed,
+  wide_slots: u64 = 0,          // and these of them are in wide lanes.
+}
 
 pub inline fn Cohort.new() -> Cohort<T> { Cohort { own: Stocks(), wide: Stocks() } }
 
 // The first policy starts with these herds, and the others fork from it.
 pub inline fn Cohort.start(edit self, herds: Row<T>, living_cost: T) {
   @own.by_slot[0] = Stock { herd: herds, cash: [living_cost; width], fund: [living_cost; width] }
-  (@own.funded, @wide.funded, @wide_slots) = (0, 0, 0)
+  (@slots, @wide_slots, @own.funded) = (bit(0), 0, 0)
 }
 
-pub inline fn Cohort.fork(edit self, fork: Fork) {
+inline fn Cohort.fork(edit self, fork: Fork) {
   Fork { slot, parent } = fork
+  @slots |= bit(slot)
   @own.by_slot[slot] = @own.by_slot[parent]
   @own.funded |= ((@own.funded >> parent) & 1) << slot
   if @wide_slots & bit(parent) != 0 {
@@ -197,8 +203,8 @@ inline fn Cohort.receive(edit self, payment: Payment, living_cost: T) {
 
 // Moves the policies whose money fits again back from the wide lanes, and updates the others'
 // herds.
-inline fn Cohort.narrow(edit self, slots: u64) {
-  each_bit(slots, slot => {
+inline fn Cohort.narrow(edit self) {
+  each_bit(@wide_slots, slot => {
     if rows.any_above(@wide.by_slot[slot].cash, i32(T.max_money)) {
       @own.by_slot[slot].herd = rows.filled_by(k => T.from_wide(@wide.by_slot[slot].herd[k]))
     } else {
@@ -211,7 +217,6 @@ inline fn Cohort.narrow(edit self, slots: u64) {
 
 simd fn Cohort.live_wide_month(
   edit self,
-  slots: u64,
   terms: Terms<i32>,
   season: Size,
   at: Size,
@@ -219,29 +224,22 @@ simd fn Cohort.live_wide_month(
 ) {
   hint.no_inline()
   (rules, month) = (copy terms.rules, copy terms.months_of(season)[at])
-  @wide.live_month(slots, rules, month, land.widened(), at)
-  @narrow(slots)
+  @wide.live_month(@wide_slots, rules, month, land.widened(), at)
+  @narrow()
 }
 
-simd fn Cohort.close_wide_season(
-  edit self,
-  slots: u64,
-  terms: Terms<i32>,
-  season: Size,
-  land: Grazing<T>,
-) {
+simd fn Cohort.close_wide_season(edit self, terms: Terms<i32>, season: Size, land: Grazing<T>) {
   hint.no_inline()
   rules = copy terms.rules
-  @wide.close_season(slots, rules, terms.months_of(season), land.widened())
-  @narrow(slots)
+  @wide.close_season(@wide_slots, rules, terms.months_of(season), land.widened())
+  @narrow()
 }
 
 pub simd fn Cohort.live_season(
   edit self,
-  slots: u64,
   terms: Terms<T>,
   wide_terms: Terms<i32>,
-  schedule: Schedule,
+  plan: Schedule,
   season: Size,
   households: Households,
 ) {
@@ -249,19 +247,26 @@ pub simd fn Cohort.live_season(
   land = Grazing(rules, terms.keys[season], households)
   months = terms.months_of(season)
   for at in 0..months.size {
-    for payment in schedule.by_month.run(terms.bounds[season] + at) {
-      if slots & bit(payment.slot) != 0 { @receive(payment, rules.living_cost) }
+    number = terms.bounds[season] + at
+    for fork in plan.forks.run(number) {
+      if @slots & bit(fork.parent) != 0 { @fork(fork) }
+    }
+
+    for payment in plan.payments.run(number) {
+      if @slots & bit(payment.slot) != 0 { @receive(payment, rules.living_cost) }
     }
 
     month = copy months[at]
-    @own.live_month(slots & ~@wide_slots, rules, month, land, at)
-    if slots & @wide_slots != 0 {
-      @live_wide_month(slots & @wide_slots, wide_terms, season, at, land)
-    }
+    @own.live_month(@slots & ~@wide_slots, rules, month, land, at)
+    if @wide_slots != 0 { @live_wide_month(wide_terms, season, at, land) }
   }
 
-  @own.close_season(slots & ~@wide_slots, rules, months, land)
-  if slots & @wide_slots != 0 {
-    @close_wide_season(slots & @wide_slots, wide_terms, season, land)
-  }
+  @own.close_season(@slots & ~@wide_slots, rules, months, land)
+  if @wide_slots != 0 { @close_wide_season(wide_terms, season, land) }
+}
+
+// Stops following these policies, and any that would fork from them.
+pub inline fn Cohort.drop(edit self, slots: u64) {
+  @slots &= ~slots
+  @wide_slots &= ~slots
 }

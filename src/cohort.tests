@@ -14,12 +14,10 @@ fn Stock.holdings(self, k: Size, living_cost: Int) -> Holdings {
 }
 
 // The followed policy that stands for this one.
-fn leader_of(slot: Size, followed: u64, payments: Schedule, seasons: Size) -> Size {
+fn leader_of(slot: Size, followed: u64, plan: Schedule, months: Size) -> Size {
   var leader = slot
-  for season in reverse 0..=seasons {
-    for fork in payments.forks.run(season) {
-      if fork.slot == leader and followed & bit(leader) == 0 { leader = fork.parent }
-    }
+  for fork in reverse plan.forks.runs(0, months).list() + plan.twins {
+    if fork.slot == leader and followed & bit(leader) == 0 { leader = fork.parent }
   }
 
   leader
@@ -30,25 +28,20 @@ fn leader_of(slot: Size, followed: u64, payments: Schedule, seasons: Size) -> Si
 fn check_seasons<T: Lane>(district: District, policies: [Policy], future: [Draw]) -> Int {
   (lane_terms, wide_terms) = (Terms<T>.new(district, future), Terms<i32>.new(district, future))
   arrivals = policies.map(policy => futures.arrivals(policy, district.history, future))
-  payments = Schedule(arrivals, lane_terms.bounds)
+  plan = Schedule(arrivals, lane_terms.months.size)
   herds = district.herds.first_items(width)
   var households = [u32(0); width], row = rows.filled<T>(0)
   for k, herd in herds { (households[k], row[k]) = (u32(k), T.from_int(herd)) }
 
-  var cohort = Cohort<T>.new(), times_wide = 0, slots = bit(0)
+  var cohort = Cohort<T>.new(), times_wide = 0
   cohort.start(row, lane_terms.rules.living_cost)
   var expected = policies.map(_ => herds.map(herd => Holdings { herd }))
   for at, draw in future {
-    for fork in payments.forks.run(at) {
-      cohort.fork(fork)
-      slots |= bit(fork.slot)
-    }
-
-    cohort.live_season(slots, lane_terms, wide_terms, payments, at, households)
+    cohort.live_season(lane_terms, wide_terms, plan, at, households)
     times_wide += cohort.wide_slots.count_ones()
     for slot, amounts in arrivals {
       arriving = amounts[lane_terms.bounds[at]..lane_terms.bounds[at + 1]]
-      leader = leader_of(slot, slots, payments, future.size)
+      leader = leader_of(slot, cohort.slots, plan, lane_terms.months.size)
       is_wide = cohort.wide_slots & bit(leader) != 0
       var stock = copy cohort.wide.by_slot[leader]
       if not is_wide { convert(cohort.own.by_slot[leader], edit stock) }

@@ -65,7 +65,7 @@ data Counts {
 }
 
 // Up to 64 policies.
-data Batch<T: Lane> { payments: Schedule, least_herds: List<[T; batch_size]> }
+data Batch<T: Lane> { plan: Schedule, least_herds: List<[T; batch_size]> }
 
 // Up to 64 households. Any other lanes are left empty, and aren't counted.
 data Group<T: Lane> { households: Households, herds: Row<T>, used: u64 }
@@ -93,8 +93,8 @@ const block_size = 1 << 13
 fn count<T: Lane>(district: District, future: [Draw], arrivals: [List<Size>]) -> Counts {
   (own_terms, wide_terms) = (Terms<T>.new(district, future), Terms<i32>.new(district, future))
   batches = arrivals.chunks(batch_size).map(amounts => {
-    payments = Schedule(amounts, own_terms.bounds)
-    Batch { least_herds: hope.least_herds(district, future, own_terms, payments), payments }
+    plan = Schedule(amounts, own_terms.months.size)
+    Batch { least_herds: hope.least_herds(district, future, own_terms, plan), plan }
   })
 
   var bad_seasons = List.filled(future.size, Size(0))
@@ -182,35 +182,41 @@ simd fn follow<T: Lane>(
   edit survivors: [Survivors],
 ) {
   viable_herd = own_terms.rules.viable_herd
-  seasons = own_terms.keys.size
 
   // These are the lanes that have been viable so far, and those that are sure to be from now on.
   var stayed = [group.used; batch_size], safe = [u64(0); batch_size]
-  var slots = rows.bit(0)
   stocks.start(group.herds, own_terms.rules.living_cost)
-  for season in 0..=seasons {
-    for fork in batch.payments.forks.run(season) {
+  for season in 0..own_terms.keys.size {
+    for fork in batch.plan.forks.runs(own_terms.bounds[season], own_terms.bounds[season + 1]) {
       (stayed[fork.slot], safe[fork.slot]) = (stayed[fork.parent], safe[fork.parent])
-      if slots & rows.bit(fork.parent) == 0 { continue }
-      stocks.fork(fork)
-      slots |= rows.bit(fork.slot)
     }
 
-    if slots == 0 or season == seasons { continue }
+    if stocks.slots == 0 { continue }
 
-    stocks.live_season(slots, own_terms, wide_terms, batch.payments, season, group.households)
+    stocks.live_season(own_terms, wide_terms, batch.plan, season, group.households)
     line = copy safe_herds[season + 1]
     least_herds = batch.least_herds[season + 1]
-    each_bit(slots, slot => {
-      herds = stocks.herds(slot)
+    var settled: u64 = 0
+    each_bit(stocks.slots, slot => {
+      (herds, least) = (stocks.herds(slot), least_herds[slot])
       stayed[slot] &= rows.at_least(herds, viable_herd)
-      safe[slot] |= masks.bitmask_x64(k => herds[k] >= line[k]) & group.used
-      has_hope = rows.at_least(herds, least_herds[slot]) & group.used
-      slots ^= u64(has_hope & ~safe[slot] == 0) << slot
+      is_open = masks.bitmask_x64(k => (least <= herds[k]) & (herds[k] < line[k]))
+      settled |= u64(is_open & group.used == 0) << slot
     })
+
+    each_bit(settled, slot => {
+      herds = stocks.herds(slot)
+      safe[slot] = masks.bitmask_x64(k => herds[k] >= line[k]) & group.used
+    })
+
+    stocks.drop(settled)
   }
 
-  for slot in 0..batch.payments.size {
+  for twin in batch.plan.twins {
+    (stayed[twin.slot], safe[twin.slot]) = (stayed[twin.parent], safe[twin.parent])
+  }
+
+  for slot in 0..batch.plan.size {
     survivors[slot].add((stayed[slot] & safe[slot]).count_ones(), safe[slot].count_ones())
   }
 }

@@ -21,7 +21,7 @@ pub simd fn least_herds<T: Lane>(
   district: District,
   future: [Draw],
   own_terms: Terms<T>,
-  payments: Schedule,
+  plan: Schedule,
 ) -> List<[T; batch_size]> {
   rules = district.herding
   per_saved = 1.0 / F64(own_terms.best_sale)
@@ -48,13 +48,14 @@ pub simd fn least_herds<T: Lane>(
         needed[slot] = if (worth > 0.0) & (before > worth) { before } else { worth }
       }
 
-      for payment in payments.by_month.run(own_terms.bounds[season] + at) {
+      number = own_terms.bounds[season] + at
+      for payment in plan.payments.run(number) {
         needed[payment.slot] -= F64(payment.amount) * per_paid
       }
-    }
 
-    for fork in reverse payments.forks.run(season) {
-      needed[fork.parent] = min(needed[fork.parent], needed[fork.slot])
+      for fork in plan.forks.run(number) {
+        needed[fork.parent] = min(needed[fork.parent], needed[fork.slot])
+      }
     }
 
     edit least = herds[season]

@@ -6,7 +6,7 @@ import ./samples { any_future, any_marginal_district, any_policy, goats, season_
 
 fn least_for(district: District, future: [Draw], arrivals: [List<Size>]) -> List<Int> {
   wide_terms = Terms<i32>.new(district, future)
-  least_herds(district, future, wide_terms, Schedule(arrivals, wide_terms.bounds))
+  least_herds(district, future, wide_terms, Schedule(arrivals, wide_terms.months.size))
     .map(herds => Int(herds[0]))
 }
 

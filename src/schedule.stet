@@ -13,58 +13,65 @@ pub data Payment { slot: Slot, amount: i32 }
 pub type Runs<T: Plain> { items: List<T> = [], bounds: List<Size> = [0] }
 
 fn Runs.end_run(edit self) { @bounds.push(@items.size) }
-pub inline fn Runs.run(self, at: Size) -> [T] { @items[@bounds[at]..@bounds[at + 1]] }
+pub inline fn Runs.run(self, at: Size) -> [T] { @runs(at, at + 1) }
+
+pub inline fn Runs.runs(self, start: Size, end: Size) -> [T] {
+  @items[@bounds[start]..@bounds[end]]
+}
 
 // Up to now, this policy has paid just what its parent has.
 pub data Fork { slot: Slot, parent: Slot }
 
 // Policies give the same lives until their payments differ, so only the first is followed from the
-// start. Each of the others forks off in the season in which it has to, and is paid from then on.
+// start. Each of the others forks off in the month in which it has to, and is paid from then on.
 pub data Schedule {
   size: Size,
-  forks: Runs<Fork>,  // Each season has a run, and a last one has the policies that never differ.
-  by_month: Runs<Payment>,
+  forks: Runs<Fork>,        // Each month has a run of these,
+  payments: Runs<Payment>,  // and of these.
+  twins: List<Fork>,        // These never have to fork.
 }
 
-// `arrivals` has each policy's money by month, and `bounds` has the months between the seasons.
-pub fn Schedule.new(arrivals: [List<Size>], bounds: [Size]) -> Schedule {
-  var forks = Runs<Fork> {}, by_month = Runs<Payment> {}
-  var parents = [Slot(0); batch_size], followed = bit(0)
-  for season in 0..bounds.size - 1 {
-    (start, end) = (bounds[season], bounds[season + 1])
+// `arrivals` has each policy's money by month.
+pub simd fn Schedule.new(arrivals: [List<Size>], months: Size) -> Schedule {
+  var paid_slots = List.filled(months, u64(0))
+  for slot, amounts in arrivals { mark_paid(edit paid_slots, amounts, bit(slot)) }
+
+  var forks = Runs<Fork> {}, payments = Runs<Payment> {}
+  var parents = [Slot(0); batch_size], unforked = rows.first_bits(arrivals.size) & ~bit(0)
+  for month, paid in paid_slots {
     first_fork = forks.items.size
-    each_bit(rows.first_bits(arrivals.size) & ~followed, slot => {
-      (paid, parent) = (arrivals[slot][start..end], parents[slot])
-      if paid == arrivals[parent][start..end] { return }
+    each_bit(if paid == 0 { 0 } else { unforked }, slot => {
+      (amount, parent) = (arrivals[slot][month], parents[slot])
+      if amount == arrivals[parent][month] { return }
 
       sibling = forks.items[first_fork..].find_where(
-        fork => fork.parent == parent and paid == arrivals[fork.slot][start..end]
+        fork => fork.parent == parent and amount == arrivals[fork.slot][month]
       )
       if sibling is some(at) {
         parents[slot] = forks.items[first_fork + at].slot
       } else {
         forks.items.push(Fork { slot: u8(slot), parent })
-        followed |= bit(slot)
+        unforked &= ~bit(slot)
       }
     })
 
+    each_bit(paid & ~unforked, slot => {
+      payments.items.push(Payment { slot: u8(slot), amount: i32(arrivals[slot][month]) })
+    })
+
     forks.end_run()
-    for month in start..end {
-      each_bit(followed, slot => add_payment(edit by_month, slot, arrivals[slot][month]))
-      by_month.end_run()
-    }
+    payments.end_run()
   }
 
-  each_bit(rows.first_bits(arrivals.size) & ~followed, slot => {
-    forks.items.push(Fork { slot: u8(slot), parent: parents[slot] })
-  })
-
-  forks.end_run()
-  Schedule { size: arrivals.size, forks, by_month }
+  var twins = List<Fork>()
+  each_bit(unforked, slot => twins.push(Fork { slot: u8(slot), parent: parents[slot] }))
+  Schedule { size: arrivals.size, forks, payments, twins }
 }
 
-inline fn add_payment(edit payments: Runs<Payment>, slot: Size, amount: Size) {
-  if amount > 0 {
-    payments.items.push(Payment { slot: u8(slot), amount: i32(amount) })
+inline fn mark_paid(edit paid_slots: [u64], amounts: [Size], slot_bit: u64) {
+  require amounts.size == paid_slots.size
+
+  for month in 0..amounts.size {
+    paid_slots[month] |= if amounts[month] > 0 { slot_bit } else { 0 }
   }
 }
