@@ -2,16 +2,14 @@
 import masks
 import ./cohort { Cohort }
 import ./futures { Draw }
-import ./grazing { Households }
 import ./hope
 import ./outcomes { Outcome }
 import ./plain { District }
 import ./pricing { Policy }
-import ./rows { Lane, Row, each_bit, max_total, width }
-import ./safety
+import ./rows { Lane, each_bit, max_total }
 import ./schedule { Schedule, batch_size }
+import ./screening { Group }
 import ./terms { Terms }
-import ./units { Animals }
 
 // Returns an outcome for each policy.
 pub fn run_future(district: District, policies: [Policy], future: [Draw]) -> List<Outcome> {
@@ -67,30 +65,7 @@ data Counts {
 // Up to 64 policies.
 data Batch<T: Lane> { plan: Schedule, least_herds: List<[T; batch_size]> }
 
-// Up to 64 households. Any other lanes are left empty, and aren't counted.
-data Group<T: Lane> { households: Households, herds: Row<T>, used: u64 }
-
-inline fn Group.new(herds: [Animals], size: Size, household_at: fn(Size) -> Size) -> Group<T> {
-  var group = Group {
-    households: [0; width],
-    herds: rows.filled<T>(0),
-    used: rows.first_bits(size),
-  }
-
-  for k in 0..size {
-    household = household_at(k)
-    group.households[k] = u32.wrap(household)
-    group.herds[k] = T.from_int(herds[household])
-  }
-
-  group
-}
-
-// The households are screened and sorted this many at a time, which bounds the memory that it
-// takes.
-const block_size = 1 << 13
-
-fn count<T: Lane>(district: District, future: [Draw], arrivals: [List<Size>]) -> Counts {
+simd fn count<T: Lane>(district: District, future: [Draw], arrivals: [List<Size>]) -> Counts {
   (own_terms, wide_terms) = (Terms<T>.new(district, future), Terms<i32>.new(district, future))
   batches = arrivals.chunks(batch_size).map(amounts => {
     plan = Schedule(amounts, own_terms.months.size)
@@ -99,75 +74,21 @@ fn count<T: Lane>(district: District, future: [Draw], arrivals: [List<Size>]) ->
 
   var bad_seasons = List.filled(future.size, Size(0))
   var survivors = List.filled(arrivals.size, Survivors {})
-  for first in 0..district.herds.size by block_size {
-    end = min(first + block_size, district.herds.size)
-    at_risk = screen(district.herds[..end], first, own_terms, edit bad_seasons)
-    safe = end - first - at_risk.size
+  var stocks = Cohort<T>.new()
+  least_herd = batches.map(batch => batch.least_herds[0][0]).min() else T.from_int(0)
+  block_size = screening.block_size(future.size)
+  for number, herds in district.herds.chunks(block_size).list() {
+    block = screening.screen(herds, number * block_size, own_terms, least_herd, edit bad_seasons)
+    safe = herds.size - block.count_at_risk()
     for edit each_one in survivors { each_one.add(safe, safe) }
-    follow_all(district.herds, at_risk, own_terms, wide_terms, batches, edit survivors)
+    block.each_group(herds, future.size, group => {
+      for at, batch in batches {
+        follow(own_terms, wide_terms, batch, group, edit stocks, edit survivors[at * batch_size..])
+      }
+    })
   }
 
   Counts { survivors, bad_seasons }
-}
-
-// Returns the households from `first` on that may fall short under some policy, and counts
-// everyone's bad seasons. They're ordered by how far short of safety they start, so that a group's
-// households are alike, and their fates are settled at about the same time.
-simd fn screen<T: Lane>(
-  herds: [Animals],
-  first: Size,
-  own_terms: Terms<T>,
-  edit bad_seasons: [Size],
-) -> List<Size> {
-  var at_risk = List<(Size, u8)>()
-  for start in first..herds.size by width {
-    group = Group<T>.new(herds, min(herds.size - start, width), k => start + k)
-    var safe_herds = [own_terms.rules.viable_herd; width]
-    safety.trace_back(own_terms, group.households, (season, line, is_bad) => {
-      bad_seasons[season] += (is_bad & group.used).count_ones()
-      safe_herds = line
-    })
-
-    is_short = masks.bitmask_x64(k => group.herds[k] < safe_herds[k])
-    each_bit(is_short & group.used, k => {
-      at_risk.push((start + k, u8(256 * group.herds[k].wide() / safe_herds[k].wide())))
-    })
-  }
-
-  at_risk.sort_by_int(((_, share)) => share)
-  at_risk.map(((household, _)) => household)
-}
-
-simd fn follow_all<T: Lane>(
-  herds: [Animals],
-  at_risk: [Size],
-  own_terms: Terms<T>,
-  wide_terms: Terms<i32>,
-  batches: [Batch<T>],
-  edit survivors: [Survivors],
-) {
-  var stocks = Cohort<T>.new()
-
-  // Each season has those of its start, and the last are for the future's end.
-  var safe_herds = List.filled(own_terms.keys.size + 1, [own_terms.rules.viable_herd; width])
-  for households in at_risk.chunks(width) {
-    group = Group<T>.new(herds, households.size, k => households[k])
-    safety.trace_back(own_terms, group.households, (season, line, _) => {
-      safe_herds[season] = line
-    })
-
-    for at, batch in batches {
-      follow(
-        own_terms,
-        wide_terms,
-        batch,
-        group,
-        safe_herds,
-        edit stocks,
-        edit survivors[at * batch_size..],
-      )
-    }
-  }
 }
 
 // Takes the group through the future under a batch of policies. It drops a policy as soon as every
@@ -177,7 +98,6 @@ simd fn follow<T: Lane>(
   wide_terms: Terms<i32>,
   batch: Batch<T>,
   group: Group<T>,
-  safe_herds: [Row<T>],
   edit stocks: Cohort<T>,
   edit survivors: [Survivors],
 ) {
@@ -194,7 +114,7 @@ simd fn follow<T: Lane>(
     if stocks.slots == 0 { continue }
 
     stocks.live_season(own_terms, wide_terms, batch.plan, season, group.households)
-    line = copy safe_herds[season + 1]
+    line = copy group.safe_herds[season]
     least_herds = batch.least_herds[season + 1]
     var settled: u64 = 0
     each_bit(stocks.slots, slot => {

@@ -1,5 +1,6 @@
 import sim
 import ./herding { Herding }
+import ./units { Animals }
 import ./pricing { Award }
 import ./samples {
   any_district, any_future, any_marginal_district, any_narrow_district, any_policy, goats,
@@ -44,6 +45,21 @@ test "and where many policies pay alike for a while" (_run: u32) {
   district.herds.truncate(6)
   policies = related_policies(district, sim.one_of([9, batch_size, batch_size + 1, 140]))
   check_agreement(district, policies, any_future(district, 4))
+}
+
+test "and over several blocks of households, with a long future making them small" {
+  herding = Herding { ..goats(), local_spread: 30 }
+  herds = List.filled_by(140, at => Animals(60 + at))
+  district = District { history: [season_of([100]), season_of([45])], herds, herding }
+  policy = Policy {
+    name: "policy",
+    premium: 1,
+    awards: [0, 30_000].map(amount => Award { amount, arrival_month: 0 }),
+  }
+
+  future = List.filled_by(each(400, 520), at => Draw { season: at % 2, key: u32(at) })
+  expect screening.block_size(future.size) < herds.size
+  check_agreement(district, [policy, pricing.no_insurance(district.history)], future)
 }
 
 test "the counts match on either side of each limit of the lanes" {
