@@ -55,8 +55,8 @@ pub fn compare(study: Study, sampling: Sampling, engine: Engine = :lanes) -> Com
   }
 }
 
-// The futures are split into this many parts, which the cores share.
-const parts = 64
+// The futures are split into this many parts, which the cores share. Each has its own totals.
+const parts = 32
 
 fn run_futures(
   district: District,

@@ -41,6 +41,7 @@ pub simd fn screen<T: Lane>(
 ) -> Block<T> {
   (seasons, viable) = (terms.keys.size, [terms.rules.viable_herd; width])
   var safe_herds = List.filled(herds.size.ceil_div(width) * seasons, viable), at_risk = List<u32>()
+  at_risk.reserve(herds.size)
   for start in 0..herds.size by width {
     own_herds = herds[start..].first_items(width)
     used = rows.first_bits(own_herds.size)

@@ -97,6 +97,7 @@ pub data Terms<T: Lane> {
 
 pub fn Terms.new(district: District, future: [Draw]) -> Terms<T> {
   var months = List<MonthTerms<T>>(), bounds: List<Size> = [0], best_sale: Price = 1
+  months.reserve(future.sum(draw => district.history[draw.season].months.size))
   for draw in future {
     for month in district.history[draw.season].months {
       months.push(MonthTerms(month, district.herding))
