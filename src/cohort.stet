@@ -1,6 +1,5 @@
 // Follows a group of 64 households through a season under a batch of policies, without keeping
 // their books. herding.stet explains each step.
-import hint
 import masks
 import ./grazing { Grazing, Households, birth_chances }
 import ./rows { Lane, Row, bit, each_bit, width }
@@ -84,6 +83,7 @@ inline fn Stocks.receive(edit self, payment: Payment, living_cost: T) {
   @funded |= bit(payment.slot)
 }
 
+// Deaths and living are separate passes, since one long chain of steps overlaps less well.
 inline fn Stocks.live_month(
   edit self,
   slots: u64,
@@ -96,16 +96,13 @@ inline fn Stocks.live_month(
   if month.is_lean {
     (hunger, rolls) = (land.hunger(rules, month), land.death_rolls(at))
     risk = rows.filled_by(k => hunger[k].times(rules.risk_per_point))
-    floors = rows.filled_by(k => if hunger[k] >= month.feeding_points {
-      cost
-    } else {
-      T.from_int(T.max_money)
-    })
-
     each_bit(slots & ~@funded, slot => @by_slot[slot].update(false, (k, edit family) => {
       family.face_drought(T.from_int(0), risk[k], rolls[k])
     }))
 
+    // Where feed isn't worth buying, no fund is above the floor.
+    highest = T.from_int(T.max_money)
+    floors = rows.filled_by(k => if hunger[k] >= month.feeding_points { cost } else { highest })
     each_bit(slots & @funded, slot => @by_slot[slot].update(true, (k, edit family) => {
       fed = family.buy(floors[k], month.fodder, family.herd)
       family.face_drought(fed, risk[k], rolls[k])
@@ -113,19 +110,13 @@ inline fn Stocks.live_month(
   }
 
   milk = land.milk(rules, month)
-  each_bit(slots & ~@funded, slot => {
-    @by_slot[slot].update(
-      false,
-      (k, edit family) => family.pay_for_living(cost, milk[k], month.sale),
-    )
-  })
+  each_bit(slots & ~@funded, slot => @by_slot[slot].update(false, (k, edit family) => {
+    family.pay_for_living(cost, milk[k], month.sale)
+  }))
 
-  each_bit(slots & @funded, slot => {
-    @by_slot[slot].update(
-      true,
-      (k, edit family) => family.pay_for_living(cost, milk[k], month.sale),
-    )
-  })
+  each_bit(slots & @funded, slot => @by_slot[slot].update(true, (k, edit family) => {
+    family.pay_for_living(cost, milk[k], month.sale)
+  }))
 }
 
 inline fn Stocks.close_season(
@@ -222,14 +213,12 @@ simd fn Cohort.live_wide_month(
   at: Size,
   land: Grazing<T>,
 ) {
-  hint.no_inline()
   (rules, month) = (copy terms.rules, copy terms.months_of(season)[at])
   @wide.live_month(@wide_slots, rules, month, land.widened(), at)
   @narrow()
 }
 
 simd fn Cohort.close_wide_season(edit self, terms: Terms<i32>, season: Size, land: Grazing<T>) {
-  hint.no_inline()
   rules = copy terms.rules
   @wide.close_season(@wide_slots, rules, terms.months_of(season), land.widened())
   @narrow()

@@ -1,4 +1,7 @@
 // Counts the herds that stay viable and the bad seasons, without keeping any books.
+//
+// Only a herd whose fate is in doubt needs to be followed. safety.stet says which herds will stay
+// viable whatever they're paid, and hope.stet which can't recover. cohort.stet follows the rest.
 import masks
 import ./cohort { Cohort }
 import ./futures { Draw }
@@ -103,7 +106,9 @@ simd fn follow<T: Lane>(
 ) {
   viable_herd = own_terms.rules.viable_herd
 
-  // These are the lanes that have been viable so far, and those that are sure to be from now on.
+  // These are the lanes that have been viable so far, and those that were safe when the policy was
+  // dropped. Every policy is dropped by the last season's end, where both bounds are the viable
+  // herd.
   var stayed = [group.used; batch_size], safe = [u64(0); batch_size]
   stocks.start(group.herds, own_terms.rules.living_cost)
   for season in 0..own_terms.keys.size {

@@ -1,4 +1,3 @@
-import arrays
 import sim
 import ./futures { Draw }
 import ./books { Holdings }
@@ -11,7 +10,8 @@ fn check_season<T: Lane>(district: District) {
   rules = Rules<T>.new(district)
   months = season.months.map(month => MonthTerms<T>.new(month, herding))
   key = u32(Sim.below(1 << 32))
-  households = arrays.map([0; width], _ => u32(Sim.below(1 << 32)))
+  var households = [u32(0); width]
+  for edit household in households { household = u32(Sim.below(1 << 32)) }
   grazing = Grazing<T>.new(rules, key, households)
 
   for k, household in households {

@@ -10,13 +10,12 @@ import ./units { Animals }
 pub data Group<T: Lane> {
   households: Households,
   used: u64,
-
-  // Each season has the herds that are safe at its end, and `herds` are those at the very start.
-  herds: Row<T>,
-  safe_herds: List<Row<T>>,
+  herds: Row<T>,             // These are the herds at the future's start.
+  safe_herds: List<Row<T>>,  // Each season has those that are safe at its end.
 }
 
 // The households are screened a block at a time, so that their safe herds take only this many rows.
+// It also keeps a position in a block within 16 bits.
 const max_rows = 1024
 
 pub fn block_size(seasons: Size) -> Size { width * max(max_rows / seasons, 1) }
