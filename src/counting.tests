@@ -47,8 +47,13 @@ test "and where many policies pay alike for a while" (_run: u32) {
   check_agreement(district, policies, any_future(district, 4))
 }
 
+// Without births, nothing happens between the few droughts, so a household's luck decides its fate.
 test "and over several blocks of households, with a long future making them small" {
-  herding = Herding { ..goats(), local_spread: 30 }
+  herding = each(
+    Herding { ..goats(), local_spread: 30 },
+    Herding { ..goats(), local_spread: 30, birth_percent: 0, living_cost: 0 },
+  )
+
   herds = List.filled_by(140, at => Animals(60 + at))
   district = District { history: [season_of([100]), season_of([45])], herds, herding }
   policy = Policy {
@@ -57,7 +62,8 @@ test "and over several blocks of households, with a long future making them smal
     awards: [0, 30_000].map(amount => Award { amount, arrival_month: 0 }),
   }
 
-  future = List.filled_by(each(400, 520), at => Draw { season: at % 2, key: u32(at) })
+  gap = if herding.birth_percent == 0 { 150 } else { 2 }
+  future = List.filled_by(each(400, 520), at => Draw { season: Int(at % gap == 1), key: u32(at) })
   expect screening.block_size(future.size) < herds.size
   check_agreement(district, [policy, pricing.no_insurance(district.history)], future)
 }
