@@ -11,7 +11,7 @@ SPEC.md is a brief, so these were decided here. The owner may want them otherwis
 
 ## Rules that must always hold
 1. No animal and no shilling appears or vanishes. Both are whole numbers, never negative, and the books balance every season.
-2. The SIMD lanes give exactly the plain version's numbers.
+2. The SIMD lanes give exactly the plain version's numbers. A herd may go unfollowed only when its counts are certain.
 3. A payout depends only on the pasture index, and worse pasture never pays less.
 4. A payout can't buy feed before it arrives, and can't arrive before the months that it measures are over.
 5. Contracts are compared at equal cost, on the same seasons and the same luck.

@@ -44,7 +44,7 @@ about any real scheme.
 | `--seasons N` | 20 | How many seasons each future lasts |
 | `--block N` | 4 | How many past seasons are replayed in a row, so that droughts still come in runs |
 | `--seed N` | 1 | Chooses the futures and the luck. If two contracts are close, try another. |
-| `--books` | | Also prints where the animals and the money went |
+| `--books` | | Also prints where the animals and the money went, which takes much longer |
 | `--plain` | | Follows one household at a time, to check the SIMD lanes |
 
 It exits with 1 for a mistake in a file, 2 for a wrong option or a file that can't be read, and 3 if
@@ -90,10 +90,23 @@ dearer than replacing the animals that would die. Some unfed animals die. The fa
 milk, on the change from earlier sales, on payout money, and last by selling animals. At a season's
 end come the births, and the payout money that's left buys animals. src/herding.stet has the details.
 
-src/lanes.stet follows 16 households at once, and the futures are shared among the cores. On four
-cores with AVX-512, the example's 32 million household seasons take 0.05 s, or about 20 times as
-long with `--plain`. A future whose numbers don't fit in 32-bit lanes, as with a herd above 32,767
-or a family's total of over a billion shillings, gets the plain version and its speed.
+## Speed
+Each SIMD lane follows one household, and the futures are shared among the cores. test/sweep.sh
+writes a study of 3,000 households and 60 contracts. On four cores with AVX-512, 5,000 futures of it
+take 0.6 s and under 5 MB. They take twice as long with AVX2, and about 13 s with `--books`.
+
+Without `--books`, the report needs only counts, and src/counting.stet gets the same ones with less
+work:
+- A herd that will stay viable whatever it's paid isn't followed (src/safety.stet).
+- The rest are followed 64 at once, until each is either safe or too small to recover
+  (src/hope.stet).
+- Contracts are followed as one until their payouts differ (src/schedule.stet).
+- The lanes have 16 bits where the numbers allow, as the example's do, and otherwise 32. That takes
+  about three times as long.
+
+With `--books`, src/lanes.stet follows every herd to the end, 16 at once. Either way, a future whose
+numbers don't fit in 32-bit lanes, as with a herd above 32,767 or payouts of over a billion shillings
+to a family, gets the plain version, which is 20 to 40 times slower still.
 
 ## What's proved, and what's tested
 Proved, for every input on which the code returns:
@@ -110,8 +123,9 @@ Proved, for every input on which the code returns:
 
 Only tested:
 - The lanes give exactly the plain version's numbers, after every season. So the rules on
-  reconciling and on feed are only tested for the lanes, though every run also checks that each
-  future's totals reconcile.
+  reconciling and on feed are only tested for the lanes. A run with `--books` or `--plain` also
+  checks that each future's totals reconcile. Any other run keeps no totals, and can't.
+- The counts are the plain version's, though herds that are safe or can't recover aren't followed.
 - The futures use every past season equally often, and all contracts meet the same seasons and luck.
 - The rates of births, deaths and sales, the counts of herds and bad seasons, and how ties are broken.
 - Reading the files, and printing the report and the recommended contract's name.

@@ -1,4 +1,6 @@
-// One family's season, written plainly. This is the definition of the model.
+// One family's season, written plainly. This is the definition of the model. A change to it also
+// has to be made in lanes.stet and cohort.stet, and must keep the bounds in safety.stet and
+// hope.stet true.
 import ./books { Flows, Holdings, reconciles }
 import ./history { Month, Season }
 import ./luck { Chance, Luck, Offset, Roll, certain, count_struck }
