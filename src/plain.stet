@@ -47,6 +47,7 @@ fn household_outcome(
   var outcome = Outcome { herds: 1, stayed_viable: 1 }, flows = Flows {}
   var family = Family { household, holdings: opening }
   for draw in future {
+    // The seasons so far reconcile, and each new one starts where they ended.
     invariant reconciles(opening, flows, family.holdings)
     invariant family.holdings.fund + flows.feed <= flows.payouts
 
