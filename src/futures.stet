@@ -48,6 +48,11 @@ spec fn paid_in(policy: Policy, past: History, future: [Draw], position: Int, mo
   if months_in(past, future[..position]) + award.arrival_month == month { award.amount } else { 0 }
 }
 
+pub spec fn due_by_month(policy: Policy, past: History, future: [Draw]) -> [Int] {
+  range_list(0, months_in(past, future))
+    .map(month => range_list(0, future.size).sum(at => paid_in(policy, past, future, at, month)))
+}
+
 // The money that reaches a household at the start of each month of a future. An award that's still
 // on its way when the future ends is left out.
 pub fn arrivals(policy: Policy, past: History, future: [Draw]) -> List<Size> {
@@ -55,6 +60,8 @@ pub fn arrivals(policy: Policy, past: History, future: [Draw]) -> List<Size> {
   claim every month, amount in result {
     amount == range_list(0, future.size).sum(at => paid_in(policy, past, future, at, month))
   }
+
+  claim result == due_by_month(policy, past, future)
 
   var by_month = List.filled(future.sum(draw => past[draw.season].months.size), Size(0))
   var start = 0

@@ -4,6 +4,7 @@
 import ./books { Flows, Holdings, reconciles }
 import ./history { Month, Season }
 import ./luck { Chance, Luck, Offset, Roll, certain, count_struck }
+import ./model { Life, life_of, means_of }
 import ./units { Animals, Pasture, Percent, Price, Shillings }
 
 pub type HungerLine = Int where 1 <= it <= 100
@@ -34,6 +35,8 @@ fn Herding.death_risk(self, pasture: Size) -> Chance {
 }
 
 fn Herding.is_bad(self, season: Season, offset: Offset) -> Bool {
+  claim result == model.is_bad(self, season, offset)
+
   season.months.sum(month => @death_risk(own_pasture(month, offset)))
     >= chance_of(@bad_season_percent)
 }
@@ -67,6 +70,10 @@ fn Herding.live_month(
   claim result.flows.payouts == arrived
   claim result.closing.fund + result.flows.feed <= opening.fund + arrived
 
+  spec conditions = model.conditions(self, month, offset, roll)
+  claim life_of(result.flows, result.closing)
+    == Life { means: means_of(opening) }.after_month(arrived, conditions)
+
   pasture = own_pasture(month, offset)
   risk = @death_risk(pasture)
   var herd = opening.herd, fund = opening.fund + arrived, savings = opening.savings
@@ -78,6 +85,8 @@ fn Herding.live_month(
   fund -= feed
   died = count_struck(herd - fed, risk, roll)
   herd -= died
+  spec fed_and_hungry = means_of(opening).paid(arrived).after_drought(conditions)
+  prove fed_and_hungry == model.Means { herd, fund, savings }
 
   // What milk doesn't cover comes from savings, then from the fund, and last from selling animals.
   need = max(@living_cost - herd * (@milk_value * min(pasture, 100) / 100), 0)
@@ -88,6 +97,7 @@ fn Herding.live_month(
   from_savings = min(need - from_fund, savings + sales)
   fund -= from_fund
   savings += sales - from_savings
+  prove fed_and_hungry.after_living(conditions) == model.Means { herd, fund, savings }
 
   Entry {
     flows: Flows { died, sold, payouts: arrived, sales, feed, food: from_fund + from_savings },
@@ -97,6 +107,9 @@ fn Herding.live_month(
 
 // Adds the births to a season's last month, and spends what's left of the fund on animals.
 fn Herding.close_season(self, last: Entry, is_bad: Bool, roll: Roll) -> Entry {
+  claim life_of(result.flows, result.closing)
+    == life_of(last.flows, last.closing).after_ending(model.ending(self, is_bad, roll))
+
   Holdings { herd, fund, savings } = last.closing
   room = max(@largest_herd - herd, 0)
   birth_chance = if is_bad { 0 } else { chance_of(@birth_percent) }
@@ -132,11 +145,21 @@ pub fn Herding.live_season(
 
   claim result.closing.fund + result.total.feed <= opening.fund + arrivals.sum()
 
+  claim result.is_bad == model.is_bad(self, season, own_luck.pasture_offset)
+  claim life_of(result.total, result.closing)
+    == model.whole_season(self, means_of(opening), season, arrivals, own_luck)
+
   is_bad = @is_bad(season, own_luck.pasture_offset)
   var months = List<Entry>(), total = Flows {}, holdings = opening
   for at, month in season.months {
     invariant total.feed == months.sum(done => done.flows.feed)
     invariant holdings.fund + total.feed <= opening.fund + arrivals[..at].sum()
+    invariant life_of(total, holdings)
+      == if at < season.months.size {
+        model.first_months(self, means_of(opening), season, arrivals, own_luck, at)
+      } else {
+        model.whole_season(self, means_of(opening), season, arrivals, own_luck)
+      }
 
     var entry =
       @live_month(holdings, month, arrivals[at], own_luck.pasture_offset, own_luck.death_rolls[at])

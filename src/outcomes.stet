@@ -1,5 +1,6 @@
 // What became of the herds under one policy, summed over households and futures.
 import ./books { Books }
+import ./truth { Figure, figure_of }
 
 pub data Outcome {
   herds: Size = 0,
@@ -12,6 +13,11 @@ pub data Outcome {
 }
 
 pub fn Outcome.plus(self, other: Outcome) -> Outcome {
+  claim (result.books is none) == (@books is none and other.books is none)
+  claim every figure: Figure {
+    figure_of(result, figure) == figure_of(self, figure) + figure_of(other, figure)
+  }
+
   Outcome {
     herds: @herds + other.herds,
     stayed_viable: @stayed_viable + other.stayed_viable,

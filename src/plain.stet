@@ -4,8 +4,10 @@ import ./futures { Draw }
 import ./herding { Herding, Ledger }
 import ./history { History }
 import ./luck
+import ./model { life_of, means_of }
 import ./outcomes { Outcome }
 import ./pricing { Policy }
+import ./truth { Figure, World, figure_of }
 import ./units { Animals }
 
 // The households that share one satellite reading.
@@ -18,6 +20,15 @@ data Family { household: Size, holdings: Holdings, months_lived: Size = 0 }
 fn Family.live(edit self, district: District, draw: Draw, arrivals: [Size]) -> Ledger {
   claim reconciles(old @holdings, result.total, @holdings)
   claim @months_lived == old @months_lived + result.months.size
+
+  spec past_season = district.history[draw.season]
+  spec drawn_luck = luck.draw(draw.key, old @household, district.herding.local_spread)
+  spec due = arrivals[old @months_lived..old @months_lived + past_season.months.size]
+  claim @household == old @household and result.closing == @holdings
+  claim result.months.size == past_season.months.size
+  claim result.is_bad == model.is_bad(district.herding, past_season, drawn_luck.pasture_offset)
+  claim life_of(result.total, @holdings)
+    == model.whole_season(district.herding, means_of(old @holdings), past_season, due, drawn_luck)
 
   // The family gets the money that's due in these months, and no other.
   claim every at, month in result.months { month.flows.payouts == arrivals[old @months_lived + at] }
@@ -38,6 +49,13 @@ fn household_outcome(
   household: Size,
   arrivals: [Size],
 ) -> Outcome {
+  spec world = World { district, future }
+  proved require arrivals == world.paid(policy)
+
+  claim every figure: Figure {
+    figure_of(result, figure) == world.share(policy, household, figure)
+  }
+
   claim result.books is some(kept) and kept.opening == Holdings { herd: district.herds[household] }
   claim result.books is some(kept) and reconciles(kept.opening, kept.flows, kept.closing)
   claim result.books is some(kept) and kept.flows.feed <= kept.flows.payouts
@@ -46,12 +64,25 @@ fn household_outcome(
   opening = Holdings { herd: district.herds[household] }
   var outcome = Outcome { herds: 1, stayed_viable: 1 }, flows = Flows {}
   var family = Family { household, holdings: opening }
-  for draw in future {
+  for at, draw in future {
     // The seasons so far reconcile, and each new one starts where they ended.
     invariant reconciles(opening, flows, family.holdings)
     invariant family.holdings.fund + flows.feed <= flows.payouts
 
+    spec done = range_list(0, at)
+
+    invariant family.household == household and family.months_lived == world.start(at)
+    invariant life_of(flows, family.holdings) == world.life(arrivals, household, at)
+    invariant outcome.herds == 1
+    invariant outcome.stayed_viable == Int(world.has_stayed(arrivals, household, at))
+    invariant outcome.bad_seasons == done.count(s => world.is_bad(household, s))
+    invariant outcome.bad_unpaid
+      == done.count(s => world.is_bad(household, s) and world.is_unpaid(policy, s))
+    invariant outcome.bad_paid_late
+      == done.count(s => world.is_bad(household, s) and world.is_late(policy, s))
+
     ledger = family.live(district, draw, arrivals)
+    prove ledger.is_bad == world.is_bad(household, at)
     flows = flows.plus(ledger.total)
     if ledger.closing.herd < viable_herd { outcome.stayed_viable = 0 }
     if not ledger.is_bad { continue }
@@ -75,21 +106,38 @@ pub fn run_future(district: District, policies: [Policy], future: [Draw]) -> Lis
   require every draw in future { draw.season < district.history.size }
   require every policy in policies { policy.awards.size == district.history.size }
 
-  policies.map(policy => {
-    arrivals = futures.arrivals(policy, district.history, future)
-    var total = Outcome {}
-    for household in 0..district.herds.size {
-      total = total.plus(household_outcome(district, policy, future, household, arrivals))
+  claim World { district, future }.are_right(policies, result, true)
+
+  policies.map(policy => policy_outcome(district, policy, future))
+}
+
+fn policy_outcome(district: District, policy: Policy, future: [Draw]) -> Outcome {
+  spec world = World { district, future }
+  claim (result.books is not none) == (district.herds.size > 0)
+  claim every figure: Figure {
+    figure_of(result, figure) == world.total(policy, district.herds.size, figure)
+  }
+
+  arrivals = futures.arrivals(policy, district.history, future)
+  var total = Outcome {}
+  for household in 0..district.herds.size {
+    invariant (total.books is not none) == (household > 0)
+    invariant every figure: Figure {
+      figure_of(total, figure) == world.total(policy, household, figure)
     }
 
-    total
-  })
+    total = total.plus(household_outcome(district, policy, future, household, arrivals))
+  }
+
+  total
 }
 
 // The same, without the books.
 pub fn count_future(district: District, policies: [Policy], future: [Draw]) -> List<Outcome> {
   require every draw in future { draw.season < district.history.size }
   require every policy in policies { policy.awards.size == district.history.size }
+
+  claim World { district, future }.are_right(policies, result, false)
 
   run_future(district, policies, future).map(outcome => Outcome { ..outcome, books: none })
 }

@@ -1,0 +1,203 @@
+// What the report's numbers mean. Like model.stet, this is only for claims.
+import ./futures { Draw }
+import ./herding { Herding }
+import ./history { Season }
+import ./luck { Luck }
+import ./model { Life, Means }
+import ./outcomes { Outcome }
+import ./plain { District }
+import ./pricing { Award, Policy }
+
+// A district's households in one future. It has no policy, so all policies meet the same seasons
+// and the same luck.
+pub spec data World { district: District, future: List<Draw> }
+
+pub spec fn World.rules(self) -> Herding { @district.herding }
+
+pub spec fn World.draw(self, season: Int) -> Draw {
+  @future.get(season) else Draw { season: 0, key: 0 }
+}
+
+pub spec fn World.season(self, season: Int) -> Season {
+  @district.history.get(@draw(season).season) else @district.history[0]
+}
+
+pub spec fn World.months(self, season: Int) -> Int { @season(season).months.size }
+
+// The number of months before a season.
+pub spec fn World.start(self, season: Int) -> Int {
+  claim result >= 0
+
+  if season <= 0 { 0 } else { @start(season - 1) + @months(season - 1) }
+}
+
+pub spec fn World.luck(self, household: Int, season: Int) -> Luck {
+  opaque
+
+  luck.draw(@draw(season).key, Size.of(household) else 0, @rules().local_spread)
+}
+
+pub spec fn World.is_bad(self, household: Int, season: Int) -> Bool {
+  opaque
+
+  model.is_bad(@rules(), @season(season), @luck(household, season).pasture_offset)
+}
+
+// The part of a future's payouts, month by month, that arrives in one season.
+pub spec fn World.arriving(self, paid: [Int], season: Int) -> [Int] {
+  paid[min(@start(season), paid.size)..min(@start(season) + @months(season), paid.size)]
+}
+
+// A household's life through the first seasons. `paid` has the payout money for each month.
+pub spec fn World.life(self, paid: [Int], household: Int, seasons: Int) -> Life {
+  opaque
+
+  if seasons <= 0 {
+    return Life { means: Means { herd: @district.herds.get(household) else 0 } }
+  }
+
+  last = seasons - 1
+  before = @life(paid, household, last)
+  before.then(
+    model.whole_season(
+      @rules(),
+      before.means,
+      @season(last),
+      @arriving(paid, last),
+      @luck(household, last),
+    )
+  )
+}
+
+pub spec fn World.is_viable(self, paid: [Int], household: Int, seasons: Int) -> Bool {
+  @life(paid, household, seasons).means.herd >= @rules().viable_herd
+}
+
+// Whether the herd is large enough at the end of each of the first seasons.
+pub spec fn World.has_stayed(self, paid: [Int], household: Int, seasons: Int) -> Bool {
+  every done in 1..seasons + 1 { @is_viable(paid, household, done) }
+}
+
+pub spec fn World.award(self, policy: Policy, season: Int) -> Award {
+  policy.awards.get(@draw(season).season) else Award { amount: 0, arrival_month: 0 }
+}
+
+pub spec fn World.is_unpaid(self, policy: Policy, season: Int) -> Bool {
+  @award(policy, season).amount == 0
+}
+
+pub spec fn World.is_late(self, policy: Policy, season: Int) -> Bool {
+  award = @award(policy, season)
+  award.amount > 0 and award.arrival_month >= @months(season)
+}
+
+// The money that a policy brings at the start of each month.
+pub spec fn World.paid(self, policy: Policy) -> [Int] {
+  opaque
+
+  futures.due_by_month(policy, @district.history, @future)
+}
+
+// Each number of an outcome.
+pub type Figure =
+  | herds
+  | stayed_viable
+  | ended_viable
+  | bad_seasons
+  | bad_unpaid
+  | bad_paid_late
+  | opening_herd
+  | opening_fund
+  | opening_savings
+  | closing_herd
+  | closing_fund
+  | closing_savings
+  | born
+  | bought
+  | died
+  | sold
+  | payouts
+  | sales
+  | feed
+  | food
+  | restocking
+
+pub spec fn is_count(figure: Figure) -> Bool {
+  figure is :herds | :stayed_viable | :ended_viable | :bad_seasons | :bad_unpaid | :bad_paid_late
+}
+
+// What one household adds to a figure.
+pub spec fn World.share(self, policy: Policy, household: Int, figure: Figure) -> Int {
+  opaque
+
+  (paid, end) = (@paid(policy), @future.size)
+  (seasons, life) = (range_list(0, end), @life(paid, household, end))
+  match figure {
+    :herds => 1
+    :stayed_viable => Int(@has_stayed(paid, household, end))
+    :ended_viable => Int(@is_viable(paid, household, end))
+    :bad_seasons => seasons.count(at => @is_bad(household, at))
+    :bad_unpaid => seasons.count(at => @is_bad(household, at) and @is_unpaid(policy, at))
+    :bad_paid_late => seasons.count(at => @is_bad(household, at) and @is_late(policy, at))
+    :opening_herd => @district.herds.get(household) else 0
+    :opening_fund | :opening_savings => 0
+    :closing_herd => life.means.herd
+    :closing_fund => life.means.fund
+    :closing_savings => life.means.savings
+    :born => life.born
+    :bought => life.bought
+    :died => life.died
+    :sold => life.sold
+    :payouts => life.payouts
+    :sales => life.sales
+    :feed => life.feed
+    :food => life.food
+    :restocking => life.restocking
+  }
+}
+
+// A figure, summed over the first households.
+pub spec fn World.total(self, policy: Policy, households: Int, figure: Figure) -> Int {
+  range_list(0, households).sum(household => @share(policy, household, figure))
+}
+
+// An outcome that has no books has 0 for their figures.
+pub spec fn figure_of(outcome: Outcome, figure: Figure) -> Int {
+  opaque
+
+  match figure {
+    :herds => outcome.herds
+    :stayed_viable => outcome.stayed_viable
+    :ended_viable => outcome.ended_viable
+    :bad_seasons => outcome.bad_seasons
+    :bad_unpaid => outcome.bad_unpaid
+    :bad_paid_late => outcome.bad_paid_late
+    :opening_herd => outcome.books?.opening.herd else 0
+    :opening_fund => outcome.books?.opening.fund else 0
+    :opening_savings => outcome.books?.opening.savings else 0
+    :closing_herd => outcome.books?.closing.herd else 0
+    :closing_fund => outcome.books?.closing.fund else 0
+    :closing_savings => outcome.books?.closing.savings else 0
+    :born => outcome.books?.flows.born else 0
+    :bought => outcome.books?.flows.bought else 0
+    :died => outcome.books?.flows.died else 0
+    :sold => outcome.books?.flows.sold else 0
+    :payouts => outcome.books?.flows.payouts else 0
+    :sales => outcome.books?.flows.sales else 0
+    :feed => outcome.books?.flows.feed else 0
+    :food => outcome.books?.flows.food else 0
+    :restocking => outcome.books?.flows.restocking else 0
+  }
+}
+
+// Whether each policy has an outcome with the right counts, and if they're wanted, the right books.
+pub spec fn World.are_right(self, policies: [Policy], found: [Outcome], with_books: Bool) -> Bool {
+  found.size == policies.size and every at, outcome in found {
+    (outcome.books is not none) == (with_books and @district.herds.size > 0)
+      and every figure: Figure {
+        if with_books or is_count(figure) {
+          figure_of(outcome, figure) == @total(policies[at], @district.herds.size, figure)
+        }
+      }
+  }
+}
