@@ -1,4 +1,6 @@
 // Possible futures, made by replaying past seasons in new orders.
+part proofs/futures
+
 import random
 import ./history { History }
 import ./pricing { Policy }
@@ -19,22 +21,49 @@ pub data Draw {
 }
 
 // A round has one future for each past season.
-pub fn Sampling.future_count(self, past: History) -> Size { @futures.round_up(past.size) }
+pub fn Sampling.future_count(self, past: History) -> Size {
+  claim result % past.size == 0 and @futures <= result < @futures + past.size
+
+  @futures.round_up(past.size)
+}
+
+// The seasons of a round's first future, before they wrap around the history.
+fn Sampling.order(self, past: History, round: Size) -> List<Size> {
+  claim result.size == @seasons
+
+  var starts = random.stream(@seed, 2 * round)
+  var order = List<Size>(), season = 0
+  for at in 0..@seasons {
+    season = if at % @block == 0 { starts.below(past.size) } else { season + 1 }
+    order.push(season)
+  }
+
+  order
+}
 
 // The futures of a round are one sequence, shifted through the history. So a round has each past
 // season once at each position, and every contract is charged for exactly its past payouts.
 pub fn Sampling.future(self, past: History, number: Size) -> List<Draw> {
   claim result.size == @seasons and every draw in result { draw.season < past.size }
+  claim every at, draw in result {
+    draw.season == (@order(past, number / past.size)[at] + number) % past.size
+  }
 
-  var starts = random.stream(@seed, 2 * (number / past.size))
   var keys = random.stream(@seed, 2 * number + 1)
-  var draws = List<Draw>(), season = 0
-  for at in 0..@seasons {
-    season = if at % @block == 0 { starts.below(past.size) + number } else { season + 1 }
-    draws.push(Draw { season: season % past.size, key: u32.wrap(keys.next()) })
+  var draws = List<Draw>()
+  for season in @order(past, number / past.size) {
+    draws.push(Draw { season: (season + number) % past.size, key: u32.wrap(keys.next()) })
   }
 
   draws
+}
+
+// The past season that a future has at this position.
+pub spec fn Sampling.drawn(self, past: History, number: Int, position: Int) -> Int {
+  opaque
+
+  draw = @future(past, Size.of(number) else 0).get(position) else return -1
+  draw.season
 }
 
 spec fn months_in(past: History, draws: [Draw]) -> Int {
@@ -78,4 +107,42 @@ pub fn arrivals(policy: Policy, past: History, future: [Draw]) -> List<Size> {
   }
 
   by_month
+}
+
+// At each position, the futures have every past season equally often: once for each round.
+pub proof fn every_season_is_used_equally(
+  sampling: Sampling,
+  past: History,
+  position: Size,
+  season: Size,
+) {
+  require position < sampling.seasons, season < past.size
+
+  spec count = sampling.future_count(past)
+  claim range_list(0, count).count(number => sampling.drawn(past, number, position) == season)
+    == count / past.size
+
+  once_in_each_round(sampling, past, position, season, count / past.size)
+}
+
+// So over all the futures, a policy awards just what it was priced on, however they were drawn.
+pub proof fn awards_are_as_priced(
+  sampling: Sampling,
+  past: History,
+  position: Size,
+  policy: Policy,
+) {
+  require position < sampling.seasons, policy.awards.size == past.size
+
+  spec count = sampling.future_count(past)
+  claim range_list(0, count)
+      .sum(number => amount_for(policy, sampling.drawn(past, number, position)))
+    == count / past.size * policy.awards.sum(award => award.amount)
+
+  by_season(sampling, past, position, policy, past.size)
+  prove every number in 0..count { sampling.drawn(past, number, position) < past.size }
+}
+
+pub spec fn amount_for(policy: Policy, season: Int) -> Int {
+  policy.awards.get(season)?.amount else 0
 }

@@ -1,0 +1,85 @@
+// Why the futures use every past season equally often.
+part of futures
+
+proof fn once_in_each_round(
+  sampling: Sampling,
+  past: History,
+  position: Size,
+  season: Size,
+  rounds: Int,
+) {
+  require position < sampling.seasons, season < past.size
+  require 0 <= rounds, rounds * past.size < sampling.futures + past.size
+  decreases rounds
+
+  claim range_list(0, rounds * past.size)
+      .count(number => sampling.drawn(past, number, position) == season)
+    == rounds
+
+  if rounds > 0 {
+    once_in_each_round(sampling, past, position, season, rounds - 1)
+    first = (rounds - 1) * past.size
+    shift = sampling.order(past, rounds - 1)[position] % past.size
+    only = first + if season >= shift { season - shift } else { season + past.size - shift }
+    prove every number in first..first + past.size {
+      (sampling.drawn(past, number, position) == season) == (number == only)
+    } by {
+      prove number / past.size == rounds - 1
+      prove sampling.drawn(past, number, position)
+        == (sampling.order(past, rounds - 1)[position] + number) % past.size
+      shifts_around(
+        sampling.order(past, rounds - 1)[position],
+        rounds - 1,
+        number - first,
+        past.size,
+      )
+    }
+
+    prove every end in first..first + past.size + 1 {
+      range_list(0, end).count(number => sampling.drawn(past, number, position) == season)
+        == rounds - 1 + Int(only < end)
+    }
+  }
+}
+
+proof fn shifts_around(start: Int, round: Int, shift: Int, size: Int) {
+  require start >= 0, round >= 0, 0 <= shift < size
+
+  spec sum = start % size + shift
+  claim (start + round * size + shift) % size == if sum < size { sum } else { sum - size }
+}
+
+// The same sum, for just the first seasons of the history.
+proof fn by_season(
+  sampling: Sampling,
+  past: History,
+  position: Size,
+  policy: Policy,
+  seasons: Int,
+) {
+  require position < sampling.seasons, 0 <= seasons <= policy.awards.size == past.size
+  decreases seasons
+
+  spec count = sampling.future_count(past)
+  claim range_list(0, count)
+      .sum(number => amount_below(policy, sampling.drawn(past, number, position), seasons))
+    == count / past.size * policy.awards[..seasons].sum(award => award.amount)
+
+  if seasons > 0 {
+    last = seasons - 1
+    by_season(sampling, past, position, policy, last)
+    every_season_is_used_equally(sampling, past, position, last)
+    prove every end in 0..count + 1 {
+      range_list(0, end)
+          .sum(number => amount_below(policy, sampling.drawn(past, number, position), seasons))
+        == range_list(0, end)
+            .sum(number => amount_below(policy, sampling.drawn(past, number, position), last))
+          + policy.awards[last].amount * range_list(0, end)
+            .count(number => sampling.drawn(past, number, position) == last)
+    }
+  }
+}
+
+spec fn amount_below(policy: Policy, season: Int, end: Int) -> Int {
+  if season < end { amount_for(policy, season) } else { 0 }
+}
