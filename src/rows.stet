@@ -2,7 +2,11 @@
 //
 // It uses wrapping operators because they need no overflow test. A caller first checks that its
 // numbers fit the lane, so that no result wraps.
+part proofs/rows
+
 import masks
+import ./luck { certain }
+import ./model
 import ./units { Price }
 
 // A herd times a chance, plus a roll, has to fit in an i32.
@@ -21,7 +25,11 @@ pub trait Lane: Plain + Ordered {
 
   const max_money: Int
 
+  spec price_of(divisor: Self.Divisor) -> Price
+
   divisor(price: Price) -> Self.Divisor
+    claim if price <= Self.max_money { Self.price_of(result) == price }
+
   from_int(n: Int) -> Self
   from_wide(n: i32) -> Self
   wide(self) -> i32
@@ -34,15 +42,42 @@ pub trait Lane: Plain + Ordered {
 
   // This is `luck.count_struck`.
   struck(self, chance: Self, roll: Self) -> Self
+    claim if can_strike(@wide(), chance.wide(), roll.wide()) {
+      result.wide() == model.struck(@wide(), chance.wide(), roll.wide())
+    }
 
   // This number times `chance / certain`, rounded down. Both are below `certain`.
   share(self, chance: Self) -> Self
+    claim if 0 <= @wide() < certain and 0 <= chance.wide() < certain {
+      result.wide() == @wide() * chance.wide() / certain
+    }
 
   // How many this money pays for, up to `most`, and what they cost.
   afford(self, price: Self.Divisor, most: Self) -> (Self, Self)
+    claim if 0 <= @wide() <= Self.max_money and 0 <= most.wide() <= max_herd + 1 {
+      result.0.wide() == model.affordable(@wide(), Self.price_of(price), most.wide())
+        and result.1.wide() == result.0.wide() * Self.price_of(price)
+    }
 
   // How many have to be sold, up to `most`, to bring this money up to `need`, and what they fetch.
   raise_to(self, need: Self, price: Self.Divisor, most: Self) -> (Self, Self)
+    claim if 0 <= @wide() <= Self.max_money
+        and need.wide() + Self.price_of(price) <= Self.max_money
+        and need.wide() >= 0
+        and 0 <= most.wide() <= max_herd {
+          result.0.wide() == model.affordable(
+            max(need.wide() - @wide() + Self.price_of(price) - 1, 0),
+            Self.price_of(price),
+            most.wide(),
+          ) and result.1.wide() == result.0.wide() * Self.price_of(price)
+        }
+}
+
+spec fn can_strike(animals: Int, chance: Int, roll: Int) -> Bool {
+  0 <= roll < certain
+    and 0 <= chance <= certain
+    and 0 <= animals < certain
+    and (animals <= max_herd or (animals <= max_herd + 2 and chance <= certain * 3 / 4))
 }
 
 // A row of u16s is two vectors with AVX-512. Their steps overlap, and share the work around them.
@@ -85,10 +120,30 @@ pub inline fn each_bit(bits: u64, visit: fn(Size)) {
 }
 
 pub type WideDivisor { price: i32, inverse: F32 }
+  claim 1 <= @price <= 10_000_000 and 0.0 <= @inverse <= 1.0
+  claim 0.999_998 <= F64(@inverse) * F64(@price) <= 0.999_999_2
+
+// The estimate is short by about one part in a million, so for counts up to `max_herd`, it's at
+// most one too low.
+inline fn WideDivisor.estimate(self, money: i32) -> i32 {
+  claim result >= 0 and result * @price <= max(money, 0)
+  claim result > max_herd or money < (result + 2) * @price
+
+  quotient = F32(money) * @inverse
+  count = quotient.to_int_clamped(0, 1 << 30)
+  prove if money <= 0 { quotient <= 0.0 and count == 0 }
+  prove if money > 0 { F64(quotient) * F64(@price) <= F64(money) }
+  prove if money > 0 { F64(quotient) * F64(@price) >= 0.999_99 * F64(money) }
+  prove if money > 0 { F64(count) <= F64(quotient) }
+  prove if money > 0 and count <= max_herd { F64(quotient) < F64(count) + 1.0 }
+  i32(count)
+}
 
 pub i32 is Lane {
   Divisor = WideDivisor
   max_money = 2 * max_total
+
+  spec fn price_of(divisor: WideDivisor) -> Price { divisor.price }
 
   // The inverse is made too small by more than rounding can add, so an estimate is never too high.
   fn divisor(price: Price) -> WideDivisor {
@@ -105,10 +160,8 @@ pub i32 is Lane {
   inline fn struck(self, chance: i32, roll: i32) -> i32 { (self *% chance +% roll) >> 16 }
   inline fn share(self, chance: i32) -> i32 { i32((u32.wrap(self) *% u32.wrap(chance)) >> 16) }
 
-  // The estimate is short by about one part in a million, so for counts up to `max_herd`, it's at
-  // most one too low.
   inline fn afford(self, price: WideDivisor, most: i32) -> (i32, i32) {
-    estimate = min(i32((F32(self) * price.inverse).to_int_clamped(0, 1 << 30)), most)
+    estimate = min(price.estimate(self), most)
     cost = estimate *% price.price
     has_one_more = (self -% cost >= price.price) & (estimate < most)
     (
@@ -124,10 +177,32 @@ pub i32 is Lane {
 
 // Money over the price is `(money + bias) * multiplier >> 16 + shift`.
 pub type NarrowDivisor { price: u16, bias: u16, multiplier: u16, shift: u16 }
+  claim @price >= 1 and @bias <= 1 and @shift < 16
+  claim if @bias == 0 {
+    0 <= @multiplier * @price - (certain << @shift) <= 1 << @shift
+  } else {
+    0 < (certain << @shift) - @multiplier * @price <= 1 << @shift
+  }
 
 inline fn high_half(a: u16, b: u16) -> u16 { u16((u32(a) * u32(b)) >> 16) }
 
 inline fn NarrowDivisor.count_and_cost(self, biased_money: u16, most: u16) -> (u16, u16) {
+  claim result.0 == model.affordable(max(biased_money - @bias, 0), @price, most)
+  claim result.1 == result.0 * @price
+
+  proof if biased_money > 0 or @bias == 0 {
+    reciprocal_is_exact(biased_money - @bias, @price, @bias, @multiplier, 1 << @shift)
+  }
+
+  prove @shift & 15 == @shift
+  prove high_half(biased_money, @multiplier) == biased_money * @multiplier / certain
+  prove high_half(biased_money, @multiplier) >> Int(@shift & 15)
+      == biased_money * @multiplier / certain / (1 << @shift) by {
+    cases @shift
+  }
+
+  prove high_half(biased_money, @multiplier) >> Int(@shift & 15)
+    == max(biased_money - @bias, 0) / @price
   count = min(high_half(biased_money, @multiplier) >> Int(@shift & 15), most)
   (count, count *% @price)
 }
@@ -135,6 +210,8 @@ inline fn NarrowDivisor.count_and_cost(self, biased_money: u16, most: u16) -> (u
 pub u16 is Lane {
   Divisor = NarrowDivisor
   max_money = max_narrow
+
+  spec fn price_of(divisor: NarrowDivisor) -> Price { divisor.price }
 
   // Either the reciprocal is near enough when it's rounded up, or it is when it's rounded down and
   // the money is raised by one. See Robison, "N-Bit Unsigned Division via N-Bit Multiply-Add".

@@ -1,0 +1,27 @@
+// Why multiplying by a reciprocal divides exactly.
+part of rows
+
+proof fn reciprocal_is_exact(money: Int, price: Int, bias: Int, multiplier: Int, power: Int) {
+  require 0 <= money, 0 <= bias <= 1, money + bias < certain
+  require price >= 1, multiplier >= 0, power >= 1
+  require if bias == 0 {
+    0 <= multiplier * price - certain * power <= power
+  } else {
+    0 < certain * power - multiplier * price <= power
+  }
+
+  claim (money + bias) * multiplier / certain / power == money / price
+
+  (count, scale, product) = (money / price, certain * power, (money + bias) * multiplier)
+  error = multiplier * price - scale
+  prove product * price == (money + bias) * scale + (money + bias) * error
+  prove if bias == 0 { 0 <= money * error < scale } else { -scale <= (money + 1) * error < 0 }
+  prove money * scale <= product * price < (money + 1) * scale
+  scaling_keeps_order(count * price, money, scale)
+  scaling_keeps_order(money + 1, (count + 1) * price, scale)
+  prove count * scale * price <= product * price < (count + 1) * scale * price
+  scaling_keeps_order(count * scale, product, price)
+  scaling_keeps_order(product, (count + 1) * scale, price)
+  prove count * scale <= product < (count + 1) * scale
+  prove count * power <= product / certain < (count + 1) * power
+}
