@@ -129,6 +129,8 @@ pub spec fn Means.after_living(self, month: Conditions) -> Means {
 }
 
 pub spec fn Means.born(self, end: Ending) -> Int {
+  claim result >= 0
+
   min(struck(@herd, end.birth_chance, end.roll), max(end.largest_herd - @herd, 0))
 }
 
@@ -173,6 +175,8 @@ pub spec fn Life.after_drought(self, month: Conditions) -> Life {
 }
 
 pub spec fn Life.after_living(self, month: Conditions) -> Life {
+  claim @food <= result.food <= @food + month.living_cost and result.sales >= @sales
+
   means = @means.after_living(month)
   sold = @means.herd - means.herd
   sales = sold * month.sale_price
@@ -193,6 +197,16 @@ pub spec fn Life.after_ending(self, end: Ending) -> Life {
 
 pub spec fn Life.after_month(self, amount: Int, month: Conditions) -> Life {
   @paid(amount).after_drought(month).after_living(month)
+}
+
+// Whether every animal and shilling is accounted for, and feed and animals were bought only with
+// payouts.
+pub spec fn Life.balances(self, opening_herd: Int) -> Bool {
+  opening_herd + @born + @bought == @means.herd + @died + @sold
+    and @payouts + @sales == @means.fund + @means.savings + @feed + @food + @restocking
+    and @means.fund + @feed + @restocking <= @payouts
+    and min(min(@born, @bought), min(@died, @sold)) >= 0
+    and min(min(@sales, @feed), min(@food, @restocking)) >= 0
 }
 
 // This life, and then a later part of it.

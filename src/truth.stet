@@ -1,9 +1,11 @@
 // What the report's numbers mean. Like model.stet, this is only for claims.
+part proofs/lives
+
 import ./futures { Draw }
 import ./herding { Herding }
-import ./history { Season }
-import ./luck { Luck }
-import ./model { Life, Means }
+import ./history { Month, Season }
+import ./luck { Luck, Offset }
+import ./model { Conditions, Ending, Life, Means }
 import ./outcomes { Outcome }
 import ./plain { District }
 import ./pricing { Award, Policy }
@@ -69,6 +71,42 @@ pub spec fn World.life(self, paid: [Int], household: Int, seasons: Int) -> Life 
   )
 }
 
+pub spec fn World.month(self, season: Int, month: Int) -> Month {
+  @season(season).months.get(month) else @season(season).months[0]
+}
+
+pub spec fn World.offset(self, household: Int, season: Int) -> Offset {
+  @luck(household, season).pasture_offset
+}
+
+pub spec fn World.conditions(self, household: Int, season: Int, month: Int) -> Conditions {
+  opaque
+
+  roll = @luck(household, season).death_rolls.get(month) else 0
+  model.conditions(@rules(), @month(season, month), @offset(household, season), roll)
+}
+
+pub spec fn World.ending(self, household: Int, season: Int) -> Ending {
+  model.ending(@rules(), @is_bad(household, season), @luck(household, season).birth_roll)
+}
+
+pub spec fn amount(paid: [Int], month: Int) -> Int { max(paid.get(month) else 0, 0) }
+
+pub spec fn paid_before(paid: [Int], month: Int) -> Int {
+  range_list(0, month).sum(earlier => amount(paid, earlier))
+}
+
+// The same life, up to the start of a month. The month after a season's last is before its births.
+pub spec fn World.life_at(self, paid: [Int], household: Int, season: Int, month: Int) -> Life {
+  opaque
+
+  if month <= 0 { return @life(paid, household, season) }
+
+  last = month - 1
+  @life_at(paid, household, season, last)
+    .after_month(amount(paid, @start(season) + last), @conditions(household, season, last))
+}
+
 pub spec fn World.is_viable(self, paid: [Int], household: Int, seasons: Int) -> Bool {
   @life(paid, household, seasons).means.herd >= @rules().viable_herd
 }
@@ -96,6 +134,56 @@ pub spec fn World.paid(self, policy: Policy) -> [Int] {
   opaque
 
   futures.due_by_month(policy, @district.history, @future)
+}
+
+// A payout changes nothing until it arrives. Two families that have been paid alike so far have
+// lived alike, whatever is still to come.
+pub proof fn World.only_past_payouts_count(
+  self,
+  paid: [Int],
+  other: [Int],
+  household: Int,
+  season: Int,
+  month: Int,
+) {
+  require season >= 0, 0 <= month <= @months(season)
+  require are_alike(paid, other, @start(season) + month)
+  decreases (season, month)
+
+  claim @life_at(paid, household, season, month) == @life_at(other, household, season, month)
+
+  if month > 0 {
+    @only_past_payouts_count(paid, other, household, season, month - 1)
+    @month_passes(paid, household, season, month - 1)
+    @month_passes(other, household, season, month - 1)
+  } else if season > 0 {
+    @only_past_payouts_count(paid, other, household, season - 1, @months(season - 1))
+    @season_ends(paid, household, season - 1)
+    @season_ends(other, household, season - 1)
+  }
+}
+
+pub spec fn are_alike(paid: [Int], other: [Int], months: Int) -> Bool {
+  every month in 0..months { amount(paid, month) == amount(other, month) }
+}
+
+// At the end of every month, a household's animals and shillings reconcile, it has had just the
+// payouts that were due by then, and its feed has cost no more than those.
+pub proof fn World.books_balance(self, paid: [Int], household: Int, season: Int, month: Int) {
+  require season >= 0, 0 <= month <= @months(season)
+  decreases (season, month)
+
+  spec life = @life_at(paid, household, season, month)
+  claim life.balances(@district.herds.get(household) else 0)
+  claim life.payouts == paid_before(paid, @start(season) + month)
+
+  if month > 0 {
+    @books_balance(paid, household, season, month - 1)
+    @month_passes(paid, household, season, month - 1)
+  } else if season > 0 {
+    @books_balance(paid, household, season - 1, @months(season - 1))
+    @season_ends(paid, household, season - 1)
+  }
 }
 
 // Each number of an outcome.
