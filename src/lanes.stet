@@ -3,16 +3,20 @@
 //
 // The arithmetic uses wrapping operators because they need no overflow test. Nothing does wrap,
 // since `fits_in_lanes` sends any future whose numbers are too large to the plain version.
+part proofs/lanes
+
 import ./books { Books, Flows, Holdings }
 import ./futures { Draw }
 import ./herding { Herding, chance_of }
 import ./history { Month }
 import ./luck { certain }
+import ./model { Conditions, Life }
 import ./outcomes { Outcome }
 import ./plain { District }
 import ./pricing { Policy }
 import ./rows { Lane, WideDivisor, max_herd, max_total }
-import ./units { Animals }
+import ./truth { Figure, World, figure_of }
+import ./units { Animals, Pasture }
 
 const width = 16
 
@@ -26,6 +30,8 @@ pub fn run_future(district: District, policies: [Policy], future: [Draw]) -> Lis
   require every draw in future { draw.season < district.history.size }
   require every policy in policies { policy.awards.size == district.history.size }
 
+  spec world = World { district, future }
+  claim world.are_right(policies, result, true)
   tested claim same as plain.run_future
 
   arrivals = policies.map(policy => futures.arrivals(policy, district.history, future))
@@ -33,22 +39,63 @@ pub fn run_future(district: District, policies: [Policy], future: [Draw]) -> Lis
     return plain.run_future(district, policies, future)
   }
 
+  prove every at, amounts in arrivals { amounts == world.paid(policies[at]) }
+  proof world.months_add_up(future.size)
+  prove every at, policy in policies { is_small(world, policy) } by {
+    prove arrivals[at].sum() <= max_total
+  }
+
   plan = Plan(district, policies, future, arrivals)
   var totals = List.filled(policies.size, Outcome {}), groups = List<Group>()
-  for first in 0..district.herds.size by width {
-    herds = district.herds[first..].first_items(width)
-    var start = Group {}
-    for lane, herd in herds { start.herd[lane] = i32(herd) }
-    groups.clear()
-    groups.grow_by(policies.size, start)
+  for number in 0..district.herds.size.ceil_div(width) {
+    spec stages = Stages { world, policies, first: number * width }
 
-    follow_groups(plan, u32.wrap(first), edit groups)
-    for at, group in groups {
-      totals[at] = totals[at].plus(group.outcome(herds, district.herding))
-    }
+    invariant stages.add_up_to(totals, min(number * width, district.herds.size))
+
+    herds = district.herds[number * width..].first_items(width)
+    add_group(plan, u32.wrap(number * width), herds, edit groups, edit totals, proof_only(stages))
   }
 
   totals
+}
+
+// Follows up to 16 herds, and adds their outcomes to the totals. `groups` is only for its memory.
+fn add_group(
+  plan: Plan,
+  first_household: u32,
+  herds: [Animals],
+  edit groups: List<Group>,
+  edit totals: [Outcome],
+  stages: ProofOnly<Stages>,
+) {
+  spec world = stages.world
+  spec first = stages.first
+  proved require plan.is_for(world, stages.policies, world.future.size)
+  proved require stages.fit() and first_household == first % (1 << 32) and 0 < herds.size <= width
+  proved require every k in 0..width { herds.get(k) == world.district.herds.get(first + k) }
+  proved require stages.add_up_to(totals, first)
+  claim stages.add_up_to(totals, first + herds.size)
+
+  var start = Group {}
+  for lane, herd in herds { start.herd[lane] = i32(herd) }
+  groups.clear()
+  groups.grow_by(totals.size, start)
+
+  prove every k in 0..width {
+    start.herd[k] == (world.district.herds.get(first + k) else 0)
+  }
+
+  prove every at in 0..totals.size { start.is_at(stages.at(0, 0).of(at), :starting) }
+  follow_groups(plan, first_household, edit groups, stages)
+  for at, group in groups {
+    invariant every p, total in totals {
+      world.adds_up_to(total, stages.policies[p], if p < at { first + herds.size } else { first })
+    }
+
+    spec end = stages.at(world.future.size, 0).of(at)
+    proof group.sums_are_right(end, herds, plan.rates.viable_herd, herds.size)
+    totals[at] = totals[at].plus(group.outcome(herds, plan.rates.viable_herd))
+  }
 }
 
 fn fits_in_lanes(district: District, future: [Draw], arrivals: [List<Size>]) -> Bool {
@@ -57,9 +104,41 @@ fn fits_in_lanes(district: District, future: [Draw], arrivals: [List<Size>]) -> 
   months = future.sum(draw => district.history[draw.season].months.size)
   largest <= max_herd
     and largest * rules.milk_value <= max_total
+    and future.size <= max_total
     and largest * future.size <= max_total
     and rules.living_cost * months <= max_total
     and arrivals.all(amounts => amounts.sum() <= max_total)
+}
+
+// The district's rules, in the lanes' size.
+data Rates {
+  local_spread: Pasture,
+  hunger_line: i32,
+  risk_per_point: i32,
+  milk_value: u32,
+  living_cost: i32,
+  bad_risk: i32,
+  birth_chance: i32,
+  largest_herd: i32,
+  viable_herd: i32,
+  restock: WideDivisor,
+}
+
+fn Rates.new(rules: Herding) -> Rates {
+  claim result.are_for(rules)
+
+  Rates {
+    local_spread: rules.local_spread,
+    hunger_line: i32(rules.hunger_line),
+    risk_per_point: i32(rules.risk_per_point()),
+    milk_value: u32(rules.milk_value),
+    living_cost: i32(rules.living_cost),
+    bad_risk: i32(chance_of(rules.bad_season_percent)),
+    birth_chance: i32(chance_of(rules.birth_percent)),
+    largest_herd: i32(rules.largest_herd),
+    viable_herd: i32(rules.viable_herd),
+    restock: i32.divisor(rules.restock_price),
+  }
 }
 
 data MonthPlan {
@@ -70,6 +149,8 @@ data MonthPlan {
 }
 
 fn MonthPlan.new(month: Month, rules: Herding) -> MonthPlan {
+  claim result.is_for(month, rules)
+
   break_even = (month.fodder_cost * certain).ceil_div(rules.restock_price)
   MonthPlan {
     pasture: i32(month.pasture),
@@ -84,7 +165,7 @@ data Timing { is_unpaid: i32, is_late: i32 }
 
 // All that the households of a future have in common, in the order that it's read.
 data Plan {
-  rules: Herding,
+  rates: Rates,
   seasons: List<(u32, Size)> = [],  // Each has its key and its number of months.
   months: List<MonthPlan> = [],
   timings: List<Timing> = [],  // Each season has one for each policy,
@@ -97,18 +178,53 @@ fn Plan.new(
   future: [Draw],
   arrivals: [List<Size>],
 ) -> Plan {
-  var plan = Plan { rules: district.herding }
-  for draw in future {
+  spec world = World { district, future }
+  proved require arrivals.size == policies.size
+  proved require every at, amounts in arrivals { amounts == world.paid(policies[at]) }
+  claim result.is_for(world, policies, future.size)
+
+  var plan = Plan { rates: Rates(district.herding) }
+  for season, draw in future {
+    invariant plan.is_for(world, policies, season)
+    invariant plan.months.size == world.start(season)
+    invariant plan.timings.size == season * policies.size
+    invariant plan.arrivals.size == plan.months.size * policies.size
+
     months = district.history[draw.season].months
     plan.seasons.push((draw.key, months.size))
-    for policy in policies {
+    for done, policy in policies {
+      invariant plan.timings.size == season * policies.size + done
+      invariant has_timings(plan.timings, world, policies, season)
+      invariant every at in 0..done {
+        plan.timings[season * policies.size + at].is_for(world, policies[at], season)
+      }
+
       award = policy.awards[draw.season]
       is_late = award.amount > 0 and award.arrival_month >= months.size
       plan.timings.push(Timing { is_unpaid: i32(award.amount == 0), is_late: i32(is_late) })
     }
 
-    for month in months {
-      for amounts in arrivals { plan.arrivals.push(i32(amounts[plan.months.size])) }
+    for lived, month in months {
+      invariant plan.months.size == world.start(season) + lived
+      invariant plan.arrivals.size == plan.months.size * policies.size
+      invariant has_months(plan.months, world, season)
+      invariant every at in 0..lived {
+        plan.months[world.start(season) + at].is_for(months[at], district.herding)
+      }
+
+      invariant has_arrivals(plan.arrivals, world, policies, plan.months.size)
+
+      for done, amounts in arrivals {
+        invariant plan.arrivals.size == plan.months.size * policies.size + done
+        invariant has_arrivals(plan.arrivals, world, policies, plan.months.size)
+        invariant every at in 0..done {
+          plan.arrivals[plan.months.size * policies.size + at]
+            == truth.amount(world.paid(policies[at]), plan.months.size)
+        }
+
+        plan.arrivals.push(i32(amounts[plan.months.size]))
+      }
+
       plan.months.push(MonthPlan(month, district.herding))
     }
   }
@@ -138,91 +254,278 @@ data Group {
 
 // Takes one group of households through the future under every policy. Their grazing and luck are
 // worked out once, and the policies' steps are independent, so the processor overlaps them.
-simd fn follow_groups(plan: Plan, first_household: u32, edit groups: [Group]) {
-  rules = plan.rules
-  hunger_line = i32(rules.hunger_line)
-  risk_per_point = i32(rules.risk_per_point())
-  milk_value = u32(rules.milk_value)
-  living_cost = i32(rules.living_cost)
-  bad_risk = i32(chance_of(rules.bad_season_percent))
-  birth_chance = i32(chance_of(rules.birth_percent))
-  largest_herd = i32(rules.largest_herd)
-  viable_herd = i32(rules.viable_herd)
-  restock = i32.divisor(rules.restock_price)
+simd fn follow_groups(
+  plan: Plan,
+  first_household: u32,
+  edit groups: [Group],
+  start: ProofOnly<Stages>,
+) {
+  spec world = start.world
+  proved require plan.is_for(world, start.policies, world.future.size)
+  proved require start.fit() and first_household == start.first % (1 << 32)
+  proved require start.at(0, 0).are_reached_by(groups, :starting)
+  claim start.at(world.future.size, 0).are_reached_by(groups, :starting)
 
+  rates = copy plan.rates
   var month_number = 0
-  for season_number, (season_key, month_count) in plan.seasons {
-    var keys = [u32(0); width], offsets = zeros, season_risk = zeros
-    for k in 0..width {
-      keys[k] = luck.household_key(season_key, first_household +% u32(k))
-      offsets[k] = luck.pasture_offset(keys[k], rules.local_spread)
-    }
+  for season, (season_key, month_count) in plan.seasons {
+    invariant month_number == world.start(season)
+    invariant start.at(season, 0).are_reached_by(groups, :starting)
 
+    land = Land(season_key, first_household, rates.local_spread, proof_only(start.at(season, 0)))
+    var season_risk = zeros
     for at in 0..month_count {
+      invariant month_number == world.start(season) + at
+      invariant start.at(season, at).are_reached_by(groups, :starting)
+      invariant start.at(season, at).have_risked(season_risk)
+
+      spec now = start.at(season, at)
       month = plan.months[month_number]
       arrivals = plan.arrivals[month_number * groups.size..][..groups.size]
       month_number += 1
 
-      var risk = zeros, milk = zeros, any_risk: i32 = 0
-      for k in 0..width {
-        pasture = max(month.pasture +% offsets[k], 0)
-        risk[k] = max(hunger_line -% pasture, 0) *% risk_per_point
-        milk[k] = i32.wrap(milk_value *% u32.wrap(min(pasture, 100)) / 100)
-        season_risk[k] = season_risk[k] +% risk[k]
-        any_risk |= risk[k]
-      }
-
-      for policy, edit group in groups {
-        if arrivals[policy] != 0 { group.receive(arrivals[policy]) }
-      }
-
-      // In most months no household's animals are hungry.
-      if any_risk != 0 {
-        var rolls = zeros
-        for k in 0..width { rolls[k] = luck.death_roll(keys[k], at) }
-        for edit group in groups { group.face_drought(month, risk, rolls) }
-      }
-
-      for edit group in groups { group.pay_for_living(living_cost, milk, month.sale) }
+      prove month.is_for(world.month(season, at), world.rules())
+      prove every policy, amount in arrivals { amount == now.of(policy).amount() }
+      weather = land.weather(rates, month, edit season_risk, proof_only(now))
+      receive_all(edit groups, arrivals, proof_only(now))
+      live_month(edit groups, rates, month, land, weather, at, proof_only(now))
     }
 
-    var is_bad = zeros, chances = zeros, rolls = zeros
-    for k in 0..width {
-      is_bad[k] = if season_risk[k] >= bad_risk { 1 } else { 0 }
-      chances[k] = if season_risk[k] >= bad_risk { 0 } else { birth_chance }
-      rolls[k] = luck.birth_roll(keys[k])
-    }
-
-    timings = plan.timings[season_number * groups.size..][..groups.size]
-    for policy, edit group in groups {
-      group.grow(chances, rolls, largest_herd, restock)
-      group.count_season(is_bad, timings[policy], viable_herd)
-    }
+    timings = plan.timings[season * groups.size..][..groups.size]
+    prove every policy, timing in timings { timing.is_for(world, start.policies[policy], season) }
+    end: ProofOnly<Stages> = proof_only(start.at(season, month_count))
+    close_season(edit groups, rates, land, season_risk, timings, end)
   }
 }
 
-inline fn Group.receive(edit self, amount: i32) {
+// The households' luck in one season.
+data Land { keys: [u32; width], offsets: Row }
+
+inline fn Land.new(season_key: u32, first: u32, spread: Pasture, now: ProofOnly<Stages>) -> Land {
+  proved require now.fit() and first == now.first % (1 << 32)
+  proved require season_key == now.world.draw(now.season).key
+    and spread == now.world.rules().local_spread
+  claim result.is_for(now.world, now.first, now.season)
+
+  var keys = [u32(0); width], offsets = zeros
   for k in 0..width {
+    invariant every j in 0..k {
+      luck.is_from(now.world.luck(now.first + j, now.season), keys[j])
+        and offsets[j] == now.world.offset(now.first + j, now.season)
+    }
+
+    keys[k] = luck.household_key(season_key, first +% u32(k))
+    offsets[k] = luck.pasture_offset(keys[k], spread)
+    proof now.world.luck_comes_from(now.first + k, now.season, first +% u32(k))
+  }
+
+  Land { keys, offsets }
+}
+
+data Weather { risk: Row, milk: Row, has_risk: Bool }
+
+// Also adds the month's risks to the season's.
+inline fn Land.weather(
+  self,
+  rates: Rates,
+  month: MonthPlan,
+  edit season_risk: Row,
+  now: ProofOnly<Stages>,
+) -> Weather {
+  proved require now.is_month(rates, month, self) and now.have_risked(season_risk)
+  claim result.is_for(now) and now.at(now.season, now.month + 1).have_risked(season_risk)
+
+  var risk = zeros, milk = zeros, any_risk: i32 = 0
+  for k in 0..width {
+    invariant every j in 0..k {
+      risk[j] == now.risk(j) and milk[j] == now.milk(j) and (any_risk != 0 or risk[j] == 0)
+    }
+
+    invariant every j in 0..width {
+      season_risk[j] == now.world.risk_before(now.first + j, now.season, now.month + Int(j < k))
+    }
+
+    pasture = max(month.pasture +% @offsets[k], 0)
+    risk[k] = max(rates.hunger_line -% pasture, 0) *% rates.risk_per_point
+    milk[k] = i32.wrap(rates.milk_value *% u32.wrap(min(pasture, 100)) / 100)
+    prove risk[k] == now.risk(k) and milk[k] == now.milk(k)
+    proof now.world.risk_adds_up(now.first + k, now.season, now.month)
+    season_risk[k] = season_risk[k] +% risk[k]
+    any_risk |= risk[k]
+  }
+
+  Weather { risk, milk, has_risk: any_risk != 0 }
+}
+
+inline fn receive_all(edit groups: [Group], arrivals: [i32], now: ProofOnly<Stages>) {
+  proved require now.fit() and now.is_in_season() and now.are_reached_by(groups, :starting)
+  proved require arrivals.size == groups.size
+  proved require every policy, amount in arrivals { amount == now.of(policy).amount() }
+  claim now.are_reached_by(groups, :paid)
+
+  for policy, edit group in groups {
+    invariant every p, other in groups {
+      other.is_at(now.of(p), if p < policy { :paid } else { :starting })
+    }
+
+    if arrivals[policy] != 0 { group.receive(arrivals[policy], proof_only(now.of(policy))) }
+    prove group.is_at(now.of(policy), :paid)
+  }
+}
+
+inline fn live_month(
+  edit groups: [Group],
+  rates: Rates,
+  month: MonthPlan,
+  land: Land,
+  weather: Weather,
+  at: Size,
+  now: ProofOnly<Stages>,
+) {
+  proved require now.is_month(rates, month, land) and weather.is_for(now) and at == now.month
+  proved require now.are_reached_by(groups, :paid)
+  claim now.at(now.season, at + 1).are_reached_by(groups, :starting)
+
+  proof now.meet(rates, month, land, weather)
+
+  // In most months no household's animals are hungry.
+  if weather.has_risk {
+    var rolls = zeros
+    for k in 0..width { rolls[k] = luck.death_roll(land.keys[k], at) }
+    for policy, edit group in groups {
+      invariant every p, other in groups {
+        other.is_at(now.of(p), if p < policy { :fed } else { :paid })
+      }
+
+      group.face_drought(month, weather.risk, rolls, proof_only(now.of(policy)))
+    }
+  } else {
+    prove every p, group in groups { group.is_at(now.of(p), :fed) } by {
+      group.needs_no_feed(now.of(p))
+    }
+  }
+
+  for policy, edit group in groups {
+    invariant every p in 0..policy { groups[p].is_at(now.of(p).next_month(), :starting) }
+    invariant every p in policy..groups.size { groups[p].is_at(now.of(p), :fed) }
+
+    group.pay_for_living(rates.living_cost, weather.milk, month.sale, proof_only(now.of(policy)))
+  }
+}
+
+inline fn close_season(
+  edit groups: [Group],
+  rates: Rates,
+  land: Land,
+  season_risk: Row,
+  timings: [Timing],
+  now: ProofOnly<Stages>,
+) {
+  spec world = now.world
+  proved require now.fit()
+    and 0 <= now.season < world.future.size
+    and now.month == world.months(now.season)
+  proved require rates.are_for(world.rules()) and land.is_for(world, now.first, now.season)
+  proved require now.have_risked(season_risk) and now.are_reached_by(groups, :starting)
+  proved require timings.size == groups.size
+  proved require every p, timing in timings { timing.is_for(world, now.policies[p], now.season) }
+  claim now.at(now.season + 1, 0).are_reached_by(groups, :starting)
+
+  var is_bad = zeros, chances = zeros, rolls = zeros
+  for k in 0..width {
+    invariant every j in 0..k {
+      is_bad[j] == Int(world.is_bad(now.first + j, now.season))
+        and chances[j] == world.ending(now.first + j, now.season).birth_chance
+        and rolls[j] == world.ending(now.first + j, now.season).roll
+    }
+
+    proof world.risks_make_it_bad(now.first + k, now.season)
+    is_bad[k] = if season_risk[k] >= rates.bad_risk { 1 } else { 0 }
+    chances[k] = if season_risk[k] >= rates.bad_risk { 0 } else { rates.birth_chance }
+    rolls[k] = luck.birth_roll(land.keys[k])
+  }
+
+  for policy, edit group in groups {
+    invariant every p in 0..policy { groups[p].is_at(now.of(p).next_season(), :starting) }
+    invariant every p in policy..groups.size { groups[p].is_at(now.of(p), :starting) }
+
+    stage: ProofOnly<Stage> = proof_only(now.of(policy))
+    group.grow(chances, rolls, rates.largest_herd, rates.restock, stage)
+    group.count_season(is_bad, timings[policy], rates.viable_herd, stage)
+  }
+}
+
+inline fn Group.receive(edit self, amount: i32, stage: ProofOnly<Stage>) {
+  proved require stage.is_month() and @is_at(stage, :starting) and amount == stage.amount()
+  claim @is_at(stage, :paid)
+
+  for k in 0..width {
+    proof stage.month_fits(k)
     @fund[k] = @fund[k] +% amount
     @payouts[k] = @payouts[k] +% amount
   }
 }
 
-inline fn Group.face_drought(edit self, month: MonthPlan, risk: Row, rolls: Row) {
+inline fn Group.face_drought(
+  edit self,
+  month: MonthPlan,
+  risk: Row,
+  rolls: Row,
+  stage: ProofOnly<Stage>,
+) {
+  proved require stage.is_month() and @is_at(stage, :paid)
+  proved require every k in 0..width {
+    stage.conditions(k).risk == risk[k]
+      and stage.conditions(k).roll == rolls[k]
+      and stage.conditions(k).is_worth_feeding == (risk[k] >= month.feeding_risk)
+      and stage.conditions(k).fodder_cost == i32.price_of(month.fodder)
+  }
+
+  claim @is_at(stage, :fed)
+
   for k in 0..width {
+    invariant every j in 0..width {
+      @shows(j, if j < k { stage.life(:fed, j) } else { stage.life(:paid, j) })
+    }
+
+    proof stage.month_fits(k)
     herd = @herd[k]
     (fed, cost) =
       @fund[k].afford(month.fodder, if risk[k] >= month.feeding_risk { herd } else { 0 })
-    died = ((herd -% fed) *% risk[k] +% rolls[k]) >> 16
+    died = (herd -% fed).struck(risk[k], rolls[k])
     @herd[k] = herd -% died
     @fund[k] = @fund[k] -% cost
     @died[k] = @died[k] +% died
     @feed[k] = @feed[k] +% cost
+    prove fed == stage.life(:paid, k).means.fed(stage.conditions(k))
+    prove died == model.struck(herd - fed, risk[k], rolls[k])
+    prove @shows(k, stage.life(:fed, k))
   }
 }
 
-inline fn Group.pay_for_living(edit self, living_cost: i32, milk: Row, sale: WideDivisor) {
+inline fn Group.pay_for_living(
+  edit self,
+  living_cost: i32,
+  milk: Row,
+  sale: WideDivisor,
+  stage: ProofOnly<Stage>,
+) {
+  proved require stage.is_month() and @is_at(stage, :fed)
+  proved require every k in 0..width {
+    stage.conditions(k).living_cost == living_cost
+      and stage.conditions(k).milk == milk[k]
+      and milk[k] <= stage.world.rules().milk_value
+      and stage.conditions(k).sale_price == i32.price_of(sale)
+  }
+
+  claim @is_at(stage.next_month(), :starting)
+
   for k in 0..width {
+    invariant every j in 0..width {
+      @shows(j, if j < k { stage.next_month().life(:starting, j) } else { stage.life(:fed, j) })
+    }
+
+    proof stage.month_fits(k)
     (herd, fund, savings) = (@herd[k], @fund[k], @savings[k])
     need = max(living_cost -% herd *% milk[k], 0)
     after_savings = max(need -% savings, 0)
@@ -235,25 +538,85 @@ inline fn Group.pay_for_living(edit self, living_cost: i32, milk: Row, sale: Wid
     @sold[k] = @sold[k] +% sold
     @sales[k] = @sales[k] +% sales
     @food[k] = @food[k] +% from_fund +% from_savings
+    spec means = stage.life(:fed, k).means.after_living(stage.conditions(k))
+    prove 0 <= herd * milk[k] <= max_total by {
+      scaling_keeps_order(herd, stage.world.herd_limit(), milk[k])
+      scaling_keeps_order(milk[k], stage.world.rules().milk_value, stage.world.herd_limit())
+    }
+
+    prove need == max(living_cost - herd * milk[k], 0)
+    prove sold == model.affordable(
+      after_savings - from_fund + i32.price_of(sale) - 1,
+      i32.price_of(sale),
+      herd,
+    )
+    prove if after_savings == from_fund { sold == 0 and sales == 0 }
+    prove sales == sold * stage.conditions(k).sale_price and 0 <= sales < 20_000_000
+    proof unfold stage.life(:fed, k).means.after_living(stage.conditions(k))
+    prove @herd[k] == means.herd and @fund[k] == means.fund and @savings[k] == means.savings
+    prove @shows(k, stage.next_month().life(:starting, k))
   }
 }
 
-inline fn Group.grow(edit self, chances: Row, rolls: Row, largest_herd: i32, restock: WideDivisor) {
+inline fn Group.grow(
+  edit self,
+  chances: Row,
+  rolls: Row,
+  largest_herd: i32,
+  restock: WideDivisor,
+  stage: ProofOnly<Stage>,
+) {
+  proved require stage.is_end() and @is_at(stage, :starting)
+  proved require every k in 0..width {
+    stage.world.ending(stage.first + k, stage.season).birth_chance == chances[k]
+      and stage.world.ending(stage.first + k, stage.season).roll == rolls[k]
+  }
+
+  proved require largest_herd == stage.world.rules().largest_herd
+  proved require i32.price_of(restock) == stage.world.rules().restock_price
+  claim @is_at(stage, :grown)
+
   for k in 0..width {
+    invariant every j in 0..width {
+      @shows(j, if j < k { stage.life(:grown, j) } else { stage.life(:starting, j) })
+    }
+
+    proof stage.end_fits(k)
     herd = @herd[k]
     room = max(largest_herd -% herd, 0)
-    born = min((herd *% chances[k] +% rolls[k]) >> 16, room)
+    born = min(herd.struck(chances[k], rolls[k]), room)
     (bought, cost) = @fund[k].afford(restock, room -% born)
     @herd[k] = herd +% born +% bought
     @fund[k] = @fund[k] -% cost
     @born[k] = @born[k] +% born
     @bought[k] = @bought[k] +% bought
     @restocking[k] = @restocking[k] +% cost
+    prove born
+      == stage.life(:starting, k).means.born(stage.world.ending(stage.first + k, stage.season))
+    prove @shows(k, stage.life(:grown, k))
   }
 }
 
-inline fn Group.count_season(edit self, is_bad: Row, timing: Timing, viable_herd: i32) {
+inline fn Group.count_season(
+  edit self,
+  is_bad: Row,
+  timing: Timing,
+  viable_herd: i32,
+  stage: ProofOnly<Stage>,
+) {
+  proved require stage.is_end() and @is_at(stage, :grown)
+  proved require every k in 0..width {
+    is_bad[k] == Int(stage.world.is_bad(stage.first + k, stage.season))
+  }
+
+  proved require timing.is_for(stage.world, stage.policy, stage.season)
+  proved require viable_herd == stage.world.rules().viable_herd
+  claim @is_at(stage.next_season(), :starting)
+
   for k in 0..width {
+    invariant every j in 0..k { @has_counted(j, stage.next_season()) }
+    invariant every j in k..width { @has_counted(j, stage) }
+
     @fell_short[k] |= if @herd[k] < viable_herd { 1 } else { 0 }
     @bad_seasons[k] = @bad_seasons[k] +% is_bad[k]
     @bad_unpaid[k] = @bad_unpaid[k] +% (is_bad[k] & timing.is_unpaid)
@@ -262,12 +625,17 @@ inline fn Group.count_season(edit self, is_bad: Row, timing: Timing, viable_herd
 }
 
 // Adds up the lanes that hold a household. The last group may have fewer than it has lanes.
-fn Group.outcome(self, herds: [Animals], rules: Herding) -> Outcome {
+fn Group.outcome(self, herds: [Animals], viable_herd: i32) -> Outcome {
+  claim result.books is not none
+  claim every figure: Figure {
+    figure_of(result, figure) == @sum(figure, herds, viable_herd, herds.size)
+  }
+
   used = herds.size
   Outcome {
     herds: used,
     stayed_viable: used - total(@fell_short, used),
-    ended_viable: @herd[..used].count(herd => herd >= rules.viable_herd),
+    ended_viable: @herd[..used].count(herd => herd >= viable_herd),
     bad_seasons: total(@bad_seasons, used),
     bad_unpaid: total(@bad_unpaid, used),
     bad_paid_late: total(@bad_paid_late, used),
@@ -293,4 +661,8 @@ fn Group.outcome(self, herds: [Animals], rules: Herding) -> Outcome {
   }
 }
 
-fn total(row: Row, used: Size) -> Size { row[..used].sum(value => Int(value)) }
+fn total(row: Row, used: Size) -> Size {
+  claim used <= width and result == row_sum(row, used)
+
+  row[..used].sum(value => Int(value))
+}

@@ -42,7 +42,16 @@ pub inline fn death_roll(key: u32, month: Size) -> i32 {
   i32(mix(key +% u32.wrap(month + 2) *% 0x7f4a_7c15) >> 16)
 }
 
+// Whether these are the rolls of a household with this key.
+pub spec fn is_from(luck: Luck, key: u32) -> Bool {
+  luck.birth_roll == birth_roll(key)
+    and every month, roll in luck.death_rolls { roll == death_roll(key, month) }
+}
+
 pub fn draw(season_key: u32, household: Size, spread: Pasture) -> Luck {
+  spec own_key = household_key(season_key, u32.wrap(household))
+  claim is_from(result, own_key) and result.pasture_offset == pasture_offset(own_key, spread)
+
   key = household_key(season_key, u32.wrap(household))
   var luck = Luck { pasture_offset: pasture_offset(key, spread), birth_roll: birth_roll(key) }
   for month in 0..max_season_months { luck.death_rolls[month] = death_roll(key, month) }

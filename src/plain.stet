@@ -113,18 +113,12 @@ pub fn run_future(district: District, policies: [Policy], future: [Draw]) -> Lis
 
 fn policy_outcome(district: District, policy: Policy, future: [Draw]) -> Outcome {
   spec world = World { district, future }
-  claim (result.books is not none) == (district.herds.size > 0)
-  claim every figure: Figure {
-    figure_of(result, figure) == world.total(policy, district.herds.size, figure)
-  }
+  claim world.adds_up_to(result, policy, district.herds.size)
 
   arrivals = futures.arrivals(policy, district.history, future)
   var total = Outcome {}
   for household in 0..district.herds.size {
-    invariant (total.books is not none) == (household > 0)
-    invariant every figure: Figure {
-      figure_of(total, figure) == world.total(policy, household, figure)
-    }
+    invariant world.adds_up_to(total, policy, household)
 
     total = total.plus(household_outcome(district, policy, future, household, arrivals))
   }

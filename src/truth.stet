@@ -249,6 +249,13 @@ pub spec fn World.total(self, policy: Policy, households: Int, figure: Figure) -
   range_list(0, households).sum(household => @share(policy, household, figure))
 }
 
+// Whether an outcome has the counts and the books of the first households.
+pub spec fn World.adds_up_to(self, outcome: Outcome, policy: Policy, households: Int) -> Bool {
+  (outcome.books is not none) == (households > 0) and every figure: Figure {
+    figure_of(outcome, figure) == @total(policy, households, figure)
+  }
+}
+
 // An outcome that has no books has 0 for their figures.
 pub spec fn figure_of(outcome: Outcome, figure: Figure) -> Int {
   opaque

@@ -89,3 +89,42 @@ pub proof fn no_more_than_all(paid: [Int], month: Int) {
 
   prove every end in 0..month + 1 { paid_before(paid, end) == paid[..min(end, paid.size)].sum() }
 }
+
+pub proof fn World.luck_comes_from(self, household: Int, season: Int, number: u32) {
+  require 0 <= household <= 1 << 56, number == household % (1 << 32)
+
+  spec key = luck.household_key(@draw(season).key, number)
+  claim luck.is_from(@luck(household, season), key)
+  claim @offset(household, season) == luck.pasture_offset(key, @rules().local_spread)
+}
+
+pub spec fn World.risk_before(self, household: Int, season: Int, month: Int) -> Int {
+  require 0 <= month <= @months(season)
+
+  @season(season).months[..month]
+    .sum(each_one => model.risk(@rules(), each_one, @offset(household, season)))
+}
+
+pub proof fn World.risk_adds_up(self, household: Int, season: Int, month: Int) {
+  require 0 <= month < @months(season)
+
+  claim 0 <= @risk_before(household, season, month) <= month * luck.certain
+  claim @risk_before(household, season, month + 1)
+    == @risk_before(household, season, month)
+      + model.risk(@rules(), @month(season, month), @offset(household, season))
+}
+
+pub proof fn World.risks_make_it_bad(self, household: Int, season: Int) {
+  claim @is_bad(household, season)
+    == (@risk_before(household, season, @months(season))
+      >= @rules().bad_season_percent * luck.certain / 100)
+
+  prove @season(season).months[..@months(season)] == @season(season).months
+}
+
+// A product reaches a goal just when one factor reaches the goal over the other, rounded up.
+pub proof fn reaches_quotient(factor: Int, other: Int, goal: Int) {
+  require other > 0, goal > 0
+
+  claim (factor * other >= goal) == (factor >= goal.ceil_div(other)) and goal.ceil_div(other) > 0
+}
