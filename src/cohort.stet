@@ -233,7 +233,7 @@ pub simd fn Cohort.live_season(
   households: Households,
 ) {
   rules = copy terms.rules
-  land = Grazing(rules, terms.keys[season], households)
+  land = Grazing(terms, season, households)
   months = terms.months_of(season)
   for at in 0..months.size {
     number = terms.bounds[season] + at

@@ -7,12 +7,12 @@ import ./samples { any_district }
 fn check_season<T: Lane>(district: District) {
   herding = district.herding
   season = district.history[0]
-  rules = Rules<T>.new(district)
-  months = season.months.map(month => MonthTerms<T>.new(month, herding))
   key = u32(Sim.below(1 << 32))
+  own_terms = Terms<T>.new(district, [Draw { season: 0, key }])
+  (rules, months) = (own_terms.rules, own_terms.months_of(0))
   var households = [u32(0); width]
   for edit household in households { household = u32(Sim.below(1 << 32)) }
-  grazing = Grazing<T>.new(rules, key, households)
+  grazing = Grazing<T>.new(own_terms, 0, households)
 
   for k, household in households {
     own = luck.draw(key, household, herding.local_spread)

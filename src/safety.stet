@@ -77,7 +77,7 @@ pub inline fn trace_back<T: Lane>(
   rules = copy terms.rules
   var line = Line { herd: rows.filled<T>(0), savings: rows.filled<T>(0) }
   for season in reverse 0..terms.keys.size {
-    land = Grazing(rules, terms.keys[season], households)
+    land = Grazing(terms, season, households)
     months = terms.months_of(season)
     total_hunger = land.total_hunger(rules, months)
     line.raise_to(rules.viable_herd)

@@ -1,10 +1,14 @@
 // A district's rules and a future's months, as numbers of one size of lane.
+part proofs/terms
+
 import ./futures { Draw }
 import ./herding { Herding, chance_of }
 import ./history { Month, max_season_months }
 import ./luck { certain }
+import ./model
 import ./plain { District }
 import ./rows { Lane, max_herd, max_narrow, max_total }
+import ./truth { World }
 import ./units { Pasture, Price }
 
 pub data Rules<T: Lane> {
@@ -24,22 +28,35 @@ pub data Rules<T: Lane> {
   restock: T.Divisor,
 }
 
-pub fn Rules.new(district: District) -> Rules<T> {
-  rules = district.herding
-  births = chance_of(rules.birth_percent)
-  unreachable = max_season_months * rules.hunger_line + 1
-  per_point = rules.risk_per_point()
-  bad_points = if per_point > 0 {
-    chance_of(rules.bad_season_percent).ceil_div(per_point)
-  } else {
-    unreachable
+// The fewest points whose worth reaches the goal, or more than `most` if that many fall short.
+fn threshold(per_point: Size, goal: Size, most: Size) -> Int {
+  require goal > 0
+
+  claim is_threshold(result, per_point, goal, most) and 0 < result <= most + 1
+
+  if per_point == 0 { return most + 1 }
+  prove every points in 0..most + 1 {
+    (points * per_point >= goal) == (points >= goal.ceil_div(per_point))
+  } by {
+    truth.reaches_quotient(points, per_point, goal)
   }
 
+  min(goal.ceil_div(per_point), most + 1)
+}
+
+pub fn Rules.new(district: District) -> Rules<T> {
+  claim if rules_fit<T>(district) { result.are_for(district) }
+
+  rules = district.herding
+  births = chance_of(rules.birth_percent)
+  per_point = rules.risk_per_point()
+  most_points = max_season_months * rules.hunger_line
+  bad_points = threshold(per_point, chance_of(rules.bad_season_percent), most_points)
   Rules {
     local_spread: rules.local_spread,
     hunger_line: T.from_int(rules.hunger_line),
     risk_per_point: T.from_int(per_point),
-    bad_points: T.from_int(min(bad_points, unreachable)),
+    bad_points: T.from_int(bad_points),
     milk_per_point: T.from_int(rules.milk_value / 100),
     milk_remainder: T.from_int((rules.milk_value % 100 * certain).ceil_div(100)),
     living_cost: T.from_int(rules.living_cost),
@@ -54,6 +71,7 @@ pub fn Rules.new(district: District) -> Rules<T> {
 }
 
 pub data MonthTerms<T: Lane> {
+  source: ProofOnly<Month>,
   pasture: T,
   is_lean: Bool,       // Some family's pasture could be below the hunger line.
   feeding_points: T,   // Feed is worth buying from this far below the hunger line.
@@ -64,22 +82,31 @@ pub data MonthTerms<T: Lane> {
 }
 
 pub fn MonthTerms.new(month: Month, rules: Herding) -> MonthTerms<T> {
-  unreachable = rules.hunger_line + 1
+  claim result.source == month
+  claim if month_fits<T>(month, rules) { result.are_for(rules) }
+
   per_point = rules.risk_per_point()
   loss_per_point = per_point * rules.restock_price
-  feeding_points = if loss_per_point > 0 {
-    (month.fodder_cost * certain).ceil_div(loss_per_point)
-  } else {
-    unreachable
-  }
-
+  feeding_points = threshold(loss_per_point, month.fodder_cost * certain, rules.hunger_line)
   most_points = max(rules.hunger_line - max(month.pasture - rules.local_spread, 0), 0)
   bearable_points = min(certain / 3 / max(per_point, 1), most_points)
   odds_per_point = (per_point * certain).ceil_div(certain - per_point * bearable_points)
+  prove bearable_points * per_point <= certain / 3
+  prove 2 * odds_per_point <= 3 * per_point + 2 by {
+    scaling_keeps_order(2 * certain, 3 * (certain - per_point * bearable_points), per_point)
+    scaling_keeps_order(
+      3 * per_point,
+      2 * odds_per_point - 2,
+      certain - per_point * bearable_points,
+    )
+  }
+
+  proof scaling_keeps_order(2 * odds_per_point, 3 * per_point + 2, bearable_points)
   MonthTerms {
+    source: proof_only(month),
     pasture: T.from_int(month.pasture),
     is_lean: most_points > 0,
-    feeding_points: T.from_int(min(feeding_points, unreachable)),
+    feeding_points: T.from_int(feeding_points),
     bearable_points: T.from_int(bearable_points),
     odds_per_point: T.from_int(odds_per_point),
     fodder: T.divisor(month.fodder_cost),
@@ -87,19 +114,42 @@ pub fn MonthTerms.new(month: Month, rules: Herding) -> MonthTerms<T> {
   }
 }
 
-pub data Terms<T: Lane> {
-  rules: Rules<T>,
-  keys: List<u32>,  // Each season has one.
-  months: List<MonthTerms<T>>,
-  bounds: List<Size>,  // These are each season's first month, and then the number of months.
-  best_sale: Price,    // No month's sale price is higher.
+pub type Terms<T: Lane> {
+  pub readonly world: ProofOnly<World>,
+  pub readonly rules: Rules<T>,
+  pub readonly keys: List<u32>,  // Each season has one.
+  pub readonly months: List<MonthTerms<T>>,
+  // These are each season's first month, and then the number of months.
+  pub readonly bounds: List<Size>,
+  pub readonly best_sale: Price,  // No month's sale price is higher.
 }
+  claim @rules.are_for(@world.district) and is_best_sale(@best_sale, @world, @world.future.size)
+  claim @keys.size == @world.future.size and @bounds.size == @keys.size + 1
+  claim @months.size == @world.start(@keys.size)
+  claim every season, key in @keys { key == @world.draw(season).key }
+  claim every season, bound in @bounds { bound == @world.start(season) }
+  claim has_months(@months, @world, @keys.size)
 
 pub fn Terms.new(district: District, future: [Draw]) -> Terms<T> {
+  spec world = World { district, future }
+  proved require fits<T>(world)
+  claim result.world == world
+
   var months = List<MonthTerms<T>>(), bounds: List<Size> = [0], best_sale: Price = 1
   months.reserve(future.sum(draw => district.history[draw.season].months.size))
-  for draw in future {
-    for month in district.history[draw.season].months {
+  for season, draw in future {
+    invariant months.size == world.start(season) and has_months(months, world, season)
+    invariant bounds.size == season + 1 and every at, bound in bounds { bound == world.start(at) }
+    invariant is_best_sale(best_sale, world, season)
+
+    for done, month in district.history[draw.season].months {
+      invariant months.size == world.start(season) + done and has_months(months, world, season)
+      invariant is_best_sale(best_sale, world, season)
+      invariant every at in 0..done {
+        is_month(months[world.start(season) + at], world, season, at)
+          and world.season(season).months[at].sale_price <= best_sale
+      }
+
       months.push(MonthTerms(month, district.herding))
       best_sale = max(best_sale, month.sale_price)
     }
@@ -107,26 +157,43 @@ pub fn Terms.new(district: District, future: [Draw]) -> Terms<T> {
     bounds.push(months.size)
   }
 
-  Terms { rules: Rules(district), keys: future.map(draw => draw.key), months, bounds, best_sale }
+  Terms {
+    world: proof_only(world),
+    rules: Rules(district),
+    keys: future.map(draw => draw.key),
+    months,
+    bounds,
+    best_sale,
+  }
 }
 
 pub inline fn Terms.months_of(self, season: Size) -> [MonthTerms<T>] {
+  claim are_months_of(result, @world, season)
+
   @months[@bounds[season]..@bounds[season + 1]]
 }
 
 // No herd of the district is ever larger than this.
 pub fn herd_limit(district: District) -> Size {
+  claim result == truth.herd_limit(district)
+
   max(district.herding.largest_herd, district.herds.max() else 0)
 }
 
 // Whether the herds and their milk fit in an i32. Prices always do, and payouts may not.
 pub fn fits_wide(district: District) -> Bool {
+  claim if result { rules_fit<i32>(district) }
+
   limit = herd_limit(district)
   limit <= max_herd and limit * district.herding.milk_value <= max_total
 }
 
 // Whether everything but the payouts fits in a u16.
 pub fn fits_narrow(district: District, future: [Draw]) -> Bool {
+  require every draw in future { draw.season < district.history.size }
+
+  claim if result { fits<u16>(World { district, future }) }
+
   rules = district.herding
   limit = herd_limit(district)
   limit <= max_herd

@@ -58,11 +58,13 @@ proof fn World.months_agree(self, paid: [Int], household: Int, season: Int, mont
 }
 
 // No herd of the district is ever larger than this.
-pub spec fn World.herd_limit(self) -> Int {
-  claim every herd in @district.herds { herd <= result }
+pub spec fn herd_limit(district: District) -> Int {
+  claim every herd in district.herds { herd <= result }
 
-  max(@rules().largest_herd, @district.herds.max() else 0)
+  max(district.herding.largest_herd, district.herds.max() else 0)
 }
+
+pub spec fn World.herd_limit(self) -> Int { herd_limit(@district) }
 
 pub proof fn World.life_is_bounded(self, paid: [Int], household: Int, season: Int, month: Int) {
   require season >= 0, 0 <= month <= @months(season)

@@ -1,0 +1,114 @@
+// What the terms stand for.
+part of terms
+
+// Whether everything but the payouts fits in a T.
+pub spec fn fits<T: Lane>(world: World) -> Bool {
+  rules = world.rules()
+  rules_fit<T>(world.district) and every season in 0..world.future.size {
+    every month in world.season(season).months { month_fits<T>(month, rules) }
+  }
+}
+
+pub spec fn rules_fit<T: Lane>(district: District) -> Bool {
+  (rules, limit) = (district.herding, truth.herd_limit(district))
+  limit <= max_herd
+    and (limit + 1) * rules.milk_value <= T.max_money
+    and rules.hunger_line * model.risk_per_point(rules) <= T.max_money + 1
+    and max(rules.restock_price, rules.living_cost) <= T.max_money
+}
+
+pub spec fn month_fits<T: Lane>(month: Month, rules: Herding) -> Bool {
+  max(month.fodder_cost, rules.living_cost + month.sale_price) <= T.max_money
+}
+
+pub spec fn Rules.are_for(self, district: District) -> Bool {
+  opaque
+
+  rules = district.herding
+  births = rules.birth_percent * certain / 100
+  rules_fit<T>(district)
+    and @local_spread == rules.local_spread
+    and @hunger_line.wide() == rules.hunger_line
+    and @risk_per_point.wide() == model.risk_per_point(rules)
+    and is_threshold(
+      @bad_points.wide(),
+      model.risk_per_point(rules),
+      rules.bad_season_percent * certain / 100,
+      max_season_months * rules.hunger_line,
+    )
+    and @milk_per_point.wide() == rules.milk_value / 100
+    and @milk_remainder.wide() == (rules.milk_value % 100 * certain).ceil_div(100)
+    and @living_cost.wide() == rules.living_cost
+    and @birth_chance.wide() == births
+    and @newborn_share.wide() == certain * births / (certain + births)
+    and @parent_share.wide() == (certain * certain - 1) / (certain + births)
+    and @largest_herd.wide() == rules.largest_herd
+    and @out_of_reach.wide() == truth.herd_limit(district) + 1
+    and @viable_herd.wide() == rules.viable_herd
+    and T.price_of(@restock) == rules.restock_price
+}
+
+// Whether, for up to `most` points, their worth reaches the goal just when they reach `least`.
+pub spec fn is_threshold(least: Int, per_point: Int, goal: Int, most: Int) -> Bool {
+  opaque
+
+  least > 0 and every points in 0..most + 1 { (points * per_point >= goal) == (points >= least) }
+}
+
+pub proof fn use_threshold(least: Int, per_point: Int, goal: Int, most: Int, points: Int) {
+  require is_threshold(least, per_point, goal, most), 0 <= points <= most
+
+  claim (points * per_point >= goal) == (points >= least)
+}
+
+pub spec fn MonthTerms.are_for(self, rules: Herding) -> Bool {
+  opaque
+
+  (per_point, bearable) = (model.risk_per_point(rules), Int(@bearable_points.wide()))
+  month_fits<T>(@source, rules)
+    and @pasture.wide() == @source.pasture
+    and (@is_lean or @source.pasture - rules.local_spread >= rules.hunger_line)
+    and is_threshold(
+      @feeding_points.wide(),
+      per_point * rules.restock_price,
+      @source.fodder_cost * certain,
+      rules.hunger_line,
+    )
+    and 0 <= bearable <= 100
+    and bearable * per_point <= certain / 3
+    and @odds_per_point.wide() >= 0
+    and @odds_per_point.wide() * (certain - bearable * per_point) >= per_point * certain
+    and bearable * @odds_per_point.wide() <= 40_000
+    and T.price_of(@fodder) == @source.fodder_cost
+    and T.price_of(@sale) == @source.sale_price
+}
+
+pub spec fn are_months_of<T: Lane>(months: [MonthTerms<T>], world: World, season: Int) -> Bool {
+  months.size == world.months(season) and every at, month in months {
+    month.source == world.month(season, at) and month.are_for(world.rules())
+  }
+}
+
+spec fn has_months<T: Lane>(months: [MonthTerms<T>], world: World, seasons: Int) -> Bool {
+  opaque
+
+  every season in 0..seasons {
+    every at in 0..world.months(season) {
+      months.get(world.start(season) + at) is some(month) and is_month(month, world, season, at)
+    }
+  }
+}
+
+spec fn is_month<T: Lane>(month: MonthTerms<T>, world: World, season: Int, at: Int) -> Bool {
+  opaque
+
+  month.source == world.month(season, at) and month.are_for(world.rules())
+}
+
+pub spec fn is_best_sale(price: Int, world: World, seasons: Int) -> Bool {
+  opaque
+
+  every season in 0..seasons {
+    every month in world.season(season).months { month.sale_price <= price }
+  }
+}
