@@ -1,4 +1,6 @@
 // What a season brings to 64 households, one in each lane. It's the same under every policy.
+part proofs/grazing
+
 import ./history { Month, max_season_months }
 import ./luck
 import ./model
@@ -11,18 +13,6 @@ pub type Households = [u32; width]
 
 // Which households these are, and in which season.
 pub spec data Place { world: World, households: Households, season: Int }
-
-pub spec fn Place.offset(self, k: Int) -> luck.Offset {
-  require 0 <= k < width
-
-  @world.offset(@households[k], @season)
-}
-
-pub spec fn Place.hunger(self, k: Int, month: Month) -> Int {
-  require 0 <= k < width
-
-  model.hunger(@world.rules(), month, @offset(k))
-}
 
 pub type Grazing<T: Lane> {
   pub readonly place: ProofOnly<Place>,
@@ -60,10 +50,6 @@ pub inline fn Grazing.widened(self) -> Grazing<i32> {
   claim result.place == @place
 
   Grazing { place: @place, keys: @keys, lifts: rows.filled_by(k => @lifts[k].wide()) }
-}
-
-pub spec fn Grazing.goes_with(self, rules: Rules<T>, month: MonthTerms<T>) -> Bool {
-  rules.are_for(@place.world.district) and month.are_for(@place.world.rules())
 }
 
 inline fn Grazing.pasture(self, rules: Rules<T>, month: MonthTerms<T>) -> Row<T> {
@@ -108,17 +94,6 @@ pub inline fn Grazing.milk(self, rules: Rules<T>, month: MonthTerms<T>) -> Row<T
   values
 }
 
-// Rounding the remainder up adds less than a hundredth of a shilling.
-proof fn milk_is_exact(value: Int, points: Int) {
-  require value >= 0, 0 <= points <= 100
-
-  spec remainder = (value % 100 * luck.certain).ceil_div(100)
-  claim points * (value / 100) + points * remainder / luck.certain == value * points / 100
-  claim 0 <= points * (value / 100) <= value * points / 100 <= value
-
-  cases points
-}
-
 // Returns the lanes' hunger over the whole season, which is bad if that reaches `rules.bad_points`.
 pub inline fn Grazing.total_hunger(self, rules: Rules<T>, months: [MonthTerms<T>]) -> Row<T> {
   spec world = @place.world
@@ -157,30 +132,6 @@ pub inline fn Grazing.total_hunger(self, rules: Rules<T>, months: [MonthTerms<T>
   }
 
   total
-}
-
-spec fn hunger_before(place: Place, k: Int, month: Int) -> Int {
-  require 0 <= k < width, 0 <= month <= max_season_months
-
-  claim 0
-    <= result
-    <= month * place.world.rules().hunger_line
-    <= max_season_months * place.world.rules().hunger_line
-
-  if month == 0 { return 0 }
-  hunger_before(place, k, month - 1) + place.hunger(k, place.world.month(place.season, month - 1))
-}
-
-proof fn risk_follows_hunger(place: Place, k: Int, month: Int) {
-  require 0 <= k < width, 0 <= month <= place.world.months(place.season)
-
-  claim place.world.risk_before(place.households[k], place.season, month)
-    == hunger_before(place, k, month) * model.risk_per_point(place.world.rules())
-
-  if month > 0 {
-    risk_follows_hunger(place, k, month - 1)
-    place.world.risk_adds_up(place.households[k], place.season, month - 1)
-  }
 }
 
 pub inline fn birth_chances<T: Lane>(rules: Rules<T>, total_hunger: Row<T>) -> Row<T> {

@@ -97,26 +97,57 @@ pub inline fn filled_by<T: Lane>(lane: fn(masks.Lane64) -> T) -> Row<T> {
 
 // Returns a bit for each lane, which is set if the lane's number is at least `least`.
 pub inline fn at_least<T: Lane>(row: Row<T>, least: T) -> u64 {
+  claim every k in 0..width { has_bit(result, k) == (row[k] >= least) }
+
   masks.bitmask_x64(k => row[k] >= least)
 }
 
 pub inline fn any_above<T: Lane>(row: Row<T>, most: T) -> Bool {
+  claim result or every value in row { value <= most }
+
   masks.bitmask_x32(k => max(row[k], row[k + width / 2]) > most) != 0
 }
 
-pub inline fn bit(position: Size) -> u64 { u64(1) << position }
+pub inline fn bit(position: Size) -> u64 {
+  claim every k in 0..64 { has_bit(result, k) == (k == position) }
+
+  u64(1) << position
+}
 
 pub inline fn first_bits(count: Size) -> u64 {
+  claim every k in 0..64 { has_bit(result, k) == (k < count) }
+
   if count == 0 { 0 } else { u64.max_value() >> (64 - count) }
 }
 
-// Calls `visit` with the position of each bit that's set.
-pub inline fn each_bit(bits: u64, visit: fn(Size)) {
-  var left = bits
-  while left != 0 {
-    visit(left.trailing_zeros())
-    left &= left - 1
+// The positions of the bits that are set in a mask, from the lowest.
+pub type Bits { left: u64, pub readonly all: ProofOnly<u64>, pub readonly from: ProofOnly<Int> }
+  claim 0 <= @from <= 64
+  claim every k in 0..64 { has_bit(@left, k) == (k >= @from and has_bit(@all, k)) }
+
+pub inline fn bits(mask: u64) -> Bits {
+  claim result.all == mask and result.from == 0
+
+  Bits { left: mask, all: proof_only(mask), from: proof_only(0) }
+}
+
+pub Bits is Iterator {
+  inline fn next(edit self) -> masks.Lane64? {
+    claim @all == old @all
+    claim if result is some(k) { k >= old @from and @from == k + 1 and has_bit(@all, k) }
+    claim every k in old @from..(result else 64) { not has_bit(@all, k) }
+    claim if result is none { @from == old @from }
+
+    if @left == 0 { return none }
+    position = masks.first_set_bit(@left)
+    (@left, @from) = (masks.clear_first_set_bit(@left), proof_only(position + 1))
+    position
   }
+}
+
+// Calls `visit` with the position of each bit that's set.
+pub inline fn each_bit(mask: u64, visit: fn(Size)) {
+  for position in bits(mask) { visit(position) }
 }
 
 pub type WideDivisor { price: i32, inverse: F32 }

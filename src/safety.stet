@@ -6,15 +6,61 @@
 // the line so that a family that's above it before the step is above it after. None looks at the
 // fund, since a fund can only feed animals, spare a sale or restock. So the line holds under every
 // policy, and where it's too cautious, it only costs time.
-import ./grazing { Grazing, Households, birth_chances }
+part proofs/safety
+
+import ./grazing { Grazing, Households, Place, birth_chances }
+import ./luck { certain }
+import ./model { Conditions, Means }
+import ./pricing { Policy }
 import ./rows { Lane, Row, width }
 import ./terms { MonthTerms, Rules, Terms }
+import ./truth { World }
+
+// Whether the herd is viable at the end of every season from this one on.
+pub spec fn stays_after(world: World, paid: [Int], household: Int, season: Int) -> Bool {
+  every done in season + 1..world.future.size + 1 { world.is_viable(paid, household, done) }
+}
+
+// Whether a family that starts a season with this many animals or more is viable at the end of that
+// season, of every later one and of the future, under any policy.
+pub spec fn is_safe(world: World, household: Int, season: Int, herd: Int) -> Bool {
+  opaque
+
+  every policy: Policy {
+    paid = world.paid(policy)
+    if world.life(paid, household, season).means.herd >= herd {
+      stays_after(world, paid, household, season)
+        and world.is_viable(paid, household, world.future.size)
+    }
+  }
+}
 
 // Once the herd is `out_of_reach`, it stays there.
-data Line<T: Lane> { herd: Row<T>, savings: Row<T> }
+pub type Line<T: Lane> { herd: Row<T>, savings: Row<T> }
 
-inline fn Line.raise_to(edit self, viable_herd: T) {
+// The line at a future's end, when no seasons are left to get through.
+pub inline fn Line.new(own_terms: Terms<T>, households: ProofOnly<Households>) -> Line<T> {
+  claim result.is_for(own_terms.world, households, own_terms.keys.size)
+
+  spec place = Place { world: own_terms.world, households, season: own_terms.keys.size }
+  prove every k in 0..width { point(place, k, 0, :starting).is_line(0, 0) } by {
+    nothing_is_left(point(place, k, 0, :starting))
+  }
+
+  Line { herd: rows.filled<T>(0), savings: rows.filled<T>(0) }
+}
+
+inline fn Line.raise_to(edit self, viable_herd: T, place: ProofOnly<Place>) {
+  spec next = Place { ..place, season: place.season + 1 }
+  proved require viable_herd.wide() == place.world.rules().viable_herd
+  proved require every k in 0..width { @holds(k, next, 0, :starting) }
+  claim every k in 0..width { @holds(k, place, 0, :closed) }
+
   for k in 0..width {
+    invariant every j in 0..k { @holds(j, place, 0, :closed) }
+    invariant every j in k..width { @holds(j, next, 0, :starting) }
+
+    proof viable_line(point(place, k, 0, :closed), @herd[k].wide(), @savings[k].wide())
     @savings[k] = if @herd[k] < viable_herd { T.from_int(0) } else { @savings[k] }
     @herd[k] = max(@herd[k], viable_herd)
   }
@@ -22,28 +68,92 @@ inline fn Line.raise_to(edit self, viable_herd: T) {
 
 // Of a herd after births, `chance / (1 + chance)` are newborn, which is rounded down here. Near the
 // largest herd, births can't be counted on.
-inline fn Line.undo_births(edit self, rules: Rules<T>, chances: Row<T>, rolls: Row<T>) {
+inline fn Line.undo_births(
+  edit self,
+  rules: Rules<T>,
+  chances: Row<T>,
+  rolls: Row<T>,
+  place: ProofOnly<Place>,
+) {
+  spec end = place.world.months(place.season)
+  proved require place.season >= 0 and rules.are_for(place.world.district)
+  proved require place.has_births(chances, rolls)
+  proved require every k in 0..width { @holds(k, place, 0, :closed) }
+  claim every k in 0..width { @holds(k, place, end, :starting) }
+
   zero = T.from_int(0)
+  proof unfold rules.are_for(place.world.district)
   for k in 0..width {
+    invariant every j in 0..k { @holds(j, place, end, :starting) }
+    invariant every j in k..width { @holds(j, place, 0, :closed) }
+
     herd = @herd[k]
+    proof enough_are_born(
+      herd.wide(),
+      rules.birth_chance.wide(),
+      rolls[k].wide(),
+      rules.newborn_share.wide(),
+      rules.parent_share.wide(),
+    )
     born = herd.struck(rules.newborn_share, rolls[k].share(rules.parent_share))
+    prove born.wide() == model.struck(
+      herd.wide(),
+      rules.newborn_share.wide(),
+      rolls[k].wide() * rules.parent_share.wide() / certain,
+    )
     @herd[k] = if (chances[k] > zero) & (herd < rules.largest_herd) {
       herd.minus(born)
     } else {
       herd
     }
+
+    proof line_before_births(
+      point(place, k, 0, :closed),
+      herd.wide(),
+      @savings[k].wide(),
+      herd.wide() - @herd[k].wide(),
+    )
   }
 }
 
 // The need is that of the smaller herd that's left, which has less milk. Savings stay below the
 // price, so one more animal is worth more than they are.
-inline fn Line.undo_living(edit self, rules: Rules<T>, milk: Row<T>, sale: T.Divisor) {
+inline fn Line.undo_living(
+  edit self,
+  rules: Rules<T>,
+  milk: Row<T>,
+  sale: T.Divisor,
+  place: ProofOnly<Place>,
+  at: ProofOnly<Int>,
+) {
+  proved require place.has_month(at) and rules.are_for(place.world.district)
+  proved require place.has_living(at, milk, sale)
+  proved require every k in 0..width { @holds(k, place, at + 1, :starting) }
+  claim every k in 0..width { @holds(k, place, at, :fed) }
+
+  proof unfold rules.are_for(place.world.district)
   for k in 0..width {
+    invariant every j in 0..k { @holds(j, place, at, :fed) }
+    invariant every j in k..width { @holds(j, place, at + 1, :starting) }
+
     herd = @herd[k]
+    spec savings = @savings[k].wide()
+    proof terms.milk_fits<T>(place.world.district, herd.wide(), milk[k].wide())
     money = @savings[k].plus(rules.living_cost.excess_over(herd.times(milk[k])))
+    prove money.wide() == savings + max(rules.living_cost.wide() - herd.wide() * milk[k].wide(), 0)
     (sold, sales) = money.afford(sale, rules.out_of_reach.minus(herd))
+    prove sold.wide()
+      == model.affordable(money.wide(), T.price_of(sale), rules.out_of_reach.wide() - herd.wide())
     @herd[k] = herd.plus(sold)
     @savings[k] = if @herd[k] < rules.out_of_reach { money.minus(sales) } else { T.from_int(0) }
+    proof line_before_living(
+      point(place, k, at, :fed),
+      herd.wide(),
+      savings,
+      sold.wide(),
+      @savings[k].wide(),
+    )
+    prove @holds(k, place, at, :fed)
   }
 }
 
@@ -56,41 +166,119 @@ inline fn Line.undo_deaths(
   month: MonthTerms<T>,
   hunger: Row<T>,
   rolls: Row<T>,
+  place: ProofOnly<Place>,
+  at: ProofOnly<Int>,
 ) {
+  proved require place.has_month(at) and rules.are_for(place.world.district)
+  proved require month.are_for(place.world.rules()) and place.has_hunger(at, hunger, rolls)
+  proved require every k in 0..width { @holds(k, place, at, :fed) }
+  claim every k in 0..width { @holds(k, place, at, :starting) }
+
   one = T.from_int(1)
+  proof {
+    unfold rules.are_for(place.world.district)
+    unfold month.are_for(place.world.rules())
+  }
+
   for k in 0..width {
+    invariant every j in 0..k { @holds(j, place, at, :starting) }
+    invariant every j in k..width { @holds(j, place, at, :fed) }
+
     (herd, points) = (@herd[k], min(hunger[k], month.bearable_points))
+    proof odds_are_enough(
+      points.wide(),
+      rules.risk_per_point.wide(),
+      month.bearable_points.wide(),
+      month.odds_per_point.wide(),
+    )
     risk = points.times(rules.risk_per_point)
-    odds = risk.plus(risk.share(points.times(month.odds_per_point))).plus(min(points, one))
-    before = min(herd.plus(herd.plus(one).struck(odds, rolls[k])), rules.out_of_reach)
+    rough_odds = points.times(month.odds_per_point)
+    prove risk.wide() == points.wide() * rules.risk_per_point.wide()
+    prove rough_odds.wide() == points.wide() * month.odds_per_point.wide()
+    odds = risk.plus(risk.share(rough_odds)).plus(min(points, one))
+    prove odds.wide()
+      == risk.wide() + risk.wide() * rough_odds.wide() / certain + min(points.wide(), 1)
+    spare = herd.plus(one).struck(odds, rolls[k])
+    prove spare.wide() == model.struck(herd.wide() + 1, odds.wide(), rolls[k].wide())
+    prove 0 <= spare.wide() <= 30_000 by {
+      scaling_keeps_order(odds.wide(), certain * 3 / 4, herd.wide() + 1)
+    }
+
+    before = min(herd.plus(spare), rules.out_of_reach)
     @herd[k] = if hunger[k] > points { rules.out_of_reach } else { before }
+    proof line_before_deaths(
+      point(place, k, at, :fed),
+      herd.wide(),
+      @savings[k].wide(),
+      odds.wide(),
+      @herd[k].wide(),
+    )
+    prove @holds(k, place, at, :starting)
   }
 }
 
-// Calls `visit` for each season, from the last to the first. It passes the season's number, the
-// herds that are safe at its start even with no savings, and the lanes for which it's bad.
-pub inline fn trace_back<T: Lane>(
-  terms: Terms<T>,
+// Moves the line from a season's end back to its start. Returns the lanes for which it's bad.
+pub inline fn Line.undo_season(
+  edit self,
+  own_terms: Terms<T>,
+  rules: Rules<T>,
+  season: Size,
   households: Households,
-  visit: fn(Size, Row<T>, u64),
-) {
-  rules = copy terms.rules
-  var line = Line { herd: rows.filled<T>(0), savings: rows.filled<T>(0) }
-  for season in reverse 0..terms.keys.size {
-    land = Grazing(terms, season, households)
-    months = terms.months_of(season)
-    total_hunger = land.total_hunger(rules, months)
-    line.raise_to(rules.viable_herd)
-    line.undo_births(rules, birth_chances(rules, total_hunger), land.birth_rolls())
-    for at in reverse 0..months.size {
-      month = copy months[at]
-      line.undo_living(rules, land.milk(rules, month), month.sale)
-      if month.is_lean {
-        line.undo_deaths(rules, month, land.hunger(rules, month), land.death_rolls(at))
-      }
-    }
-
-    safe_herds = rows.filled_by(k => line.herd[k].plus(min(line.savings[k], T.from_int(1))))
-    visit(season, safe_herds, rows.at_least(total_hunger, rules.bad_points))
+) -> u64 {
+  proved require rules.are_for(own_terms.world.district)
+    and @is_for(own_terms.world, households, season + 1)
+  claim @is_for(own_terms.world, households, season)
+  claim every k in 0..width {
+    has_bit(result, k) == own_terms.world.is_bad(households[k], season)
   }
+
+  land = Grazing(own_terms, season, households)
+  months = own_terms.months_of(season)
+  total_hunger = land.total_hunger(rules, months)
+  prove rules.viable_herd.wide() == own_terms.world.rules().viable_herd
+  @raise_to(rules.viable_herd, land.place)
+  @undo_births(rules, birth_chances(rules, total_hunger), land.birth_rolls(), land.place)
+  for at in reverse 0..months.size {
+    invariant every k in 0..width { @holds(k, land.place, at, :starting) }
+
+    month = copy months[at]
+    milk = land.milk(rules, month)
+    proof land.place.meets(at, month)
+    @undo_living(rules, milk, month.sale, land.place, proof_only(at))
+    if month.is_lean {
+      @undo_deaths(
+        rules,
+        month,
+        land.hunger(rules, month),
+        land.death_rolls(at),
+        land.place,
+        proof_only(at),
+      )
+    } else {
+      proof @needs_no_deaths(land.place, at)
+    }
+  }
+
+  rows.at_least(total_hunger, rules.bad_points)
+}
+
+// The herds that are above the line even with no savings.
+pub inline fn Line.safe_herds(self, start: ProofOnly<Place>) -> Row<T> {
+  proved require @is_for(start.world, start.households, start.season)
+  proved require 0 <= start.season < start.world.future.size
+    and start.world.herd_limit() <= rows.max_herd
+  claim every k, herd in result {
+    is_safe(start.world, start.households[k], start.season, herd.wide())
+  }
+
+  herds = rows.filled_by(k => @herd[k].plus(min(@savings[k], T.from_int(1))))
+  prove every k in 0..width {
+    is_safe(start.world, start.households[k], start.season, herds[k].wide())
+  } by {
+    prove @holds(k, start, 0, :starting)
+    prove herds[k].wide() == @herd[k].wide() + min(@savings[k].wide(), 1)
+    enough_without_savings(point(start, k, 0, :starting), @herd[k].wide(), @savings[k].wide())
+  }
+
+  herds
 }

@@ -6,16 +6,18 @@ import ./plain { District }
 import ./samples {
   any_district, any_future, any_marginal_district, any_narrow_district, goats, season_of,
 }
-import ./luck
 
 fn safe_herds<T: Lane>(district: District, future: [Draw]) -> List<Int> {
-  var households = [u32(0); width], found = List<Int>()
+  var households = [u32(0); width]
   for k in 0..width { households[k] = u32(k) }
-  trace_back(Terms<T>.new(district, future), households, (_, line, _) => {
-    found = line.map(herd => Int(herd.wide()))
-  })
+  own_terms = Terms<T>.new(district, future)
+  var line = Line<T>.new(own_terms, proof_only(households))
+  for season in reverse 0..future.size {
+    _ = line.undo_season(own_terms, own_terms.rules, season, households)
+  }
 
-  found
+  start = line.safe_herds(proof_only(Place { world: own_terms.world, households, season: 0 }))
+  start.map(herd => Int(herd.wide()))
 }
 
 test "a family that starts on or just above the line stays viable, whatever it's paid" (_run: u32) {

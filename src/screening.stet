@@ -40,6 +40,7 @@ pub simd fn screen<T: Lane>(
 ) -> Block<T> {
   (seasons, viable) = (terms.keys.size, [terms.rules.viable_herd; width])
   var safe_herds = List.filled(herds.size.ceil_div(width) * seasons, viable), at_risk = List<u32>()
+  rules = copy terms.rules
   at_risk.reserve(herds.size)
   for start in 0..herds.size by width {
     own_herds = herds[start..].first_items(width)
@@ -51,10 +52,13 @@ pub simd fn screen<T: Lane>(
     for k, herd in own_herds { starting[k] = T.from_int(herd) }
 
     edit lines = safe_herds[start / width * seasons..]
-    safety.trace_back(terms, households, (season, line, is_bad) => {
+    var line = safety.Line<T>.new(terms, proof_only(households))
+    for season in reverse 0..seasons {
+      is_bad = line.undo_season(terms, rules, season, households)
       bad_seasons[season] += (is_bad & used).count_ones()
-      if season == 0 { safe_at_start = line } else { lines[season - 1] = line }
-    })
+      safe = line.safe_herds(proof_only(grazing.Place { world: terms.world, households, season }))
+      if season == 0 { safe_at_start = safe } else { lines[season - 1] = safe }
+    }
 
     // The rank is how far a herd is on the way from hope to safety, in 256ths.
     ranks = rows.filled_by<i32>(k => {

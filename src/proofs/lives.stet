@@ -130,3 +130,9 @@ pub proof fn reaches_quotient(factor: Int, other: Int, goal: Int) {
 
   claim (factor * other >= goal) == (factor >= goal.ceil_div(other)) and goal.ceil_div(other) > 0
 }
+
+pub proof fn World.offset_is_within_spread(self, household: Int, season: Int) {
+  about @offset(household, season)
+
+  claim -@rules().local_spread <= @offset(household, season) <= @rules().local_spread
+}

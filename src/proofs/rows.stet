@@ -1,4 +1,4 @@
-// Why multiplying by a reciprocal divides exactly.
+// Why multiplying by a reciprocal divides exactly, and what a mask's count of bits is.
 part of rows
 
 proof fn reciprocal_is_exact(money: Int, price: Int, bias: Int, multiplier: Int, power: Int) {
@@ -24,4 +24,21 @@ proof fn reciprocal_is_exact(money: Int, price: Int, bias: Int, multiplier: Int,
   scaling_keeps_order(product, (count + 1) * scale, price)
   prove count * scale <= product < (count + 1) * scale
   prove count * power <= product / certain < (count + 1) * power
+}
+
+pub proof fn ones_are_counted(mask: u64, used: Int) {
+  require 0 <= used <= 64, every k in used..64 { not has_bit(mask, k) }
+  decreases used
+
+  claim mask.count_ones() == range_list(0, used).count(k => has_bit(mask, k))
+
+  if used == 0 {
+    prove mask == 0
+  } else {
+    rest = mask & ~(u64(1) << (used - 1))
+    prove every k in 0..64 { has_bit(rest, k) == (k != used - 1 and has_bit(mask, k)) }
+    ones_are_counted(rest, used - 1)
+    prove mask.count_ones() == rest.count_ones() + Int(has_bit(mask, used - 1)) by { cases used }
+    count_same(range_list(0, used - 1), k => has_bit(rest, k), k => has_bit(mask, k))
+  }
 }

@@ -112,3 +112,13 @@ pub spec fn is_best_sale(price: Int, world: World, seasons: Int) -> Bool {
     every month in world.season(season).months { month.sale_price <= price }
   }
 }
+
+pub proof fn milk_fits<T: Lane>(district: District, herd: Int, milk: Int) {
+  require rules_fit<T>(district), 0 <= herd <= truth.herd_limit(district) + 1
+  require 0 <= milk <= district.herding.milk_value
+
+  claim 0 <= herd * milk <= T.max_money
+
+  scaling_keeps_order(herd, truth.herd_limit(district) + 1, milk)
+  scaling_keeps_order(milk, district.herding.milk_value, truth.herd_limit(district) + 1)
+}

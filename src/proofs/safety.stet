@@ -1,0 +1,253 @@
+// Why a family that's above the line stays viable.
+part of safety
+
+spec fn is_above(means: Means, herd: Int, savings: Int) -> Bool {
+  means.herd > herd or (means.herd == herd and means.savings >= savings)
+}
+
+// A point in a household's month. `closed` is after the births at a season's end.
+type Phase = starting | fed | closed
+
+spec data Point { world: World, household: Int, season: Int, month: Int, phase: Phase }
+
+spec fn Point.conditions(self) -> Conditions { @world.conditions(@household, @season, @month) }
+
+spec fn Point.means(self, policy: Policy) -> Means {
+  paid = @world.paid(policy)
+  means = @world.life_at(paid, @household, @season, @month).means
+  match @phase {
+    :starting => means
+    :fed =>
+      means.paid(truth.amount(paid, @world.start(@season) + @month)).after_drought(@conditions())
+    :closed => @world.life(paid, @household, @season + 1).means
+  }
+}
+
+// Whether, under any policy, a family that's above this line is viable from then on.
+spec fn Point.is_line(self, herd: Int, savings: Int) -> Bool {
+  opaque
+
+  every policy: Policy {
+    if is_above(@means(policy), herd, savings) {
+      stays_after(@world, @world.paid(policy), @household, @season)
+    }
+  }
+}
+
+spec fn Point.is_month(self) -> Bool { 0 <= @season and 0 <= @month < @world.months(@season) }
+
+spec fn point(place: Place, k: Int, month: Int, phase: Phase) -> Point {
+  require 0 <= k < width
+
+  Point { world: place.world, household: place.households[k], season: place.season, month, phase }
+}
+
+spec fn Line.fits(self, k: Int, world: World) -> Bool {
+  require 0 <= k < width
+
+  0 <= @herd[k].wide() <= world.herd_limit() + 1
+    and 0 <= @savings[k].wide() <= T.max_money - world.rules().living_cost
+}
+
+spec fn Line.holds(self, k: Int, place: Place, month: Int, phase: Phase) -> Bool {
+  require 0 <= k < width
+
+  @fits(k, place.world)
+    and point(place, k, month, phase).is_line(@herd[k].wide(), @savings[k].wide())
+}
+
+// Whether it's a line for the start of a season, or for the end of the future.
+pub spec fn Line.is_for(self, world: World, households: Households, season: Int) -> Bool {
+  every k in 0..width { @holds(k, Place { world, households, season }, 0, :starting) }
+}
+
+proof fn nothing_is_left(at: Point) {
+  require at.season == at.world.future.size
+
+  claim at.is_line(0, 0)
+}
+
+proof fn viable_line(at: Point, herd: Int, savings: Int) {
+  spec viable_herd = at.world.rules().viable_herd
+
+  require at.phase is :closed
+  require Point { ..at, season: at.season + 1, month: 0, phase: :starting }.is_line(herd, savings)
+
+  claim at.is_line(max(herd, viable_herd), if herd < viable_herd { 0 } else { savings })
+}
+
+proof fn enough_are_born(herd: Int, chance: Int, roll: Int, newborn: Int, parent: Int) {
+  require herd >= 0, 0 <= chance <= certain, 0 <= roll < certain
+  require newborn == certain * chance / (certain + chance)
+  require parent == (certain * certain - 1) / (certain + chance)
+
+  spec born = model.struck(herd, newborn, roll * parent / certain)
+  claim 0 <= newborn <= certain / 2
+    and 0 <= parent < certain
+    and 0 <= roll * parent / certain < certain
+  claim 0 <= born <= herd and model.struck(herd - born, chance, roll) >= born
+
+  (whole, part) = (certain + chance, roll * parent / certain)
+  prove newborn * whole <= certain * chance and parent * whole <= certain * certain
+  scaling_keeps_order(part * certain, roll * parent, whole)
+  scaling_keeps_order(parent * whole, certain * certain, roll)
+  prove part * whole <= roll * certain
+  scaling_keeps_order(newborn * whole, certain * chance, herd)
+  scaling_keeps_order(born * certain, herd * newborn + part, whole)
+  prove born * whole <= herd * chance + roll
+}
+
+proof fn line_before_births(at: Point, herd: Int, savings: Int, born: Int) {
+  spec end = at.world.ending(at.household, at.season)
+
+  require at.phase is :closed, at.season >= 0, at.is_line(herd, savings), 0 <= born <= herd
+  require born == 0
+    or (herd < end.largest_herd and model.struck(herd - born, end.birth_chance, end.roll) >= born)
+
+  spec before = Point { ..at, month: at.world.months(at.season), phase: :starting }
+  claim before.is_line(herd - born, savings)
+
+  prove every policy: Policy {
+    if is_above(before.means(policy), herd - born, savings) {
+      is_above(at.means(policy), herd, savings)
+    }
+  } by {
+    at.world.season_ends(at.world.paid(policy), at.household, at.season)
+    scaling_keeps_order(herd - born, before.means(policy).herd, end.birth_chance)
+    prove before.means(policy).born(end)
+      >= min(born, max(end.largest_herd - before.means(policy).herd, 0))
+  }
+}
+
+proof fn living_keeps_above(means: Means, month: Conditions, herd: Int, savings: Int, sold: Int) {
+  spec price = month.sale_price
+  spec left = savings + max(month.living_cost - herd * month.milk, 0) - sold * price
+
+  require herd >= 0, savings >= 0, sold >= 0, 0 <= left < price, is_above(means, herd + sold, left)
+
+  claim is_above(means.after_living(month), herd, savings)
+
+  scaling_keeps_order(herd, means.herd, month.milk)
+  scaling_keeps_order(sold, means.herd - herd, price)
+  short = max(month.living_cost - means.herd * month.milk, 0) - means.savings - means.fund
+  prove (means.herd - herd) * price + means.savings >= left + sold * price
+  if short > 0 {
+    count = model.affordable(short + price - 1, price, means.herd)
+    scaling_keeps_order(count, means.herd - herd + 1, price)
+    prove count <= means.herd - herd
+    scaling_keeps_order(count, means.herd - herd, price)
+  }
+
+  unfold means.after_living(month)
+}
+
+proof fn line_before_living(at: Point, herd: Int, savings: Int, sold: Int, left: Int) {
+  spec month = at.conditions()
+  spec after = Point { ..at, month: at.month + 1, phase: :starting }
+
+  require at.phase is :fed,
+    at.is_month(),
+    after.is_line(herd, savings),
+    herd >= 0,
+    savings >= 0,
+    sold >= 0
+  require herd + sold > at.world.herd_limit()
+    or (0 <= left < month.sale_price
+      and left == savings + max(month.living_cost - herd * month.milk, 0) - sold * month.sale_price)
+
+  claim at.is_line(herd + sold, left)
+
+  prove every policy: Policy {
+    if is_above(at.means(policy), herd + sold, left) {
+      is_above(after.means(policy), herd, savings)
+    }
+  } by {
+    at.world.month_passes(at.world.paid(policy), at.household, at.season, at.month)
+    at.world.life_is_bounded(at.world.paid(policy), at.household, at.season, at.month)
+    living_keeps_above(at.means(policy), month, herd, savings, sold)
+  }
+}
+
+// `odds` is at least `risk / (1 - risk)`.
+proof fn odds_are_enough(points: Int, per_point: Int, bearable: Int, odds_per_point: Int) {
+  require 0 <= points <= bearable, per_point >= 0, bearable * per_point <= certain / 3
+  require odds_per_point >= 0, bearable * odds_per_point <= 40_000
+  require odds_per_point * (certain - bearable * per_point) >= per_point * certain
+
+  spec risk = points * per_point
+  spec rough = points * odds_per_point
+  spec odds = risk + risk * rough / certain + min(points, 1)
+  claim 0 <= risk <= certain / 3 and 0 <= rough <= 40_000 and risk <= odds <= certain * 3 / 4
+  claim odds * (certain - risk) >= risk * certain
+
+  scaling_keeps_order(points, bearable, per_point)
+  scaling_keeps_order(points, bearable, odds_per_point)
+  scaling_keeps_order(rough, 40_000, risk)
+  scaling_keeps_order(certain - bearable * per_point, certain - risk, odds_per_point)
+  scaling_keeps_order(per_point * certain, odds_per_point * (certain - risk), points)
+  prove rough * (certain - risk) >= risk * certain
+  prove odds * certain >= risk * certain + risk * rough
+  scaling_keeps_order(risk * certain + risk * rough, odds * certain, certain - risk)
+  scaling_keeps_order(risk * certain, rough * (certain - risk), risk)
+}
+
+proof fn drought_keeps_above(means: Means, month: Conditions, herd: Int, savings: Int, odds: Int) {
+  spec spare = model.struck(herd + 1, odds, month.roll)
+
+  require herd >= 0, 0 <= odds <= certain, month.risk < certain
+  require odds * (certain - month.risk) >= month.risk * certain
+  require is_above(means, herd + spare, savings)
+
+  claim is_above(means.after_drought(month), herd, savings)
+
+  (risk, roll, alive) = (month.risk, month.roll, certain - month.risk)
+  scaling_keeps_order((herd + 1) * odds + roll, (spare + 1) * certain, alive)
+  scaling_keeps_order(risk * certain, odds * alive, herd + 1)
+  scaling_keeps_order(roll, certain, risk)
+  prove (herd + 1 + spare) * risk + roll < (spare + 1) * certain
+  extra = max(means.herd - herd - spare - 1, 0)
+  scaling_keeps_order(risk, certain, extra)
+  scaling_keeps_order(means.herd - means.fed(month), herd + 1 + spare + extra, risk)
+  prove model.struck(means.herd - means.fed(month), risk, roll) <= spare + extra
+  unfold means.after_drought(month)
+}
+
+proof fn line_before_deaths(at: Point, herd: Int, savings: Int, odds: Int, before: Int) {
+  spec month = at.conditions()
+
+  require at.phase is :fed, at.is_month(), at.is_line(herd, savings), herd >= 0
+  require before > at.world.herd_limit()
+    or (0 <= odds <= certain
+      and month.risk < certain
+      and odds * (certain - month.risk) >= month.risk * certain
+      and before == herd + model.struck(herd + 1, odds, month.roll))
+
+  spec start = Point { ..at, phase: :starting }
+  claim start.is_line(before, savings)
+
+  prove every policy: Policy {
+    if is_above(start.means(policy), before, savings) { is_above(at.means(policy), herd, savings) }
+  } by {
+    at.world.life_is_bounded(at.world.paid(policy), at.household, at.season, at.month)
+    amount = truth.amount(at.world.paid(policy), at.world.start(at.season) + at.month)
+    drought_keeps_above(start.means(policy).paid(amount), month, herd, savings, odds)
+  }
+}
+
+proof fn Line.needs_no_deaths(self, place: Place, month: Int) {
+  require place.season >= 0, 0 <= month < place.world.months(place.season)
+  require every k in 0..width { @holds(k, place, month, :fed) }
+  require every k in 0..width { place.conditions(k, month).risk == 0 }
+
+  claim every k in 0..width { @holds(k, place, month, :starting) } by {
+    herd = @herd[k].wide()
+    line_before_deaths(point(place, k, month, :fed), herd, @savings[k].wide(), 0, herd)
+  }
+}
+
+proof fn enough_without_savings(at: Point, herd: Int, savings: Int) {
+  require at.month == 0, at.phase is :starting, at.season < at.world.future.size
+  require at.is_line(herd, savings), savings >= 0
+
+  claim is_safe(at.world, at.household, at.season, herd + min(savings, 1))
+}
