@@ -13,6 +13,7 @@ import ./rows { Lane, each_bit, max_total }
 import ./schedule { Schedule, batch_size }
 import ./screening { Group }
 import ./terms { Terms }
+import ./truth { World }
 
 // Returns an outcome for each policy.
 pub fn run_future(district: District, policies: [Policy], future: [Draw]) -> List<Outcome> {
@@ -22,7 +23,9 @@ pub fn run_future(district: District, policies: [Policy], future: [Draw]) -> Lis
   tested claim same as plain.count_future
 
   arrivals = policies.map(policy => futures.arrivals(policy, district.history, future))
-  fits = terms.fits_wide(district) and arrivals.all(amounts => amounts.sum() <= max_total)
+  fits = terms.fits_wide(district)
+    and district.herds.size <= screening.max_households
+    and arrivals.all(amounts => amounts.sum() <= max_total)
   if not fits or future.is_empty() { return plain.count_future(district, policies, future) }
 
   counts = if terms.fits_narrow(district, future) {
@@ -69,6 +72,10 @@ data Counts {
 data Batch<T: Lane> { plan: Schedule, least_herds: List<[T; batch_size]> }
 
 simd fn count<T: Lane>(district: District, future: [Draw], arrivals: [List<Size>]) -> Counts {
+  spec world = World { district, future }
+  proved require terms.fits<T>(world) and terms.fits<i32>(world)
+  proved require future.size > 0 and district.herds.size <= screening.max_households
+
   (own_terms, wide_terms) = (Terms<T>.new(district, future), Terms<i32>.new(district, future))
   batches = arrivals.chunks(batch_size).map(amounts => {
     plan = Schedule(amounts, own_terms.months.size)
@@ -77,18 +84,19 @@ simd fn count<T: Lane>(district: District, future: [Draw], arrivals: [List<Size>
 
   var bad_seasons = List.filled(future.size, Size(0))
   var survivors = List.filled(arrivals.size, Survivors {})
-  var stocks = Cohort<T>.new()
+  var stocks = Cohort<T>.new(), group = Group(own_terms)
   least_herd = batches.map(batch => batch.least_herds[0][0]).min() else T.from_int(0)
   block_size = screening.block_size(future.size)
   for number, herds in district.herds.chunks(block_size).list() {
     block = screening.screen(herds, number * block_size, own_terms, least_herd, edit bad_seasons)
     safe = herds.size - block.count_at_risk()
     for edit each_one in survivors { each_one.add(safe, safe) }
-    block.each_group(herds, future.size, group => {
+    for done in 0..block.count_at_risk() by rows.width {
+      block.fill(edit group, done, herds)
       for at, batch in batches {
         follow(own_terms, wide_terms, batch, group, edit stocks, edit survivors[at * batch_size..])
       }
-    })
+    }
   }
 
   Counts { survivors, bad_seasons }
