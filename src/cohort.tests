@@ -16,7 +16,8 @@ fn Stock.holdings(self, k: Size, living_cost: Int) -> Holdings {
 // The followed policy that stands for this one.
 fn leader_of(slot: Size, followed: u64, plan: Schedule, months: Size) -> Size {
   var leader = slot
-  for fork in reverse plan.forks.runs(0, months).list() + plan.twins {
+  forks = List.filled_by(months, month => plan.forks.run(month).list()).flat_map(run => run)
+  for fork in reverse forks + plan.twins {
     if fork.slot == leader and followed & bit(leader) == 0 { leader = fork.parent }
   }
 

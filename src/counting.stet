@@ -120,8 +120,10 @@ simd fn follow<T: Lane>(
   var stayed = [group.used; batch_size], safe = [u64(0); batch_size]
   stocks.start(group.herds, own_terms.rules.living_cost)
   for season in 0..own_terms.keys.size {
-    for fork in batch.plan.forks.runs(own_terms.bounds[season], own_terms.bounds[season + 1]) {
-      (stayed[fork.slot], safe[fork.slot]) = (stayed[fork.parent], safe[fork.parent])
+    for month in own_terms.bounds[season]..own_terms.bounds[season + 1] {
+      for fork in batch.plan.forks.run(month) {
+        (stayed[fork.slot], safe[fork.slot]) = (stayed[fork.parent], safe[fork.parent])
+      }
     }
 
     if stocks.slots == 0 { continue }

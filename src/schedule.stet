@@ -1,5 +1,8 @@
 // When each policy's money arrives in one future.
-import ./rows { bit, each_bit }
+part proofs/schedule
+
+import ./rows { bit, bits }
+import ./truth
 
 // This many policies are followed side by side, so that a u64 can hold a set of them.
 pub const batch_size = 64
@@ -10,13 +13,36 @@ pub type Slot = u8 where it < batch_size
 pub data Payment { slot: Slot, amount: i32 }
 
 // Lists that are stored end to end, to be read in order.
-pub type Runs<T: Plain> { items: List<T> = [], bounds: List<Size> = [0] }
+pub type Runs<T: Plain> {
+  items: List<T> = [],
+  bounds: List<Size> = [0],
+  pub readonly ended: ProofOnly<List<List<T>>> = proof_only([]),
+}
+  claim @bounds.size == @ended.size + 1 and every bound in @bounds { bound <= @items.size }
+  claim every at, run in @ended {
+    @bounds[at] <= @bounds[at + 1] and run == @items[@bounds[at]..@bounds[at + 1]]
+  }
 
-fn Runs.end_run(edit self) { @bounds.push(@items.size) }
-pub inline fn Runs.run(self, at: Size) -> [T] { @runs(at, at + 1) }
+// The items since the last run ended.
+inline fn Runs.open(self) -> [T] { @items[@bounds[@bounds.size - 1]..] }
 
-pub inline fn Runs.runs(self, start: Size, end: Size) -> [T] {
-  @items[@bounds[start]..@bounds[end]]
+inline fn Runs.push(edit self, item: T) {
+  claim @ended == old @ended and @open() == (old self).open() + [item]
+
+  @items.push(item)
+}
+
+fn Runs.end_run(edit self) {
+  claim @ended == old @ended + [(old self).open()] and @open().size == 0
+
+  @ended = proof_only(@ended + [@open()])
+  @bounds.push(@items.size)
+}
+
+pub inline fn Runs.run(self, at: Size) -> [T] {
+  claim at < @ended.size and result == @ended[at]
+
+  @items[@bounds[at]..@bounds[at + 1]]
 }
 
 // Up to now, this policy has paid just what its parent has.
@@ -24,54 +50,198 @@ pub data Fork { slot: Slot, parent: Slot }
 
 // Policies give the same lives until their payments differ, so only the first is followed from the
 // start. Each of the others forks off in the month in which it has to, and is paid from then on.
-pub data Schedule {
-  size: Size,
-  forks: Runs<Fork>,        // Each month has a run of these,
-  payments: Runs<Payment>,  // and of these.
-  twins: List<Fork>,        // These never have to fork.
+pub type Schedule {
+  pub readonly tree: ProofOnly<Tree>,
+  pub readonly size: Size,
+  pub readonly forks: Runs<Fork>,        // Each month has a run of these,
+  pub readonly payments: Runs<Payment>,  // and of these.
+  pub readonly twins: List<Fork>,        // These never have to fork.
 }
+  claim @size == @tree.size() and @tree.is_sound(@forks.ended.size)
+  claim every slot in 0..@size { @tree.month(slot) <= @forks.ended.size }
+  claim @tree.has_runs(@forks.ended, @payments.ended) and @tree.has_forks(@twins, @forks.ended.size)
 
 // `arrivals` has each policy's money by month.
 pub simd fn Schedule.new(arrivals: [List<Size>], months: Size) -> Schedule {
-  var paid_slots = List.filled(months, u64(0))
-  for slot, amounts in arrivals { mark_paid(edit paid_slots, amounts, bit(slot)) }
+  require 1 <= arrivals.size <= batch_size
 
+  claim result.tree.paid == arrivals and result.forks.ended.size == months
+
+  paid_slots = find_paid(arrivals, months)
   var forks = Runs<Fork> {}, payments = Runs<Payment> {}
-  var parents = [Slot(0); batch_size], unforked = rows.first_bits(arrivals.size) & ~bit(0)
+  var lineage = Lineage {
+    unforked: rows.first_bits(arrivals.size) & ~bit(0),
+    months: proof_only(range_list(0, batch_size).map(slot => if slot == 0 { -1 } else { months })),
+  }
+
   for month, paid in paid_slots {
-    first_fork = forks.items.size
-    each_bit(if paid == 0 { 0 } else { unforked }, slot => {
-      (amount, parent) = (arrivals[slot][month], parents[slot])
-      if amount == arrivals[parent][month] { return }
+    invariant lineage.is_at(arrivals, month, months)
+    invariant forks.ended.size == month and forks.open().size == 0 and payments.open().size == 0
+    invariant lineage.tree(arrivals).has_runs(forks.ended, payments.ended)
 
-      sibling = forks.items[first_fork..].find_where(
-        fork => fork.parent == parent and amount == arrivals[fork.slot][month]
-      )
-      if sibling is some(at) {
-        parents[slot] = forks.items[first_fork + at].slot
-      } else {
-        forks.items.push(Fork { slot: u8(slot), parent })
-        unforked &= ~bit(slot)
-      }
-    })
-
-    each_bit(paid & ~unforked, slot => {
-      payments.items.push(Payment { slot: u8(slot), amount: i32(arrivals[slot][month]) })
-    })
-
+    spec earlier = lineage.tree(arrivals)
+    lineage.fork(arrivals, month, paid != 0, edit forks, proof_only(months))
+    spec tree = lineage.tree(arrivals)
+    proof tree.keeps_runs(earlier, forks.ended, payments.ended)
+    list_payments(arrivals, month, paid & ~lineage.unforked, edit payments, proof_only(tree))
     forks.end_run()
     payments.end_run()
   }
 
-  var twins = List<Fork>()
-  each_bit(unforked, slot => twins.push(Fork { slot: u8(slot), parent: parents[slot] }))
-  Schedule { size: arrivals.size, forks, payments, twins }
+  tree: ProofOnly<Tree> = proof_only(lineage.tree(arrivals))
+  Schedule {
+    tree,
+    size: arrivals.size,
+    forks,
+    payments,
+    twins: lineage.twins(tree, proof_only(months)),
+  }
+}
+
+// For each month, the set of policies that are paid in it.
+inline fn find_paid(arrivals: [List<Size>], months: Size) -> List<u64> {
+  proved require arrivals.size <= batch_size
+  claim result.size == months and every month, paid in result {
+    every slot in 0..batch_size {
+      has_bit(paid, slot) == (slot < arrivals.size and truth.amount(arrivals[slot], month) > 0)
+    }
+  }
+
+  var paid_slots = List.filled(months, u64(0))
+  for done, amounts in arrivals {
+    invariant paid_slots.size == months and every month, paid in paid_slots {
+      every slot in 0..batch_size {
+        has_bit(paid, slot) == (slot < done and truth.amount(arrivals[slot], month) > 0)
+      }
+    }
+
+    mark_paid(edit paid_slots, amounts, bit(done))
+  }
+
+  paid_slots
 }
 
 inline fn mark_paid(edit paid_slots: [u64], amounts: [Size], slot_bit: u64) {
   require amounts.size == paid_slots.size
 
+  claim every month, paid in paid_slots {
+    paid == (old paid_slots)[month] | (if amounts[month] > 0 { slot_bit } else { 0 })
+  }
+
   for month in 0..amounts.size {
     paid_slots[month] |= if amounts[month] > 0 { slot_bit } else { 0 }
   }
+}
+
+// The policy that each has forked from, or that it still follows.
+data Lineage {
+  parents: [Slot; batch_size] = [0; batch_size],
+  unforked: u64,
+  months: ProofOnly<List<Int>>,
+}
+
+// Forks each policy whose payment in this month differs from its parent's, unless it can follow a
+// sibling that has just forked.
+inline fn Lineage.fork(
+  edit self,
+  arrivals: [List<Size>],
+  month: Size,
+  is_any_paid: Bool,
+  edit forks: Runs<Fork>,
+  end: ProofOnly<Int>,
+) {
+  spec before = (old self).tree(arrivals)
+  proved require month < end and @is_at(arrivals, month, end) and forks.open().size == 0
+  proved require is_any_paid or every slot in 0..arrivals.size { before.amount(slot, month) == 0 }
+  claim @is_at(arrivals, month + 1, end) and @tree(arrivals).extends(before, month)
+  claim forks.ended == (old forks).ended and @tree(arrivals).has_forks(forks.open(), month)
+
+  if not is_any_paid { return }
+
+  spec waiting = @unforked
+  for slot in bits(@unforked) {
+    spec tree = @tree(arrivals)
+
+    invariant _rest.all == waiting
+      and forks.ended == (old forks).ended
+      and @months.size == batch_size
+    invariant every other in 0..batch_size {
+      if other < _rest.from and has_bit(waiting, other) {
+        tree.follows(other, month + 1)
+          and tree.month(other) == if has_bit(@unforked, other) { end } else { month }
+      } else {
+        tree.month(other) == before.month(other)
+          and tree.parent(other) == before.parent(other)
+          and has_bit(@unforked, other) == has_bit(waiting, other)
+      }
+    }
+
+    invariant tree.has_forks(forks.open(), month)
+      and every fork in forks.open() { fork.slot < _rest.from }
+
+    spec was = @tree(arrivals)
+    (amount, parent) = (arrivals[slot][month], @parents[slot])
+    prove before.follows(slot, month) and was.follows(slot, month) and was.month(slot) == end
+    if amount == arrivals[parent][month] {
+      prove was.follows(slot, month + 1)
+      continue
+    }
+
+    sibling = forks.open()
+      .find_where(fork => fork.parent == parent and amount == arrivals[fork.slot][month])
+    if sibling is some(at) {
+      spec twin = forks.open()[at].slot
+      prove twin < slot
+        and was.forks_in(twin, month)
+        and was.parent(twin) == parent
+        and was.follows(twin, month + 1)
+      @parents[slot] = forks.open()[at].slot
+      prove @tree(arrivals).follows(slot, month + 1)
+      prove @tree(arrivals).has_forks(forks.open(), month)
+    } else {
+      spec listed = forks.open()
+      forks.push(Fork { slot: u8(slot), parent })
+      @unforked &= ~bit(slot)
+      @months = proof_only(@months.with_item_at(slot, month))
+      prove @tree(arrivals).follows(slot, month + 1)
+      proof @tree(arrivals).adds_fork(was, listed, Fork { slot: u8(slot), parent }, month)
+    }
+  }
+}
+
+inline fn list_payments(
+  arrivals: [List<Size>],
+  month: Size,
+  due: u64,
+  edit payments: Runs<Payment>,
+  tree: ProofOnly<Tree>,
+) {
+  proved require tree.paid == arrivals and payments.open().size == 0
+  proved require every slot in 0..batch_size { has_bit(due, slot) == tree.is_due(slot, month) }
+  claim payments.ended == (old payments).ended and tree.has_payments(payments.open(), month)
+
+  for slot in bits(due) {
+    invariant _rest.all == due and payments.ended == (old payments).ended
+    invariant tree.has_payments_up_to(payments.open(), month, _rest.from)
+
+    payments.push(Payment { slot: u8(slot), amount: i32(arrivals[slot][month]) })
+  }
+}
+
+inline fn Lineage.twins(self, tree: ProofOnly<Tree>, end: ProofOnly<Int>) -> List<Fork> {
+  proved require tree.parents == @parents
+  proved require every slot in 0..batch_size {
+    has_bit(@unforked, slot) == tree.forks_in(slot, end)
+  }
+
+  claim tree.has_forks(result, end)
+
+  var twins = List<Fork>()
+  for slot in bits(@unforked) {
+    invariant _rest.all == @unforked and tree.has_forks_up_to(twins, end, _rest.from)
+
+    twins.push(Fork { slot: u8(slot), parent: @parents[slot] })
+  }
+
+  twins
 }
