@@ -4,16 +4,63 @@
 // at that or the restocking price, whichever buys more. Then no trade adds to it, and deaths and
 // feed only take from it. So the most that it can come to follows from the payouts, the births, and
 // the cost of living on the best pasture that a family can have.
+part proofs/hope
+
 import ./futures { Draw }
-import ./herding { chance_of }
+import ./herding { Herding, chance_of }
+import ./history { Month }
 import ./luck { certain }
+import ./model { Conditions, Ending, Means }
 import ./plain { District }
 import ./rows { Lane }
-import ./schedule { Schedule, batch_size }
+import ./schedule { Schedule, Tree, batch_size }
 import ./terms { Terms }
+import ./truth { World }
+import ./units { Price }
 
-// This is far more than the floats' rounding adds up to in the longest future.
-const margin = 0.01
+// Worth is a whole number, and an animal is worth this much. All rounding is toward more hope.
+const animal = 1 << 31
+
+type Rate = Int where 0 <= it <= animal
+
+// What a shilling of savings and a shilling of the fund are worth.
+data Rates { best_sale: Price, per_saved: Rate, per_paid: Rate }
+
+// What a family has to be worth under each policy.
+type Needed = [Worth; batch_size]
+type Worth = Int where it >= 0
+
+inline fn scale_down(worth: Worth, scale: Rate) -> Worth {
+  claim result == scaled(worth, scale)
+
+  Int((i128(worth) * scale) >> 31)
+}
+
+// Whether no household that starts a season with fewer animals than this is viable at the end.
+pub spec fn is_hopeless(world: World, paid: [Int], season: Int, least: Int) -> Bool {
+  opaque
+
+  every household: Int {
+    if world.life(paid, household, season).means.herd < least {
+      not world.is_viable(paid, household, world.future.size)
+    }
+  }
+}
+
+// Whether that goes for every policy, with the least herd of the one that stands for it.
+pub spec fn are_least<T: Lane>(
+  least: [T; batch_size],
+  world: World,
+  tree: Tree,
+  season: Int,
+) -> Bool {
+  opaque
+
+  every slot in 0..tree.size() {
+    least.get(tree.leader(slot, world.start(season))) is some(herd)
+      and is_hopeless(world, tree.payments(slot), season, herd.wide())
+  }
+}
 
 // For the start of each season and the end of the last, and for each policy, a herd below this has
 // no hope. That goes for the policies that will fork from it too.
@@ -23,48 +70,167 @@ pub simd fn least_herds<T: Lane>(
   own_terms: Terms<T>,
   plan: Schedule,
 ) -> List<[T; batch_size]> {
+  spec world = World { district, future }
+  proved require own_terms.world == world and plan.forks.ended.size == world.start(future.size)
+  claim result.size == future.size + 1
+  claim every season, least in result { are_least(least, world, plan.tree, season) }
+
   rules = district.herding
-  per_saved = 1.0 / F64(own_terms.best_sale)
-  per_paid = 1.0 / F64(min(own_terms.best_sale, rules.restock_price))
-  growth = 1.0 + F64(chance_of(rules.birth_percent)) / F64(certain)
+  per_saved = animal / own_terms.best_sale
+  per_paid = max(animal.ceil_div(rules.restock_price), per_saved)
+  rates = Rates { best_sale: own_terms.best_sale, per_saved, per_paid }
 
-  // Below the largest herd, a season ends with less than a sale's price in savings, and with too
-  // little in the fund to buy an animal.
-  most_in_cash = 1.0 + F64(rules.restock_price) * per_paid
-  ceiling = F64(rules.largest_herd)
-
-  var needed = [F64(rules.viable_herd); batch_size]
+  var needed: Needed = [rules.viable_herd * animal; batch_size]
   var herds = List.filled(future.size + 1, [own_terms.rules.viable_herd; batch_size])
+  prove rates.are_for(world) and own_terms.rules.viable_herd.wide() == rules.viable_herd
+  proof rates.viable_is_needed(world, plan.tree, needed, herds[future.size])
   for season, draw in reverse future {
-    // A lucky roll adds up to one birth.
-    for slot in 0..batch_size { needed[slot] = (needed[slot] - 1.0) * (1.0 / growth) }
+    invariant rates.are_needed(world, plan.tree, season, 0, needed)
+    invariant herds.size == future.size + 1
+    invariant every at in season..herds.size { are_least(herds[at], world, plan.tree, at) }
+
+    rates.undo_births(edit needed, rules, plan, proof_only(world), proof_only(season))
     for at, month in reverse district.history[draw.season].months {
-      milk = rules.milk_value * min(month.pasture + rules.local_spread, 100) / 100
-      (cost, scale) = (F64(rules.living_cost) * per_saved, 1.0 / (1.0 + F64(milk) * per_saved))
+      invariant rates.are_needed(world, plan.tree, season, at, needed)
 
-      // A family that needs to be worth nothing can lose everything first.
-      for slot in 0..batch_size {
-        (worth, before) = (needed[slot], (needed[slot] + cost) * scale)
-        needed[slot] = if (worth > 0.0) & (before > worth) { before } else { worth }
-      }
-
+      spec after = needed
       number = own_terms.bounds[season] + at
-      for payment in plan.payments.run(number) {
-        needed[payment.slot] -= F64(payment.amount) * per_paid
-      }
-
-      for fork in plan.forks.run(number) {
-        needed[fork.parent] = min(needed[fork.parent], needed[fork.slot])
-      }
+      rates.undo_living(edit needed, rules, month, plan.size)
+      spec unpaid = needed
+      rates.undo_payments(edit needed, plan, number)
+      spec unforked = needed
+      undo_forks(edit needed, plan, number)
+      proof rates.are_needed_before_month(
+        world, plan.tree, season, at, after, unpaid, unforked, needed,
+      )
     }
 
-    edit least = herds[season]
-    for slot in 0..batch_size {
-      needed[slot] = needed[slot].clamp(0.0, ceiling)
-      herd = (needed[slot] - most_in_cash - margin).ceil()
-      least[slot] = T.from_wide(i32(herd.to_int_clamped(0, rows.max_herd)))
-    }
+    herds[season] =
+      rates.least_for<T>(edit needed, rules, plan, proof_only(world), proof_only(season))
   }
 
   herds
+}
+
+// A lucky roll adds up to one birth.
+inline fn Rates.undo_births(
+  self,
+  edit needed: Needed,
+  rules: Herding,
+  plan: Schedule,
+  world: ProofOnly<World>,
+  season: ProofOnly<Int>,
+) {
+  proved require @are_for(world) and rules == world.rules() and season >= 0
+  proved require world.start(season + 1) <= plan.forks.ended.size
+  proved require @are_needed(world, plan.tree, season + 1, 0, needed)
+  claim @are_needed(world, plan.tree, season, world.months(season), needed)
+
+  chance = chance_of(rules.birth_percent)
+  scale = certain * animal / (certain + chance)
+  for slot in 0..plan.size {
+    needed[slot] = scale_down(max(needed[slot] - animal, 0), scale)
+  }
+
+  prove every slot in 0..plan.size { needed[slot] == before_births((old needed)[slot], chance) }
+  proof @are_needed_before_births(
+    world,
+    plan.tree,
+    season,
+    old needed,
+    needed,
+    plan.forks.ended.size,
+  )
+}
+
+inline fn Rates.undo_living(self, edit needed: Needed, rules: Herding, month: Month, size: Size) {
+  spec most_milk = model.milk(rules, month, rules.local_spread)
+  proved require size <= batch_size
+  claim every slot in 0..size {
+    needed[slot] == @before_living((old needed)[slot], rules.living_cost, most_milk)
+  }
+
+  milk = rules.milk_value * min(month.pasture + rules.local_spread, 100) / 100
+  (cost, scale) = (rules.living_cost * @per_saved, animal * animal / (animal + milk * @per_saved))
+  for slot in 0..size {
+    // A family that needs to be worth nothing can lose everything first.
+    worth = needed[slot]
+    needed[slot] = if worth > 0 { max(worth, scale_down(worth + cost, scale)) } else { 0 }
+  }
+}
+
+inline fn Rates.undo_payments(self, edit needed: Needed, plan: Schedule, month: Size) {
+  claim @are_before_payments(plan.tree, month, old needed, needed, batch_size)
+
+  payments = plan.payments.run(month)
+  prove plan.tree.has_payments(payments, month)
+  for done, payment in payments {
+    invariant @are_before_payments(
+      plan.tree,
+      month,
+      old needed,
+      needed,
+      schedule.after_payments(payments, done),
+    )
+
+    needed[payment.slot] = max(needed[payment.slot] - Int(payment.amount) * @per_paid, 0)
+  }
+}
+
+inline fn undo_forks(edit needed: Needed, plan: Schedule, month: Size) {
+  claim are_before_forks(plan.tree, month, old needed, needed, batch_size)
+
+  forks = plan.forks.run(month)
+  prove plan.tree.has_forks(forks, month)
+  for done, fork in forks {
+    invariant are_before_forks(
+      plan.tree,
+      month,
+      old needed,
+      needed,
+      schedule.after_forks(forks, done),
+    )
+
+    needed[fork.parent] = min(needed[fork.parent], needed[fork.slot])
+  }
+}
+
+// Below the largest herd, a season ends with less than a sale's price in savings, and with too
+// little in the fund to buy an animal. So no need is taken to be above that herd.
+inline fn Rates.least_for<T: Lane>(
+  self,
+  edit needed: Needed,
+  rules: Herding,
+  plan: Schedule,
+  world: ProofOnly<World>,
+  season: ProofOnly<Int>,
+) -> [T; batch_size] {
+  proved require @are_for(world) and rules == world.rules() and 0 <= season < world.future.size
+  proved require world.start(season) <= plan.forks.ended.size
+  proved require @are_needed(world, plan.tree, season, 0, needed)
+  claim @are_needed(world, plan.tree, season, 0, needed)
+    and are_least(result, world, plan.tree, season)
+
+  most_in_fund = rules.restock_price * @per_paid
+  var least = [T.from_int(0); batch_size]
+  for slot in 0..plan.size {
+    needed[slot] = min(needed[slot], rules.largest_herd * animal)
+    least[slot] = T.from_int(max(needed[slot] - most_in_fund, 0) / animal)
+  }
+
+  prove every slot in 0..plan.size {
+    needed[slot] == min((old needed)[slot], rules.largest_herd * animal)
+      and least[slot].wide() == max(needed[slot] - most_in_fund, 0) / animal
+  }
+
+  proof @least_are_hopeless(
+    world,
+    plan.tree,
+    season,
+    old needed,
+    needed,
+    least,
+    plan.forks.ended.size,
+  )
+  least
 }
