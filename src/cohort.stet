@@ -1,10 +1,14 @@
 // Follows a group of 64 households through a season under a batch of policies, without keeping
 // their books. herding.stet explains each step.
+part proofs/cohort
+
 import masks
-import ./grazing { Grazing, Households, birth_chances }
-import ./rows { Lane, Row, bit, each_bit, width }
-import ./schedule { Fork, Payment, Schedule, batch_size }
+import ./grazing { Grazing, Households, Place, birth_chances }
+import ./model { Conditions, Ending, Means }
+import ./rows { Lane, Row, bit, bits, width }
+import ./schedule { Fork, Payment, Schedule, Tree, batch_size }
 import ./terms { MonthTerms, Rules, Terms }
+import ./truth { World }
 
 // What one family owns. `cash` is its fund and its savings together. Both amounts are held with a
 // month's living cost added, and anything below that counts as nothing. That saves stopping them at
@@ -18,6 +22,14 @@ inline fn Family.receive(edit self, amount: T, living_cost: T) {
 
 // Spends the fund, down to `floor`, on up to `most` of something. Returns how many it bought.
 inline fn Family.buy(edit self, floor: T, price: T.Divisor, most: T) -> T {
+  proved require 0 <= @fund.wide() <= T.max_money
+    and max(@fund.wide() - floor.wide(), 0) <= @cash.wide()
+  proved require floor.wide() >= 0 and 0 <= most.wide() <= rows.max_herd
+  claim result.wide()
+    == model.affordable(max(old @fund.wide() - floor.wide(), 0), T.price_of(price), most.wide())
+  claim @cash.wide() == old @cash.wide() - result.wide() * T.price_of(price)
+  claim @fund.wide() == old @fund.wide() - result.wide() * T.price_of(price) and @herd == old @herd
+
   (count, cost) = @fund.excess_over(floor).afford(price, most)
   @cash = @cash.minus(cost)
   @fund = @fund.minus(cost)
@@ -29,9 +41,28 @@ inline fn Family.face_drought(edit self, fed: T, risk: T, roll: T) {
 }
 
 // The savings go first, so the fund shrinks only to what's left of the cash.
-inline fn Family.pay_for_living(edit self, living_cost: T, milk: T, sale: T.Divisor) {
+inline fn Family.pay_for_living(
+  edit self,
+  living_cost: T,
+  milk: T,
+  sale: T.Divisor,
+  means: ProofOnly<Means>,
+  month: ProofOnly<Conditions>,
+  world: ProofOnly<World>,
+) {
+  proved require terms.rules_fit<T>(world.district) and @stands_for(means, world)
+  proved require living_cost.wide() == month.living_cost == world.rules().living_cost
+  proved require milk.wide() == month.milk <= world.rules().milk_value
+  proved require T.price_of(sale) == month.sale_price <= T.max_money - month.living_cost
+  claim @stands_for(means.after_living(month), world) and @fund <= old @fund
+
+  proof terms.milk_fits<T>(world.district, means.herd, month.milk)
   left = @cash.excess_over(living_cost.excess_over(@herd.times(milk)))
+  prove left.wide() == max(@cash.wide() - max(month.living_cost - means.herd * month.milk, 0), 0)
   (sold, sales) = left.raise_to(living_cost, sale, @herd)
+  prove if left >= living_cost or means.herd == 0 { sold.wide() == 0 and sales.wide() == 0 }
+  proof unfold means.after_living(month)
+  prove means.after_living(month).herd == means.herd - sold.wide()
   @herd = @herd.minus(sold)
   @cash = left.plus(sales)
   @fund = min(@fund, left)
@@ -44,20 +75,200 @@ inline fn Family.give_birth(edit self, largest_herd: T, chance: T, roll: T) -> T
   ceiling.minus(@herd)
 }
 
+// What a lean month brings to each lane. Where feed isn't worth buying, no fund is above the floor.
+data Drought<T: Lane> { risk: Row<T>, rolls: Row<T>, floors: Row<T>, fodder: T.Divisor }
+
+inline fn Drought.new(
+  rules: Rules<T>,
+  month: MonthTerms<T>,
+  land: Grazing<T>,
+  at: Size,
+  now: ProofOnly<Scene>,
+) -> Drought<T> {
+  proved require now.has(rules, month, land) and at == now.month
+  claim result.is_for(now)
+
+  (hunger, rolls) = (land.hunger(rules, month), land.death_rolls(at))
+  (cost, highest) = (rules.living_cost, T.from_int(T.max_money))
+  drought = Drought {
+    risk: rows.filled_by(k => hunger[k].times(rules.risk_per_point)),
+    rolls,
+    floors: rows.filled_by(k => if hunger[k] >= month.feeding_points { cost } else { highest }),
+    fodder: month.fodder,
+  }
+
+  proof {
+    now.place.meets(at, month)
+    unfold rules.are_for(now.world().district)
+  }
+
+  prove every k in 0..width { drought.is_like(k, now.place.conditions(k, at), now.cost()) } by {
+    scaling_keeps_order(hunger[k].wide(), rules.hunger_line.wide(), rules.risk_per_point.wide())
+  }
+
+  drought
+}
+
 // The group's families under one policy.
 data Stock<T: Lane> { herd: Row<T>, cash: Row<T>, fund: Row<T> }
 
-// Takes each lane through a step. Funds that are all empty needn't be written.
-inline fn Stock.update(edit self, has_fund: Bool, step: fn(masks.Lane64, edit Family<T>)) {
+inline fn Stock.family(self, k: masks.Lane64) -> Family<T> {
+  Family { herd: @herd[k], cash: @cash[k], fund: @fund[k] }
+}
+
+// Funds that are all empty needn't be written.
+inline fn Stock.put(edit self, k: masks.Lane64, family: Family<T>, has_fund: Bool) {
+  (@herd[k], @cash[k]) = (family.herd, family.cash)
+  if has_fund { @fund[k] = family.fund }
+}
+
+inline fn Stock.receive(
+  edit self,
+  amount: T,
+  living_cost: T,
+  now: ProofOnly<Scene>,
+  slot: ProofOnly<Int>,
+) {
+  proved require @is_at(now, slot, :starting) and living_cost.wide() == now.cost()
+  proved require amount.wide() == now.tree.amount(slot, now.number())
+  proved require every cash in @cash { max(cash.wide(), now.cost()) + amount.wide() <= T.max_money }
+  claim @is_at(now, slot, :paid)
+
   for k in 0..width {
-    var family = Family { herd: @herd[k], cash: @cash[k], fund: @fund[k] }
-    step(k, edit family)
-    (@herd[k], @cash[k]) = (family.herd, family.cash)
-    if has_fund { @fund[k] = family.fund }
+    invariant every j in 0..k { @shows(j, now.means(slot, j, :paid), now.world()) }
+    invariant every j in k..width { @family(j) == (old self).family(j) }
+
+    var family = @family(k)
+    prove (old self).shows(k, now.means(slot, k, :starting), now.world())
+    family.receive(amount, living_cost)
+    @put(k, family, true)
+  }
+}
+
+inline fn Stock.face_drought(
+  edit self,
+  has_fund: Bool,
+  drought: Drought<T>,
+  now: ProofOnly<Scene>,
+  slot: ProofOnly<Int>,
+) {
+  proved require now.world().herd_limit() <= rows.max_herd and drought.is_for(now)
+  proved require @is_at(now, slot, :paid) and (has_fund or @has_no_fund(now.cost()))
+  claim @is_at(now, slot, :fed) and (has_fund or @fund == old @fund)
+
+  for k in 0..width {
+    invariant every j in 0..k { @shows(j, now.means(slot, j, :fed), now.world()) }
+    invariant every j in k..width { @family(j) == (old self).family(j) }
+    invariant has_fund or @fund == old @fund
+
+    var family = @family(k)
+    spec means = now.means(slot, k, :paid)
+    spec month = now.place.conditions(k, now.month)
+    prove family.stands_for(means, now.world()) and drought.is_like(k, month, now.cost())
+    fed = if has_fund {
+      family.buy(drought.floors[k], drought.fodder, family.herd)
+    } else {
+      T.from_int(0)
+    }
+
+    prove fed.wide() == means.fed(month)
+    family.face_drought(fed, drought.risk[k], drought.rolls[k])
+    proof unfold means.after_drought(month)
+    prove family.stands_for(means.after_drought(month), now.world())
+    @put(k, family, has_fund)
+  }
+}
+
+inline fn Stock.pay_for_living(
+  edit self,
+  has_fund: Bool,
+  living_cost: T,
+  milk: Row<T>,
+  sale: T.Divisor,
+  now: ProofOnly<Scene>,
+  slot: ProofOnly<Int>,
+) {
+  proved require now.has_living(living_cost, milk, sale)
+  proved require @is_at(now, slot, :fed) and (has_fund or @has_no_fund(now.cost()))
+  claim @is_at(now.next_month(), slot, :starting) and (has_fund or @fund == old @fund)
+
+  for k in 0..width {
+    invariant every j in 0..k {
+      @shows(j, now.next_month().means(slot, j, :starting), now.world())
+    }
+
+    invariant every j in k..width { @family(j) == (old self).family(j) }
+    invariant has_fund or @fund == old @fund
+
+    var family = @family(k)
+    spec means = now.means(slot, k, :fed)
+    spec month = now.place.conditions(k, now.month)
+    family.pay_for_living(
+      living_cost,
+      milk[k],
+      sale,
+      proof_only(means),
+      proof_only(month),
+      proof_only(now.world()),
+    )
+    proof now.world()
+      .month_passes(now.tree.payments(slot), now.place.households[k], now.place.season, now.month)
+    prove now.next_month().means(slot, k, :starting) == means.after_living(month)
+    @put(k, family, has_fund)
+    prove @shows(k, means.after_living(month), now.world())
+  }
+}
+
+inline fn Stock.grow(
+  edit self,
+  has_fund: Bool,
+  rules: Rules<T>,
+  chances: Row<T>,
+  rolls: Row<T>,
+  now: ProofOnly<Scene>,
+  slot: ProofOnly<Int>,
+) {
+  proved require now.has_births(rules, chances, rolls)
+  proved require @is_at(now, slot, :starting) and (has_fund or @has_no_fund(now.cost()))
+  claim @is_at(now.next_season(), slot, :starting) and (has_fund or @fund == old @fund)
+
+  proof unfold rules.are_for(now.world().district)
+  for k in 0..width {
+    invariant every j in 0..k {
+      @shows(j, now.next_season().means(slot, j, :starting), now.world())
+    }
+
+    invariant every j in k..width { @family(j) == (old self).family(j) }
+    invariant has_fund or @fund == old @fund
+
+    var family = @family(k)
+    spec means = now.means(slot, k, :starting)
+    spec end = now.place.ending(k)
+    prove family.stands_for(means, now.world())
+    room = family.give_birth(rules.largest_herd, chances[k], rolls[k])
+    prove family.herd.wide() == means.herd + means.born(end)
+    prove room.wide() == max(end.largest_herd - family.herd.wide(), 0)
+    if has_fund {
+      bought = family.buy(rules.living_cost, rules.restock, room)
+      family.herd = family.herd.plus(bought)
+    }
+
+    proof unfold means.after_ending(end)
+    prove family.stands_for(means.after_ending(end), now.world())
+    proof now.world()
+      .season_ends(now.tree.payments(slot), now.place.households[k], now.place.season)
+    prove now.next_season().means(slot, k, :starting) == means.after_ending(end)
+    @put(k, family, has_fund)
   }
 }
 
 inline fn convert<T: Lane, U: Lane>(from: Stock<T>, edit to: Stock<U>) {
+  claim every k in 0..width {
+    to.herd[k] == U.from_wide(from.herd[k].wide())
+      and to.cash[k] == U.from_wide(from.cash[k].wide())
+      and to.fund[k] == U.from_wide(from.fund[k].wide())
+  }
+
   for k in 0..width {
     to.herd[k] = U.from_wide(from.herd[k].wide())
     to.cash[k] = U.from_wide(from.cash[k].wide())
@@ -77,10 +288,66 @@ inline fn Stocks.new() -> Stocks<T> {
   Stocks { by_slot: [Stock { herd: zeros, cash: zeros, fund: zeros }; batch_size] }
 }
 
-inline fn Stocks.receive(edit self, payment: Payment, living_cost: T) {
-  amount = T.from_wide(payment.amount)
-  @by_slot[payment.slot].update(true, (_, edit family) => family.receive(amount, living_cost))
+inline fn Stocks.receive(edit self, payment: Payment, living_cost: T, now: ProofOnly<Scene>) {
+  spec stock = (old self).by_slot[payment.slot]
+  proved require stock.is_at(now, payment.slot, :starting) and living_cost.wide() == now.cost()
+  proved require payment.amount == now.tree.amount(payment.slot, now.number())
+  proved require every k in 0..width {
+    max(stock.cash[k].wide(), now.cost()) + payment.amount <= T.max_money
+  }
+
+  claim @holds(now, payment.slot, :paid) and @keeps_all_but(old self, bit(payment.slot))
+
+  prove stock.cash[0].wide() + payment.amount <= T.max_money
+    and now.cost() + payment.amount <= T.max_money
+  @by_slot[payment.slot].receive(
+    T.from_wide(payment.amount),
+    living_cost,
+    now,
+    proof_only(payment.slot),
+  )
   @funded |= bit(payment.slot)
+}
+
+inline fn Stocks.face_drought(
+  edit self,
+  slots: u64,
+  has_fund: Bool,
+  drought: Drought<T>,
+  now: ProofOnly<Scene>,
+) {
+  proved require now.world().herd_limit() <= rows.max_herd and drought.is_for(now)
+  proved require @all_hold(now, slots, :paid) and @have_fund(slots, has_fund)
+  claim @all_hold(now, slots, :fed) and @keeps_all_but(old self, slots) and @funded == old @funded
+
+  for slot in bits(slots) {
+    invariant _rest.all == slots and @keeps_all_but(old self, slots)
+    invariant @are_between(slots, _rest.from, (now, :paid), (now, :fed))
+
+    @by_slot[slot].face_drought(has_fund, drought, now, proof_only(slot))
+  }
+}
+
+inline fn Stocks.pay_for_living(
+  edit self,
+  slots: u64,
+  has_fund: Bool,
+  living_cost: T,
+  milk: Row<T>,
+  sale: T.Divisor,
+  now: ProofOnly<Scene>,
+) {
+  proved require now.has_living(living_cost, milk, sale)
+  proved require @all_hold(now, slots, :fed) and @have_fund(slots, has_fund)
+  claim @all_hold(now.next_month(), slots, :starting)
+  claim @keeps_all_but(old self, slots) and @funded == old @funded
+
+  for slot in bits(slots) {
+    invariant _rest.all == slots and @keeps_all_but(old self, slots)
+    invariant @are_between(slots, _rest.from, (now, :fed), (now.next_month(), :starting))
+
+    @by_slot[slot].pay_for_living(has_fund, living_cost, milk, sale, now, proof_only(slot))
+  }
 }
 
 // Deaths and living are separate passes, since one long chain of steps overlaps less well.
@@ -91,32 +358,65 @@ inline fn Stocks.live_month(
   month: MonthTerms<T>,
   land: Grazing<T>,
   at: Size,
+  now: ProofOnly<Scene>,
 ) {
-  cost = rules.living_cost
-  if month.is_lean {
-    (hunger, rolls) = (land.hunger(rules, month), land.death_rolls(at))
-    risk = rows.filled_by(k => hunger[k].times(rules.risk_per_point))
-    each_bit(slots & ~@funded, slot => @by_slot[slot].update(false, (k, edit family) => {
-      family.face_drought(T.from_int(0), risk[k], rolls[k])
-    }))
+  proved require now.has(rules, month, land) and at == now.month and @all_hold(now, slots, :paid)
+  claim @all_hold(now.next_month(), slots, :starting)
 
-    // Where feed isn't worth buying, no fund is above the floor.
-    highest = T.from_int(T.max_money)
-    floors = rows.filled_by(k => if hunger[k] >= month.feeding_points { cost } else { highest })
-    each_bit(slots & @funded, slot => @by_slot[slot].update(true, (k, edit family) => {
-      fed = family.buy(floors[k], month.fodder, family.herd)
-      family.face_drought(fed, risk[k], rolls[k])
-    }))
+  (unfunded, funded) = (slots & ~@funded, slots & @funded)
+  proof now.place.meets(at, month)
+  prove terms.rules_fit<T>(now.world().district) and rules.living_cost.wide() == now.cost()
+  if month.is_lean {
+    drought = Drought(rules, month, land, at, now)
+    @face_drought(unfunded, false, drought, now)
+    @face_drought(funded, true, drought, now)
+  } else {
+    prove every slot in 0..batch_size {
+      @by_slot[slot].is_at(now, slot, :fed) == @by_slot[slot].is_at(now, slot, :paid)
+    } by {
+      @by_slot[slot].needs_no_feed(now, slot)
+    }
   }
 
+  prove @all_hold(now, slots, :fed)
   milk = land.milk(rules, month)
-  each_bit(slots & ~@funded, slot => @by_slot[slot].update(false, (k, edit family) => {
-    family.pay_for_living(cost, milk[k], month.sale)
-  }))
+  prove now.has_living(rules.living_cost, milk, month.sale)
+  @pay_for_living(unfunded, false, rules.living_cost, milk, month.sale, now)
+  @pay_for_living(funded, true, rules.living_cost, milk, month.sale, now)
+}
 
-  each_bit(slots & @funded, slot => @by_slot[slot].update(true, (k, edit family) => {
-    family.pay_for_living(cost, milk[k], month.sale)
-  }))
+// Also notes the policies whose funds are all spent.
+inline fn Stocks.grow(
+  edit self,
+  slots: u64,
+  has_fund: Bool,
+  rules: Rules<T>,
+  chances: Row<T>,
+  rolls: Row<T>,
+  now: ProofOnly<Scene>,
+) {
+  proved require now.has_births(rules, chances, rolls)
+  proved require @all_hold(now, slots, :starting) and @have_fund(slots, has_fund)
+  claim @all_hold(now.next_season(), slots, :starting) and @keeps_all_but(old self, slots)
+
+  prove rules.living_cost.wide() == now.cost()
+  var spent: u64 = 0
+  for slot in bits(slots) {
+    invariant _rest.all == slots and @keeps_all_but(old self, slots)
+    invariant @are_between(slots, _rest.from, (now, :starting), (now.next_season(), :starting))
+    invariant every other in 0..batch_size {
+      if has_bit(spent, other) {
+        other < _rest.from and has_bit(slots, other) and @by_slot[other].has_no_fund(now.cost())
+      }
+    }
+
+    @by_slot[slot].grow(has_fund, rules, chances, rolls, now, proof_only(slot))
+    if has_fund {
+      spent |= rows.bit_if(not rows.any_above(@by_slot[slot].fund, rules.living_cost), slot)
+    }
+  }
+
+  @funded &= ~spent
 }
 
 inline fn Stocks.close_season(
@@ -125,25 +425,19 @@ inline fn Stocks.close_season(
   rules: Rules<T>,
   months: [MonthTerms<T>],
   land: Grazing<T>,
+  now: ProofOnly<Scene>,
 ) {
+  proved require now.is_end() and land.place == now.place and rules.are_for(now.world().district)
+  proved require terms.are_months_of(months, now.world(), now.place.season)
+  proved require @all_hold(now, slots, :starting)
+  claim @all_hold(now.next_season(), slots, :starting)
+
   chances = birth_chances(rules, land.total_hunger(rules, months))
   rolls = land.birth_rolls()
-  each_bit(slots & ~@funded, slot => @by_slot[slot].update(false, (k, edit family) => {
-    _ = family.give_birth(rules.largest_herd, chances[k], rolls[k])
-  }))
-
-  var spent: u64 = 0
-  each_bit(slots & @funded, slot => {
-    @by_slot[slot].update(true, (k, edit family) => {
-      room = family.give_birth(rules.largest_herd, chances[k], rolls[k])
-      bought = family.buy(rules.living_cost, rules.restock, room)
-      family.herd = family.herd.plus(bought)
-    })
-
-    spent |= u64(not rows.any_above(@by_slot[slot].fund, rules.living_cost)) << slot
-  })
-
-  @funded &= ~spent
+  prove now.has_births(rules, chances, rolls)
+  (unfunded, funded) = (slots & ~@funded, slots & @funded)
+  @grow(unfunded, false, rules, chances, rolls, now)
+  @grow(funded, true, rules, chances, rolls, now)
 }
 
 // A policy whose money is too much for a T moves to wide lanes, until enough of it is spent.
@@ -157,105 +451,260 @@ pub type Cohort<T: Lane> {
 pub inline fn Cohort.new() -> Cohort<T> { Cohort { own: Stocks(), wide: Stocks() } }
 
 // The first policy starts with these herds, and the others fork from it.
-pub inline fn Cohort.start(edit self, herds: Row<T>, living_cost: T) {
+pub inline fn Cohort.start(edit self, herds: Row<T>, living_cost: T, now: ProofOnly<Scene>) {
+  spec world = now.place.world
+  proved require now.place.season == 0
+    and now.month == 0
+    and living_cost.wide() == world.rules().living_cost <= T.max_money
+  proved require every k, herd in herds {
+    herd.wide() == (world.district.herds.get(now.place.households[k]) else 0)
+  }
+
+  claim @slots == 1 and @is_at(now, :starting)
+
   @own.by_slot[0] = Stock { herd: herds, cash: [living_cost; width], fund: [living_cost; width] }
   (@slots, @wide_slots, @own.funded) = (bit(0), 0, 0)
+  prove every k in 0..width {
+    now.means(0, k, :starting) == Means { herd: herds[k].wide() }
+  }
+
+  prove @own.by_slot[0].is_at(now, 0, :starting)
 }
 
-inline fn Cohort.fork(edit self, fork: Fork) {
+inline fn Cohort.fork(edit self, fork: Fork, now: ProofOnly<Scene>) {
+  proved require @is_at(now, :starting)
+    and has_bit(@slots, fork.parent)
+    and not has_bit(@slots, fork.slot)
+  proved require every k in 0..width {
+    now.means(fork.slot, k, :starting) == now.means(fork.parent, k, :starting)
+  }
+
+  claim @is_at(now, :starting) and @slots == old @slots | bit(fork.slot)
+
   Fork { slot, parent } = fork
+  prove @holds(now, parent, :starting) and @holds(now, slot, :starting)
+  prove @own.by_slot[parent].is_at(now, slot, :starting)
+    == @own.by_slot[parent].is_at(now, parent, :starting)
+  prove @wide.by_slot[parent].is_at(now, slot, :starting)
+    == @wide.by_slot[parent].is_at(now, parent, :starting)
   @slots |= bit(slot)
   @own.by_slot[slot] = @own.by_slot[parent]
-  @own.funded |= ((@own.funded >> parent) & 1) << slot
-  if @wide_slots & bit(parent) != 0 {
+  @own.funded |= rows.bit_if(rows.has(@own.funded, parent), slot)
+  if rows.has(@wide_slots, parent) {
     @wide.by_slot[slot] = @wide.by_slot[parent]
     @wide.funded |= bit(slot)
     @wide_slots |= bit(slot)
   }
 }
 
+inline fn Cohort.fork_all(edit self, plan: Schedule, month: Size, now: ProofOnly<Scene>) {
+  proved require now.is_month() and now.tree == plan.tree and now.number() == month
+  proved require @is_at(now, :starting) and are_forked(@slots, plan.tree, month)
+  claim @is_at(now, :starting) and are_forked(@slots, plan.tree, month + 1)
+  claim follows_the_same(@slots, month + 1, old @slots, month, plan.tree)
+
+  forks = plan.forks.run(month)
+  prove plan.tree.has_forks(forks, month)
+  for done, fork in forks {
+    invariant @is_at(now, :starting)
+    invariant inherits(@slots, old @slots, plan.tree, month, schedule.after_forks(forks, done))
+
+    prove plan.tree.forks_in(fork.slot, month) and fork.parent == plan.tree.parent(fork.slot)
+    proof now.child_is_like_parent(fork.slot, plan.forks.ended.size)
+    if rows.has(@slots, fork.parent) { @fork(fork, now) }
+  }
+
+  proof forks_follow_the_same(@slots, old @slots, plan.tree, month, plan.forks.ended.size)
+}
+
 pub inline fn Cohort.herds(self, slot: Size) -> Row<T> { @own.by_slot[slot].herd }
 
-inline fn Cohort.receive(edit self, payment: Payment, living_cost: T) {
+inline fn Cohort.receive(edit self, payment: Payment, living_cost: T, now: ProofOnly<Scene>) {
+  proved require now.is_month() and is_modest(now.tree) and living_cost.wide() == now.cost()
+  proved require payment.slot < now.tree.size()
+    and payment.amount == now.tree.amount(payment.slot, now.number())
+  proved require has_bit(@slots, payment.slot) and @holds(now, payment.slot, :starting)
+  claim @slots == old @slots
+    and @holds(now, payment.slot, :paid)
+    and @keeps_all_but(old self, payment.slot)
+
   slot = payment.slot
-  if @wide_slots & bit(slot) == 0 {
+  if not rows.has(@wide_slots, slot) {
     room = T.max_money - payment.amount
     if room >= living_cost.wide()
         and not rows.any_above(@own.by_slot[slot].cash, T.from_int(room)) {
-      return @own.receive(payment, living_cost)
+      return @own.receive(payment, living_cost, now)
     }
 
     convert(@own.by_slot[slot], edit @wide.by_slot[slot])
     @wide_slots |= bit(slot)
+    prove @wide.by_slot[slot].is_at(now, slot, :starting)
   }
 
-  @wide.receive(payment, living_cost.wide())
+  proof @wide.by_slot[slot].has_room(now, slot)
+  @wide.receive(payment, living_cost.wide(), now)
+}
+
+inline fn Cohort.receive_all(
+  edit self,
+  plan: Schedule,
+  month: Size,
+  living_cost: T,
+  now: ProofOnly<Scene>,
+) {
+  proved require now.is_month() and now.tree == plan.tree and now.number() == month
+  proved require is_modest(plan.tree) and living_cost.wide() == now.cost()
+  proved require @is_at(now, :starting) and are_forked(@slots, plan.tree, month + 1)
+  claim @is_at(now, :paid) and @slots == old @slots
+
+  payments = plan.payments.run(month)
+  prove plan.tree.has_payments(payments, month)
+  for done, payment in payments {
+    spec end = schedule.after_payments(payments, done)
+
+    invariant @slots == old @slots
+    invariant every slot in 0..batch_size {
+      if slot < end and plan.tree.is_due(slot, month) {
+        @holds(now, slot, :paid)
+      } else {
+        @holds(now, slot, :starting)
+      }
+    }
+
+    if rows.has(@slots, payment.slot) { @receive(payment, living_cost, now) }
+  }
 }
 
 // Moves the policies whose money fits again back from the wide lanes, and updates the others'
 // herds.
-inline fn Cohort.narrow(edit self) {
-  each_bit(@wide_slots, slot => {
+inline fn Cohort.narrow(edit self, now: ProofOnly<Scene>) {
+  proved require @is_at(now, :starting) and now.world().herd_limit() <= rows.max_herd
+  claim @is_at(now, :starting) and @has_herds(now) and @slots == old @slots
+
+  for slot in bits(@wide_slots) {
+    invariant _rest.all == old @wide_slots and @is_at(now, :starting)
+    invariant every other in 0..batch_size {
+      if other < _rest.from {
+        not has_bit(@wide_slots, other)
+          or are_herds(@own.by_slot[other].herd, now, other, :starting)
+      } else {
+        has_bit(@wide_slots, other) == has_bit(old @wide_slots, other)
+      }
+    }
+
+    prove @holds(now, slot, :starting) and @wide.by_slot[slot].is_at(now, slot, :starting)
     if rows.any_above(@wide.by_slot[slot].cash, i32(T.max_money)) {
       @own.by_slot[slot].herd = rows.filled_by(k => T.from_wide(@wide.by_slot[slot].herd[k]))
+      prove are_herds(@own.by_slot[slot].herd, now, slot, :starting)
     } else {
       convert(@wide.by_slot[slot], edit @own.by_slot[slot])
+      prove @own.by_slot[slot].is_at(now, slot, :starting)
       @own.funded |= bit(slot)
       @wide_slots &= ~bit(slot)
     }
-  })
+  }
+
+  proof @own_herds_are_right(now)
 }
 
 simd fn Cohort.live_wide_month(
   edit self,
-  terms: Terms<i32>,
+  wide_terms: Terms<i32>,
   season: Size,
   at: Size,
   land: Grazing<T>,
+  now: ProofOnly<Scene>,
 ) {
-  (rules, month) = (copy terms.rules, copy terms.months_of(season)[at])
-  @wide.live_month(@wide_slots, rules, month, land.widened(), at)
-  @narrow()
+  proved require now.is_month() and now.place == land.place and now.world() == wide_terms.world
+  proved require season == now.place.season and at == now.month
+  proved require @is_between((now, :paid), now.next_month())
+  claim @is_at(now.next_month(), :starting) and @slots == old @slots
+
+  (rules, month) = (copy wide_terms.rules, copy wide_terms.months_of(season)[at])
+  prove now.world().herd_limit() <= rows.max_herd
+  @wide.live_month(@wide_slots, rules, month, land.widened(), at, now)
+  @narrow(proof_only(now.next_month()))
 }
 
-simd fn Cohort.close_wide_season(edit self, terms: Terms<i32>, season: Size, land: Grazing<T>) {
-  rules = copy terms.rules
-  @wide.close_season(@wide_slots, rules, terms.months_of(season), land.widened())
-  @narrow()
+simd fn Cohort.close_wide_season(
+  edit self,
+  wide_terms: Terms<i32>,
+  season: Size,
+  land: Grazing<T>,
+  now: ProofOnly<Scene>,
+) {
+  proved require now.is_end() and now.place == land.place and now.world() == wide_terms.world
+  proved require season == now.place.season and @is_between((now, :starting), now.next_season())
+  claim @is_at(now.next_season(), :starting)
+    and @has_herds(now.next_season())
+    and @slots == old @slots
+
+  rules = copy wide_terms.rules
+  prove now.world().herd_limit() <= rows.max_herd
+  @wide.close_season(@wide_slots, rules, wide_terms.months_of(season), land.widened(), now)
+  @narrow(proof_only(now.next_season()))
 }
 
 pub simd fn Cohort.live_season(
   edit self,
-  terms: Terms<T>,
+  own_terms: Terms<T>,
   wide_terms: Terms<i32>,
   plan: Schedule,
   season: Size,
   households: Households,
 ) {
-  rules = copy terms.rules
-  land = Grazing(terms, season, households)
-  months = terms.months_of(season)
-  for at in 0..months.size {
-    number = terms.bounds[season] + at
-    for fork in plan.forks.run(number) {
-      if @slots & bit(fork.parent) != 0 { @fork(fork) }
-    }
+  spec world = own_terms.world
+  spec start = Scene { place: Place { world, households, season }, tree: plan.tree }
+  proved require wide_terms.world == world and is_modest(plan.tree)
+  proved require @is_at(start, :starting) and are_forked(@slots, plan.tree, world.start(season))
+  claim @is_at(start.next_season(), :starting) and @has_herds(start.next_season())
+  claim are_forked(@slots, plan.tree, world.start(season + 1))
+  claim follows_the_same(
+    @slots,
+    world.start(season + 1),
+    old @slots,
+    world.start(season),
+    plan.tree,
+  )
 
-    for payment in plan.payments.run(number) {
-      if @slots & bit(payment.slot) != 0 { @receive(payment, rules.living_cost) }
-    }
+  rules = copy own_terms.rules
+  land = Grazing(own_terms, season, households)
+  months = own_terms.months_of(season)
+  prove rules.living_cost.wide() == start.cost()
+  for at in 0..months.size {
+    invariant @is_at(Scene { ..start, month: at }, :starting)
+    invariant are_forked(@slots, plan.tree, world.start(season) + at)
+    invariant follows_the_same(
+      @slots,
+      world.start(season) + at,
+      old @slots,
+      world.start(season),
+      plan.tree,
+    )
+
+    now: ProofOnly<Scene> = proof_only(Scene { ..start, month: at })
+    number = own_terms.bounds[season] + at
+    @fork_all(plan, number, now)
+    @receive_all(plan, number, rules.living_cost, now)
 
     month = copy months[at]
-    @own.live_month(@slots & ~@wide_slots, rules, month, land, at)
-    if @wide_slots != 0 { @live_wide_month(wide_terms, season, at, land) }
+    @own.live_month(@slots & ~@wide_slots, rules, month, land, at, now)
+    prove @is_between((now, :paid), now.next_month())
+    if @wide_slots != 0 { @live_wide_month(wide_terms, season, at, land, now) }
   }
 
-  @own.close_season(@slots & ~@wide_slots, rules, months, land)
-  if @wide_slots != 0 { @close_wide_season(wide_terms, season, land) }
+  end: ProofOnly<Scene> = proof_only(Scene { ..start, month: months.size })
+  @own.close_season(@slots & ~@wide_slots, rules, months, land, end)
+  prove @is_between((end, :starting), end.next_season())
+  if @wide_slots != 0 { @close_wide_season(wide_terms, season, land, end) }
+  proof @own_herds_are_right(end.next_season())
 }
 
 // Stops following these policies, and any that would fork from them.
-pub inline fn Cohort.drop(edit self, slots: u64) {
+pub inline fn Cohort.drop(edit self, slots: u64, now: ProofOnly<Scene>) {
+  proved require @is_at(now, :starting)
+  claim @is_at(now, :starting) and @slots == old @slots & ~slots
+
   @slots &= ~slots
   @wide_slots &= ~slots
 }

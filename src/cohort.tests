@@ -35,7 +35,8 @@ fn check_seasons<T: Lane>(district: District, policies: [Policy], future: [Draw]
   for k, herd in herds { (households[k], row[k]) = (u32(k), T.from_int(herd)) }
 
   var cohort = Cohort<T>.new(), times_wide = 0
-  cohort.start(row, lane_terms.rules.living_cost)
+  spec place = Place { world: lane_terms.world, households, season: 0 }
+  cohort.start(row, lane_terms.rules.living_cost, proof_only(Scene { place, tree: plan.tree }))
   var expected = policies.map(_ => herds.map(herd => Holdings { herd }))
   for at, draw in future {
     cohort.live_season(lane_terms, wide_terms, plan, at, households)

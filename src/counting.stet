@@ -5,6 +5,7 @@
 import masks
 import ./cohort { Cohort }
 import ./futures { Draw }
+import ./grazing
 import ./hope
 import ./outcomes { Outcome }
 import ./plain { District }
@@ -117,8 +118,13 @@ simd fn follow<T: Lane>(
   // These are the lanes that have been viable so far, and those that were safe when the policy was
   // dropped. Every policy is dropped by the last season's end, where both bounds are the viable
   // herd.
+  spec scene = cohort.Scene {
+    place: grazing.Place { world: own_terms.world, households: group.households, season: 0 },
+    tree: batch.plan.tree,
+  }
+
   var stayed = [group.used; batch_size], safe = [u64(0); batch_size]
-  stocks.start(group.herds, own_terms.rules.living_cost)
+  stocks.start(group.herds, own_terms.rules.living_cost, proof_only(scene))
   for season in 0..own_terms.keys.size {
     for month in own_terms.bounds[season]..own_terms.bounds[season + 1] {
       for fork in batch.plan.forks.run(month) {
@@ -144,7 +150,7 @@ simd fn follow<T: Lane>(
       safe[slot] = masks.bitmask_x64(k => herds[k] >= line[k]) & group.used
     })
 
-    stocks.drop(settled)
+    stocks.drop(settled, proof_only(scene))
   }
 
   for twin in batch.plan.twins {

@@ -114,6 +114,18 @@ pub inline fn bit(position: Size) -> u64 {
   u64(1) << position
 }
 
+pub inline fn bit_if(is_set: Bool, position: Size) -> u64 {
+  claim every k in 0..64 { has_bit(result, k) == (is_set and k == position) }
+
+  u64(is_set) << position
+}
+
+pub inline fn has(mask: u64, position: Size) -> Bool {
+  claim result == has_bit(mask, position)
+
+  (mask >> position) & 1 == 1
+}
+
 pub inline fn first_bits(count: Size) -> u64 {
   claim every k in 0..64 { has_bit(result, k) == (k < count) }
 
