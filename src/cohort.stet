@@ -578,7 +578,7 @@ inline fn Cohort.receive_all(
 // Moves the policies whose money fits again back from the wide lanes, and updates the others'
 // herds.
 inline fn Cohort.narrow(edit self, now: ProofOnly<Scene>) {
-  proved require @is_at(now, :starting) and now.world().herd_limit() <= rows.max_herd
+  proved require @is_at(now, :starting) and terms.rules_fit<T>(now.world().district)
   claim @is_at(now, :starting) and @has_herds(now) and @slots == old @slots
 
   for slot in bits(@wide_slots) {
@@ -616,12 +616,12 @@ simd fn Cohort.live_wide_month(
   now: ProofOnly<Scene>,
 ) {
   proved require now.is_month() and now.place == land.place and now.world() == wide_terms.world
+  proved require terms.rules_fit<T>(now.world().district)
   proved require season == now.place.season and at == now.month
   proved require @is_between((now, :paid), now.next_month())
   claim @is_at(now.next_month(), :starting) and @slots == old @slots
 
   (rules, month) = (copy wide_terms.rules, copy wide_terms.months_of(season)[at])
-  prove now.world().herd_limit() <= rows.max_herd
   @wide.live_month(@wide_slots, rules, month, land.widened(), at, now)
   @narrow(proof_only(now.next_month()))
 }
@@ -634,13 +634,13 @@ simd fn Cohort.close_wide_season(
   now: ProofOnly<Scene>,
 ) {
   proved require now.is_end() and now.place == land.place and now.world() == wide_terms.world
+  proved require terms.rules_fit<T>(now.world().district)
   proved require season == now.place.season and @is_between((now, :starting), now.next_season())
   claim @is_at(now.next_season(), :starting)
     and @has_herds(now.next_season())
     and @slots == old @slots
 
   rules = copy wide_terms.rules
-  prove now.world().herd_limit() <= rows.max_herd
   @wide.close_season(@wide_slots, rules, wide_terms.months_of(season), land.widened(), now)
   @narrow(proof_only(now.next_season()))
 }
@@ -670,7 +670,7 @@ pub simd fn Cohort.live_season(
   rules = copy own_terms.rules
   land = Grazing(own_terms, season, households)
   months = own_terms.months_of(season)
-  prove rules.living_cost.wide() == start.cost()
+  prove rules.living_cost.wide() == start.cost() and terms.rules_fit<T>(world.district)
   for at in 0..months.size {
     invariant @is_at(Scene { ..start, month: at }, :starting)
     invariant are_forked(@slots, plan.tree, world.start(season) + at)

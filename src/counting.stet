@@ -2,25 +2,31 @@
 //
 // Only a herd whose fate is in doubt needs to be followed. safety.stet says which herds will stay
 // viable whatever they're paid, and hope.stet which can't recover. cohort.stet follows the rest.
+part proofs/counting
+
 import masks
-import ./cohort { Cohort }
+import ./cohort { Cohort, Scene }
 import ./futures { Draw }
-import ./grazing
+import ./grazing { Households, Place }
 import ./hope
 import ./outcomes { Outcome }
 import ./plain { District }
 import ./pricing { Policy }
-import ./rows { Lane, each_bit, max_total }
-import ./schedule { Schedule, batch_size }
-import ./screening { Group }
+import ./rows { Lane, Row, bits, max_total, width }
+import ./safety
+import ./schedule { Fork, Schedule, Tree, batch_size }
+import ./screening { Block, Group }
 import ./terms { Terms }
-import ./truth { World }
+import ./truth { Figure, World, figure_of }
+import ./units { Animals }
 
 // Returns an outcome for each policy.
 pub fn run_future(district: District, policies: [Policy], future: [Draw]) -> List<Outcome> {
   require every draw in future { draw.season < district.history.size }
   require every policy in policies { policy.awards.size == district.history.size }
 
+  spec world = World { district, future }
+  claim world.are_right(policies, result, false)
   tested claim same as plain.count_future
 
   arrivals = policies.map(policy => futures.arrivals(policy, district.history, future))
@@ -29,32 +35,68 @@ pub fn run_future(district: District, policies: [Policy], future: [Draw]) -> Lis
     and arrivals.all(amounts => amounts.sum() <= max_total)
   if not fits or future.is_empty() { return plain.count_future(district, policies, future) }
 
+  prove every at, amounts in arrivals { amounts == world.paid(policies[at]) }
+  prove are_paid(arrivals, world, policies)
   counts = if terms.fits_narrow(district, future) {
-    count<u16>(district, future, arrivals)
+    count<u16>(district, future, arrivals, proof_only(policies))
   } else {
-    count<i32>(district, future, arrivals)
+    count<i32>(district, future, arrivals, proof_only(policies))
   }
 
   List.filled_by(policies.size, at => {
-    var outcome = Outcome {
-      herds: district.herds.size,
-      stayed_viable: counts.survivors[at].stayed,
-      ended_viable: counts.survivors[at].ended,
-    }
-
-    for season, draw in future {
-      award = policies[at].awards[draw.season]
-      bad = counts.bad_seasons[season]
-      outcome.bad_seasons += bad
-      if award.amount == 0 {
-        outcome.bad_unpaid += bad
-      } else if award.arrival_month >= district.history[draw.season].months.size {
-        outcome.bad_paid_late += bad
-      }
-    }
-
-    outcome
+    outcome_of(district, policies[at], future, counts.survivors[at], counts.bad_seasons)
   })
+}
+
+fn outcome_of(
+  district: District,
+  policy: Policy,
+  future: [Draw],
+  survivors: Survivors,
+  bad_seasons: [Size],
+) -> Outcome {
+  spec world = World { district, future }
+  spec households = district.herds.size
+  spec is_counted = screening.are_bad_seasons(bad_seasons, world, households)
+    and survivors.stayed == world.total(policy, households, :stayed_viable)
+    and survivors.ended == world.total(policy, households, :ended_viable)
+  claim result.books is none
+  claim every figure: Figure {
+    if is_counted and truth.is_count(figure) {
+      figure_of(result, figure) == world.total(policy, households, figure)
+    }
+  }
+
+  var bad = 0, unpaid = 0, late = 0
+  for season, draw in future {
+    invariant not is_counted or bad == by_season(world, policy, season, households, :bad_seasons)
+    invariant not is_counted or unpaid == by_season(world, policy, season, households, :bad_unpaid)
+    invariant not is_counted or late == by_season(world, policy, season, households, :bad_paid_late)
+
+    award = policy.awards[draw.season]
+    bad += bad_seasons[season]
+    if award.amount == 0 {
+      unpaid += bad_seasons[season]
+    } else if award.arrival_month >= district.history[draw.season].months.size {
+      late += bad_seasons[season]
+    }
+  }
+
+  proof {
+    herds_add_up(world, policy, households)
+    seasons_add_up(world, policy, households, :bad_seasons)
+    seasons_add_up(world, policy, households, :bad_unpaid)
+    seasons_add_up(world, policy, households, :bad_paid_late)
+  }
+
+  Outcome {
+    herds: district.herds.size,
+    stayed_viable: survivors.stayed,
+    ended_viable: survivors.ended,
+    bad_seasons: bad,
+    bad_unpaid: unpaid,
+    bad_paid_late: late,
+  }
 }
 
 data Survivors { stayed: Size = 0, ended: Size = 0 }
@@ -70,41 +112,167 @@ data Counts {
 }
 
 // Up to 64 policies.
-data Batch<T: Lane> { plan: Schedule, least_herds: List<[T; batch_size]> }
+data Batch<T: Lane> {
+  policies: ProofOnly<List<Policy>>,
+  plan: Schedule,
+  least_herds: List<[T; batch_size]>,
+}
 
-simd fn count<T: Lane>(district: District, future: [Draw], arrivals: [List<Size>]) -> Counts {
+fn make_batches<T: Lane>(
+  district: District,
+  future: [Draw],
+  own_terms: Terms<T>,
+  arrivals: [List<Size>],
+  policies: ProofOnly<List<Policy>>,
+) -> List<Batch<T>> {
   spec world = World { district, future }
+  proved require own_terms.world == world and are_paid(arrivals, world, policies)
+  claim are_batches(result, world, policies)
+
+  var batches = List<Batch<T>>()
+  for number in 0..arrivals.size.ceil_div(batch_size) {
+    invariant batches.size == number
+    invariant every at, batch in batches { batch.is_part(world, policies, at) }
+
+    first = number * batch_size
+    end = min(first + batch_size, arrivals.size)
+    plan = Schedule(arrivals[first..end], own_terms.months.size)
+    prove are_paid(plan.tree.paid, world, policies[first..end])
+    least_herds = hope.least_herds(district, future, own_terms, plan)
+    batch = Batch { policies: proof_only(policies[first..end]), plan, least_herds }
+    prove batch.is_for(world)
+    batches.push(batch)
+  }
+
+  batches
+}
+
+simd fn count<T: Lane>(
+  district: District,
+  future: [Draw],
+  arrivals: [List<Size>],
+  policies: ProofOnly<List<Policy>>,
+) -> Counts {
+  spec world = World { district, future }
+  spec households = district.herds.size
   proved require terms.fits<T>(world) and terms.fits<i32>(world)
-  proved require future.size > 0 and district.herds.size <= screening.max_households
+  proved require future.size > 0 and households <= screening.max_households
+  proved require are_paid(arrivals, world, policies)
+  claim are_survivors(result.survivors, world, policies, households)
+  claim screening.are_bad_seasons(result.bad_seasons, world, households)
 
   (own_terms, wide_terms) = (Terms<T>.new(district, future), Terms<i32>.new(district, future))
-  batches = arrivals.chunks(batch_size).map(amounts => {
-    plan = Schedule(amounts, own_terms.months.size)
-    Batch { least_herds: hope.least_herds(district, future, own_terms, plan), plan }
-  })
-
+  batches = make_batches(district, future, own_terms, arrivals, policies)
   var bad_seasons = List.filled(future.size, Size(0))
   var survivors = List.filled(arrivals.size, Survivors {})
   var stocks = Cohort<T>.new(), group = Group(own_terms)
   least_herd = batches.map(batch => batch.least_herds[0][0]).min() else T.from_int(0)
-  block_size = screening.block_size(future.size)
-  for number, herds in district.herds.chunks(block_size).list() {
-    block = screening.screen(herds, number * block_size, own_terms, least_herd, edit bad_seasons)
-    safe = herds.size - block.count_at_risk()
-    for edit each_one in survivors { each_one.add(safe, safe) }
-    for done in 0..block.count_at_risk() by rows.width {
-      block.fill(edit group, done, herds)
-      for at, batch in batches {
-        follow(own_terms, wide_terms, batch, group, edit stocks, edit survivors[at * batch_size..])
-      }
-    }
+  var first: Size = 0
+  while first < district.herds.size {
+    invariant first <= households and group.is_for(world)
+    invariant are_survivors(survivors, world, policies, first)
+    invariant screening.are_bad_seasons(bad_seasons, world, first)
+
+    herds = district.herds[first..].first_items(screening.block_size(future.size))
+    block = screening.screen(herds, first, own_terms, least_herd, edit bad_seasons)
+    count_block(
+      own_terms,
+      wide_terms,
+      batches,
+      block,
+      herds,
+      edit group,
+      edit stocks,
+      edit survivors,
+      policies,
+    )
+    first += herds.size
   }
 
   Counts { survivors, bad_seasons }
 }
 
+// Adds a block's survivors: all of those that are safe, and those at risk that get through.
+inline fn count_block<T: Lane>(
+  own_terms: Terms<T>,
+  wide_terms: Terms<i32>,
+  batches: [Batch<T>],
+  block: Block<T>,
+  herds: [Animals],
+  edit group: Group<T>,
+  edit stocks: Cohort<T>,
+  edit survivors: [Survivors],
+  policies: ProofOnly<List<Policy>>,
+) {
+  spec world = own_terms.world
+  spec end = block.first + block.size
+  proved require wide_terms.world == world and block.world == world and world.future.size > 0
+  proved require herds == world.district.herds[block.first..end]
+  proved require are_batches(batches, world, policies) and group.is_for(world)
+  proved require are_survivors(survivors, world, policies, block.first)
+  claim are_survivors(survivors, world, policies, end) and group.is_for(world)
+
+  safe = herds.size - block.count_at_risk()
+  for edit each_one in survivors { each_one.add(safe, safe) }
+  prove every at, own in survivors { own.lacks(block, 0, policies[at]) } by {
+    block.rest_are_safe(policies[at], :stayed_viable)
+    block.rest_are_safe(policies[at], :ended_viable)
+  }
+
+  for number in 0..block.count_at_risk().ceil_div(width) {
+    invariant group.is_for(world)
+    invariant every at, own in survivors { own.lacks(block, number * width, policies[at]) }
+
+    block.fill(edit group, number * width, herds)
+    follow_all(own_terms, wide_terms, batches, group, edit stocks, edit survivors, policies)
+  }
+}
+
+inline fn follow_all<T: Lane>(
+  own_terms: Terms<T>,
+  wide_terms: Terms<i32>,
+  batches: [Batch<T>],
+  group: Group<T>,
+  edit stocks: Cohort<T>,
+  edit survivors: [Survivors],
+  policies: ProofOnly<List<Policy>>,
+) {
+  spec world = own_terms.world
+  proved require wide_terms.world == world and world.future.size > 0 and group.is_for(world)
+  proved require are_batches(batches, world, policies)
+  claim has_added(survivors, old survivors, group, world, policies, policies.size)
+
+  for at, batch in batches {
+    invariant has_added(survivors, old survivors, group, world, policies, at * batch_size)
+
+    spec before = survivors
+    follow(own_terms, wide_terms, batch, group, edit stocks, edit survivors[at * batch_size..])
+    prove has_added(
+      survivors[at * batch_size..],
+      before[at * batch_size..],
+      group,
+      world,
+      batch.policies,
+      batch_size,
+    )
+    prove every p in at * batch_size..survivors.size {
+      survivors[p] == survivors[at * batch_size..][p - at * batch_size]
+        and before[p] == before[at * batch_size..][p - at * batch_size]
+        and (p >= min((at + 1) * batch_size, policies.size)
+          or policies[p] == batch.policies[p - at * batch_size])
+    }
+  }
+}
+
+// The lanes that have been viable so far under a policy, and those that were safe when it was
+// dropped.
+data Fate { stayed: u64, safe: u64 = 0 }
+
+type Fates = [Fate; batch_size]
+
 // Takes the group through the future under a batch of policies. It drops a policy as soon as every
-// household's fate under it is settled.
+// household's fate under it is settled. That's by the last season's end, where both bounds are the
+// viable herd.
 simd fn follow<T: Lane>(
   own_terms: Terms<T>,
   wide_terms: Terms<i32>,
@@ -113,51 +281,203 @@ simd fn follow<T: Lane>(
   edit stocks: Cohort<T>,
   edit survivors: [Survivors],
 ) {
-  viable_herd = own_terms.rules.viable_herd
+  spec world = own_terms.world
+  proved require wide_terms.world == world and world.future.size > 0
+  proved require batch.is_for(world) and group.is_for(world)
+  claim has_added(survivors, old survivors, group, world, batch.policies, batch_size)
 
-  // These are the lanes that have been viable so far, and those that were safe when the policy was
-  // dropped. Every policy is dropped by the last season's end, where both bounds are the viable
-  // herd.
-  spec scene = cohort.Scene {
-    place: grazing.Place { world: own_terms.world, households: group.households, season: 0 },
-    tree: batch.plan.tree,
-  }
+  spec tree = batch.plan.tree
+  spec trial = Trial { world, tree, households: group.households, size: group.size }
+  spec end = world.start(world.future.size)
+  prove own_terms.rules.living_cost.wide() == world.rules().living_cost <= T.max_money
+  prove batch.plan.forks.ended.size == end
+    and cohort.is_modest(tree)
+    and are_paid(tree.paid, world, batch.policies)
 
-  var stayed = [group.used; batch_size], safe = [u64(0); batch_size]
-  stocks.start(group.herds, own_terms.rules.living_cost, proof_only(scene))
+  var fates: Fates = [Fate { stayed: group.used }; batch_size]
+  stocks.start(group.herds, own_terms.rules.living_cost, proof_only(trial.scene(0)))
+  proof trial.starts(fates, group.used, end)
   for season in 0..own_terms.keys.size {
-    for month in own_terms.bounds[season]..own_terms.bounds[season + 1] {
-      for fork in batch.plan.forks.run(month) {
-        (stayed[fork.slot], safe[fork.slot]) = (stayed[fork.parent], safe[fork.parent])
-      }
+    invariant trial.knows_all(season, world.start(season), stocks.slots, fates)
+    invariant stocks.slots == 0 or stocks.is_at(trial.scene(season), :starting)
+    invariant cohort.are_forked(stocks.slots, tree, world.start(season))
+    invariant season < world.future.size or stocks.slots == 0
+
+    inherit_all(edit fates, batch.plan, own_terms.bounds[season], own_terms.bounds[season + 1])
+    if stocks.slots == 0 {
+      proof trial.stays_settled(season, world.start(season + 1), fates)
+      continue
     }
 
-    if stocks.slots == 0 { continue }
-
     stocks.live_season(own_terms, wide_terms, batch.plan, season, group.households)
-    line = copy group.safe_herds[season]
-    least_herds = batch.least_herds[season + 1]
-    var settled: u64 = 0
-    each_bit(stocks.slots, slot => {
-      (herds, least) = (stocks.herds(slot), least_herds[slot])
-      stayed[slot] &= rows.at_least(herds, viable_herd)
-      is_open = masks.bitmask_x64(k => (least <= herds[k]) & (herds[k] < line[k]))
-      settled |= u64(is_open & group.used == 0) << slot
-    })
-
-    each_bit(settled, slot => {
-      herds = stocks.herds(slot)
-      safe[slot] = masks.bitmask_x64(k => herds[k] >= line[k]) & group.used
-    })
-
-    stocks.drop(settled, proof_only(scene))
+    prove trial.knows_all(season, world.start(season + 1), stocks.slots, fates)
+    settled = settle(edit fates, stocks, own_terms, batch, group, season, proof_only(trial))
+    stocks.drop(settled, proof_only(trial.scene(season + 1)))
   }
 
-  for twin in batch.plan.twins {
-    (stayed[twin.slot], safe[twin.slot]) = (stayed[twin.parent], safe[twin.parent])
+  inherit(edit fates, batch.plan.twins, batch.plan.tree, proof_only(end), proof_only(end))
+  prove every slot in 0..batch.plan.size {
+    trial.knows(slot, world.future.size, false, fates[slot])
+  } by {
+    prove tree.leader(slot, end + 1) == slot
   }
 
   for slot in 0..batch.plan.size {
-    survivors[slot].add((stayed[slot] & safe[slot]).count_ones(), safe[slot].count_ones())
+    invariant has_added(survivors, old survivors, group, world, batch.policies, slot)
+
+    Fate { stayed, safe } = fates[slot]
+    proof trial.masks_count(slot, batch.policies[slot], fates[slot], group)
+    survivors[slot].add((stayed & safe).count_ones(), safe.count_ones())
   }
+}
+
+// Gives each policy that forks in these months its parent's fate.
+inline fn inherit_all(edit fates: Fates, plan: Schedule, first: Size, end: Size) {
+  proved require first <= end <= plan.forks.ended.size
+  claim have_the_same(fates, end, old fates, first, plan.tree)
+
+  for month in first..end {
+    invariant have_the_same(fates, month, old fates, first, plan.tree)
+
+    inherit(
+      edit fates,
+      plan.forks.run(month),
+      plan.tree,
+      proof_only(month),
+      proof_only(plan.forks.ended.size),
+    )
+  }
+}
+
+inline fn inherit(
+  edit fates: Fates,
+  forks: [Fork],
+  tree: ProofOnly<Tree>,
+  month: ProofOnly<Int>,
+  end: ProofOnly<Int>,
+) {
+  proved require tree.is_sound(end) and 0 <= month <= end and tree.has_forks(forks, month)
+  claim have_the_same(fates, month + 1, old fates, month, tree)
+
+  for done, fork in forks {
+    invariant inherits(fates, old fates, tree, month, schedule.after_forks(forks, done))
+
+    prove tree.forks_in(fork.slot, month)
+      and fork.parent == tree.parent(fork.slot)
+      and tree.follows(fork.slot, end)
+    fates[fork.slot] = fates[fork.parent]
+  }
+
+  proof forks_have_the_same(fates, old fates, tree, month, end)
+}
+
+// Notes who is viable at a season's end. Returns the policies under which every household is now
+// either safe or without hope.
+inline fn settle<T: Lane>(
+  edit fates: Fates,
+  stocks: Cohort<T>,
+  own_terms: Terms<T>,
+  batch: Batch<T>,
+  group: Group<T>,
+  season: Size,
+  trial: ProofOnly<Trial>,
+) -> u64 {
+  spec world = own_terms.world
+  spec month = world.start(season + 1)
+  proved require trial
+    == Trial { world, tree: batch.plan.tree, households: group.households, size: group.size }
+  proved require season < world.future.size and batch.is_for(world) and group.is_for(world)
+  proved require stocks.has_herds(trial.scene(season + 1))
+    and cohort.are_forked(stocks.slots, trial.tree, month)
+  proved require trial.knows_all(season, month, stocks.slots, fates)
+  claim trial.knows_all(season + 1, month, stocks.slots & ~result, fates)
+  claim season + 1 < world.future.size or stocks.slots & ~result == 0
+
+  (viable, line) = (own_terms.rules.viable_herd, copy group.safe_herds[season])
+  least_herds = batch.least_herds[season + 1]
+  var settled: u64 = 0
+  for slot in bits(stocks.slots) {
+    invariant _rest.all == stocks.slots
+    invariant every other in 0..batch_size {
+      if other < _rest.from and has_bit(stocks.slots, other) {
+        is_judged(
+          fates[other],
+          has_bit(settled, other),
+          (old fates)[other],
+          stocks.herds(other),
+          viable,
+          least_herds[other],
+          line,
+          group.used,
+        )
+      } else {
+        fates[other] == (old fates)[other] and not has_bit(settled, other)
+      }
+    }
+
+    (herds, least) = (stocks.herds(slot), least_herds[slot])
+    fates[slot].stayed &= rows.at_least(herds, viable)
+    is_open = masks.bitmask_x64(k => (least <= herds[k]) & (herds[k] < line[k]))
+    is_settled = is_open & group.used == 0
+    if is_settled {
+      fates[slot].safe = masks.bitmask_x64(k => herds[k] >= line[k]) & group.used
+    }
+
+    prove is_judged(
+      fates[slot],
+      is_settled,
+      (old fates)[slot],
+      herds,
+      viable,
+      least,
+      line,
+      group.used,
+    )
+    settled |= rows.bit_if(is_settled, slot)
+  }
+
+  prove viable.wide() == world.rules().viable_herd
+  prove batch.plan.forks.ended.size == world.start(world.future.size)
+    and are_paid(trial.tree.paid, world, batch.policies)
+  prove hope.are_least(least_herds, world, trial.tree, season + 1)
+  prove every k, herd in line {
+    k >= group.size or safety.is_safe(world, group.households[k], season + 1, herd.wide())
+  }
+
+  prove every slot in 0..trial.tree.size() {
+    leader = trial.tree.leader(slot, month)
+    trial.knows(slot, season + 1, has_bit(stocks.slots & ~settled, leader), fate_of(fates, leader))
+      and (season + 1 < world.future.size or not has_bit(stocks.slots & ~settled, leader))
+  } by {
+    own = trial.tree.leader(slot, month)
+    trial.tree.leader_stands_for(slot, month, batch.plan.forks.ended.size)
+    if has_bit(stocks.slots, own) {
+      trial.leader_has_the_herds(slot, season + 1, stocks.herds(own), batch.plan.forks.ended.size)
+      trial.judges_rightly(
+        slot,
+        batch.policies[slot],
+        season + 1,
+        fates[own],
+        has_bit(settled, own),
+        (old fates)[own],
+        stocks.herds(own),
+        viable,
+        least_herds[own],
+        line,
+        group.used,
+      )
+    } else {
+      prove trial.knows(slot, season, false, fates[own])
+    }
+  }
+
+  prove every slot in 0..batch_size {
+    not has_bit(stocks.slots, slot) or trial.tree.leader(slot, month) == slot
+  }
+
+  prove every slot in 0..batch_size {
+    season + 1 < world.future.size or not has_bit(stocks.slots & ~settled, slot)
+  }
+
+  settled
 }

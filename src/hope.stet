@@ -37,10 +37,11 @@ inline fn scale_down(worth: Worth, scale: Rate) -> Worth {
 }
 
 // Whether no household that starts a season with fewer animals than this is viable at the end.
+// At the future's end, this has to be the viable herd itself.
 pub spec fn is_hopeless(world: World, paid: [Int], season: Int, least: Int) -> Bool {
   opaque
 
-  every household: Int {
+  (season < world.future.size or least == world.rules().viable_herd) and every household: Int {
     if world.life(paid, household, season).means.herd < least {
       not world.is_viable(paid, household, world.future.size)
     }

@@ -157,11 +157,6 @@ pub Bits is Iterator {
   }
 }
 
-// Calls `visit` with the position of each bit that's set.
-pub inline fn each_bit(mask: u64, visit: fn(Size)) {
-  for position in bits(mask) { visit(position) }
-}
-
 pub type WideDivisor { price: i32, inverse: F32 }
   claim 1 <= @price <= 10_000_000 and 0.0 <= @inverse <= 1.0
   claim 0.999_998 <= F64(@inverse) * F64(@price) <= 0.999_999_2

@@ -22,11 +22,12 @@ pub spec fn stays_after(world: World, paid: [Int], household: Int, season: Int) 
 }
 
 // Whether a family that starts a season with this many animals or more is viable at the end of that
-// season, of every later one and of the future, under any policy.
+// season, of every later one and of the future, under any policy. At the future's end,
+// this has to be the viable herd itself.
 pub spec fn is_safe(world: World, household: Int, season: Int, herd: Int) -> Bool {
   opaque
 
-  every policy: Policy {
+  (season < world.future.size or herd == world.rules().viable_herd) and every policy: Policy {
     paid = world.paid(policy)
     if world.life(paid, household, season).means.herd >= herd {
       stays_after(world, paid, household, season)
