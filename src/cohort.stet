@@ -296,7 +296,7 @@ inline fn Stocks.receive(edit self, payment: Payment, living_cost: T, now: Proof
     max(stock.cash[k].wide(), now.cost()) + payment.amount <= T.max_money
   }
 
-  claim @holds(now, payment.slot, :paid) and @keeps_all_but(old self, bit(payment.slot))
+  claim @holds(now, payment.slot, :paid) and @keeps_all_but(old self, u64(1) << payment.slot)
 
   prove stock.cash[0].wide() + payment.amount <= T.max_money
     and now.cost() + payment.amount <= T.max_money
@@ -479,7 +479,7 @@ inline fn Cohort.fork(edit self, fork: Fork, now: ProofOnly<Scene>) {
     now.means(fork.slot, k, :starting) == now.means(fork.parent, k, :starting)
   }
 
-  claim @is_at(now, :starting) and @slots == old @slots | bit(fork.slot)
+  claim @is_at(now, :starting) and @slots == old @slots | (u64(1) << fork.slot)
 
   Fork { slot, parent } = fork
   prove @holds(now, parent, :starting) and @holds(now, slot, :starting)

@@ -400,16 +400,14 @@ inline fn settle<T: Lane>(
     invariant _rest.all == stocks.slots
     invariant every other in 0..batch_size {
       if other < _rest.from and has_bit(stocks.slots, other) {
-        is_judged(
-          fates[other],
-          has_bit(settled, other),
-          (old fates)[other],
+        are_still_viable(
+          fates[other].stayed,
+          (old fates)[other].stayed,
           stocks.herds(other),
           viable,
-          least_herds[other],
-          line,
-          group.used,
         )
+          and has_bit(settled, other)
+            == is_decided(stocks.herds(other), least_herds[other], line, group.used)
       } else {
         fates[other] == (old fates)[other] and not has_bit(settled, other)
       }
@@ -418,22 +416,24 @@ inline fn settle<T: Lane>(
     (herds, least) = (stocks.herds(slot), least_herds[slot])
     fates[slot].stayed &= rows.at_least(herds, viable)
     is_open = masks.bitmask_x64(k => (least <= herds[k]) & (herds[k] < line[k]))
-    is_settled = is_open & group.used == 0
-    if is_settled {
-      fates[slot].safe = masks.bitmask_x64(k => herds[k] >= line[k]) & group.used
+    prove (is_open & group.used == 0) == is_decided(herds, least, line, group.used)
+    settled |= rows.bit_if(is_open & group.used == 0, slot)
+  }
+
+  spec judged = fates
+  for slot in bits(settled) {
+    invariant _rest.all == settled
+    invariant every other in 0..batch_size {
+      if other < _rest.from and has_bit(settled, other) {
+        fates[other].stayed == judged[other].stayed
+          and are_safe(fates[other].safe, stocks.herds(other), line, group.used)
+      } else {
+        fates[other] == judged[other]
+      }
     }
 
-    prove is_judged(
-      fates[slot],
-      is_settled,
-      (old fates)[slot],
-      herds,
-      viable,
-      least,
-      line,
-      group.used,
-    )
-    settled |= rows.bit_if(is_settled, slot)
+    herds = stocks.herds(slot)
+    fates[slot].safe = masks.bitmask_x64(k => herds[k] >= line[k]) & group.used
   }
 
   prove viable.wide() == world.rules().viable_herd

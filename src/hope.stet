@@ -28,12 +28,21 @@ data Rates { best_sale: Price, per_saved: Rate, per_paid: Rate }
 
 // What a family has to be worth under each policy.
 type Needed = [Worth; batch_size]
-type Worth = Int where it >= 0
+type Worth = Int where 0 <= it <= most_worth
 
-inline fn scale_down(worth: Worth, scale: Rate) -> Worth {
-  claim result == scaled(worth, scale)
+// This leaves room to add a month's living cost.
+const most_worth = 1 << 61
 
-  Int((i128(worth) * scale) >> 31)
+// It multiplies the two halves separately, since vectors have no wider product.
+inline fn scale_down(worth: Int, scale: Rate) -> Int {
+  require 0 <= worth < 1 << 62
+
+  claim result == scaled(worth, scale) and 0 <= result <= worth
+
+  (whole, part) = (worth >> 31, worth & (animal - 1))
+  prove worth == whole * animal + part
+  proof scaling_keeps_order(scale, animal, worth)
+  whole * scale + ((part * scale) >> 31)
 }
 
 // Whether no household that starts a season with fewer animals than this is viable at the end.
@@ -156,7 +165,11 @@ inline fn Rates.undo_living(self, edit needed: Needed, rules: Herding, month: Mo
   for slot in 0..size {
     // A family that needs to be worth nothing can lose everything first.
     worth = needed[slot]
-    needed[slot] = if worth > 0 { max(worth, scale_down(worth + cost, scale)) } else { 0 }
+    needed[slot] = if worth > 0 {
+      scale_down(worth + cost, scale).clamp(worth, most_worth)
+    } else {
+      0
+    }
   }
 }
 

@@ -268,8 +268,8 @@ spec fn Scene.has_births<T: Lane>(self, rules: Rules<T>, chances: Row<T>, rolls:
 }
 
 spec fn Cohort.keeps_all_but(self, before: Cohort<T>, slot: schedule.Slot) -> Bool {
-  @own.keeps_all_but(before.own, bit(slot))
-    and @wide.keeps_all_but(before.wide, bit(slot))
+  @own.keeps_all_but(before.own, u64(1) << slot)
+    and @wide.keeps_all_but(before.wide, u64(1) << slot)
     and every other in 0..batch_size {
       other == slot or has_bit(@wide_slots, other) == has_bit(before.wide_slots, other)
     }

@@ -101,26 +101,28 @@ proof fn forks_have_the_same(fates: Fates, before: Fates, tree: Tree, month: Int
   }
 }
 
-// What `settle` does to one policy's masks.
-spec fn is_judged<T: Lane>(
-  fate: Fate,
-  is_settled: Bool,
-  before: Fate,
-  herds: Row<T>,
-  viable: T,
-  least: T,
-  line: Row<T>,
-  used: u64,
-) -> Bool {
+spec fn are_still_viable<T: Lane>(stayed: u64, before: u64, herds: Row<T>, viable: T) -> Bool {
   opaque
 
-  is_settled == (every k in 0..width {
+  every k in 0..width {
+    has_bit(stayed, k) == (has_bit(before, k) and herds[k] >= viable)
+  }
+}
+
+spec fn is_decided<T: Lane>(herds: Row<T>, least: T, line: Row<T>, used: u64) -> Bool {
+  opaque
+
+  every k in 0..width {
     not has_bit(used, k) or herds[k] < least or herds[k] >= line[k]
-  })
-    and every k in 0..width {
-      has_bit(fate.stayed, k) == (has_bit(before.stayed, k) and herds[k] >= viable)
-        and (not is_settled or has_bit(fate.safe, k) == (has_bit(used, k) and herds[k] >= line[k]))
-    }
+  }
+}
+
+spec fn are_safe<T: Lane>(safe: u64, herds: Row<T>, line: Row<T>, used: u64) -> Bool {
+  opaque
+
+  every k in 0..width {
+    has_bit(safe, k) == (has_bit(used, k) and herds[k] >= line[k])
+  }
 }
 
 proof fn Trial.judges_rightly<T: Lane>(
@@ -154,7 +156,9 @@ proof fn Trial.judges_rightly<T: Lane>(
 
   require hope.is_hopeless(@world, paid, seasons, least.wide())
   require @knows(slot, seasons - 1, true, before)
-  require is_judged(fate, is_settled, before, herds, viable, least, line, used)
+  require are_still_viable(fate.stayed, before.stayed, herds, viable)
+  require is_settled == is_decided(herds, least, line, used)
+  require not is_settled or are_safe(fate.safe, herds, line, used)
 
   claim @knows(slot, seasons, not is_settled, fate) and (is_settled or seasons < end)
 

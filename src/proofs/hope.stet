@@ -90,7 +90,11 @@ spec fn Rates.before_living(self, worth: Int, living_cost: Int, milk: Int) -> In
   require milk >= 0
 
   scale = animal * animal / (animal + milk * @per_saved)
-  if worth > 0 { max(worth, scaled(worth + living_cost * @per_saved, scale)) } else { 0 }
+  if worth > 0 {
+    min(max(worth, scaled(worth + living_cost * @per_saved, scale)), most_worth)
+  } else {
+    0
+  }
 }
 
 proof fn Rates.living_costs_enough(self, means: Means, month: Conditions, milk: Int, needed: Int) {
