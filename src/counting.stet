@@ -27,6 +27,13 @@ pub fn run_future(district: District, policies: [Policy], future: [Draw]) -> Lis
 
   spec world = World { district, future }
   claim world.are_right(policies, result, false)
+  claim if plain.count_future(district, policies, future) returns expected {
+    result == expected
+  } by {
+    world.only_one_is_right(policies, result, plain.count_future(district, policies, future), false)
+  }
+
+  // This adds that it returns whenever the plain version does.
   tested claim same as plain.count_future
 
   arrivals = policies.map(policy => futures.arrivals(policy, district.history, future))

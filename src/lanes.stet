@@ -32,6 +32,11 @@ pub fn run_future(district: District, policies: [Policy], future: [Draw]) -> Lis
 
   spec world = World { district, future }
   claim world.are_right(policies, result, true)
+  claim if plain.run_future(district, policies, future) returns expected { result == expected } by {
+    world.only_one_is_right(policies, result, plain.run_future(district, policies, future), true)
+  }
+
+  // This adds that it returns whenever the plain version does.
   tested claim same as plain.run_future
 
   arrivals = policies.map(policy => futures.arrivals(policy, district.history, future))

@@ -296,3 +296,18 @@ pub spec fn World.are_right(self, policies: [Policy], found: [Outcome], with_boo
       }
   }
 }
+
+// So any two versions that are right give exactly the same outcomes.
+pub proof fn World.only_one_is_right(
+  self,
+  policies: [Policy],
+  a: [Outcome],
+  b: [Outcome],
+  with_books: Bool,
+) {
+  require @are_right(policies, a, with_books), @are_right(policies, b, with_books)
+
+  claim a == b
+
+  prove every at in 0..a.size { a[at] == b[at] } by { figures_decide(a[at], b[at]) }
+}
