@@ -1,13 +1,16 @@
 // Runs every contract through the same futures, and recommends one.
+part proofs/comparison
+
 import parallel
 import ./books { reconciles }
 import ./contracts { Contract }
 import ./counting
-import ./futures { Sampling }
+import ./futures { Draw, Sampling }
 import ./lanes
 import ./outcomes { Outcome }
 import ./plain { District }
 import ./pricing { Policy }
+import ./truth { Figure, World, figure_of }
 import ./units { Price, Shillings }
 
 pub data Study {
@@ -28,10 +31,71 @@ pub data Comparison {
 // All give the same counts. Counting is the fastest by far, but it doesn't keep the books.
 pub type Engine = counting | lanes | plain
 
+// A figure, summed over every household of the first futures. Those futures and their luck come
+// from the sampling alone, so they're the same for every policy.
+pub spec fn total(
+  district: District,
+  sampling: Sampling,
+  policy: Policy,
+  futures_run: Int,
+  figure: Figure,
+) -> Int {
+  range_list(0, futures_run).sum(number => in_future(district, sampling, policy, number, figure))
+}
+
+pub spec fn in_future(
+  district: District,
+  sampling: Sampling,
+  policy: Policy,
+  number: Int,
+  figure: Figure,
+) -> Int {
+  opaque
+
+  world = World { district, future: sampling.draws(district.history, number) }
+  world.total(policy, district.herds.size, figure)
+}
+
+// Whether these are the policy's counts over all the futures, and its books if the engine keeps
+// them.
+pub spec fn is_right(
+  outcome: Outcome,
+  district: District,
+  sampling: Sampling,
+  policy: Policy,
+  engine: Engine,
+) -> Bool {
+  every figure: Figure {
+    if is_kept(figure, engine) {
+      figure_of(outcome, figure)
+        == total(district, sampling, policy, sampling.future_count(district.history), figure)
+    }
+  }
+}
+
+pub spec fn is_kept(figure: Figure, engine: Engine) -> Bool {
+  engine is not :counting or truth.is_count(figure)
+}
+
 pub fn compare(study: Study, sampling: Sampling, engine: Engine = :lanes) -> Comparison {
   claim result.candidates.size == study.contracts.size
   claim every at, candidate in result.candidates { candidate.name == study.contracts[at].name }
   claim result.recommended == recommend(result.candidates, result.uninsured, study.premium_limit)
+
+  // Each contract's outcome is that of the cover that the budget buys.
+  claim every at, contract in study.contracts {
+    policy = pricing.price(contract, study.district.history, study.budget)
+    result.candidates[at].premium == policy.premium
+      and is_right(result.candidates[at].outcome, study.district, sampling, policy, engine)
+  }
+
+  claim is_right(
+    result.uninsured,
+    study.district,
+    sampling,
+    pricing.no_insurance(study.district.history),
+    engine,
+  )
 
   // The recommended contract's past payouts, with their loading, are within the limit.
   claim if result.recommended is some(at) {
@@ -64,24 +128,70 @@ fn run_futures(
   sampling: Sampling,
   engine: Engine,
 ) -> List<Outcome> {
-  parallel.fold(
-    sampling.future_count(district.history),
-    parts,
-    List.filled(policies.size, Outcome {}),
-    (edit totals, number) => {
-      future = sampling.future(district.history, number)
-      add_outcomes(edit totals, match engine {
-        :counting => counting.run_future(district, policies, future)
-        :lanes => lanes.run_future(district, policies, future)
-        :plain => plain.run_future(district, policies, future)
-      })
-    },
-    (edit totals, take part) => add_outcomes(edit totals, part),
-  )
+  spec run = Run { district, policies, sampling, engine }
+  claim result.size == policies.size
+  claim every at, outcome in result { is_right(outcome, district, sampling, policies[at], engine) }
+
+  count = sampling.future_count(district.history)
+  by_part = parallel.filled_by(parts, part => {
+    run_part(district, policies, sampling, engine, count * part / parts, count * (part + 1) / parts)
+  })
+
+  prove every part, own in by_part {
+    run.adds_up(own, count * part / parts, count * (part + 1) / parts)
+  }
+
+  var totals = List.filled(policies.size, Outcome {})
+  for part, own in by_part {
+    invariant run.adds_up(totals, 0, count * part / parts)
+
+    add_outcomes(edit totals, own)
+  }
+
+  totals
+}
+
+// Adds up the futures from `first` up to `end`.
+fn run_part(
+  district: District,
+  policies: [Policy],
+  sampling: Sampling,
+  engine: Engine,
+  first: Size,
+  end: Size,
+) -> List<Outcome> {
+  require first <= end
+
+  spec run = Run { district, policies, sampling, engine }
+  claim run.adds_up(result, first, end)
+
+  var totals = List.filled(policies.size, Outcome {})
+  for number in first..end {
+    invariant run.adds_up(totals, first, number)
+
+    future = sampling.future(district.history, number)
+    found = match engine {
+      :counting => counting.run_future(district, policies, future)
+      :lanes => lanes.run_future(district, policies, future)
+      :plain => plain.run_future(district, policies, future)
+    }
+
+    proof run.future_adds_up(found, number, future)
+    add_outcomes(edit totals, found)
+  }
+
+  totals
 }
 
 fn add_outcomes(edit totals: [Outcome], more: [Outcome]) {
+  require totals.size == more.size
+
+  claim every at, sum in totals { is_sum(sum, (old totals)[at], more[at]) }
+
   for at, outcome in more {
+    invariant every p in 0..at { is_sum(totals[p], (old totals)[p], more[p]) }
+    invariant every p in at..totals.size { totals[p] == (old totals)[p] }
+
     if outcome.books is some(kept) and not reconciles(kept.opening, kept.flows, kept.closing) {
       panic("the books don't balance")
     }
@@ -116,6 +226,15 @@ fn recommend(candidates: [Candidate], uninsured: Outcome, premium_limit: Shillin
         } else {
           uninsured.stayed_viable
         }
+    }
+  }
+
+  claim if result is some(at) {
+    every place, other in candidates {
+      if other.premium <= premium_limit
+          and other.outcome.stayed_viable == candidates[at].outcome.stayed_viable {
+        (candidates[at].outcome.bad_unpaid, at) <= (other.outcome.bad_unpaid, place)
+      }
     }
   }
 

@@ -58,11 +58,18 @@ pub fn Sampling.future(self, past: History, number: Size) -> List<Draw> {
   draws
 }
 
+// The future with this number. No policy has a say in it.
+pub spec fn Sampling.draws(self, past: History, number: Int) -> [Draw] {
+  opaque
+
+  @future(past, Size.of(number) else 0)
+}
+
 // The past season that a future has at this position.
 pub spec fn Sampling.drawn(self, past: History, number: Int, position: Int) -> Int {
   opaque
 
-  draw = @future(past, Size.of(number) else 0).get(position) else return -1
+  draw = @draws(past, number).get(position) else return -1
   draw.season
 }
 

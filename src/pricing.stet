@@ -94,6 +94,8 @@ pub const uninsured_name = "no insurance"
 
 // The policy that the others are measured against.
 pub fn no_insurance(history: History) -> Policy {
+  claim result.awards.size == history.size and every award in result.awards { award.amount == 0 }
+
   awards = List.filled(history.size, Award { amount: 0, arrival_month: 0 })
   Policy { name: uninsured_name, premium: 0, awards }
 }
