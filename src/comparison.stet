@@ -119,6 +119,40 @@ pub fn compare(study: Study, sampling: Sampling, engine: Engine = :lanes) -> Com
   }
 }
 
+// What a reader of the report can count on, under any policy. No more herds stay viable than end
+// so, no bad season is both unpaid and late, no policy changes which seasons are bad, and every
+// animal and shilling is accounted for.
+pub proof fn figures_make_sense(
+  district: District,
+  sampling: Sampling,
+  policy: Policy,
+  other: Policy,
+  futures_run: Size,
+) {
+  spec sum = Totals { district, sampling, policy, futures_run }
+  claim 0 <= sum.of(:stayed_viable) <= sum.of(:ended_viable) <= sum.of(:herds)
+  claim sum.of(:herds) == futures_run * district.herds.size
+  claim sum.of(:bad_unpaid) + sum.of(:bad_paid_late) <= sum.of(:bad_seasons)
+  claim sum.of(:bad_seasons) == Totals { ..sum, policy: other }.of(:bad_seasons)
+  claim sum.of(:opening_herd) + sum.of(:born) + sum.of(:bought)
+    == sum.of(:closing_herd) + sum.of(:died) + sum.of(:sold)
+  claim sum.of(:payouts) + sum.of(:sales)
+    == sum.of(:closing_fund)
+      + sum.of(:closing_savings)
+      + sum.of(:feed)
+      + sum.of(:food)
+      + sum.of(:restocking)
+  claim sum.of(:feed) <= sum.of(:payouts)
+
+  futures_make_sense(sum, other)
+}
+
+pub spec data Totals { district: District, sampling: Sampling, policy: Policy, futures_run: Int }
+
+pub spec fn Totals.of(self, figure: Figure) -> Int {
+  total(@district, @sampling, @policy, @futures_run, figure)
+}
+
 // The futures are split into this many parts, which the cores share. Each has its own totals.
 const parts = 32
 

@@ -32,3 +32,73 @@ proof fn Run.future_adds_up(self, found: [Outcome], number: Size, future: [Draw]
 
   claim @adds_up(found, number, number + 1)
 }
+
+// The same rules, for any source of figures.
+spec fn make_sense(of: fn(Figure) -> Int, herds: Int, bad_seasons: Int) -> Bool {
+  0 <= of(:stayed_viable) <= of(:ended_viable) <= of(:herds)
+    and of(:herds) == herds
+    and of(:bad_unpaid) + of(:bad_paid_late) <= of(:bad_seasons)
+    and of(:bad_seasons) == bad_seasons
+    and of(:opening_herd) + of(:born) + of(:bought) == of(:closing_herd) + of(:died) + of(:sold)
+    and of(:payouts) + of(:sales)
+      == of(:closing_fund) + of(:closing_savings) + of(:feed) + of(:food) + of(:restocking)
+    and of(:feed) <= of(:payouts)
+}
+
+proof fn household_makes_sense(world: World, policy: Policy, other: Policy, household: Int) {
+  require world.future.size > 0
+
+  claim make_sense(
+    figure => world.share(policy, household, figure),
+    1,
+    world.share(other, household, :bad_seasons),
+  )
+
+  world.books_balance(world.paid(policy), household, world.future.size, 0)
+  prove every end in 0..world.future.size + 1 {
+    range_list(0, end).count(at => world.is_bad(household, at) and world.is_unpaid(policy, at))
+        + range_list(0, end).count(at => world.is_bad(household, at) and world.is_late(policy, at))
+      <= range_list(0, end).count(at => world.is_bad(household, at))
+  }
+}
+
+proof fn households_make_sense(world: World, policy: Policy, other: Policy, households: Int) {
+  require world.future.size > 0, households >= 0
+  decreases households
+
+  claim make_sense(
+    figure => world.total(policy, households, figure),
+    households,
+    world.total(other, households, :bad_seasons),
+  )
+
+  if households > 0 {
+    households_make_sense(world, policy, other, households - 1)
+    household_makes_sense(world, policy, other, households - 1)
+  }
+}
+
+proof fn futures_make_sense(sum: Totals, other: Policy) {
+  require sum.futures_run >= 0
+  decreases sum.futures_run
+
+  claim make_sense(
+    figure => sum.of(figure),
+    sum.futures_run * sum.district.herds.size,
+    Totals { ..sum, policy: other }.of(:bad_seasons),
+  )
+
+  if sum.futures_run > 0 {
+    last = sum.futures_run - 1
+    futures_make_sense(Totals { ..sum, futures_run: last }, other)
+    world = World { district: sum.district, future: sum.sampling.draws(sum.district.history, last) }
+    households_make_sense(world, sum.policy, other, sum.district.herds.size)
+    prove every figure: Figure {
+      in_future(sum.district, sum.sampling, sum.policy, last, figure)
+        == world.total(sum.policy, sum.district.herds.size, figure)
+    }
+
+    prove in_future(sum.district, sum.sampling, other, last, :bad_seasons)
+      == world.total(other, sum.district.herds.size, :bad_seasons)
+  }
+}
