@@ -34,6 +34,14 @@ test "another round or seed gives another order, and each future has its own luc
   expect sampling.future(past, 0)[0].key != sampling.future(past, 1)[0].key
 }
 
+test "no two seasons of any two futures have the same luck" {
+  sampling = Sampling { futures: 1, seasons: 12, block: 4, seed: 1 }
+  keys = List
+    .filled_by(21, number => sampling.future(history_of(7), number))
+    .flat_map(future => future.map(draw => draw.key))
+  expect Set.of(keys).size == 21 * 12
+}
+
 test "the number of futures is rounded up to whole rounds" {
   expect Sampling { futures: 15, seasons: 1, block: 1, seed: 1 }.future_count(history_of(7)) == 21
 }

@@ -85,6 +85,23 @@ test "the recommendation names the winner, wherever it's listed" with scenarios 
   })
 }
 
+test "each option reaches the futures that are drawn" with scenarios {
+  with_small_study(() => {
+    study = inputs.read_study(input => small_file(input))
+    printed = sampling_report(study, Sampling { futures: 9, seasons: 5, block: 3, seed: 8 })
+    expect run_command("study --books --futures 9 --seasons 5 --block 3 --seed 8").stdout == printed
+
+    // Another block or seed would have shown.
+    expect printed != sampling_report(study, Sampling { futures: 9, seasons: 5, block: 4, seed: 8 })
+    expect printed != sampling_report(study, Sampling { futures: 9, seasons: 5, block: 3, seed: 1 })
+  })
+}
+
+fn sampling_report(study: comparison.Study, sampling: Sampling) -> Text {
+  compared = comparison.compare(study, sampling, :plain)
+  "{report.summary(study, sampling, compared)}\n{report.books(compared)}"
+}
+
 test "a name can't send control codes to the terminal" with scenarios {
   with_small_study(() => {
     change(:contracts, "prompt", "pro\u{1b}mpt")

@@ -15,3 +15,6 @@ if cmp -s out other; then echo "the seed changed nothing"; exit 1; fi
 "$PROGRAM" "$example" --books --plain | cmp - out
 "$PROGRAM" "$example" > counts
 sed '/^Recommended/q' out | cmp - counts
+
+# The README shows what the example really prints.
+sed -n '/^    households  /,/^    Recommended/s/^\(    \)\{0,1\}//p' "$example/../README.md" | diff - counts

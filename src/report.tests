@@ -1,0 +1,81 @@
+import ./books { Flows, Holdings }
+import ./history { History }
+import ./plain { District }
+import ./samples { goats, season_of }
+
+// No two of its numbers are the same, so none can stand in for another.
+fn outcome_of(stayed_viable: Size, bad_unpaid: Size) -> Outcome {
+  flows = Flows {
+    born: 41,
+    bought: 12,
+    died: 23,
+    sold: 4,
+    payouts: 9000,
+    sales: 800,
+    feed: 3000,
+    food: 1500,
+    restocking: 4800,
+  }
+
+  closing = Holdings { herd: 326, fund: 430, savings: 70 }
+  Outcome {
+    herds: 1000,
+    stayed_viable,
+    ended_viable: 905,
+    bad_seasons: 2500,
+    bad_unpaid,
+    bad_paid_late: 17,
+    books: Books { opening: Holdings { herd: 300 }, flows, closing },
+  }
+}
+
+// They're listed from worst to best, and the best is above the limit.
+fn sample_comparison() -> Comparison {
+  candidates: List<Candidate> = [
+    Candidate { name: "weak", premium: 10, outcome: outcome_of(600, 1) },
+    Candidate { name: "patchy", premium: 20, outcome: outcome_of(700, 3) },
+    Candidate { name: "steady", premium: 50, outcome: outcome_of(700, 2) },
+    Candidate { name: "dear", premium: 51, outcome: outcome_of(800, 5) },
+  ]
+
+  Comparison { uninsured: outcome_of(650, 2500), candidates, recommended: 2 }
+}
+
+test "the summary has each number in its own place, and the best contract first" {
+  past: History = List.filled(4, season_of([100]))
+  district = District { history: past, herds: [1, 2, 3], herding: goats() }
+  study = Study { district, contracts: [], budget: 6000, premium_limit: 50 }
+  sampling = Sampling { futures: 5, seasons: 7, block: 2, seed: 1 }
+  expect summary(study, sampling, sample_comparison()) == """
+    households                                 3
+    futures                                    8
+    seasons in each future                     7
+    herds followed                         1,000
+    bad seasons that they met              2,500
+    animals needed to live on                100
+    budget, KSh a household a season       6,000
+    premium limit, KSh an animal a season     50
+
+    contract      premium  herds stayed  share  at end  bad, unpaid  bad, late
+    dear               51           800  80.0%   90.5%            5         17  above the limit
+    steady             50           700  70.0%   90.5%            2         17
+    patchy             20           700  70.0%   90.5%            3         17
+    weak               10           600  60.0%   90.5%            1         17
+    no insurance        0           650  65.0%   90.5%        2,500         17
+
+    Recommended: steady
+
+    """
+}
+
+test "so do the books" {
+  compared = Comparison { uninsured: outcome_of(0, 0), candidates: [], recommended: none }
+  expect books(compared) == """
+    animals       at start  + born  + bought  - died  - sold  = at end
+    no insurance       300      41        12      23       4       326
+
+    KSh           payouts  + sales  - feed  - food  - restocking  = left
+    no insurance    9,000      800   3,000   1,500         4,800     500
+
+    """
+}
