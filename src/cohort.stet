@@ -58,11 +58,7 @@ inline fn Family.pay_for_living(
 
   proof terms.milk_fits<T>(world.district, means.herd, month.milk)
   left = @cash.excess_over(living_cost.excess_over(@herd.times(milk)))
-  prove left.wide() == max(@cash.wide() - max(month.living_cost - means.herd * month.milk, 0), 0)
   (sold, sales) = left.raise_to(living_cost, sale, @herd)
-  prove if left >= living_cost or means.herd == 0 { sold.wide() == 0 and sales.wide() == 0 }
-  proof unfold means.after_living(month)
-  prove means.after_living(month).herd == means.herd - sold.wide()
   @herd = @herd.minus(sold)
   @cash = left.plus(sales)
   @fund = min(@fund, left)
@@ -97,10 +93,7 @@ inline fn Drought.new(
     fodder: month.fodder,
   }
 
-  proof {
-    now.place.meets(at, month)
-    unfold rules.are_for(now.world().district)
-  }
+  proof { now.place.meets(at, month) }
 
   prove every k in 0..width { drought.is_like(k, now.place.conditions(k, at), now.cost()) } by {
     scaling_keeps_order(hunger[k].wide(), rules.hunger_line.wide(), rules.risk_per_point.wide())
@@ -135,11 +128,7 @@ inline fn Stock.receive(
   claim @is_at(now, slot, :paid)
 
   for k in 0..width {
-    invariant every j in 0..k { @shows(j, now.means(slot, j, :paid), now.world()) }
-    invariant every j in k..width { @family(j) == (old self).family(j) }
-
     var family = @family(k)
-    prove (old self).shows(k, now.means(slot, k, :starting), now.world())
     family.receive(amount, living_cost)
     @put(k, family, true)
   }
@@ -158,7 +147,6 @@ inline fn Stock.face_drought(
 
   for k in 0..width {
     invariant every j in 0..k { @shows(j, now.means(slot, j, :fed), now.world()) }
-    invariant every j in k..width { @family(j) == (old self).family(j) }
     invariant has_fund or @fund == old @fund
 
     var family = @family(k)
@@ -173,7 +161,6 @@ inline fn Stock.face_drought(
 
     prove fed.wide() == means.fed(month)
     family.face_drought(fed, drought.risk[k], drought.rolls[k])
-    proof unfold means.after_drought(month)
     prove family.stands_for(means.after_drought(month), now.world())
     @put(k, family, has_fund)
   }
@@ -193,13 +180,6 @@ inline fn Stock.pay_for_living(
   claim @is_at(now.next_month(), slot, :starting) and (has_fund or @fund == old @fund)
 
   for k in 0..width {
-    invariant every j in 0..k {
-      @shows(j, now.next_month().means(slot, j, :starting), now.world())
-    }
-
-    invariant every j in k..width { @family(j) == (old self).family(j) }
-    invariant has_fund or @fund == old @fund
-
     var family = @family(k)
     spec means = now.means(slot, k, :fed)
     spec month = now.place.conditions(k, now.month)
@@ -213,9 +193,7 @@ inline fn Stock.pay_for_living(
     )
     proof now.world()
       .month_passes(now.tree.payments(slot), now.place.households[k], now.place.season, now.month)
-    prove now.next_month().means(slot, k, :starting) == means.after_living(month)
     @put(k, family, has_fund)
-    prove @shows(k, means.after_living(month), now.world())
   }
 }
 
@@ -232,7 +210,6 @@ inline fn Stock.grow(
   proved require @is_at(now, slot, :starting) and (has_fund or @has_no_fund(now.cost()))
   claim @is_at(now.next_season(), slot, :starting) and (has_fund or @fund == old @fund)
 
-  proof unfold rules.are_for(now.world().district)
   for k in 0..width {
     invariant every j in 0..k {
       @shows(j, now.next_season().means(slot, j, :starting), now.world())
@@ -253,11 +230,9 @@ inline fn Stock.grow(
       family.herd = family.herd.plus(bought)
     }
 
-    proof unfold means.after_ending(end)
     prove family.stands_for(means.after_ending(end), now.world())
     proof now.world()
       .season_ends(now.tree.payments(slot), now.place.households[k], now.place.season)
-    prove now.next_season().means(slot, k, :starting) == means.after_ending(end)
     @put(k, family, has_fund)
   }
 }
@@ -298,8 +273,6 @@ inline fn Stocks.receive(edit self, payment: Payment, living_cost: T, now: Proof
 
   claim @holds(now, payment.slot, :paid) and @keeps_all_but(old self, u64(1) << payment.slot)
 
-  prove stock.cash[0].wide() + payment.amount <= T.max_money
-    and now.cost() + payment.amount <= T.max_money
   @by_slot[payment.slot].receive(
     T.from_wide(payment.amount),
     living_cost,
@@ -321,7 +294,6 @@ inline fn Stocks.face_drought(
   claim @all_hold(now, slots, :fed) and @keeps_all_but(old self, slots) and @funded == old @funded
 
   for slot in bits(slots) {
-    invariant _rest.all == slots and @keeps_all_but(old self, slots)
     invariant @are_between(slots, _rest.from, (now, :paid), (now, :fed))
 
     @by_slot[slot].face_drought(has_fund, drought, now, proof_only(slot))
@@ -343,7 +315,6 @@ inline fn Stocks.pay_for_living(
   claim @keeps_all_but(old self, slots) and @funded == old @funded
 
   for slot in bits(slots) {
-    invariant _rest.all == slots and @keeps_all_but(old self, slots)
     invariant @are_between(slots, _rest.from, (now, :fed), (now.next_month(), :starting))
 
     @by_slot[slot].pay_for_living(has_fund, living_cost, milk, sale, now, proof_only(slot))
@@ -365,7 +336,6 @@ inline fn Stocks.live_month(
 
   (unfunded, funded) = (slots & ~@funded, slots & @funded)
   proof now.place.meets(at, month)
-  prove terms.rules_fit<T>(now.world().district) and rules.living_cost.wide() == now.cost()
   if month.is_lean {
     drought = Drought(rules, month, land, at, now)
     @face_drought(unfunded, false, drought, now)
@@ -380,7 +350,6 @@ inline fn Stocks.live_month(
 
   prove @all_hold(now, slots, :fed)
   milk = land.milk(rules, month)
-  prove now.has_living(rules.living_cost, milk, month.sale)
   @pay_for_living(unfunded, false, rules.living_cost, milk, month.sale, now)
   @pay_for_living(funded, true, rules.living_cost, milk, month.sale, now)
 }
@@ -399,10 +368,8 @@ inline fn Stocks.grow(
   proved require @all_hold(now, slots, :starting) and @have_fund(slots, has_fund)
   claim @all_hold(now.next_season(), slots, :starting) and @keeps_all_but(old self, slots)
 
-  prove rules.living_cost.wide() == now.cost()
   var spent: u64 = 0
   for slot in bits(slots) {
-    invariant _rest.all == slots and @keeps_all_but(old self, slots)
     invariant @are_between(slots, _rest.from, (now, :starting), (now.next_season(), :starting))
     invariant every other in 0..batch_size {
       if has_bit(spent, other) {
@@ -434,7 +401,6 @@ inline fn Stocks.close_season(
 
   chances = birth_chances(rules, land.total_hunger(rules, months))
   rolls = land.birth_rolls()
-  prove now.has_births(rules, chances, rolls)
   (unfunded, funded) = (slots & ~@funded, slots & @funded)
   @grow(unfunded, false, rules, chances, rolls, now)
   @grow(funded, true, rules, chances, rolls, now)
@@ -464,11 +430,6 @@ pub inline fn Cohort.start(edit self, herds: Row<T>, living_cost: T, now: ProofO
 
   @own.by_slot[0] = Stock { herd: herds, cash: [living_cost; width], fund: [living_cost; width] }
   (@slots, @wide_slots, @own.funded) = (bit(0), 0, 0)
-  prove every k in 0..width {
-    now.means(0, k, :starting) == Means { herd: herds[k].wide() }
-  }
-
-  prove @own.by_slot[0].is_at(now, 0, :starting)
 }
 
 inline fn Cohort.fork(edit self, fork: Fork, now: ProofOnly<Scene>) {
@@ -482,7 +443,6 @@ inline fn Cohort.fork(edit self, fork: Fork, now: ProofOnly<Scene>) {
   claim @is_at(now, :starting) and @slots == old @slots | (u64(1) << fork.slot)
 
   Fork { slot, parent } = fork
-  prove @holds(now, parent, :starting) and @holds(now, slot, :starting)
   prove @own.by_slot[parent].is_at(now, slot, :starting)
     == @own.by_slot[parent].is_at(now, parent, :starting)
   prove @wide.by_slot[parent].is_at(now, slot, :starting)
@@ -506,7 +466,6 @@ inline fn Cohort.fork_all(edit self, plan: Schedule, month: Size, now: ProofOnly
   forks = plan.forks.run(month)
   prove plan.tree.has_forks(forks, month)
   for done, fork in forks {
-    invariant @is_at(now, :starting)
     invariant inherits(@slots, old @slots, plan.tree, month, schedule.after_forks(forks, done))
 
     prove plan.tree.forks_in(fork.slot, month) and fork.parent == plan.tree.parent(fork.slot)
@@ -538,7 +497,6 @@ inline fn Cohort.receive(edit self, payment: Payment, living_cost: T, now: Proof
 
     convert(@own.by_slot[slot], edit @wide.by_slot[slot])
     @wide_slots |= bit(slot)
-    prove @wide.by_slot[slot].is_at(now, slot, :starting)
   }
 
   proof @wide.by_slot[slot].has_room(now, slot)
@@ -562,7 +520,6 @@ inline fn Cohort.receive_all(
   for done, payment in payments {
     spec end = schedule.after_payments(payments, done)
 
-    invariant @slots == old @slots
     invariant every slot in 0..batch_size {
       if slot < end and plan.tree.is_due(slot, month) {
         @holds(now, slot, :paid)
@@ -595,7 +552,6 @@ inline fn Cohort.narrow(edit self, now: ProofOnly<Scene>) {
     prove @holds(now, slot, :starting) and @wide.by_slot[slot].is_at(now, slot, :starting)
     if rows.any_above(@wide.by_slot[slot].cash, i32(T.max_money)) {
       @own.by_slot[slot].herd = rows.filled_by(k => T.from_wide(@wide.by_slot[slot].herd[k]))
-      prove are_herds(@own.by_slot[slot].herd, now, slot, :starting)
     } else {
       convert(@wide.by_slot[slot], edit @own.by_slot[slot])
       prove @own.by_slot[slot].is_at(now, slot, :starting)
@@ -670,10 +626,8 @@ pub simd fn Cohort.live_season(
   rules = copy own_terms.rules
   land = Grazing(own_terms, season, households)
   months = own_terms.months_of(season)
-  prove rules.living_cost.wide() == start.cost() and terms.rules_fit<T>(world.district)
   for at in 0..months.size {
     invariant @is_at(Scene { ..start, month: at }, :starting)
-    invariant are_forked(@slots, plan.tree, world.start(season) + at)
     invariant follows_the_same(
       @slots,
       world.start(season) + at,

@@ -171,10 +171,6 @@ fn run_futures(
     run_part(district, policies, sampling, engine, count * part / parts, count * (part + 1) / parts)
   })
 
-  prove every part, own in by_part {
-    run.adds_up(own, count * part / parts, count * (part + 1) / parts)
-  }
-
   var totals = List.filled(policies.size, Outcome {})
   for part, own in by_part {
     invariant run.adds_up(totals, 0, count * part / parts)
@@ -201,8 +197,6 @@ fn run_part(
 
   var totals = List.filled(policies.size, Outcome {})
   for number in first..end {
-    invariant run.adds_up(totals, first, number)
-
     future = sampling.future(district.history, number)
     found = match engine {
       :counting => counting.run_future(district, policies, future)
@@ -223,9 +217,6 @@ fn add_outcomes(edit totals: [Outcome], more: [Outcome]) {
   claim every at, sum in totals { is_sum(sum, (old totals)[at], more[at]) }
 
   for at, outcome in more {
-    invariant every p in 0..at { is_sum(totals[p], (old totals)[p], more[p]) }
-    invariant every p in at..totals.size { totals[p] == (old totals)[p] }
-
     if outcome.books is some(kept) and not reconciles(kept.opening, kept.flows, kept.closing) {
       panic("the books don't balance")
     }

@@ -42,8 +42,6 @@ pub fn run_future(district: District, policies: [Policy], future: [Draw]) -> Lis
     and arrivals.all(amounts => amounts.sum() <= max_total)
   if not fits or future.is_empty() { return plain.count_future(district, policies, future) }
 
-  prove every at, amounts in arrivals { amounts == world.paid(policies[at]) }
-  prove are_paid(arrivals, world, policies)
   counts = if terms.fits_narrow(district, future) {
     count<u16>(district, future, arrivals, proof_only(policies))
   } else {
@@ -89,6 +87,7 @@ fn outcome_of(
     }
   }
 
+  // These counts go by season, and the model's go by household.
   proof {
     herds_add_up(world, policy, households)
     seasons_add_up(world, policy, households, :bad_seasons)
@@ -147,7 +146,6 @@ fn make_batches<T: Lane>(
     prove are_paid(plan.tree.paid, world, policies[first..end])
     least_herds = hope.least_herds(district, future, own_terms, plan)
     batch = Batch { policies: proof_only(policies[first..end]), plan, least_herds }
-    prove batch.is_for(world)
     batches.push(batch)
   }
 
@@ -176,7 +174,7 @@ simd fn count<T: Lane>(
   least_herd = batches.map(batch => batch.least_herds[0][0]).min() else T.from_int(0)
   var first: Size = 0
   while first < district.herds.size {
-    invariant first <= households and group.is_for(world)
+    // The earlier blocks' households have all been counted.
     invariant are_survivors(survivors, world, policies, first)
     invariant screening.are_bad_seasons(bad_seasons, world, first)
 
@@ -252,22 +250,7 @@ inline fn follow_all<T: Lane>(
   for at, batch in batches {
     invariant has_added(survivors, old survivors, group, world, policies, at * batch_size)
 
-    spec before = survivors
     follow(own_terms, wide_terms, batch, group, edit stocks, edit survivors[at * batch_size..])
-    prove has_added(
-      survivors[at * batch_size..],
-      before[at * batch_size..],
-      group,
-      world,
-      batch.policies,
-      batch_size,
-    )
-    prove every p in at * batch_size..survivors.size {
-      survivors[p] == survivors[at * batch_size..][p - at * batch_size]
-        and before[p] == before[at * batch_size..][p - at * batch_size]
-        and (p >= min((at + 1) * batch_size, policies.size)
-          or policies[p] == batch.policies[p - at * batch_size])
-    }
   }
 }
 
@@ -296,7 +279,6 @@ simd fn follow<T: Lane>(
   spec tree = batch.plan.tree
   spec trial = Trial { world, tree, households: group.households, size: group.size }
   spec end = world.start(world.future.size)
-  prove own_terms.rules.living_cost.wide() == world.rules().living_cost <= T.max_money
   prove batch.plan.forks.ended.size == end
     and cohort.is_modest(tree)
     and are_paid(tree.paid, world, batch.policies)
@@ -306,8 +288,9 @@ simd fn follow<T: Lane>(
   proof trial.starts(fates, group.used, end)
   for season in 0..own_terms.keys.size {
     invariant trial.knows_all(season, world.start(season), stocks.slots, fates)
+
+    // The policies that are still followed have the model's holdings.
     invariant stocks.slots == 0 or stocks.is_at(trial.scene(season), :starting)
-    invariant cohort.are_forked(stocks.slots, tree, world.start(season))
     invariant season < world.future.size or stocks.slots == 0
 
     inherit_all(edit fates, batch.plan, own_terms.bounds[season], own_terms.bounds[season + 1])
@@ -317,7 +300,6 @@ simd fn follow<T: Lane>(
     }
 
     stocks.live_season(own_terms, wide_terms, batch.plan, season, group.households)
-    prove trial.knows_all(season, world.start(season + 1), stocks.slots, fates)
     settled = settle(edit fates, stocks, own_terms, batch, group, season, proof_only(trial))
     stocks.drop(settled, proof_only(trial.scene(season + 1)))
   }
@@ -330,8 +312,6 @@ simd fn follow<T: Lane>(
   }
 
   for slot in 0..batch.plan.size {
-    invariant has_added(survivors, old survivors, group, world, batch.policies, slot)
-
     Fate { stayed, safe } = fates[slot]
     proof trial.masks_count(slot, batch.policies[slot], fates[slot], group)
     survivors[slot].add((stayed & safe).count_ones(), safe.count_ones())
@@ -344,8 +324,6 @@ inline fn inherit_all(edit fates: Fates, plan: Schedule, first: Size, end: Size)
   claim have_the_same(fates, end, old fates, first, plan.tree)
 
   for month in first..end {
-    invariant have_the_same(fates, month, old fates, first, plan.tree)
-
     inherit(
       edit fates,
       plan.forks.run(month),
@@ -369,9 +347,6 @@ inline fn inherit(
   for done, fork in forks {
     invariant inherits(fates, old fates, tree, month, schedule.after_forks(forks, done))
 
-    prove tree.forks_in(fork.slot, month)
-      and fork.parent == tree.parent(fork.slot)
-      and tree.follows(fork.slot, end)
     fates[fork.slot] = fates[fork.parent]
   }
 

@@ -147,7 +147,6 @@ pub proof fn awards_are_as_priced(
     == count / past.size * policy.awards.sum(award => award.amount)
 
   by_season(sampling, past, position, policy, past.size)
-  prove every number in 0..count { sampling.drawn(past, number, position) < past.size }
 }
 
 pub spec fn amount_for(policy: Policy, season: Int) -> Int {

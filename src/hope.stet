@@ -40,8 +40,6 @@ inline fn scale_down(worth: Int, scale: Rate) -> Int {
   claim result == scaled(worth, scale) and 0 <= result <= worth
 
   (whole, part) = (worth >> 31, worth & (animal - 1))
-  prove worth == whole * animal + part
-  proof scaling_keeps_order(scale, animal, worth)
   whole * scale + ((part * scale) >> 31)
 }
 
@@ -92,13 +90,8 @@ pub simd fn least_herds<T: Lane>(
 
   var needed: Needed = [rules.viable_herd * animal; batch_size]
   var herds = List.filled(future.size + 1, [own_terms.rules.viable_herd; batch_size])
-  prove rates.are_for(world) and own_terms.rules.viable_herd.wide() == rules.viable_herd
   proof rates.viable_is_needed(world, plan.tree, needed, herds[future.size])
   for season, draw in reverse future {
-    invariant rates.are_needed(world, plan.tree, season, 0, needed)
-    invariant herds.size == future.size + 1
-    invariant every at in season..herds.size { are_least(herds[at], world, plan.tree, at) }
-
     rates.undo_births(edit needed, rules, plan, proof_only(world), proof_only(season))
     for at, month in reverse district.history[draw.season].months {
       invariant rates.are_needed(world, plan.tree, season, at, needed)
@@ -142,7 +135,6 @@ inline fn Rates.undo_births(
     needed[slot] = scale_down(max(needed[slot] - animal, 0), scale)
   }
 
-  prove every slot in 0..plan.size { needed[slot] == before_births((old needed)[slot], chance) }
   proof @are_needed_before_births(
     world,
     plan.tree,
@@ -177,7 +169,6 @@ inline fn Rates.undo_payments(self, edit needed: Needed, plan: Schedule, month: 
   claim @are_before_payments(plan.tree, month, old needed, needed, batch_size)
 
   payments = plan.payments.run(month)
-  prove plan.tree.has_payments(payments, month)
   for done, payment in payments {
     invariant @are_before_payments(
       plan.tree,
@@ -195,7 +186,6 @@ inline fn undo_forks(edit needed: Needed, plan: Schedule, month: Size) {
   claim are_before_forks(plan.tree, month, old needed, needed, batch_size)
 
   forks = plan.forks.run(month)
-  prove plan.tree.has_forks(forks, month)
   for done, fork in forks {
     invariant are_before_forks(
       plan.tree,
@@ -230,11 +220,6 @@ inline fn Rates.least_for<T: Lane>(
   for slot in 0..plan.size {
     needed[slot] = min(needed[slot], rules.largest_herd * animal)
     least[slot] = T.from_int(max(needed[slot] - most_in_fund, 0) / animal)
-  }
-
-  prove every slot in 0..plan.size {
-    needed[slot] == min((old needed)[slot], rules.largest_herd * animal)
-      and least[slot].wide() == max(needed[slot] - most_in_fund, 0) / animal
   }
 
   proof @least_are_hopeless(

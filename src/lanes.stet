@@ -190,7 +190,6 @@ fn Plan.new(
 
   var plan = Plan { rates: Rates(district.herding) }
   for season, draw in future {
-    invariant plan.is_for(world, policies, season)
     invariant plan.months.size == world.start(season)
     invariant plan.timings.size == season * policies.size
     invariant plan.arrivals.size == plan.months.size * policies.size
@@ -198,7 +197,6 @@ fn Plan.new(
     months = district.history[draw.season].months
     plan.seasons.push((draw.key, months.size))
     for done, policy in policies {
-      invariant plan.timings.size == season * policies.size + done
       invariant has_timings(plan.timings, world, policies, season)
       invariant every at in 0..done {
         plan.timings[season * policies.size + at].is_for(world, policies[at], season)
@@ -275,7 +273,6 @@ simd fn follow_groups(
   var month_number = 0
   for season, (season_key, month_count) in plan.seasons {
     invariant month_number == world.start(season)
-    invariant start.at(season, 0).are_reached_by(groups, :starting)
 
     land = Land(season_key, first_household, rates.local_spread, proof_only(start.at(season, 0)))
     var season_risk = zeros
@@ -289,7 +286,6 @@ simd fn follow_groups(
       arrivals = plan.arrivals[month_number * groups.size..][..groups.size]
       month_number += 1
 
-      prove month.is_for(world.month(season, at), world.rules())
       prove every policy, amount in arrivals { amount == now.of(policy).amount() }
       weather = land.weather(rates, month, edit season_risk, proof_only(now))
       receive_all(edit groups, arrivals, proof_only(now))
@@ -297,7 +293,6 @@ simd fn follow_groups(
     }
 
     timings = plan.timings[season * groups.size..][..groups.size]
-    prove every policy, timing in timings { timing.is_for(world, start.policies[policy], season) }
     end: ProofOnly<Stages> = proof_only(start.at(season, month_count))
     close_season(edit groups, rates, land, season_risk, timings, end)
   }
@@ -314,11 +309,6 @@ inline fn Land.new(season_key: u32, first: u32, spread: Pasture, now: ProofOnly<
 
   var keys = [u32(0); width], offsets = zeros
   for k in 0..width {
-    invariant every j in 0..k {
-      luck.is_from(now.world.luck(now.first + j, now.season), keys[j])
-        and offsets[j] == now.world.offset(now.first + j, now.season)
-    }
-
     keys[k] = luck.household_key(season_key, first +% u32(k))
     offsets[k] = luck.pasture_offset(keys[k], spread)
     proof now.world.luck_comes_from(now.first + k, now.season, first +% u32(k))
@@ -344,10 +334,6 @@ inline fn Land.weather(
   for k in 0..width {
     invariant every j in 0..k {
       risk[j] == now.risk(j) and milk[j] == now.milk(j) and (any_risk != 0 or risk[j] == 0)
-    }
-
-    invariant every j in 0..width {
-      season_risk[j] == now.world.risk_before(now.first + j, now.season, now.month + Int(j < k))
     }
 
     pasture = max(month.pasture +% @offsets[k], 0)
@@ -412,7 +398,6 @@ inline fn live_month(
 
   for policy, edit group in groups {
     invariant every p in 0..policy { groups[p].is_at(now.of(p).next_month(), :starting) }
-    invariant every p in policy..groups.size { groups[p].is_at(now.of(p), :fed) }
 
     group.pay_for_living(rates.living_cost, weather.milk, month.sale, proof_only(now.of(policy)))
   }
@@ -438,12 +423,6 @@ inline fn close_season(
 
   var is_bad = zeros, chances = zeros, rolls = zeros
   for k in 0..width {
-    invariant every j in 0..k {
-      is_bad[j] == Int(world.is_bad(now.first + j, now.season))
-        and chances[j] == world.ending(now.first + j, now.season).birth_chance
-        and rolls[j] == world.ending(now.first + j, now.season).roll
-    }
-
     proof world.risks_make_it_bad(now.first + k, now.season)
     is_bad[k] = if season_risk[k] >= rates.bad_risk { 1 } else { 0 }
     chances[k] = if season_risk[k] >= rates.bad_risk { 0 } else { rates.birth_chance }
@@ -451,9 +430,6 @@ inline fn close_season(
   }
 
   for policy, edit group in groups {
-    invariant every p in 0..policy { groups[p].is_at(now.of(p).next_season(), :starting) }
-    invariant every p in policy..groups.size { groups[p].is_at(now.of(p), :starting) }
-
     stage: ProofOnly<Stage> = proof_only(now.of(policy))
     group.grow(chances, rolls, rates.largest_herd, rates.restock, stage)
     group.count_season(is_bad, timings[policy], rates.viable_herd, stage)

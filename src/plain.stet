@@ -84,6 +84,9 @@ fn household_outcome(
     ledger = family.live(district, draw, arrivals)
     prove ledger.is_bad == world.is_bad(household, at)
     flows = flows.plus(ledger.total)
+
+    // This is the herd that the model tests at the season's end.
+    prove ledger.closing.herd == world.life(arrivals, household, at + 1).means.herd
     if ledger.closing.herd < viable_herd { outcome.stayed_viable = 0 }
     if not ledger.is_bad { continue }
 

@@ -232,15 +232,9 @@ inline fn NarrowDivisor.count_and_cost(self, biased_money: u16, most: u16) -> (u
     reciprocal_is_exact(biased_money - @bias, @price, @bias, @multiplier, 1 << @shift)
   }
 
-  prove @shift & 15 == @shift
-  prove high_half(biased_money, @multiplier) == biased_money * @multiplier / certain
   prove high_half(biased_money, @multiplier) >> Int(@shift & 15)
-      == biased_money * @multiplier / certain / (1 << @shift) by {
-    cases @shift
-  }
+    == biased_money * @multiplier / certain / (1 << @shift)
 
-  prove high_half(biased_money, @multiplier) >> Int(@shift & 15)
-    == max(biased_money - @bias, 0) / @price
   count = min(high_half(biased_money, @multiplier) >> Int(@shift & 15), most)
   (count, count *% @price)
 }

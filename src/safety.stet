@@ -43,11 +43,6 @@ pub type Line<T: Lane> { herd: Row<T>, savings: Row<T> }
 pub inline fn Line.new(own_terms: Terms<T>, households: ProofOnly<Households>) -> Line<T> {
   claim result.is_for(own_terms.world, households, own_terms.keys.size)
 
-  spec place = Place { world: own_terms.world, households, season: own_terms.keys.size }
-  prove every k in 0..width { point(place, k, 0, :starting).is_line(0, 0) } by {
-    nothing_is_left(point(place, k, 0, :starting))
-  }
-
   Line { herd: rows.filled<T>(0), savings: rows.filled<T>(0) }
 }
 
@@ -58,10 +53,6 @@ inline fn Line.raise_to(edit self, viable_herd: T, place: ProofOnly<Place>) {
   claim every k in 0..width { @holds(k, place, 0, :closed) }
 
   for k in 0..width {
-    invariant every j in 0..k { @holds(j, place, 0, :closed) }
-    invariant every j in k..width { @holds(j, next, 0, :starting) }
-
-    proof viable_line(point(place, k, 0, :closed), @herd[k].wide(), @savings[k].wide())
     @savings[k] = if @herd[k] < viable_herd { T.from_int(0) } else { @savings[k] }
     @herd[k] = max(@herd[k], viable_herd)
   }
@@ -132,9 +123,7 @@ inline fn Line.undo_living(
   proved require every k in 0..width { @holds(k, place, at + 1, :starting) }
   claim every k in 0..width { @holds(k, place, at, :fed) }
 
-  proof unfold rules.are_for(place.world.district)
   for k in 0..width {
-    invariant every j in 0..k { @holds(j, place, at, :fed) }
     invariant every j in k..width { @holds(j, place, at + 1, :starting) }
 
     herd = @herd[k]
@@ -154,7 +143,6 @@ inline fn Line.undo_living(
       sold.wide(),
       @savings[k].wide(),
     )
-    prove @holds(k, place, at, :fed)
   }
 }
 
@@ -236,10 +224,10 @@ pub inline fn Line.undo_season(
   land = Grazing(own_terms, season, households)
   months = own_terms.months_of(season)
   total_hunger = land.total_hunger(rules, months)
-  prove rules.viable_herd.wide() == own_terms.world.rules().viable_herd
   @raise_to(rules.viable_herd, land.place)
   @undo_births(rules, birth_chances(rules, total_hunger), land.birth_rolls(), land.place)
   for at in reverse 0..months.size {
+    // A family that's above the line as this month starts stays viable.
     invariant every k in 0..width { @holds(k, land.place, at, :starting) }
 
     month = copy months[at]
@@ -273,13 +261,6 @@ pub inline fn Line.safe_herds(self, start: ProofOnly<Place>) -> Row<T> {
   }
 
   herds = rows.filled_by(k => @herd[k].plus(min(@savings[k], T.from_int(1))))
-  prove every k in 0..width {
-    is_safe(start.world, start.households[k], start.season, herds[k].wide())
-  } by {
-    prove @holds(k, start, 0, :starting)
-    prove herds[k].wide() == @herd[k].wide() + min(@savings[k].wide(), 1)
-    enough_without_savings(point(start, k, 0, :starting), @herd[k].wide(), @savings[k].wide())
-  }
 
   herds
 }

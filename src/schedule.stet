@@ -76,8 +76,6 @@ pub simd fn Schedule.new(arrivals: [List<Size>], months: Size) -> Schedule {
 
   for month, paid in paid_slots {
     invariant lineage.is_at(arrivals, month, months)
-    invariant forks.ended.size == month and forks.open().size == 0 and payments.open().size == 0
-    invariant lineage.tree(arrivals).has_runs(forks.ended, payments.ended)
 
     spec earlier = lineage.tree(arrivals)
     lineage.fork(arrivals, month, paid != 0, edit forks, proof_only(months))
@@ -108,15 +106,7 @@ inline fn find_paid(arrivals: [List<Size>], months: Size) -> List<u64> {
   }
 
   var paid_slots = List.filled(months, u64(0))
-  for done, amounts in arrivals {
-    invariant paid_slots.size == months and every month, paid in paid_slots {
-      every slot in 0..batch_size {
-        has_bit(paid, slot) == (slot < done and truth.amount(arrivals[slot], month) > 0)
-      }
-    }
-
-    mark_paid(edit paid_slots, amounts, bit(done))
-  }
+  for done, amounts in arrivals { mark_paid(edit paid_slots, amounts, bit(done)) }
 
   paid_slots
 }
@@ -221,7 +211,6 @@ inline fn list_payments(
   claim payments.ended == (old payments).ended and tree.has_payments(payments.open(), month)
 
   for slot in bits(due) {
-    invariant _rest.all == due and payments.ended == (old payments).ended
     invariant tree.has_payments_up_to(payments.open(), month, _rest.from)
 
     payments.push(Payment { slot: u8(slot), amount: i32(arrivals[slot][month]) })

@@ -85,22 +85,14 @@ pub simd fn screen<T: Lane>(
 
     invariant safe_herds.size == group * seasons and has_safe_rows(safe_herds, world, first, group)
     invariant are_bad_seasons(bad_seasons, world, first + done)
-    invariant are_all_at_risk(world, first, done, at_risk)
 
     start = group * width
     own_herds = herds[start..].first_items(width)
-    spec earlier = safe_herds
     safe_herds.grow_by(seasons, [own_terms.rules.viable_herd; width])
-    prove own_terms.rules.viable_herd.wide() == world.rules().viable_herd
     edit lines = safe_herds[group * seasons..]
     safe_at_start =
       trace_back(own_terms, first + start, own_herds.size, edit lines, edit bad_seasons)
-    prove every at in 0..earlier.size { safe_herds[at] == earlier[at] }
-    prove every season in 0..seasons {
-      is_safe_row(safe_herds[group * seasons + season], world, first + start, season)
-    }
 
-    prove has_safe_rows(safe_herds, world, first, group)
     pick_out(
       own_herds,
       start,
@@ -139,12 +131,9 @@ inline fn trace_back<T: Lane>(
   var households = [u32(0); width], safe_at_start = rows.filled<T>(0)
   for k in 0..width { households[k] = u32.wrap(first) +% u32(k) }
   prove every k in 0..width { households[k] == first + k }
-  prove world.herd_limit() <= rows.max_herd
-  proof viable_is_safe_at_the_end(lines[lines.size - 1], world, first)
 
   var line = Line<T>.new(own_terms, proof_only(households))
   for season in reverse 0..lines.size {
-    invariant line.is_for(world, households, season)
     invariant every at, bad in bad_seasons {
       bad == bad_for(world, if at < season { first } else { first + count }, at)
     }
@@ -152,8 +141,6 @@ inline fn trace_back<T: Lane>(
     invariant every at in max(season - 1, 0)..lines.size {
       is_safe_row(lines[at], world, first, at)
     }
-
-    invariant season > 0 or is_safe_row(safe_at_start, world, first, -1)
 
     is_bad = line.undo_season(own_terms, rules, season, households) & used
     proof bad_lanes_add_up(is_bad, world, first, count, season)
@@ -195,22 +182,15 @@ inline fn pick_out<T: Lane>(
   prove every k in 0..herds.size {
     has_bit(is_short, k) or starts_safe(world, first + start + k)
   } by {
-    prove starting[k].wide() == herds[k]
     is_safe_from_the_start(world, first + start + k, safe[k].wide())
   }
 
   spec var done = 0
   for k in rows.bits(is_short) {
     invariant _rest.all == is_short and _rest.from == done and done <= herds.size
-    invariant are_all_at_risk(world, first, start + done, at_risk)
 
     entry = (u32(ranks[k]) << 16) | u32(start + k)
     prove k < herds.size and position(entry) == start + k
-    prove every household in first + start + done..first + start + k {
-      starts_safe(world, household)
-    } by {
-      prove not has_bit(is_short, household - first - start)
-    }
 
     proof {
       skip_safe(world, first, start + done, start + k, at_risk)
@@ -223,11 +203,7 @@ inline fn pick_out<T: Lane>(
 
   prove every household in first + start + done..first + start + herds.size {
     starts_safe(world, household)
-  } by {
-    prove not has_bit(is_short, household - first - start)
   }
-
-  proof skip_safe(world, first, start + done, start + herds.size, at_risk)
 }
 
 pub fn Block.count_at_risk(self) -> Size { @at_risk.size }
@@ -250,14 +226,7 @@ pub inline fn Block.fill(self, edit group: Group<T>, done: Size, herds: [Animals
   spec start = @at_risk.size - done - entries.size
   (group.size, group.used) = (proof_only(entries.size), rows.first_bits(entries.size))
   for k, entry in entries {
-    invariant group.has_herds(@world) and group.safe_herds.size == seasons
-    invariant every j in 0..k {
-      group.households[j] == @first + position(@at_risk[start + j])
-        and group.has_safe_lane(@world, j)
-    }
-
     at = Int(entry & 0xffff)
-    prove entry == @at_risk[start + k] and at < @size
     group.households[k] = u32.wrap(@first + at)
     group.herds[k] = T.from_int(herds[at])
     lines = @safe_herds[at / width * seasons..][..seasons]
@@ -269,16 +238,7 @@ pub inline fn Block.fill(self, edit group: Group<T>, done: Size, herds: [Animals
       safety.is_safe(@world, @first + at, season + 1, line[at % width].wide())
     }
 
-    spec before = group.safe_herds
-    for season, edit line in group.safe_herds {
-      invariant every s, own in group.safe_herds {
-        every j in 0..width {
-          own[j] == if j == k and s < season { lines[s][at % width] } else { before[s][j] }
-        }
-      }
-
-      line[k] = lines[season][at % width]
-    }
+    for season, edit line in group.safe_herds { line[k] = lines[season][at % width] }
   }
 
   prove every policy: Policy {

@@ -35,11 +35,6 @@ fn threshold(per_point: Size, goal: Size, most: Size) -> Int {
   claim is_threshold(result, per_point, goal, most) and 0 < result <= most + 1
 
   if per_point == 0 { return most + 1 }
-  prove every points in 0..most + 1 {
-    (points * per_point >= goal) == (points >= goal.ceil_div(per_point))
-  } by {
-    truth.reaches_quotient(points, per_point, goal)
-  }
 
   min(goal.ceil_div(per_point), most + 1)
 }
@@ -91,17 +86,7 @@ pub fn MonthTerms.new(month: Month, rules: Herding) -> MonthTerms<T> {
   most_points = max(rules.hunger_line - max(month.pasture - rules.local_spread, 0), 0)
   bearable_points = min(certain / 3 / max(per_point, 1), most_points)
   odds_per_point = (per_point * certain).ceil_div(certain - per_point * bearable_points)
-  prove bearable_points * per_point <= certain / 3
-  prove 2 * odds_per_point <= 3 * per_point + 2 by {
-    scaling_keeps_order(2 * certain, 3 * (certain - per_point * bearable_points), per_point)
-    scaling_keeps_order(
-      3 * per_point,
-      2 * odds_per_point - 2,
-      certain - per_point * bearable_points,
-    )
-  }
 
-  proof scaling_keeps_order(2 * odds_per_point, 3 * per_point + 2, bearable_points)
   MonthTerms {
     source: proof_only(month),
     pasture: T.from_int(month.pasture),
@@ -140,11 +125,9 @@ pub fn Terms.new(district: District, future: [Draw]) -> Terms<T> {
   for season, draw in future {
     invariant months.size == world.start(season) and has_months(months, world, season)
     invariant bounds.size == season + 1 and every at, bound in bounds { bound == world.start(at) }
-    invariant is_best_sale(best_sale, world, season)
 
     for done, month in district.history[draw.season].months {
       invariant months.size == world.start(season) + done and has_months(months, world, season)
-      invariant is_best_sale(best_sale, world, season)
       invariant every at in 0..done {
         is_month(months[world.start(season) + at], world, season, at)
           and world.season(season).months[at].sale_price <= best_sale

@@ -154,8 +154,6 @@ pub proof fn World.only_past_payouts_count(
 
   if month > 0 {
     @only_past_payouts_count(paid, other, household, season, month - 1)
-    @month_passes(paid, household, season, month - 1)
-    @month_passes(other, household, season, month - 1)
   } else if season > 0 {
     @only_past_payouts_count(paid, other, household, season - 1, @months(season - 1))
     @season_ends(paid, household, season - 1)
@@ -179,7 +177,6 @@ pub proof fn World.books_balance(self, paid: [Int], household: Int, season: Int,
 
   if month > 0 {
     @books_balance(paid, household, season, month - 1)
-    @month_passes(paid, household, season, month - 1)
   } else if season > 0 {
     @books_balance(paid, household, season - 1, @months(season - 1))
     @season_ends(paid, household, season - 1)
@@ -187,7 +184,7 @@ pub proof fn World.books_balance(self, paid: [Int], household: Int, season: Int,
 }
 
 // Each number of an outcome.
-pub type Figure =
+pub spec type Figure =
   | herds
   | stayed_viable
   | ended_viable
@@ -308,6 +305,4 @@ pub proof fn World.only_one_is_right(
   require @are_right(policies, a, with_books), @are_right(policies, b, with_books)
 
   claim a == b
-
-  prove every at in 0..a.size { a[at] == b[at] } by { figures_decide(a[at], b[at]) }
 }

@@ -5,7 +5,7 @@ part of cohort
 pub spec data Scene { place: Place, tree: Tree, month: Int = 0 }
 
 // How far it has got within the month.
-pub type Phase = starting | paid | fed
+pub spec type Phase = starting | paid | fed
 
 spec fn Scene.world(self) -> World { @place.world }
 spec fn Scene.number(self) -> Int { @world().start(@place.season) + @month }
@@ -184,7 +184,6 @@ proof fn Scene.child_is_like_parent(self, slot: Int, end: Int) {
   claim every k in 0..width {
     @means(slot, k, :starting) == @means(@tree.parent(slot), k, :starting)
   } by {
-    prove @tree.follows(slot, end)
     @world().only_past_payouts_count(
       @tree.payments(slot),
       @tree.payments(@tree.parent(slot)),
@@ -206,7 +205,6 @@ proof fn Stock.has_room(self, scene: Scene, slot: Int) {
     scene.world().books_balance(paid, household, scene.place.season, scene.month)
     scene.world().life_is_bounded(paid, household, scene.place.season, scene.month)
     truth.no_more_than_all(paid, scene.number() + 1)
-    prove @shows(k, scene.means(slot, k, :starting), scene.world())
   }
 }
 
@@ -293,7 +291,5 @@ proof fn Cohort.own_herds_are_right(self, scene: Scene) {
     if has_bit(@slots, slot) and not has_bit(@wide_slots, slot) {
       are_herds(@own.by_slot[slot].herd, scene, slot, :starting)
     }
-  } by {
-    prove @holds(scene, slot, :starting)
   }
 }

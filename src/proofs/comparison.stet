@@ -55,11 +55,6 @@ proof fn household_makes_sense(world: World, policy: Policy, other: Policy, hous
   )
 
   world.books_balance(world.paid(policy), household, world.future.size, 0)
-  prove every end in 0..world.future.size + 1 {
-    range_list(0, end).count(at => world.is_bad(household, at) and world.is_unpaid(policy, at))
-        + range_list(0, end).count(at => world.is_bad(household, at) and world.is_late(policy, at))
-      <= range_list(0, end).count(at => world.is_bad(household, at))
-  }
 }
 
 proof fn households_make_sense(world: World, policy: Policy, other: Policy, households: Int) {

@@ -161,23 +161,6 @@ proof fn Trial.judges_rightly<T: Lane>(
   require not is_settled or are_safe(fate.safe, herds, line, used)
 
   claim @knows(slot, seasons, not is_settled, fate) and (is_settled or seasons < end)
-
-  prove every k in 0..width { has_bit(fate.stayed, k) == @has_stayed(slot, k, seasons) }
-  if is_settled {
-    prove every k in 0..width {
-      has_bit(fate.safe, k) == @is_viable(slot, k, end)
-        and (has_bit(fate.stayed, k) and has_bit(fate.safe, k)) == @has_stayed(slot, k, end)
-    } by {
-      if k < @size {
-        if herds[k] >= line[k] {
-          prove safety.stays_after(@world, paid, @households[k], seasons)
-            and @is_viable(slot, k, end)
-        } else {
-          prove herds[k] < least and not @is_viable(slot, k, end)
-        }
-      }
-    }
-  }
 }
 
 proof fn Trial.leader_has_the_herds<T: Lane>(

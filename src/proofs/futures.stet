@@ -25,8 +25,6 @@ proof fn once_in_each_round(
       (sampling.drawn(past, number, position) == season) == (number == only)
     } by {
       prove number / past.size == rounds - 1
-      prove sampling.drawn(past, number, position)
-        == (sampling.order(past, rounds - 1)[position] + number) % past.size
       shifts_around(
         sampling.order(past, rounds - 1)[position],
         rounds - 1,

@@ -24,8 +24,6 @@ proof fn milk_is_exact(value: Int, points: Int) {
   spec remainder = (value % 100 * luck.certain).ceil_div(100)
   claim points * (value / 100) + points * remainder / luck.certain == value * points / 100
   claim 0 <= points * (value / 100) <= value * points / 100 <= value
-
-  cases points
 }
 
 spec fn hunger_before(place: Place, k: Int, month: Int) -> Int {
@@ -111,9 +109,6 @@ pub proof fn Place.meets<T: Lane>(self, at: Int, month: MonthTerms<T>) {
       and own.sale_price == T.price_of(month.sale)
       and (month.is_lean or (own.risk == 0 and not own.is_worth_feeding))
   } by {
-    unfold @world.conditions(@households[k], @season, at)
-    unfold month.are_for(rules)
-    @world.offset_is_within_spread(@households[k], @season)
     terms.use_threshold(
       month.feeding_points.wide(),
       model.risk_per_point(rules) * rules.restock_price,

@@ -59,8 +59,6 @@ proof fn scaling_is_cautious(worth: Int, goal: Int, part: Int, whole: Int) {
 
   scale = part * animal / whole
   scaling_keeps_order(scale * whole, part * animal, goal)
-  prove goal * scale * whole <= worth * animal * whole
-  scaling_keeps_order(worth * animal, goal * scale, whole)
 }
 
 spec fn before_births(worth: Int, chance: Int) -> Int {
@@ -78,11 +76,6 @@ proof fn Rates.births_add_little(self, means: Means, end: Ending, chance: Int, n
   born = means.born(end)
   bought = model.affordable(means.fund, end.price, max(end.largest_herd - means.herd - born, 0))
   scaling_keeps_order(animal, @per_paid * end.price, bought)
-  unfold means.after_ending(end)
-  prove @worth(means) + born * animal >= needed
-  scaling_keeps_order(end.birth_chance, chance, means.herd)
-  scaling_keeps_order(means.herd * animal, @worth(means), chance)
-  prove born * certain <= means.herd * chance + certain
   scaling_is_cautious(@worth(means), max(needed - animal, 0), certain, certain + chance)
 }
 
@@ -106,22 +99,14 @@ proof fn Rates.living_costs_enough(self, means: Means, month: Conditions, milk: 
   if needed > 0 {
     need = max(month.living_cost - means.herd * month.milk, 0)
     short = need - means.savings - means.fund
-    unfold means.after_living(month)
     scaling_keeps_order(@per_saved, @per_paid, means.fund)
     if short > 0 {
-      sold = model.affordable(short + month.sale_price - 1, month.sale_price, means.herd)
-      scaling_keeps_order(@per_saved * month.sale_price, animal, sold)
-      prove sold * month.sale_price >= short
       prove @worth(means) >= needed + need * @per_saved
     } else if need > means.savings {
       scaling_keeps_order(@per_saved, @per_paid, need - means.savings)
-      prove @worth(means) >= needed + need * @per_saved
     }
 
-    prove @worth(means) >= needed + need * @per_saved
-    scaling_keeps_order(month.milk, milk, means.herd)
     scaling_keeps_order(month.living_cost - means.herd * milk, need, @per_saved)
-    scaling_keeps_order(means.herd * animal, @worth(means), milk * @per_saved)
     scaling_is_cautious(
       @worth(means),
       needed + month.living_cost * @per_saved,
@@ -167,18 +152,14 @@ proof fn Rates.is_needed_before_month(
     means = world.life_at(paid, household, season, month).means
     fed = means.paid(amount).after_drought(own)
     world.month_passes(paid, household, season, month)
-    unfold world.conditions(household, season, month)
     pasture = world.month(season, month).pasture
     scaling_keeps_order(
       min(max(pasture + world.offset(household, season), 0), 100),
       min(pasture + world.rules().local_spread, 100),
       world.rules().milk_value,
     )
-    prove own.milk <= milk
-    prove @worth(fed.after_living(own)) >= after
     @living_costs_enough(fed, own, milk, after)
     scaling_keeps_order(fed.fund, means.fund + amount, @per_paid)
-    prove @worth(fed) <= @worth(means) + amount * @per_paid
   }
 }
 
@@ -197,7 +178,6 @@ proof fn Rates.is_needed_before_births(self, world: World, paid: [Int], season: 
   } by {
     world.season_ends(paid, household, season)
     means = world.life_at(paid, household, season, world.months(season)).means
-    prove @worth(world.life_at(paid, household, season + 1, 0).means) >= after
     @births_add_little(means, world.ending(household, season), chance, after)
   }
 }
@@ -218,8 +198,6 @@ proof fn savings_are_small(
 
   if month > 0 {
     savings_are_small(world, paid, household, season, month - 1, best_sale)
-    world.month_passes(paid, household, season, month - 1)
-    prove world.conditions(household, season, month - 1).sale_price <= best_sale
   } else if season > 0 {
     savings_are_small(world, paid, household, season - 1, world.months(season - 1), best_sale)
     world.season_ends(paid, household, season - 1)
@@ -251,10 +229,7 @@ proof fn Rates.too_few_have_no_hope(
   } by {
     means = world.life_at(paid, household, season, 0).means
     savings_are_small(world, paid, household, season, 0, @best_sale)
-    if season > 0 { world.season_ends(paid, household, season - 1) }
     prove means.fund < rules.restock_price
-    scaling_keeps_order(means.fund, rules.restock_price, @per_paid)
-    scaling_keeps_order(means.savings, @best_sale, @per_saved)
   }
 }
 
@@ -272,14 +247,6 @@ proof fn Rates.viable_is_needed<T: Lane>(
   require every herd in least { herd.wide() == world.rules().viable_herd }
 
   claim @are_needed(world, tree, end, 0, needed) and are_least(least, world, tree, end)
-
-  prove every slot in 0..tree.size() {
-    0 <= tree.leader(slot, world.start(end)) < batch_size
-      and @is_needed(world, tree.payments(slot), end, 0, world.rules().viable_herd * animal)
-      and is_hopeless(world, tree.payments(slot), end, world.rules().viable_herd)
-  } by {
-    tree.leader_stands_for(slot, world.start(end), world.start(end))
-  }
 }
 
 proof fn Rates.are_needed_before_births(
@@ -375,9 +342,7 @@ proof fn Rates.are_needed_before_month(
     tree.leader_stands_for(slot, number, end)
     tree.leader_stands_for(slot, number + 1, end)
     (leader, next) = (tree.leader(slot, number), tree.leader(slot, number + 1))
-    prove tree.amount(slot, number) == tree.amount(next, number)
     prove before[leader] <= unforked[next]
-    prove unforked[next] == max(unpaid[next] - tree.amount(next, number) * @per_paid, 0)
     @is_needed_before_month(world, tree.payments(slot), season, month, after[next], before[leader])
   }
 }
@@ -414,8 +379,6 @@ proof fn Rates.least_are_hopeless<T: Lane>(
   } by {
     tree.leader_stands_for(slot, world.start(season), end)
     own = tree.leader(slot, world.start(season))
-    prove @is_needed(world, tree.payments(slot), season, 0, needed[own])
-    prove @is_needed(world, tree.payments(slot), season, 0, capped[own])
     @too_few_have_no_hope(world, tree.payments(slot), season, capped[own], least[own].wide())
   }
 }

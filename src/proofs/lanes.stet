@@ -5,7 +5,7 @@ part of lanes
 spec data Stage { world: World, policy: Policy, first: Int, season: Int, month: Int }
 
 // How far it has got within the month. `grown` is after the births at a season's end.
-type Phase = starting | paid | fed | grown
+spec type Phase = starting | paid | fed | grown
 
 spec fn Stage.amount(self) -> Int {
   truth.amount(@world.paid(@policy), @world.start(@season) + @month)
@@ -74,9 +74,6 @@ proof fn Stage.life_fits(self, k: Int) {
   @world.books_balance(paid, @first + k, @season, @month)
   @world.life_is_bounded(paid, @first + k, @season, @month)
   truth.no_more_than_all(paid, now)
-  prove now <= end
-  scaling_keeps_order(now, end, @world.rules().living_cost)
-  scaling_keeps_order(@season, @world.future.size, @world.herd_limit())
 }
 
 proof fn Stage.month_fits(self, k: Int) {
@@ -87,7 +84,6 @@ proof fn Stage.month_fits(self, k: Int) {
   claim @next_month().life(:starting, k) == @life(:fed, k).after_living(@conditions(k))
 
   @life_fits(k)
-  @next_month().life_fits(k)
   @world.month_passes(@world.paid(@policy), @first + k, @season, @month)
 }
 
@@ -97,7 +93,6 @@ proof fn Stage.end_fits(self, k: Int) {
   claim fits(@life(:starting, k), @world) and fits(@life(:grown, k), @world)
   claim @life(:grown, k) == @life(:starting, k).after_ending(@world.ending(@first + k, @season))
 
-  @life_fits(k)
   @next_season().life_fits(k)
   @world.season_ends(@world.paid(@policy), @first + k, @season)
 }
@@ -289,13 +284,6 @@ proof fn Stages.meet(self, rates: Rates, month: MonthPlan, land: Land, weather: 
       and own.milk <= rates.milk_value
       and own.sale_price == i32.price_of(month.sale)
       and month.feeding_risk > 0
-  } by {
-    truth.reaches_quotient(
-      @risk(k),
-      @world.rules().restock_price,
-      i32.price_of(month.fodder) * certain,
-    )
-    unfold @world.conditions(@first + k, @season, @month)
   }
 }
 
@@ -356,8 +344,6 @@ proof fn Group.sums_are_right(self, end: Stage, herds: [Animals], viable_herd: I
     prove every figure: Figure {
       @sum(figure, herds, viable_herd, used)
         == @sum(figure, herds, viable_herd, k) + world.share(end.policy, end.first + k, figure)
-    } by {
-      cases figure
     }
   }
 }

@@ -53,7 +53,6 @@ proof fn World.months_agree(self, paid: [Int], household: Int, season: Int, mont
   if month > 0 {
     @months_agree(paid, household, season, month - 1)
     @month_passes(paid, household, season, month - 1)
-    prove max(due.get(month - 1) else 0, 0) == amount(paid, @start(season) + month - 1)
   }
 }
 
@@ -77,7 +76,6 @@ pub proof fn World.life_is_bounded(self, paid: [Int], household: Int, season: In
 
   if month > 0 {
     @life_is_bounded(paid, household, season, month - 1)
-    @month_passes(paid, household, season, month - 1)
   } else if season > 0 {
     @life_is_bounded(paid, household, season - 1, @months(season - 1))
     @season_ends(paid, household, season - 1)
@@ -120,8 +118,6 @@ pub proof fn World.risks_make_it_bad(self, household: Int, season: Int) {
   claim @is_bad(household, season)
     == (@risk_before(household, season, @months(season))
       >= @rules().bad_season_percent * luck.certain / 100)
-
-  prove @season(season).months[..@months(season)] == @season(season).months
 }
 
 // A product reaches a goal just when one factor reaches the goal over the other, rounded up.
@@ -135,36 +131,4 @@ pub proof fn World.offset_is_within_spread(self, household: Int, season: Int) {
   about @offset(household, season)
 
   claim -@rules().local_spread <= @offset(household, season) <= @rules().local_spread
-}
-
-// No number of an outcome is left out of the figures.
-proof fn figures_decide(a: Outcome, b: Outcome) {
-  require (a.books is none) == (b.books is none)
-  require every figure: Figure {
-    if a.books is not none or is_count(figure) { figure_of(a, figure) == figure_of(b, figure) }
-  }
-
-  claim a == b
-
-  prove figure_of(a, :herds) == figure_of(b, :herds)
-  prove figure_of(a, :stayed_viable) == figure_of(b, :stayed_viable)
-  prove figure_of(a, :ended_viable) == figure_of(b, :ended_viable)
-  prove figure_of(a, :bad_seasons) == figure_of(b, :bad_seasons)
-  prove figure_of(a, :bad_unpaid) == figure_of(b, :bad_unpaid)
-  prove figure_of(a, :bad_paid_late) == figure_of(b, :bad_paid_late)
-  prove figure_of(a, :opening_herd) == figure_of(b, :opening_herd)
-  prove figure_of(a, :opening_fund) == figure_of(b, :opening_fund)
-  prove figure_of(a, :opening_savings) == figure_of(b, :opening_savings)
-  prove figure_of(a, :closing_herd) == figure_of(b, :closing_herd)
-  prove figure_of(a, :closing_fund) == figure_of(b, :closing_fund)
-  prove figure_of(a, :closing_savings) == figure_of(b, :closing_savings)
-  prove figure_of(a, :born) == figure_of(b, :born)
-  prove figure_of(a, :bought) == figure_of(b, :bought)
-  prove figure_of(a, :died) == figure_of(b, :died)
-  prove figure_of(a, :sold) == figure_of(b, :sold)
-  prove figure_of(a, :payouts) == figure_of(b, :payouts)
-  prove figure_of(a, :sales) == figure_of(b, :sales)
-  prove figure_of(a, :feed) == figure_of(b, :feed)
-  prove figure_of(a, :food) == figure_of(b, :food)
-  prove figure_of(a, :restocking) == figure_of(b, :restocking)
 }

@@ -13,17 +13,7 @@ proof fn reciprocal_is_exact(money: Int, price: Int, bias: Int, multiplier: Int,
   claim (money + bias) * multiplier / certain / power == money / price
 
   (count, scale, product) = (money / price, certain * power, (money + bias) * multiplier)
-  error = multiplier * price - scale
-  prove product * price == (money + bias) * scale + (money + bias) * error
-  prove if bias == 0 { 0 <= money * error < scale } else { -scale <= (money + 1) * error < 0 }
-  prove money * scale <= product * price < (money + 1) * scale
-  scaling_keeps_order(count * price, money, scale)
-  scaling_keeps_order(money + 1, (count + 1) * price, scale)
   prove count * scale * price <= product * price < (count + 1) * scale * price
-  scaling_keeps_order(count * scale, product, price)
-  scaling_keeps_order(product, (count + 1) * scale, price)
-  prove count * scale <= product < (count + 1) * scale
-  prove count * power <= product / certain < (count + 1) * power
 }
 
 pub proof fn ones_are_counted(mask: u64, used: Int) {
@@ -32,13 +22,9 @@ pub proof fn ones_are_counted(mask: u64, used: Int) {
 
   claim mask.count_ones() == range_list(0, used).count(k => has_bit(mask, k))
 
-  if used == 0 {
-    prove mask == 0
-  } else {
+  if used > 0 {
     rest = mask & ~(u64(1) << (used - 1))
-    prove every k in 0..64 { has_bit(rest, k) == (k != used - 1 and has_bit(mask, k)) }
     ones_are_counted(rest, used - 1)
-    prove mask.count_ones() == rest.count_ones() + Int(has_bit(mask, used - 1)) by { cases used }
-    count_same(range_list(0, used - 1), k => has_bit(rest, k), k => has_bit(mask, k))
+    prove mask.count_ones() == rest.count_ones() + Int(has_bit(mask, used - 1))
   }
 }

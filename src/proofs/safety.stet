@@ -6,7 +6,7 @@ spec fn is_above(means: Means, herd: Int, savings: Int) -> Bool {
 }
 
 // A point in a household's month. `closed` is after the births at a season's end.
-type Phase = starting | fed | closed
+spec type Phase = starting | fed | closed
 
 spec data Point { world: World, household: Int, season: Int, month: Int, phase: Phase }
 
@@ -61,21 +61,6 @@ pub spec fn Line.is_for(self, world: World, households: Households, season: Int)
   every k in 0..width { @holds(k, Place { world, households, season }, 0, :starting) }
 }
 
-proof fn nothing_is_left(at: Point) {
-  require at.season == at.world.future.size
-
-  claim at.is_line(0, 0)
-}
-
-proof fn viable_line(at: Point, herd: Int, savings: Int) {
-  spec viable_herd = at.world.rules().viable_herd
-
-  require at.phase is :closed
-  require Point { ..at, season: at.season + 1, month: 0, phase: :starting }.is_line(herd, savings)
-
-  claim at.is_line(max(herd, viable_herd), if herd < viable_herd { 0 } else { savings })
-}
-
 proof fn enough_are_born(herd: Int, chance: Int, roll: Int, newborn: Int, parent: Int) {
   require herd >= 0, 0 <= chance <= certain, 0 <= roll < certain
   require newborn == certain * chance / (certain + chance)
@@ -90,11 +75,7 @@ proof fn enough_are_born(herd: Int, chance: Int, roll: Int, newborn: Int, parent
   (whole, part) = (certain + chance, roll * parent / certain)
   prove newborn * whole <= certain * chance and parent * whole <= certain * certain
   scaling_keeps_order(part * certain, roll * parent, whole)
-  scaling_keeps_order(parent * whole, certain * certain, roll)
-  prove part * whole <= roll * certain
-  scaling_keeps_order(newborn * whole, certain * chance, herd)
   scaling_keeps_order(born * certain, herd * newborn + part, whole)
-  prove born * whole <= herd * chance + roll
 }
 
 proof fn line_before_births(at: Point, herd: Int, savings: Int, born: Int) {
@@ -113,9 +94,6 @@ proof fn line_before_births(at: Point, herd: Int, savings: Int, born: Int) {
     }
   } by {
     at.world.season_ends(at.world.paid(policy), at.household, at.season)
-    scaling_keeps_order(herd - born, before.means(policy).herd, end.birth_chance)
-    prove before.means(policy).born(end)
-      >= min(born, max(end.largest_herd - before.means(policy).herd, 0))
   }
 }
 
@@ -126,19 +104,6 @@ proof fn living_keeps_above(means: Means, month: Conditions, herd: Int, savings:
   require herd >= 0, savings >= 0, sold >= 0, 0 <= left < price, is_above(means, herd + sold, left)
 
   claim is_above(means.after_living(month), herd, savings)
-
-  scaling_keeps_order(herd, means.herd, month.milk)
-  scaling_keeps_order(sold, means.herd - herd, price)
-  short = max(month.living_cost - means.herd * month.milk, 0) - means.savings - means.fund
-  prove (means.herd - herd) * price + means.savings >= left + sold * price
-  if short > 0 {
-    count = model.affordable(short + price - 1, price, means.herd)
-    scaling_keeps_order(count, means.herd - herd + 1, price)
-    prove count <= means.herd - herd
-    scaling_keeps_order(count, means.herd - herd, price)
-  }
-
-  unfold means.after_living(month)
 }
 
 proof fn line_before_living(at: Point, herd: Int, savings: Int, sold: Int, left: Int) {
@@ -162,7 +127,6 @@ proof fn line_before_living(at: Point, herd: Int, savings: Int, sold: Int, left:
       is_above(after.means(policy), herd, savings)
     }
   } by {
-    at.world.month_passes(at.world.paid(policy), at.household, at.season, at.month)
     at.world.life_is_bounded(at.world.paid(policy), at.household, at.season, at.month)
     living_keeps_above(at.means(policy), month, herd, savings, sold)
   }
@@ -185,10 +149,7 @@ proof fn odds_are_enough(points: Int, per_point: Int, bearable: Int, odds_per_po
   scaling_keeps_order(rough, 40_000, risk)
   scaling_keeps_order(certain - bearable * per_point, certain - risk, odds_per_point)
   scaling_keeps_order(per_point * certain, odds_per_point * (certain - risk), points)
-  prove rough * (certain - risk) >= risk * certain
   prove odds * certain >= risk * certain + risk * rough
-  scaling_keeps_order(risk * certain + risk * rough, odds * certain, certain - risk)
-  scaling_keeps_order(risk * certain, rough * (certain - risk), risk)
 }
 
 proof fn drought_keeps_above(means: Means, month: Conditions, herd: Int, savings: Int, odds: Int) {
@@ -203,13 +164,6 @@ proof fn drought_keeps_above(means: Means, month: Conditions, herd: Int, savings
   (risk, roll, alive) = (month.risk, month.roll, certain - month.risk)
   scaling_keeps_order((herd + 1) * odds + roll, (spare + 1) * certain, alive)
   scaling_keeps_order(risk * certain, odds * alive, herd + 1)
-  scaling_keeps_order(roll, certain, risk)
-  prove (herd + 1 + spare) * risk + roll < (spare + 1) * certain
-  extra = max(means.herd - herd - spare - 1, 0)
-  scaling_keeps_order(risk, certain, extra)
-  scaling_keeps_order(means.herd - means.fed(month), herd + 1 + spare + extra, risk)
-  prove model.struck(means.herd - means.fed(month), risk, roll) <= spare + extra
-  unfold means.after_drought(month)
 }
 
 proof fn line_before_deaths(at: Point, herd: Int, savings: Int, odds: Int, before: Int) {
@@ -243,11 +197,4 @@ proof fn Line.needs_no_deaths(self, place: Place, month: Int) {
     herd = @herd[k].wide()
     line_before_deaths(point(place, k, month, :fed), herd, @savings[k].wide(), 0, herd)
   }
-}
-
-proof fn enough_without_savings(at: Point, herd: Int, savings: Int) {
-  require at.month == 0, at.phase is :starting, at.season < at.world.future.size
-  require at.is_line(herd, savings), savings >= 0
-
-  claim is_safe(at.world, at.household, at.season, herd + min(savings, 1))
 }

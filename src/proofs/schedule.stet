@@ -68,10 +68,6 @@ proof fn Tree.adds_fork(self, earlier: Tree, forks: [Fork], fork: Fork, month: I
   }
 
   claim @has_forks(forks + [fork], month)
-
-  prove every count in 0..forks.size + 1 {
-    every at in 0..count { forks[at].slot < after_forks(forks, count) }
-  }
 }
 
 pub spec fn Tree.is_due(self, slot: Int, month: Int) -> Bool {
@@ -115,16 +111,6 @@ proof fn Tree.keeps_runs(self, earlier: Tree, forks: [List<Fork>], payments: [Li
   require @extends(earlier, forks.size), earlier.has_runs(forks, payments)
 
   claim @has_runs(forks, payments)
-
-  prove every month, run in forks { @has_forks(run, month) } by {
-    prove earlier.has_forks(run, month)
-    prove every slot in 0..batch_size { @forks_in(slot, month) == earlier.forks_in(slot, month) }
-  }
-
-  prove every month, run in payments { @has_payments(run, month) } by {
-    prove earlier.has_payments(run, month)
-    prove every slot in 0..batch_size { @is_due(slot, month) == earlier.is_due(slot, month) }
-  }
 }
 
 spec fn Lineage.tree(self, arrivals: [List<Size>]) -> Tree {
@@ -164,8 +150,5 @@ pub proof fn Tree.leader_stands_for(self, slot: Int, month: Int, end: Int) {
   claim next == leader or (@forks_in(next, month) and @parent(next) == leader)
   claim if @month(slot) < month { leader == slot }
 
-  if @month(slot) >= month {
-    prove @follows(slot, end)
-    @leader_stands_for(@parent(slot), month, end)
-  }
+  if @month(slot) >= month { @leader_stands_for(@parent(slot), month, end) }
 }

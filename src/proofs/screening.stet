@@ -39,13 +39,6 @@ proof fn is_safe_from_the_start(world: World, household: Int, herd: Int) {
   require (world.district.herds.get(household) else 0) >= herd
 
   claim starts_safe(world, household)
-
-  prove every policy: Policy {
-    world.has_stayed(world.paid(policy), household, world.future.size)
-      and world.is_viable(world.paid(policy), household, world.future.size)
-  } by {
-    unfold world.life(world.paid(policy), household, 0)
-  }
 }
 
 proof fn skip_safe(world: World, first: Int, count: Int, end: Int, entries: [u32]) {
@@ -71,14 +64,6 @@ proof fn order_is_ignored(world: World, first: Int, count: Int, entries: [u32], 
   require are_all_at_risk(world, first, count, entries), is_permutation(sorted, entries)
 
   claim are_all_at_risk(world, first, count, sorted)
-
-  prove every policy: Policy {
-    every figure: Figure {
-      shares(world, first, sorted, policy, figure) == shares(world, first, entries, policy, figure)
-    }
-  } by {
-    permutation_sum(sorted, entries, entry => world.share(policy, first + position(entry), figure))
-  }
 }
 
 // Whether each lane has a herd that's safe at the end of the season.
@@ -94,16 +79,6 @@ spec fn has_safe_rows<T: Lane>(safe: [Row<T>], world: World, first: Int, groups:
       safe.get(group * world.future.size + season) is some(row)
         and is_safe_row(row, world, first + group * width, season)
     }
-  }
-}
-
-proof fn viable_is_safe_at_the_end<T: Lane>(row: Row<T>, world: World, first: Int) {
-  require every herd in row { herd.wide() == world.rules().viable_herd }
-
-  claim is_safe_row(row, world, first, world.future.size - 1)
-
-  prove every k in 0..width {
-    safety.is_safe(world, first + k, world.future.size, world.rules().viable_herd)
   }
 }
 
@@ -190,10 +165,4 @@ proof fn Group.takes_shares(
 
   claim shares(world, first, entries[..start + @size], policy, figure)
     == shares(world, first, entries[..start], policy, figure) + @shares(world, policy, figure)
-
-  prove every end in 0..@size + 1 {
-    shares(world, first, entries[..start + end], policy, figure)
-      == shares(world, first, entries[..start], policy, figure)
-        + range_list(0, end).sum(k => world.share(policy, @households.get(k) else 0, figure))
-  }
 }

@@ -118,7 +118,4 @@ pub proof fn milk_fits<T: Lane>(district: District, herd: Int, milk: Int) {
   require 0 <= milk <= district.herding.milk_value
 
   claim 0 <= herd * milk <= T.max_money
-
-  scaling_keeps_order(herd, truth.herd_limit(district) + 1, milk)
-  scaling_keeps_order(milk, district.herding.milk_value, truth.herd_limit(district) + 1)
 }
