@@ -88,12 +88,12 @@ budget. So a contract that pays rarely pays more when it does.
 Each month, a family receives any payout that's due, and buys feed with payout money if that's no
 dearer than replacing the animals that would die. Some unfed animals die. The family then lives on
 milk, on the change from earlier sales, on payout money, and last by selling animals. At a season's
-end come the births, and the payout money that's left buys animals. src/herding.stet has the details.
+end come the births, and the payout money that's left buys animals. src/model.stet has the details.
 
 ## Speed
 Each SIMD lane follows one household, and the futures are shared among the cores. test/sweep.sh
 writes a study of 3,000 households and 60 contracts. On four cores with AVX-512, 5,000 futures of it
-take 0.6 s and under 5 MB. They take twice as long with AVX2, and about 13 s with `--books`.
+take 0.6 s and about 5 MB. They take twice as long with AVX2, and about 13 s with `--books`.
 
 Without `--books`, the report needs only counts, and src/counting.stet gets the same ones with less
 work:
@@ -109,23 +109,47 @@ numbers don't fit in 32-bit lanes, as with a herd above 32,767 or payouts of ove
 to a family, gets the plain version, which is 20 to 40 times slower still.
 
 ## What's proved, and what's tested
+src/model.stet says what happens to a family in a season, and src/truth.stet what each number of the
+report means. They're never built, and the code is proved against them. So to check what the command
+counts, read those two. The long arguments are in src/proofs/.
+
 Proved, for every input on which the code returns:
-- In the plain version, each household's animals and shillings are whole, never negative, and
-  reconcile every season.
-- A contract's payout depends only on the pasture readings of months that are over when it arrives,
-  and worse pasture never pays less. Scaling it to the budget reads only the contract's past payouts.
-- Each payout is put in the month in which it's due. In the plain version, by the end of any month
-  of a season, feed has cost no more than the payout money that was carried in or has arrived.
-- Over the past seasons, a contract's scaled payouts and their loading cost no more than the budget.
-  If it pays at all, one more shilling in each season would cost more.
-- A contract whose premium is above the limit is never recommended. Of the rest, none keeps more
-  herds than the one that is, and there's a recommendation just when one beats no insurance.
+- **The counts.** A herd has stayed just if it's large enough at the end of every season. A bad
+  season is unpaid just if its payout is nothing, and late just if its payout is due after its last
+  month. Each contract's counts are the sums of these over every household and future.
+- **The three ways to run agree.** The default run, `--books` and `--plain` all give those counts,
+  and the last two give the model's books.
+- **The default run's shortcuts.** A herd that's called safe stays viable under any payouts, and one
+  that's given up on doesn't end viable. Contracts are followed as one only while they've paid
+  alike.
+- **Reconciling.** In the model, each household's animals and shillings are whole, never negative,
+  and reconcile every month and season. The default run keeps no books, but its counts are those of
+  the same households.
+- **Feed waits for its payout.** Each payout comes in the month in which it's due, and changes
+  nothing before then. By the end of any month, feed has cost no more than the payouts that have
+  arrived.
+- **Payouts.** A contract's payout depends only on the pasture readings of months that are over when
+  it arrives, and worse pasture never pays less. Scaling it to the budget reads only the contract's
+  past payouts.
+- **Equal cost.** Over the past seasons, a contract's scaled payouts and their loading cost no more
+  than the budget. If it pays at all, one more shilling in each season would cost more. The futures
+  use every past season equally often, so they award just what was priced, counting payouts that are
+  still on their way at the end. All contracts meet the same seasons and luck, and the same number
+  of bad seasons.
+- **The recommendation.** A contract whose premium is above the limit is never recommended. Of the
+  rest, none keeps more herds than the one that is, and there's a recommendation just when one beats
+  no insurance. A tie goes to fewer unpaid bad seasons, and then to the first listed.
+
+The proofs start at a study that has been read, and stop at the comparison, before it's printed.
 
 Only tested:
-- The lanes give exactly the plain version's numbers, after every season. So the rules on
-  reconciling and on feed are only tested for the lanes. A run with `--books` or `--plain` also
-  checks that each future's totals reconcile. Any other run keeps no totals, and can't.
-- The counts are the plain version's, though herds that are safe or can't recover aren't followed.
-- The futures use every past season equally often, and all contracts meet the same seasons and luck.
-- The rates of births, deaths and sales, the counts of herds and bad seasons, and how ties are broken.
-- Reading the files, and printing the report and the recommended contract's name.
+- That a run ends without a panic. The lanes are tested to return whenever the plain version does.
+- That the model's births, deaths and sales are the ones that this page describes.
+- That the luck is fair and differs between households and seasons, and that a block of seasons
+  follows history. The model takes its luck from the same hash as the code.
+- That a season's index is the mean of the watched months, and the payout a straight line between
+  the trigger and the exit.
+- Reading the files and the options, and printing the report and the recommended contract's name.
+
+Checked as it runs: with `--books` or `--plain`, that each future's totals reconcile. That's also
+proved.
