@@ -77,3 +77,28 @@ test "a family's own grazing can fail while the satellite sees no drought" {
   expect ledger.is_bad
   expect ledger.closing.herd == 75
 }
+
+// Unlike the goats' own, these rates don't divide evenly. On pasture of 45, the risk is just 5%.
+fn with_uneven_rates() -> Herding {
+  Herding { ..with_no_needs(), hunger_line: 60, bare_death_percent: 20, bad_season_percent: 15 }
+}
+
+test "three months of 5% make a bad season of 15%" {
+  expect live(with_uneven_rates(), 100, [45, 45, 45], [0, 0, 0]).is_bad
+  expect not live(with_uneven_rates(), 100, [45, 45, 46], [0, 0, 0]).is_bad
+}
+
+test "at a risk of 5%, feed is worth a twentieth of an animal" {
+  expect live(Herding { ..with_uneven_rates(), restock_price: 2000 }, 10, [45], [1000]).total.feed
+    == 1000
+  expect live(Herding { ..with_uneven_rates(), restock_price: 1999 }, 10, [45], [1000]).total.feed
+    == 0
+}
+
+test "on no pasture, the designer's share of a herd dies" {
+  hardy = Herding { ..with_no_needs(), hunger_line: 94, bare_death_percent: 1 }
+  expect 99 <= live(hardy, 10_000, [0], [0]).total.died <= 100
+
+  frail = Herding { ..with_no_needs(), hunger_line: 65, bare_death_percent: 100 }
+  expect live(frail, 10_000, [0], [0]).total.died == 10_000
+}
