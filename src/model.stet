@@ -38,8 +38,21 @@ pub spec fn risk_per_point(rules: Herding) -> Chance {
   rules.bare_death_percent * certain / 100 / rules.hunger_line
 }
 
+// An unfed animal's monthly risk is exactly this many percent, over the hunger line.
+pub spec fn exact_risk(rules: Herding, month: Month, offset: Offset) -> Int {
+  claim 0 <= result <= 100 * rules.hunger_line
+
+  hunger(rules, month, offset) * rules.bare_death_percent
+}
+
+// Only the deaths need it as a chance, which is off by less than one in `certain`.
 pub spec fn risk(rules: Herding, month: Month, offset: Offset) -> Chance {
-  hunger(rules, month, offset) * risk_per_point(rules)
+  spec whole = 100 * rules.hunger_line
+  claim (result - 1) * whole < exact_risk(rules, month, offset) * certain < (result + 1) * whole
+
+  (hunger(rules, month, offset) * (rules.bare_death_percent * certain / 100)).ceil_div(
+    rules.hunger_line
+  )
 }
 
 pub spec fn milk(rules: Herding, month: Month, offset: Offset) -> Shillings {
@@ -49,11 +62,11 @@ pub spec fn milk(rules: Herding, month: Month, offset: Offset) -> Shillings {
 }
 
 pub spec fn conditions(rules: Herding, month: Month, offset: Offset, roll: Roll) -> Conditions {
-  own_risk = risk(rules, month, offset)
   Conditions {
-    risk: own_risk,
+    risk: risk(rules, month, offset),
     roll,
-    is_worth_feeding: own_risk * rules.restock_price >= month.fodder_cost * certain,
+    is_worth_feeding: exact_risk(rules, month, offset) * rules.restock_price
+      >= month.fodder_cost * 100 * rules.hunger_line,
     fodder_cost: month.fodder_cost,
     living_cost: rules.living_cost,
     milk: milk(rules, month, offset),
@@ -63,7 +76,8 @@ pub spec fn conditions(rules: Herding, month: Month, offset: Offset, roll: Roll)
 
 // A season is bad for a family if its monthly risks add up to the scheme's share of a herd.
 pub spec fn is_bad(rules: Herding, season: Season, offset: Offset) -> Bool {
-  season.months.sum(month => risk(rules, month, offset)) >= rules.bad_season_percent * certain / 100
+  season.months.sum(month => exact_risk(rules, month, offset))
+    >= rules.bad_season_percent * rules.hunger_line
 }
 
 pub spec fn ending(rules: Herding, was_bad: Bool, roll: Roll) -> Ending {
