@@ -6,7 +6,7 @@ SPEC.md is a brief, so these were decided here. The owner may want them otherwis
 - **How can contracts cost the same, and one still be above the premium limit?** The limit is on the premium for one animal. The budget is for one household, and buys less cover of a dearer contract.
 - **Who pays the premium?** The scheme does. It never comes out of a family's money.
 - **What does "stay large enough" mean?** Large enough at the end of every season. A herd that falls short and recovers hasn't stayed.
-- **What is a bad season?** One in which a family's own grazing would kill a set share of an unfed herd. It doesn't depend on the contract, so all contracts face the same bad seasons.
+- **What is a bad season?** One in which the monthly risks of an unfed animal, on the family's own grazing, add up to a set percentage. It doesn't depend on the contract, so all contracts face the same bad seasons.
 - **How do herds behave?** The brief gives no rates, so the designer supplies them all.
 
 ## Rules that must always hold
@@ -25,6 +25,7 @@ SPEC.md is a brief, so these were decided here. The owner may want them otherwis
 - A contract that watches more months than a season has watches the whole season.
 - A payout that's still on its way when a future ends is never received, so a slow contract's books show less than it cost.
 - A block of seasons can start at any past season, and wraps around from the last to the first.
+- A season whose risks add up to just `bad_season_percent` is bad, and feed that just breaks even is bought. Neither is rounded. A chance of a death or a birth is rounded to a 65,536th.
 - A fed animal can't die that month, and drought is the only cause of death. `birth_percent` is therefore net of other deaths.
 - A family that has nothing left goes without, and owes nothing. Milk beyond its needs isn't saved.
 - A herd may start above `largest_herd`. It can't grow until it's below.

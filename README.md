@@ -18,14 +18,14 @@ nothing.
     premium limit, KSh an animal a season      200
 
     contract           premium  herds stayed  share  at end  bad, unpaid  bad, late
-    early                  150       165,666  82.2%   85.0%       50,198          0
-    worst only              32       164,824  81.8%   84.1%      285,777          0
-    generous               277       160,456  79.6%   82.6%       35,771          0  above the limit
-    early but slow         150       159,200  79.0%   82.0%       50,198    268,416
-    first month            110       155,699  77.2%   80.1%       43,626          0
-    season's end           217       146,322  72.6%   77.7%       56,792    537,494  above the limit
-    cash every season      158       142,910  70.9%   75.0%            0          0
-    no insurance             0       133,381  66.2%   68.2%      594,286          0
+    early                  150       165,467  82.1%   85.0%       50,198          0
+    worst only              32       164,593  81.6%   84.0%      285,777          0
+    generous               277       160,197  79.5%   82.4%       35,771          0  above the limit
+    early but slow         150       158,958  78.8%   81.9%       50,198    268,416
+    first month            110       155,428  77.1%   79.9%       43,626          0
+    season's end           217       146,039  72.4%   77.6%       56,792    537,494  above the limit
+    cash every season      158       142,617  70.7%   74.8%            0          0
+    no insurance             0       133,089  66.0%   68.1%      594,286          0
 
     Recommended: early
 

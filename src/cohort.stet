@@ -87,7 +87,7 @@ inline fn Drought.new(
   (hunger, rolls) = (land.hunger(rules, month), land.death_rolls(at))
   (cost, highest) = (rules.living_cost, T.from_int(T.max_money))
   drought = Drought {
-    risk: rows.filled_by(k => hunger[k].times(rules.risk_per_point)),
+    risk: rows.filled_by(k => terms.death_risk(hunger[k], rules.risk_per_point, rules.risk_excess)),
     rolls,
     floors: rows.filled_by(k => if hunger[k] >= month.feeding_points { cost } else { highest }),
     fodder: month.fodder,
@@ -96,7 +96,7 @@ inline fn Drought.new(
   proof { now.place.meets(at, month) }
 
   prove every k in 0..width { drought.is_like(k, now.place.conditions(k, at), now.cost()) } by {
-    scaling_keeps_order(hunger[k].wide(), rules.hunger_line.wide(), rules.risk_per_point.wide())
+    terms.risk_is_exact(now.world().rules(), hunger[k].wide())
   }
 
   drought

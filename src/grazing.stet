@@ -123,8 +123,8 @@ pub inline fn Grazing.total_hunger(self, rules: Rules<T>, months: [MonthTerms<T>
     risk_follows_hunger(@place, k, months.size)
     terms.use_threshold(
       rules.bad_points.wide(),
-      model.risk_per_point(world.rules()),
-      world.rules().bad_season_percent * luck.certain / 100,
+      world.rules().bare_death_percent,
+      world.rules().bad_season_percent * world.rules().hunger_line,
       max_season_months * world.rules().hunger_line,
       total[k].wide(),
     )

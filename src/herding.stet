@@ -25,25 +25,27 @@ pub data Herding {
 
 pub fn chance_of(percent: Percent) -> Chance { percent * certain / 100 }
 
-// Each point of pasture below the hunger line adds this much to an unfed animal's monthly risk.
-pub fn Herding.risk_per_point(self) -> Chance { chance_of(@bare_death_percent) / @hunger_line }
-
 fn own_pasture(month: Month, offset: Offset) -> Size { max(month.pasture + offset, 0) }
 
-fn Herding.death_risk(self, pasture: Size) -> Chance {
-  max(@hunger_line - pasture, 0) * @risk_per_point()
+// How many points the pasture is below the hunger line.
+fn Herding.hunger(self, pasture: Size) -> Percent { max(@hunger_line - pasture, 0) }
+
+// An unfed animal's monthly risk is `hunger * bare_death_percent / hunger_line` percent. Only this
+// rounds it. The two decisions below are exact, since round rates often tie.
+fn Herding.death_risk(self, hunger: Percent) -> Chance {
+  (hunger * chance_of(@bare_death_percent)).ceil_div(@hunger_line)
 }
 
 fn Herding.is_bad(self, season: Season, offset: Offset) -> Bool {
   claim result == model.is_bad(self, season, offset)
 
-  season.months.sum(month => @death_risk(own_pasture(month, offset)))
-    >= chance_of(@bad_season_percent)
+  season.months.sum(month => @hunger(own_pasture(month, offset)) * @bare_death_percent)
+    >= @bad_season_percent * @hunger_line
 }
 
 // A family feeds its animals only if that costs no more than replacing those that would die.
-fn Herding.is_worth_feeding(self, risk: Chance, fodder_cost: Price) -> Bool {
-  risk * @restock_price >= fodder_cost * certain
+fn Herding.is_worth_feeding(self, hunger: Percent, fodder_cost: Price) -> Bool {
+  hunger * @bare_death_percent * @restock_price >= fodder_cost * 100 * @hunger_line
 }
 
 // One month of a family's books.
@@ -75,15 +77,15 @@ fn Herding.live_month(
     == Life { means: means_of(opening) }.after_month(arrived, conditions)
 
   pasture = own_pasture(month, offset)
-  risk = @death_risk(pasture)
+  hunger = @hunger(pasture)
   var herd = opening.herd, fund = opening.fund + arrived, savings = opening.savings
 
   // Fed animals are safe for the month.
-  to_feed = if @is_worth_feeding(risk, month.fodder_cost) { herd } else { 0 }
+  to_feed = if @is_worth_feeding(hunger, month.fodder_cost) { herd } else { 0 }
   fed = min(to_feed, fund / month.fodder_cost)
   feed = fed * month.fodder_cost
   fund -= feed
-  died = count_struck(herd - fed, risk, roll)
+  died = count_struck(herd - fed, @death_risk(hunger), roll)
   herd -= died
   spec fed_and_hungry = means_of(opening).paid(arrived).after_drought(conditions)
   prove fed_and_hungry == model.Means { herd, fund, savings }

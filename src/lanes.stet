@@ -15,6 +15,7 @@ import ./outcomes { Outcome }
 import ./plain { District }
 import ./pricing { Policy }
 import ./rows { Lane, WideDivisor, max_herd, max_total }
+import ./terms
 import ./truth { Figure, World, figure_of }
 import ./units { Animals, Pasture }
 
@@ -119,10 +120,12 @@ fn fits_in_lanes(district: District, future: [Draw], arrivals: [List<Size>]) -> 
 data Rates {
   local_spread: Pasture,
   hunger_line: i32,
+  bare_death_percent: i32,
   risk_per_point: i32,
+  risk_excess: i32,
   milk_value: u32,
   living_cost: i32,
-  bad_risk: i32,
+  bad_risk: i32,  // A season is bad if its exact risks add up to this.
   birth_chance: i32,
   largest_herd: i32,
   viable_herd: i32,
@@ -135,10 +138,12 @@ fn Rates.new(rules: Herding) -> Rates {
   Rates {
     local_spread: rules.local_spread,
     hunger_line: i32(rules.hunger_line),
-    risk_per_point: i32(rules.risk_per_point()),
+    bare_death_percent: i32(rules.bare_death_percent),
+    risk_per_point: i32(terms.risk_per_point(rules)),
+    risk_excess: i32(terms.risk_excess(rules)),
     milk_value: u32(rules.milk_value),
     living_cost: i32(rules.living_cost),
-    bad_risk: i32(chance_of(rules.bad_season_percent)),
+    bad_risk: i32(rules.bad_season_percent * rules.hunger_line),
     birth_chance: i32(chance_of(rules.birth_percent)),
     largest_herd: i32(rules.largest_herd),
     viable_herd: i32(rules.viable_herd),
@@ -148,7 +153,7 @@ fn Rates.new(rules: Herding) -> Rates {
 
 data MonthPlan {
   pasture: i32,
-  feeding_risk: i32,  // Feed is worth buying from this risk up.
+  feeding_risk: i32,  // Feed is worth buying from this exact risk up.
   fodder: WideDivisor,
   sale: WideDivisor,
 }
@@ -156,7 +161,7 @@ data MonthPlan {
 fn MonthPlan.new(month: Month, rules: Herding) -> MonthPlan {
   claim result.is_for(month, rules)
 
-  break_even = (month.fodder_cost * certain).ceil_div(rules.restock_price)
+  break_even = (month.fodder_cost * 100 * rules.hunger_line).ceil_div(rules.restock_price)
   MonthPlan {
     pasture: i32(month.pasture),
     feeding_risk: i32(min(break_even, certain + 1)),  // No risk is above `certain`.
@@ -317,9 +322,14 @@ inline fn Land.new(season_key: u32, first: u32, spread: Pasture, now: ProofOnly<
   Land { keys, offsets }
 }
 
-data Weather { risk: Row, milk: Row, has_risk: Bool }
+data Weather {
+  exact_risk: Row,  // This is in percent, times the hunger line,
+  risk: Row,        // and this is a chance.
+  milk: Row,
+  has_risk: Bool,
+}
 
-// Also adds the month's risks to the season's.
+// Also adds the month's exact risks to the season's.
 inline fn Land.weather(
   self,
   rates: Rates,
@@ -330,22 +340,28 @@ inline fn Land.weather(
   proved require now.is_month(rates, month, self) and now.have_risked(season_risk)
   claim result.is_for(now) and now.at(now.season, now.month + 1).have_risked(season_risk)
 
-  var risk = zeros, milk = zeros, any_risk: i32 = 0
+  var exact_risk = zeros, risk = zeros, milk = zeros, any_risk: i32 = 0
   for k in 0..width {
     invariant every j in 0..k {
-      risk[j] == now.risk(j) and milk[j] == now.milk(j) and (any_risk != 0 or risk[j] == 0)
+      exact_risk[j] == now.exact_risk(j)
+        and risk[j] == now.risk(j)
+        and milk[j] == now.milk(j)
+        and (any_risk != 0 or exact_risk[j] == 0)
     }
 
     pasture = max(month.pasture +% @offsets[k], 0)
-    risk[k] = max(rates.hunger_line -% pasture, 0) *% rates.risk_per_point
+    hunger = max(rates.hunger_line -% pasture, 0)
+    exact_risk[k] = hunger *% rates.bare_death_percent
+    risk[k] = terms.death_risk(hunger, rates.risk_per_point, rates.risk_excess)
     milk[k] = i32.wrap(rates.milk_value *% u32.wrap(min(pasture, 100)) / 100)
+    proof terms.risk_is_exact(now.world.rules(), hunger)
     prove risk[k] == now.risk(k) and milk[k] == now.milk(k)
     proof now.world.risk_adds_up(now.first + k, now.season, now.month)
-    season_risk[k] = season_risk[k] +% risk[k]
-    any_risk |= risk[k]
+    season_risk[k] = season_risk[k] +% exact_risk[k]
+    any_risk |= exact_risk[k]
   }
 
-  Weather { risk, milk, has_risk: any_risk != 0 }
+  Weather { exact_risk, risk, milk, has_risk: any_risk != 0 }
 }
 
 inline fn receive_all(edit groups: [Group], arrivals: [i32], now: ProofOnly<Stages>) {
@@ -388,7 +404,7 @@ inline fn live_month(
         other.is_at(now.of(p), if p < policy { :fed } else { :paid })
       }
 
-      group.face_drought(month, weather.risk, rolls, proof_only(now.of(policy)))
+      group.face_drought(month, weather, rolls, proof_only(now.of(policy)))
     }
   } else {
     prove every p, group in groups { group.is_at(now.of(p), :fed) } by {
@@ -450,15 +466,15 @@ inline fn Group.receive(edit self, amount: i32, stage: ProofOnly<Stage>) {
 inline fn Group.face_drought(
   edit self,
   month: MonthPlan,
-  risk: Row,
+  weather: Weather,
   rolls: Row,
   stage: ProofOnly<Stage>,
 ) {
   proved require stage.is_month() and @is_at(stage, :paid)
   proved require every k in 0..width {
-    stage.conditions(k).risk == risk[k]
+    stage.conditions(k).risk == weather.risk[k]
       and stage.conditions(k).roll == rolls[k]
-      and stage.conditions(k).is_worth_feeding == (risk[k] >= month.feeding_risk)
+      and stage.conditions(k).is_worth_feeding == (weather.exact_risk[k] >= month.feeding_risk)
       and stage.conditions(k).fodder_cost == i32.price_of(month.fodder)
   }
 
@@ -471,15 +487,15 @@ inline fn Group.face_drought(
 
     proof stage.month_fits(k)
     herd = @herd[k]
-    (fed, cost) =
-      @fund[k].afford(month.fodder, if risk[k] >= month.feeding_risk { herd } else { 0 })
-    died = (herd -% fed).struck(risk[k], rolls[k])
+    to_feed = if weather.exact_risk[k] >= month.feeding_risk { herd } else { 0 }
+    (fed, cost) = @fund[k].afford(month.fodder, to_feed)
+    died = (herd -% fed).struck(weather.risk[k], rolls[k])
     @herd[k] = herd -% died
     @fund[k] = @fund[k] -% cost
     @died[k] = @died[k] +% died
     @feed[k] = @feed[k] +% cost
     prove fed == stage.life(:paid, k).means.fed(stage.conditions(k))
-    prove died == model.struck(herd - fed, risk[k], rolls[k])
+    prove died == model.struck(herd - fed, weather.risk[k], rolls[k])
     prove @shows(k, stage.life(:fed, k))
   }
 }

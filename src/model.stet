@@ -32,12 +32,6 @@ pub spec fn hunger(rules: Herding, month: Month, offset: Offset) -> Int {
   max(rules.hunger_line - max(month.pasture + offset, 0), 0)
 }
 
-pub spec fn risk_per_point(rules: Herding) -> Chance {
-  claim rules.hunger_line * result <= certain
-
-  rules.bare_death_percent * certain / 100 / rules.hunger_line
-}
-
 // An unfed animal's monthly risk is exactly this many percent, over the hunger line.
 pub spec fn exact_risk(rules: Herding, month: Month, offset: Offset) -> Int {
   claim 0 <= result <= 100 * rules.hunger_line

@@ -148,7 +148,8 @@ inline fn Line.undo_living(
 
 // The largest unfed herd that leaves the line's herd has `(herd * risk + roll) / (1 - risk)` more
 // animals. That's at most `(herd + 1) * odds + roll`, where the odds are `risk / (1 - risk)`.
-// They're also `risk + risk * odds`, which turns a rough bound on them into a close one.
+// They're also `risk + risk * odds`, which turns a rough bound on them into a close one. The risk
+// is itself rounded up here.
 inline fn Line.undo_deaths(
   edit self,
   rules: Rules<T>,
@@ -193,6 +194,7 @@ inline fn Line.undo_deaths(
       scaling_keeps_order(odds.wide(), certain * 3 / 4, herd.wide() + 1)
     }
 
+    proof odds_cover_less_risk(odds.wide(), risk.wide(), place.conditions(k, at).risk)
     before = min(herd.plus(spare), rules.out_of_reach)
     @herd[k] = if hunger[k] > points { rules.out_of_reach } else { before }
     proof line_before_deaths(

@@ -4,8 +4,7 @@ part proofs/terms
 import ./futures { Draw }
 import ./herding { Herding, chance_of }
 import ./history { Month, max_season_months }
-import ./luck { certain }
-import ./model
+import ./luck { Chance, certain }
 import ./plain { District }
 import ./rows { Lane, max_herd, max_narrow, max_total }
 import ./truth { World }
@@ -14,7 +13,8 @@ import ./units { Pasture, Price }
 pub data Rules<T: Lane> {
   local_spread: Pasture,
   hunger_line: T,
-  risk_per_point: T,
+  risk_per_point: T,  // Each point of hunger adds this much to the risk,
+  risk_excess: T,     // less this chance of one.
   bad_points: T,      // A season is bad if its months are this far below the hunger line in all.
   milk_per_point: T,  // Each point of pasture gives this many shillings of milk,
   milk_remainder: T,  // and this chance of another.
@@ -26,6 +26,17 @@ pub data Rules<T: Lane> {
   out_of_reach: T,  // No herd is ever this large.
   viable_herd: T,
   restock: T.Divisor,
+}
+
+// What a point of hunger adds to an unfed animal's monthly risk, rounded up.
+pub fn risk_per_point(rules: Herding) -> Chance {
+  chance_of(rules.bare_death_percent).ceil_div(rules.hunger_line)
+}
+
+// How much that was rounded up by, in parts of `certain`.
+pub fn risk_excess(rules: Herding) -> Chance {
+  excess = risk_per_point(rules) * rules.hunger_line - chance_of(rules.bare_death_percent)
+  (excess * certain).ceil_div(rules.hunger_line)
 }
 
 // The fewest points whose worth reaches the goal, or more than `most` if that many fall short.
@@ -44,13 +55,14 @@ pub fn Rules.new(district: District) -> Rules<T> {
 
   rules = district.herding
   births = chance_of(rules.birth_percent)
-  per_point = rules.risk_per_point()
   most_points = max_season_months * rules.hunger_line
-  bad_points = threshold(per_point, chance_of(rules.bad_season_percent), most_points)
+  bad_points =
+    threshold(rules.bare_death_percent, rules.bad_season_percent * rules.hunger_line, most_points)
   Rules {
     local_spread: rules.local_spread,
     hunger_line: T.from_int(rules.hunger_line),
-    risk_per_point: T.from_int(per_point),
+    risk_per_point: T.from_int(risk_per_point(rules)),
+    risk_excess: T.from_int(risk_excess(rules)),
     bad_points: T.from_int(bad_points),
     milk_per_point: T.from_int(rules.milk_value / 100),
     milk_remainder: T.from_int((rules.milk_value % 100 * certain).ceil_div(100)),
@@ -63,6 +75,11 @@ pub fn Rules.new(district: District) -> Rules<T> {
     viable_herd: T.from_int(rules.viable_herd),
     restock: T.divisor(rules.restock_price),
   }
+}
+
+// An unfed animal's monthly risk, this many points below the hunger line.
+pub inline fn death_risk<T: Lane>(points: T, per_point: T, excess: T) -> T {
+  points.times(per_point).minus(points.share(excess))
 }
 
 pub data MonthTerms<T: Lane> {
@@ -80,9 +97,13 @@ pub fn MonthTerms.new(month: Month, rules: Herding) -> MonthTerms<T> {
   claim result.source == month
   claim if month_fits<T>(month, rules) { result.are_for(rules) }
 
-  per_point = rules.risk_per_point()
-  loss_per_point = per_point * rules.restock_price
-  feeding_points = threshold(loss_per_point, month.fodder_cost * certain, rules.hunger_line)
+  feeding_points = threshold(
+    rules.bare_death_percent * rules.restock_price,
+    month.fodder_cost * 100 * rules.hunger_line,
+    rules.hunger_line,
+  )
+
+  per_point = risk_per_point(rules)
   most_points = max(rules.hunger_line - max(month.pasture - rules.local_spread, 0), 0)
   bearable_points = min(certain / 3 / max(per_point, 1), most_points)
   odds_per_point = (per_point * certain).ceil_div(certain - per_point * bearable_points)
@@ -181,7 +202,7 @@ pub fn fits_narrow(district: District, future: [Draw]) -> Bool {
   limit = herd_limit(district)
   limit <= max_herd
     and (limit + 1) * rules.milk_value <= max_narrow
-    and rules.hunger_line * rules.risk_per_point() < certain
+    and rules.hunger_line * risk_per_point(rules) < certain
     and chance_of(rules.birth_percent) < certain
     and max(rules.restock_price, rules.living_cost) <= max_narrow
     and future.all(draw => district.history[draw.season].months.all(month => {

@@ -42,7 +42,7 @@ proof fn risk_follows_hunger(place: Place, k: Int, month: Int) {
   require 0 <= k < width, 0 <= month <= place.world.months(place.season)
 
   claim place.world.risk_before(place.households[k], place.season, month)
-    == hunger_before(place, k, month) * model.risk_per_point(place.world.rules())
+    == hunger_before(place, k, month) * place.world.rules().bare_death_percent
 
   if month > 0 {
     risk_follows_hunger(place, k, month - 1)
@@ -86,7 +86,7 @@ pub spec fn Place.has_living<T: Lane>(self, month: Int, milk: Row<T>, sale: T.Di
 pub spec fn Place.has_hunger<T: Lane>(self, month: Int, hunger: Row<T>, rolls: Row<T>) -> Bool {
   every k in 0..width {
     hunger[k].wide() >= 0
-      and @conditions(k, month).risk == hunger[k].wide() * model.risk_per_point(@world.rules())
+      and @conditions(k, month).risk <= hunger[k].wide() * terms.risk_per_point(@world.rules())
       and @conditions(k, month).roll == rolls[k].wide()
   }
 }
@@ -100,7 +100,8 @@ pub proof fn Place.meets<T: Lane>(self, at: Int, month: MonthTerms<T>) {
   claim rules.living_cost + T.price_of(month.sale) <= T.max_money
   claim every k in 0..width {
     own = @conditions(k, at)
-    own.risk == @hunger(k, month.source) * model.risk_per_point(rules)
+    own.risk == model.risk(rules, month.source, @offset(k))
+      and own.risk <= @hunger(k, month.source) * terms.risk_per_point(rules)
       and own.roll == @world.luck(@households[k], @season).death_rolls[at]
       and own.is_worth_feeding == (@hunger(k, month.source) >= month.feeding_points.wide())
       and own.fodder_cost == T.price_of(month.fodder)
@@ -109,10 +110,11 @@ pub proof fn Place.meets<T: Lane>(self, at: Int, month: MonthTerms<T>) {
       and own.sale_price == T.price_of(month.sale)
       and (month.is_lean or (own.risk == 0 and not own.is_worth_feeding))
   } by {
+    terms.risk_is_exact(rules, @hunger(k, month.source))
     terms.use_threshold(
       month.feeding_points.wide(),
-      model.risk_per_point(rules) * rules.restock_price,
-      month.source.fodder_cost * luck.certain,
+      rules.bare_death_percent * rules.restock_price,
+      month.source.fodder_cost * 100 * rules.hunger_line,
       rules.hunger_line,
       @hunger(k, month.source),
     )

@@ -138,8 +138,10 @@ spec fn MonthPlan.is_for(self, month: Month, rules: Herding) -> Bool {
   @pasture == month.pasture
     and i32.price_of(@fodder) == month.fodder_cost
     and i32.price_of(@sale) == month.sale_price
-    and @feeding_risk
-      == min((month.fodder_cost * certain).ceil_div(rules.restock_price), certain + 1)
+    and @feeding_risk == min(
+      (month.fodder_cost * 100 * rules.hunger_line).ceil_div(rules.restock_price),
+      certain + 1,
+    )
 }
 
 spec fn Timing.is_for(self, world: World, policy: Policy, season: Int) -> Bool {
@@ -235,6 +237,14 @@ spec fn Stages.have_risked(self, season_risk: Row) -> Bool {
     and every k, risk in season_risk { risk == @world.risk_before(@first + k, @season, @month) }
 }
 
+spec fn Stages.exact_risk(self, k: Int) -> Int {
+  model.exact_risk(
+    @world.rules(),
+    @world.month(@season, @month),
+    @world.offset(@first + k, @season),
+  )
+}
+
 spec fn Stages.risk(self, k: Int) -> Int {
   model.risk(@world.rules(), @world.month(@season, @month), @world.offset(@first + k, @season))
 }
@@ -246,10 +256,12 @@ spec fn Stages.milk(self, k: Int) -> Int {
 spec fn Rates.are_for(self, rules: Herding) -> Bool {
   @local_spread == rules.local_spread
     and @hunger_line == rules.hunger_line
-    and @risk_per_point == model.risk_per_point(rules)
+    and @bare_death_percent == rules.bare_death_percent
+    and @risk_per_point == terms.risk_per_point(rules)
+    and @risk_excess == terms.risk_excess(rules)
     and @milk_value == rules.milk_value
     and @living_cost == rules.living_cost
-    and @bad_risk == rules.bad_season_percent * certain / 100
+    and @bad_risk == rules.bad_season_percent * rules.hunger_line
     and @birth_chance == rules.birth_percent * certain / 100
     and @largest_herd == rules.largest_herd
     and @viable_herd == rules.viable_herd
@@ -265,7 +277,10 @@ spec fn Land.is_for(self, world: World, first: Int, season: Int) -> Bool {
 
 spec fn Weather.is_for(self, now: Stages) -> Bool {
   every k in 0..width {
-    @risk[k] == now.risk(k) and @milk[k] == now.milk(k) and (@has_risk or @risk[k] == 0)
+    @exact_risk[k] == now.exact_risk(k)
+      and @risk[k] == now.risk(k)
+      and @milk[k] == now.milk(k)
+      and (@has_risk or @exact_risk[k] == 0)
   }
 }
 
@@ -277,13 +292,13 @@ proof fn Stages.meet(self, rates: Rates, month: MonthPlan, land: Land, weather: 
     own = @world.conditions(@first + k, @season, @month)
     own.risk == weather.risk[k]
       and own.roll == luck.death_roll(land.keys[k], @month)
-      and own.is_worth_feeding == (own.risk >= month.feeding_risk)
+      and own.is_worth_feeding == (weather.exact_risk[k] >= month.feeding_risk)
       and own.fodder_cost == i32.price_of(month.fodder)
       and own.living_cost == rates.living_cost
       and own.milk == weather.milk[k]
       and own.milk <= rates.milk_value
       and own.sale_price == i32.price_of(month.sale)
-      and month.feeding_risk > 0
+      and (weather.has_risk or (own.risk == 0 and not own.is_worth_feeding))
   }
 }
 

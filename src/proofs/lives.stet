@@ -102,7 +102,7 @@ pub spec fn World.risk_before(self, household: Int, season: Int, month: Int) -> 
   require 0 <= month <= @months(season)
 
   @season(season).months[..month]
-    .sum(each_one => model.risk(@rules(), each_one, @offset(household, season)))
+    .sum(each_one => model.exact_risk(@rules(), each_one, @offset(household, season)))
 }
 
 pub proof fn World.risk_adds_up(self, household: Int, season: Int, month: Int) {
@@ -111,13 +111,13 @@ pub proof fn World.risk_adds_up(self, household: Int, season: Int, month: Int) {
   claim 0 <= @risk_before(household, season, month) <= month * luck.certain
   claim @risk_before(household, season, month + 1)
     == @risk_before(household, season, month)
-      + model.risk(@rules(), @month(season, month), @offset(household, season))
+      + model.exact_risk(@rules(), @month(season, month), @offset(household, season))
 }
 
 pub proof fn World.risks_make_it_bad(self, household: Int, season: Int) {
   claim @is_bad(household, season)
     == (@risk_before(household, season, @months(season))
-      >= @rules().bad_season_percent * luck.certain / 100)
+      >= @rules().bad_season_percent * @rules().hunger_line)
 }
 
 // A product reaches a goal just when one factor reaches the goal over the other, rounded up.

@@ -152,6 +152,12 @@ proof fn odds_are_enough(points: Int, per_point: Int, bearable: Int, odds_per_po
   prove odds * certain >= risk * certain + risk * rough
 }
 
+proof fn odds_cover_less_risk(odds: Int, risk: Int, less: Int) {
+  require odds >= 0, odds * (certain - risk) >= risk * certain
+
+  claim if less <= risk { odds * (certain - less) >= less * certain }
+}
+
 proof fn drought_keeps_above(means: Means, month: Conditions, herd: Int, savings: Int, odds: Int) {
   spec spare = model.struck(herd + 1, odds, month.roll)
 

@@ -13,7 +13,7 @@ pub spec fn rules_fit<T: Lane>(district: District) -> Bool {
   (rules, limit) = (district.herding, truth.herd_limit(district))
   limit <= max_herd
     and (limit + 1) * rules.milk_value <= T.max_money
-    and rules.hunger_line * model.risk_per_point(rules) <= T.max_money + 1
+    and rules.hunger_line * risk_per_point(rules) <= T.max_money + 1
     and max(rules.restock_price, rules.living_cost) <= T.max_money
 }
 
@@ -29,11 +29,12 @@ pub spec fn Rules.are_for(self, district: District) -> Bool {
   rules_fit<T>(district)
     and @local_spread == rules.local_spread
     and @hunger_line.wide() == rules.hunger_line
-    and @risk_per_point.wide() == model.risk_per_point(rules)
+    and @risk_per_point.wide() == risk_per_point(rules)
+    and @risk_excess.wide() == risk_excess(rules)
     and is_threshold(
       @bad_points.wide(),
-      model.risk_per_point(rules),
-      rules.bad_season_percent * certain / 100,
+      rules.bare_death_percent,
+      rules.bad_season_percent * rules.hunger_line,
       max_season_months * rules.hunger_line,
     )
     and @milk_per_point.wide() == rules.milk_value / 100
@@ -46,6 +47,30 @@ pub spec fn Rules.are_for(self, district: District) -> Bool {
     and @out_of_reach.wide() == truth.herd_limit(district) + 1
     and @viable_herd.wide() == rules.viable_herd
     and T.price_of(@restock) == rules.restock_price
+}
+
+// What `death_risk` works out is the model's risk.
+pub proof fn risk_is_exact(rules: Herding, points: Int) {
+  require 0 <= points <= rules.hunger_line
+
+  spec most = points * risk_per_point(rules)
+  spec risk = (points * chance_of(rules.bare_death_percent)).ceil_div(rules.hunger_line)
+  claim most - points * risk_excess(rules) / certain == risk
+  claim 0 <= risk <= most <= rules.hunger_line * risk_per_point(rules) <= certain + 100
+  claim risk_excess(rules) < certain
+
+  (line, bare) = (rules.hunger_line, chance_of(rules.bare_death_percent))
+  excess_is_exact(points, risk_per_point(rules) * line - bare, line)
+  prove most - points * (risk_per_point(rules) * line - bare) / line == risk by { cases line }
+}
+
+// Rounding the excess up to a chance adds less than one part in `line`.
+proof fn excess_is_exact(points: Int, excess: Int, line: Int) {
+  require 0 <= excess < line <= 100, 0 <= points <= line
+
+  claim points * (excess * certain).ceil_div(line) / certain == points * excess / line by {
+    cases line
+  }
 }
 
 // Whether, for up to `most` points, their worth reaches the goal just when they reach `least`.
@@ -64,14 +89,14 @@ pub proof fn use_threshold(least: Int, per_point: Int, goal: Int, most: Int, poi
 pub spec fn MonthTerms.are_for(self, rules: Herding) -> Bool {
   opaque
 
-  (per_point, bearable) = (model.risk_per_point(rules), Int(@bearable_points.wide()))
+  (per_point, bearable) = (risk_per_point(rules), Int(@bearable_points.wide()))
   month_fits<T>(@source, rules)
     and @pasture.wide() == @source.pasture
     and (@is_lean or @source.pasture - rules.local_spread >= rules.hunger_line)
     and is_threshold(
       @feeding_points.wide(),
-      per_point * rules.restock_price,
-      @source.fodder_cost * certain,
+      rules.bare_death_percent * rules.restock_price,
+      @source.fodder_cost * 100 * rules.hunger_line,
       rules.hunger_line,
     )
     and 0 <= bearable <= 100
