@@ -1,0 +1,34 @@
+import ./plain
+import ./samples { any_district, any_future, any_policy }
+
+// This stands for a million futures, each with a million times the households.
+const doublings = 40
+
+test "the books add up exactly, however large the study" {
+  district = any_district(1_000_000, 10_000_000)
+  one = plain.run_future(district, [any_policy(district, 10_000_000)], any_future(district, 3))[0]
+  var sum = one
+  for _ in 0..doublings { sum = sum.plus(sum) }
+
+  expect sum.herds == one.herds << doublings
+  expect figures(sum) == figures(one).map(figure => figure << doublings)
+}
+
+fn figures(outcome: Outcome) -> List<i128> {
+  Books { opening, flows, closing } = outcome.books else panic("the plain version keeps the books")
+  [
+    opening.herd,
+    flows.born,
+    flows.bought,
+    flows.died,
+    flows.sold,
+    closing.herd,
+    flows.payouts,
+    flows.sales,
+    flows.feed,
+    flows.food,
+    flows.restocking,
+    closing.fund,
+    closing.savings,
+  ]
+}
