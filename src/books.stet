@@ -23,10 +23,6 @@ pub data Flows {
   restocking: Size = 0,
 }
 
-pub fn Holdings.plus(self, other: Holdings) -> Holdings {
-  Holdings { herd: @herd + other.herd, fund: @fund + other.fund, savings: @savings + other.savings }
-}
-
 pub fn Flows.plus(self, other: Flows) -> Flows {
   Flows {
     born: @born + other.born,
@@ -41,22 +37,78 @@ pub fn Flows.plus(self, other: Flows) -> Flows {
   }
 }
 
+// A sum over households and futures. One family's numbers fit in a Size, but a study's may not.
+pub type Total = i128 where it >= 0
+
 // What some families started with, all that came and went, and what they ended with.
-pub data Books { opening: Holdings, flows: Flows, closing: Holdings }
+pub data Books {
+  opening_herd: Total = 0,
+  opening_fund: Total = 0,
+  opening_savings: Total = 0,
+  born: Total = 0,
+  bought: Total = 0,
+  died: Total = 0,
+  sold: Total = 0,
+  payouts: Total = 0,
+  sales: Total = 0,
+  feed: Total = 0,
+  food: Total = 0,
+  restocking: Total = 0,
+  closing_herd: Total = 0,
+  closing_fund: Total = 0,
+  closing_savings: Total = 0,
+}
+
+pub fn Books.new(opening: Holdings, flows: Flows, closing: Holdings) -> Books {
+  Books {
+    opening_herd: opening.herd,
+    opening_fund: opening.fund,
+    opening_savings: opening.savings,
+    born: flows.born,
+    bought: flows.bought,
+    died: flows.died,
+    sold: flows.sold,
+    payouts: flows.payouts,
+    sales: flows.sales,
+    feed: flows.feed,
+    food: flows.food,
+    restocking: flows.restocking,
+    closing_herd: closing.herd,
+    closing_fund: closing.fund,
+    closing_savings: closing.savings,
+  }
+}
 
 pub fn Books.plus(self, other: Books) -> Books {
   Books {
-    opening: @opening.plus(other.opening),
-    flows: @flows.plus(other.flows),
-    closing: @closing.plus(other.closing),
+    opening_herd: @opening_herd + other.opening_herd,
+    opening_fund: @opening_fund + other.opening_fund,
+    opening_savings: @opening_savings + other.opening_savings,
+    born: @born + other.born,
+    bought: @bought + other.bought,
+    died: @died + other.died,
+    sold: @sold + other.sold,
+    payouts: @payouts + other.payouts,
+    sales: @sales + other.sales,
+    feed: @feed + other.feed,
+    food: @food + other.food,
+    restocking: @restocking + other.restocking,
+    closing_herd: @closing_herd + other.closing_herd,
+    closing_fund: @closing_fund + other.closing_fund,
+    closing_savings: @closing_savings + other.closing_savings,
   }
 }
 
 // Whether the flows account for every animal and every shilling.
+pub fn Books.reconcile(self) -> Bool {
+  @opening_herd + @born + @bought == @closing_herd + @died + @sold
+    and @opening_fund + @opening_savings + @payouts + @sales
+      == @closing_fund + @closing_savings + @feed + @food + @restocking
+}
+
+// The same, for one family.
 pub fn reconciles(opening: Holdings, flows: Flows, closing: Holdings) -> Bool {
-  opening.herd + flows.born + flows.bought == closing.herd + flows.died + flows.sold
-    and opening.fund + opening.savings + flows.payouts + flows.sales
-      == closing.fund + closing.savings + flows.feed + flows.food + flows.restocking
+  Books(opening, flows, closing).reconcile()
 }
 
 test "a missing animal or shilling doesn't reconcile" {

@@ -2,7 +2,6 @@
 part proofs/comparison
 
 import parallel
-import ./books { reconciles }
 import ./contracts { Contract }
 import ./counting
 import ./futures { Draw, Sampling }
@@ -217,9 +216,7 @@ fn add_outcomes(edit totals: [Outcome], more: [Outcome]) {
   claim every at, sum in totals { is_sum(sum, (old totals)[at], more[at]) }
 
   for at, outcome in more {
-    if outcome.books is some(kept) and not reconciles(kept.opening, kept.flows, kept.closing) {
-      panic("the books don't balance")
-    }
+    if outcome.books is some(kept) and not kept.reconcile() { panic("the books don't balance") }
 
     totals[at] = totals[at].plus(outcome)
   }

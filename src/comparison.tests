@@ -42,7 +42,7 @@ test "contracts pay the same in all, meet the same bad seasons, and the prompt o
   comparison = compare(study_of([slow, prompt]), short_run)
   for each_one in comparison.candidates {
     expect each_one.outcome.herds == 5 * 6
-    expect each_one.outcome.books?.flows.payouts == 24_000 * 5 * 6 * 4
+    expect each_one.outcome.books?.payouts == 24_000 * 5 * 6 * 4
     expect each_one.outcome.bad_seasons == comparison.uninsured.bad_seasons
   }
 

@@ -5,7 +5,7 @@
 // since `fits_in_lanes` sends any future whose numbers are too large to the plain version.
 part proofs/lanes
 
-import ./books { Books, Flows, Holdings }
+import ./books { Books }
 import ./futures { Draw }
 import ./herding { Herding, chance_of }
 import ./history { Month }
@@ -636,25 +636,21 @@ fn Group.outcome(self, herds: [Animals], viable_herd: i32) -> Outcome {
     bad_seasons: total(@bad_seasons, used),
     bad_unpaid: total(@bad_unpaid, used),
     bad_paid_late: total(@bad_paid_late, used),
-    books: Books {
-      opening: Holdings { herd: herds.sum() },
-      flows: Flows {
-        born: total(@born, used),
-        bought: total(@bought, used),
-        died: total(@died, used),
-        sold: total(@sold, used),
-        payouts: total(@payouts, used),
-        sales: total(@sales, used),
-        feed: total(@feed, used),
-        food: total(@food, used),
-        restocking: total(@restocking, used),
-      },
-      closing: Holdings {
-        herd: total(@herd, used),
-        fund: total(@fund, used),
-        savings: total(@savings, used),
-      },
-    },
+    books: Frozen.of(Books {
+      opening_herd: herds.sum(),
+      born: total(@born, used),
+      bought: total(@bought, used),
+      died: total(@died, used),
+      sold: total(@sold, used),
+      payouts: total(@payouts, used),
+      sales: total(@sales, used),
+      feed: total(@feed, used),
+      food: total(@food, used),
+      restocking: total(@restocking, used),
+      closing_herd: total(@herd, used),
+      closing_fund: total(@fund, used),
+      closing_savings: total(@savings, used),
+    }),
   }
 }
 

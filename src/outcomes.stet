@@ -9,7 +9,9 @@ pub data Outcome {
   bad_seasons: Size = 0,    // Each household counts its own.
   bad_unpaid: Size = 0,
   bad_paid_late: Size = 0,  // These paid, but only after they were over.
-  books: Books? = none,     // A run that only counts doesn't keep them.
+
+  // A run that only counts doesn't keep these, and the pointer spares it their room.
+  books: Frozen<Books>? = none,
 }
 
 pub fn Outcome.plus(self, other: Outcome) -> Outcome {
@@ -26,7 +28,7 @@ pub fn Outcome.plus(self, other: Outcome) -> Outcome {
     bad_unpaid: @bad_unpaid + other.bad_unpaid,
     bad_paid_late: @bad_paid_late + other.bad_paid_late,
     books: if @books is some(own) and other.books is some(more) {
-      own.plus(more)
+      Frozen.of(own.plus(more))
     } else {
       @books else other.books
     },

@@ -15,20 +15,20 @@ test "the books add up exactly, however large the study" {
 }
 
 fn figures(outcome: Outcome) -> List<i128> {
-  Books { opening, flows, closing } = outcome.books else panic("the plain version keeps the books")
+  kept = outcome.books else panic("the plain version keeps the books")
   [
-    opening.herd,
-    flows.born,
-    flows.bought,
-    flows.died,
-    flows.sold,
-    closing.herd,
-    flows.payouts,
-    flows.sales,
-    flows.feed,
-    flows.food,
-    flows.restocking,
-    closing.fund,
-    closing.savings,
+    kept.opening_herd,
+    kept.born,
+    kept.bought,
+    kept.died,
+    kept.sold,
+    kept.closing_herd,
+    kept.payouts,
+    kept.sales,
+    kept.feed,
+    kept.food,
+    kept.restocking,
+    kept.closing_fund,
+    kept.closing_savings,
   ]
 }

@@ -56,9 +56,11 @@ fn household_outcome(
     figure_of(result, figure) == world.share(policy, household, figure)
   }
 
-  claim result.books is some(kept) and kept.opening == Holdings { herd: district.herds[household] }
-  claim result.books is some(kept) and reconciles(kept.opening, kept.flows, kept.closing)
-  claim result.books is some(kept) and kept.flows.feed <= kept.flows.payouts
+  claim result.books is some(kept)
+    and (kept.opening_herd, kept.opening_fund, kept.opening_savings)
+      == (district.herds[household], 0, 0)
+  claim result.books is some(kept) and kept.reconcile()
+  claim result.books is some(kept) and kept.feed <= kept.payouts
 
   viable_herd = district.herding.viable_herd
   opening = Holdings { herd: district.herds[household] }
@@ -100,7 +102,7 @@ fn household_outcome(
   }
 
   outcome.ended_viable = if family.holdings.herd >= viable_herd { 1 } else { 0 }
-  outcome.books = Books { opening, flows, closing: family.holdings }
+  outcome.books = Frozen.of(Books(opening, flows, family.holdings))
   outcome
 }
 

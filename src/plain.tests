@@ -30,28 +30,25 @@ fn Outcome.kept(self) -> Books { @books else panic("the plain version keeps the 
 
 test "a prompt payout keeps a herd that the same payout loses by being late" {
   prompt = outcome_with(0, [160], [1, 0])
-  expect (prompt.stayed_viable, prompt.kept().flows.died, prompt.kept().flows.feed)
-    == (1, 0, 32_000)
+  expect (prompt.stayed_viable, prompt.kept().died, prompt.kept().feed) == (1, 0, 32_000)
   expect (prompt.bad_seasons, prompt.bad_unpaid, prompt.bad_paid_late) == (1, 0, 0)
 
   late = outcome_with(2, [160], [1, 0])
-  expect (late.stayed_viable, late.kept().flows.died, late.kept().flows.feed) == (0, 70, 0)
+  expect (late.stayed_viable, late.kept().died, late.kept().feed) == (0, 70, 0)
   expect (late.bad_seasons, late.bad_unpaid, late.bad_paid_late) == (1, 0, 1)
-  expect late.kept().flows.payouts == prompt.kept().flows.payouts
+  expect late.kept().payouts == prompt.kept().payouts
   expect late.ended_viable == 1
 }
 
 test "a payout in a season's last month isn't late" {
   outcome = outcome_with(1, [160], [1])
-  expect (outcome.bad_paid_late, outcome.kept().flows.died, outcome.kept().flows.feed)
-    == (0, 40, 12_000)
+  expect (outcome.bad_paid_late, outcome.kept().died, outcome.kept().feed) == (0, 40, 12_000)
 }
 
 test "a drought that the index missed counts once for each household" {
   outcome = outcome_with(0, [160, 320], [2])
   expect (outcome.herds, outcome.bad_seasons, outcome.bad_unpaid) == (2, 2, 2)
-  expect outcome.kept().flows == Flows { died: 210 }
-  expect outcome.kept().closing == Holdings { herd: 270 }
+  expect outcome.kept() == Books { opening_herd: 480, died: 210, closing_herd: 270 }
 }
 
 test "a herd of exactly the viable size has stayed" {

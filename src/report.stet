@@ -1,7 +1,7 @@
 // The text that the command prints.
 import printf
 import unicode
-import ./books { Books }
+import ./books { Total }
 import ./comparison { Candidate, Comparison, Study }
 import ./futures { Sampling }
 import ./outcomes { Outcome }
@@ -72,22 +72,22 @@ pub fn books(compared: Comparison) -> Text {
     ["KSh", "payouts", "+ sales", "- feed", "- food", "- restocking", "= left"],
   ]
   for candidate in in_order(compared) {
-    Books { opening, flows, closing } = candidate.outcome.books else panic("the books weren't kept")
+    kept = candidate.outcome.books else panic("the books weren't kept")
     animals.push(books_row(candidate.name, [
-      opening.herd,
-      flows.born,
-      flows.bought,
-      flows.died,
-      flows.sold,
-      closing.herd,
+      kept.opening_herd,
+      kept.born,
+      kept.bought,
+      kept.died,
+      kept.sold,
+      kept.closing_herd,
     ]))
-    left = closing.fund + closing.savings
+    left = kept.closing_fund + kept.closing_savings
     money.push(books_row(candidate.name, [
-      flows.payouts,
-      flows.sales,
-      flows.feed,
-      flows.food,
-      flows.restocking,
+      kept.payouts,
+      kept.sales,
+      kept.feed,
+      kept.food,
+      kept.restocking,
       left,
     ]))
   }
@@ -95,8 +95,8 @@ pub fn books(compared: Comparison) -> Text {
   "{name_and_six_numbers(animals)}\n{name_and_six_numbers(money)}"
 }
 
-fn books_row(name: Str, amounts: [Size]) -> List<Text> {
-  [Text(name)] + amounts.map(amount => amount.with_commas())
+fn books_row(name: Str, amounts: [Total]) -> List<Text> {
+  [Text(name)] + amounts.map(amount => amount.text().with_commas())
 }
 
 fn name_and_six_numbers(rows: [List<Text>]) -> Text {

@@ -1,4 +1,4 @@
-import ./books { Flows, Holdings }
+import ./books { Books, Flows, Holdings }
 import ./history { History }
 import ./plain { District }
 import ./samples { goats, season_of }
@@ -25,7 +25,7 @@ fn outcome_of(stayed_viable: Size, bad_unpaid: Size) -> Outcome {
     bad_seasons: 2500,
     bad_unpaid,
     bad_paid_late: 17,
-    books: Books { opening: Holdings { herd: 300 }, flows, closing },
+    books: Frozen.of(Books(Holdings { herd: 300 }, flows, closing)),
   }
 }
 

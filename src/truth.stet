@@ -264,21 +264,21 @@ pub spec fn figure_of(outcome: Outcome, figure: Figure) -> Int {
     :bad_seasons => outcome.bad_seasons
     :bad_unpaid => outcome.bad_unpaid
     :bad_paid_late => outcome.bad_paid_late
-    :opening_herd => outcome.books?.opening.herd else 0
-    :opening_fund => outcome.books?.opening.fund else 0
-    :opening_savings => outcome.books?.opening.savings else 0
-    :closing_herd => outcome.books?.closing.herd else 0
-    :closing_fund => outcome.books?.closing.fund else 0
-    :closing_savings => outcome.books?.closing.savings else 0
-    :born => outcome.books?.flows.born else 0
-    :bought => outcome.books?.flows.bought else 0
-    :died => outcome.books?.flows.died else 0
-    :sold => outcome.books?.flows.sold else 0
-    :payouts => outcome.books?.flows.payouts else 0
-    :sales => outcome.books?.flows.sales else 0
-    :feed => outcome.books?.flows.feed else 0
-    :food => outcome.books?.flows.food else 0
-    :restocking => outcome.books?.flows.restocking else 0
+    :opening_herd => outcome.books?.opening_herd else 0
+    :opening_fund => outcome.books?.opening_fund else 0
+    :opening_savings => outcome.books?.opening_savings else 0
+    :closing_herd => outcome.books?.closing_herd else 0
+    :closing_fund => outcome.books?.closing_fund else 0
+    :closing_savings => outcome.books?.closing_savings else 0
+    :born => outcome.books?.born else 0
+    :bought => outcome.books?.bought else 0
+    :died => outcome.books?.died else 0
+    :sold => outcome.books?.sold else 0
+    :payouts => outcome.books?.payouts else 0
+    :sales => outcome.books?.sales else 0
+    :feed => outcome.books?.feed else 0
+    :food => outcome.books?.food else 0
+    :restocking => outcome.books?.restocking else 0
   }
 }
 
