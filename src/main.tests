@@ -127,3 +127,17 @@ test "a mistake in a file exits with 1, and one on the command line with 2" with
     }
   })
 }
+
+test "a contract can't pass for no insurance, or for another contract" with scenarios {
+  with_small_study(() => {
+    change(:contracts, "prompt", "no insurance")
+    expect run_command(one_round) == CommandResult {
+      exit_code: 1,
+      stderr: "payouts: contracts.csv: a contract can't be named \"no insurance\"\n",
+    }
+
+    // A spreadsheet doesn't show a no-break space.
+    change(:contracts, "slow", "prompt\u{a0}")
+    expect run_command(one_round).stderr.contains("two contracts are named")
+  })
+}
