@@ -4,9 +4,10 @@ import ./samples { any_district, any_future, any_policy }
 // This stands for a million futures, each with a million times the households.
 const doublings = 40
 
-test "the books add up exactly, however large the study" {
+test "the books add up exactly, however large the study" (seasons: u8) {
   district = any_district(1_000_000, 10_000_000)
-  one = plain.run_future(district, [any_policy(district, 10_000_000)], any_future(district, 3))[0]
+  future = any_future(district, 1 + seasons % 4)
+  one = plain.run_future(district, [any_policy(district, 10_000_000)], future)[0]
   var sum = one
   for _ in 0..doublings { sum = sum.plus(sum) }
 
