@@ -1,4 +1,6 @@
 // These tests run the real main on a simulated machine.
+import sim
+import unicode
 import server/scenarios { CommandResult, run_command, write_file }
 import ./inputs { Input }
 import ./samples { small_file }
@@ -140,4 +142,29 @@ test "a contract can't pass for no insurance, or for another contract" with scen
     change(:contracts, "slow", "prompt\u{a0}")
     expect run_command(one_round).stderr.contains("two contracts are named")
   })
+}
+
+// One of a few names, perhaps with something that's hard to see or can't be printed.
+fn any_name() -> Text {
+  marks = ["", "", "\u{a0}", "\u{200e}", "\u{202e}", "\u{1b}", "\u{7}"]
+  name = sim.one_of(["caf\u{e9}", "cafe\u{301}", "early", "Early", "no insurance", "No insurance"])
+  "{sim.one_of(marks)}{name}{sim.one_of(marks)}"
+}
+
+test "a study is refused, or its rows read differently and the winner's is recommended" (
+  seed: Int,
+) {
+  (winner, loser) = (any_name(), any_name())
+  study = inputs.read_study(input => {
+    small_file(input).replace("prompt", winner).replace("slow", loser)
+  }) catch e {
+    expect e.input is :contracts
+    return
+  }
+
+  printed = sampling_report(study, Sampling { futures: 2, seasons: 1, block: 1, seed })
+  lines = printed.lines()
+  names = lines[10..13].map(row => Text(row.cut_text("  ").0))
+  expect Set.of(names.map(name => unicode.name_key(name))).size == 3
+  expect lines[14] == "Recommended: {names[0]}"
 }
