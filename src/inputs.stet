@@ -1,11 +1,13 @@
 // Turns the text of a designer's four files into a study.
 import csv
 import json { Json }
+import unicode
 import ./comparison { Study }
 import ./contracts { Contract }
 import ./herding { Herding }
 import ./history { History, Month, Months, Season, max_season_months }
 import ./plain { District }
+import ./pricing { uninsured_name }
 import ./units { Animals, Pasture, Price, Shillings }
 
 pub table Input | file_name: Str {
@@ -73,7 +75,13 @@ fn parse_contracts(text: Str) -> List<Contract> {
   candidates = parse_rows<Contract>(:contracts, text)
   var names = Set<Text>()
   for contract in candidates {
-    if not names.add(contract.name) {
+    // A reader has to be able to tell the report's rows apart.
+    key = unicode.name_key(contracts.printed(contract.name))
+    if key == uninsured_name {
+      fail Invalid { input: :contracts, message: "a contract can't be named \"{uninsured_name}\"" }
+    }
+
+    if not names.add(key) {
       fail Invalid { input: :contracts, message: "two contracts are named \"{contract.name}\"" }
     }
   }

@@ -1,8 +1,8 @@
 // The text that the command prints.
-import printf
 import unicode
 import ./books { Total }
 import ./comparison { Candidate, Comparison, Study }
+import ./contracts
 import ./futures { Sampling }
 import ./outcomes { Outcome }
 import ./pricing
@@ -47,7 +47,7 @@ fn ranking(compared: Comparison, premium_limit: Shillings) -> Text {
   for candidate in in_order(compared) {
     outcome = candidate.outcome
     var row: List<Text> = [
-      candidate.name,
+      contracts.printed(candidate.name),
       candidate.premium.with_commas(),
       outcome.stayed_viable.with_commas(),
       percentage(outcome.stayed_viable, outcome.herds),
@@ -96,7 +96,7 @@ pub fn books(compared: Comparison) -> Text {
 }
 
 fn books_row(name: Str, amounts: [Total]) -> List<Text> {
-  [Text(name)] + amounts.map(amount => amount.text().with_commas())
+  [contracts.printed(name)] + amounts.map(amount => amount.text().with_commas())
 }
 
 fn name_and_six_numbers(rows: [List<Text>]) -> Text {
@@ -110,7 +110,7 @@ fn percentage(part: Size, whole: Size) -> Text {
 
 fn verdict(compared: Comparison, premium_limit: Shillings) -> Text {
   if compared.recommended is some(at) {
-    return "Recommended: {printf.replace_control_chars(compared.candidates[at].name)}\n"
+    return "Recommended: {contracts.printed(compared.candidates[at].name)}\n"
   }
 
   if compared.candidates.any(candidate => candidate.is_within(premium_limit)) {
