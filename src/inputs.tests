@@ -50,6 +50,10 @@ test "a mistake in the pasture is refused" {
     == `pasture.csv: season "dry" has more than 12 months`
 }
 
+test "a month with no season isn't taken for a season of its own" {
+  expect complaint(:pasture, "good,110", ",110") == "pasture.csv: season: can't be blank, on line 3"
+}
+
 test "a mistake in the herds is refused" {
   expect complaint(:herds, "40", "-1") == "herds.csv: animals: must be 0 to 1000000, on line 3"
   expect complaint(:herds, "animals", "goats").starts_with("herds.csv: animals: there's no column")
