@@ -54,6 +54,21 @@ test "a month with no season isn't taken for a season of its own" {
   expect complaint(:pasture, "good,110", ",110") == "pasture.csv: season: can't be blank, on line 3"
 }
 
+test "no cell that's read can be left blank" {
+  input = each(Input.pasture, Input.herds, Input.contracts)
+  var rows = small_file(input).lines().map(line => line.split(',').map(cell => Text(cell)))
+  (row, column) = (each(1..rows.size), each(0..rows[0].size))
+  rows[row][column] = each("", " ", "\u{a0}")
+
+  blanked = rows.map(cells => cells.join(",")).join("\n")
+  message = complaint(input, small_file(input), blanked)
+  if rows[0][column] == "household" {
+    expect message == "none"
+  } else {
+    expect message.starts_with("{input.file_name}: {rows[0][column]}: ")
+  }
+}
+
 test "a mistake in the herds is refused" {
   expect complaint(:herds, "40", "-1") == "herds.csv: animals: must be 0 to 1000000, on line 3"
   expect complaint(:herds, "animals", "goats").starts_with("herds.csv: animals: there's no column")
