@@ -31,4 +31,4 @@ SPEC.md is a brief, so these were decided here. The owner may want them otherwis
 - A herd may start above `largest_herd`. It can't grow until it's below.
 - To keep the arithmetic in 64 bits, a herd is at most 1,000,000 animals, an amount 10,000,000 shillings, and a reading, a delay or a loading 1,000. Anything larger is refused.
 - Two contracts can't share a name, and none can be named "no insurance". Names count as the same if they differ only in case, in spaces at either end, or in which control characters they have.
-- A season's name can't come back later in pasture.csv.
+- Every month needs its season's name, which can't come back later in pasture.csv. A name that's spelled differently starts a new season.

@@ -3,7 +3,7 @@ import csv
 import json { Json }
 import unicode
 import ./comparison { Study }
-import ./contracts { Contract }
+import ./contracts { Contract, Name }
 import ./herding { Herding }
 import ./history { History, Month, Months, Season, max_season_months }
 import ./plain { District }
@@ -19,7 +19,7 @@ pub table Input | file_name: Str {
 
 pub data Invalid { input: Input, message: Text }
 
-data MonthRow { season: Text, pasture: Pasture, fodder_cost: Price, sale_price: Price }
+data MonthRow { season: Name, pasture: Pasture, fodder_cost: Price, sale_price: Price }
 data HerdRow { animals: Animals }
 data Scheme { budget: Price, premium_limit: Shillings, herding: Herding }
 
