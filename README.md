@@ -128,14 +128,15 @@ Proved, for every input on which the code returns:
 - **Feed waits for its payout.** Each payout comes in the month in which it's due, and changes
   nothing before then. By the end of any month, feed has cost no more than the payouts that have
   arrived.
-- **Payouts.** A contract's payout depends only on the pasture readings of months that are over when
-  it arrives, and worse pasture never pays less. Scaling it to the budget reads only the contract's
-  past payouts.
+- **Payouts.** A season's index is the mean of its watched months, and the payout for an index is on
+  the straight line between the trigger and the exit, both rounded down. A contract's payout depends
+  only on the pasture readings of months that are over when it arrives, and worse pasture never pays
+  less. Scaling it to the budget reads only the contract's past payouts.
 - **Equal cost.** Over the past seasons, a contract's scaled payouts and their loading cost no more
   than the budget. If it pays at all, one more shilling in each season would cost more. The futures
   use every past season equally often, so they award just what was priced, counting payouts that are
   still on their way at the end. All contracts meet the same seasons and luck, and the same number
-  of bad seasons.
+  of bad seasons. Within a block, the seasons follow history.
 - **The recommendation.** A contract whose premium is above the limit is never recommended. Of the
   rest, none keeps more herds than the one that is, and there's a recommendation just when one beats
   no insurance. A tie goes to fewer unpaid bad seasons, and then to the first listed.
@@ -145,10 +146,8 @@ The proofs start at a study that has been read, and stop at the comparison, befo
 Only tested:
 - That a run ends without a panic. The lanes are tested to return whenever the plain version does.
 - That the model's births, deaths and sales are the ones that this page describes.
-- That the luck is fair and differs between households and seasons, and that a block of seasons
-  follows history. The model takes its luck from the same hash as the code.
-- That a season's index is the mean of the watched months, and the payout a straight line between
-  the trigger and the exit.
+- That the luck is fair and differs between households and seasons. The model takes its luck from
+  the same hash as the code.
 - Reading the files and the options, and printing the report and the recommended contract's name.
 
 Checked as it runs: with `--books` or `--plain`, that each future's totals reconcile. That's also

@@ -31,6 +31,9 @@ fn Contract.months_watched(self, season: Season) -> WatchMonths {
 
 // The mean of the watched months' readings, rounded down.
 pub fn Contract.index(self, season: Season) -> Int {
+  spec count = min(@watch_months, season.months.size)
+  claim result * count <= season.months[..count].sum(month => month.pasture) < (result + 1) * count
+
   watched = season.months[..@months_watched(season)]
   watched.sum(month => month.pasture) / watched.size
 }
@@ -39,6 +42,12 @@ pub fn Contract.payout_at(self, index: Int) -> Shillings {
   claim result <= @sum_insured
   claim if index >= @trigger { result == 0 }
   claim if index <= @exit { result == @sum_insured }
+
+  // Between the two, it's less than a shilling below the straight line.
+  spec span = @trigger - @exit
+  claim if @exit < index < @trigger {
+    result * span <= @sum_insured * (@trigger - index) < (result + 1) * span
+  }
 
   if index >= @trigger { return 0 }
   if index <= @exit { return @sum_insured }

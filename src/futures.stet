@@ -30,6 +30,9 @@ pub fn Sampling.future_count(self, past: History) -> Size {
 // The seasons of a round's first future, before they wrap around the history.
 fn Sampling.order(self, past: History, round: Size) -> List<Size> {
   claim result.size == @seasons
+  claim every at in 1..result.size {
+    if at % @block != 0 { result[at] == result[at - 1] + 1 }
+  }
 
   var starts = random.stream(@seed, 2 * round)
   var order = List<Size>(), season = 0
@@ -47,6 +50,11 @@ pub fn Sampling.future(self, past: History, number: Size) -> List<Draw> {
   claim result.size == @seasons and every draw in result { draw.season < past.size }
   claim every at, draw in result {
     draw.season == (@order(past, number / past.size)[at] + number) % past.size
+  }
+
+  // Within a block, the seasons follow each other as they did in history.
+  claim every at in 1..result.size {
+    if at % @block != 0 { result[at].season == (result[at - 1].season + 1) % past.size }
   }
 
   var keys = random.stream(@seed, 2 * number + 1)
