@@ -146,9 +146,6 @@ inline fn Stock.face_drought(
   claim @is_at(now, slot, :fed) and (has_fund or @fund == old @fund)
 
   for k in 0..width {
-    invariant every j in 0..k { @shows(j, now.means(slot, j, :fed), now.world()) }
-    invariant has_fund or @fund == old @fund
-
     var family = @family(k)
     spec means = now.means(slot, k, :paid)
     spec month = now.place.conditions(k, now.month)
@@ -214,9 +211,6 @@ inline fn Stock.grow(
     invariant every j in 0..k {
       @shows(j, now.next_season().means(slot, j, :starting), now.world())
     }
-
-    invariant every j in k..width { @family(j) == (old self).family(j) }
-    invariant has_fund or @fund == old @fund
 
     var family = @family(k)
     spec means = now.means(slot, k, :starting)

@@ -138,7 +138,6 @@ fn make_batches<T: Lane>(
   var batches = List<Batch<T>>()
   for number in 0..arrivals.size.ceil_div(batch_size) {
     invariant batches.size == number
-    invariant every at, batch in batches { batch.is_part(world, policies, at) }
 
     first = number * batch_size
     end = min(first + batch_size, arrivals.size)
@@ -176,6 +175,8 @@ simd fn count<T: Lane>(
   while first < district.herds.size {
     // The earlier blocks' households have all been counted.
     invariant are_survivors(survivors, world, policies, first)
+
+    // So have their bad seasons, which are the same under every policy.
     invariant screening.are_bad_seasons(bad_seasons, world, first)
 
     herds = district.herds[first..].first_items(screening.block_size(future.size))

@@ -119,7 +119,6 @@ pub inline fn Grazing.total_hunger(self, rules: Rules<T>, months: [MonthTerms<T>
     (total[k].wide() >= rules.bad_points.wide())
       == world.is_bad(@place.households[k], @place.season)
   } by {
-    world.risks_make_it_bad(@place.households[k], @place.season)
     risk_follows_hunger(@place, k, months.size)
     terms.use_threshold(
       rules.bad_points.wide(),

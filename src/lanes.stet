@@ -201,11 +201,8 @@ fn Plan.new(
 
     months = district.history[draw.season].months
     plan.seasons.push((draw.key, months.size))
-    for done, policy in policies {
+    for policy in policies {
       invariant has_timings(plan.timings, world, policies, season)
-      invariant every at in 0..done {
-        plan.timings[season * policies.size + at].is_for(world, policies[at], season)
-      }
 
       award = policy.awards[draw.season]
       is_late = award.amount > 0 and award.arrival_month >= months.size
@@ -284,7 +281,6 @@ simd fn follow_groups(
     for at in 0..month_count {
       invariant month_number == world.start(season) + at
       invariant start.at(season, at).are_reached_by(groups, :starting)
-      invariant start.at(season, at).have_risked(season_risk)
 
       spec now = start.at(season, at)
       month = plan.months[month_number]
@@ -342,12 +338,8 @@ inline fn Land.weather(
 
   var exact_risk = zeros, risk = zeros, milk = zeros, any_risk: i32 = 0
   for k in 0..width {
-    invariant every j in 0..k {
-      exact_risk[j] == now.exact_risk(j)
-        and risk[j] == now.risk(j)
-        and milk[j] == now.milk(j)
-        and (any_risk != 0 or exact_risk[j] == 0)
-    }
+    // `any_risk` is 0 only if no lane so far has any.
+    invariant every j in 0..k { any_risk != 0 or exact_risk[j] == 0 }
 
     pasture = max(month.pasture +% @offsets[k], 0)
     hunger = max(rates.hunger_line -% pasture, 0)
@@ -355,7 +347,6 @@ inline fn Land.weather(
     risk[k] = terms.death_risk(hunger, rates.risk_per_point, rates.risk_excess)
     milk[k] = i32.wrap(rates.milk_value *% u32.wrap(min(pasture, 100)) / 100)
     proof terms.risk_is_exact(now.world.rules(), hunger)
-    prove risk[k] == now.risk(k) and milk[k] == now.milk(k)
     proof now.world.risk_adds_up(now.first + k, now.season, now.month)
     season_risk[k] = season_risk[k] +% exact_risk[k]
     any_risk |= exact_risk[k]

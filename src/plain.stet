@@ -75,7 +75,6 @@ fn household_outcome(
 
     invariant family.household == household and family.months_lived == world.start(at)
     invariant life_of(flows, family.holdings) == world.life(arrivals, household, at)
-    invariant outcome.herds == 1
     invariant outcome.stayed_viable == Int(world.has_stayed(arrivals, household, at))
     invariant outcome.bad_seasons == done.count(s => world.is_bad(household, s))
     invariant outcome.bad_unpaid

@@ -204,7 +204,6 @@ inline fn Line.undo_deaths(
       odds.wide(),
       @herd[k].wide(),
     )
-    prove @holds(k, place, at, :starting)
   }
 }
 

@@ -24,7 +24,6 @@ proof fn once_in_each_round(
     prove every number in first..first + past.size {
       (sampling.drawn(past, number, position) == season) == (number == only)
     } by {
-      prove number / past.size == rounds - 1
       shifts_around(
         sampling.order(past, rounds - 1)[position],
         rounds - 1,

@@ -44,10 +44,7 @@ proof fn risk_follows_hunger(place: Place, k: Int, month: Int) {
   claim place.world.risk_before(place.households[k], place.season, month)
     == hunger_before(place, k, month) * place.world.rules().bare_death_percent
 
-  if month > 0 {
-    risk_follows_hunger(place, k, month - 1)
-    place.world.risk_adds_up(place.households[k], place.season, month - 1)
-  }
+  if month > 0 { risk_follows_hunger(place, k, month - 1) }
 }
 
 pub spec fn Place.conditions(self, k: Int, month: Int) -> model.Conditions {

@@ -141,8 +141,6 @@ proof fn Rates.is_needed_before_month(
 
   claim @is_needed(world, paid, season, month, before)
 
-  prove world.month(season, month).sale_price <= @best_sale
-  scaling_keeps_order(world.month(season, month).sale_price, @best_sale, @per_saved)
   prove every household: Int {
     if world.is_viable(paid, household, world.future.size) {
       @worth(world.life_at(paid, household, season, month).means) >= before
@@ -152,12 +150,6 @@ proof fn Rates.is_needed_before_month(
     means = world.life_at(paid, household, season, month).means
     fed = means.paid(amount).after_drought(own)
     world.month_passes(paid, household, season, month)
-    pasture = world.month(season, month).pasture
-    scaling_keeps_order(
-      min(max(pasture + world.offset(household, season), 0), 100),
-      min(pasture + world.rules().local_spread, 100),
-      world.rules().milk_value,
-    )
     @living_costs_enough(fed, own, milk, after)
     scaling_keeps_order(fed.fund, means.fund + amount, @per_paid)
   }
@@ -227,9 +219,7 @@ proof fn Rates.too_few_have_no_hope(
       @worth(world.life_at(paid, household, season, 0).means) < needed
     }
   } by {
-    means = world.life_at(paid, household, season, 0).means
     savings_are_small(world, paid, household, season, 0, @best_sale)
-    prove means.fund < rules.restock_price
   }
 }
 
@@ -342,7 +332,6 @@ proof fn Rates.are_needed_before_month(
     tree.leader_stands_for(slot, number, end)
     tree.leader_stands_for(slot, number + 1, end)
     (leader, next) = (tree.leader(slot, number), tree.leader(slot, number + 1))
-    prove before[leader] <= unforked[next]
     @is_needed_before_month(world, tree.payments(slot), season, month, after[next], before[leader])
   }
 }

@@ -61,7 +61,7 @@ pub proof fn risk_is_exact(rules: Herding, points: Int) {
 
   (line, bare) = (rules.hunger_line, chance_of(rules.bare_death_percent))
   excess_is_exact(points, risk_per_point(rules) * line - bare, line)
-  prove most - points * (risk_per_point(rules) * line - bare) / line == risk by { cases line }
+  prove most - points * (risk_per_point(rules) * line - bare) / line == risk
 }
 
 // Rounding the excess up to a chance adds less than one part in `line`.
