@@ -4,6 +4,9 @@
 SPEC.md is a brief, so these were decided here. The owner may want them otherwise.
 
 - **How can contracts cost the same, and one still be above the premium limit?** The limit is on the premium for one animal. The budget is for one household, and buys less cover of a dearer contract.
+- **Should `sum_insured` be able to get a contract under the limit?** It can. Every contract is scaled to the budget, so a lower `sum_insured` lowers the premium and, but for rounding, changes nothing that a family gets. The example's "generous" is above the limit at 1,400 and within it at 900. Nothing ties the cover to a family's herd either: "worst only" insures about 190 animals for a family of any size. The alternatives are a limit on what a household's cover costs, or a cap on how far a contract is scaled.
+- **Should a future wait for its last payouts?** It doesn't, so a slow contract is charged for money that no family receives. Over the example's 20 seasons, "season's end" delivers 5% less than "early", and with `--seasons 1` it delivers nothing. The alternative is to start each future with the payouts of earlier seasons on their way.
+- **Is an animal's milk worth whole shillings?** It's rounded down for each animal in each month, and not for the herd. That costs the example's contracts 0.1 to 0.2 points of their share. It matters more for a small `milk_value`: at 1, an animal gives nothing on any pasture below normal.
 - **Who pays the premium?** The scheme does. It never comes out of a family's money.
 - **What does "stay large enough" mean?** Large enough at the end of every season. A herd that falls short and recovers hasn't stayed.
 - **What is a bad season?** One in which the monthly risks of an unfed animal, on the family's own grazing, add up to a set percentage. It doesn't depend on the contract, so all contracts face the same bad seasons.
@@ -29,6 +32,7 @@ SPEC.md is a brief, so these were decided here. The owner may want them otherwis
 - A fed animal can't die that month, and drought is the only cause of death. `birth_percent` is therefore net of other deaths.
 - A family that has nothing left goes without, and owes nothing. Milk beyond its needs isn't saved.
 - A herd may start above `largest_herd`. It can't grow until it's below.
-- To keep the arithmetic in 64 bits, a herd is at most 1,000,000 animals, an amount 10,000,000 shillings, and a reading, a delay or a loading 1,000. Anything larger is refused.
+- To keep a family's arithmetic in 64 bits, a herd is at most 1,000,000 animals, an amount 10,000,000 shillings, and a reading, a delay or a loading 1,000. Anything larger is refused.
+- The files have to be UTF-8, and none can be a link that leads out of the study's folder. Blank rows are skipped.
 - Two contracts can't share a name, and none can be named "no insurance". Names count as the same if they differ only in case, in spaces at either end, or in which control characters they have.
 - Every month needs its season's name, which can't come back later in pasture.csv. A name that's spelled differently starts a new season.

@@ -48,7 +48,7 @@ about any real scheme.
 | `--plain` | | Follows one household at a time, to check the SIMD lanes |
 
 It exits with 1 for a mistake in a file, 2 for a wrong option or a file that can't be read, and 3 if
-output was lost.
+output was lost. A closed pipe, as after `| head`, ends it quietly with 141.
 
 ## A study's folder
 A study covers one district, whose households share a satellite reading. All numbers are whole, and
@@ -105,8 +105,11 @@ work:
   about three times as long.
 
 With `--books`, src/lanes.stet follows every herd to the end, 16 at once. Either way, a future whose
-numbers don't fit in 32-bit lanes, as with a herd above 32,767 or payouts of over a billion shillings
-to a family, gets the plain version, which is 20 to 40 times slower still.
+numbers don't fit in 32-bit lanes, as with a herd or a `largest_herd` above 32,767, or payouts of over
+a billion shillings to a family, gets the plain version, which is 20 to 40 times slower still.
+
+Memory grows with the months in a future times the contracts. The example takes about 600 MB on four
+cores with `--seasons 100000`.
 
 ## What's proved, and what's tested
 src/model.stet says what happens to a family in a season, and src/truth.stet what each number of the
@@ -117,6 +120,9 @@ Proved, for every input on which the code returns:
 - **The counts.** A herd has stayed just if it's large enough at the end of every season. A bad
   season is unpaid just if its payout is nothing, and late just if its payout is due after its last
   month. Each contract's counts are the sums of these over every household and future.
+- **Drought's rates.** A season is bad just if its monthly risks add up to `bad_season_percent`, and
+  feed is worth buying just if it's no dearer than the animals that it saves, with no rounding. An
+  unfed animal's chance of dying is within one in 65,536 of the straight line.
 - **The three ways to run agree.** The default run, `--books` and `--plain` all give those counts,
   and the last two give the model's books.
 - **The default run's shortcuts.** A herd that's called safe stays viable under any payouts, and one
@@ -145,10 +151,12 @@ The proofs start at a study that has been read, and stop at the comparison, befo
 
 Only tested:
 - That a run ends without a panic. The lanes are tested to return whenever the plain version does.
-- That the model's births, deaths and sales are the ones that this page describes.
+- That the rest of the model, with its births, milk and sales, is the one that this page describes.
 - That the luck is fair and differs between households and seasons. The model takes its luck from
   the same hash as the code.
 - Reading the files and the options, and printing the report and the recommended contract's name.
+
+slow/totals.sh runs a study whose books pass 2^56 shillings. `stet test` leaves it out.
 
 Checked as it runs: with `--books` or `--plain`, that each future's totals reconcile. That's also
 proved.
