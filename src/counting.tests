@@ -90,3 +90,10 @@ test "the counts match on either side of each limit of the lanes" {
   future = List.filled_by(4, at => Draw { season: Int(at == 2), key: 7 })
   check_agreement(district, policies, future)
 }
+
+test "payouts whose sum overflows an Int are counted plainly" {
+  district = District { history: [season_of([100])], herds: [], herding: goats() }
+  awards = [Award { amount: 1 << 56, arrival_month: 0 }]
+  policies = [Policy { name: "policy", premium: 1, awards }]
+  check_agreement(district, policies, List.filled(128, Draw { season: 0, key: 7 }))
+}

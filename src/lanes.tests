@@ -66,3 +66,11 @@ test "the lanes agree when feed exactly breaks even, and on either side" {
     expect check_agreement(Herding { ..goats(), restock_price }, 400, 60, 50_000)
   }
 }
+
+test "payouts whose sum overflows an Int fall back" {
+  district = District { history: [season_of([100])], herds: [], herding: goats() }
+  awards = [Award { amount: 1 << 56, arrival_month: 0 }]
+  policies = [Policy { name: "policy", premium: 1, awards }]
+  future = List.filled(128, Draw { season: 0, key: 7 })
+  expect run_future(district, policies, future) == plain.run_future(district, policies, future)
+}
