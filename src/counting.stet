@@ -39,7 +39,7 @@ pub fn run_future(district: District, policies: [Policy], future: [Draw]) -> Lis
   arrivals = policies.map(policy => futures.arrivals(policy, district.history, future))
   fits = terms.fits_wide(district)
     and district.herds.size <= screening.max_households
-    and arrivals.all(amounts => amounts.sum() <= max_total)
+    and arrivals.all(amounts => amounts.sum(amount => i128(amount)) <= max_total)
   if not fits or future.is_empty() { return plain.count_future(district, policies, future) }
 
   counts = if terms.fits_narrow(district, future) {

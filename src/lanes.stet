@@ -113,7 +113,7 @@ fn fits_in_lanes(district: District, future: [Draw], arrivals: [List<Size>]) -> 
     and future.size <= max_total
     and largest * future.size <= max_total
     and rules.living_cost * months <= max_total
-    and arrivals.all(amounts => amounts.sum() <= max_total)
+    and arrivals.all(amounts => amounts.sum(amount => i128(amount)) <= max_total)
 }
 
 // The district's rules, in the lanes' size.
