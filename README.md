@@ -105,8 +105,8 @@ work:
   about three times as long.
 
 With `--books`, src/lanes.stet follows every herd to the end, 16 at once. Either way, a future whose
-numbers don't fit in 32-bit lanes, as with a herd or a `largest_herd` above 32,767, or payouts of over
-a billion shillings to a family, gets the plain version, which is 20 to 40 times slower still.
+numbers don't fit in 32-bit lanes, as with a herd or a `largest_herd` above 32,767, or payouts of
+over a billion shillings to a family, gets the plain version, which is 20 to 40 times slower still.
 
 Memory grows with the months in a future times the contracts. The example takes about 600 MB on four
 cores with `--seasons 100000`.
