@@ -16,6 +16,16 @@ fn change(input: Input, from: Str, to: Str) {
   write_file("study/{input.file_name}", small_file(input).replace(from, to))
 }
 
+// Each run of rows has a season's name, its reading and its number of months.
+fn write_pasture(runs: [(Str, Int, Int)]) {
+  rows = runs.map(((name, pasture, months)) => {
+    sale_price = if pasture < 100 { 2000 } else { 3000 }
+    "{name},{pasture},100,{sale_price}\n".repeat(months)
+  })
+
+  write_file("study/pasture.csv", "season,pasture,fodder_cost,sale_price\n" + rows.join(""))
+}
+
 // There are two futures: the good season, and the drought. In the drought, only the prompt payout
 // comes in time to keep the larger herd above 100.
 const one_round = "study --futures 2 --seasons 1"
@@ -141,6 +151,22 @@ test "a contract can't pass for no insurance, or for another contract" with scen
     // A spreadsheet doesn't show a no-break space.
     change(:contracts, "slow", "prompt\u{a0}")
     expect run_command(one_round).stderr.contains("two contracts are named")
+  })
+}
+
+test "a slip in the case of a season's name doesn't make another season" with scenarios {
+  with_small_study(() => {
+    write_pasture([("2008 long", 100, 3), ("2009 Long", 30, 1), ("2009 long", 30, 2)])
+    expect run_command(one_round) == CommandResult {
+      exit_code: 1,
+      stderr: "payouts: pasture.csv: seasons \"2009 Long\" and \"2009 long\" have the same name\n",
+    }
+
+    write_pasture([("wet", 100, 2), ("dry", 30, 2), ("WET", 100, 2)])
+    expect run_command(one_round) == CommandResult {
+      exit_code: 1,
+      stderr: "payouts: pasture.csv: seasons \"wet\" and \"WET\" have the same name\n",
+    }
   })
 }
 
