@@ -1,3 +1,4 @@
+import sim
 import ./futures { Sampling }
 import ./samples { goats, small_file }
 
@@ -48,6 +49,47 @@ test "a mistake in the pasture is refused" {
   expect complaint(:pasture, "dry,60", "dry,1,1,1\n".repeat(9) + "dry,60") == "none"
   expect complaint(:pasture, "dry,60", "dry,1,1,1\n".repeat(10) + "dry,60")
     == `pasture.csv: season "dry" has more than 12 months`
+}
+
+// Each list has some ways to spell one name. An accent or a mark that shows makes another name.
+const spellings: List<List<Text>> = [
+  ["2009 long", "2009 Long", "2009 LONG", "2009 long\u{a0}", "\u{3000}2009 long"],
+  ["caf\u{e9}", "cafe\u{301}", "CAF\u{c9}"],
+  ["cafe", "Cafe"],
+  ["dry\u{1b}", "dry\u{7}", "Dry\u{200e}"],
+  ["dry"],
+  ["no insurance", "No insurance"],
+]
+
+fn are_one_name(a: Str, b: Str) -> Bool { spellings.any(ways => ways.has(a) and ways.has(b)) }
+
+// Returns the first two spellings of the first name that comes back.
+fn first_repeat(names: [Text]) -> (Text, Text)? {
+  for at, name in names {
+    if names[..at].first_where(other => are_one_name(other, name)) is some(earlier) {
+      return (earlier, name)
+    }
+  }
+
+  none
+}
+
+test "seasons are read as they're written, unless two have one name, however it's spelled" (
+  count: u8,
+) {
+  months = List.filled_by(1 + count % 6, _ => sim.one_of(sim.one_of(spellings)))
+  rows = months.map(name => "{sim.one_of(["", " "])}{name}{sim.one_of(["", " "])},100,1,1\n")
+  text = "season,pasture,fodder_cost,sale_price\n" + rows.join("")
+
+  names = months.chunks_by(name => name).map(run => run[0])
+  (first, second) = first_repeat(names) else {
+    expect parse_history(text).map(season => season.name) == names
+    return
+  }
+
+  message = complaint(:pasture, small_file(:pasture), text)
+  expect message.starts_with("pasture.csv: ")
+  expect message.contains("\"{first}\"") and message.contains("\"{second}\"")
 }
 
 test "a month with no season isn't taken for a season of its own" {
