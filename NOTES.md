@@ -35,4 +35,4 @@ SPEC.md is a brief, so these were decided here. The owner may want them otherwis
 - To keep a family's arithmetic in 64 bits, a herd is at most 1,000,000 animals, an amount 10,000,000 shillings, and a reading, a delay or a loading 1,000. Anything larger is refused.
 - The files have to be UTF-8, and none can be a link that leads out of the study's folder. Blank rows are skipped.
 - Two contracts can't share a name, and none can be named "no insurance". Names count as the same if they differ only in case, in spaces at either end, or in which control characters they have.
-- Every month needs its season's name, which can't come back later in pasture.csv. A name that's spelled differently starts a new season.
+- Every month needs its season's name, which can't come back later in pasture.csv. Two seasons whose names count as the same, by the rule for contracts, are refused wherever they are, and the message gives both spellings. Any other spelling starts a new season.

@@ -45,16 +45,27 @@ fn parse_rows<T: csv.Csv + Owned>(input: Input, text: Str) -> List<T> {
   rows
 }
 
+// Two contracts or two seasons count as having the same name if their keys are equal.
+fn name_key(name: Str) -> Text { unicode.name_key(contracts.printed(name)) }
+
 // Each row is a month, and a run of rows with the same name is a season.
 fn parse_history(text: Str) -> History {
   rows = parse_rows<MonthRow>(:pasture, text)
-  var seasons = List<Season>(), names = Set<Text>()
+  var seasons = List<Season>(), names_by_key = Map<Text, Text>()
   for run in rows.chunks_by(row => row.season) {
     name = run[0].season
-    if not names.add(name) {
-      fail Invalid { input: :pasture, message: "the months of season \"{name}\" aren't together" }
+    key = name_key(name)
+    if names_by_key.get(key) is some(earlier) {
+      message = if earlier == name {
+        "the months of season \"{name}\" aren't together"
+      } else {
+        "seasons \"{earlier}\" and \"{name}\" have the same name"
+      }
+
+      fail Invalid { input: :pasture, message }
     }
 
+    names_by_key[key] = name
     months = Months.of(run.map(row => Month {
       pasture: row.pasture,
       fodder_cost: row.fodder_cost,
@@ -76,7 +87,7 @@ fn parse_contracts(text: Str) -> List<Contract> {
   var names = Set<Text>()
   for contract in candidates {
     // A reader has to be able to tell the report's rows apart.
-    key = unicode.name_key(contracts.printed(contract.name))
+    key = name_key(contract.name)
     if key == uninsured_name {
       fail Invalid { input: :contracts, message: "a contract can't be named \"{uninsured_name}\"" }
     }
