@@ -170,6 +170,91 @@ test "a slip in the case of a season's name doesn't make another season" with sc
   })
 }
 
+// Writes a study whose families need no money, and whose herds have no births.
+fn write_simple_study(herds: Str, contracts: [Str]) {
+  write_file("study/herds.csv", "animals\n{herds}\n")
+  headings = "name,trigger,exit,watch_months,delay_months,sum_insured,loading"
+  write_file("study/contracts.csv", "{headings}\n{contracts.join("\n")}\n")
+  write_file(
+    "study/scheme.json",
+    """
+      \{"budget": 12000, "premium_limit": 400, "herding": \{
+        "viable_herd": 80, "largest_herd": 200, "living_cost": 0, "milk_value": 0,
+        "restock_price": 4000, "birth_percent": 0, "hunger_line": 60, "bare_death_percent": 50,
+        "bad_season_percent": 20, "local_spread": 0
+      }}
+      """,
+  )
+}
+
+test "a misspelled season shows in the rows of lengths" with scenarios {
+  with_small_study(() => {
+    write_simple_study("128", ["prompt,70,40,1,0,600,0"])
+    write_pasture([
+      ("2008 long", 100, 3),
+      ("2009 lnog", 30, 1),
+      ("2009 long", 30, 2),
+      ("2010 long", 100, 3),
+    ])
+
+    expected = """
+      households                                  1
+      past seasons                                4
+      past seasons of 1 month                     1  2009 lnog
+      past seasons of 2 months                    1  2009 long
+      past seasons of 3 months                    2
+      futures                                     4
+      seasons in each future                      1
+      herds followed                              4
+      bad seasons that they met                   2
+      animals needed to live on                  80
+      budget, KSh a household a season       12,000
+      premium limit, KSh an animal a season     400
+
+      contract      premium  herds stayed   share  at end  bad, unpaid  bad, late
+      prompt            300             4  100.0%  100.0%            0          1
+      no insurance        0             3   75.0%   75.0%            2          0
+
+      Recommended: prompt
+
+      """
+    expect run_command("study --futures 1 --seasons 1") == CommandResult { stdout: expected }
+  })
+}
+
+test "a space after a season's name makes no new season" with scenarios {
+  with_small_study(() => {
+    write_simple_study("128", ["prompt,70,40,1,0,600,0"])
+    write_pasture([
+      ("2008 long", 100, 3),
+      ("2009 long ", 30, 1),
+      ("2009 long", 30, 2),
+      ("2010 long", 100, 3),
+    ])
+
+    expected = """
+      households                                  1
+      past seasons                                3
+      past seasons of 3 months                    3
+      futures                                     3
+      seasons in each future                      1
+      herds followed                              3
+      bad seasons that they met                   1
+      animals needed to live on                  80
+      budget, KSh a household a season       12,000
+      premium limit, KSh an animal a season     400
+
+      contract      premium  herds stayed   share  at end  bad, unpaid  bad, late
+      prompt            200             3  100.0%  100.0%            0          0
+      no insurance        0             2   66.7%   66.7%            1          0
+
+      Recommended: prompt
+
+      """
+    expect run_command("study --futures 1 --seasons 1") == CommandResult { stdout: expected }
+  })
+}
+
 // One of a few names, perhaps with something that's hard to see or can't be printed.
 fn any_name() -> Text {
   marks = ["", "", "\u{a0}", "\u{200e}", "\u{202e}", "\u{1b}", "\u{7}"]

@@ -18,3 +18,9 @@ sed '/^Recommended/q' out | cmp - counts
 
 # The README shows what the example really prints.
 sed -n '/^    households  /,/^    Recommended/s/^\(    \)\{0,1\}//p' "$example/../README.md" | diff - counts
+
+# A month that's missing from the example shows as a season with a length of its own.
+cp -R "$example" short
+sed 88d "$example/pasture.csv" > short/pasture.csv
+"$PROGRAM" short | tr -s ' ' > slipped
+grep -qx 'past seasons of 6 months 1 2009 long' slipped
