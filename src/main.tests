@@ -255,6 +255,38 @@ test "a space after a season's name makes no new season" with scenarios {
   })
 }
 
+// What may end a season's name, and how that's shown at the end of a row.
+const endings: List<(Text, Text)> = [
+  ("", ""),
+  (" \u{96e8}", " \u{96e8}"),
+  ("\u{1b}", "\u{fffd}"),
+  ("\u{200e}", "\u{fffd}"),
+  (" \u{a0}", ""),
+]
+
+test "the rows of lengths account for every season and month of any pasture.csv" (count: u8) {
+  lengths = List.filled_by(1 + count % 30, _ => samples.any_between(1, 12))
+  (ending, shown) = sim.one_of(endings)
+  var pasture = "season,pasture,fodder_cost,sale_price\n"
+  for at, months in lengths { pasture.add("Year {at}{ending},100,1,1\n".repeat(months)) }
+
+  var expected: List<Text> = ["past seasons".pad_end(39) + "{lengths.size}".pad_start(6)]
+  for months in 1..=12 {
+    first = lengths.find(months) else continue
+    seasons = lengths.count(length => length == months)
+    label = if months == 1 { "past seasons of 1 month" } else { "past seasons of {months} months" }
+    name = if seasons == 1 { "  Year {first}{shown}" } else { "" }
+    expected.push(label.pad_end(39) + "{seasons}".pad_start(6) + name)
+  }
+
+  study = inputs.read_study(input => if input is :pasture { pasture } else { small_file(input) })
+  printed = sampling_report(study, Sampling { futures: 1, seasons: 1, block: 1, seed: 1 })
+  lines = printed.lines().map(line => Text(line))
+  expect lines[1..][..expected.size] == expected
+  expect lines[1 + expected.size].starts_with("futures ")
+  expect not lines.any(line => line.ends_with(" "))
+}
+
 // One of a few names, perhaps with something that's hard to see or can't be printed.
 fn any_name() -> Text {
   marks = ["", "", "\u{a0}", "\u{200e}", "\u{202e}", "\u{1b}", "\u{7}"]
