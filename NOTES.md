@@ -19,6 +19,7 @@ SPEC.md is a brief, so these were decided here. The owner may want them otherwis
 4. A payout can't buy feed before it arrives, and can't arrive before the months that it measures are over.
 5. Contracts are compared at equal cost, on the same seasons and the same luck.
 6. A contract above the premium limit is never recommended.
+7. The report's rows of lengths account for every season and every month of pasture.csv.
 
 ## Other rules
 - A contract is recommended only if it keeps more herds than no insurance. A tie goes to fewer unpaid bad seasons, and then to the first listed.
@@ -36,3 +37,4 @@ SPEC.md is a brief, so these were decided here. The owner may want them otherwis
 - The files have to be UTF-8, and none can be a link that leads out of the study's folder. Blank rows are skipped.
 - Two contracts can't share a name, and none can be named "no insurance". Names count as the same if they differ only in case, in spaces at either end, or in which control characters they have.
 - Every month needs its season's name, which can't come back later in pasture.csv. Two seasons whose names count as the same, by the rule for contracts, are refused wherever they are, and the message gives both spellings. Any other spelling starts a new season.
+- A season's name in a row of lengths is printed as a contract's is, less any no-break or other Unicode space at its end, so that no line ends in a space.

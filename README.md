@@ -9,6 +9,9 @@ nothing.
     tmp/main example
 
     households                                 200
+    past seasons                                48
+    past seasons of 5 months                    24
+    past seasons of 7 months                    24
     futures                                  1,008
     seasons in each future                      20
     herds followed                         201,600
@@ -32,6 +35,8 @@ nothing.
 **The example's readings, prices and rates are made up.** They show the formats, and say nothing
 about any real scheme.
 
+- **past seasons** shows what was read from pasture.csv: how many seasons, and how many of each
+  length. Where just one season has a length, its row ends with its name.
 - **premium** is the contract's mean past payout for one animal and season, with its loading.
 - **herds stayed** and **share** count the herds that were large enough at the end of every season.
   Each household counts once in each future. **at end** looks only at the last season.
@@ -57,6 +62,14 @@ money is in shillings. Other CSV columns are ignored.
 **pasture.csv** has a row for each month, oldest first. Up to 12 adjacent rows with the same `season`
 make a season. `pasture` is the reading as a percentage of normal, `fodder_cost` feeds one animal for
 the month, and `sale_price` is what a forced sale brings.
+
+Two seasons can't have the same name, even in another case, as `2009 long` and `2009 Long` do. But
+**a misspelled name or a missing month isn't refused,** since it can't be told from a real season,
+and it can change the recommendation. Look for one in the report's `past seasons` rows. With
+`2009 lnog` in one season's first month, the example has 49 seasons, and these rows:
+
+    past seasons of 1 month                      1  2009 lnog
+    past seasons of 6 months                     1  2009 long
 
 **herds.csv** has a row for each household, with its `animals`.
 
@@ -143,6 +156,8 @@ Proved, for every input on which the code returns:
   use every past season equally often, so they award just what was priced, counting payouts that are
   still on their way at the end. All contracts meet the same seasons and luck, and the same number
   of bad seasons. Within a block, the seasons follow history.
+- **The seasons' lengths.** Each length that occurs is listed once, shortest first, with just the
+  seasons that have it. Together they account for every season and every month that was read.
 - **The recommendation.** A contract whose premium is above the limit is never recommended. Of the
   rest, none keeps more herds than the one that is, and there's a recommendation just when one beats
   no insurance. A tie goes to fewer unpaid bad seasons, and then to the first listed.

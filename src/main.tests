@@ -34,6 +34,9 @@ test "the contracts are ranked, and the best is recommended" with scenarios {
   with_small_study(() => {
     expected = """
       households                                  2
+      past seasons                                2
+      past seasons of 2 months                    1  good
+      past seasons of 3 months                    1  dry
       futures                                     2
       seasons in each future                      1
       herds followed                              4
@@ -80,7 +83,7 @@ test "a contract above the limit is marked, and isn't recommended" with scenario
   with_small_study(() => {
     change(:scheme, "250", "249")
     lines = run_command(one_round).stdout.lines().map(line => Text(line))
-    expect lines[10].starts_with("prompt") and lines[10].ends_with("above the limit")
+    expect lines[13].starts_with("prompt") and lines[13].ends_with("above the limit")
     expect lines.last()
       == "No recommendation: nothing within the limit keeps more herds than no insurance."
 
@@ -307,7 +310,7 @@ test "a study is refused, or its rows read differently and the winner's is recom
 
   printed = sampling_report(study, Sampling { futures: 2, seasons: 1, block: 1, seed })
   lines = printed.lines()
-  names = lines[10..13].map(row => Text(row.cut_text("  ").0))
+  names = lines[13..16].map(row => Text(row.cut_text("  ").0))
   expect Set.of(names.map(name => unicode.name_key(name))).size == 3
-  expect lines[14] == "Recommended: {names[0]}"
+  expect lines[17] == "Recommended: {names[0]}"
 }

@@ -4,6 +4,7 @@ import ./books { Total }
 import ./comparison { Candidate, Comparison, Study }
 import ./contracts
 import ./futures { Sampling }
+import ./history { Length }
 import ./outcomes { Outcome }
 import ./pricing
 import ./units { Shillings }
@@ -19,8 +20,12 @@ pub fn summary(study: Study, sampling: Sampling, compared: Comparison) -> Text {
 
 fn introduction(study: Study, sampling: Sampling, uninsured: Outcome) -> Text {
   district = study.district
-  figures: List<List<Text>> = [
+  sizes: List<List<Text>> = [
     ["households", district.herds.size.with_commas()],
+    ["past seasons", district.history.size.with_commas()],
+  ]
+  lengths = history.lengths(district.history).map(length_row)
+  figures: List<List<Text>> = [
     ["futures", sampling.future_count(district.history).with_commas()],
     ["seasons in each future", sampling.seasons.with_commas()],
     ["herds followed", uninsured.herds.with_commas()],
@@ -30,7 +35,22 @@ fn introduction(study: Study, sampling: Sampling, uninsured: Outcome) -> Text {
     ["premium limit, KSh an animal a season", study.premium_limit.with_commas()],
   ]
 
-  unicode.format_table(figures, [:left, :right])
+  unicode.format_table(sizes + lengths + figures, [:left, :right])
+}
+
+// A season with a length of its own may be a slip in pasture.csv, so it's named.
+fn length_row(length: Length) -> List<Text> {
+  var row: List<Text> = [
+    "past seasons of {length.months.with_noun("month")}",
+    length.names.size.with_commas(),
+  ]
+
+  if length.names is [name] {
+    // A cell can still end in a no-break space, and a line mustn't.
+    row.push(unicode.split_suffix_where(contracts.printed(name), c => c.is_space()).0)
+  }
+
+  row
 }
 
 // The candidates from best to worst, and then no insurance.

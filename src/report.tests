@@ -48,6 +48,8 @@ test "the summary has each number in its own place, and the best contract first"
   sampling = Sampling { futures: 5, seasons: 7, block: 2, seed: 1 }
   expect summary(study, sampling, sample_comparison()) == """
     households                                 3
+    past seasons                               4
+    past seasons of 1 month                    4
     futures                                    8
     seasons in each future                     7
     herds followed                         1,000
