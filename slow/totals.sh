@@ -19,3 +19,4 @@ END
 # The last season's payout is still on its way when a future ends.
 "$PROGRAM" study --books --futures 100000 --seasons 100 > out
 tr -s ' ' < out | grep -qx 'always 79,200,000,000,000,000 0 0 0 0 79,200,000,000,000,000'
+tr -s ' ' < out | grep -qx 'always 80,000,000,000,000,000 800,000,000,000,000 79,200,000,000,000,000'
