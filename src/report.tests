@@ -1,7 +1,9 @@
+import sim
 import ./books { Books, Flows, Holdings }
+import ./contracts { Contract }
 import ./history { History }
 import ./plain { District }
-import ./samples { goats, season_of }
+import ./samples { any_between, any_district, early_contract, goats, season_of }
 
 // No two of its numbers are the same, so none can stand in for another.
 fn outcome_of(stayed_viable: Size, bad_unpaid: Size) -> Outcome {
@@ -80,4 +82,68 @@ test "so do the books" {
     no insurance    9,000      800   3,000   1,500         4,800     500
 
     """
+}
+
+// A slow model of the payouts table. It goes through every season of every future, and returns
+// what all the households are awarded, and how much of that is due after their future's last month.
+fn awarded_and_on_the_way(study: Study, sampling: Sampling, contract: Contract) -> (Int, Int) {
+  past = study.district.history
+  awards = pricing.price(contract, past, study.budget).awards
+  var awarded = 0, on_the_way = 0
+  for number in 0..sampling.future_count(past) {
+    future = sampling.future(past, number)
+    for at, draw in future {
+      amount = awards[draw.season].amount * study.district.herds.size
+      watched = min(contract.watch_months, past[draw.season].months.size)
+      months_left = future[at..].sum(later => past[later.season].months.size)
+      awarded += amount
+      if watched + contract.delay_months >= months_left { on_the_way += amount }
+    }
+  }
+
+  (awarded, on_the_way)
+}
+
+// The numbers in the row with this name, in each table that has one.
+fn rows_named(name: Str, tables: Str) -> List<List<Int>> {
+  tables.lines().filter_map(line => line.strip_prefix("{name}  ")).map(numbers => {
+    numbers.words().map(word => word.replace(",", "").to_int() else panic("it's a number"))
+  })
+}
+
+test "every shilling awarded is received or on its way, and a delay changes no award" (seed: Int) {
+  prompt = Contract {
+    ..early_contract(),
+    name: "prompt",
+    trigger: any_between(41, 1000),
+    watch_months: any_between(1, 12),
+    loading: any_between(0, 1000),
+  }
+
+  slow = Contract { ..prompt, name: "slow", delay_months: any_between(1, sim.one_of([20, 1000])) }
+  study = Study {
+    district: any_district(400, 10_000),
+    contracts: [prompt, slow],
+    budget: any_between(1, 10_000_000),
+    premium_limit: 200,
+  }
+
+  sampling = Sampling {
+    futures: any_between(1, 5),
+    seasons: any_between(1, 4),
+    block: any_between(1, 4),
+    seed,
+  }
+
+  printed = books(comparison.compare(study, sampling, sim.one_of([:lanes, :plain])))
+  awarded = awarded_and_on_the_way(study, sampling, prompt).0
+  for contract in study.contracts {
+    on_the_way = awarded_and_on_the_way(study, sampling, contract).1
+    rows = rows_named(contract.name, printed)
+    expect rows.size == 3
+    expect rows[2] == [awarded, on_the_way, awarded - on_the_way]
+    expect rows[2][2] == rows[1][0]
+  }
+
+  expect rows_named("no insurance", printed)[2] == [0, 0, 0]
 }
