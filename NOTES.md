@@ -20,6 +20,7 @@ SPEC.md is a brief, so these were decided here. The owner may want them otherwis
 5. Contracts are compared at equal cost, on the same seasons and the same luck.
 6. A contract above the premium limit is never recommended.
 7. The report's rows of lengths account for every season and every month of pasture.csv.
+8. Every shilling awarded is either received or still on its way, and a contract's delay never changes what it awards.
 
 ## Other rules
 - A contract is recommended only if it keeps more herds than no insurance. A tie goes to fewer unpaid bad seasons, and then to the first listed.
@@ -27,7 +28,7 @@ SPEC.md is a brief, so these were decided here. The owner may want them otherwis
 - Every household gets the same payout, whatever its herd, and even if it has none left. Its bad seasons still count too.
 - A contract that never triggers in the history costs nothing and pays nothing, so it can't be brought up to the budget.
 - A contract that watches more months than a season has watches the whole season.
-- A payout that's still on its way when a future ends is never received, so a slow contract's books show less than it cost.
+- A payout that's still on its way when a future ends is never received. The books show it as awarded and on the way.
 - A block of seasons can start at any past season, and wraps around from the last to the first.
 - A season whose risks add up to just `bad_season_percent` is bad, and feed that just breaks even is bought. Neither is rounded. A chance of a death or a birth is rounded to a 65,536th.
 - A fed animal can't die that month, and drought is the only cause of death. `birth_percent` is therefore net of other deaths.

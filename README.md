@@ -43,6 +43,18 @@ about any real scheme.
 - **bad, unpaid** counts the households' bad seasons that paid nothing, and **bad, late** those that
   paid only after the season was over.
 
+`--books` adds three tables, over all households and futures: the animals, the money, and the
+payouts. The last accounts for a slow contract's money, as in these rows from
+`tmp/main example --books --seasons 4`:
+
+    payouts                  awarded   - on the way     = received
+    early              4,031,949,600              0  4,031,949,600
+    season's end       4,031,932,800  1,007,983,200  3,023,949,600
+
+- **awarded** is all that the futures' seasons earned, whenever it's due.
+- **on the way** is what's due only after its future's last month.
+- **received** is what reached families, and is the money table's `payouts`.
+
 | Option | Default | Meaning |
 |-|-|-|
 | `--futures N` | 1000 | How many futures to draw, rounded up to a multiple of the number of past seasons |

@@ -2,6 +2,7 @@
 part proofs/comparison
 
 import parallel
+import ./books { Total }
 import ./contracts { Contract }
 import ./counting
 import ./futures { Draw, Sampling }
@@ -19,7 +20,12 @@ pub data Study {
   premium_limit: Shillings,  // This is for one animal and one season.
 }
 
-pub data Candidate { name: Text, premium: Int, outcome: Outcome }
+pub data Candidate {
+  name: Text,
+  premium: Int,
+  awarded: Total,  // This is all that the futures' seasons earned, whenever it's due.
+  outcome: Outcome,
+}
 
 pub data Comparison {
   uninsured: Outcome,
@@ -106,8 +112,11 @@ pub fn compare(study: Study, sampling: Sampling, engine: Engine = :lanes) -> Com
   history = study.district.history
   policies = study.contracts.map(contract => pricing.price(contract, history, study.budget))
   totals = run_futures(study.district, policies + [pricing.no_insurance(history)], sampling, engine)
-  candidates = List.filled_by(policies.size, at => {
-    Candidate { name: policies[at].name, premium: policies[at].premium, outcome: totals[at] }
+  candidates = List.filled_by(policies.size, at => Candidate {
+    name: policies[at].name,
+    premium: policies[at].premium,
+    awarded: awarded(study.district, sampling, policies[at]),
+    outcome: totals[at],
   })
 
   uninsured = totals[policies.size]
@@ -116,6 +125,13 @@ pub fn compare(study: Study, sampling: Sampling, engine: Engine = :lanes) -> Com
     candidates,
     recommended: recommend(candidates, uninsured, study.premium_limit),
   }
+}
+
+// What a policy awards over all households and futures. A round of futures has each past season
+// once at each position, so this needn't go through them.
+fn awarded(district: District, sampling: Sampling, policy: Policy) -> Total {
+  rounds = sampling.future_count(district.history) / district.history.size
+  policy.awards.sum(award => i128(award.amount)) * rounds * sampling.seasons * district.herds.size
 }
 
 // What a reader of the report can count on, under any policy. No more herds stay viable than end
@@ -220,6 +236,12 @@ fn add_outcomes(edit totals: [Outcome], more: [Outcome]) {
 
     totals[at] = totals[at].plus(outcome)
   }
+}
+
+// The awards that are due only after their future's last month.
+pub fn Candidate.on_the_way(self) -> Total {
+  kept = @outcome.books else panic("the books weren't kept")
+  @awarded - kept.payouts
 }
 
 pub fn Candidate.is_within(self, premium_limit: Shillings) -> Bool { @premium <= premium_limit }

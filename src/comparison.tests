@@ -1,9 +1,15 @@
 import ./herding { Herding }
 import ./history { History }
 import ./samples { early_contract, goats, season_of }
+import ./units { Animals }
 
 fn candidate(premium: Int, stayed_viable: Size, bad_unpaid: Size = 0) -> Candidate {
-  Candidate { name: "candidate", premium, outcome: Outcome { stayed_viable, bad_unpaid } }
+  Candidate {
+    name: "candidate",
+    premium,
+    awarded: 0,
+    outcome: Outcome { stayed_viable, bad_unpaid },
+  }
 }
 
 test "the best contract is passed over if it's a shilling above the limit" {
@@ -63,4 +69,13 @@ test "counting gives the same comparison, less the books" {
   expected.uninsured.books = none
   for edit each_one in expected.candidates { each_one.outcome.books = none }
   expect compare(study, short_run, :counting) == expected
+}
+
+test "the awards of a very large study are exact" {
+  past: History = [season_of([100])]
+  district = District { history: past, herds: List.filled(100_000, Animals(1)), herding: goats() }
+  policy = pricing.price(Contract { ..early_contract(), trigger: 1000 }, past, 10_000_000)
+  sampling = Sampling { futures: 1_000_000, seasons: 1_000_000, block: 1, seed: 1 }
+  expect awarded(district, sampling, policy).text().with_commas()
+    == "1,000,000,000,000,000,000,000,000"
 }

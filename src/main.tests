@@ -74,6 +74,11 @@ test "the books show where the animals and the money went" with scenarios {
       slow                0        0       0       0             0       0
       no insurance        0        0       0       0             0       0
 
+      payouts       awarded  - on the way  = received
+      prompt         64,000             0      64,000
+      slow           51,200        51,200           0
+      no insurance        0             0           0
+
       """
     expect books == expected
   })

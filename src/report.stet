@@ -55,7 +55,13 @@ fn length_row(length: Length) -> List<Text> {
 
 // The candidates from best to worst, and then no insurance.
 fn in_order(compared: Comparison) -> List<Candidate> {
-  uninsured = Candidate { name: pricing.uninsured_name, premium: 0, outcome: compared.uninsured }
+  uninsured = Candidate {
+    name: pricing.uninsured_name,
+    premium: 0,
+    awarded: 0,
+    outcome: compared.uninsured,
+  }
+
   compared.candidates.sorted_by(candidate => candidate.rank()) + [uninsured]
 }
 
@@ -80,7 +86,7 @@ fn ranking(compared: Comparison, premium_limit: Shillings) -> Text {
     rows.push(row)
   }
 
-  name_and_six_numbers(rows)
+  name_and_numbers(rows)
 }
 
 // Where every animal and every shilling came from and went, over all households and futures.
@@ -91,6 +97,7 @@ pub fn books(compared: Comparison) -> Text {
   var money: List<List<Text>> = [
     ["KSh", "payouts", "+ sales", "- feed", "- food", "- restocking", "= left"],
   ]
+  var payouts: List<List<Text>> = [["payouts", "awarded", "- on the way", "= received"]]
   for candidate in in_order(compared) {
     kept = candidate.outcome.books else panic("the books weren't kept")
     animals.push(books_row(candidate.name, [
@@ -110,16 +117,22 @@ pub fn books(compared: Comparison) -> Text {
       kept.restocking,
       left,
     ]))
+    payouts.push(books_row(candidate.name, [
+      candidate.awarded,
+      candidate.on_the_way(),
+      kept.payouts,
+    ]))
   }
 
-  "{name_and_six_numbers(animals)}\n{name_and_six_numbers(money)}"
+  [animals, money, payouts].map(rows => name_and_numbers(rows)).join("\n")
 }
 
 fn books_row(name: Str, amounts: [Total]) -> List<Text> {
   [contracts.printed(name)] + amounts.map(amount => amount.text().with_commas())
 }
 
-fn name_and_six_numbers(rows: [List<Text>]) -> Text {
+// A row has a name and up to six numbers.
+fn name_and_numbers(rows: [List<Text>]) -> Text {
   unicode.format_table(rows, [:left, :right, :right, :right, :right, :right, :right])
 }
 

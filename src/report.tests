@@ -34,10 +34,10 @@ fn outcome_of(stayed_viable: Size, bad_unpaid: Size) -> Outcome {
 // They're listed from worst to best, and the best is above the limit.
 fn sample_comparison() -> Comparison {
   candidates: List<Candidate> = [
-    Candidate { name: "weak", premium: 10, outcome: outcome_of(600, 1) },
-    Candidate { name: "patchy", premium: 20, outcome: outcome_of(700, 3) },
-    Candidate { name: "steady", premium: 50, outcome: outcome_of(700, 2) },
-    Candidate { name: "dear", premium: 51, outcome: outcome_of(800, 5) },
+    Candidate { name: "weak", premium: 10, awarded: 9600, outcome: outcome_of(600, 1) },
+    Candidate { name: "patchy", premium: 20, awarded: 9600, outcome: outcome_of(700, 3) },
+    Candidate { name: "steady", premium: 50, awarded: 9600, outcome: outcome_of(700, 2) },
+    Candidate { name: "dear", premium: 51, awarded: 9600, outcome: outcome_of(800, 5) },
   ]
 
   Comparison { uninsured: outcome_of(650, 2500), candidates, recommended: 2 }
@@ -73,13 +73,21 @@ test "the summary has each number in its own place, and the best contract first"
 }
 
 test "so do the books" {
-  compared = Comparison { uninsured: outcome_of(0, 0), candidates: [], recommended: none }
+  slow = Candidate { name: "slow", premium: 10, awarded: 9600, outcome: outcome_of(0, 0) }
+  uninsured = Outcome { books: Frozen.of(Books { opening_herd: 300, died: 99, closing_herd: 201 }) }
+  compared = Comparison { uninsured, candidates: [slow], recommended: none }
   expect books(compared) == """
     animals       at start  + born  + bought  - died  - sold  = at end
-    no insurance       300      41        12      23       4       326
+    slow               300      41        12      23       4       326
+    no insurance       300       0         0      99       0       201
 
     KSh           payouts  + sales  - feed  - food  - restocking  = left
-    no insurance    9,000      800   3,000   1,500         4,800     500
+    slow            9,000      800   3,000   1,500         4,800     500
+    no insurance        0        0       0       0             0       0
+
+    payouts       awarded  - on the way  = received
+    slow            9,600           600       9,000
+    no insurance        0             0           0
 
     """
 }
