@@ -168,6 +168,9 @@ Proved, for every input on which the code returns:
   use every past season equally often, so they award just what was priced, counting payouts that are
   still on their way at the end. All contracts meet the same seasons and luck, and the same number
   of bad seasons. Within a block, the seasons follow history.
+- **The awards.** A contract's awarded total is the sum over every household, future and season.
+  What's received and what's due after its future's last month add up to just that. A contract's
+  delay never changes what it awards for a season.
 - **The seasons' lengths.** Each length that occurs is listed once, shortest first, with just the
   seasons that have it. Together they account for every season and every month that was read.
 - **The recommendation.** A contract whose premium is above the limit is never recommended. Of the

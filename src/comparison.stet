@@ -61,6 +61,18 @@ pub spec fn in_future(
   world.total(policy, district.herds.size, figure)
 }
 
+// An amount that each household has in a future, summed over every household of the first futures.
+pub spec fn over_futures(
+  district: District,
+  sampling: Sampling,
+  futures_run: Int,
+  amount: fn(World) -> Int,
+) -> Int {
+  district.herds.size * range_list(0, futures_run).sum(number => {
+    amount(World { district, future: sampling.draws(district.history, number) })
+  })
+}
+
 // Whether these are the policy's counts over all the futures, and its books if the engine keeps
 // them.
 pub spec fn is_right(
@@ -92,6 +104,22 @@ pub fn compare(study: Study, sampling: Sampling, engine: Engine = :lanes) -> Com
     policy = pricing.price(contract, study.district.history, study.budget)
     result.candidates[at].premium == policy.premium
       and is_right(result.candidates[at].outcome, study.district, sampling, policy, engine)
+  }
+
+  // Its awards are all that its futures earned, and what families didn't receive is on its way.
+  spec count = sampling.future_count(study.district.history)
+  claim every at, contract in study.contracts {
+    policy = pricing.price(contract, study.district.history, study.budget)
+    result.candidates[at].awarded
+      == over_futures(study.district, sampling, count, world => world.awarded(policy))
+  }
+
+  claim every at, contract in study.contracts {
+    policy = pricing.price(contract, study.district.history, study.budget)
+    if engine is not :counting {
+      result.candidates[at].awarded - figure_of(result.candidates[at].outcome, :payouts)
+        == over_futures(study.district, sampling, count, world => world.on_the_way(policy))
+    }
   }
 
   claim is_right(
@@ -130,6 +158,16 @@ pub fn compare(study: Study, sampling: Sampling, engine: Engine = :lanes) -> Com
 // What a policy awards over all households and futures. A round of futures has each past season
 // once at each position, so this needn't go through them.
 fn awarded(district: District, sampling: Sampling, policy: Policy) -> Total {
+  require policy.awards.size == district.history.size
+
+  spec count = sampling.future_count(district.history)
+  claim result == over_futures(district, sampling, count, world => world.awarded(policy))
+  claim result
+    == total(district, sampling, policy, count, :payouts)
+      + over_futures(district, sampling, count, world => world.on_the_way(policy))
+
+  proof futures_award_as_priced(district, sampling, policy)
+  proof futures_balance(district, sampling, policy, count)
   rounds = sampling.future_count(district.history) / district.history.size
   policy.awards.sum(award => i128(award.amount)) * rounds * sampling.seasons * district.herds.size
 }
@@ -240,6 +278,8 @@ fn add_outcomes(edit totals: [Outcome], more: [Outcome]) {
 
 // The awards that are due only after their future's last month.
 pub fn Candidate.on_the_way(self) -> Total {
+  claim result == @awarded - figure_of(@outcome, :payouts)
+
   kept = @outcome.books else panic("the books weren't kept")
   @awarded - kept.payouts
 }

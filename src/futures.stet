@@ -81,7 +81,7 @@ pub spec fn Sampling.drawn(self, past: History, number: Int, position: Int) -> I
   draw.season
 }
 
-spec fn months_in(past: History, draws: [Draw]) -> Int {
+pub spec fn months_in(past: History, draws: [Draw]) -> Int {
   draws.sum(draw => if past.get(draw.season) is some(season) { season.months.size } else { 0 })
 }
 

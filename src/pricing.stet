@@ -1,5 +1,5 @@
 // Prices each contract on the past seasons, and scales its cover so that all cost the same.
-import ./contracts { Contract }
+import ./contracts { Contract, DelayMonths }
 import ./history { History }
 import ./units { Price, Shillings }
 
@@ -64,6 +64,29 @@ pub fn price(contract: Contract, history: History, budget: Price) -> Policy {
   })
 
   Policy { name: contract.name, premium, awards }
+}
+
+// A contract's delay never changes what it awards for a season.
+pub proof fn delay_changes_no_award(
+  contract: Contract,
+  delay_months: DelayMonths,
+  history: History,
+  budget: Price,
+  at: Size,
+) {
+  require at < history.size
+
+  spec delayed = Contract { ..contract, delay_months }
+  claim if price(contract, history, budget) returns policy {
+    if price(delayed, history, budget) returns other {
+      other.awards[at].amount == policy.awards[at].amount
+    }
+  }
+
+  prove every season in history { delayed.payout(season) == contract.payout(season) }
+  prove history.sum(season => delayed.payout(season))
+    == history.sum(season => contract.payout(season))
+  prove contract.payout(history[at]) <= history.sum(season => contract.payout(season))
 }
 
 // Divides the pool in proportion to the weights. The odd shillings are left over, since giving them

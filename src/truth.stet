@@ -1,5 +1,5 @@
 // What the report's numbers mean. Like model.stet, this is only for claims.
-part proofs/lives
+part proofs/awards, proofs/lives
 
 import ./futures { Draw }
 import ./herding { Herding }
@@ -134,6 +134,33 @@ pub spec fn World.paid(self, policy: Policy) -> [Int] {
   opaque
 
   futures.due_by_month(policy, @district.history, @future)
+}
+
+// All that the future's seasons earn a household, whenever it's due.
+pub spec fn World.awarded(self, policy: Policy) -> Int {
+  range_list(0, @future.size).sum(season => @award(policy, season).amount)
+}
+
+// The month of the future at whose start a season's award is due.
+pub spec fn World.due(self, policy: Policy, season: Int) -> Int {
+  @start(season) + @award(policy, season).arrival_month
+}
+
+// The part of a household's awards that's due only after the future's last month.
+pub spec fn World.on_the_way(self, policy: Policy) -> Int {
+  range_list(0, @future.size).sum(season => {
+    if @due(policy, season) >= @start(@future.size) { @award(policy, season).amount } else { 0 }
+  })
+}
+
+// Every shilling that a household is awarded is either received or still on its way.
+pub proof fn World.awards_balance(self, policy: Policy, household: Int) {
+  require every draw in @future { draw.season < @district.history.size }
+
+  claim @awarded(policy) == @share(policy, household, :payouts) + @on_the_way(policy)
+
+  @books_balance(@paid(policy), household, @future.size, 0)
+  @paid_or_still_due(policy, @start(@future.size))
 }
 
 // A payout changes nothing until it arrives. Two families that have been paid alike so far have

@@ -97,3 +97,77 @@ proof fn futures_make_sense(sum: Totals, other: Policy) {
       == world.total(other, sum.district.herds.size, :bad_seasons)
   }
 }
+
+proof fn households_balance(world: World, policy: Policy, households: Int) {
+  require every draw in world.future { draw.season < world.district.history.size }
+  require households >= 0
+  decreases households
+
+  claim households * world.awarded(policy)
+    == world.total(policy, households, :payouts) + households * world.on_the_way(policy)
+
+  if households > 0 {
+    households_balance(world, policy, households - 1)
+    world.awards_balance(policy, households - 1)
+  }
+}
+
+proof fn futures_balance(
+  district: District,
+  sampling: Sampling,
+  policy: Policy,
+  futures_run: Size,
+) {
+  decreases futures_run
+
+  claim over_futures(district, sampling, futures_run, world => world.awarded(policy))
+    == total(district, sampling, policy, futures_run, :payouts)
+      + over_futures(district, sampling, futures_run, world => world.on_the_way(policy))
+
+  if futures_run > 0 {
+    last = futures_run - 1
+    futures_balance(district, sampling, policy, last)
+    drawn = World { district, future: sampling.draws(district.history, last) }
+    households_balance(drawn, policy, district.herds.size)
+    prove in_future(district, sampling, policy, last, :payouts)
+      == drawn.total(policy, district.herds.size, :payouts)
+  }
+}
+
+// The futures' awards can be added up position by position, and each position has them as priced.
+proof fn futures_award_as_priced(district: District, sampling: Sampling, policy: Policy) {
+  require policy.awards.size == district.history.size
+
+  spec past = district.history
+  spec count = sampling.future_count(past)
+  spec at_each_position = count / past.size * policy.awards.sum(award => award.amount)
+  claim over_futures(district, sampling, count, world => world.awarded(policy))
+    == district.herds.size * (sampling.seasons * at_each_position)
+
+  prove every position in 0..sampling.seasons {
+    range_list(0, count)
+        .sum(number => futures.amount_for(policy, sampling.drawn(past, number, position)))
+      == at_each_position
+  } by {
+    futures.awards_are_as_priced(sampling, past, position, policy)
+  }
+
+  prove every number in 0..count {
+    World { district, future: sampling.draws(past, number) }.awarded(policy)
+      == range_list(0, sampling.seasons)
+        .sum(position => futures.amount_for(policy, sampling.drawn(past, number, position)))
+  }
+
+  sum_by_rows_or_columns(
+    range_list(0, count),
+    range_list(0, sampling.seasons),
+    (number, position) => futures.amount_for(policy, sampling.drawn(past, number, position)),
+    number => World { district, future: sampling.draws(past, number) }.awarded(policy),
+    _ => at_each_position,
+  )
+  prove range_list(0, sampling.seasons).sum(_ => at_each_position)
+    == sampling.seasons * at_each_position
+  prove range_list(0, count)
+      .sum(number => World { district, future: sampling.draws(past, number) }.awarded(policy))
+    == sampling.seasons * at_each_position
+}
