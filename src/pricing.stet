@@ -83,10 +83,8 @@ pub proof fn delay_changes_no_award(
     }
   }
 
-  prove every season in history { delayed.payout(season) == contract.payout(season) }
   prove history.sum(season => delayed.payout(season))
     == history.sum(season => contract.payout(season))
-  prove contract.payout(history[at]) <= history.sum(season => contract.payout(season))
 }
 
 // Divides the pool in proportion to the weights. The odd shillings are left over, since giving them

@@ -23,8 +23,6 @@ proof fn World.paid_or_still_due(self, policy: Policy, month: Int) {
     last = month - 1
     @paid_or_still_due(policy, last)
     @paid_when_due(policy, last)
-    prove @due_from(policy, @future.size, last)
-      == @due_in(policy, @future.size, last) + @due_from(policy, @future.size, month)
   }
 }
 
@@ -36,7 +34,5 @@ proof fn World.paid_when_due(self, policy: Policy, month: Int) {
 
   prove every seasons in 0..@future.size + 1 {
     @start(seasons) == futures.months_in(@district.history, @future[..seasons])
-  } by {
-    @months_add_up(seasons)
   }
 }
