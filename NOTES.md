@@ -1,16 +1,7 @@
 # Notes
 
 ## Open questions
-SPEC.md is a brief, so these were decided here. The owner may want them otherwise.
-
-- **How can contracts cost the same, and one still be above the premium limit?** The limit is on the premium for one animal. The budget is for one household, and buys less cover of a dearer contract.
-- **Should `sum_insured` be able to get a contract under the limit?** It can. Every contract is scaled to the budget, so a lower `sum_insured` lowers the premium and, but for rounding, changes nothing that a family gets. The example's "generous" is above the limit at 1,400 and within it at 900. Nothing ties the cover to a family's herd either: "worst only" insures about 190 animals for a family of any size. The alternatives are a limit on what a household's cover costs, or a cap on how far a contract is scaled.
-- **Should a future wait for its last payouts?** It doesn't, so a slow contract is charged for money that no family receives. Over the example's 20 seasons, "season's end" delivers 5% less than "early", and with `--seasons 1` it delivers nothing. The alternative is to start each future with the payouts of earlier seasons on their way.
-- **Is an animal's milk worth whole shillings?** It's rounded down for each animal in each month, and not for the herd. That costs the example's contracts 0.1 to 0.2 points of their share. It matters more for a small `milk_value`: at 1, an animal gives nothing on any pasture below normal.
-- **Who pays the premium?** The scheme does. It never comes out of a family's money.
-- **What does "stay large enough" mean?** Large enough at the end of every season. A herd that falls short and recovers hasn't stayed.
-- **What is a bad season?** One in which the monthly risks of an unfed animal, on the family's own grazing, add up to a set percentage. It doesn't depend on the contract, so all contracts face the same bad seasons.
-- **How do herds behave?** The brief gives no rates, so the designer supplies them all.
+None.
 
 ## Rules that must always hold
 1. No animal and no shilling appears or vanishes. Both are whole numbers, never negative, and the books balance every season.
@@ -23,12 +14,19 @@ SPEC.md is a brief, so these were decided here. The owner may want them otherwis
 8. Every shilling awarded is either received or still on its way, and a contract's delay never changes what it awards.
 
 ## Other rules
+- The premium limit is on the premium for one animal. The budget is for one household, and buys less cover of a dearer contract. So contracts can cost the same while one is above the limit.
+- A lower `sum_insured` can bring a contract within the limit, while families get the same but for rounding. Nothing ties the cover to a family's herd.
+- The scheme pays the premium. It never comes out of a family's money.
+- A herd has stayed large enough if it's so at the end of every season. One that falls short and recovers hasn't stayed.
+- A bad season is one in which the monthly risks of an unfed animal, on the family's own grazing, add up to a set percentage. It doesn't depend on the contract, so all contracts face the same bad seasons.
+- The designer supplies all the rates by which herds behave.
+- Milk is rounded down to a shilling for each animal in each month, and not for the herd. So at a `milk_value` of 1, an animal gives nothing on any pasture below normal.
 - A contract is recommended only if it keeps more herds than no insurance. A tie goes to fewer unpaid bad seasons, and then to the first listed.
 - A premium is rounded up to a shilling, and one that equals the limit is allowed. An index and a payout are rounded down.
 - Every household gets the same payout, whatever its herd, and even if it has none left. Its bad seasons still count too.
 - A contract that never triggers in the history costs nothing and pays nothing, so it can't be brought up to the budget.
 - A contract that watches more months than a season has watches the whole season.
-- A payout that's still on its way when a future ends is never received. The books show it as awarded and on the way.
+- A future starts with no payouts on their way, as a new scheme does. One that's still on its way when the future ends helps nobody in it, and the books show it as awarded and on the way.
 - A block of seasons can start at any past season, and wraps around from the last to the first.
 - A season whose risks add up to just `bad_season_percent` is bad, and feed that just breaks even is bought. Neither is rounded. A chance of a death or a birth is rounded to a 65,536th.
 - A fed animal can't die that month, and drought is the only cause of death. `birth_percent` is therefore net of other deaths.

@@ -75,10 +75,10 @@ money is in shillings. Other CSV columns are ignored.
 make a season. `pasture` is the reading as a percentage of normal, `fodder_cost` feeds one animal for
 the month, and `sale_price` is what a forced sale brings.
 
-Two seasons can't have the same name, even in another case, as `2009 long` and `2009 Long` do. But
+Two seasons whose names count as the same, such as `2009 long` and `2009 Long`, are refused. But
 **a misspelled name or a missing month isn't refused,** since it can't be told from a real season,
 and it can change the recommendation. Look for one in the report's `past seasons` rows. With
-`2009 lnog` in one season's first month, the example has 49 seasons, and these rows:
+`2009 lnog` in one season's first month, the example has 49 seasons, and gains these rows:
 
     past seasons of 1 month                      1  2009 lnog
     past seasons of 6 months                     1  2009 long
@@ -109,6 +109,13 @@ season, and these under `herding`:
 ## The model
 Each contract's payouts are scaled so that, over the past seasons, they and their loading cost the
 budget. So a contract that pays rarely pays more when it does.
+
+The premium limit is on one animal's premium, before that scaling. So **a lower `sum_insured` can
+bring a contract within the limit while families get the same,** but for rounding. The example's
+"generous" is above the limit at 1,400, and within it at 900.
+
+A future starts with no payouts on their way, as a new scheme does, and money that comes after its
+end helps nobody in it.
 
 Each month, a family receives any payout that's due, and buys feed with payout money if that's no
 dearer than replacing the animals that would die. Some unfed animals die. The family then lives on
