@@ -6,16 +6,19 @@ None.
 ## Rules that must always hold
 1. No animal and no shilling appears or vanishes. Both are whole numbers, never negative, and the books balance every season.
 2. The SIMD lanes give exactly the plain version's numbers. A herd may go unfollowed only when its counts are certain.
-3. A payout depends only on the pasture index, and worse pasture never pays less.
+3. A household's payouts depend only on the pasture index and the cover that it started with, never on what becomes of any herd. Worse pasture never pays less.
 4. A payout can't buy feed before it arrives, and can't arrive before the months that it measures are over.
 5. Contracts are compared at equal cost, on the same seasons and the same luck.
 6. A contract above the premium limit is never recommended.
 7. The report's rows of lengths account for every season and every month of pasture.csv.
 8. Every shilling awarded is either received or still on its way, and a contract's delay never changes what it awards.
+9. A household with no shares lives exactly as with no insurance, on the same luck.
+10. No contract's cost a season exceeds the budget times all households, and only rounding keeps one that has shares and triggers below that.
 
 ## Other rules
-- The premium limit is on the premium for one animal. The budget is for one household, and buys less cover of a dearer contract. So contracts can cost the same while one is above the limit.
-- A lower `sum_insured` can bring a contract within the limit, while families get the same but for rounding. Nothing ties the cover to a family's herd.
+- The premium limit is on the premium for one animal. Every contract has the budget times all households, covered or not, which buys less cover of a dearer contract. So contracts can cost the same while one is above the limit.
+- Without `max_insured`, a lower `sum_insured` can bring a contract within the limit, while families get the same but for rounding. Such a contract has its premium even if it covers nobody.
+- With `max_insured`, the premium is the cost a season over the animals insured, or 0 if there are none. The cost is rounded up first, and then the premium.
 - The scheme pays the premium. It never comes out of a family's money.
 - A herd has stayed large enough if it's so at the end of every season. One that falls short and recovers hasn't stayed.
 - A bad season is one in which the monthly risks of an unfed animal, on the family's own grazing, add up to a set percentage. It doesn't depend on the contract, so all contracts face the same bad seasons.
@@ -23,8 +26,11 @@ None.
 - Milk is rounded down to a shilling for each animal in each month, and not for the herd. So at a `milk_value` of 1, an animal gives nothing on any pasture below normal.
 - A contract is recommended only if it keeps more herds than no insurance. A tie goes to fewer unpaid bad seasons, and then to the first listed.
 - A premium is rounded up to a shilling, and one that equals the limit is allowed. An index and a payout are rounded down.
-- Every household gets the same payout, whatever its herd, and even if it has none left. Its bad seasons still count too.
-- A contract that never triggers in the history costs nothing and pays nothing, so it can't be brought up to the budget.
+- A household's shares come from its `animals` in herds.csv, and it keeps them even if it has none left. It has none outside `min_herd` to `max_herd`. Inside, it has one, or with `max_insured`, one for each animal up to that cap. So a household with no animals has a share only without `max_insured`.
+- A household's award is in proportion to its shares, and is rounded down once.
+- Every household counts in every contract's row, covered or not. Its bad season is unpaid if its own award is nothing, even by rounding, and late only if its own award is something.
+- The cover table is printed if any contract has a number in `min_herd`, `max_herd` or `max_insured`, even one that leaves nobody out, such as a `min_herd` of 0.
+- A contract that has no shares, or never triggers in the history, costs nothing and pays nothing, so it can't be brought up to the budget.
 - A contract that watches more months than a season has watches the whole season.
 - A future starts with no payouts on their way, as a new scheme does. One that's still on its way when the future ends helps nobody in it, and the books show it as awarded and on the way.
 - A block of seasons can start at any past season, and wraps around from the last to the first.
