@@ -1,8 +1,9 @@
-// A candidate payout rule: what it pays for an insured animal, and when.
+// A candidate payout rule: what it pays for an insured animal, when, and to whom.
 import csv
 import printf
+import ./cover { Cover, MaxInsured }
 import ./history { Season, max_season_months }
-import ./units { Pasture, Price, Shillings }
+import ./units { Animals, Pasture, Price, Shillings, max_animals }
 
 pub type Name = Text where not it.is_blank(), "can't be blank"
 
@@ -21,9 +22,24 @@ pub data Contract {
   delay_months: DelayMonths,  // The money takes this long to arrive after that.
   sum_insured: Price,         // This is the most that one animal is paid in a season.
   loading: Loading,           // The insurer adds this percentage to the mean payout.
-} where exit < trigger, "exit has to be below trigger"
+
+  // These choose who is covered, as in a Cover.
+  min_herd: Animals? = none,
+  max_herd: Animals? = none,
+  max_insured: MaxInsured? = none,
+}
+  where exit < trigger, "exit has to be below trigger",
+    (min_herd else 0) <= (max_herd else max_animals), "min_herd can't be above max_herd"
 
 Contract is csv.Csv
+
+pub fn Contract.cover(self) -> Cover {
+  Cover {
+    min_herd: @min_herd else 0,
+    max_herd: @max_herd else max_animals,
+    max_insured: @max_insured,
+  }
+}
 
 fn Contract.months_watched(self, season: Season) -> WatchMonths {
   min(@watch_months, season.months.size)

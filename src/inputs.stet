@@ -36,10 +36,13 @@ pub fn read_study<E>(read: fn(Input) -> Text fails E) -> Study {
   Study { district, contracts: candidates, budget, premium_limit }
 }
 
-fn parse_rows<T: csv.Csv + Owned>(input: Input, text: Str) -> List<T> {
-  rows = csv.decode<T>(text, ',', csv.RecordOptions { trim_cells: true }) catch e {
-    fail Invalid { input, message: "{e}" }
-  }
+fn parse_rows<T: csv.Csv + Owned>(
+  input: Input,
+  text: Str,
+  optional_columns: [Str] = [],
+) -> List<T> {
+  options = csv.RecordOptions { allow_missing: optional_columns, trim_cells: true }
+  rows = csv.decode<T>(text, ',', options) catch e { fail Invalid { input, message: "{e}" } }
 
   if rows.is_empty() { fail Invalid { input, message: "it has no rows" } }
   rows
@@ -83,7 +86,7 @@ fn parse_history(text: Str) -> History {
 }
 
 fn parse_contracts(text: Str) -> List<Contract> {
-  candidates = parse_rows<Contract>(:contracts, text)
+  candidates = parse_rows<Contract>(:contracts, text, ["min_herd", "max_herd", "max_insured"])
   var names = Set<Text>()
   for contract in candidates {
     // A reader has to be able to tell the report's rows apart.

@@ -1,4 +1,5 @@
 import sim
+import ./cover { Cover }
 import ./futures { Sampling }
 import ./samples { goats, small_file }
 
@@ -123,6 +124,36 @@ test "a mistake in the contracts is refused" {
   expect complaint(:contracts, "slow", "prompt")
     == `contracts.csv: two contracts are named "prompt"`
   expect complaint(:contracts, "slow", " ") == "contracts.csv: name: can't be blank, on line 3"
+}
+
+// A contracts.csv with one contract, which has these columns too.
+fn with_columns(headings: Str, cells: Str) -> Text {
+  "name,trigger,exit,watch_months,delay_months,sum_insured,loading,{headings}\n"
+    + "some,80,40,1,0,1000,0,{cells}\n"
+}
+
+fn cover_in(headings: Str, cells: Str) -> Cover {
+  parse_contracts(with_columns(headings, cells))[0].cover()
+}
+
+test "a column of cover that's missing or blank sets nothing" {
+  all = "min_herd,max_herd,max_insured"
+  expect cover_in(all, "20,24,5") == Cover { min_herd: 20, max_herd: 24, max_insured: 5 }
+  expect cover_in(all, "0,0,1") == Cover { max_herd: 0, max_insured: 1 }
+  expect cover_in(all, ", ,") == Cover {}
+  expect cover_in("min_herd", "1000000") == Cover { min_herd: 1_000_000 }
+  expect cover_in("max_insured, max_herd", "1000000, 7")
+    == Cover { max_herd: 7, max_insured: 1_000_000 }
+}
+
+test "any other value there is refused, and so is a range that's backward" {
+  column = each("min_herd", "max_herd", "max_insured")
+  too_low = if column == "max_insured" { "0" } else { "-1" }
+  text = with_columns(column, each(too_low, "1000001", "2.5", "all", "-"))
+  expect complaint(:contracts, small_file(:contracts), text)
+    .starts_with("contracts.csv: {column}: must be ")
+  expect complaint(:contracts, small_file(:contracts), with_columns("min_herd,max_herd", "25,24"))
+    == "contracts.csv: min_herd can't be above max_herd, on line 2"
 }
 
 test "a mistake in the scheme is refused" {
