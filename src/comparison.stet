@@ -66,10 +66,11 @@ pub spec fn over_futures(
   district: District,
   sampling: Sampling,
   futures_run: Int,
-  amount: fn(World) -> Int,
+  amount: fn(World, Int) -> Int,
 ) -> Int {
-  district.herds.size * range_list(0, futures_run).sum(number => {
-    amount(World { district, future: sampling.draws(district.history, number) })
+  range_list(0, futures_run).sum(number => {
+    world = World { district, future: sampling.draws(district.history, number) }
+    range_list(0, district.herds.size).sum(household => amount(world, household))
   })
 }
 
@@ -111,14 +112,19 @@ pub fn compare(study: Study, sampling: Sampling, engine: Engine = :lanes) -> Com
   claim every at, contract in study.contracts {
     policy = pricing.price(contract, study.district.history, study.budget)
     result.candidates[at].awarded
-      == over_futures(study.district, sampling, count, world => world.awarded(policy))
+      == over_futures(study.district, sampling, count, (world, own) => world.awarded(policy, own))
   }
 
   claim every at, contract in study.contracts {
     policy = pricing.price(contract, study.district.history, study.budget)
     if engine is not :counting {
       result.candidates[at].awarded - figure_of(result.candidates[at].outcome, :payouts)
-        == over_futures(study.district, sampling, count, world => world.on_the_way(policy))
+        == over_futures(
+          study.district,
+          sampling,
+          count,
+          (world, own) => world.on_the_way(policy, own),
+        )
     }
   }
 
@@ -161,15 +167,16 @@ fn awarded(district: District, sampling: Sampling, policy: Policy) -> Total {
   require policy.awards.size == district.history.size
 
   spec count = sampling.future_count(district.history)
-  claim result == over_futures(district, sampling, count, world => world.awarded(policy))
+  claim result
+    == over_futures(district, sampling, count, (world, own) => world.awarded(policy, own))
   claim result
     == total(district, sampling, policy, count, :payouts)
-      + over_futures(district, sampling, count, world => world.on_the_way(policy))
+      + over_futures(district, sampling, count, (world, own) => world.on_the_way(policy, own))
 
   proof futures_award_as_priced(district, sampling, policy)
   proof futures_balance(district, sampling, policy, count)
   rounds = sampling.future_count(district.history) / district.history.size
-  policy.awards.sum(award => i128(award.amount)) * rounds * sampling.seasons * district.herds.size
+  policy.past_awards(district.herds) * rounds * sampling.seasons
 }
 
 // What a reader of the report can count on, under any policy. No more herds stay viable than end

@@ -39,6 +39,7 @@ pub fn run_future(district: District, policies: [Policy], future: [Draw]) -> Lis
   arrivals = policies.map(policy => futures.arrivals(policy, district.history, future))
   fits = terms.fits_wide(district)
     and district.herds.size <= screening.max_households
+    and policies.all(policy => policy.cover.is_even())
     and arrivals.all(amounts => amounts.sum(amount => i128(amount)) <= max_total)
   if not fits or future.is_empty() { return plain.count_future(district, policies, future) }
 

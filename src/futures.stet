@@ -4,6 +4,7 @@ part proofs/futures
 import random
 import ./history { History }
 import ./pricing { Policy }
+import ./units { Animals }
 
 pub type Count = Int where 1 <= it <= 1_000_000
 
@@ -86,38 +87,50 @@ pub spec fn months_in(past: History, draws: [Draw]) -> Int {
 }
 
 // What the season at this position of the future pays at the start of this month.
-spec fn paid_in(policy: Policy, past: History, future: [Draw], position: Int, month: Int) -> Int {
+pub spec fn paid_in(
+  policy: Policy,
+  shares: Animals,
+  past: History,
+  future: [Draw],
+  position: Int,
+  month: Int,
+) -> Int {
   draw = future.get(position) else return 0
   award = policy.awards.get(draw.season) else return 0
-  if months_in(past, future[..position]) + award.arrival_month == month { award.amount } else { 0 }
+  if months_in(past, future[..position]) + award.arrival_month == month {
+    award.worth(shares)
+  } else {
+    0
+  }
 }
 
-pub spec fn due_by_month(policy: Policy, past: History, future: [Draw]) -> [Int] {
-  range_list(0, months_in(past, future))
-    .map(month => range_list(0, future.size).sum(at => paid_in(policy, past, future, at, month)))
+pub spec fn due_by_month(policy: Policy, shares: Animals, past: History, future: [Draw]) -> [Int] {
+  range_list(0, months_in(past, future)).map(
+    month => range_list(0, future.size).sum(at => paid_in(policy, shares, past, future, at, month))
+  )
 }
 
-// The money that reaches a household at the start of each month of a future. An award that's still
-// on its way when the future ends is left out.
-pub fn arrivals(policy: Policy, past: History, future: [Draw]) -> List<Size> {
+// The money that reaches a household with these shares at the start of each month of a future. An
+// award that's still on its way when the future ends is left out.
+pub fn arrivals(policy: Policy, past: History, future: [Draw], shares: Animals = 1) -> List<Size> {
   claim result.size == months_in(past, future)
   claim every month, amount in result {
-    amount == range_list(0, future.size).sum(at => paid_in(policy, past, future, at, month))
+    amount == range_list(0, future.size).sum(at => paid_in(policy, shares, past, future, at, month))
   }
 
-  claim result == due_by_month(policy, past, future)
+  claim result == due_by_month(policy, shares, past, future)
 
   var by_month = List.filled(future.sum(draw => past[draw.season].months.size), Size(0))
   var start = 0
   for position, draw in future {
     invariant start == months_in(past, future[..position])
     invariant every month, amount in by_month {
-      amount == range_list(0, position).sum(at => paid_in(policy, past, future, at, month))
+      amount == range_list(0, position).sum(at => paid_in(policy, shares, past, future, at, month))
     }
 
     award = policy.awards[draw.season]
     due = start + award.arrival_month
-    if due < by_month.size { by_month[due] += award.amount }
+    if due < by_month.size { by_month[due] += award.for_shares(shares) }
     start += past[draw.season].months.size
   }
 
@@ -146,17 +159,18 @@ pub proof fn awards_are_as_priced(
   past: History,
   position: Size,
   policy: Policy,
+  shares: Animals,
 ) {
   require position < sampling.seasons, policy.awards.size == past.size
 
   spec count = sampling.future_count(past)
   claim range_list(0, count)
-      .sum(number => amount_for(policy, sampling.drawn(past, number, position)))
-    == count / past.size * policy.awards.sum(award => award.amount)
+      .sum(number => amount_for(policy, shares, sampling.drawn(past, number, position)))
+    == count / past.size * policy.awards.sum(award => award.worth(shares))
 
-  by_season(sampling, past, position, policy, past.size)
+  by_season(sampling, past, position, policy, shares, past.size)
 }
 
-pub spec fn amount_for(policy: Policy, season: Int) -> Int {
-  policy.awards.get(season)?.amount else 0
+pub spec fn amount_for(policy: Policy, shares: Animals, season: Int) -> Int {
+  if policy.awards.get(season) is some(award) { award.worth(shares) } else { 0 }
 }

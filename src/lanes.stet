@@ -41,11 +41,12 @@ pub fn run_future(district: District, policies: [Policy], future: [Draw]) -> Lis
   tested claim same as plain.run_future
 
   arrivals = policies.map(policy => futures.arrivals(policy, district.history, future))
-  if not fits_in_lanes(district, future, arrivals) {
+  is_even = policies.all(policy => policy.cover.is_even())
+  if not is_even or not fits_in_lanes(district, future, arrivals) {
     return plain.run_future(district, policies, future)
   }
 
-  prove every at, amounts in arrivals { amounts == world.paid(policies[at]) }
+  prove every at, amounts in arrivals { amounts == world.paid(policies[at], 0) }
   proof world.months_add_up(future.size)
   prove every at, policy in policies { is_small(world, policy) } by {
     prove arrivals[at].sum() <= max_total
@@ -190,7 +191,7 @@ fn Plan.new(
 ) -> Plan {
   spec world = World { district, future }
   proved require arrivals.size == policies.size
-  proved require every at, amounts in arrivals { amounts == world.paid(policies[at]) }
+  proved require every at, amounts in arrivals { amounts == world.paid(policies[at], 0) }
   claim result.is_for(world, policies, future.size)
 
   var plan = Plan { rates: Rates(district.herding) }
@@ -224,7 +225,7 @@ fn Plan.new(
         invariant has_arrivals(plan.arrivals, world, policies, plan.months.size)
         invariant every at in 0..done {
           plan.arrivals[plan.months.size * policies.size + at]
-            == truth.amount(world.paid(policies[at]), plan.months.size)
+            == truth.amount(world.paid(policies[at], 0), plan.months.size)
         }
 
         plan.arrivals.push(i32(amounts[plan.months.size]))

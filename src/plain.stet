@@ -50,7 +50,7 @@ fn household_outcome(
   arrivals: [Size],
 ) -> Outcome {
   spec world = World { district, future }
-  proved require arrivals == world.paid(policy)
+  proved require arrivals == world.paid(policy, household)
 
   claim every figure: Figure {
     figure_of(result, figure) == world.share(policy, household, figure)
@@ -64,6 +64,7 @@ fn household_outcome(
 
   viable_herd = district.herding.viable_herd
   opening = Holdings { herd: district.herds[household] }
+  shares = policy.cover.shares(district.herds[household])
   var outcome = Outcome { herds: 1, stayed_viable: 1 }, flows = Flows {}
   var family = Family { household, holdings: opening }
   for at, draw in future {
@@ -78,9 +79,9 @@ fn household_outcome(
     invariant outcome.stayed_viable == Int(world.has_stayed(arrivals, household, at))
     invariant outcome.bad_seasons == done.count(s => world.is_bad(household, s))
     invariant outcome.bad_unpaid
-      == done.count(s => world.is_bad(household, s) and world.is_unpaid(policy, s))
+      == done.count(s => world.is_bad(household, s) and world.is_unpaid(policy, household, s))
     invariant outcome.bad_paid_late
-      == done.count(s => world.is_bad(household, s) and world.is_late(policy, s))
+      == done.count(s => world.is_bad(household, s) and world.is_late(policy, household, s))
 
     ledger = family.live(district, draw, arrivals)
     prove ledger.is_bad == world.is_bad(household, at)
@@ -93,7 +94,7 @@ fn household_outcome(
 
     award = policy.awards[draw.season]
     outcome.bad_seasons += 1
-    if award.amount == 0 {
+    if award.for_shares(shares) == 0 {
       outcome.bad_unpaid += 1
     } else if award.arrival_month >= ledger.months.size {
       outcome.bad_paid_late += 1
@@ -119,10 +120,16 @@ fn policy_outcome(district: District, policy: Policy, future: [Draw]) -> Outcome
   spec world = World { district, future }
   claim world.adds_up_to(result, policy, district.herds.size)
 
-  arrivals = futures.arrivals(policy, district.history, future)
-  var total = Outcome {}
-  for household in 0..district.herds.size {
+  var shares: Animals = 1
+  var arrivals = futures.arrivals(policy, district.history, future, shares), total = Outcome {}
+  for household, herd in district.herds {
     invariant world.adds_up_to(total, policy, household)
+    invariant arrivals == futures.due_by_month(policy, shares, district.history, future)
+
+    if policy.cover.shares(herd) != shares {
+      shares = policy.cover.shares(herd)
+      arrivals = futures.arrivals(policy, district.history, future, shares)
+    }
 
     total = total.plus(household_outcome(district, policy, future, household, arrivals))
   }

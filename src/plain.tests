@@ -1,5 +1,9 @@
 import ./contracts { Contract }
-import ./samples { early_contract, goats, season_of }
+import ./cover { Cover }
+import ./pricing { Award }
+import ./samples {
+  any_future, any_marginal_district, any_policy_with_cover, early_contract, goats, season_of,
+}
 
 // The first season is good. The second starts poorly and ends in drought, and the third looks good
 // until its drought.
@@ -54,6 +58,38 @@ test "a drought that the index missed counts once for each household" {
 test "a herd of exactly the viable size has stayed" {
   expect outcome_with(0, [80], [0]).stayed_viable == 1
   expect outcome_with(0, [76], [0]).stayed_viable == 0
+}
+
+// Every season pays three eighths of a shilling for each share, after it's over.
+fn outcome_under(cover: Cover, take herds: List<Animals>, seasons: [Size]) -> Outcome {
+  award = Award { amount: 0, fraction: pricing.shilling * 3 / 8, arrival_month: 4 }
+  policy = Policy { name: "policy", premium: 1, awards: List.filled(3, award), cover }
+  run_future(district_of(herds), [policy], future_of(seasons))[0]
+}
+
+test "a bad season is unpaid or late by the household's own award" {
+  outcome = outcome_under(Cover { max_herd: 100, max_insured: 16 }, [0, 2, 3, 100, 101], [1, 0])
+  expect (outcome.bad_seasons, outcome.bad_unpaid, outcome.bad_paid_late) == (5, 3, 2)
+  expect outcome.kept().payouts == 1 + 6
+}
+
+test "a household keeps its shares as its herd shrinks or grows" {
+  cover = Cover { min_herd: 80, max_herd: 80, max_insured: 1000 }
+  expect outcome_under(cover, [79, 80, 81], List.filled(5, each(0, 2))).kept().payouts == 4 * 30
+}
+
+test "a household with no shares lives as it does with no insurance" (_run: u32) {
+  district = any_marginal_district()
+  policy = any_policy_with_cover(district, district.herding.restock_price)
+  (future, uninsured) = (any_future(district, 3), pricing.no_insurance(district.history))
+  for household, herd in district.herds.first_items(10) {
+    if policy.cover.shares(herd) > 0 { continue }
+
+    arrivals = futures.arrivals(policy, district.history, future, 0)
+    nothing = futures.arrivals(uninsured, district.history, future)
+    expect household_outcome(district, policy, future, household, arrivals)
+      == household_outcome(district, uninsured, future, household, nothing)
+  }
 }
 
 fn months_under(policy: Policy, district: District, future: [Draw]) -> List<herding.Entry> {

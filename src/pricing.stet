@@ -1,16 +1,60 @@
 // Prices each contract on the past seasons, and scales its cover so that all cost the same.
+import ./books { Total }
 import ./contracts { Contract, DelayMonths }
+import ./cover { Cover }
 import ./history { History }
-import ./units { Price, Shillings }
+import ./units { Animals, Price, Shillings }
 
-// What every household is paid for one past season.
-pub data Award { amount: Size, arrival_month: Size }
+// A fraction of a shilling is a whole number, out of this many. It's more than the square of any
+// household's shares, so it can tell apart any two rates that would round differently.
+pub const shilling = 1 << 40
 
-// As much of a contract as the budget buys for one household.
+pub type Fraction = Int where 0 <= it < shilling
+
+// What one share is paid for one past season.
+pub data Award { amount: Size, fraction: Fraction = 0, arrival_month: Size }
+
+// What a household with this many shares is awarded.
+pub spec fn Award.worth(self, shares: Animals) -> Int {
+  opaque
+
+  claim result >= 0
+  claim if shares == 0 { result == 0 }
+  claim if shares == 1 { result == @amount }
+
+  shares * @amount + shares * @fraction / shilling
+}
+
+pub inline fn Award.for_shares(self, shares: Animals) -> Size {
+  claim result == @worth(shares)
+
+  shares * @amount + shares * @fraction / shilling
+}
+
+// As much of a contract as the district's budget buys.
 pub data Policy {
   name: Text,
   premium: Int,         // This is for one animal and one season.
   awards: List<Award>,  // There's one for each past season.
+  cover: Cover = Cover {},
+}
+
+// What a household that starts with this herd is awarded over the past seasons.
+pub spec fn Policy.to_one(self, herd: Animals) -> Int {
+  @awards.sum(award => award.worth(@cover.shares(herd)))
+}
+
+pub spec fn Policy.to_all(self, herds: [Animals]) -> Int { herds.sum(herd => @to_one(herd)) }
+
+pub fn Policy.past_awards(self, herds: [Animals]) -> Total {
+  claim result == @to_all(herds)
+
+  if @cover.max_insured is none {
+    covered = herds.count(herd => @cover.shares(herd) > 0)
+    return @awards.sum(award => i128(award.amount)) * covered
+  }
+
+  herds.sum(herd => @awards.sum(award => i128(award.for_shares(@cover.shares(herd)))))
 }
 
 pub fn price(contract: Contract, history: History, budget: Price) -> Policy {

@@ -28,7 +28,7 @@ pub spec fn is_safe(world: World, household: Int, season: Int, herd: Int) -> Boo
   opaque
 
   (season < world.future.size or herd == world.rules().viable_herd) and every policy: Policy {
-    paid = world.paid(policy)
+    paid = world.paid(policy, household)
     if world.life(paid, household, season).means.herd >= herd {
       stays_after(world, paid, household, season)
         and world.is_viable(paid, household, world.future.size)

@@ -1,6 +1,7 @@
 // Small values and generators that several modules' tests share.
 import sim
 import ./contracts { Contract }
+import ./cover { Cover }
 import ./futures { Draw }
 import ./herding { Herding }
 import ./history { Month, Season }
@@ -172,4 +173,28 @@ pub fn any_policy(district: District, most_money: Int) -> Policy {
   })
 
   Policy { name: "policy", premium: 1, awards }
+}
+
+// Its ends and its cap are often at or beside some household's herd.
+pub fn any_cover(herds: [Animals]) -> Cover {
+  marks = List.filled_by(3, _ => (sim.one_of(herds) + Sim.below(3) - 1).clamp(0, 1_000_000))
+  var cover = Cover {}
+  if Sim.below(3) == 0 { cover.min_herd = min(marks[0], marks[1]) }
+  if Sim.below(3) == 0 { cover.max_herd = max(marks[0], marks[1]) }
+  if Sim.below(2) == 0 { cover.max_insured = max(marks[2], 1) }
+  cover
+}
+
+// One that may leave households out, or pay by the animal. None gets more than under `any_policy`.
+pub fn any_policy_with_cover(district: District, most_money: Int) -> Policy {
+  var policy = Policy { ..any_policy(district, most_money), cover: any_cover(district.herds) }
+  if policy.cover.max_insured is none { return policy }
+
+  most_shares = max(district.herds.map(herd => policy.cover.shares(herd)).max() else 0, 1)
+  for edit award in policy.awards {
+    rate = i128(award.amount) * pricing.shilling / most_shares
+    (award.amount, award.fraction) = (Size(rate / pricing.shilling), Int(rate % pricing.shilling))
+  }
+
+  policy
 }

@@ -9,6 +9,7 @@ import ./model { Conditions, Ending, Life, Means }
 import ./outcomes { Outcome }
 import ./plain { District }
 import ./pricing { Award, Policy }
+import ./units { Animals }
 
 // A district's households in one future. It has no policy, so all policies meet the same seasons
 // and the same luck.
@@ -120,25 +121,35 @@ pub spec fn World.award(self, policy: Policy, season: Int) -> Award {
   policy.awards.get(@draw(season).season) else Award { amount: 0, arrival_month: 0 }
 }
 
-pub spec fn World.is_unpaid(self, policy: Policy, season: Int) -> Bool {
-  @award(policy, season).amount == 0
+// A household's shares come from the herd that it started with, and from nothing that happens
+// later.
+pub spec fn World.shares_held(self, policy: Policy, household: Int) -> Animals {
+  policy.cover.shares(@district.herds.get(household) else 0)
 }
 
-pub spec fn World.is_late(self, policy: Policy, season: Int) -> Bool {
-  award = @award(policy, season)
-  award.amount > 0 and award.arrival_month >= @months(season)
+pub spec fn World.own_award(self, policy: Policy, household: Int, season: Int) -> Int {
+  @award(policy, season).worth(@shares_held(policy, household))
 }
 
-// The money that a policy brings at the start of each month.
-pub spec fn World.paid(self, policy: Policy) -> [Int] {
+pub spec fn World.is_unpaid(self, policy: Policy, household: Int, season: Int) -> Bool {
+  @own_award(policy, household, season) == 0
+}
+
+pub spec fn World.is_late(self, policy: Policy, household: Int, season: Int) -> Bool {
+  @own_award(policy, household, season) > 0
+    and @award(policy, season).arrival_month >= @months(season)
+}
+
+// The money that a policy brings to a household at the start of each month.
+pub spec fn World.paid(self, policy: Policy, household: Int) -> [Int] {
   opaque
 
-  futures.due_by_month(policy, @district.history, @future)
+  futures.due_by_month(policy, @shares_held(policy, household), @district.history, @future)
 }
 
 // All that the future's seasons earn a household, whenever it's due.
-pub spec fn World.awarded(self, policy: Policy) -> Int {
-  range_list(0, @future.size).sum(season => @award(policy, season).amount)
+pub spec fn World.awarded(self, policy: Policy, household: Int) -> Int {
+  range_list(0, @future.size).sum(season => @own_award(policy, household, season))
 }
 
 // The month of the future at whose start a season's award is due.
@@ -147,9 +158,13 @@ pub spec fn World.due(self, policy: Policy, season: Int) -> Int {
 }
 
 // The part of a household's awards that's due only after the future's last month.
-pub spec fn World.on_the_way(self, policy: Policy) -> Int {
+pub spec fn World.on_the_way(self, policy: Policy, household: Int) -> Int {
   range_list(0, @future.size).sum(season => {
-    if @due(policy, season) >= @start(@future.size) { @award(policy, season).amount } else { 0 }
+    if @due(policy, season) >= @start(@future.size) {
+      @own_award(policy, household, season)
+    } else {
+      0
+    }
   })
 }
 
@@ -157,10 +172,11 @@ pub spec fn World.on_the_way(self, policy: Policy) -> Int {
 pub proof fn World.awards_balance(self, policy: Policy, household: Int) {
   require every draw in @future { draw.season < @district.history.size }
 
-  claim @awarded(policy) == @share(policy, household, :payouts) + @on_the_way(policy)
+  claim @awarded(policy, household)
+    == @share(policy, household, :payouts) + @on_the_way(policy, household)
 
-  @books_balance(@paid(policy), household, @future.size, 0)
-  @paid_or_still_due(policy, @start(@future.size))
+  @books_balance(@paid(policy, household), household, @future.size, 0)
+  @paid_or_still_due(policy, household, @start(@future.size))
 }
 
 // A payout changes nothing until it arrives. Two families that have been paid alike so far have
@@ -242,15 +258,16 @@ pub spec fn is_count(figure: Figure) -> Bool {
 pub spec fn World.share(self, policy: Policy, household: Int, figure: Figure) -> Int {
   opaque
 
-  (paid, end) = (@paid(policy), @future.size)
+  (paid, end) = (@paid(policy, household), @future.size)
   (seasons, life) = (range_list(0, end), @life(paid, household, end))
   match figure {
     :herds => 1
     :stayed_viable => Int(@has_stayed(paid, household, end))
     :ended_viable => Int(@is_viable(paid, household, end))
     :bad_seasons => seasons.count(at => @is_bad(household, at))
-    :bad_unpaid => seasons.count(at => @is_bad(household, at) and @is_unpaid(policy, at))
-    :bad_paid_late => seasons.count(at => @is_bad(household, at) and @is_late(policy, at))
+    :bad_unpaid => seasons.count(at => @is_bad(household, at) and @is_unpaid(policy, household, at))
+    :bad_paid_late =>
+      seasons.count(at => @is_bad(household, at) and @is_late(policy, household, at))
     :opening_herd => @district.herds.get(household) else 0
     :opening_fund | :opening_savings => 0
     :closing_herd => life.means.herd

@@ -54,7 +54,7 @@ proof fn household_makes_sense(world: World, policy: Policy, other: Policy, hous
     world.share(other, household, :bad_seasons),
   )
 
-  world.books_balance(world.paid(policy), household, world.future.size, 0)
+  world.books_balance(world.paid(policy, household), household, world.future.size, 0)
 }
 
 proof fn households_make_sense(world: World, policy: Policy, other: Policy, households: Int) {
@@ -103,8 +103,9 @@ proof fn households_balance(world: World, policy: Policy, households: Int) {
   require households >= 0
   decreases households
 
-  claim households * world.awarded(policy)
-    == world.total(policy, households, :payouts) + households * world.on_the_way(policy)
+  claim range_list(0, households).sum(own => world.awarded(policy, own))
+    == world.total(policy, households, :payouts)
+      + range_list(0, households).sum(own => world.on_the_way(policy, own))
 
   if households > 0 {
     households_balance(world, policy, households - 1)
@@ -120,9 +121,9 @@ proof fn futures_balance(
 ) {
   decreases futures_run
 
-  claim over_futures(district, sampling, futures_run, world => world.awarded(policy))
+  claim over_futures(district, sampling, futures_run, (world, own) => world.awarded(policy, own))
     == total(district, sampling, policy, futures_run, :payouts)
-      + over_futures(district, sampling, futures_run, world => world.on_the_way(policy))
+      + over_futures(district, sampling, futures_run, (world, own) => world.on_the_way(policy, own))
 
   if futures_run > 0 {
     last = futures_run - 1
@@ -134,40 +135,97 @@ proof fn futures_balance(
   }
 }
 
-// The futures' awards can be added up position by position, and each position has them as priced.
+spec fn awarded_in(
+  district: District,
+  sampling: Sampling,
+  policy: Policy,
+  number: Int,
+  household: Int,
+) -> Int {
+  World { district, future: sampling.draws(district.history, number) }.awarded(policy, household)
+}
+
+// The futures' awards can be added up household by household.
 proof fn futures_award_as_priced(district: District, sampling: Sampling, policy: Policy) {
+  require policy.awards.size == district.history.size
+
+  spec count = sampling.future_count(district.history)
+  spec times = count / district.history.size * sampling.seasons
+  claim over_futures(district, sampling, count, (world, own) => world.awarded(policy, own))
+    == times * policy.to_all(district.herds)
+
+  households = range_list(0, district.herds.size)
+  prove every own in households {
+    range_list(0, count).sum(number => awarded_in(district, sampling, policy, number, own))
+      == times * policy.to_one(district.herds.get(own) else 0)
+  } by {
+    household_is_awarded_as_priced(district, sampling, policy, own)
+  }
+
+  sum_by_rows_or_columns(
+    range_list(0, count),
+    households,
+    (number, own) => awarded_in(district, sampling, policy, number, own),
+    number => households.sum(own => awarded_in(district, sampling, policy, number, own)),
+    own => times * policy.to_one(district.herds.get(own) else 0),
+  )
+  sum_scaled(
+    households,
+    times,
+    own => policy.to_one(district.herds.get(own) else 0),
+    own => times * policy.to_one(district.herds.get(own) else 0),
+  )
+  prove every end in 0..district.herds.size + 1 {
+    range_list(0, end).sum(own => policy.to_one(district.herds.get(own) else 0))
+      == policy.to_all(district.herds[..end])
+  }
+}
+
+// A household's can be added up position by position, and each position has them as priced.
+proof fn household_is_awarded_as_priced(
+  district: District,
+  sampling: Sampling,
+  policy: Policy,
+  household: Int,
+) {
   require policy.awards.size == district.history.size
 
   spec past = district.history
   spec count = sampling.future_count(past)
-  spec at_each_position = count / past.size * policy.awards.sum(award => award.amount)
-  claim over_futures(district, sampling, count, world => world.awarded(policy))
-    == district.herds.size * (sampling.seasons * at_each_position)
+  spec herd = district.herds.get(household) else 0
+  claim range_list(0, count)
+      .sum(number => awarded_in(district, sampling, policy, number, household))
+    == count / past.size * sampling.seasons * policy.to_one(herd)
 
+  (shares, at_each_position) = (policy.cover.shares(herd), count / past.size * policy.to_one(herd))
   prove every position in 0..sampling.seasons {
     range_list(0, count)
-        .sum(number => futures.amount_for(policy, sampling.drawn(past, number, position)))
+        .sum(number => futures.amount_for(policy, shares, sampling.drawn(past, number, position)))
       == at_each_position
   } by {
-    futures.awards_are_as_priced(sampling, past, position, policy)
+    futures.awards_are_as_priced(sampling, past, position, policy, shares)
   }
 
   prove every number in 0..count {
-    World { district, future: sampling.draws(past, number) }.awarded(policy)
+    awarded_in(district, sampling, policy, number, household)
       == range_list(0, sampling.seasons)
-        .sum(position => futures.amount_for(policy, sampling.drawn(past, number, position)))
+        .sum(position => futures.amount_for(policy, shares, sampling.drawn(past, number, position)))
   }
 
   sum_by_rows_or_columns(
     range_list(0, count),
     range_list(0, sampling.seasons),
-    (number, position) => futures.amount_for(policy, sampling.drawn(past, number, position)),
-    number => World { district, future: sampling.draws(past, number) }.awarded(policy),
+    (number, position) => futures.amount_for(
+      policy,
+      shares,
+      sampling.drawn(past, number, position),
+    ),
+    number => awarded_in(district, sampling, policy, number, household),
     _ => at_each_position,
   )
   prove range_list(0, sampling.seasons).sum(_ => at_each_position)
     == sampling.seasons * at_each_position
   prove range_list(0, count)
-      .sum(number => World { district, future: sampling.draws(past, number) }.awarded(policy))
+      .sum(number => awarded_in(district, sampling, policy, number, household))
     == sampling.seasons * at_each_position
 }

@@ -3,7 +3,7 @@ part of counting
 
 spec fn are_paid(arrivals: [List<Int>], world: World, policies: [Policy]) -> Bool {
   arrivals.size == policies.size and every at, amounts in arrivals {
-    amounts == world.paid(policies[at])
+    amounts == world.paid(policies[at], 0)
       and amounts.sum() <= max_total
       and every amount in amounts { amount >= 0 }
   }
@@ -143,7 +143,7 @@ proof fn Trial.judges_rightly<T: Lane>(
   spec end = @world.future.size
 
   require 1 <= seasons <= end,
-    paid == @world.paid(policy),
+    paid == @world.paid(policy, 0),
     viable.wide() == @world.rules().viable_herd
   require every k in 0..width { has_bit(used, k) == (k < @size) }
   require every k, herd in herds {
@@ -192,7 +192,7 @@ proof fn Trial.leader_has_the_herds<T: Lane>(
 proof fn Trial.masks_count<T: Lane>(self, slot: Int, policy: Policy, fate: Fate, group: Group<T>) {
   spec end = @world.future.size
 
-  require @knows(slot, end, false, fate), @tree.payments(slot) == @world.paid(policy)
+  require @knows(slot, end, false, fate), @tree.payments(slot) == @world.paid(policy, 0)
   require group.households == @households, group.size == @size, 0 <= @size <= width
 
   claim (fate.stayed & fate.safe).count_ones() == group.shares(@world, policy, :stayed_viable)
@@ -252,8 +252,8 @@ spec fn are_survivors(
 // Whether a figure counts this season for the households for which it's bad.
 spec fn counts_season(world: World, policy: Policy, season: Int, figure: Figure) -> Bool {
   match figure {
-    :bad_unpaid => world.is_unpaid(policy, season)
-    :bad_paid_late => world.is_late(policy, season)
+    :bad_unpaid => world.is_unpaid(policy, 0, season)
+    :bad_paid_late => world.is_late(policy, 0, season)
     else => true
   }
 }

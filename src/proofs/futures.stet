@@ -52,6 +52,7 @@ proof fn by_season(
   past: History,
   position: Size,
   policy: Policy,
+  shares: Animals,
   seasons: Int,
 ) {
   require position < sampling.seasons, 0 <= seasons <= policy.awards.size == past.size
@@ -59,24 +60,26 @@ proof fn by_season(
 
   spec count = sampling.future_count(past)
   claim range_list(0, count)
-      .sum(number => amount_below(policy, sampling.drawn(past, number, position), seasons))
-    == count / past.size * policy.awards[..seasons].sum(award => award.amount)
+      .sum(number => amount_below(policy, shares, sampling.drawn(past, number, position), seasons))
+    == count / past.size * policy.awards[..seasons].sum(award => award.worth(shares))
 
   if seasons > 0 {
     last = seasons - 1
-    by_season(sampling, past, position, policy, last)
+    by_season(sampling, past, position, policy, shares, last)
     every_season_is_used_equally(sampling, past, position, last)
     prove every end in 0..count + 1 {
-      range_list(0, end)
-          .sum(number => amount_below(policy, sampling.drawn(past, number, position), seasons))
-        == range_list(0, end)
-            .sum(number => amount_below(policy, sampling.drawn(past, number, position), last))
-          + policy.awards[last].amount * range_list(0, end)
+      range_list(0, end).sum(
+        number => amount_below(policy, shares, sampling.drawn(past, number, position), seasons)
+      )
+        == range_list(0, end).sum(
+          number => amount_below(policy, shares, sampling.drawn(past, number, position), last)
+        )
+          + policy.awards[last].worth(shares) * range_list(0, end)
             .count(number => sampling.drawn(past, number, position) == last)
     }
   }
 }
 
-spec fn amount_below(policy: Policy, season: Int, end: Int) -> Int {
-  if season < end { amount_for(policy, season) } else { 0 }
+spec fn amount_below(policy: Policy, shares: Animals, season: Int, end: Int) -> Int {
+  if season < end { amount_for(policy, shares, season) } else { 0 }
 }

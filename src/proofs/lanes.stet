@@ -8,7 +8,7 @@ spec data Stage { world: World, policy: Policy, first: Int, season: Int, month: 
 spec type Phase = starting | paid | fed | grown
 
 spec fn Stage.amount(self) -> Int {
-  truth.amount(@world.paid(@policy), @world.start(@season) + @month)
+  truth.amount(@world.paid(@policy, 0), @world.start(@season) + @month)
 }
 
 spec fn Stage.conditions(self, k: Int) -> Conditions {
@@ -16,12 +16,12 @@ spec fn Stage.conditions(self, k: Int) -> Conditions {
 }
 
 spec fn Stage.life(self, phase: Phase, k: Int) -> Life {
-  life = @world.life_at(@world.paid(@policy), @first + k, @season, @month)
+  life = @world.life_at(@world.paid(@policy, @first + k), @first + k, @season, @month)
   match phase {
     :starting => life
     :paid => life.paid(@amount())
     :fed => life.paid(@amount()).after_drought(@conditions(k))
-    :grown => @world.life(@world.paid(@policy), @first + k, @season + 1)
+    :grown => @world.life(@world.paid(@policy, @first + k), @first + k, @season + 1)
   }
 }
 
@@ -35,8 +35,8 @@ spec fn is_small(world: World, policy: Policy) -> Bool {
     and seasons <= max_total
     and limit * seasons <= max_total
     and rules.living_cost * world.start(seasons) <= max_total
-    and world.paid(policy).sum() <= max_total
-    and every amount in world.paid(policy) { amount >= 0 }
+    and world.paid(policy, 0).sum() <= max_total
+    and every amount in world.paid(policy, 0) { amount >= 0 }
 }
 
 spec fn Stage.is_month(self) -> Bool {
@@ -69,7 +69,7 @@ proof fn Stage.life_fits(self, k: Int) {
 
   claim fits(@life(:starting, k), @world)
 
-  paid = @world.paid(@policy)
+  paid = @world.paid(@policy, @first + k)
   (now, end) = (@world.start(@season) + @month, @world.start(@world.future.size))
   @world.books_balance(paid, @first + k, @season, @month)
   @world.life_is_bounded(paid, @first + k, @season, @month)
@@ -84,7 +84,7 @@ proof fn Stage.month_fits(self, k: Int) {
   claim @next_month().life(:starting, k) == @life(:fed, k).after_living(@conditions(k))
 
   @life_fits(k)
-  @world.month_passes(@world.paid(@policy), @first + k, @season, @month)
+  @world.month_passes(@world.paid(@policy, @first + k), @first + k, @season, @month)
 }
 
 proof fn Stage.end_fits(self, k: Int) {
@@ -94,7 +94,7 @@ proof fn Stage.end_fits(self, k: Int) {
   claim @life(:grown, k) == @life(:starting, k).after_ending(@world.ending(@first + k, @season))
 
   @next_season().life_fits(k)
-  @world.season_ends(@world.paid(@policy), @first + k, @season)
+  @world.season_ends(@world.paid(@policy, @first + k), @first + k, @season)
 }
 
 spec fn Group.shows(self, k: Int, life: Life) -> Bool {
@@ -120,12 +120,12 @@ spec fn Group.has_counted(self, k: Int, stage: Stage) -> Bool {
 
   Stage { world, policy, season, .. } = stage
   (household, done) = (stage.first + k, range_list(0, season))
-  @fell_short[k] == Int(not world.has_stayed(world.paid(policy), household, season))
+  @fell_short[k] == Int(not world.has_stayed(world.paid(policy, household), household, season))
     and @bad_seasons[k] == done.count(at => world.is_bad(household, at))
     and @bad_unpaid[k]
-      == done.count(at => world.is_bad(household, at) and world.is_unpaid(policy, at))
+      == done.count(at => world.is_bad(household, at) and world.is_unpaid(policy, household, at))
     and @bad_paid_late[k]
-      == done.count(at => world.is_bad(household, at) and world.is_late(policy, at))
+      == done.count(at => world.is_bad(household, at) and world.is_late(policy, household, at))
 }
 
 spec fn Group.is_at(self, stage: Stage, phase: Phase) -> Bool {
@@ -145,8 +145,8 @@ spec fn MonthPlan.is_for(self, month: Month, rules: Herding) -> Bool {
 }
 
 spec fn Timing.is_for(self, world: World, policy: Policy, season: Int) -> Bool {
-  @is_unpaid == Int(world.is_unpaid(policy, season))
-    and @is_late == Int(world.is_late(policy, season))
+  @is_unpaid == Int(world.is_unpaid(policy, 0, season))
+    and @is_late == Int(world.is_late(policy, 0, season))
 }
 
 // Whether a list that has an item for each policy in turn is right for its first seasons or months.
@@ -163,7 +163,7 @@ spec fn has_arrivals(arrivals: [i32], world: World, policies: [Policy], months: 
   every month in 0..months {
     every at, policy in policies {
       arrivals.get(month * policies.size + at) is some(amount)
-        and amount == truth.amount(world.paid(policy), month)
+        and amount == truth.amount(world.paid(policy, 0), month)
     }
   }
 }

@@ -13,7 +13,7 @@ spec data Point { world: World, household: Int, season: Int, month: Int, phase: 
 spec fn Point.conditions(self) -> Conditions { @world.conditions(@household, @season, @month) }
 
 spec fn Point.means(self, policy: Policy) -> Means {
-  paid = @world.paid(policy)
+  paid = @world.paid(policy, @household)
   means = @world.life_at(paid, @household, @season, @month).means
   match @phase {
     :starting => means
@@ -29,7 +29,7 @@ spec fn Point.is_line(self, herd: Int, savings: Int) -> Bool {
 
   every policy: Policy {
     if is_above(@means(policy), herd, savings) {
-      stays_after(@world, @world.paid(policy), @household, @season)
+      stays_after(@world, @world.paid(policy, @household), @household, @season)
     }
   }
 }
@@ -93,7 +93,7 @@ proof fn line_before_births(at: Point, herd: Int, savings: Int, born: Int) {
       is_above(at.means(policy), herd, savings)
     }
   } by {
-    at.world.season_ends(at.world.paid(policy), at.household, at.season)
+    at.world.season_ends(at.world.paid(policy, at.household), at.household, at.season)
   }
 }
 
@@ -127,7 +127,7 @@ proof fn line_before_living(at: Point, herd: Int, savings: Int, sold: Int, left:
       is_above(after.means(policy), herd, savings)
     }
   } by {
-    at.world.life_is_bounded(at.world.paid(policy), at.household, at.season, at.month)
+    at.world.life_is_bounded(at.world.paid(policy, at.household), at.household, at.season, at.month)
     living_keeps_above(at.means(policy), month, herd, savings, sold)
   }
 }
@@ -188,8 +188,8 @@ proof fn line_before_deaths(at: Point, herd: Int, savings: Int, odds: Int, befor
   prove every policy: Policy {
     if is_above(start.means(policy), before, savings) { is_above(at.means(policy), herd, savings) }
   } by {
-    at.world.life_is_bounded(at.world.paid(policy), at.household, at.season, at.month)
-    amount = truth.amount(at.world.paid(policy), at.world.start(at.season) + at.month)
+    at.world.life_is_bounded(at.world.paid(policy, at.household), at.household, at.season, at.month)
+    amount = truth.amount(at.world.paid(policy, at.household), at.world.start(at.season) + at.month)
     drought_keeps_above(start.means(policy).paid(amount), month, herd, savings, odds)
   }
 }
