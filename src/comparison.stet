@@ -102,7 +102,7 @@ pub fn compare(study: Study, sampling: Sampling, engine: Engine = :lanes) -> Com
 
   // Each contract's outcome is that of the cover that the budget buys.
   claim every at, contract in study.contracts {
-    policy = pricing.price(contract, study.district.history, study.budget)
+    policy = pricing.price(contract, study.district.history, study.district.herds, study.budget)
     result.candidates[at].premium == policy.premium
       and is_right(result.candidates[at].outcome, study.district, sampling, policy, engine)
   }
@@ -110,13 +110,13 @@ pub fn compare(study: Study, sampling: Sampling, engine: Engine = :lanes) -> Com
   // Its awards are all that its futures earned, and what families didn't receive is on its way.
   spec count = sampling.future_count(study.district.history)
   claim every at, contract in study.contracts {
-    policy = pricing.price(contract, study.district.history, study.budget)
+    policy = pricing.price(contract, study.district.history, study.district.herds, study.budget)
     result.candidates[at].awarded
       == over_futures(study.district, sampling, count, (world, own) => world.awarded(policy, own))
   }
 
   claim every at, contract in study.contracts {
-    policy = pricing.price(contract, study.district.history, study.budget)
+    policy = pricing.price(contract, study.district.history, study.district.herds, study.budget)
     if engine is not :counting {
       result.candidates[at].awarded - figure_of(result.candidates[at].outcome, :payouts)
         == over_futures(
@@ -136,15 +136,23 @@ pub fn compare(study: Study, sampling: Sampling, engine: Engine = :lanes) -> Com
     engine,
   )
 
-  // The recommended contract's past payouts, with their loading, are within the limit.
+  // The recommended contract's past payouts for an animal, with their loading, are within the
+  // limit. If it insures by the animal, those are what households are really awarded.
   claim if result.recommended is some(at) {
-    study.district.history.sum(season => study.contracts[at].payout(season))
-        * (100 + study.contracts[at].loading)
-      <= study.premium_limit * 100 * study.district.history.size
+    (contract, past, herds) = (study.contracts[at], study.district.history, study.district.herds)
+    allowed = study.premium_limit * 100 * past.size
+    if contract.max_insured is none {
+      past.sum(season => contract.payout(season)) * (100 + contract.loading) <= allowed
+    } else {
+      pricing.price(contract, past, herds, study.budget).to_all(herds) * (100 + contract.loading)
+        <= allowed * herds.sum(herd => contract.cover().shares(herd))
+    }
   }
 
   history = study.district.history
-  policies = study.contracts.map(contract => pricing.price(contract, history, study.budget))
+  policies = study.contracts.map(
+    contract => pricing.price(contract, history, study.district.herds, study.budget)
+  )
   totals = run_futures(study.district, policies + [pricing.no_insurance(history)], sampling, engine)
   candidates = List.filled_by(policies.size, at => Candidate {
     name: policies[at].name,

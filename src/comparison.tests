@@ -74,7 +74,8 @@ test "counting gives the same comparison, less the books" {
 test "the awards of a very large study are exact" {
   past: History = [season_of([100])]
   district = District { history: past, herds: List.filled(100_000, Animals(1)), herding: goats() }
-  policy = pricing.price(Contract { ..early_contract(), trigger: 1000 }, past, 10_000_000)
+  policy =
+    pricing.price(Contract { ..early_contract(), trigger: 1000 }, past, district.herds, 10_000_000)
   sampling = Sampling { futures: 1_000_000, seasons: 1_000_000, block: 1, seed: 1 }
   expect awarded(district, sampling, policy).text().with_commas()
     == "1,000,000,000,000,000,000,000,000"

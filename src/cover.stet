@@ -20,6 +20,16 @@ pub inline fn Cover.shares(self, herd: Animals) -> Animals {
   if (@min_herd <= herd) & (herd <= @max_herd) { shares } else { 0 }
 }
 
+// The most that any of these households has.
+pub fn Cover.most_shares(self, herds: [Animals]) -> Animals {
+  claim every herd in herds { @shares(herd) <= result }
+  claim result == 0 or any herd in herds { @shares(herd) == result }
+
+  var most: Animals = 0
+  for herd in herds { most = max(most, @shares(herd)) }
+  most
+}
+
 // Whether any household has one share, whatever its herd.
 pub fn Cover.is_even(self) -> Bool {
   claim every herd: Animals {

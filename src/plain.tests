@@ -26,7 +26,12 @@ fn outcome_with(
   seasons: [Size],
 ) -> Outcome {
   district = district_of(herds)
-  policy = pricing.price(Contract { ..early_contract(), delay_months }, district.history, 32_000)
+  policy = pricing.price(
+    Contract { ..early_contract(), delay_months },
+    district.history,
+    district.herds,
+    32_000,
+  )
   run_future(district, [policy], future_of(seasons))[0]
 }
 
@@ -110,7 +115,8 @@ test "until money arrives, an insured family lives as an uninsured one does" (
   district = district_of([herd])
   future = future_of(seasons.map(season => Size(season)))
   contract = Contract { ..early_contract(), delay_months: delay_months % 10 }
-  insured = months_under(pricing.price(contract, district.history, 5000), district, future)
+  insured =
+    months_under(pricing.price(contract, district.history, district.herds, 5000), district, future)
   uninsured = months_under(pricing.no_insurance(district.history), district, future)
 
   first_arrival = (seasons.find(1) else seasons.size) * 4 + 2 + contract.delay_months

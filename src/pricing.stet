@@ -1,9 +1,9 @@
 // Prices each contract on the past seasons, and scales its cover so that all cost the same.
 import ./books { Total }
-import ./contracts { Contract, DelayMonths }
+import ./contracts { Contract, DelayMonths, Loading }
 import ./cover { Cover }
-import ./history { History }
-import ./units { Animals, Price, Shillings }
+import ./history { History, Season }
+import ./units { Animals, Price }
 
 // A fraction of a shilling is a whole number, out of this many. It's more than the square of any
 // household's shares, so it can tell apart any two rates that would round differently.
@@ -31,12 +31,21 @@ pub inline fn Award.for_shares(self, shares: Animals) -> Size {
   shares * @amount + shares * @fraction / shilling
 }
 
+// Who is covered, and what that comes to over the past seasons.
+pub data Coverage {
+  households: Size = 0,      // These have at least one share.
+  animals: Size? = none,     // Only a contract that pays by the animal has these.
+  cost: Size = 0,            // This is for the whole district and one season, with the loading.
+  largest_payout: Size = 0,  // This is for one household and one season.
+}
+
 // As much of a contract as the district's budget buys.
 pub data Policy {
   name: Text,
   premium: Int,         // This is for one animal and one season.
   awards: List<Award>,  // There's one for each past season.
   cover: Cover = Cover {},
+  coverage: Coverage = Coverage {},
 }
 
 // What a household that starts with this herd is awarded over the past seasons.
@@ -57,73 +66,131 @@ pub fn Policy.past_awards(self, herds: [Animals]) -> Total {
   herds.sum(herd => @awards.sum(award => i128(award.for_shares(@cover.shares(herd)))))
 }
 
-pub fn price(contract: Contract, history: History, budget: Price) -> Policy {
-  claim result.awards.size == history.size
+// The budget of one household over the past seasons, less the loading.
+spec fn pool_for(contract: Contract, history: History, budget: Price) -> Int {
+  budget * history.size * 100 / (100 + contract.loading)
+}
+
+// What the rules say that a household with this herd is awarded for a season.
+pub spec fn due_award(
+  contract: Contract,
+  history: History,
+  herds: [Animals],
+  budget: Price,
+  herd: Animals,
+  season: Season,
+) -> Int {
+  cover = contract.cover()
+  whole = herds.sum(other => cover.shares(other)) * history.sum(past => contract.payout(past))
+  if whole <= 0 { return 0 }
+
+  pool_for(contract, history, budget) * herds.size * contract.payout(season) * cover.shares(herd)
+    / whole
+}
+
+pub fn price(contract: Contract, history: History, herds: [Animals], budget: Price) -> Policy {
+  spec cover = contract.cover()
+  claim result.name == contract.name
+    and result.cover == cover
+    and result.awards.size == history.size
   claim every at, season in history {
     result.awards[at].arrival_month == contract.arrival_month(season)
   }
 
-  // The premium is the mean payout with its loading, rounded up.
-  spec loaded_payouts = history.sum(season => contract.payout(season)) * (100 + contract.loading)
-  claim (result.premium - 1) * 100 * history.size < loaded_payouts
-  claim loaded_payouts <= result.premium * 100 * history.size
+  // A household's award follows its shares and the contract's payouts, and nothing else in the
+  // history.
+  claim every at, season in history {
+    every herd in herds {
+      result.awards[at].worth(cover.shares(herd))
+        == due_award(contract, history, herds, budget, herd, season)
+    }
+  }
 
-  // The awards and their loading never cost more than the budget. If the contract pays at all, then
-  // another shilling in each season would.
-  claim result.awards.sum(award => award.amount) * (100 + contract.loading)
-    <= budget * 100 * history.size
-  claim if result.premium > 0 {
+  claim result.has_coverage(result.coverage, herds, contract.loading)
+
+  // The awards and their loading never cost more than the district's budget. If the contract pays
+  // at all, they'd cost more with a shilling added to each award and to each household's pool.
+  spec total_payouts = history.sum(season => contract.payout(season))
+  spec covered = result.coverage.households
+  claim result.coverage.cost <= budget * herds.size
+  claim if total_payouts > 0 and covered > 0 {
+    (result.to_all(herds) + covered * history.size + herds.size) * (100 + contract.loading)
+      > budget * herds.size * 100 * history.size
+  }
+
+  // Where all have one share, it takes just a shilling in each season.
+  claim if total_payouts > 0 and herds.size > 0 and cover.is_even() {
     (result.awards.sum(award => award.amount) + history.size) * (100 + contract.loading)
       > budget * 100 * history.size
   }
 
-  // A household's award follows the contract's payouts, and nothing else in the history.
-  spec total_payouts = history.sum(season => contract.payout(season))
-  spec after_loading = budget * 100 * history.size / (100 + contract.loading)
-  claim every at, season in history {
-    if total_payouts > 0 {
-      result.awards[at].amount == after_loading * contract.payout(season) / total_payouts
-    }
+  claim if total_payouts == 0 or covered == 0 { result.coverage.cost == 0 }
+
+  // The premium is the cost of an insured animal, or else the mean payout with its loading. Both
+  // are rounded up.
+  claim match result.coverage.animals {
+    some(0) => result.premium == 0
+    some(animals) =>
+      (result.premium - 1) * animals < result.coverage.cost <= result.premium * animals
+    none => (result.premium - 1) * 100 * history.size
+      < total_payouts * (100 + contract.loading)
+      <= result.premium * 100 * history.size
   }
 
-  claim every at, season in history {
-    if contract.payout(season) == 0 { result.awards[at].amount == 0 }
+  var policy = Policy {
+    name: contract.name,
+    premium: 0,
+    awards: share_out(contract, history, herds, budget),
+    cover: contract.cover(),
   }
 
-  claim every a in 0..history.size {
-    every b in 0..history.size {
-      if contract.payout(history[a]) <= contract.payout(history[b]) {
-        result.awards[a].amount <= result.awards[b].amount
-      }
-    }
+  policy.coverage = policy.find_coverage(herds, contract.loading)
+  policy.premium = match policy.coverage.animals {
+    some(0) => 0
+    some(animals) => policy.coverage.cost.ceil_div(animals)
+    none => (history.sum(season => contract.payout(season)) * (100 + contract.loading)).ceil_div(
+      100 * history.size
+    )
   }
 
-  payouts = history.map(season => contract.payout(season))
-  premium = (payouts.sum() * (100 + contract.loading)).ceil_div(100 * history.size)
-  pool = budget * 100 * history.size / (100 + contract.loading)
-  amounts = share_out(pool, payouts)
-  awards = List.filled_by(history.size, at => Award {
-    amount: amounts[at],
-    arrival_month: contract.arrival_month(history[at]),
-  })
-
-  Policy { name: contract.name, premium, awards }
+  policy
 }
 
-// A contract's delay never changes what it awards for a season.
+// A season that pays nothing for an animal awards nothing, and one that pays more never awards
+// less.
+pub proof fn awards_follow_payouts(
+  contract: Contract,
+  history: History,
+  herds: [Animals],
+  budget: Price,
+  herd: Animals,
+  a: Season,
+  b: Season,
+) {
+  spec award = due_award(contract, history, herds, budget, herd, a)
+  claim if contract.payout(a) == 0 { award == 0 }
+  claim if contract.payout(a) <= contract.payout(b) {
+    award <= due_award(contract, history, herds, budget, herd, b)
+  }
+}
+
+// A contract's delay never changes what it awards a household for a season.
 pub proof fn delay_changes_no_award(
   contract: Contract,
   delay_months: DelayMonths,
   history: History,
+  herds: [Animals],
   budget: Price,
   at: Size,
+  herd: Animals,
 ) {
-  require at < history.size
+  require at < history.size, herds.has(herd)
 
   spec delayed = Contract { ..contract, delay_months }
-  claim if price(contract, history, budget) returns policy {
-    if price(delayed, history, budget) returns other {
-      other.awards[at].amount == policy.awards[at].amount
+  claim if price(contract, history, herds, budget) returns policy {
+    if price(delayed, history, herds, budget) returns other {
+      other.awards[at].worth(other.cover.shares(herd))
+        == policy.awards[at].worth(policy.cover.shares(herd))
     }
   }
 
@@ -131,35 +198,106 @@ pub proof fn delay_changes_no_award(
     == history.sum(season => contract.payout(season))
 }
 
-// Divides the pool in proportion to the weights. The odd shillings are left over, since giving them
-// out would pay different amounts for the same index.
-fn share_out(pool: Size, weights: [Shillings]) -> List<Size> {
-  claim result.size == weights.size
-  claim result.sum() <= pool
-  claim if weights.sum() > 0 { result.sum() + weights.size > pool }
-  claim every at, weight in weights {
-    result[at] == if weights.sum() == 0 { 0 } else { pool * weight / weights.sum() }
+// Divides the district's pool among the past seasons and the shares. The odd shillings are left
+// over, since giving them out would pay different amounts for the same index and shares.
+fn share_out(contract: Contract, history: History, herds: [Animals], budget: Price) -> List<Award> {
+  claim result.size == history.size
+    and every at, season in history { result[at].arrival_month == contract.arrival_month(season) }
+
+  claim every at, season in history {
+    every herd in herds {
+      result[at].worth(contract.cover().shares(herd))
+        == due_award(contract, history, herds, budget, herd, season)
+    }
   }
 
-  total = weights.sum()
-  if total == 0 { return List.filled(weights.size, Size(0)) }
+  cover = contract.cover()
+  pool = budget * history.size * 100 / (100 + contract.loading)
+  payouts = history.map(season => contract.payout(season))
+  whole = i128(herds.sum(herd => cover.shares(herd))) * payouts.sum()
+  holdings = shares_above_one(cover, herds)
+  List.filled_by(history.size, at => {
+    money = i128(pool) * herds.size * payouts[at]
+    Award.of(money, whole, holdings, contract.arrival_month(history[at]))
+  })
+}
 
-  var shares = List<Size>()
-  for at, weight in weights {
-    invariant shares.sum() * total <= pool * weights[..at].sum()
-    invariant pool * weights[..at].sum() <= shares.sum() * total + at * (total - 1)
+// Each number of shares that some household has, if it's more than one.
+fn shares_above_one(cover: Cover, herds: [Animals]) -> List<Animals> {
+  claim every herd in herds { cover.shares(herd) <= 1 or result.has(cover.shares(herd)) }
+  claim every shares in result { shares > 1 }
 
-    shares.push(Size(i128(pool) * weight / total))
+  Set.of(herds.filter(herd => cover.shares(herd) > 1).map(herd => cover.shares(herd))).keys()
+}
+
+// An award of `money / whole` for each share. Its fraction is the least that gives each of these
+// holdings all that it's due, and that never gives any a shilling more. So the lanes can pay a
+// household exactly, with no division.
+fn Award.of(money: Total, whole: Total, holdings: [Animals], arrival_month: Size) -> Award {
+  require every shares in holdings { shares > 1 }
+
+  claim result.arrival_month == arrival_month
+  claim every shares: Animals {
+    if shares <= 1 or holdings.has(shares) {
+      result.worth(shares) == if whole == 0 { 0 } else { money * shares / whole }
+    }
   }
 
-  shares
+  if money == 0 or whole == 0 { return Award { amount: 0, arrival_month } }
+
+  (amount, rest) = (Size(money / whole), money % whole)
+  var fraction: Fraction = 0
+  for shares in holdings {
+    odd_shillings = Int(rest * shares / whole)
+    fraction = max(fraction, (odd_shillings * shilling).ceil_div(shares))
+  }
+
+  Award { amount, fraction, arrival_month }
+}
+
+// Whether these are the policy's figures in the report's table of cover.
+pub spec fn Policy.has_coverage(self, found: Coverage, herds: [Animals], loading: Int) -> Bool {
+  seasons = 100 * @awards.size
+  found.households == herds.count(herd => @cover.shares(herd) > 0)
+    and (found.animals is none) == (@cover.max_insured is none)
+    and (found.animals is none or found.animals == herds.sum(herd => @cover.shares(herd)))
+    and (found.cost - 1) * seasons < @to_all(herds) * (100 + loading) <= found.cost * seasons
+    and @is_largest(found.largest_payout, herds)
+}
+
+spec fn Policy.is_largest(self, payout: Int, herds: [Animals]) -> Bool {
+  (every award in @awards {
+    every herd in herds { award.worth(@cover.shares(herd)) <= payout }
+  })
+    and (payout == 0 or any award in @awards {
+      any herd in herds { award.worth(@cover.shares(herd)) == payout }
+    })
+}
+
+fn Policy.find_coverage(self, herds: [Animals], loading: Loading) -> Coverage {
+  require @awards.size > 0
+
+  claim @has_coverage(result, herds, loading)
+
+  (most_shares, seasons) = (@cover.most_shares(herds), 100 * @awards.size)
+  Coverage {
+    households: herds.count(herd => @cover.shares(herd) > 0),
+    animals: if @cover.max_insured is none {
+      none
+    } else {
+      Size(herds.sum(herd => @cover.shares(herd)))
+    },
+    cost: Size((@past_awards(herds) * (100 + loading) + seasons - 1) / seasons),
+    largest_payout: @awards.map(award => award.for_shares(most_shares)).max() else 0,
+  }
 }
 
 pub const uninsured_name = "no insurance"
 
 // The policy that the others are measured against.
 pub fn no_insurance(history: History) -> Policy {
-  claim result.awards.size == history.size and every award in result.awards { award.amount == 0 }
+  claim result.awards.size == history.size
+    and every award in result.awards { award.amount == 0 and award.fraction == 0 }
 
   awards = List.filled(history.size, Award { amount: 0, arrival_month: 0 })
   Policy { name: uninsured_name, premium: 0, awards }

@@ -96,7 +96,7 @@ test "so do the books" {
 // what all the households are awarded, and how much of that is due after their future's last month.
 fn awarded_and_on_the_way(study: Study, sampling: Sampling, contract: Contract) -> (Int, Int) {
   past = study.district.history
-  awards = pricing.price(contract, past, study.budget).awards
+  awards = pricing.price(contract, past, study.district.herds, study.budget).awards
   var awarded = 0, on_the_way = 0
   for number in 0..sampling.future_count(past) {
     future = sampling.future(past, number)
