@@ -9,14 +9,14 @@ import ./futures { Draw, Sampling }
 import ./lanes
 import ./outcomes { Outcome }
 import ./plain { District }
-import ./pricing { Policy }
+import ./pricing { Coverage, Policy }
 import ./truth { Figure, World, figure_of }
 import ./units { Price, Shillings }
 
 pub data Study {
   district: District,
   contracts: List<Contract>,
-  budget: Price,             // The scheme spends this on each household in each season.
+  budget: Price,  // The scheme has this for each household in each season, covered or not.
   premium_limit: Shillings,  // This is for one animal and one season.
 }
 
@@ -25,6 +25,7 @@ pub data Candidate {
   premium: Int,
   awarded: Total,  // This is all that the futures' seasons earned, whenever it's due.
   outcome: Outcome,
+  coverage: Coverage = Coverage {},
 }
 
 pub data Comparison {
@@ -104,6 +105,7 @@ pub fn compare(study: Study, sampling: Sampling, engine: Engine = :lanes) -> Com
   claim every at, contract in study.contracts {
     policy = pricing.price(contract, study.district.history, study.district.herds, study.budget)
     result.candidates[at].premium == policy.premium
+      and result.candidates[at].coverage == policy.coverage
       and is_right(result.candidates[at].outcome, study.district, sampling, policy, engine)
   }
 
@@ -159,6 +161,7 @@ pub fn compare(study: Study, sampling: Sampling, engine: Engine = :lanes) -> Com
     premium: policies[at].premium,
     awarded: awarded(study.district, sampling, policies[at]),
     outcome: totals[at],
+    coverage: policies[at].coverage,
   })
 
   uninsured = totals[policies.size]

@@ -33,6 +33,10 @@ pub data Contract {
 
 Contract is csv.Csv
 
+pub fn Contract.sets_cover(self) -> Bool {
+  @min_herd is not none or @max_herd is not none or @max_insured is not none
+}
+
 pub fn Contract.cover(self) -> Cover {
   Cover {
     min_herd: @min_herd else 0,

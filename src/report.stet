@@ -11,11 +11,14 @@ import ./units { Shillings }
 
 // Sets out the study, ranks the contracts, and ends with the recommendation.
 pub fn summary(study: Study, sampling: Sampling, compared: Comparison) -> Text {
-  [
+  var parts: List<Text> = [
     introduction(study, sampling, compared.uninsured),
     ranking(compared, study.premium_limit),
-    verdict(compared, study.premium_limit),
-  ].join("\n")
+  ]
+
+  if study.contracts.any(contract => contract.sets_cover()) { parts.push(coverage(compared)) }
+  parts.push(verdict(compared, study.premium_limit))
+  parts.join("\n")
 }
 
 fn introduction(study: Study, sampling: Sampling, uninsured: Outcome) -> Text {
@@ -84,6 +87,26 @@ fn ranking(compared: Comparison, premium_limit: Shillings) -> Text {
 
     if not candidate.is_within(premium_limit) { row.push("above the limit") }
     rows.push(row)
+  }
+
+  name_and_numbers(rows)
+}
+
+// Who each contract covers, what it costs, and the most that it pays one household.
+fn coverage(compared: Comparison) -> Text {
+  var rows: List<List<Text>> = [
+    ["cover", "households", "animals insured", "cost a season", "largest payout"],
+  ]
+
+  for candidate in in_order(compared) {
+    covered = candidate.coverage
+    rows.push([
+      contracts.printed(candidate.name),
+      covered.households.with_commas(),
+      covered.animals?.with_commas() else "-",
+      covered.cost.with_commas(),
+      covered.largest_payout.with_commas(),
+    ])
   }
 
   name_and_numbers(rows)
