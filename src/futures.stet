@@ -3,7 +3,7 @@ part proofs/futures
 
 import random
 import ./history { History }
-import ./pricing { Policy }
+import ./pricing { Award, Policy }
 import ./units { Animals }
 
 pub type Count = Int where 1 <= it <= 1_000_000
@@ -87,7 +87,7 @@ pub spec fn months_in(past: History, draws: [Draw]) -> Int {
 }
 
 // What the season at this position of the future pays at the start of this month.
-pub spec fn paid_in(
+spec fn paid_in(
   policy: Policy,
   shares: Animals,
   past: History,
@@ -135,6 +135,44 @@ pub fn arrivals(policy: Policy, past: History, future: [Draw], shares: Animals =
   }
 
   by_month
+}
+
+// The awards that are due at the start of each month, for any number of shares.
+pub fn awards_by_month(policy: Policy, past: History, future: [Draw]) -> List<List<Award>> {
+  claim result.size == months_in(past, future)
+    and are_due(result, policy, past, future, future.size)
+
+  var by_month = List.filled(future.sum(draw => past[draw.season].months.size), List<Award>())
+  var start = 0
+  for position, draw in future {
+    invariant start == months_in(past, future[..position])
+    invariant are_due(by_month, policy, past, future, position)
+
+    award = policy.awards[draw.season]
+    due = start + award.arrival_month
+    if due < by_month.size and (award.amount > 0 or award.fraction > 0) {
+      by_month[due].push(award)
+    }
+
+    start += past[draw.season].months.size
+  }
+
+  by_month
+}
+
+pub spec fn are_due(
+  by_month: [List<Award>],
+  policy: Policy,
+  past: History,
+  future: [Draw],
+  seasons: Int,
+) -> Bool {
+  every month, awards in by_month {
+    every shares: Animals {
+      awards.sum(award => award.worth(shares))
+        == range_list(0, seasons).sum(at => paid_in(policy, shares, past, future, at, month))
+    }
+  }
 }
 
 // At each position, the futures have every past season equally often: once for each round.

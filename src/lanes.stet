@@ -6,6 +6,8 @@
 part proofs/lanes
 
 import ./books { Books }
+import ./cover { Cover }
+import ./dues { Dues }
 import ./futures { Draw }
 import ./herding { Herding, chance_of }
 import ./history { Month }
@@ -26,6 +28,9 @@ type Row = [i32; width]
 
 const zeros: Row = [0; width]
 
+// The herds that a group starts with, which decide its payouts.
+type Herds = [u16; width]
+
 // Returns an outcome for each policy.
 pub fn run_future(district: District, policies: [Policy], future: [Draw]) -> List<Outcome> {
   require every draw in future { draw.season < district.history.size }
@@ -40,16 +45,15 @@ pub fn run_future(district: District, policies: [Policy], future: [Draw]) -> Lis
   // This adds that it returns whenever the plain version does.
   tested claim same as plain.run_future
 
-  arrivals = policies.map(policy => futures.arrivals(policy, district.history, future))
-  is_even = policies.all(policy => policy.cover.is_even())
-  if not is_even or not fits_in_lanes(district, future, arrivals) {
+  arrivals = policies.map(policy => dues.largest(district, policy, future))
+  if not fits_in_lanes(district, future, arrivals) {
     return plain.run_future(district, policies, future)
   }
 
-  prove every at, amounts in arrivals { amounts == world.paid(policies[at], 0) }
+  prove every at, amounts in arrivals { dues.are_largest(amounts, world, policies[at]) }
   proof world.months_add_up(future.size)
   prove every at, policy in policies { is_small(world, policy) } by {
-    prove arrivals[at].sum() <= max_total
+    dues.all_fit(arrivals[at], world, policy)
   }
 
   plan = Plan(district, policies, future, arrivals)
@@ -83,17 +87,18 @@ fn add_group(
   proved require stages.add_up_to(totals, first)
   claim stages.add_up_to(totals, first + herds.size)
 
-  var start = Group {}
-  for lane, herd in herds { start.herd[lane] = i32(herd) }
+  var opening: Herds = [0; width]
+  for lane, herd in herds { opening[lane] = u16(herd) }
+  prove stages.start_with(opening)
   groups.clear()
-  groups.grow_by(totals.size, start)
+  for at, own in plan.dues {
+    invariant groups.size == at
+    invariant every p, group in groups { group.is_at(stages.at(0, 0).of(p), :starting) }
 
-  prove every k in 0..width {
-    start.herd[k] == (world.district.herds.get(first + k) else 0)
+    groups.push(Group(opening, own.cover, proof_only(stages.at(0, 0).of(at))))
   }
 
-  prove every at in 0..totals.size { start.is_at(stages.at(0, 0).of(at), :starting) }
-  follow_groups(plan, first_household, edit groups, stages)
+  follow_groups(plan, first_household, opening, edit groups, stages)
   for at, group in groups {
     invariant every p, total in totals {
       world.adds_up_to(total, stages.policies[p], if p < at { first + herds.size } else { first })
@@ -114,7 +119,7 @@ fn fits_in_lanes(district: District, future: [Draw], arrivals: [List<Size>]) -> 
     and future.size <= max_total
     and largest * future.size <= max_total
     and rules.living_cost * months <= max_total
-    and arrivals.all(amounts => amounts.sum(amount => i128(amount)) <= max_total)
+    and arrivals.all(amounts => dues.fit(amounts))
 }
 
 // The district's rules, in the lanes' size.
@@ -171,16 +176,19 @@ fn MonthPlan.new(month: Month, rules: Herding) -> MonthPlan {
   }
 }
 
-// Each of these is 1 or 0.
-data Timing { is_unpaid: i32, is_late: i32 }
+data Timing {
+  least_shares: i32,  // A household with fewer is unpaid,
+  is_late: i32,       // and this is 1 if the others are paid late, or else 0.
+}
 
 // All that the households of a future have in common, in the order that it's read.
 data Plan {
   rates: Rates,
+  dues: List<Dues>,                 // Each policy has its own.
   seasons: List<(u32, Size)> = [],  // Each has its key and its number of months.
   months: List<MonthPlan> = [],
   timings: List<Timing> = [],  // Each season has one for each policy,
-  arrivals: List<i32> = [],    // and so does each month.
+  arrivals: List<i32> = [],    // and each month has the most that each pays a household.
 }
 
 fn Plan.new(
@@ -191,10 +199,14 @@ fn Plan.new(
 ) -> Plan {
   spec world = World { district, future }
   proved require arrivals.size == policies.size
-  proved require every at, amounts in arrivals { amounts == world.paid(policies[at], 0) }
+  proved require every at, amounts in arrivals { dues.are_largest(amounts, world, policies[at]) }
   claim result.is_for(world, policies, future.size)
 
-  var plan = Plan { rates: Rates(district.herding) }
+  var plan = Plan {
+    rates: Rates(district.herding),
+    dues: policies.map(policy => Dues(district, policy, future)),
+  }
+
   for season, draw in future {
     invariant plan.months.size == world.start(season)
     invariant plan.timings.size == season * policies.size
@@ -206,8 +218,8 @@ fn Plan.new(
       invariant has_timings(plan.timings, world, policies, season)
 
       award = policy.awards[draw.season]
-      is_late = award.amount > 0 and award.arrival_month >= months.size
-      plan.timings.push(Timing { is_unpaid: i32(award.amount == 0), is_late: i32(is_late) })
+      is_late = award.arrival_month >= months.size
+      plan.timings.push(Timing { least_shares: i32(award.least_shares()), is_late: i32(is_late) })
     }
 
     for lived, month in months {
@@ -224,8 +236,12 @@ fn Plan.new(
         invariant plan.arrivals.size == plan.months.size * policies.size + done
         invariant has_arrivals(plan.arrivals, world, policies, plan.months.size)
         invariant every at in 0..done {
-          plan.arrivals[plan.months.size * policies.size + at]
-            == truth.amount(world.paid(policies[at], 0), plan.months.size)
+          dues.is_largest(
+            plan.arrivals[plan.months.size * policies.size + at],
+            world,
+            policies[at],
+            plan.months.size,
+          )
         }
 
         plan.arrivals.push(i32(amounts[plan.months.size]))
@@ -240,6 +256,7 @@ fn Plan.new(
 
 // The holdings and running totals of a group of households, under one policy.
 data Group {
+  shares: Row = zeros,
   herd: Row = zeros,
   fund: Row = zeros,
   savings: Row = zeros,
@@ -258,17 +275,36 @@ data Group {
   bad_paid_late: Row = zeros,
 }
 
+inline fn Group.new(opening: Herds, cover: Cover, stage: ProofOnly<Stage>) -> Group {
+  proved require stage.season == 0 and stage.month == 0 and cover == stage.policy.cover
+  proved require every k, herd in opening {
+    herd == (stage.world.district.herds.get(stage.first + k) else 0)
+  }
+
+  claim result.is_at(stage, :starting)
+
+  var herd = zeros, shares = zeros
+  for k in 0..width {
+    (herd[k], shares[k]) = (i32(opening[k]), i32(cover.shares(opening[k])))
+  }
+
+  Group { shares, herd }
+}
+
 // Takes one group of households through the future under every policy. Their grazing and luck are
 // worked out once, and the policies' steps are independent, so the processor overlaps them.
 simd fn follow_groups(
   plan: Plan,
   first_household: u32,
+  opening: Herds,
   edit groups: [Group],
   start: ProofOnly<Stages>,
 ) {
   spec world = start.world
   proved require plan.is_for(world, start.policies, world.future.size)
-  proved require start.fit() and first_household == start.first % (1 << 32)
+  proved require start.fit()
+    and first_household == start.first % (1 << 32)
+    and start.start_with(opening)
   proved require start.at(0, 0).are_reached_by(groups, :starting)
   claim start.at(world.future.size, 0).are_reached_by(groups, :starting)
 
@@ -286,12 +322,12 @@ simd fn follow_groups(
       spec now = start.at(season, at)
       month = plan.months[month_number]
       arrivals = plan.arrivals[month_number * groups.size..][..groups.size]
-      month_number += 1
 
-      prove every policy, amount in arrivals { amount == now.of(policy).amount() }
+      prove every policy, amount in arrivals { now.of(policy).has_largest(amount) }
       weather = land.weather(rates, month, edit season_risk, proof_only(now))
-      receive_all(edit groups, arrivals, proof_only(now))
+      receive_all(edit groups, arrivals, plan.dues, month_number, opening, proof_only(now))
       live_month(edit groups, rates, month, land, weather, at, proof_only(now))
+      month_number += 1
     }
 
     timings = plan.timings[season * groups.size..][..groups.size]
@@ -356,10 +392,19 @@ inline fn Land.weather(
   Weather { exact_risk, risk, milk, has_risk: any_risk != 0 }
 }
 
-inline fn receive_all(edit groups: [Group], arrivals: [i32], now: ProofOnly<Stages>) {
+inline fn receive_all(
+  edit groups: [Group],
+  arrivals: [i32],
+  all_dues: [Dues],
+  month: Size,
+  opening: Herds,
+  now: ProofOnly<Stages>,
+) {
   proved require now.fit() and now.is_in_season() and now.are_reached_by(groups, :starting)
   proved require arrivals.size == groups.size
-  proved require every policy, amount in arrivals { amount == now.of(policy).amount() }
+  proved require every policy, amount in arrivals { now.of(policy).has_largest(amount) }
+  proved require are_dues(all_dues, now.world, now.policies) and now.start_with(opening)
+  proved require month == now.world.start(now.season) + now.month
   claim now.are_reached_by(groups, :paid)
 
   for policy, edit group in groups {
@@ -367,9 +412,41 @@ inline fn receive_all(edit groups: [Group], arrivals: [i32], now: ProofOnly<Stag
       other.is_at(now.of(p), if p < policy { :paid } else { :starting })
     }
 
-    if arrivals[policy] != 0 { group.receive(arrivals[policy], proof_only(now.of(policy))) }
+    stage: ProofOnly<Stage> = proof_only(now.of(policy))
+    if arrivals[policy] != 0 {
+      group.receive(own_amounts(arrivals[policy], all_dues[policy], month, opening, stage), stage)
+    }
+
     prove group.is_at(now.of(policy), :paid)
   }
+}
+
+inline fn own_amounts(
+  largest: i32,
+  own: Dues,
+  month: Size,
+  opening: Herds,
+  stage: ProofOnly<Stage>,
+) -> Row {
+  spec world = stage.world
+  proved require stage.is_month()
+    and stage.has_largest(largest)
+    and own.are_for(world, stage.policy)
+  proved require month == world.start(stage.season) + stage.month
+  proved require every k, herd in opening {
+    herd == (world.district.herds.get(stage.first + k) else 0)
+  }
+
+  claim every k, amount in result { amount == stage.amount(k) }
+
+  if own.is_even { return [largest; width] }
+
+  prove every k, herd in opening { own.to_one(month, herd) == stage.amount(k) <= max_total } by {
+    own.pay_one(world, stage.policy, stage.first + k, month)
+    dues.one_fits(world, stage.policy, stage.first + k, month)
+  }
+
+  own.to_each<width>(month, opening)
 }
 
 inline fn live_month(
@@ -444,14 +521,15 @@ inline fn close_season(
   }
 }
 
-inline fn Group.receive(edit self, amount: i32, stage: ProofOnly<Stage>) {
-  proved require stage.is_month() and @is_at(stage, :starting) and amount == stage.amount()
+inline fn Group.receive(edit self, amounts: Row, stage: ProofOnly<Stage>) {
+  proved require stage.is_month() and @is_at(stage, :starting)
+  proved require every k, amount in amounts { amount == stage.amount(k) }
   claim @is_at(stage, :paid)
 
   for k in 0..width {
     proof stage.month_fits(k)
-    @fund[k] = @fund[k] +% amount
-    @payouts[k] = @payouts[k] +% amount
+    @fund[k] = @fund[k] +% amounts[k]
+    @payouts[k] = @payouts[k] +% amounts[k]
   }
 }
 
@@ -608,8 +686,9 @@ inline fn Group.count_season(
 
     @fell_short[k] |= if @herd[k] < viable_herd { 1 } else { 0 }
     @bad_seasons[k] = @bad_seasons[k] +% is_bad[k]
-    @bad_unpaid[k] = @bad_unpaid[k] +% (is_bad[k] & timing.is_unpaid)
-    @bad_paid_late[k] = @bad_paid_late[k] +% (is_bad[k] & timing.is_late)
+    is_paid = @shares[k] >= timing.least_shares
+    @bad_unpaid[k] = @bad_unpaid[k] +% (if is_paid { 0 } else { is_bad[k] })
+    @bad_paid_late[k] = @bad_paid_late[k] +% (if is_paid { is_bad[k] & timing.is_late } else { 0 })
   }
 }
 

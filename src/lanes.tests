@@ -1,14 +1,10 @@
 import sim
 import ./history { History, Season }
 import ./pricing { Award }
-import ./samples { any_district, any_future, any_policy, goats, season_of }
+import ./samples { any_district, any_future, any_policy, any_policy_with_cover, goats, season_of }
 
 fn fits(district: District, policies: [Policy], future: [Draw]) -> Bool {
-  fits_in_lanes(
-    district,
-    future,
-    policies.map(policy => futures.arrivals(policy, district.history, future)),
-  )
+  fits_in_lanes(district, future, policies.map(policy => dues.largest(district, policy, future)))
 }
 
 // Every study at these scales fits in the lanes, and the last fills them.
@@ -27,6 +23,14 @@ test "the lanes match the plain version after every season" (scale: Scale) {
     expect run_future(district, policies, future[..seasons])
       == plain.run_future(district, policies, future[..seasons])
   }
+}
+
+test "and they do where each household has its own payouts" (scale: Scale) {
+  district = any_district(scale.animals, scale.money)
+  policies = List.filled_by(1 + Sim.below(3), _ => any_policy_with_cover(district, scale.money))
+  future = any_future(district, 5)
+  expect fits(district, policies, future)
+  expect run_future(district, policies, future) == plain.run_future(district, policies, future)
 }
 
 // Runs three years of one pasture reading, and returns whether they fitted in the lanes.

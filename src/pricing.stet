@@ -3,7 +3,7 @@ import ./books { Total }
 import ./contracts { Contract, DelayMonths, Loading }
 import ./cover { Cover }
 import ./history { History, Season }
-import ./units { Animals, Price }
+import ./units { Animals, Price, max_animals }
 
 // A fraction of a shilling is a whole number, out of this many. It's more than the square of any
 // household's shares, so it can tell apart any two rates that would round differently.
@@ -29,6 +29,22 @@ pub inline fn Award.for_shares(self, shares: Animals) -> Size {
   claim result == @worth(shares)
 
   shares * @amount + shares * @fraction / shilling
+}
+
+pub proof fn Award.grows_with_shares(self, fewer: Animals, more: Animals) {
+  require fewer <= more
+
+  claim @worth(fewer) <= @worth(more)
+}
+
+// The fewest shares for which the award is something, or more than any household has.
+pub inline fn Award.least_shares(self) -> Int {
+  claim 1 <= result <= max_animals + 1
+  claim every shares: Animals { (@worth(shares) > 0) == (shares >= result) }
+
+  if @amount > 0 { return 1 }
+  if @fraction == 0 { return max_animals + 1 }
+  min(shilling.ceil_div(@fraction), max_animals + 1)
 }
 
 // Who is covered, and what that comes to over the past seasons.

@@ -83,3 +83,27 @@ proof fn by_season(
 spec fn amount_below(policy: Policy, shares: Animals, season: Int, end: Int) -> Int {
   if season < end { amount_for(policy, shares, season) } else { 0 }
 }
+
+pub proof fn more_shares_get_more(
+  policy: Policy,
+  fewer: Animals,
+  more: Animals,
+  past: History,
+  future: [Draw],
+  month: Int,
+) {
+  require fewer <= more
+
+  claim (due_by_month(policy, fewer, past, future).get(month) else 0)
+    <= (due_by_month(policy, more, past, future).get(month) else 0)
+
+  prove every award in policy.awards { award.worth(fewer) <= award.worth(more) } by {
+    award.grows_with_shares(fewer, more)
+  }
+
+  sum_le(
+    range_list(0, future.size),
+    at => paid_in(policy, fewer, past, future, at, month),
+    at => paid_in(policy, more, past, future, at, month),
+  )
+}

@@ -7,8 +7,12 @@ spec data Stage { world: World, policy: Policy, first: Int, season: Int, month: 
 // How far it has got within the month. `grown` is after the births at a season's end.
 spec type Phase = starting | paid | fed | grown
 
-spec fn Stage.amount(self) -> Int {
-  truth.amount(@world.paid(@policy, 0), @world.start(@season) + @month)
+spec fn Stage.amount(self, k: Int) -> Int {
+  truth.amount(@world.paid(@policy, @first + k), @world.start(@season) + @month)
+}
+
+spec fn Stage.has_largest(self, amount: Int) -> Bool {
+  dues.is_largest(amount, @world, @policy, @world.start(@season) + @month)
 }
 
 spec fn Stage.conditions(self, k: Int) -> Conditions {
@@ -19,8 +23,8 @@ spec fn Stage.life(self, phase: Phase, k: Int) -> Life {
   life = @world.life_at(@world.paid(@policy, @first + k), @first + k, @season, @month)
   match phase {
     :starting => life
-    :paid => life.paid(@amount())
-    :fed => life.paid(@amount()).after_drought(@conditions(k))
+    :paid => life.paid(@amount(k))
+    :fed => life.paid(@amount(k)).after_drought(@conditions(k))
     :grown => @world.life(@world.paid(@policy, @first + k), @first + k, @season + 1)
   }
 }
@@ -35,8 +39,7 @@ spec fn is_small(world: World, policy: Policy) -> Bool {
     and seasons <= max_total
     and limit * seasons <= max_total
     and rules.living_cost * world.start(seasons) <= max_total
-    and world.paid(policy, 0).sum() <= max_total
-    and every amount in world.paid(policy, 0) { amount >= 0 }
+    and dues.is_modest(world, policy)
 }
 
 spec fn Stage.is_month(self) -> Bool {
@@ -73,7 +76,7 @@ proof fn Stage.life_fits(self, k: Int) {
   (now, end) = (@world.start(@season) + @month, @world.start(@world.future.size))
   @world.books_balance(paid, @first + k, @season, @month)
   @world.life_is_bounded(paid, @first + k, @season, @month)
-  truth.no_more_than_all(paid, now)
+  dues.one_fits(@world, @policy, @first + k, now)
 }
 
 proof fn Stage.month_fits(self, k: Int) {
@@ -114,13 +117,15 @@ spec fn Group.shows(self, k: Int, life: Life) -> Bool {
     and @restocking[k] == life.restocking
 }
 
-// Whether a lane has the counts of the seasons before the stage.
+// Whether a lane has its shares, and the counts of the seasons before the stage.
 spec fn Group.has_counted(self, k: Int, stage: Stage) -> Bool {
   require 0 <= k < width
 
   Stage { world, policy, season, .. } = stage
   (household, done) = (stage.first + k, range_list(0, season))
-  @fell_short[k] == Int(not world.has_stayed(world.paid(policy, household), household, season))
+  @shares[k] == world.shares_held(policy, household)
+    and @fell_short[k]
+      == Int(not world.has_stayed(world.paid(policy, household), household, season))
     and @bad_seasons[k] == done.count(at => world.is_bad(household, at))
     and @bad_unpaid[k]
       == done.count(at => world.is_bad(household, at) and world.is_unpaid(policy, household, at))
@@ -145,8 +150,9 @@ spec fn MonthPlan.is_for(self, month: Month, rules: Herding) -> Bool {
 }
 
 spec fn Timing.is_for(self, world: World, policy: Policy, season: Int) -> Bool {
-  @is_unpaid == Int(world.is_unpaid(policy, 0, season))
-    and @is_late == Int(world.is_late(policy, 0, season))
+  award = world.award(policy, season)
+  @least_shares == award.least_shares()
+    and @is_late == Int(award.arrival_month >= world.months(season))
 }
 
 // Whether a list that has an item for each policy in turn is right for its first seasons or months.
@@ -163,9 +169,13 @@ spec fn has_arrivals(arrivals: [i32], world: World, policies: [Policy], months: 
   every month in 0..months {
     every at, policy in policies {
       arrivals.get(month * policies.size + at) is some(amount)
-        and amount == truth.amount(world.paid(policy, 0), month)
+        and dues.is_largest(amount, world, policy, month)
     }
   }
+}
+
+spec fn are_dues(all_dues: [Dues], world: World, policies: [Policy]) -> Bool {
+  all_dues.size == policies.size and every at, own in all_dues { own.are_for(world, policies[at]) }
 }
 
 spec fn has_months(months: [MonthPlan], world: World, seasons: Int) -> Bool {
@@ -181,6 +191,7 @@ spec fn Plan.is_for(self, world: World, policies: [Policy], seasons: Int) -> Boo
   opaque
 
   @rates.are_for(world.rules())
+    and are_dues(@dues, world, policies)
     and @seasons.size == seasons
     and (every at, (key, months) in @seasons {
       key == world.draw(at).key and months == world.months(at)
@@ -209,6 +220,10 @@ spec fn Stages.of(self, policy: Int) -> Stage {
 
 spec fn Stages.fit(self) -> Bool {
   0 <= @first < 1 << 50 and every policy in @policies { is_small(@world, policy) }
+}
+
+spec fn Stages.start_with(self, herds: Herds) -> Bool {
+  every k, herd in herds { herd == (@world.district.herds.get(@first + k) else 0) }
 }
 
 spec fn Stages.are_reached_by(self, groups: [Group], phase: Phase) -> Bool {

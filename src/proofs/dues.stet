@@ -1,0 +1,122 @@
+// What the dues stand for, and why no household gets more than the one with the most shares.
+part of dues
+
+spec fn worth(awards: [Award], shares: Animals) -> Int { awards.sum(award => award.worth(shares)) }
+
+proof fn one_more_award(awards: [Award], done: Int, shares: Animals) {
+  require 0 <= done < awards.size
+
+  spec award = awards[done]
+  claim worth(awards[..done + 1], shares)
+    == worth(awards[..done], shares) + shares * award.amount + shares * award.fraction / shilling
+  claim 0
+    <= worth(awards[..done], shares)
+    <= worth(awards[..done + 1], shares)
+    <= worth(awards, shares)
+}
+
+pub spec fn Dues.to_one(self, month: Int, herd: Animals) -> Int {
+  opaque
+
+  worth(@awards.get(month) else [], @cover.shares(herd))
+}
+
+pub spec fn Dues.are_for(self, world: World, policy: Policy) -> Bool {
+  @cover == policy.cover
+    and @is_even == policy.cover.is_even()
+    and (@is_even or @pay(world, policy))
+}
+
+spec fn Dues.pay(self, world: World, policy: Policy) -> Bool {
+  opaque
+
+  every household: Int {
+    every month: Int {
+      @to_one(month, world.district.herds.get(household) else 0)
+        == truth.amount(world.paid(policy, household), month)
+    }
+  }
+}
+
+pub proof fn Dues.pay_one(self, world: World, policy: Policy, household: Int, month: Int) {
+  require @are_for(world, policy), not @is_even
+
+  claim @to_one(month, world.district.herds.get(household) else 0)
+    == truth.amount(world.paid(policy, household), month)
+}
+
+// Whether no household gets more than this in the month, and all get just this if they're paid
+// alike.
+pub spec fn is_largest(amount: Int, world: World, policy: Policy, month: Int) -> Bool {
+  opaque
+
+  every household: Int {
+    own = truth.amount(world.paid(policy, household), month)
+    own <= amount and (own == amount or not policy.cover.is_even())
+  }
+}
+
+pub spec fn are_largest(amounts: [Int], world: World, policy: Policy) -> Bool {
+  opaque
+
+  (every amount in amounts { amount >= 0 }) and every month: Int {
+    is_largest(truth.amount(amounts, month), world, policy, month)
+  }
+}
+
+proof fn most_shares_get_most(world: World, policy: Policy, shares: Animals) {
+  require every household: Int { world.shares_held(policy, household) <= shares }
+  require shares == 1 or not policy.cover.is_even()
+
+  spec most = futures.due_by_month(policy, shares, world.district.history, world.future)
+  claim are_largest(most, world, policy)
+
+  prove every month: Int {
+    every household: Int {
+      truth.amount(world.paid(policy, household), month) <= truth.amount(most, month)
+    }
+  } by {
+    own = world.shares_held(policy, household)
+    futures.more_shares_get_more(policy, own, shares, world.district.history, world.future, month)
+  }
+}
+
+// Whether no household is paid more in all than a lane has room for.
+pub spec fn is_modest(world: World, policy: Policy) -> Bool {
+  opaque
+
+  every household: Int {
+    every month: Int {
+      truth.paid_before(world.paid(policy, household), month) <= max_total
+    }
+  }
+}
+
+pub proof fn all_fit(amounts: [Int], world: World, policy: Policy) {
+  require are_largest(amounts, world, policy), amounts.sum() <= max_total
+
+  claim is_modest(world, policy)
+
+  prove every household: Int {
+    every month: Int {
+      truth.paid_before(world.paid(policy, household), month) <= max_total
+    }
+  } by {
+    if month >= 0 {
+      paid = world.paid(policy, household)
+      prove every at in 0..month { is_largest(truth.amount(amounts, at), world, policy, at) }
+      sum_le(range_list(0, month), at => truth.amount(paid, at), at => truth.amount(amounts, at))
+      truth.no_more_than_all(amounts, month)
+    }
+  }
+}
+
+pub proof fn one_fits(world: World, policy: Policy, household: Int, month: Int) {
+  require is_modest(world, policy), month >= 0
+
+  spec paid = world.paid(policy, household)
+  claim truth.paid_before(paid, month) + truth.amount(paid, month) <= max_total
+  claim truth.paid_before(paid, month) >= 0
+
+  prove truth.paid_before(paid, month + 1) <= max_total
+}
