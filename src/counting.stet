@@ -9,6 +9,7 @@ import ./cohort { Cohort, Scene }
 import ./futures { Draw }
 import ./grazing { Households, Place }
 import ./hope
+import ./misses { Misses }
 import ./outcomes { Outcome }
 import ./plain { District }
 import ./pricing { Policy }
@@ -44,65 +45,30 @@ pub fn run_future(district: District, policies: [Policy], future: [Draw]) -> Lis
   if not fits or future.is_empty() { return plain.count_future(district, policies, future) }
 
   counts = if terms.fits_narrow(district, future) {
-    count<u16>(district, future, arrivals, proof_only(policies))
+    count<u16>(district, future, arrivals, policies)
   } else {
-    count<i32>(district, future, arrivals, proof_only(policies))
+    count<i32>(district, future, arrivals, policies)
+  }
+
+  prove every policy in policies {
+    world.total(policy, district.herds.size, :herds) == district.herds.size
+  } by {
+    herds_add_up(world, policy, district.herds.size)
   }
 
   List.filled_by(policies.size, at => {
-    outcome_of(district, policies[at], future, counts.survivors[at], counts.bad_seasons)
+    outcome_of(district.herds.size, counts.survivors[at], counts.misses[at])
   })
 }
 
-fn outcome_of(
-  district: District,
-  policy: Policy,
-  future: [Draw],
-  survivors: Survivors,
-  bad_seasons: [Size],
-) -> Outcome {
-  spec world = World { district, future }
-  spec households = district.herds.size
-  spec is_counted = screening.are_bad_seasons(bad_seasons, world, households)
-    and survivors.stayed == world.total(policy, households, :stayed_viable)
-    and survivors.ended == world.total(policy, households, :ended_viable)
-  claim result.books is none
-  claim every figure: Figure {
-    if is_counted and truth.is_count(figure) {
-      figure_of(result, figure) == world.total(policy, households, figure)
-    }
-  }
-
-  var bad = 0, unpaid = 0, late = 0
-  for season, draw in future {
-    invariant not is_counted or bad == by_season(world, policy, season, households, :bad_seasons)
-    invariant not is_counted or unpaid == by_season(world, policy, season, households, :bad_unpaid)
-    invariant not is_counted or late == by_season(world, policy, season, households, :bad_paid_late)
-
-    award = policy.awards[draw.season]
-    bad += bad_seasons[season]
-    if award.amount == 0 {
-      unpaid += bad_seasons[season]
-    } else if award.arrival_month >= district.history[draw.season].months.size {
-      late += bad_seasons[season]
-    }
-  }
-
-  // These counts go by season, and the model's go by household.
-  proof {
-    herds_add_up(world, policy, households)
-    seasons_add_up(world, policy, households, :bad_seasons)
-    seasons_add_up(world, policy, households, :bad_unpaid)
-    seasons_add_up(world, policy, households, :bad_paid_late)
-  }
-
+fn outcome_of(herds: Size, survivors: Survivors, missed: Misses) -> Outcome {
   Outcome {
-    herds: district.herds.size,
+    herds,
     stayed_viable: survivors.stayed,
     ended_viable: survivors.ended,
-    bad_seasons: bad,
-    bad_unpaid: unpaid,
-    bad_paid_late: late,
+    bad_seasons: missed.bad,
+    bad_unpaid: missed.unpaid,
+    bad_paid_late: missed.late,
   }
 }
 
@@ -113,10 +79,8 @@ inline fn Survivors.add(edit self, stayed: Size, ended: Size) {
   @ended += ended
 }
 
-data Counts {
-  survivors: List<Survivors>,  // Each policy has its own.
-  bad_seasons: List<Size>,     // These are the households for which each season is bad.
-}
+// Each policy has one of each.
+data Counts { survivors: List<Survivors>, misses: List<Misses> }
 
 // Up to 64 policies.
 data Batch<T: Lane> {
@@ -156,7 +120,7 @@ simd fn count<T: Lane>(
   district: District,
   future: [Draw],
   arrivals: [List<Size>],
-  policies: ProofOnly<List<Policy>>,
+  policies: [Policy],
 ) -> Counts {
   spec world = World { district, future }
   spec households = district.herds.size
@@ -164,10 +128,11 @@ simd fn count<T: Lane>(
   proved require future.size > 0 and households <= screening.max_households
   proved require are_paid(arrivals, world, policies)
   claim are_survivors(result.survivors, world, policies, households)
-  claim screening.are_bad_seasons(result.bad_seasons, world, households)
+  claim result.misses.size == policies.size
+  claim every at, own in result.misses { own.are_for(world, policies[at]) }
 
   (own_terms, wide_terms) = (Terms<T>.new(district, future), Terms<i32>.new(district, future))
-  batches = make_batches(district, future, own_terms, arrivals, policies)
+  batches = make_batches(district, future, own_terms, arrivals, proof_only(policies))
   var bad_seasons = List.filled(future.size, Size(0))
   var survivors = List.filled(arrivals.size, Survivors {})
   var stocks = Cohort<T>.new(), group = Group(own_terms)
@@ -191,12 +156,12 @@ simd fn count<T: Lane>(
       edit group,
       edit stocks,
       edit survivors,
-      policies,
+      proof_only(policies),
     )
     first += herds.size
   }
 
-  Counts { survivors, bad_seasons }
+  Counts { survivors, misses: misses.count(district, future, own_terms, policies, bad_seasons) }
 }
 
 // Adds a block's survivors: all of those that are safe, and those at risk that get through.

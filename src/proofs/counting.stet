@@ -249,55 +249,6 @@ spec fn are_survivors(
   }
 }
 
-// Whether a figure counts this season for the households for which it's bad.
-spec fn counts_season(world: World, policy: Policy, season: Int, figure: Figure) -> Bool {
-  match figure {
-    :bad_unpaid => world.is_unpaid(policy, 0, season)
-    :bad_paid_late => world.is_late(policy, 0, season)
-    else => true
-  }
-}
-
-spec fn by_season(
-  world: World,
-  policy: Policy,
-  seasons: Int,
-  households: Int,
-  figure: Figure,
-) -> Int {
-  range_list(0, seasons).sum(season => {
-    if counts_season(world, policy, season, figure) {
-      screening.bad_for(world, households, season)
-    } else {
-      0
-    }
-  })
-}
-
-// Adding up bad seasons a season at a time gives the same as a household at a time.
-proof fn seasons_add_up(world: World, policy: Policy, households: Int, figure: Figure) {
-  require households >= 0, figure is :bad_seasons | :bad_unpaid | :bad_paid_late
-  decreases households
-
-  claim world.total(policy, households, figure)
-    == by_season(world, policy, world.future.size, households, figure)
-
-  if households > 0 {
-    last = households - 1
-    seasons_add_up(world, policy, last, figure)
-    prove every end in 0..world.future.size + 1 {
-      by_season(world, policy, end, households, figure)
-        == by_season(world, policy, end, last, figure) + range_list(0, end)
-          .count(at => world.is_bad(last, at) and counts_season(world, policy, at, figure))
-    }
-
-    prove world.share(policy, last, figure) == range_list(0, world.future.size)
-        .count(at => world.is_bad(last, at) and counts_season(world, policy, at, figure)) by {
-      cases figure
-    }
-  }
-}
-
 proof fn herds_add_up(world: World, policy: Policy, households: Int) {
   require households >= 0
 
