@@ -3,12 +3,17 @@
 part proofs/cohort
 
 import masks
+import ./dues { Dues }
 import ./grazing { Grazing, Households, Place, birth_chances }
 import ./model { Conditions, Ending, Means }
+import ./pricing { Policy }
 import ./rows { Lane, Row, bit, bits, width }
-import ./schedule { Fork, Payment, Schedule, Tree, batch_size }
+import ./schedule { Fork, Payment, Schedule, Slot, Tree, batch_size }
 import ./terms { MonthTerms, Rules, Terms }
 import ./truth { World }
+
+// The herds that a group starts with, which decide its payouts.
+pub type Herds = [u16; width]
 
 // What one family owns. `cash` is its fund and its savings together. Both amounts are held with a
 // month's living cost added, and anything below that counts as nothing. That saves stopping them at
@@ -117,19 +122,19 @@ inline fn Stock.put(edit self, k: masks.Lane64, family: Family<T>, has_fund: Boo
 
 inline fn Stock.receive(
   edit self,
-  amount: T,
+  amounts: Row<i32>,
   living_cost: T,
   now: ProofOnly<Scene>,
   slot: ProofOnly<Int>,
 ) {
   proved require @is_at(now, slot, :starting) and living_cost.wide() == now.cost()
-  proved require amount.wide() == now.tree.amount(slot, now.number())
-  proved require every cash in @cash { max(cash.wide(), now.cost()) + amount.wide() <= T.max_money }
+  proved require now.pays(slot, amounts)
+  proved require every k, cash in @cash { max(cash.wide(), now.cost()) + amounts[k] <= T.max_money }
   claim @is_at(now, slot, :paid)
 
   for k in 0..width {
     var family = @family(k)
-    family.receive(amount, living_cost)
+    family.receive(T.from_wide(amounts[k]), living_cost)
     @put(k, family, true)
   }
 }
@@ -189,7 +194,7 @@ inline fn Stock.pay_for_living(
       proof_only(now.world()),
     )
     proof now.world()
-      .month_passes(now.tree.payments(slot), now.place.households[k], now.place.season, now.month)
+      .month_passes(now.paid(slot, k), now.place.households[k], now.place.season, now.month)
     @put(k, family, has_fund)
   }
 }
@@ -225,8 +230,7 @@ inline fn Stock.grow(
     }
 
     prove family.stands_for(means.after_ending(end), now.world())
-    proof now.world()
-      .season_ends(now.tree.payments(slot), now.place.households[k], now.place.season)
+    proof now.world().season_ends(now.paid(slot, k), now.place.households[k], now.place.season)
     @put(k, family, has_fund)
   }
 }
@@ -257,23 +261,24 @@ inline fn Stocks.new() -> Stocks<T> {
   Stocks { by_slot: [Stock { herd: zeros, cash: zeros, fund: zeros }; batch_size] }
 }
 
-inline fn Stocks.receive(edit self, payment: Payment, living_cost: T, now: ProofOnly<Scene>) {
-  spec stock = (old self).by_slot[payment.slot]
-  proved require stock.is_at(now, payment.slot, :starting) and living_cost.wide() == now.cost()
-  proved require payment.amount == now.tree.amount(payment.slot, now.number())
+inline fn Stocks.receive(
+  edit self,
+  slot: Slot,
+  amounts: Row<i32>,
+  living_cost: T,
+  now: ProofOnly<Scene>,
+) {
+  spec stock = (old self).by_slot[slot]
+  proved require stock.is_at(now, slot, :starting) and living_cost.wide() == now.cost()
+  proved require now.pays(slot, amounts)
   proved require every k in 0..width {
-    max(stock.cash[k].wide(), now.cost()) + payment.amount <= T.max_money
+    max(stock.cash[k].wide(), now.cost()) + amounts[k] <= T.max_money
   }
 
-  claim @holds(now, payment.slot, :paid) and @keeps_all_but(old self, u64(1) << payment.slot)
+  claim @holds(now, slot, :paid) and @keeps_all_but(old self, u64(1) << slot)
 
-  @by_slot[payment.slot].receive(
-    T.from_wide(payment.amount),
-    living_cost,
-    now,
-    proof_only(payment.slot),
-  )
-  @funded |= bit(payment.slot)
+  @by_slot[slot].receive(amounts, living_cost, now, proof_only(slot))
+  @funded |= bit(slot)
 }
 
 inline fn Stocks.face_drought(
@@ -453,7 +458,7 @@ inline fn Cohort.fork(edit self, fork: Fork, now: ProofOnly<Scene>) {
 
 inline fn Cohort.fork_all(edit self, plan: Schedule, month: Size, now: ProofOnly<Scene>) {
   proved require now.is_month() and now.tree == plan.tree and now.number() == month
-  proved require @is_at(now, :starting) and are_forked(@slots, plan.tree, month)
+  proved require now.is_sound() and @is_at(now, :starting) and are_forked(@slots, plan.tree, month)
   claim @is_at(now, :starting) and are_forked(@slots, plan.tree, month + 1)
   claim follows_the_same(@slots, month + 1, old @slots, month, plan.tree)
 
@@ -472,21 +477,26 @@ inline fn Cohort.fork_all(edit self, plan: Schedule, month: Size, now: ProofOnly
 
 pub inline fn Cohort.herds(self, slot: Size) -> Row<T> { @own.by_slot[slot].herd }
 
-inline fn Cohort.receive(edit self, payment: Payment, living_cost: T, now: ProofOnly<Scene>) {
-  proved require now.is_month() and is_modest(now.tree) and living_cost.wide() == now.cost()
-  proved require payment.slot < now.tree.size()
-    and payment.amount == now.tree.amount(payment.slot, now.number())
-  proved require has_bit(@slots, payment.slot) and @holds(now, payment.slot, :starting)
-  claim @slots == old @slots
-    and @holds(now, payment.slot, :paid)
-    and @keeps_all_but(old self, payment.slot)
+// None of the amounts is above `largest`.
+inline fn Cohort.receive(
+  edit self,
+  slot: Slot,
+  amounts: Row<i32>,
+  largest: i32,
+  living_cost: T,
+  now: ProofOnly<Scene>,
+) {
+  proved require now.is_month() and now.is_sound() and living_cost.wide() == now.cost()
+  proved require slot < now.tree.size() and now.pays(slot, amounts)
+  proved require every amount in amounts { amount <= largest }
+  proved require has_bit(@slots, slot) and @holds(now, slot, :starting)
+  claim @slots == old @slots and @holds(now, slot, :paid) and @keeps_all_but(old self, slot)
 
-  slot = payment.slot
   if not rows.has(@wide_slots, slot) {
-    room = T.max_money - payment.amount
+    room = T.max_money - largest
     if room >= living_cost.wide()
         and not rows.any_above(@own.by_slot[slot].cash, T.from_int(room)) {
-      return @own.receive(payment, living_cost, now)
+      return @own.receive(slot, amounts, living_cost, now)
     }
 
     convert(@own.by_slot[slot], edit @wide.by_slot[slot])
@@ -494,18 +504,44 @@ inline fn Cohort.receive(edit self, payment: Payment, living_cost: T, now: Proof
   }
 
   proof @wide.by_slot[slot].has_room(now, slot)
-  @wide.receive(payment, living_cost.wide(), now)
+  @wide.receive(slot, amounts, living_cost.wide(), now)
+}
+
+// The same, where each household has its own amount.
+simd fn Cohort.receive_own(
+  edit self,
+  slot: Slot,
+  own_dues: Dues,
+  opening: Herds,
+  month: Size,
+  living_cost: T,
+  now: ProofOnly<Scene>,
+) {
+  proved require now.is_month() and now.is_sound() and living_cost.wide() == now.cost()
+  proved require slot < now.tree.size() and has_bit(now.tree.uneven, slot) and now.number() == month
+  proved require now.policies.get(slot) is some(policy) and own_dues.are_for(now.world(), policy)
+  proved require now.starts_with(opening) and has_bit(@slots, slot) and @holds(now, slot, :starting)
+  claim @slots == old @slots and @holds(now, slot, :paid) and @keeps_all_but(old self, slot)
+
+  proof now.pays_dues(slot, own_dues, opening)
+  amounts = own_dues.to_each<width>(month, opening)
+  var largest: i32 = 0
+  for amount in amounts { largest = max(largest, amount) }
+  @receive(slot, amounts, largest, living_cost, now)
 }
 
 inline fn Cohort.receive_all(
   edit self,
   plan: Schedule,
+  all_dues: [Dues],
+  opening: Herds,
   month: Size,
   living_cost: T,
   now: ProofOnly<Scene>,
 ) {
   proved require now.is_month() and now.tree == plan.tree and now.number() == month
-  proved require is_modest(plan.tree) and living_cost.wide() == now.cost()
+  proved require now.is_sound() and living_cost.wide() == now.cost()
+  proved require dues.are_all_for(all_dues, now.world(), now.policies) and now.starts_with(opening)
   proved require @is_at(now, :starting) and are_forked(@slots, plan.tree, month + 1)
   claim @is_at(now, :paid) and @slots == old @slots
 
@@ -522,7 +558,15 @@ inline fn Cohort.receive_all(
       }
     }
 
-    if rows.has(@slots, payment.slot) { @receive(payment, living_cost, now) }
+    Payment { slot, amount } = payment
+    if not rows.has(@slots, slot) { continue }
+
+    if rows.has(plan.uneven, slot) {
+      @receive_own(slot, all_dues[slot], opening, month, living_cost, now)
+    } else {
+      proof now.pays_evenly(slot, amount)
+      @receive(slot, [amount; width], amount, living_cost, now)
+    }
   }
 }
 
@@ -600,12 +644,16 @@ pub simd fn Cohort.live_season(
   own_terms: Terms<T>,
   wide_terms: Terms<i32>,
   plan: Schedule,
+  all_dues: [Dues],
   season: Size,
   households: Households,
+  opening: Herds,
+  policies: ProofOnly<List<Policy>>,
 ) {
   spec world = own_terms.world
-  spec start = Scene { place: Place { world, households, season }, tree: plan.tree }
-  proved require wide_terms.world == world and is_modest(plan.tree)
+  spec start = Scene { place: Place { world, households, season }, tree: plan.tree, policies }
+  proved require wide_terms.world == world and start.is_sound()
+  proved require dues.are_all_for(all_dues, world, policies) and start.starts_with(opening)
   proved require @is_at(start, :starting) and are_forked(@slots, plan.tree, world.start(season))
   claim @is_at(start.next_season(), :starting) and @has_herds(start.next_season())
   claim are_forked(@slots, plan.tree, world.start(season + 1))
@@ -633,7 +681,7 @@ pub simd fn Cohort.live_season(
     now: ProofOnly<Scene> = proof_only(Scene { ..start, month: at })
     number = own_terms.bounds[season] + at
     @fork_all(plan, number, now)
-    @receive_all(plan, number, rules.living_cost, now)
+    @receive_all(plan, all_dues, opening, number, rules.living_cost, now)
 
     month = copy months[at]
     @own.live_month(@slots & ~@wide_slots, rules, month, land, at, now)

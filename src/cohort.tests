@@ -1,3 +1,4 @@
+import arrays
 import sim
 import ./books { Holdings }
 import ./futures { Draw }
@@ -5,8 +6,11 @@ import ./herding { Herding }
 import ./history { Month, Season }
 import ./luck
 import ./plain { District }
-import ./pricing { Award, Policy }
-import ./samples { any_district, any_future, any_narrow_district, any_policy, goats, season_of }
+import ./pricing { Award }
+import ./samples {
+  any_district, any_future, any_narrow_district, any_policy, any_policy_with_cover, goats,
+  season_of,
+}
 
 fn Stock.holdings(self, k: Size, living_cost: Int) -> Holdings {
   (fund, cash) = (max(@fund[k].wide() - living_cost, 0), max(@cash[k].wide() - living_cost, 0))
@@ -28,26 +32,44 @@ fn leader_of(slot: Size, followed: u64, plan: Schedule, months: Size) -> Size {
 // times a policy was left in wide lanes.
 fn check_seasons<T: Lane>(district: District, policies: [Policy], future: [Draw]) -> Int {
   (lane_terms, wide_terms) = (Terms<T>.new(district, future), Terms<i32>.new(district, future))
-  arrivals = policies.map(policy => futures.arrivals(policy, district.history, future))
-  plan = Schedule(arrivals, lane_terms.months.size)
+  arrivals = policies.map(policy => dues.largest(district, policy, future))
+  all_dues = policies.map(policy => Dues(district, policy, future))
+  var uneven: u64 = 0
+  for slot, own in all_dues { uneven |= rows.bit_if(not own.is_even, slot) }
+  plan = Schedule(arrivals, lane_terms.months.size, uneven)
   herds = district.herds.first_items(width)
   var households = [u32(0); width], row = rows.filled<T>(0)
   for k, herd in herds { (households[k], row[k]) = (u32(k), T.from_int(herd)) }
 
+  opening: Herds = arrays.map(row, herd => u16(herd.wide()))
   var cohort = Cohort<T>.new(), times_wide = 0
   spec place = Place { world: lane_terms.world, households, season: 0 }
-  cohort.start(row, lane_terms.rules.living_cost, proof_only(Scene { place, tree: plan.tree }))
+  cohort.start(
+    row,
+    lane_terms.rules.living_cost,
+    proof_only(Scene { place, tree: plan.tree, policies }),
+  )
   var expected = policies.map(_ => herds.map(herd => Holdings { herd }))
   for at, draw in future {
-    cohort.live_season(lane_terms, wide_terms, plan, at, households)
+    cohort.live_season(
+      lane_terms,
+      wide_terms,
+      plan,
+      all_dues,
+      at,
+      households,
+      opening,
+      proof_only(policies),
+    )
     times_wide += cohort.wide_slots.count_ones()
-    for slot, amounts in arrivals {
-      arriving = amounts[lane_terms.bounds[at]..lane_terms.bounds[at + 1]]
+    for slot, policy in policies {
       leader = leader_of(slot, cohort.slots, plan, lane_terms.months.size)
       is_wide = cohort.wide_slots & bit(leader) != 0
       var stock = copy cohort.wide.by_slot[leader]
       if not is_wide { convert(cohort.own.by_slot[leader], edit stock) }
       for k, edit holdings in expected[slot] {
+        amounts = futures.arrivals(policy, district.history, future, policy.cover.shares(herds[k]))
+        arriving = amounts[lane_terms.bounds[at]..lane_terms.bounds[at + 1]]
         own = luck.draw(draw.key, k, district.herding.local_spread)
         season = district.history[draw.season]
         holdings = district.herding.live_season(holdings, season, arriving, own).closing
@@ -73,6 +95,14 @@ test "and so do wide lanes" (_run: u32) {
   district = any_district(animals, money)
   policies = List.filled_by(2, _ => any_policy(district, money))
   expect check_seasons<i32>(district, policies, any_future(district, 6)) == 0
+}
+
+test "and both do where each household has its own payouts" (_run: u32) {
+  district = any_narrow_district()
+  policies = [100, 100_000].map(money => any_policy_with_cover(district, money))
+  future = any_future(district, 3)
+  _ = check_seasons<u16>(district, policies, future)
+  _ = check_seasons<i32>(district, policies, future)
 }
 
 // The herd is as large as it may be and lives on its milk, so the payouts pile up.

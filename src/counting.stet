@@ -6,6 +6,7 @@ part proofs/counting
 
 import masks
 import ./cohort { Cohort, Scene }
+import ./dues { Dues }
 import ./futures { Draw }
 import ./grazing { Households, Place }
 import ./hope
@@ -13,7 +14,7 @@ import ./misses { Misses }
 import ./outcomes { Outcome }
 import ./plain { District }
 import ./pricing { Policy }
-import ./rows { Lane, Row, bits, max_total, width }
+import ./rows { Lane, Row, bits, width }
 import ./safety
 import ./schedule { Fork, Schedule, Tree, batch_size }
 import ./screening { Block, Group }
@@ -37,11 +38,10 @@ pub fn run_future(district: District, policies: [Policy], future: [Draw]) -> Lis
   // This adds that it returns whenever the plain version does.
   tested claim same as plain.count_future
 
-  arrivals = policies.map(policy => futures.arrivals(policy, district.history, future))
+  arrivals = policies.map(policy => dues.largest(district, policy, future))
   fits = terms.fits_wide(district)
     and district.herds.size <= screening.max_households
-    and policies.all(policy => policy.cover.is_even())
-    and arrivals.all(amounts => amounts.sum(amount => i128(amount)) <= max_total)
+    and arrivals.all(amounts => dues.fit(amounts))
   if not fits or future.is_empty() { return plain.count_future(district, policies, future) }
 
   counts = if terms.fits_narrow(district, future) {
@@ -86,6 +86,7 @@ data Counts { survivors: List<Survivors>, misses: List<Misses> }
 data Batch<T: Lane> {
   policies: ProofOnly<List<Policy>>,
   plan: Schedule,
+  dues: List<Dues>,
   least_herds: List<[T; batch_size]>,
 }
 
@@ -94,7 +95,7 @@ fn make_batches<T: Lane>(
   future: [Draw],
   own_terms: Terms<T>,
   arrivals: [List<Size>],
-  policies: ProofOnly<List<Policy>>,
+  policies: [Policy],
 ) -> List<Batch<T>> {
   spec world = World { district, future }
   proved require own_terms.world == world and are_paid(arrivals, world, policies)
@@ -106,14 +107,34 @@ fn make_batches<T: Lane>(
 
     first = number * batch_size
     end = min(first + batch_size, arrivals.size)
-    plan = Schedule(arrivals[first..end], own_terms.months.size)
+    own_dues = policies[first..end].map(policy => Dues(district, policy, future))
+    plan = Schedule(arrivals[first..end], own_terms.months.size, find_uneven(own_dues))
     prove are_paid(plan.tree.paid, world, policies[first..end])
+    proof paid_are_modest(plan.tree.paid, world, policies[first..end])
+    prove plan.tree.is_for(world, policies[first..end])
     least_herds = hope.least_herds(district, future, own_terms, plan)
-    batch = Batch { policies: proof_only(policies[first..end]), plan, least_herds }
+    batch = Batch { policies: proof_only(policies[first..end]), plan, dues: own_dues, least_herds }
     batches.push(batch)
   }
 
   batches
+}
+
+fn find_uneven(all_dues: [Dues]) -> u64 {
+  require all_dues.size <= batch_size
+
+  claim every slot, own in all_dues { has_bit(result, slot) == not own.is_even }
+
+  var uneven: u64 = 0
+  for slot, own in all_dues {
+    invariant every other in 0..batch_size {
+      has_bit(uneven, other) == (other < slot and not all_dues[other].is_even)
+    }
+
+    uneven |= rows.bit_if(not own.is_even, slot)
+  }
+
+  uneven
 }
 
 simd fn count<T: Lane>(
@@ -132,7 +153,7 @@ simd fn count<T: Lane>(
   claim every at, own in result.misses { own.are_for(world, policies[at]) }
 
   (own_terms, wide_terms) = (Terms<T>.new(district, future), Terms<i32>.new(district, future))
-  batches = make_batches(district, future, own_terms, arrivals, proof_only(policies))
+  batches = make_batches(district, future, own_terms, arrivals, policies)
   var bad_seasons = List.filled(future.size, Size(0))
   var survivors = List.filled(arrivals.size, Survivors {})
   var stocks = Cohort<T>.new(), group = Group(own_terms)
@@ -244,11 +265,22 @@ simd fn follow<T: Lane>(
   claim has_added(survivors, old survivors, group, world, batch.policies, batch_size)
 
   spec tree = batch.plan.tree
-  spec trial = Trial { world, tree, households: group.households, size: group.size }
+  spec trial = Trial {
+    world,
+    tree,
+    policies: batch.policies,
+    households: group.households,
+    size: group.size,
+  }
+
   spec end = world.start(world.future.size)
   prove batch.plan.forks.ended.size == end
-    and cohort.is_modest(tree)
-    and are_paid(tree.paid, world, batch.policies)
+    and tree.is_for(world, batch.policies)
+    and dues.are_all_for(batch.dues, world, batch.policies)
+
+  var opening: cohort.Herds = [0; width]
+  for k in 0..width { opening[k] = u16.wrap(group.herds[k].wide()) }
+  prove trial.scene(0).starts_with(opening)
 
   var fates: Fates = [Fate { stayed: group.used }; batch_size]
   stocks.start(group.herds, own_terms.rules.living_cost, proof_only(trial.scene(0)))
@@ -266,7 +298,10 @@ simd fn follow<T: Lane>(
       continue
     }
 
-    stocks.live_season(own_terms, wide_terms, batch.plan, season, group.households)
+    stocks.live_season(
+      own_terms, wide_terms, batch.plan, batch.dues, season, group.households, opening,
+      batch.policies,
+    )
     settled = settle(edit fates, stocks, own_terms, batch, group, season, proof_only(trial))
     stocks.drop(settled, proof_only(trial.scene(season + 1)))
   }
@@ -333,8 +368,14 @@ inline fn settle<T: Lane>(
 ) -> u64 {
   spec world = own_terms.world
   spec month = world.start(season + 1)
-  proved require trial
-    == Trial { world, tree: batch.plan.tree, households: group.households, size: group.size }
+  proved require trial == Trial {
+    world,
+    tree: batch.plan.tree,
+    policies: batch.policies,
+    households: group.households,
+    size: group.size,
+  }
+
   proved require season < world.future.size and batch.is_for(world) and group.is_for(world)
   proved require stocks.has_herds(trial.scene(season + 1))
     and cohort.are_forked(stocks.slots, trial.tree, month)
@@ -387,7 +428,7 @@ inline fn settle<T: Lane>(
 
   prove viable.wide() == world.rules().viable_herd
   prove batch.plan.forks.ended.size == world.start(world.future.size)
-    and are_paid(trial.tree.paid, world, batch.policies)
+    and trial.tree.is_for(world, batch.policies)
   prove hope.are_least(least_herds, world, trial.tree, season + 1)
   prove every k, herd in line {
     k >= group.size or safety.is_safe(world, group.households[k], season + 1, herd.wide())

@@ -1,10 +1,12 @@
 import sim
+import ./cover { Cover }
 import ./herding { Herding }
+import ./rows { max_total }
 import ./units { Animals }
 import ./pricing { Award }
 import ./samples {
-  any_district, any_future, any_marginal_district, any_narrow_district, any_policy, goats,
-  season_of,
+  any_cover, any_district, any_future, any_marginal_district, any_narrow_district, any_policy,
+  any_policy_with_cover, goats, season_of,
 }
 
 fn check_agreement(district: District, policies: [Policy], future: [Draw]) {
@@ -26,6 +28,13 @@ test "and they do where families live near the edge" (_run: u32) {
   check_agreement(district, policies, any_future(district, 1 + Sim.below(8)))
 }
 
+test "and where each household has its own payouts" (_run: u32) {
+  district = any_marginal_district()
+  price = district.herding.restock_price
+  policies = [price / 20, price].map(money => any_policy_with_cover(district, money))
+  check_agreement(district, policies, any_future(district, 1 + Sim.below(6)))
+}
+
 // Each is an earlier one with one season's award changed, if that.
 fn related_policies(district: District, count: Size) -> List<Policy> {
   price = district.herding.restock_price
@@ -45,6 +54,19 @@ test "and where many policies pay alike for a while" (_run: u32) {
   district.herds.truncate(6)
   policies = related_policies(district, sim.one_of([9, batch_size, batch_size + 1, 140]))
   check_agreement(district, policies, any_future(district, 4))
+}
+
+test "and where policies have the same largest payouts, but cover different households" (
+  _run: u32,
+) {
+  var district = any_marginal_district()
+  district.herds.truncate(6)
+  var policies = related_policies(district, sim.one_of([9, batch_size + 9]))
+  for edit policy in policies {
+    policy.cover = Cover { ..any_cover(district.herds), max_insured: sim.one_of([none, 1]) }
+  }
+
+  check_agreement(district, policies, any_future(district, 3))
 }
 
 // Without births, nothing happens between the few droughts, so a household's luck decides its fate.

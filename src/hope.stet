@@ -3,15 +3,18 @@
 // It counts a family's worth in animals: its herd, its savings at the best sale price, and its fund
 // at that or the restocking price, whichever buys more. Then no trade adds to it, and deaths and
 // feed only take from it. So the most that it can come to follows from the payouts, the births, and
-// the cost of living on the best pasture that a family can have.
+// the cost of living on the best pasture that a family can have. Each family is taken to get
+// the most that any is paid.
 part proofs/hope
 
+import ./dues
 import ./futures { Draw }
 import ./herding { Herding, chance_of }
 import ./history { Month }
 import ./luck { certain }
 import ./model { Conditions, Ending, Means }
 import ./plain { District }
+import ./pricing { Policy }
 import ./rows { Lane }
 import ./schedule { Schedule, Tree, batch_size }
 import ./terms { Terms }
@@ -43,14 +46,22 @@ inline fn scale_down(worth: Int, scale: Rate) -> Int {
   whole * scale + ((part * scale) >> 31)
 }
 
-// Whether no household that starts a season with fewer animals than this is viable at the end.
-// At the future's end, this has to be the viable herd itself.
-pub spec fn is_hopeless(world: World, paid: [Int], season: Int, least: Int) -> Bool {
+pub spec fn ends_viable(world: World, most: [Int], policy: Policy, household: Int) -> Bool {
+  dues.are_largest(most, world, policy)
+    and world.is_viable(world.paid(policy, household), household, world.future.size)
+}
+
+// Whether no household that starts a season with fewer animals than this is viable at the end,
+// under any policy whose largest payments are these. At the future's end, this has to be the viable
+// herd itself.
+pub spec fn is_hopeless(world: World, most: [Int], season: Int, least: Int) -> Bool {
   opaque
 
-  (season < world.future.size or least == world.rules().viable_herd) and every household: Int {
-    if world.life(paid, household, season).means.herd < least {
-      not world.is_viable(paid, household, world.future.size)
+  (season < world.future.size or least == world.rules().viable_herd) and every policy: Policy {
+    every household: Int {
+      if ends_viable(world, most, policy, household) {
+        world.life(world.paid(policy, household), household, season).means.herd >= least
+      }
     }
   }
 }

@@ -403,7 +403,7 @@ inline fn receive_all(
   proved require now.fit() and now.is_in_season() and now.are_reached_by(groups, :starting)
   proved require arrivals.size == groups.size
   proved require every policy, amount in arrivals { now.of(policy).has_largest(amount) }
-  proved require are_dues(all_dues, now.world, now.policies) and now.start_with(opening)
+  proved require dues.are_all_for(all_dues, now.world, now.policies) and now.start_with(opening)
   proved require month == now.world.start(now.season) + now.month
   claim now.are_reached_by(groups, :paid)
 

@@ -1,8 +1,10 @@
 // When each policy's money arrives in one future.
 part proofs/schedule
 
+import ./dues
+import ./pricing { Policy }
 import ./rows { bit, bits }
-import ./truth
+import ./truth { World }
 
 // This many policies are followed side by side, so that a u64 can hold a set of them.
 pub const batch_size = 64
@@ -10,6 +12,7 @@ pub const batch_size = 64
 // A policy's position in its batch.
 pub type Slot = u8 where it < batch_size
 
+// The amount is the most that any household gets.
 pub data Payment { slot: Slot, amount: i32 }
 
 // Lists that are stored end to end, to be read in order.
@@ -53,29 +56,33 @@ pub data Fork { slot: Slot, parent: Slot }
 pub type Schedule {
   pub readonly tree: ProofOnly<Tree>,
   pub readonly size: Size,
+  pub readonly uneven: u64,              // These policies don't pay every household alike.
   pub readonly forks: Runs<Fork>,        // Each month has a run of these,
   pub readonly payments: Runs<Payment>,  // and of these.
   pub readonly twins: List<Fork>,        // These never have to fork.
 }
-  claim @size == @tree.size() and @tree.is_sound(@forks.ended.size)
+  claim @size == @tree.size() and @uneven == @tree.uneven and @tree.is_sound(@forks.ended.size)
   claim every slot in 0..@size { @tree.month(slot) <= @forks.ended.size }
   claim @tree.has_runs(@forks.ended, @payments.ended) and @tree.has_forks(@twins, @forks.ended.size)
 
-// `arrivals` has each policy's money by month.
-pub simd fn Schedule.new(arrivals: [List<Size>], months: Size) -> Schedule {
+// `arrivals` has the most that each policy pays a household, by month.
+pub simd fn Schedule.new(arrivals: [List<Size>], months: Size, uneven: u64 = 0) -> Schedule {
   require 1 <= arrivals.size <= batch_size
 
-  claim result.tree.paid == arrivals and result.forks.ended.size == months
+  claim result.tree.paid == arrivals
+    and result.uneven == uneven
+    and result.forks.ended.size == months
 
   paid_slots = find_paid(arrivals, months)
   var forks = Runs<Fork> {}, payments = Runs<Payment> {}
   var lineage = Lineage {
     unforked: rows.first_bits(arrivals.size) & ~bit(0),
+    uneven,
     months: proof_only(range_list(0, batch_size).map(slot => if slot == 0 { -1 } else { months })),
   }
 
   for month, paid in paid_slots {
-    invariant lineage.is_at(arrivals, month, months)
+    invariant lineage.is_at(arrivals, month, months) and lineage.uneven == uneven
 
     spec earlier = lineage.tree(arrivals)
     lineage.fork(arrivals, month, paid != 0, edit forks, proof_only(months))
@@ -90,6 +97,7 @@ pub simd fn Schedule.new(arrivals: [List<Size>], months: Size) -> Schedule {
   Schedule {
     tree,
     size: arrivals.size,
+    uneven,
     forks,
     payments,
     twins: lineage.twins(tree, proof_only(months)),
@@ -127,7 +135,17 @@ inline fn mark_paid(edit paid_slots: [u64], amounts: [Size], slot_bit: u64) {
 data Lineage {
   parents: [Slot; batch_size] = [0; batch_size],
   unforked: u64,
+  uneven: u64,
   months: ProofOnly<List<Int>>,
+}
+
+// Two policies with the same mark pay each household the same in this month. A payment that isn't
+// the same for every household is taken to be like no other.
+inline fn Lineage.mark(self, arrivals: [List<Size>], slot: Slot, month: Size) -> Int {
+  claim result == @tree(arrivals).mark(slot, month)
+
+  amount = arrivals[slot][month]
+  if amount > 0 and rows.has(@uneven, slot) { -1 - Int(slot) } else { amount }
 }
 
 // Forks each policy whose payment in this month differs from its parent's, unless it can follow a
@@ -144,6 +162,7 @@ inline fn Lineage.fork(
   proved require month < end and @is_at(arrivals, month, end) and forks.open().size == 0
   proved require is_any_paid or every slot in 0..arrivals.size { before.amount(slot, month) == 0 }
   claim @is_at(arrivals, month + 1, end) and @tree(arrivals).extends(before, month)
+  claim @uneven == old @uneven
   claim forks.ended == (old forks).ended and @tree(arrivals).has_forks(forks.open(), month)
 
   if not is_any_paid { return }
@@ -170,15 +189,15 @@ inline fn Lineage.fork(
       and every fork in forks.open() { fork.slot < _rest.from }
 
     spec was = @tree(arrivals)
-    (amount, parent) = (arrivals[slot][month], @parents[slot])
+    (mark, parent) = (@mark(arrivals, u8(slot), month), @parents[slot])
     prove before.follows(slot, month) and was.follows(slot, month) and was.month(slot) == end
-    if amount == arrivals[parent][month] {
+    if mark == @mark(arrivals, parent, month) {
       prove was.follows(slot, month + 1)
       continue
     }
 
     sibling = forks.open()
-      .find_where(fork => fork.parent == parent and amount == arrivals[fork.slot][month])
+      .find_where(fork => fork.parent == parent and mark == @mark(arrivals, fork.slot, month))
     if sibling is some(at) {
       spec twin = forks.open()[at].slot
       prove twin < slot

@@ -2,7 +2,7 @@
 part of cohort
 
 // Where a group is in a future, under a batch of policies.
-pub spec data Scene { place: Place, tree: Tree, month: Int = 0 }
+pub spec data Scene { place: Place, tree: Tree, policies: List<Policy>, month: Int = 0 }
 
 // How far it has got within the month.
 pub spec type Phase = starting | paid | fed
@@ -13,17 +13,39 @@ spec fn Scene.cost(self) -> Int { @world().rules().living_cost }
 spec fn Scene.next_month(self) -> Scene { Scene { ..self, month: @month + 1 } }
 
 pub spec fn Scene.next_season(self) -> Scene {
-  Scene { place: Place { ..@place, season: @place.season + 1 }, tree: @tree }
+  Scene { place: Place { ..@place, season: @place.season + 1 }, tree: @tree, policies: @policies }
+}
+
+spec fn Scene.paid(self, slot: Int, k: Int) -> [Int] {
+  require 0 <= k < width
+
+  schedule.paid_under(@world(), @policies, slot, @place.households[k])
+}
+
+spec fn Scene.amount(self, slot: Int, k: Int) -> Int {
+  require 0 <= k < width
+
+  truth.amount(@paid(slot, k), @number())
+}
+
+spec fn Scene.pays(self, slot: Int, amounts: Row<i32>) -> Bool {
+  every k, amount in amounts { amount == @amount(slot, k) }
+}
+
+pub spec fn Scene.starts_with(self, herds: Herds) -> Bool {
+  every k, herd in herds {
+    herd == (@world().district.herds.get(@place.households[k]) else 0)
+  }
 }
 
 spec fn Scene.means(self, slot: Int, k: Int, phase: Phase) -> Means {
   require 0 <= k < width
 
-  means = @world().life_at(@tree.payments(slot), @place.households[k], @place.season, @month).means
+  means = @world().life_at(@paid(slot, k), @place.households[k], @place.season, @month).means
   match phase {
     :starting => means
-    :paid => means.paid(@tree.amount(slot, @number()))
-    :fed => means.paid(@tree.amount(slot, @number())).after_drought(@place.conditions(k, @month))
+    :paid => means.paid(@amount(slot, k))
+    :fed => means.paid(@amount(slot, k)).after_drought(@place.conditions(k, @month))
   }
 }
 
@@ -33,12 +55,7 @@ spec fn Scene.is_end(self) -> Bool {
   0 <= @place.season < @world().future.size and @month == @world().months(@place.season)
 }
 
-// Whether no policy pays a family more than an i32 has room for.
-pub spec fn is_modest(tree: Tree) -> Bool {
-  every paid in tree.paid {
-    paid.sum() <= rows.max_total and every amount in paid { amount >= 0 }
-  }
-}
+pub spec fn Scene.is_sound(self) -> Bool { @tree.is_for(@world(), @policies) }
 
 spec fn Family.stands_for(self, means: Means, world: World) -> Bool {
   (cost, cash, fund) = (world.rules().living_cost, Int(@cash.wide()), Int(@fund.wide()))
@@ -178,15 +195,20 @@ proof fn forks_follow_the_same(slots: u64, before: u64, tree: Tree, month: Int, 
 }
 
 proof fn Scene.child_is_like_parent(self, slot: Int, end: Int) {
-  require @is_month(), @tree.is_sound(end), @number() <= end, @tree.forks_in(slot, @number())
+  require @is_month(),
+    @is_sound(),
+    @tree.is_sound(end),
+    @number() <= end,
+    @tree.forks_in(slot, @number())
 
   claim @tree.has(@tree.parent(slot), @number())
   claim every k in 0..width {
     @means(slot, k, :starting) == @means(@tree.parent(slot), k, :starting)
   } by {
+    @tree.pay_alike(@world(), @policies, slot, @tree.parent(slot), @place.households[k], @number())
     @world().only_past_payouts_count(
-      @tree.payments(slot),
-      @tree.payments(@tree.parent(slot)),
+      @paid(slot, k),
+      @paid(@tree.parent(slot), k),
       @place.households[k],
       @place.season,
       @month,
@@ -195,24 +217,60 @@ proof fn Scene.child_is_like_parent(self, slot: Int, end: Int) {
 }
 
 proof fn Stock.has_room(self, scene: Scene, slot: Int) {
-  require scene.is_month(), is_modest(scene.tree), 0 <= slot < scene.tree.size()
+  require scene.is_month(), scene.is_sound(), 0 <= slot < scene.tree.size()
   require @is_at(scene, slot, :starting)
 
   claim every k in 0..width {
-    max(@cash[k].wide(), scene.cost()) + scene.tree.amount(slot, scene.number()) <= i32.max_money
+    max(@cash[k].wide(), scene.cost()) + scene.amount(slot, k) <= i32.max_money
   } by {
-    (paid, household) = (scene.tree.payments(slot), scene.place.households[k])
+    (paid, household) = (scene.paid(slot, k), scene.place.households[k])
     scene.world().books_balance(paid, household, scene.place.season, scene.month)
     scene.world().life_is_bounded(paid, household, scene.place.season, scene.month)
-    truth.no_more_than_all(paid, scene.number() + 1)
+    dues.one_fits(scene.world(), scene.policies[slot], household, scene.number())
   }
 }
 
 proof fn Stock.needs_no_payment(self, scene: Scene, slot: Int) {
   about @is_at(scene, slot, :paid)
 
-  claim if scene.tree.amount(slot, scene.number()) == 0 {
+  claim if scene.is_sound() and scene.tree.amount(slot, scene.number()) == 0 {
     @is_at(scene, slot, :paid) == @is_at(scene, slot, :starting)
+  }
+
+  if scene.is_sound() and scene.tree.amount(slot, scene.number()) == 0 {
+    prove every k in 0..width { scene.amount(slot, k) == 0 } by {
+      if 0 <= slot < scene.tree.size() {
+        scene.tree.bounds(
+          scene.world(),
+          scene.policies,
+          slot,
+          scene.place.households[k],
+          scene.number(),
+        )
+      }
+    }
+  }
+}
+
+proof fn Scene.pays_evenly(self, slot: Int, amount: i32) {
+  require @is_sound(), 0 <= slot < min(@tree.size(), batch_size), not has_bit(@tree.uneven, slot)
+  require amount == @tree.amount(slot, @number())
+
+  claim every k in 0..width { amount == @amount(slot, k) } by {
+    @tree.bounds(@world(), @policies, slot, @place.households[k], @number())
+  }
+}
+
+proof fn Scene.pays_dues(self, slot: Int, own: Dues, opening: Herds) {
+  require @is_month(), @is_sound(), 0 <= slot < batch_size, has_bit(@tree.uneven, slot)
+  require @policies.get(slot) is some(policy) and own.are_for(@world(), policy)
+  require @starts_with(opening)
+
+  claim every k, herd in opening {
+    own.to_one(@number(), herd) == @amount(slot, k) <= rows.max_total
+  } by {
+    own.pay_one(@world(), @policies[slot], @place.households[k], @number())
+    dues.one_fits(@world(), @policies[slot], @place.households[k], @number())
   }
 }
 

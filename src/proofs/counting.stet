@@ -3,9 +3,15 @@ part of counting
 
 spec fn are_paid(arrivals: [List<Int>], world: World, policies: [Policy]) -> Bool {
   arrivals.size == policies.size and every at, amounts in arrivals {
-    amounts == world.paid(policies[at], 0)
-      and amounts.sum() <= max_total
-      and every amount in amounts { amount >= 0 }
+    dues.are_largest(amounts, world, policies[at]) and amounts.sum() <= rows.max_total
+  }
+}
+
+proof fn paid_are_modest(arrivals: [List<Int>], world: World, policies: [Policy]) {
+  require are_paid(arrivals, world, policies)
+
+  claim every at, policy in policies { dues.is_modest(world, policy) } by {
+    dues.all_fit(arrivals[at], world, policy)
   }
 }
 
@@ -13,7 +19,8 @@ spec fn Batch.is_for(self, world: World) -> Bool {
   opaque
 
   @plan.forks.ended.size == world.start(world.future.size)
-    and are_paid(@plan.tree.paid, world, @policies)
+    and @plan.tree.is_for(world, @policies)
+    and dues.are_all_for(@dues, world, @policies)
     and @least_herds.size == world.future.size + 1
     and every season, least in @least_herds { hope.are_least(least, world, @plan.tree, season) }
 }
@@ -30,22 +37,38 @@ spec fn are_batches<T: Lane>(batches: [Batch<T>], world: World, policies: [Polic
 }
 
 // A group of households under a batch of policies.
-spec data Trial { world: World, tree: Tree, households: Households, size: Int }
+spec data Trial {
+  world: World,
+  tree: Tree,
+  policies: List<Policy>,
+  households: Households,
+  size: Int,
+}
 
 spec fn Trial.scene(self, season: Int) -> Scene {
-  Scene { place: Place { world: @world, households: @households, season }, tree: @tree }
+  Scene {
+    place: Place { world: @world, households: @households, season },
+    tree: @tree,
+    policies: @policies,
+  }
+}
+
+spec fn Trial.paid(self, slot: Int, k: Int) -> [Int] {
+  require 0 <= k < width
+
+  schedule.paid_under(@world, @policies, slot, @households[k])
 }
 
 spec fn Trial.has_stayed(self, slot: Int, k: Int, seasons: Int) -> Bool {
   require 0 <= k < width
 
-  k < @size and @world.has_stayed(@tree.payments(slot), @households[k], seasons)
+  k < @size and @world.has_stayed(@paid(slot, k), @households[k], seasons)
 }
 
 spec fn Trial.is_viable(self, slot: Int, k: Int, seasons: Int) -> Bool {
   require 0 <= k < width
 
-  k < @size and @world.is_viable(@tree.payments(slot), @households[k], seasons)
+  k < @size and @world.is_viable(@paid(slot, k), @households[k], seasons)
 }
 
 // Whether a policy's masks are right: so far if it's still followed, and otherwise for the end.
@@ -139,22 +162,23 @@ proof fn Trial.judges_rightly<T: Lane>(
   line: Row<T>,
   used: u64,
 ) {
-  spec paid = @tree.payments(slot)
+  spec most = @tree.payments(slot)
   spec end = @world.future.size
 
   require 1 <= seasons <= end,
-    paid == @world.paid(policy, 0),
+    @policies.get(slot) == policy,
+    dues.are_largest(most, @world, policy),
     viable.wide() == @world.rules().viable_herd
   require every k in 0..width { has_bit(used, k) == (k < @size) }
   require every k, herd in herds {
-    herd.wide() == @world.life(paid, @households[k], seasons).means.herd
+    herd.wide() == @world.life(@paid(slot, k), @households[k], seasons).means.herd
   }
 
   require every k, herd in line {
     k >= @size or safety.is_safe(@world, @households[k], seasons, herd.wide())
   }
 
-  require hope.is_hopeless(@world, paid, seasons, least.wide())
+  require hope.is_hopeless(@world, most, seasons, least.wide())
   require @knows(slot, seasons - 1, true, before)
   require are_still_viable(fate.stayed, before.stayed, herds, viable)
   require is_settled == is_decided(herds, least, line, used)
@@ -173,26 +197,22 @@ proof fn Trial.leader_has_the_herds<T: Lane>(
   spec leader = @tree.leader(slot, @world.start(seasons))
 
   require @tree.is_sound(end), 0 <= slot < @tree.size(), seasons >= 0, @world.start(seasons) <= end
+  require @tree.is_for(@world, @policies)
   require cohort.are_herds(herds, @scene(seasons), leader, :starting)
 
   claim every k, herd in herds {
-    herd.wide() == @world.life(@tree.payments(slot), @households[k], seasons).means.herd
+    herd.wide() == @world.life(@paid(slot, k), @households[k], seasons).means.herd
   } by {
     @tree.leader_stands_for(slot, @world.start(seasons), end)
-    @world.only_past_payouts_count(
-      @tree.payments(slot),
-      @tree.payments(leader),
-      @households[k],
-      seasons,
-      0,
-    )
+    @tree.pay_alike(@world, @policies, slot, leader, @households[k], @world.start(seasons))
+    @world.only_past_payouts_count(@paid(slot, k), @paid(leader, k), @households[k], seasons, 0)
   }
 }
 
 proof fn Trial.masks_count<T: Lane>(self, slot: Int, policy: Policy, fate: Fate, group: Group<T>) {
   spec end = @world.future.size
 
-  require @knows(slot, end, false, fate), @tree.payments(slot) == @world.paid(policy, 0)
+  require @knows(slot, end, false, fate), @policies.get(slot) == policy
   require group.households == @households, group.size == @size, 0 <= @size <= width
 
   claim (fate.stayed & fate.safe).count_ones() == group.shares(@world, policy, :stayed_viable)

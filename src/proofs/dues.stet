@@ -27,6 +27,10 @@ pub spec fn Dues.are_for(self, world: World, policy: Policy) -> Bool {
     and (@is_even or @pay(world, policy))
 }
 
+pub spec fn are_all_for(all: [Dues], world: World, policies: [Policy]) -> Bool {
+  all.size == policies.size and every at, own in all { own.are_for(world, policies[at]) }
+}
+
 spec fn Dues.pay(self, world: World, policy: Policy) -> Bool {
   opaque
 

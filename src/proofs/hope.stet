@@ -20,18 +20,24 @@ spec fn Rates.worth(self, means: Means) -> Int {
 spec fn Rates.is_needed(
   self,
   world: World,
-  paid: [Int],
+  most: [Int],
   season: Int,
   month: Int,
   worth: Int,
 ) -> Bool {
   opaque
 
-  every household: Int {
-    if world.is_viable(paid, household, world.future.size) {
-      @worth(world.life_at(paid, household, season, month).means) >= worth
+  every policy: Policy {
+    every household: Int {
+      if ends_viable(world, most, policy, household) {
+        @worth(means_at(world, policy, household, season, month)) >= worth
+      }
     }
   }
+}
+
+spec fn means_at(world: World, policy: Policy, household: Int, season: Int, month: Int) -> Means {
+  world.life_at(world.paid(policy, household), household, season, month).means
 }
 
 // Whether that goes for every policy, with the worth of the one that stands for it.
@@ -125,51 +131,56 @@ spec fn best_milk(world: World, season: Int, month: Int) -> Int {
 proof fn Rates.is_needed_before_month(
   self,
   world: World,
-  paid: [Int],
+  most: [Int],
   season: Int,
   month: Int,
   after: Int,
   before: Int,
 ) {
-  spec amount = truth.amount(paid, world.start(season) + month)
+  spec largest = truth.amount(most, world.start(season) + month)
   spec milk = best_milk(world, season, month)
 
   require @are_for(world), 0 <= season < world.future.size, 0 <= month < world.months(season)
-  require @is_needed(world, paid, season, month + 1, after)
+  require @is_needed(world, most, season, month + 1, after)
   require before
-    <= max(@before_living(after, world.rules().living_cost, milk) - amount * @per_paid, 0)
+    <= max(@before_living(after, world.rules().living_cost, milk) - largest * @per_paid, 0)
 
-  claim @is_needed(world, paid, season, month, before)
+  claim @is_needed(world, most, season, month, before)
 
-  prove every household: Int {
-    if world.is_viable(paid, household, world.future.size) {
-      @worth(world.life_at(paid, household, season, month).means) >= before
+  prove every policy: Policy {
+    every household: Int {
+      if ends_viable(world, most, policy, household) {
+        @worth(means_at(world, policy, household, season, month)) >= before
+      }
     }
   } by {
-    own = world.conditions(household, season, month)
-    means = world.life_at(paid, household, season, month).means
-    fed = means.paid(amount).after_drought(own)
+    (paid, own) = (world.paid(policy, household), world.conditions(household, season, month))
+    means = means_at(world, policy, household, season, month)
+    fed = means.paid(truth.amount(paid, world.start(season) + month)).after_drought(own)
+    prove dues.is_largest(largest, world, policy, world.start(season) + month)
     world.month_passes(paid, household, season, month)
     @living_costs_enough(fed, own, milk, after)
-    scaling_keeps_order(fed.fund, means.fund + amount, @per_paid)
+    scaling_keeps_order(fed.fund, means.fund + largest, @per_paid)
   }
 }
 
-proof fn Rates.is_needed_before_births(self, world: World, paid: [Int], season: Int, after: Int) {
+proof fn Rates.is_needed_before_births(self, world: World, most: [Int], season: Int, after: Int) {
   spec chance = world.rules().birth_percent * certain / 100
 
-  require @are_for(world), season >= 0, @is_needed(world, paid, season + 1, 0, after)
+  require @are_for(world), season >= 0, @is_needed(world, most, season + 1, 0, after)
 
-  claim @is_needed(world, paid, season, world.months(season), before_births(after, chance))
+  claim @is_needed(world, most, season, world.months(season), before_births(after, chance))
 
-  prove every household: Int {
-    if world.is_viable(paid, household, world.future.size) {
-      @worth(world.life_at(paid, household, season, world.months(season)).means)
-        >= before_births(after, chance)
+  prove every policy: Policy {
+    every household: Int {
+      if ends_viable(world, most, policy, household) {
+        @worth(means_at(world, policy, household, season, world.months(season)))
+          >= before_births(after, chance)
+      }
     }
   } by {
-    world.season_ends(paid, household, season)
-    means = world.life_at(paid, household, season, world.months(season)).means
+    world.season_ends(world.paid(policy, household), household, season)
+    means = means_at(world, policy, household, season, world.months(season))
     @births_add_little(means, world.ending(household, season), chance, after)
   }
 }
@@ -199,7 +210,7 @@ proof fn savings_are_small(
 proof fn Rates.too_few_have_no_hope(
   self,
   world: World,
-  paid: [Int],
+  most: [Int],
   season: Int,
   needed: Int,
   least: Int,
@@ -208,18 +219,20 @@ proof fn Rates.too_few_have_no_hope(
 
   require @are_for(world),
     0 <= season < world.future.size,
-    @is_needed(world, paid, season, 0, needed)
+    @is_needed(world, most, season, 0, needed)
   require least <= rules.largest_herd
   require least == 0 or least * animal + rules.restock_price * @per_paid <= needed
 
-  claim is_hopeless(world, paid, season, least)
+  claim is_hopeless(world, most, season, least)
 
-  prove every household: Int {
-    if world.life(paid, household, season).means.herd < least {
-      @worth(world.life_at(paid, household, season, 0).means) < needed
+  prove every policy: Policy {
+    every household: Int {
+      if world.life(world.paid(policy, household), household, season).means.herd < least {
+        @worth(means_at(world, policy, household, season, 0)) < needed
+      }
     }
   } by {
-    savings_are_small(world, paid, household, season, 0, @best_sale)
+    savings_are_small(world, world.paid(policy, household), household, season, 0, @best_sale)
   }
 }
 

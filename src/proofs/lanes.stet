@@ -174,10 +174,6 @@ spec fn has_arrivals(arrivals: [i32], world: World, policies: [Policy], months: 
   }
 }
 
-spec fn are_dues(all_dues: [Dues], world: World, policies: [Policy]) -> Bool {
-  all_dues.size == policies.size and every at, own in all_dues { own.are_for(world, policies[at]) }
-}
-
 spec fn has_months(months: [MonthPlan], world: World, seasons: Int) -> Bool {
   every season in 0..seasons {
     every at in 0..world.months(season) {
@@ -191,7 +187,7 @@ spec fn Plan.is_for(self, world: World, policies: [Policy], seasons: Int) -> Boo
   opaque
 
   @rates.are_for(world.rules())
-    and are_dues(@dues, world, policies)
+    and dues.are_all_for(@dues, world, policies)
     and @seasons.size == seasons
     and (every at, (key, months) in @seasons {
       key == world.draw(at).key and months == world.months(at)

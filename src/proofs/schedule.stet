@@ -1,15 +1,80 @@
 // Why a policy can go unfollowed until it forks.
 part of schedule
 
-// Each policy's payments, the policy that it forks from, and the month in which it does. The first
-// policy's month is -1, and a twin's is the number of months.
-pub spec data Tree { paid: List<List<Int>>, parents: List<Int>, months: List<Int> }
+// Each policy's largest payments, the policy that it forks from, and the month in which it does.
+// The first policy's month is -1, and a twin's is the number of months.
+pub spec data Tree { paid: List<List<Int>>, uneven: u64, parents: List<Int>, months: List<Int> }
 
 pub spec fn Tree.size(self) -> Int { @paid.size }
 pub spec fn Tree.payments(self, slot: Int) -> [Int] { @paid.get(slot) else [] }
 pub spec fn Tree.amount(self, slot: Int, month: Int) -> Int { truth.amount(@payments(slot), month) }
 pub spec fn Tree.parent(self, slot: Int) -> Int { @parents.get(slot) else 0 }
 pub spec fn Tree.month(self, slot: Int) -> Int { @months.get(slot) else -1 }
+
+pub spec fn Tree.mark(self, slot: Int, month: Int) -> Int {
+  amount = @amount(slot, month)
+  if amount > 0 and 0 <= slot < batch_size and has_bit(@uneven, slot) { -1 - slot } else { amount }
+}
+
+pub spec fn Tree.are_alike(self, slot: Int, other: Int, months: Int) -> Bool {
+  every month in 0..months { @mark(slot, month) == @mark(other, month) }
+}
+
+// Whether these are the policies' payments, and no household's are too much for an i32.
+pub spec fn Tree.is_for(self, world: World, policies: [Policy]) -> Bool {
+  opaque
+
+  @size() == policies.size <= batch_size and every slot, policy in policies {
+    dues.are_largest(@payments(slot), world, policy)
+      and dues.is_modest(world, policy)
+      and has_bit(@uneven, slot) == not policy.cover.is_even()
+  }
+}
+
+// What one household is paid under the policy in a slot.
+pub spec fn paid_under(world: World, policies: [Policy], slot: Int, household: Int) -> [Int] {
+  if policies.get(slot) is some(policy) { world.paid(policy, household) } else { [] }
+}
+
+pub proof fn Tree.bounds(
+  self,
+  world: World,
+  policies: [Policy],
+  slot: Int,
+  household: Int,
+  month: Int,
+) {
+  require @is_for(world, policies), 0 <= slot < @size()
+
+  spec own = truth.amount(paid_under(world, policies, slot, household), month)
+  claim slot < batch_size and own <= @amount(slot, month)
+  claim own == @amount(slot, month) or has_bit(@uneven, slot)
+
+  prove dues.is_largest(@amount(slot, month), world, policies[slot], month)
+}
+
+pub proof fn Tree.pay_alike(
+  self,
+  world: World,
+  policies: [Policy],
+  slot: Int,
+  other: Int,
+  household: Int,
+  months: Int,
+) {
+  require @is_for(world, policies), 0 <= slot < @size(), 0 <= other < @size()
+  require @are_alike(slot, other, months)
+
+  spec (own, others) =
+    (paid_under(world, policies, slot, household), paid_under(world, policies, other, household))
+  claim truth.are_alike(own, others, months)
+
+  prove every month in 0..months { truth.amount(own, month) == truth.amount(others, month) } by {
+    @bounds(world, policies, slot, household, month)
+    @bounds(world, policies, other, household, month)
+    prove @mark(slot, month) == @mark(other, month)
+  }
+}
 
 // Whether the policy has forked before this month.
 pub spec fn Tree.has(self, slot: Int, month: Int) -> Bool {
@@ -20,7 +85,7 @@ pub spec fn Tree.has(self, slot: Int, month: Int) -> Bool {
 pub spec fn Tree.follows(self, slot: Int, month: Int) -> Bool {
   @has(@parent(slot), min(@month(slot), month))
     and @month(slot) >= 0
-    and truth.are_alike(@payments(slot), @payments(@parent(slot)), min(@month(slot), month))
+    and @are_alike(slot, @parent(slot), min(@month(slot), month))
 }
 
 pub spec fn Tree.is_sound(self, month: Int) -> Bool {
@@ -114,7 +179,7 @@ proof fn Tree.keeps_runs(self, earlier: Tree, forks: [List<Fork>], payments: [Li
 }
 
 spec fn Lineage.tree(self, arrivals: [List<Size>]) -> Tree {
-  Tree { paid: arrivals, parents: @parents, months: @months }
+  Tree { paid: arrivals, uneven: @uneven, parents: @parents, months: @months }
 }
 
 // Whether the policies that haven't forked before this month are the unforked ones.
@@ -145,7 +210,7 @@ pub proof fn Tree.leader_stands_for(self, slot: Int, month: Int, end: Int) {
 
   spec leader = @leader(slot, month)
   spec next = @leader(slot, month + 1)
-  claim @has(leader, month) and truth.are_alike(@payments(slot), @payments(leader), month)
+  claim @has(leader, month) and @are_alike(slot, leader, month)
   claim @has(next, month + 1)
   claim next == leader or (@forks_in(next, month) and @parent(next) == leader)
   claim if @month(slot) < month { leader == slot }
