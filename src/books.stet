@@ -99,6 +99,26 @@ pub fn Books.plus(self, other: Books) -> Books {
   }
 }
 
+pub fn Books.minus(self, other: Books) -> Books {
+  Books {
+    opening_herd: @opening_herd - other.opening_herd,
+    opening_fund: @opening_fund - other.opening_fund,
+    opening_savings: @opening_savings - other.opening_savings,
+    born: @born - other.born,
+    bought: @bought - other.bought,
+    died: @died - other.died,
+    sold: @sold - other.sold,
+    payouts: @payouts - other.payouts,
+    sales: @sales - other.sales,
+    feed: @feed - other.feed,
+    food: @food - other.food,
+    restocking: @restocking - other.restocking,
+    closing_herd: @closing_herd - other.closing_herd,
+    closing_fund: @closing_fund - other.closing_fund,
+    closing_savings: @closing_savings - other.closing_savings,
+  }
+}
+
 // Whether the flows account for every animal and every shilling.
 pub fn Books.reconcile(self) -> Bool {
   @opening_herd + @born + @bought == @closing_herd + @died + @sold

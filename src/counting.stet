@@ -21,6 +21,7 @@ import ./screening { Block, Group }
 import ./terms { Terms }
 import ./truth { Figure, World, figure_of }
 import ./units { Animals }
+import ./windfall
 
 // Returns an outcome for each policy.
 pub fn run_future(district: District, policies: [Policy], future: [Draw]) -> List<Outcome> {
@@ -39,6 +40,20 @@ pub fn run_future(district: District, policies: [Policy], future: [Draw]) -> Lis
   tested claim same as plain.count_future
 
   arrivals = policies.map(policy => dues.largest(district, policy, future))
+  if windfall.is_needed(policies, arrivals) {
+    followed = windfall.stand_ins(district, policies, arrivals)
+    found = run_future(district, followed, future)
+    return windfall.put_right(
+      district,
+      policies,
+      future,
+      arrivals,
+      found,
+      false,
+      proof_only(followed),
+    )
+  }
+
   fits = terms.fits_wide(district)
     and district.herds.size <= screening.max_households
     and arrivals.all(amounts => dues.fit(amounts))

@@ -20,6 +20,7 @@ import ./rows { Lane, WideDivisor, max_herd, max_total }
 import ./terms
 import ./truth { Figure, World, figure_of }
 import ./units { Animals, Pasture }
+import ./windfall
 
 const width = 16
 
@@ -46,6 +47,20 @@ pub fn run_future(district: District, policies: [Policy], future: [Draw]) -> Lis
   tested claim same as plain.run_future
 
   arrivals = policies.map(policy => dues.largest(district, policy, future))
+  if windfall.is_needed(policies, arrivals) {
+    followed = windfall.stand_ins(district, policies, arrivals)
+    found = run_future(district, followed, future)
+    return windfall.put_right(
+      district,
+      policies,
+      future,
+      arrivals,
+      found,
+      true,
+      proof_only(followed),
+    )
+  }
+
   if not fits_in_lanes(district, future, arrivals) {
     return plain.run_future(district, policies, future)
   }

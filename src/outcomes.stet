@@ -34,3 +34,27 @@ pub fn Outcome.plus(self, other: Outcome) -> Outcome {
     },
   }
 }
+
+// Takes out an outcome that's part of this one.
+pub fn Outcome.minus(self, part: Outcome) -> Outcome {
+  require (@books is none) == (part.books is none)
+
+  claim (result.books is none) == (@books is none)
+  claim every figure: Figure {
+    figure_of(result, figure) == figure_of(self, figure) - figure_of(part, figure)
+  }
+
+  Outcome {
+    herds: @herds - part.herds,
+    stayed_viable: @stayed_viable - part.stayed_viable,
+    ended_viable: @ended_viable - part.ended_viable,
+    bad_seasons: @bad_seasons - part.bad_seasons,
+    bad_unpaid: @bad_unpaid - part.bad_unpaid,
+    bad_paid_late: @bad_paid_late - part.bad_paid_late,
+    books: if @books is some(own) and part.books is some(less) {
+      Frozen.of(own.minus(less))
+    } else {
+      none
+    },
+  }
+}

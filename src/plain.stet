@@ -106,6 +106,26 @@ fn household_outcome(
   outcome
 }
 
+pub fn run_household(
+  district: District,
+  policy: Policy,
+  future: [Draw],
+  household: Size,
+  with_books: Bool,
+) -> Outcome {
+  spec world = World { district, future }
+  claim (result.books is not none) == with_books and every figure: Figure {
+    if with_books or truth.is_count(figure) {
+      figure_of(result, figure) == world.share(policy, household, figure)
+    }
+  }
+
+  shares = policy.cover.shares(district.herds[household])
+  arrivals = futures.arrivals(policy, district.history, future, shares)
+  outcome = household_outcome(district, policy, future, household, arrivals)
+  if with_books { outcome } else { Outcome { ..outcome, books: none } }
+}
+
 // Returns an outcome for each policy.
 pub fn run_future(district: District, policies: [Policy], future: [Draw]) -> List<Outcome> {
   require every draw in future { draw.season < district.history.size }

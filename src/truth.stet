@@ -179,6 +179,48 @@ pub proof fn World.awards_balance(self, policy: Policy, household: Int) {
   @paid_or_still_due(policy, household, @start(@future.size))
 }
 
+// A household with no shares lives exactly as it does with no insurance, month by month.
+pub proof fn World.no_shares_is_no_insurance(self, policy: Policy, household: Int) {
+  require @shares_held(policy, household) == 0
+
+  spec uninsured = pricing.no_insurance(@district.history)
+  claim @paid(policy, household) == @paid(uninsured, household)
+  claim every figure: Figure {
+    @share(policy, household, figure) == @share(uninsured, household, figure)
+  }
+
+  prove every season: Int {
+    @own_award(policy, household, season) == 0 and @own_award(uninsured, household, season) == 0
+  }
+
+  futures.nothing_is_due(policy, 0, @district.history, @future)
+  futures.nothing_is_due(uninsured, 1, @district.history, @future)
+}
+
+// A household's payouts depend on the seasons and on the shares that it started with. So no herd's
+// fate can change them: not its luck, nor the rates by which herds behave, nor any other household.
+pub proof fn World.herds_change_no_payout(
+  self,
+  other: World,
+  policy: Policy,
+  household: Int,
+  twin: Int,
+) {
+  require other.district.history == @district.history
+  require other.future.map(draw => draw.season) == @future.map(draw => draw.season)
+  require other.shares_held(policy, twin) == @shares_held(policy, household)
+
+  claim other.paid(policy, twin) == @paid(policy, household)
+
+  futures.luck_changes_no_payout(
+    policy,
+    @shares_held(policy, household),
+    @district.history,
+    @future,
+    other.future,
+  )
+}
+
 // A payout changes nothing until it arrives. Two families that have been paid alike so far have
 // lived alike, whatever is still to come.
 pub proof fn World.only_past_payouts_count(
@@ -326,16 +368,19 @@ pub spec fn figure_of(outcome: Outcome, figure: Figure) -> Int {
   }
 }
 
-// Whether each policy has an outcome with the right counts, and if they're wanted, the right books.
-pub spec fn World.are_right(self, policies: [Policy], found: [Outcome], with_books: Bool) -> Bool {
-  found.size == policies.size and every at, outcome in found {
-    (outcome.books is not none) == (with_books and @district.herds.size > 0)
-      and every figure: Figure {
-        if with_books or is_count(figure) {
-          figure_of(outcome, figure) == @total(policies[at], @district.herds.size, figure)
-        }
+// Whether an outcome has the policy's counts, and if they're wanted, its books.
+pub spec fn World.is_right(self, policy: Policy, outcome: Outcome, with_books: Bool) -> Bool {
+  (outcome.books is not none) == (with_books and @district.herds.size > 0)
+    and every figure: Figure {
+      if with_books or is_count(figure) {
+        figure_of(outcome, figure) == @total(policy, @district.herds.size, figure)
       }
-  }
+    }
+}
+
+pub spec fn World.are_right(self, policies: [Policy], found: [Outcome], with_books: Bool) -> Bool {
+  found.size == policies.size
+    and every at, outcome in found { @is_right(policies[at], outcome, with_books) }
 }
 
 // So any two versions that are right give exactly the same outcomes.

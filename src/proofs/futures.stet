@@ -107,3 +107,34 @@ pub proof fn more_shares_get_more(
     at => paid_in(policy, more, past, future, at, month),
   )
 }
+
+pub proof fn nothing_is_due(policy: Policy, shares: Animals, past: History, future: [Draw]) {
+  require every award in policy.awards { award.worth(shares) == 0 }
+
+  claim due_by_month(policy, shares, past, future)
+    == range_list(0, months_in(past, future)).map(_ => 0)
+}
+
+pub proof fn luck_changes_no_payout(
+  policy: Policy,
+  shares: Animals,
+  past: History,
+  future: [Draw],
+  other: [Draw],
+) {
+  require other.map(draw => draw.season) == future.map(draw => draw.season)
+
+  claim due_by_month(policy, shares, past, other) == due_by_month(policy, shares, past, future)
+
+  prove other.size == future.size and every at, draw in future { other[at].season == draw.season }
+  prove every end in 0..future.size + 1 {
+    months_in(past, other[..end]) == months_in(past, future[..end])
+  }
+
+  prove every month: Int {
+    every at in 0..future.size {
+      paid_in(policy, shares, past, other, at, month)
+        == paid_in(policy, shares, past, future, at, month)
+    }
+  }
+}

@@ -1,0 +1,44 @@
+import ./counting
+import ./cover { Cover }
+import ./lanes
+import ./pricing { Award }
+import ./rows { max_total }
+import ./samples { any_future, any_marginal_district, any_policy_with_cover, goats, season_of }
+
+fn check_agreement(district: District, policies: [Policy], future: [Draw]) {
+  expect lanes.run_future(district, policies, future)
+    == plain.run_future(district, policies, future)
+  expect counting.run_future(district, policies, future)
+    == plain.count_future(district, policies, future)
+}
+
+test "payouts that just fill a lane stay in it, and a shilling more is followed plainly" {
+  district = District {
+    history: [season_of([32, 32])],
+    herds: [0, 110, 200, 250],
+    herding: goats(),
+  }
+
+  future = List.filled(2, Draw { season: 0, key: 7 })
+  (cover, amount) = each(
+    (Cover { min_herd: 110, max_herd: 110 }, max_total / 2),
+    (Cover { max_herd: 200, max_insured: 400 }, max_total / 400),
+  )
+
+  extra = each(0, 1)
+  awards = [Award { amount: amount + extra, arrival_month: 0 }]
+  policies = [
+    Policy { name: "few", premium: 1, awards, cover },
+    pricing.no_insurance(district.history),
+  ]
+  arrivals = policies.map(policy => dues.largest(district, policy, future))
+  expect is_needed(policies, arrivals) == (extra == 1)
+  check_agreement(district, policies, future)
+}
+
+test "the engines agree when some policies pay too much for a lane" (_run: u32) {
+  var district = any_marginal_district()
+  district.herds.truncate(12)
+  policies = [max_total, 1000, max_total].map(money => any_policy_with_cover(district, money))
+  check_agreement(district, policies, any_future(district, 3))
+}
