@@ -96,6 +96,21 @@ pub spec fn is_kept(figure: Figure, engine: Engine) -> Bool {
   engine is not :counting or truth.is_count(figure)
 }
 
+// Whether a contract's past payouts for an animal, with their loading, are within the limit. If it
+// insures by the animal, those are what households are really awarded.
+pub spec fn is_affordable(study: Study, contract: Contract) -> Bool {
+  opaque
+
+  (past, herds) = (study.district.history, study.district.herds)
+  allowed = study.premium_limit * 100 * past.size
+  if contract.max_insured is none {
+    return past.sum(season => contract.payout(season)) * (100 + contract.loading) <= allowed
+  }
+
+  pricing.all_due(contract, past, herds, study.budget) * (100 + contract.loading)
+    <= allowed * herds.sum(herd => contract.cover().shares(herd))
+}
+
 pub fn compare(study: Study, sampling: Sampling, engine: Engine = :lanes) -> Comparison {
   claim result.candidates.size == study.contracts.size
   claim every at, candidate in result.candidates { candidate.name == study.contracts[at].name }
@@ -138,18 +153,7 @@ pub fn compare(study: Study, sampling: Sampling, engine: Engine = :lanes) -> Com
     engine,
   )
 
-  // The recommended contract's past payouts for an animal, with their loading, are within the
-  // limit. If it insures by the animal, those are what households are really awarded.
-  claim if result.recommended is some(at) {
-    (contract, past, herds) = (study.contracts[at], study.district.history, study.district.herds)
-    allowed = study.premium_limit * 100 * past.size
-    if contract.max_insured is none {
-      past.sum(season => contract.payout(season)) * (100 + contract.loading) <= allowed
-    } else {
-      pricing.price(contract, past, herds, study.budget).to_all(herds) * (100 + contract.loading)
-        <= allowed * herds.sum(herd => contract.cover().shares(herd))
-    }
-  }
+  claim if result.recommended is some(at) { is_affordable(study, study.contracts[at]) }
 
   history = study.district.history
   policies = study.contracts.map(
@@ -163,6 +167,12 @@ pub fn compare(study: Study, sampling: Sampling, engine: Engine = :lanes) -> Com
     outcome: totals[at],
     coverage: policies[at].coverage,
   })
+
+  prove every at, contract in study.contracts {
+    if policies[at].premium <= study.premium_limit { is_affordable(study, contract) }
+  } by {
+    premium_covers_payouts(study, contract)
+  }
 
   uninsured = totals[policies.size]
   Comparison {

@@ -1,4 +1,6 @@
 // Prices each contract on the past seasons, and scales its cover so that all cost the same.
+part proofs/pricing
+
 import ./books { Total }
 import ./contracts { Contract, DelayMonths, Loading }
 import ./cover { Cover }
@@ -104,6 +106,13 @@ pub spec fn due_award(
     / whole
 }
 
+// The same, for all households over the past seasons.
+pub spec fn all_due(contract: Contract, history: History, herds: [Animals], budget: Price) -> Int {
+  herds.sum(
+    herd => history.sum(season => due_award(contract, history, herds, budget, herd, season))
+  )
+}
+
 pub fn price(contract: Contract, history: History, herds: [Animals], budget: Price) -> Policy {
   spec cover = contract.cover()
   claim result.name == contract.name
@@ -122,6 +131,7 @@ pub fn price(contract: Contract, history: History, herds: [Animals], budget: Pri
     }
   }
 
+  claim result.to_all(herds) == all_due(contract, history, herds, budget)
   claim result.has_coverage(result.coverage, herds, contract.loading)
 
   // The awards and their loading never cost more than the district's budget. If the contract pays
@@ -160,6 +170,7 @@ pub fn price(contract: Contract, history: History, herds: [Animals], budget: Pri
     cover: contract.cover(),
   }
 
+  proof spends_the_budget(contract, history, herds, budget, policy)
   policy.coverage = policy.find_coverage(herds, contract.loading)
   policy.premium = match policy.coverage.animals {
     some(0) => 0
@@ -263,9 +274,23 @@ fn Award.of(money: Total, whole: Total, holdings: [Animals], arrival_month: Size
 
   (amount, rest) = (Size(money / whole), money % whole)
   var fraction: Fraction = 0
-  for shares in holdings {
+  for done, shares in holdings {
+    invariant is_close(fraction, rest, whole)
+    invariant every at in 0..done {
+      rest * holdings[at] / whole * shilling <= holdings[at] * fraction
+    }
+
+    proof least_fraction_is_close(rest, whole, shares)
     odd_shillings = Int(rest * shares / whole)
     fraction = max(fraction, (odd_shillings * shilling).ceil_div(shares))
+  }
+
+  prove every shares: Animals {
+    if shares <= 1 or holdings.has(shares) {
+      shares * amount + shares * fraction / shilling == money * shares / whole
+    }
+  } by {
+    close_is_exact(money, whole, fraction, shares)
   }
 
   Award { amount, fraction, arrival_month }

@@ -145,6 +145,15 @@ spec fn awarded_in(
   World { district, future: sampling.draws(district.history, number) }.awarded(policy, household)
 }
 
+spec fn all_awarded_in(district: District, sampling: Sampling, policy: Policy, number: Int) -> Int {
+  range_list(0, district.herds.size).sum(own => awarded_in(district, sampling, policy, number, own))
+}
+
+spec fn awarded_to(district: District, sampling: Sampling, policy: Policy, household: Int) -> Int {
+  range_list(0, sampling.future_count(district.history))
+    .sum(number => awarded_in(district, sampling, policy, number, household))
+}
+
 // The futures' awards can be added up household by household.
 proof fn futures_award_as_priced(district: District, sampling: Sampling, policy: Policy) {
   require policy.awards.size == district.history.size
@@ -154,30 +163,26 @@ proof fn futures_award_as_priced(district: District, sampling: Sampling, policy:
   claim over_futures(district, sampling, count, (world, own) => world.awarded(policy, own))
     == times * policy.to_all(district.herds)
 
-  households = range_list(0, district.herds.size)
-  prove every own in households {
-    range_list(0, count).sum(number => awarded_in(district, sampling, policy, number, own))
-      == times * policy.to_one(district.herds.get(own) else 0)
+  prove over_futures(district, sampling, count, (world, own) => world.awarded(policy, own))
+    == range_list(0, count).sum(number => all_awarded_in(district, sampling, policy, number))
+  sum_by_rows_or_columns(
+    range_list(0, count),
+    range_list(0, district.herds.size),
+    (number, own) => awarded_in(district, sampling, policy, number, own),
+    number => all_awarded_in(district, sampling, policy, number),
+    own => awarded_to(district, sampling, policy, own),
+  )
+  prove range_list(0, count).sum(number => all_awarded_in(district, sampling, policy, number))
+    == range_list(0, district.herds.size).sum(own => awarded_to(district, sampling, policy, own))
+  prove every own, herd in district.herds {
+    awarded_to(district, sampling, policy, own) == times * policy.to_one(herd)
   } by {
     household_is_awarded_as_priced(district, sampling, policy, own)
   }
 
-  sum_by_rows_or_columns(
-    range_list(0, count),
-    households,
-    (number, own) => awarded_in(district, sampling, policy, number, own),
-    number => households.sum(own => awarded_in(district, sampling, policy, number, own)),
-    own => times * policy.to_one(district.herds.get(own) else 0),
-  )
-  sum_scaled(
-    households,
-    times,
-    own => policy.to_one(district.herds.get(own) else 0),
-    own => times * policy.to_one(district.herds.get(own) else 0),
-  )
   prove every end in 0..district.herds.size + 1 {
-    range_list(0, end).sum(own => policy.to_one(district.herds.get(own) else 0))
-      == policy.to_all(district.herds[..end])
+    range_list(0, end).sum(own => awarded_to(district, sampling, policy, own))
+      == times * policy.to_all(district.herds[..end])
   }
 }
 
@@ -228,4 +233,20 @@ proof fn household_is_awarded_as_priced(
   prove range_list(0, count)
       .sum(number => awarded_in(district, sampling, policy, number, household))
     == sampling.seasons * at_each_position
+}
+
+proof fn premium_covers_payouts(study: Study, contract: Contract) {
+  spec (past, herds) = (study.district.history, study.district.herds)
+  claim if pricing.price(contract, past, herds, study.budget) returns policy {
+    if policy.premium <= study.premium_limit { is_affordable(study, contract) }
+  }
+
+  if pricing.price(contract, past, herds, study.budget) returns policy {
+    if policy.coverage.animals is some(animals) and policy.premium <= study.premium_limit {
+      prove animals == herds.sum(herd => contract.cover().shares(herd))
+      prove if animals == 0 { policy.coverage.households == 0 }
+      scaling_keeps_order(policy.premium, study.premium_limit, animals)
+      scaling_keeps_order(policy.coverage.cost, study.premium_limit * animals, 100 * past.size)
+    }
+  }
 }

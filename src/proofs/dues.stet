@@ -31,13 +31,24 @@ pub spec fn are_all_for(all: [Dues], world: World, policies: [Policy]) -> Bool {
   all.size == policies.size and every at, own in all { own.are_for(world, policies[at]) }
 }
 
+// Any number that isn't a household's is paid as one with no animals is.
+spec fn stand_in(world: World, household: Int) -> Int {
+  claim -1 <= result < world.district.herds.size
+
+  if 0 <= household < world.district.herds.size { household } else { -1 }
+}
+
+proof fn is_paid_alike(world: World, policy: Policy, household: Int) {
+  claim world.paid(policy, household) == world.paid(policy, stand_in(world, household))
+}
+
 spec fn Dues.pay(self, world: World, policy: Policy) -> Bool {
   opaque
 
   every household: Int {
-    every month: Int {
-      @to_one(month, world.district.herds.get(household) else 0)
-        == truth.amount(world.paid(policy, household), month)
+    paid = world.paid(policy, household)
+    paid.size == @awards.size and every month in 0..paid.size {
+      @to_one(month, world.district.herds.get(household) else 0) == truth.amount(paid, month)
     }
   }
 }
@@ -47,6 +58,8 @@ pub proof fn Dues.pay_one(self, world: World, policy: Policy, household: Int, mo
 
   claim @to_one(month, world.district.herds.get(household) else 0)
     == truth.amount(world.paid(policy, household), month)
+
+  is_paid_alike(world, policy, household)
 }
 
 // Whether no household gets more than this in the month, and all get just this if they're paid
@@ -54,17 +67,36 @@ pub proof fn Dues.pay_one(self, world: World, policy: Policy, household: Int, mo
 pub spec fn is_largest(amount: Int, world: World, policy: Policy, month: Int) -> Bool {
   opaque
 
-  every household: Int {
-    own = truth.amount(world.paid(policy, household), month)
-    own <= amount and (own == amount or not policy.cover.is_even())
-  }
+  every household: Int { bounds(amount, world, policy, household, month) }
+}
+
+pub spec fn bounds(amount: Int, world: World, policy: Policy, household: Int, month: Int) -> Bool {
+  own = truth.amount(world.paid(policy, household), month)
+  own <= amount and (own == amount or not policy.cover.is_even())
 }
 
 pub spec fn are_largest(amounts: [Int], world: World, policy: Policy) -> Bool {
   opaque
 
-  (every amount in amounts { amount >= 0 }) and every month: Int {
-    is_largest(truth.amount(amounts, month), world, policy, month)
+  amounts.size == futures.months_in(world.district.history, world.future)
+    and every month, amount in amounts { amount >= 0 and is_largest(amount, world, policy, month) }
+}
+
+pub proof fn largest_bounds(
+  amounts: [Int],
+  world: World,
+  policy: Policy,
+  household: Int,
+  month: Int,
+) {
+  require are_largest(amounts, world, policy)
+
+  claim bounds(truth.amount(amounts, month), world, policy, household, month)
+
+  is_paid_alike(world, policy, household)
+  prove world.paid(policy, household).size == amounts.size
+  if 0 <= month < amounts.size {
+    prove bounds(amounts[month], world, policy, stand_in(world, household), month)
   }
 }
 
@@ -75,10 +107,8 @@ proof fn most_shares_get_most(world: World, policy: Policy, shares: Animals) {
   spec most = futures.due_by_month(policy, shares, world.district.history, world.future)
   claim are_largest(most, world, policy)
 
-  prove every month: Int {
-    every household: Int {
-      truth.amount(world.paid(policy, household), month) <= truth.amount(most, month)
-    }
+  prove every month in 0..most.size {
+    every household: Int { bounds(most[month], world, policy, household, month) }
   } by {
     own = world.shares_held(policy, household)
     futures.more_shares_get_more(policy, own, shares, world.district.history, world.future, month)
@@ -90,9 +120,8 @@ pub spec fn is_modest(world: World, policy: Policy) -> Bool {
   opaque
 
   every household: Int {
-    every month: Int {
-      truth.paid_before(world.paid(policy, household), month) <= max_total
-    }
+    paid = world.paid(policy, household)
+    paid.sum() <= max_total and every amount in paid { amount >= 0 }
   }
 }
 
@@ -102,16 +131,16 @@ pub proof fn all_fit(amounts: [Int], world: World, policy: Policy) {
   claim is_modest(world, policy)
 
   prove every household: Int {
-    every month: Int {
-      truth.paid_before(world.paid(policy, household), month) <= max_total
-    }
+    paid = world.paid(policy, household)
+    paid.sum() <= max_total and every amount in paid { amount >= 0 }
   } by {
-    if month >= 0 {
-      paid = world.paid(policy, household)
-      prove every at in 0..month { is_largest(truth.amount(amounts, at), world, policy, at) }
-      sum_le(range_list(0, month), at => truth.amount(paid, at), at => truth.amount(amounts, at))
-      truth.no_more_than_all(amounts, month)
+    own = world.paid(policy, household)
+    prove own.size == amounts.size and every amount in own { amount >= 0 }
+    prove every month in 0..own.size { own[month] <= amounts[month] } by {
+      largest_bounds(amounts, world, policy, household, month)
     }
+
+    prove every end in 0..own.size + 1 { own[..end].sum() <= amounts[..end].sum() }
   }
 }
 
@@ -122,5 +151,6 @@ pub proof fn one_fits(world: World, policy: Policy, household: Int, month: Int) 
   claim truth.paid_before(paid, month) + truth.amount(paid, month) <= max_total
   claim truth.paid_before(paid, month) >= 0
 
-  prove truth.paid_before(paid, month + 1) <= max_total
+  is_paid_alike(world, policy, household)
+  truth.no_more_than_all(paid, month + 1)
 }

@@ -154,13 +154,18 @@ proof fn Rates.is_needed_before_month(
       }
     }
   } by {
-    (paid, own) = (world.paid(policy, household), world.conditions(household, season, month))
-    means = means_at(world, policy, household, season, month)
-    fed = means.paid(truth.amount(paid, world.start(season) + month)).after_drought(own)
-    prove dues.is_largest(largest, world, policy, world.start(season) + month)
-    world.month_passes(paid, household, season, month)
-    @living_costs_enough(fed, own, milk, after)
-    scaling_keeps_order(fed.fund, means.fund + largest, @per_paid)
+    if ends_viable(world, most, policy, household) {
+      (paid, own) = (world.paid(policy, household), world.conditions(household, season, month))
+      means = means_at(world, policy, household, season, month)
+      fed = means.paid(truth.amount(paid, world.start(season) + month)).after_drought(own)
+      dues.largest_bounds(most, world, policy, household, world.start(season) + month)
+      world.month_passes(paid, household, season, month)
+      prove @worth(means_at(world, policy, household, season, month + 1)) >= after
+      prove @per_saved * own.sale_price <= animal
+      prove own.milk <= milk
+      @living_costs_enough(fed, own, milk, after)
+      scaling_keeps_order(fed.fund, means.fund + largest, @per_paid)
+    }
   }
 }
 

@@ -50,7 +50,7 @@ pub proof fn Tree.bounds(
   claim slot < batch_size and own <= @amount(slot, month)
   claim own == @amount(slot, month) or has_bit(@uneven, slot)
 
-  prove dues.is_largest(@amount(slot, month), world, policies[slot], month)
+  dues.largest_bounds(@payments(slot), world, policies[slot], household, month)
 }
 
 pub proof fn Tree.pay_alike(
