@@ -67,8 +67,6 @@ pub fn run_future(district: District, policies: [Policy], future: [Draw]) -> Lis
 
   prove every policy in policies {
     world.total(policy, district.herds.size, :herds) == district.herds.size
-  } by {
-    herds_add_up(world, policy, district.herds.size)
   }
 
   List.filled_by(policies.size, at => {
@@ -124,7 +122,6 @@ fn make_batches<T: Lane>(
     end = min(first + batch_size, arrivals.size)
     own_dues = policies[first..end].map(policy => Dues(district, policy, future))
     plan = Schedule(arrivals[first..end], own_terms.months.size, find_uneven(own_dues))
-    prove are_paid(plan.tree.paid, world, policies[first..end])
     proof paid_are_modest(plan.tree.paid, world, policies[first..end])
     prove plan.tree.is_for(world, policies[first..end])
     least_herds = hope.least_herds(district, future, own_terms, plan)
@@ -141,13 +138,7 @@ fn find_uneven(all_dues: [Dues]) -> u64 {
   claim every slot, own in all_dues { has_bit(result, slot) == not own.is_even }
 
   var uneven: u64 = 0
-  for slot, own in all_dues {
-    invariant every other in 0..batch_size {
-      has_bit(uneven, other) == (other < slot and not all_dues[other].is_even)
-    }
-
-    uneven |= rows.bit_if(not own.is_even, slot)
-  }
+  for slot, own in all_dues { uneven |= rows.bit_if(not own.is_even, slot) }
 
   uneven
 }

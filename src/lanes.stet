@@ -104,11 +104,9 @@ fn add_group(
 
   var opening: Herds = [0; width]
   for lane, herd in herds { opening[lane] = u16(herd) }
-  prove stages.start_with(opening)
   groups.clear()
   for at, own in plan.dues {
     invariant groups.size == at
-    invariant every p, group in groups { group.is_at(stages.at(0, 0).of(p), :starting) }
 
     groups.push(Group(opening, own.cover, proof_only(stages.at(0, 0).of(at))))
   }
@@ -225,7 +223,6 @@ fn Plan.new(
   for season, draw in future {
     invariant plan.months.size == world.start(season)
     invariant plan.timings.size == season * policies.size
-    invariant plan.arrivals.size == plan.months.size * policies.size
 
     months = district.history[draw.season].months
     plan.seasons.push((draw.key, months.size))
@@ -248,7 +245,6 @@ fn Plan.new(
       invariant has_arrivals(plan.arrivals, world, policies, plan.months.size)
 
       for done, amounts in arrivals {
-        invariant plan.arrivals.size == plan.months.size * policies.size + done
         invariant has_arrivals(plan.arrivals, world, policies, plan.months.size)
         invariant every at in 0..done {
           dues.is_largest(
@@ -399,7 +395,6 @@ inline fn Land.weather(
     risk[k] = terms.death_risk(hunger, rates.risk_per_point, rates.risk_excess)
     milk[k] = i32.wrap(rates.milk_value *% u32.wrap(min(pasture, 100)) / 100)
     proof terms.risk_is_exact(now.world.rules(), hunger)
-    proof now.world.risk_adds_up(now.first + k, now.season, now.month)
     season_risk[k] = season_risk[k] +% exact_risk[k]
     any_risk |= exact_risk[k]
   }
@@ -675,6 +670,12 @@ inline fn Group.grow(
     @restocking[k] = @restocking[k] +% cost
     prove born
       == stage.life(:starting, k).means.born(stage.world.ending(stage.first + k, stage.season))
+    spec (means, end) =
+      (stage.life(:starting, k).means, stage.world.ending(stage.first + k, stage.season))
+    prove @herd[k] == means.after_ending(end).herd and @fund[k] == means.after_ending(end).fund by {
+      unfold means.after_ending(end)
+    }
+
     prove @shows(k, stage.life(:grown, k))
   }
 }

@@ -144,6 +144,8 @@ fn policy_outcome(district: District, policy: Policy, future: [Draw]) -> Outcome
   var arrivals = futures.arrivals(policy, district.history, future, shares), total = Outcome {}
   for household, herd in district.herds {
     invariant world.adds_up_to(total, policy, household)
+
+    // Households with the same shares are paid the same, so this is only worked out on a change.
     invariant arrivals == futures.due_by_month(policy, shares, district.history, future)
 
     if policy.cover.shares(herd) != shares {

@@ -33,12 +33,6 @@ pub inline fn Award.for_shares(self, shares: Animals) -> Size {
   shares * @amount + shares * @fraction / shilling
 }
 
-pub proof fn Award.grows_with_shares(self, fewer: Animals, more: Animals) {
-  require fewer <= more
-
-  claim @worth(fewer) <= @worth(more)
-}
-
 // The fewest shares for which the award is something, or more than any household has.
 pub inline fn Award.least_shares(self) -> Int {
   claim 1 <= result <= max_animals + 1
@@ -289,8 +283,6 @@ fn Award.of(money: Total, whole: Total, holdings: [Animals], arrival_month: Size
     if shares <= 1 or holdings.has(shares) {
       shares * amount + shares * fraction / shilling == money * shares / whole
     }
-  } by {
-    close_is_exact(money, whole, fraction, shares)
   }
 
   Award { amount, fraction, arrival_month }

@@ -86,7 +86,6 @@ fn insure(
   nothing = pricing.no_insurance(district.history)
   var total = uninsured
   for household, herd in district.herds {
-    invariant (total.books is none) == (uninsured.books is none)
     invariant every figure: Figure {
       if with_books or truth.is_count(figure) {
         figure_of(total, figure) + world.total(nothing, household, figure)

@@ -270,7 +270,6 @@ proof fn Scene.pays_dues(self, slot: Int, own: Dues, opening: Herds) {
     own.to_one(@number(), herd) == @amount(slot, k) <= rows.max_total
   } by {
     own.pay_one(@world(), @policies[slot], @place.households[k], @number())
-    dues.one_fits(@world(), @policies[slot], @place.households[k], @number())
   }
 }
 

@@ -269,12 +269,6 @@ spec fn are_survivors(
   }
 }
 
-proof fn herds_add_up(world: World, policy: Policy, households: Int) {
-  require households >= 0
-
-  claim world.total(policy, households, :herds) == households
-}
-
 // Whether all that's missing is the households at risk after the first `done`.
 spec fn Survivors.lacks<T: Lane>(self, block: Block<T>, done: Int, policy: Policy) -> Bool {
   end = block.first + block.size

@@ -94,10 +94,6 @@ pub proof fn largest_bounds(
   claim bounds(truth.amount(amounts, month), world, policy, household, month)
 
   is_paid_alike(world, policy, household)
-  prove world.paid(policy, household).size == amounts.size
-  if 0 <= month < amounts.size {
-    prove bounds(amounts[month], world, policy, stand_in(world, household), month)
-  }
 }
 
 proof fn most_shares_get_most(world: World, policy: Policy, shares: Animals) {

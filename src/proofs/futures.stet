@@ -97,10 +97,6 @@ pub proof fn more_shares_get_more(
   claim (due_by_month(policy, fewer, past, future).get(month) else 0)
     <= (due_by_month(policy, more, past, future).get(month) else 0)
 
-  prove every award in policy.awards { award.worth(fewer) <= award.worth(more) } by {
-    award.grows_with_shares(fewer, more)
-  }
-
   sum_le(
     range_list(0, future.size),
     at => paid_in(policy, fewer, past, future, at, month),
@@ -129,12 +125,5 @@ pub proof fn luck_changes_no_payout(
   prove other.size == future.size and every at, draw in future { other[at].season == draw.season }
   prove every end in 0..future.size + 1 {
     months_in(past, other[..end]) == months_in(past, future[..end])
-  }
-
-  prove every month: Int {
-    every at in 0..future.size {
-      paid_in(policy, shares, past, other, at, month)
-        == paid_in(policy, shares, past, future, at, month)
-    }
   }
 }

@@ -162,7 +162,6 @@ proof fn Rates.is_needed_before_month(
       world.month_passes(paid, household, season, month)
       prove @worth(means_at(world, policy, household, season, month + 1)) >= after
       prove @per_saved * own.sale_price <= animal
-      prove own.milk <= milk
       @living_costs_enough(fed, own, milk, after)
       scaling_keeps_order(fed.fund, means.fund + largest, @per_paid)
     }

@@ -20,27 +20,11 @@ proof fn least_fraction_is_close(rest: Int, whole: Int, shares: Animals) {
     next = rest * other / whole + 1
     scaling_keeps_order(odd * whole, rest * shares, other)
     scaling_keeps_order(rest * other, next * whole, shares)
-    scaling_keeps_order(odd * other, next * shares, whole)
+
+    // A shilling more for the other household is a higher rate, by at least `1 / (shares * other)`.
     prove odd * other + 1 <= next * shares
     scaling_keeps_order(fraction * shares, odd * shilling + shares, other)
-    scaling_keeps_order(shares, max_animals, other)
-    prove other * fraction * shares < next * shilling * shares
-    scaling_keeps_order(other * fraction, next * shilling, shares)
   }
-}
-
-proof fn close_is_exact(money: Int, whole: Int, fraction: Fraction, shares: Animals) {
-  require money >= 0, whole > 0, is_close(fraction, money % whole, whole)
-  require shares <= 1 or money % whole * shares / whole * shilling <= shares * fraction
-
-  claim shares * (money / whole) + shares * fraction / shilling == money * shares / whole
-
-  odd = money % whole * shares / whole
-  prove shares * fraction / shilling == odd
-  prove money * shares == shares * (money / whole) * whole + money % whole * shares
-  prove (shares * (money / whole) + odd) * whole
-    <= money * shares
-    < (shares * (money / whole) + odd + 1) * whole
 }
 
 // Rounding each part of a sum down loses less than one from each.
@@ -91,14 +75,6 @@ proof fn household_gets_its_part(
   claim if all > 0 and payouts > 0 { own * all <= money * shares < (own + history.size) * all }
 
   if all > 0 and payouts > 0 {
-    prove money >= 0 and all * payouts > 0
-    prove every season in history {
-      due = due_award(contract, history, herds, budget, herd, season)
-      due * (all * payouts)
-        <= money * shares * contract.payout(season)
-        <= due * (all * payouts) + all * payouts - 1
-    }
-
     parts_add_up(
       history,
       season => contract.payout(season),
@@ -106,8 +82,6 @@ proof fn household_gets_its_part(
       money * shares,
       all * payouts,
     )
-    scaling_keeps_order(own * all, money * shares, payouts)
-    scaling_keeps_order(money * shares, (own + history.size) * all, payouts)
   }
 }
 
@@ -170,11 +144,6 @@ proof fn spends_the_budget(
   prove every herd in herds {
     policy.to_one(herd)
       == history.sum(season => due_award(contract, history, herds, budget, herd, season))
-  } by {
-    prove every end in 0..history.size + 1 {
-      policy.awards[..end].sum(award => award.worth(cover.shares(herd)))
-        == history[..end].sum(season => due_award(contract, history, herds, budget, herd, season))
-    }
   }
 
   (pool, all) = (pool_for(contract, history, budget), all_shares(contract, herds))
@@ -183,17 +152,10 @@ proof fn spends_the_budget(
   households_get_their_parts(contract, history, herds, budget, herds)
   if all > 0 and payouts > 0 {
     scaling_keeps_order(due, pool * herds.size, all)
-    scaling_keeps_order(pool * herds.size, due + covered * history.size, all)
-    scaling_keeps_order(due, pool * herds.size, loaded)
-    scaling_keeps_order(pool * loaded, budget * history.size * 100, herds.size)
-    scaling_keeps_order(budget * history.size * 100, (pool + 1) * loaded, herds.size)
-    scaling_keeps_order((pool + 1) * herds.size, due + covered * history.size + herds.size, loaded)
     if cover.is_even() {
       household_gets_its_part(contract, history, herds, budget, herds[0])
       prove all == herds.size
         and policy.to_one(herds[0]) == policy.awards.sum(award => award.amount)
-      scaling_keeps_order(pool, policy.to_one(herds[0]) + history.size, all)
-      scaling_keeps_order(pool + 1, policy.to_one(herds[0]) + history.size, loaded)
     }
   }
 }

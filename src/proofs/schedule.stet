@@ -72,7 +72,6 @@ pub proof fn Tree.pay_alike(
   prove every month in 0..months { truth.amount(own, month) == truth.amount(others, month) } by {
     @bounds(world, policies, slot, household, month)
     @bounds(world, policies, other, household, month)
-    prove @mark(slot, month) == @mark(other, month)
   }
 }
 
