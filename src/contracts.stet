@@ -38,6 +38,14 @@ pub fn Contract.sets_cover(self) -> Bool {
 }
 
 pub fn Contract.cover(self) -> Cover {
+  // A column that isn't set leaves nobody out, and both ends of the range are in it.
+  claim result.max_insured == @max_insured and every herd: Animals {
+    is_outside =
+      (@min_herd is some(low) and herd < low) or (@max_herd is some(high) and herd > high)
+    result.shares(herd)
+      == if is_outside { 0 } else if @max_insured is some(cap) { min(herd, cap) } else { 1 }
+  }
+
   Cover {
     min_herd: @min_herd else 0,
     max_herd: @max_herd else max_animals,

@@ -3,7 +3,7 @@ import ./books { Books, Flows, Holdings }
 import ./contracts { Contract }
 import ./history { History }
 import ./plain { District }
-import ./samples { any_between, any_district, early_contract, goats, season_of }
+import ./samples { any_between, any_cover, any_district, early_contract, goats, season_of }
 
 // No two of its numbers are the same, so none can stand in for another.
 fn outcome_of(stayed_viable: Size, bad_unpaid: Size) -> Outcome {
@@ -97,11 +97,12 @@ test "so do the books" {
 fn awarded_and_on_the_way(study: Study, sampling: Sampling, contract: Contract) -> (Int, Int) {
   past = study.district.history
   awards = pricing.price(contract, past, study.district.herds, study.budget).awards
+  shares = study.district.herds.map(herd => contract.cover().shares(herd))
   var awarded = 0, on_the_way = 0
   for number in 0..sampling.future_count(past) {
     future = sampling.future(past, number)
     for at, draw in future {
-      amount = awards[draw.season].amount * study.district.herds.size
+      amount = shares.sum(own => awards[draw.season].for_shares(own))
       watched = min(contract.watch_months, past[draw.season].months.size)
       months_left = future[at..].sum(later => past[later.season].months.size)
       awarded += amount
@@ -120,17 +121,22 @@ fn rows_named(name: Str, tables: Str) -> List<List<Int>> {
 }
 
 test "every shilling awarded is received or on its way, and a delay changes no award" (seed: Int) {
+  district = any_district(400, 10_000)
+  cover = any_cover(district.herds)
   prompt = Contract {
     ..early_contract(),
     name: "prompt",
     trigger: any_between(41, 1000),
     watch_months: any_between(1, 12),
     loading: any_between(0, 1000),
+    min_herd: cover.min_herd,
+    max_herd: cover.max_herd,
+    max_insured: cover.max_insured,
   }
 
   slow = Contract { ..prompt, name: "slow", delay_months: any_between(1, sim.one_of([20, 1000])) }
   study = Study {
-    district: any_district(400, 10_000),
+    district,
     contracts: [prompt, slow],
     budget: any_between(1, 10_000_000),
     premium_limit: 200,

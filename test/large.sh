@@ -45,3 +45,14 @@ check_agreement extreme --futures 1 --seasons 2000
 printf '%s\n' animals 32767 > extreme/herds.csv
 write_scheme 32767 1 0
 check_agreement extreme --futures 1 --seasons 1000000 --block 1000000
+
+# Pays by the animal at the largest caps, and then gives one small herd the budget of 5,001.
+printf '%s\n' name,trigger,exit,watch_months,delay_months,sum_insured,loading,max_herd,max_insured \
+  all,1000,999,1,0,10000000,0,,1000000 one,1000,0,1,0,10000000,1000,1,1000000 > extreme/contracts.csv
+printf '%s\n' animals 1000000 999999 1 0 > extreme/herds.csv
+write_scheme 1000000 10000000 10000000
+check_agreement extreme --futures 1 --seasons 2000
+
+awk 'BEGIN { print "animals\n1"; for (i = 0; i < 5000; i++) print 32767 - i }' > extreme/herds.csv
+write_scheme 32767 10000000 0
+check_agreement extreme --futures 1 --seasons 20

@@ -1,7 +1,8 @@
 #!/bin/sh
 # Writes a designer's sweep of one district into ./sweep: the example's pasture and scheme, 3,000
 # households and 60 contracts. Then compares the lanes with the plain version on one round of it.
-# To time it, run `$PROGRAM sweep --futures 5000` afterward.
+# ./covered is the same sweep, with contracts that choose their cover.
+# To time one, run `$PROGRAM sweep --futures 5000` afterward.
 set -eu
 example=$(dirname "$0")/../example
 
@@ -34,3 +35,12 @@ awk 'BEGIN {
 "$PROGRAM" sweep --futures 1 > lanes.out
 "$PROGRAM" sweep --futures 1 --plain > plain.out
 diff lanes.out plain.out
+
+# The contracts take these covers in turn. The last gives the whole budget to the one smallest herd.
+cp -R sweep covered
+awk 'BEGIN { count = split(",, ,120, ,,400 60,150,80 ,,5 100,, ,25,", covers, " ") }
+  { print $0 "," (NR == 1 ? "min_herd,max_herd,max_insured" : covers[NR % count + 1]) }
+' sweep/contracts.csv > covered/contracts.csv
+
+"$PROGRAM" covered --futures 1 > counts.out
+"$PROGRAM" covered --futures 1 --books | sed '/ecommend/q' | diff counts.out -
