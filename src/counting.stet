@@ -40,7 +40,8 @@ pub fn run_future(district: District, policies: [Policy], future: [Draw]) -> Lis
   tested claim same as plain.count_future
 
   arrivals = policies.map(policy => dues.largest(district, policy, future))
-  if windfall.is_needed(policies, arrivals) {
+  payouts_fit = arrivals.all(amounts => dues.fit(amounts))
+  if not payouts_fit and windfall.is_needed(policies, arrivals) {
     followed = windfall.stand_ins(district, policies, arrivals)
     found = run_future(district, followed, future)
     return windfall.put_right(
@@ -54,9 +55,8 @@ pub fn run_future(district: District, policies: [Policy], future: [Draw]) -> Lis
     )
   }
 
-  fits = terms.fits_wide(district)
-    and district.herds.size <= screening.max_households
-    and arrivals.all(amounts => dues.fit(amounts))
+  fits =
+    terms.fits_wide(district) and district.herds.size <= screening.max_households and payouts_fit
   if not fits or future.is_empty() { return plain.count_future(district, policies, future) }
 
   counts = if terms.fits_narrow(district, future) {

@@ -47,7 +47,11 @@ pub fn run_future(district: District, policies: [Policy], future: [Draw]) -> Lis
   tested claim same as plain.run_future
 
   arrivals = policies.map(policy => dues.largest(district, policy, future))
-  if windfall.is_needed(policies, arrivals) {
+  if not fits_in_lanes(district, future, arrivals) {
+    if not windfall.is_needed(policies, arrivals) {
+      return plain.run_future(district, policies, future)
+    }
+
     followed = windfall.stand_ins(district, policies, arrivals)
     found = run_future(district, followed, future)
     return windfall.put_right(
@@ -59,10 +63,6 @@ pub fn run_future(district: District, policies: [Policy], future: [Draw]) -> Lis
       true,
       proof_only(followed),
     )
-  }
-
-  if not fits_in_lanes(district, future, arrivals) {
-    return plain.run_future(district, policies, future)
   }
 
   prove every at, amounts in arrivals { dues.are_largest(amounts, world, policies[at]) }
