@@ -1,7 +1,8 @@
 # Notes
 
 ## Open questions
-None.
+- Should a study be refused if one household could be paid more than 2^56 shillings (72 quadrillion) in a future? Giving one household the budget of 8,000, at 10,000,000 each for a million seasons, does that. The ticket gives no such limit, so today the run stops with a panic and prints nothing.
+- Should a heading that's nearly `min_herd`, `max_herd` or `max_insured` be refused? Today it's ignored like any other column, so `max_herds` covers everyone.
 
 ## Rules that must always hold
 1. No animal and no shilling appears or vanishes. Both are whole numbers, never negative, and the books balance every season.

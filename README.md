@@ -37,11 +37,12 @@ about any real scheme.
 
 - **past seasons** shows what was read from pasture.csv: how many seasons, and how many of each
   length. Where just one season has a length, its row ends with its name.
-- **premium** is the contract's mean past payout for one animal and season, with its loading.
+- **premium** is the contract's mean past payout for one animal and season, with its loading. With
+  `max_insured`, it's what's really paid for an insured animal.
 - **herds stayed** and **share** count the herds that were large enough at the end of every season.
   Each household counts once in each future. **at end** looks only at the last season.
-- **bad, unpaid** counts the households' bad seasons that paid nothing, and **bad, late** those that
-  paid only after the season was over.
+- **bad, unpaid** counts the households' bad seasons that paid them nothing, and **bad, late** those
+  that paid them only after the season was over. Every household counts, covered or not.
 
 `--books` adds three tables, over all households and futures: the animals, the money, and the
 payouts. The last accounts for a slow contract's money, as in these rows from
@@ -67,6 +68,50 @@ payouts. The last accounts for a slow contract's money, as in these rows from
 It exits with 1 for a mistake in a file, 2 for a wrong option or a file that can't be read, and 3 if
 output was lost. A closed pipe, as after `| head`, ends it quietly with 141.
 
+## Choosing who is covered
+contracts.csv can have three more columns. A missing column or a blank cell sets nothing.
+
+| Column | Values | Meaning |
+|-|-|-|
+| `min_herd`, `max_herd` | 0 to 1,000,000 | Covers only households whose `animals` in herds.csv are in this range, both ends included |
+| `max_insured` | 1 to 1,000,000 | Insures by the animal, up to this many for a household |
+
+With these as the example's contracts,
+
+    name,trigger,exit,watch_months,delay_months,sum_insured,loading,min_herd,max_herd,max_insured
+    early,70,40,3,0,1400,20,,,
+    small herds,70,40,3,0,1400,20,,120,
+    by the animal,70,40,3,0,1400,20,,,400
+    middling and capped,70,40,3,0,1400,20,60,150,80
+
+the report gains a table:
+
+    contract             premium  herds stayed  share  at end  bad, unpaid  bad, late
+    small herds              150       173,665  86.1%   88.7%      270,687          0
+    middling and capped      108       172,196  85.4%   87.7%      205,127          0
+    early                    150       165,467  82.1%   85.0%       50,198          0
+    by the animal             50       159,788  79.3%   81.6%       50,198          0
+    no insurance               0       133,089  66.0%   68.1%      594,286          0
+
+    cover                households  animals insured  cost a season  largest payout
+    small herds                 119                -      1,199,988          78,780
+    middling and capped         143           11,173      1,199,983          67,125
+    early                       200                -      1,199,985          46,874
+    by the animal               200           24,367      1,199,976         132,349
+    no insurance                  0                -              0               0
+
+    Recommended: small herds
+
+- **households** counts those with at least one share. A household in the range has one, or with
+  `max_insured`, one for each insured animal. Its shares never change during a future.
+- **cost a season** is all households' awards over the past seasons, with their loading, divided by
+  the number of past seasons and rounded up. With `max_insured`, the premium is this over the
+  **animals insured**, rounded up.
+- **largest payout** is the most that one household is awarded for one past season.
+
+**A misspelled heading isn't refused,** since other columns are ignored. Look in this table to see
+that each contract covers the households that you meant.
+
 ## A study's folder
 A study covers one district, whose households share a satellite reading. All numbers are whole, and
 money is in shillings. Other CSV columns are ignored.
@@ -88,7 +133,7 @@ and it can change the recommendation. Look for one in the report's `past seasons
 **contracts.csv** has a row for each candidate, with its `name`. A season's index is the mean reading
 of its first `watch_months`. The payout for an animal rises in a straight line, from nothing at the
 `trigger` to the `sum_insured` at the `exit`, and arrives `delay_months` after the watched months
-end. `loading` is the percentage that the insurer adds.
+end. `loading` is the percentage that the insurer adds. The columns of cover are above.
 
 **scheme.json** has the `budget` for a household and season, the `premium_limit` for an animal and
 season, and these under `herding`:
@@ -108,11 +153,18 @@ season, and these under `herding`:
 
 ## The model
 Each contract's payouts are scaled so that, over the past seasons, they and their loading cost the
-budget. So a contract that pays rarely pays more when it does.
+budget of the whole district. So a contract that pays rarely, or covers few, pays more when it does.
+A household's award for a season, rounded down once, is
 
-The premium limit is on one animal's premium, before that scaling. So **a lower `sum_insured` can
-bring a contract within the limit while families get the same,** but for rounding. The example's
-"generous" is above the limit at 1,400, and within it at 900.
+    pool × all households × its shares × the season's payout for an animal
+    / (all shares × the sum of the past seasons' payouts for an animal)
+
+where the pool is budget × past seasons × 100 / (100 + loading), rounded down.
+
+Without `max_insured`, the premium limit is on one animal's premium before that scaling. So **a
+lower `sum_insured` can bring such a contract within the limit while families get the same,** but
+for rounding. The example's "generous" is above the limit at 1,400, and within it at 900. With
+`max_insured`, it can't.
 
 A future starts with no payouts on their way, as a new scheme does, and money that comes after its
 end helps nobody in it.
@@ -127,18 +179,25 @@ Each SIMD lane follows one household, and the futures are shared among the cores
 writes a study of 3,000 households and 60 contracts. On four cores with AVX-512, 5,000 futures of it
 take 0.6 s and about 5 MB. They take twice as long with AVX2, and about 13 s with `--books`.
 
+It also writes the same sweep with contracts that choose their cover. On a slower machine with four
+cores and AVX-512, 5,000 futures of that take 2.3 s, where the first sweep takes 1.5 s. They take
+33 s there with `--books`.
+
 Without `--books`, the report needs only counts, and src/counting.stet gets the same ones with less
 work:
 - A herd that will stay viable whatever it's paid isn't followed (src/safety.stet).
 - The rest are followed 64 at once, until each is either safe or too small to recover
   (src/hope.stet).
-- Contracts are followed as one until their payouts differ (src/schedule.stet).
+- Contracts are followed as one until their payouts differ, or until one that chooses its cover pays
+  (src/schedule.stet).
 - The lanes have 16 bits where the numbers allow, as the example's do, and otherwise 32. That takes
   about three times as long.
 
 With `--books`, src/lanes.stet follows every herd to the end, 16 at once. Either way, a future whose
 numbers don't fit in 32-bit lanes, as with a herd or a `largest_herd` above 32,767, or payouts of
 over a billion shillings to a family, gets the plain version, which is 20 to 40 times slower still.
+But where it's only contracts that choose their cover that pay so much, just the households that
+they cover get the plain version (src/windfall.stet).
 
 Memory grows with the months in a future times the contracts. The example takes about 600 MB on four
 cores with `--seasons 100000`.
@@ -150,8 +209,9 @@ counts, read those two. The long arguments are in src/proofs/.
 
 Proved, for every input on which the code returns:
 - **The counts.** A herd has stayed just if it's large enough at the end of every season. A bad
-  season is unpaid just if its payout is nothing, and late just if its payout is due after its last
-  month. Each contract's counts are the sums of these over every household and future.
+  season is unpaid just if the household's own award is nothing, and late just if that's something
+  and is due after the season's last month. Each contract's counts are the sums of these over every
+  household and future.
 - **Drought's rates.** A season is bad just if its monthly risks add up to `bad_season_percent`, and
   feed is worth buying just if it's no dearer than the animals that it saves, with no rounding. An
   unfed animal's chance of dying is within one in 65,536 of the straight line.
@@ -169,10 +229,15 @@ Proved, for every input on which the code returns:
 - **Payouts.** A season's index is the mean of its watched months, and the payout for an index is on
   the straight line between the trigger and the exit, both rounded down. A contract's payout depends
   only on the pasture readings of months that are over when it arrives, and worse pasture never pays
-  less. Scaling it to the budget reads only the contract's past payouts.
-- **Equal cost.** Over the past seasons, a contract's scaled payouts and their loading cost no more
-  than the budget. If it pays at all, one more shilling in each season would cost more. The futures
-  use every past season equally often, so they award just what was priced, counting payouts that are
+  less.
+- **Cover.** A household's shares follow from the three columns and its starting herd, and its award
+  is exactly the formula above. So its payouts depend on the seasons and those shares, and never on
+  luck or on what becomes of any herd. One with no shares is paid, lives and is counted just as with
+  no insurance. Each contract's numbers in the table of cover, and its premium, are as described.
+- **Equal cost.** Over the past seasons, a contract's cost a season is no more than the budget times
+  all households. If it has shares and triggers, it would cost more than that with one more shilling
+  in each covered household's award for each season, and in each household's pool. The futures use
+  every past season equally often, so they award just what was priced, counting payouts that are
   still on their way at the end. All contracts meet the same seasons and luck, and the same number
   of bad seasons. Within a block, the seasons follow history.
 - **The awards.** A contract's awarded total is the sum over every household, future and season.
@@ -193,7 +258,8 @@ Only tested:
   the same hash as the code.
 - Reading the files and the options, and printing the report and the recommended contract's name.
 
-slow/totals.sh runs a study whose books pass 2^56 shillings. `stet test` leaves it out.
+slow/totals.sh runs a study whose books pass 2^56 shillings, and slow/covered.sh the full sweep with
+cover, against the clock. `stet test` leaves them out.
 
 Checked as it runs: with `--books` or `--plain`, that each future's totals reconcile. That's also
 proved.

@@ -17,7 +17,17 @@ if cmp -s out other; then echo "the seed changed nothing"; exit 1; fi
 sed '/^Recommended/q' out | cmp - counts
 
 # The README shows what the example really prints.
-sed -n '/^    households  /,/^    Recommended/s/^\(    \)\{0,1\}//p' "$example/../README.md" | diff - counts
+readme_from() {
+  sed -n "/^    $1/,/$2/s/^\(    \)\{0,1\}//p" "$example/../README.md"
+}
+
+readme_from 'households  ' '^    Recommended' | diff - counts
+
+# And what it prints with the README's contracts that choose their cover.
+cp -R "$example" covered
+readme_from 'name,' '^$' > covered/contracts.csv
+"$PROGRAM" covered | sed -n '/^contract/,$p' > covered.out
+readme_from 'contract \{13\}premium' '^    Recommended' | diff - covered.out
 
 # A month that's missing from the example shows as a season with a length of its own.
 cp -R "$example" short
