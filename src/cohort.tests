@@ -1,4 +1,3 @@
-import arrays
 import sim
 import ./books { Holdings }
 import ./futures { Draw }
@@ -38,10 +37,11 @@ fn check_seasons<T: Lane>(district: District, policies: [Policy], future: [Draw]
   for slot, own in all_dues { uneven |= rows.bit_if(not own.is_even, slot) }
   plan = Schedule(arrivals, lane_terms.months.size, uneven)
   herds = district.herds.first_items(width)
-  var households = [u32(0); width], row = rows.filled<T>(0)
-  for k, herd in herds { (households[k], row[k]) = (u32(k), T.from_int(herd)) }
+  var households = [u32(0); width], row = rows.filled<T>(0), opening = [u16(0); width]
+  for k, herd in herds {
+    (households[k], row[k], opening[k]) = (u32(k), T.from_int(herd), u16(herd))
+  }
 
-  opening: Herds = arrays.map(row, herd => u16(herd.wide()))
   var cohort = Cohort<T>.new(), times_wide = 0
   spec place = Place { world: lane_terms.world, households, season: 0 }
   cohort.start(
