@@ -1,8 +1,7 @@
 # Notes
 
 ## Open questions
-- Should a study be refused if one household could be paid more than 2^56 shillings (72 quadrillion) in a future? Giving one household the budget of 8,000, at 10,000,000 each for a million seasons, does that. The ticket gives no such limit, so today the run stops with a panic and prints nothing.
-- Should a heading that's nearly `min_herd`, `max_herd` or `max_insured` be refused? Today it's ignored like any other column, so `max_herds` covers everyone.
+- Should a contract be refused, or marked in the report, if it can't meet its deadline? A deadline can fall before the watched months are over, as 2 does for a contract that watches 4 months of a 5-month season. The ticket hurries every payout to its deadline, but rule 4 forbids that there. So today the payout arrives as soon as the watched months end, and misses its deadline with no message.
 
 ## Rules that must always hold
 1. No animal and no shilling appears or vanishes. Both are whole numbers, never negative, and the books balance every season.
@@ -15,6 +14,8 @@
 8. Every shilling awarded is either received or still on its way, and a contract's delay never changes what it awards.
 9. A household with no shares lives exactly as with no insurance, on the same luck.
 10. No contract's cost a season exceeds the budget times all households, and only rounding keeps one that has shares and triggers below that.
+11. A deadline never changes what a contract awards, its cost or its premium.
+12. A deadline never makes a payout arrive later than it would without one.
 
 ## Other rules
 - The premium limit is on the premium for one animal. Every contract has the budget times all households, covered or not, which buys less cover of a dearer contract. So contracts can cost the same while one is above the limit.
@@ -33,6 +34,7 @@
 - The cover table is printed if any contract has a number in `min_herd`, `max_herd` or `max_insured`, even one that leaves nobody out, such as a `min_herd` of 0.
 - A contract that has no shares, or never triggers in the history, costs nothing and pays nothing, so it can't be brought up to the budget.
 - A contract that watches more months than a season has watches the whole season.
+- A deadline is the start of the month that leaves `deadline_months` of the payout's own season ahead. A payout that would come after it is hurried to it, but never to before its watched months end, even if the deadline is as long as the season or longer. So a contract that watches a whole season is late for it, whatever its deadline.
 - A future starts with no payouts on their way, as a new scheme does. One that's still on its way when the future ends helps nobody in it, and the books show it as awarded and on the way.
 - A block of seasons can start at any past season, and wraps around from the last to the first.
 - A season whose risks add up to just `bad_season_percent` is bad, and feed that just breaks even is bought. Neither is rounded. A chance of a death or a birth is rounded to a 65,536th.
@@ -40,6 +42,8 @@
 - A family that has nothing left goes without, and owes nothing. Milk beyond its needs isn't saved.
 - A herd may start above `largest_herd`. It can't grow until it's below.
 - To keep a family's arithmetic in 64 bits, a herd is at most 1,000,000 animals, an amount 10,000,000 shillings, and a reading, a delay or a loading 1,000. Anything larger is refused.
+- A study that pays one household over 2^56 shillings in a future needn't run.
+- A misspelled heading is ignored like any other column, so `max_herds` covers everyone and `deadline_month` sets no deadline.
 - The files have to be UTF-8, and none can be a link that leads out of the study's folder. Blank rows are skipped.
 - Two contracts can't share a name, and none can be named "no insurance". Names count as the same if they differ only in case, in spaces at either end, or in which control characters they have.
 - Every month needs its season's name, which can't come back later in pasture.csv. Two seasons whose names count as the same, by the rule for contracts, are refused wherever they are, and the message gives both spellings. Any other spelling starts a new season.
