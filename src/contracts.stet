@@ -12,6 +12,7 @@ pub fn printed(name: Str) -> Text { printf.replace_control_chars(name) }
 
 pub type WatchMonths = Int where 1 <= it <= max_season_months
 pub type DelayMonths = Int where 0 <= it <= 1000
+pub type DeadlineMonths = Int where 1 <= it <= max_season_months
 pub type Loading = Int where 0 <= it <= 1000
 
 pub data Contract {
@@ -22,6 +23,9 @@ pub data Contract {
   delay_months: DelayMonths,  // The money takes this long to arrive after that.
   sum_insured: Price,         // This is the most that one animal is paid in a season.
   loading: Loading,           // The insurer adds this percentage to the mean payout.
+
+  // The money is hurried, if need be, so that this many months of its season are still ahead.
+  deadline_months: DeadlineMonths? = none,
 
   // These choose who is covered, as in a Cover.
   min_herd: Animals? = none,
@@ -87,9 +91,27 @@ pub fn Contract.payout(self, season: Season) -> Shillings { @payout_at(@index(se
 // The month at whose start the payout arrives, counting the season's first as 0. It may be past the
 // season's end.
 pub fn Contract.arrival_month(self, season: Season) -> Size {
-  claim result == min(@watch_months, season.months.size) + @delay_months
+  spec measured = min(@watch_months, season.months.size)
+  spec unhurried = measured + @delay_months
 
-  @months_watched(season) + @delay_months
+  // It never comes before the months that it measures are over, or later than with no deadline.
+  claim measured <= result <= unhurried
+  claim if @deadline_months is none { result == unhurried }
+
+  // One that's in time isn't moved. Any other just meets its deadline, or comes as soon as it can.
+  claim if @deadline_months is some(ahead) {
+    if season.months.size - unhurried >= ahead {
+      result == unhurried
+    } else if season.months.size - measured >= ahead {
+      season.months.size - result == ahead
+    } else {
+      result == measured
+    }
+  }
+
+  watched = @months_watched(season)
+  months_ahead = @deadline_months else return watched + @delay_months
+  (season.months.size - months_ahead).clamp(watched, watched + @delay_months)
 }
 
 // Two seasons with the same readings up to the payout's arrival pay the same. So prices don't

@@ -86,7 +86,8 @@ fn parse_history(text: Str) -> History {
 }
 
 fn parse_contracts(text: Str) -> List<Contract> {
-  candidates = parse_rows<Contract>(:contracts, text, ["min_herd", "max_herd", "max_insured"])
+  optional_columns = ["deadline_months", "min_herd", "max_herd", "max_insured"]
+  candidates = parse_rows<Contract>(:contracts, text, optional_columns)
   var names = Set<Text>()
   for contract in candidates {
     // A reader has to be able to tell the report's rows apart.

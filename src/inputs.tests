@@ -156,6 +156,23 @@ test "any other value there is refused, and so is a range that's backward" {
     == "contracts.csv: min_herd can't be above max_herd, on line 2"
 }
 
+fn deadline_in(headings: Str, cells: Str) -> contracts.DeadlineMonths? {
+  parse_contracts(with_columns(headings, cells))[0].deadline_months
+}
+
+test "a deadline that's missing, blank or under a misspelled heading sets none" {
+  expect deadline_in("deadline_months", "1") == 1
+  expect deadline_in("deadline_months,max_herd", " 12 ,5") == 12
+  expect deadline_in("deadline_months", each("", " ")) is none
+  expect deadline_in(each("max_herd", "deadline_month"), "2") is none
+}
+
+test "any other deadline is refused" {
+  text = with_columns("deadline_months", each("0", "13", "-1", "1.5", "none", "-"))
+  expect complaint(:contracts, small_file(:contracts), text)
+    .starts_with("contracts.csv: deadline_months: must be ")
+}
+
 test "a mistake in the scheme is refused" {
   expect complaint(:scheme, "16000", "0") == `scheme.json: "budget": must be 1 to 10000000`
   expect complaint(:scheme, "400,", "99,")
