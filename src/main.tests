@@ -1097,6 +1097,25 @@ test "a deadline can be most of a long season" with scenarios {
   })
 }
 
+// The first contract's money comes for the last month, and the second's as the season ends.
+test "a deadline that can't be met brings the money when the watched months end" with scenarios {
+  with_small_study(() => {
+    write_one_season("dry", [60, 60, 60, 0, 0])
+    write_contracts("deadline_months", ["four,70,40,4,0,100,0,", "all,70,40,12,0,100,0,"])
+    undelayed = run_command("study --futures 1 --seasons 1 --books").stdout
+    expect undelayed.contains("\nfour           20,000             0      20,000\n")
+    expect undelayed.contains("\nall            20,000        20,000           0\n")
+
+    deadline = each(2, 5, 12)
+    write_contracts("deadline_months", [
+      "four,70,40,4,3,100,0,{deadline}",
+      "all,70,40,12,3,100,0,{deadline}",
+    ])
+
+    expect_report("study --futures 1 --seasons 1", undelayed)
+  })
+}
+
 test "a deadline outside 1 to 12 exits with 1" with scenarios {
   with_small_study(() => {
     write_one_season("dry", [60, 60, 60, 0, 0])

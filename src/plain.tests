@@ -123,3 +123,17 @@ test "until money arrives, an insured family lives as an uninsured one does" (
   expect insured.first_items(first_arrival) == uninsured.first_items(first_arrival)
   if first_arrival < insured.size { expect insured[first_arrival].flows.payouts == 15_000 }
 }
+
+// The second season's first two months are watched, and its last two are the drought.
+test "under any deadline, a family lives as an uninsured one until the watched months are over" {
+  (district, future) = (district_of([160]), future_of([1]))
+  deadline_months = each(1..13)
+  contract = Contract { ..early_contract(), delay_months: 9, deadline_months }
+  insured =
+    months_under(pricing.price(contract, district.history, district.herds, 5000), district, future)
+  uninsured = months_under(pricing.no_insurance(district.history), district, future)
+
+  expect insured[..2] == uninsured[..2]
+  expect insured.map(month => month.flows.payouts)
+    == if deadline_months == 1 { [0, 0, 0, 15_000] } else { [0, 0, 15_000, 0] }
+}

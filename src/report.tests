@@ -92,6 +92,18 @@ test "so do the books" {
     """
 }
 
+// A slow model of when a payout arrives. It's hurried a month at a time, until enough of its season
+// is ahead or the watched months wouldn't be over.
+fn month_of_arrival(contract: Contract, season_months: Int) -> Int {
+  watched = min(contract.watch_months, season_months)
+  var month = watched + contract.delay_months
+  if contract.deadline_months is some(months_ahead) {
+    while season_months - month < months_ahead and month > watched { month -= 1 }
+  }
+
+  month
+}
+
 // A slow model of the payouts table. It goes through every season of every future, and returns
 // what all the households are awarded, and how much of that is due after their future's last month.
 fn awarded_and_on_the_way(study: Study, sampling: Sampling, contract: Contract) -> (Int, Int) {
@@ -103,10 +115,10 @@ fn awarded_and_on_the_way(study: Study, sampling: Sampling, contract: Contract) 
     future = sampling.future(past, number)
     for at, draw in future {
       amount = shares.sum(own => awards[draw.season].for_shares(own))
-      watched = min(contract.watch_months, past[draw.season].months.size)
+      arrival = month_of_arrival(contract, past[draw.season].months.size)
       months_left = future[at..].sum(later => past[later.season].months.size)
       awarded += amount
-      if watched + contract.delay_months >= months_left { on_the_way += amount }
+      if arrival >= months_left { on_the_way += amount }
     }
   }
 
@@ -120,7 +132,9 @@ fn rows_named(name: Str, tables: Str) -> List<List<Int>> {
   })
 }
 
-test "every shilling awarded is received or on its way, and a delay changes no award" (seed: Int) {
+test "every shilling is received or on its way, and no delay or deadline changes an award" (
+  seed: Int,
+) {
   district = any_district(400, 10_000)
   cover = any_cover(district.herds)
   prompt = Contract {
@@ -135,9 +149,10 @@ test "every shilling awarded is received or on its way, and a delay changes no a
   }
 
   slow = Contract { ..prompt, name: "slow", delay_months: any_between(1, sim.one_of([20, 1000])) }
+  hurried = Contract { ..slow, name: "hurried", deadline_months: any_between(1, 12) }
   study = Study {
     district,
-    contracts: [prompt, slow],
+    contracts: [prompt, slow, hurried],
     budget: any_between(1, 10_000_000),
     premium_limit: 200,
   }

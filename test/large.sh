@@ -56,3 +56,12 @@ check_agreement extreme --futures 1 --seasons 2000
 awk 'BEGIN { print "animals\n1"; for (i = 0; i < 5000; i++) print 32767 - i }' > extreme/herds.csv
 write_scheme 32767 10000000 0
 check_agreement extreme --futures 1 --seasons 20
+
+# Hurries the longest delay by the least and the most, for the largest herd and budget.
+printf '%s\n' season,pasture,fodder_cost,sale_price good,1000,1,1 > extreme/pasture.csv
+awk 'BEGIN { for (i = 0; i < 12; i++) print "dry,50,10000000,10000000" }' >> extreme/pasture.csv
+printf '%s\n' name,trigger,exit,watch_months,delay_months,sum_insured,loading,deadline_months \
+  least,1000,999,1,1000,10000000,0,1 most,1000,0,12,1000,10000000,1000,12 > extreme/contracts.csv
+printf '%s\n' animals 1000000 0 > extreme/herds.csv
+write_scheme 1000000 10000000 10000000
+check_agreement extreme --futures 1 --seasons 2000

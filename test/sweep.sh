@@ -1,7 +1,7 @@
 #!/bin/sh
 # Writes a designer's sweep of one district into ./sweep: the example's pasture and scheme, 3,000
 # households and 60 contracts. Then compares the lanes with the plain version on one round of it.
-# ./covered is the same sweep, with contracts that choose their cover.
+# ./covered is the same sweep, with contracts that choose their cover. ./hurried adds deadlines.
 # To time one, run `$PROGRAM sweep --futures 5000` afterward.
 set -eu
 example=$(dirname "$0")/../example
@@ -44,3 +44,11 @@ awk 'BEGIN { count = split(",, ,120, ,,400 60,150,80 ,,5 100,, ,25,", covers, " 
 
 "$PROGRAM" covered --futures 1 > counts.out
 "$PROGRAM" covered --futures 1 --books | sed '/ecommend/q' | diff counts.out -
+
+# Those contracts take each deadline in turn, or none.
+cp -R covered hurried
+awk '{ print $0 "," (NR == 1 ? "deadline_months" : NR % 13 ? NR % 13 : "") }' covered/contracts.csv \
+  > hurried/contracts.csv
+
+"$PROGRAM" hurried --futures 1 > counts.out
+"$PROGRAM" hurried --futures 1 --books | sed '/ecommend/q' | diff counts.out -
