@@ -2,7 +2,7 @@
 part proofs/pricing
 
 import ./books { Total }
-import ./contracts { Contract, DelayMonths, Loading }
+import ./contracts { Contract, DeadlineMonths, DelayMonths, Loading }
 import ./cover { Cover }
 import ./history { History, Season }
 import ./units { Animals, Price, max_animals }
@@ -217,6 +217,44 @@ pub proof fn delay_changes_no_award(
 
   prove history.sum(season => delayed.payout(season))
     == history.sum(season => contract.payout(season))
+}
+
+// A deadline never changes what a contract awards, its cost or its premium, and never makes a
+// payout arrive later than it would without one.
+pub proof fn deadline_only_hurries(
+  contract: Contract,
+  deadline_months: DeadlineMonths,
+  history: History,
+  herds: [Animals],
+  budget: Price,
+) {
+  require contract.deadline_months is none
+
+  spec hurried = Contract { ..contract, deadline_months }
+  claim if price(contract, history, herds, budget) returns policy {
+    if price(hurried, history, herds, budget) returns other {
+      other.coverage.cost == policy.coverage.cost
+        and other.premium == policy.premium
+        and every at, award in policy.awards {
+          other.awards[at].arrival_month <= award.arrival_month and every herd in herds {
+            other.awards[at].worth(other.cover.shares(herd))
+              == award.worth(policy.cover.shares(herd))
+          }
+        }
+    }
+  }
+
+  prove history.sum(season => hurried.payout(season))
+    == history.sum(season => contract.payout(season))
+  prove all_due(hurried, history, herds, budget) == all_due(contract, history, herds, budget)
+  prove hurried.cover() == contract.cover()
+  if price(contract, history, herds, budget) returns policy {
+    if price(hurried, history, herds, budget) returns other {
+      prove other.coverage.cost == policy.coverage.cost
+      prove other.coverage.animals == policy.coverage.animals
+      prove other.premium == policy.premium
+    }
+  }
 }
 
 // Divides the district's pool among the past seasons and the shares. The odd shillings are left
