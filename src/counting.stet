@@ -393,7 +393,6 @@ inline fn settle<T: Lane>(
   least_herds = batch.least_herds[season + 1]
   var settled: u64 = 0
   for slot in bits(stocks.slots) {
-    invariant _rest.all == stocks.slots
     invariant every other in 0..batch_size {
       if other < _rest.from and has_bit(stocks.slots, other) {
         are_still_viable(
@@ -412,13 +411,14 @@ inline fn settle<T: Lane>(
     (herds, least) = (stocks.herds(slot), least_herds[slot])
     fates[slot].stayed &= rows.at_least(herds, viable)
     is_open = masks.bitmask_x64(k => (least <= herds[k]) & (herds[k] < line[k]))
+
+    // With no lane open, each herd is either safe or too small to recover.
     prove (is_open & group.used == 0) == is_decided(herds, least, line, group.used)
     settled |= rows.bit_if(is_open & group.used == 0, slot)
   }
 
   spec judged = fates
   for slot in bits(settled) {
-    invariant _rest.all == settled
     invariant every other in 0..batch_size {
       if other < _rest.from and has_bit(settled, other) {
         fates[other].stayed == judged[other].stayed
@@ -436,6 +436,8 @@ inline fn settle<T: Lane>(
   prove batch.plan.forks.ended.size == world.start(world.future.size)
     and trial.tree.is_for(world, batch.policies)
   prove hope.are_least(least_herds, world, trial.tree, season + 1)
+
+  // A herd that has reached the line stays viable whatever it's paid.
   prove every k, herd in line {
     k >= group.size or safety.is_safe(world, group.households[k], season + 1, herd.wide())
   }
@@ -446,6 +448,8 @@ inline fn settle<T: Lane>(
       and (season + 1 < world.future.size or not has_bit(stocks.slots & ~settled, leader))
   } by {
     own = trial.tree.leader(slot, month)
+
+    // A contract that hasn't forked yet has paid just as its leader has.
     trial.tree.leader_stands_for(slot, month, batch.plan.forks.ended.size)
     if has_bit(stocks.slots, own) {
       trial.leader_has_the_herds(slot, season + 1, stocks.herds(own), batch.plan.forks.ended.size)

@@ -672,9 +672,7 @@ inline fn Group.grow(
       == stage.life(:starting, k).means.born(stage.world.ending(stage.first + k, stage.season))
     spec (means, end) =
       (stage.life(:starting, k).means, stage.world.ending(stage.first + k, stage.season))
-    prove @herd[k] == means.after_ending(end).herd and @fund[k] == means.after_ending(end).fund by {
-      unfold means.after_ending(end)
-    }
+    prove @herd[k] == means.after_ending(end).herd and @fund[k] == means.after_ending(end).fund
 
     prove @shows(k, stage.life(:grown, k))
   }

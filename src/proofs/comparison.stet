@@ -245,8 +245,6 @@ proof fn premium_covers_payouts(study: Study, contract: Contract) {
     if policy.coverage.animals is some(animals) and policy.premium <= study.premium_limit {
       prove animals == herds.sum(herd => contract.cover().shares(herd))
       prove if animals == 0 { policy.coverage.households == 0 }
-      scaling_keeps_order(policy.premium, study.premium_limit, animals)
-      scaling_keeps_order(policy.coverage.cost, study.premium_limit * animals, 100 * past.size)
     }
   }
 }

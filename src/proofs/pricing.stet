@@ -19,6 +19,8 @@ proof fn least_fraction_is_close(rest: Int, whole: Int, shares: Animals) {
   prove every other: Animals { other * fraction < (rest * other / whole + 1) * shilling } by {
     next = rest * other / whole + 1
     scaling_keeps_order(odd * whole, rest * shares, other)
+
+    // `odd / shares` is at most `rest / whole`, and `next / other` is above it.
     scaling_keeps_order(rest * other, next * whole, shares)
 
     // A shilling more for the other household is a higher rate, by at least `1 / (shares * other)`.
