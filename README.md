@@ -112,6 +112,22 @@ the report gains a table:
 **A misspelled heading isn't refused,** since other columns are ignored. Look in this table to see
 that each contract covers the households that you meant.
 
+## Setting a deadline
+contracts.csv can also have `deadline_months`, from 1 to 12. It's how many months of its own season
+should still be ahead when a payout arrives. With 1, the deadline is the start of the season's last
+month. With 2, it's the start of month 6 in a 7-month season, and of month 4 in a 5-month one. A
+missing column or a blank cell sets no deadline, and so does a misspelled heading.
+
+A payout that would miss its deadline is hurried to meet it, and one that's in time isn't moved. The
+herds, `bad, late` and the books follow the month in which the money really arrives. The awards, the
+cost and the premium don't change. With a deadline of 2, the example's "early but slow" is never
+late, and keeps 84.5% of herds where it kept 78.8%.
+
+**A payout never arrives before its watched months end,** since its index isn't known until then. If
+the deadline is earlier, the payout comes as soon as they end, and misses it with no message. So to
+meet a deadline in every season, keep `watch_months` plus `deadline_months` within the shortest
+season's length. A contract that watches a whole season is late for it, whatever its deadline.
+
 ## A study's folder
 A study covers one district, whose households share a satellite reading. All numbers are whole, and
 money is in shillings. Other CSV columns are ignored.
@@ -133,7 +149,8 @@ and it can change the recommendation. Look for one in the report's `past seasons
 **contracts.csv** has a row for each candidate, with its `name`. A season's index is the mean reading
 of its first `watch_months`. The payout for an animal rises in a straight line, from nothing at the
 `trigger` to the `sum_insured` at the `exit`, and arrives `delay_months` after the watched months
-end. `loading` is the percentage that the insurer adds. The columns of cover are above.
+end, unless a deadline hurries it. `loading` is the percentage that the insurer adds. The columns of
+cover and `deadline_months` are above.
 
 **scheme.json** has the `budget` for a household and season, the `premium_limit` for an animal and
 season, and these under `herding`:
@@ -150,6 +167,9 @@ season, and these under `herding`:
 | `bare_death_percent` | Their monthly risk rises in a straight line to this, on no pasture. |
 | `bad_season_percent` | A season is bad for a family if its monthly risks add up to this. |
 | `local_spread` | Each season, a family's own grazing is up to this many points above or below the reading. |
+
+**One household can be paid at most 2^56 shillings in a future,** which is about 72 quadrillion. A
+study that pays more may stop with a panic, and print no report.
 
 ## The model
 Each contract's payouts are scaled so that, over the past seasons, they and their loading cost the
@@ -230,6 +250,10 @@ Proved, for every input on which the code returns:
   the straight line between the trigger and the exit, both rounded down. A contract's payout depends
   only on the pasture readings of months that are over when it arrives, and worse pasture never pays
   less.
+- **Deadlines.** A payout that's in time, or has no deadline, is due `delay_months` after the watched
+  months end. Any other is due just at its deadline, or when the watched months end if that's later.
+  A deadline never changes what a contract awards a household, its cost or its premium, and never
+  makes a payout due later than it would be without one.
 - **Cover.** A household's shares follow from the three columns and its starting herd, and its award
   is exactly the formula above. So its payouts depend on the seasons and those shares, and never on
   luck or on what becomes of any herd. One with no shares is paid, lives and is counted just as with

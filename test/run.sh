@@ -29,6 +29,13 @@ readme_from 'name,' '^$' > covered/contracts.csv
 "$PROGRAM" covered | sed -n '/^contract/,$p' > covered.out
 readme_from 'contract \{13\}premium' '^    Recommended' | diff - covered.out
 
+# And what it says of a deadline of two months for "early but slow".
+cp -R "$example" hurried
+sed '1s/$/,deadline_months/; 2,$s/$/,/; /^early but slow/s/$/2/' "$example/contracts.csv" \
+  > hurried/contracts.csv
+"$PROGRAM" hurried | tr -s ' ' > hurried.out
+grep -qx 'early but slow 150 170,450 84.5% 86.9% 50,198 0' hurried.out
+
 # A month that's missing from the example shows as a season with a length of its own.
 cp -R "$example" short
 sed 88d "$example/pasture.csv" > short/pasture.csv
