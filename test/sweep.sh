@@ -47,8 +47,8 @@ awk 'BEGIN { count = split(",, ,120, ,,400 60,150,80 ,,5 100,, ,25,", covers, " 
 
 # Those contracts take each deadline in turn, or none.
 cp -R covered hurried
-awk '{ print $0 "," (NR == 1 ? "deadline_months" : NR % 13 ? NR % 13 : "") }' covered/contracts.csv \
-  > hurried/contracts.csv
+awk '{ print $0 "," (NR == 1 ? "deadline_months" : NR % 13 ? NR % 13 : "") }' \
+  covered/contracts.csv > hurried/contracts.csv
 
 "$PROGRAM" hurried --futures 1 > counts.out
 "$PROGRAM" hurried --futures 1 --books | sed '/ecommend/q' | diff counts.out -
