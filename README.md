@@ -225,9 +225,10 @@ cores with `--seasons 100000`.
 ## What's proved, and what's tested
 src/model.stet says what happens to a family in a season, and src/truth.stet what each number of the
 report means. They're never built, and the code is proved against them. So to check what the command
-counts, read those two. The long arguments are in src/proofs/.
+counts, read those two. For what a contract pays and when, read the claims in src/contracts.stet and
+src/pricing.stet. The long arguments are in src/proofs/.
 
-Proved, for every input on which the code returns:
+Proved, for every run that finishes:
 - **The counts.** A herd has stayed just if it's large enough at the end of every season. A bad
   season is unpaid just if the household's own award is nothing, and late just if that's something
   and is due after the season's last month. Each contract's counts are the sums of these over every
@@ -246,24 +247,26 @@ Proved, for every input on which the code returns:
 - **Feed waits for its payout.** Each payout comes in the month in which it's due, and changes
   nothing before then. By the end of any month, feed has cost no more than the payouts that have
   arrived.
-- **Payouts.** A season's index is the mean of its watched months, and the payout for an index is on
-  the straight line between the trigger and the exit, both rounded down. A contract's payout depends
-  only on the pasture readings of months that are over when it arrives, and worse pasture never pays
-  less.
+- **Payouts.** A season's index is the mean of its watched months, and an animal's payout for an
+  index is on the straight line between the trigger and the exit, both rounded down. That payout
+  depends only on the readings of months that are over when it arrives. Of two seasons of one
+  length, one whose pasture is no better in any month never pays less.
 - **Deadlines.** A payout that's in time, or has no deadline, is due `delay_months` after the watched
-  months end. Any other is due just at its deadline, or when the watched months end if that's later.
-  A deadline never changes what a contract awards a household, its cost or its premium, and never
-  makes a payout due later than it would be without one.
+  months end. Any other is due just at its deadline, unless the watched months aren't over by then.
+  In that case it's due when they end, and misses the deadline. A deadline never makes a payout
+  later, and never changes a contract's awards, its cost or its premium.
 - **Cover.** A household's shares follow from the three columns and its starting herd, and its award
   is exactly the formula above. So its payouts depend on the seasons and those shares, and never on
   luck or on what becomes of any herd. One with no shares is paid, lives and is counted just as with
   no insurance. Each contract's numbers in the table of cover, and its premium, are as described.
-- **Equal cost.** Over the past seasons, a contract's cost a season is no more than the budget times
-  all households. If it has shares and triggers, it would cost more than that with one more shilling
-  in each covered household's award for each season, and in each household's pool. The futures use
-  every past season equally often, so they award just what was priced, counting payouts that are
-  still on their way at the end. All contracts meet the same seasons and luck, and the same number
-  of bad seasons. Within a block, the seasons follow history.
+- **Equal cost.** Over the past seasons, no contract costs more a season than the budget times all
+  households. It falls short of that by less than two shillings a household, plus their loading. But
+  a contract costs nothing if it covers nobody, or if its payout for an animal, once rounded down,
+  is 0 in every past season.
+- **The same futures.** All contracts meet the same seasons and luck, and the same number of bad
+  seasons. Within a block, the seasons follow history, and the first comes after the last. The
+  futures use every past season equally often, so they award just what was priced, counting payouts
+  that are still on their way at the end.
 - **The awards.** A contract's awarded total is the sum over every household, future and season.
   What's received and what's due after its future's last month add up to just that. A contract's
   delay never changes what it awards for a season.
@@ -271,16 +274,20 @@ Proved, for every input on which the code returns:
   seasons that have it. Together they account for every season and every month that was read.
 - **The recommendation.** A contract whose premium is above the limit is never recommended. Of the
   rest, none keeps more herds than the one that is, and there's a recommendation just when one beats
-  no insurance. A tie goes to fewer unpaid bad seasons, and then to the first listed.
+  no insurance. A tie goes to fewer unpaid bad seasons, and then to the first listed. Without
+  `max_insured`, the premium is from before payouts are scaled to the budget, so what's really spent
+  on an animal can be above the limit.
 
 The proofs start at a study that has been read, and stop at the comparison, before it's printed.
 
 Only tested:
 - That a run ends without a panic. The lanes are tested to return whenever the plain version does.
 - That the rest of the model, with its births, milk and sales, is the one that this page describes.
-- That the luck is fair and differs between households and seasons. The model takes its luck from
-  the same hash as the code.
-- Reading the files and the options, and printing the report and the recommended contract's name.
+- That the luck is fair and differs between households and seasons, and that the order of the blocks
+  varies with the seed. The model takes both from the same code as the command.
+- That a season's payout for an animal is taken from the straight line at just that season's index.
+- Reading the files and the options, and printing the report, with its percentages, the order of its
+  rows and the recommended contract's name.
 
 slow/totals.sh runs a study whose books pass 2^56 shillings, and slow/covered.sh the full sweep with
 cover, against the clock. `stet test` leaves them out.
