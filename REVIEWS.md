@@ -46,3 +46,47 @@ rows of contracts.csv.
    the trigger. README.md says that families get the same "but for rounding".
 7. **A close result isn't marked.** `--seed 2` recommends "worst only", and the other seeds from 1 to
    100 recommend "early", whose share ranges from 80.9% to 83.0%.
+
+## 2027-01-09, a second look at the same program
+**No bug found.** This looked where the review above didn't. Its seven gaps still stand.
+
+### What I tried
+- Luck, which the model above left out. A separate model in C, with its own dice and draws of
+  seasons, ran 150 random studies with cover and deadlines. All 6,000 of its means, from the counts
+  and the books, matched the program's within sampling error.
+- One core against four, and a run under valgrind, which has no AVX-512. The reports were the same.
+- Odd spellings of numbers (`2.0`, `1.000`, `2e0`, other scripts' digits), look-alike and invisible
+  characters in names, 70 contracts with ties, odd options and folder names, links, a named pipe,
+  UTF-16 and a closed output.
+- The sweep's speed with prices 12 and 100 times as high, futures of 2,000 seasons and extreme rates,
+  and a million futures of the example.
+
+### For the owner to decide
+These follow from rules in README.md or NOTES.md. As above, each starts from example/ with the
+default options.
+
+8. **A herd that dies out can count as having stayed,** since it's counted only after restocking.
+   Take one season of two months, each with `pasture` 0, `fodder_cost` 9,999 and `sale_price` 100,
+   one household of 60, and `x,70,40,1,0,100,0`. Set `budget` to 300,000, `bare_death_percent` to 100
+   and `local_spread` to 0, and run `--books --futures 1 --seasons 1`. All 60 die, no feed is bought,
+   and 58 are bought afterward. The row shows 100.0% stayed with nothing late, and is recommended.
+   SPEC.md asks which rules help "before their animals are lost". Should a replaced herd count?
+9. **The same money sooner can keep fewer herds, so a deadline can hurt.** `x,70,40,1,3,1400,20` keeps
+   82.4%. It keeps 80.5% with a deadline of 4, and 77.1% with one of 6 or with no delay. A family
+   spends as soon as it's worth it, and never holds money back for drier months. So the report can
+   recommend a delay for its own sake. Is that how the owner wants families to behave?
+10. **`--block` and `--seasons` change the recommendation, and the report doesn't show the block.**
+    At 100,000 futures, blocks of 1 to 4 recommend "early", and 6, 8, 10 and 20 "worst only", as does
+    `--seasons 100`. With `--block 8`, seeds 1 to 5 all agree, so README.md's advice to try another
+    seed won't reveal it. A saved report gives neither its block nor its seed.
+11. **A sorted pasture.csv is taken as real,** as in gap 5, since the `month` column is never read.
+    Sorted by `season` and then `month`, as a spreadsheet would, it has the months in alphabetical
+    order. The `past seasons` rows don't change, but "early" goes from a premium of 150 to 261, above
+    the limit, and "first month" is recommended.
+12. **Households with no animals take a full share, unless `min_herd` or `max_insured` is set.** With
+    100 of them added to herds.csv, "early" gives them a third of the budget, and keeps not one more
+    herd than before: 165,467. With a `min_herd` of 1, it keeps 182,737.
+13. **With `--books`, the cost of living can bring the slowdown of gap 2.** With
+    `--books --futures 1 --seasons 20000`, a `living_cost` of 8,000 takes about 3 s, and 9,000 takes
+    74 s. README.md gives the fallback to the plain version, but not this cause. It takes futures so
+    long that I don't call it a bug.
