@@ -1132,3 +1132,107 @@ test "a deadline outside 1 to 12 exits with 1" with scenarios {
     }
   })
 }
+
+test "a herd that died out and was bought back hasn't stayed" with scenarios {
+  with_small_study(() => {
+    write_file(
+      "study/pasture.csv",
+      "season,pasture,fodder_cost,sale_price\n" + "dry,0,9999,100\n".repeat(2),
+    )
+    write_simple_study("60", ["x,70,40,1,0,100,0"])
+    write_file(
+      "study/scheme.json",
+      """
+        \{"budget": 300000, "premium_limit": 200, "herding": \{
+          "viable_herd": 50, "largest_herd": 400, "living_cost": 6000, "milk_value": 70,
+          "restock_price": 5000, "birth_percent": 14, "hunger_line": 65, "bare_death_percent": 100,
+          "bad_season_percent": 15, "local_spread": 0
+        }}
+        """,
+    )
+
+    expected = """
+      households                                   1
+      past seasons                                 1
+      past seasons of 2 months                     1  dry
+      futures                                      1
+      seasons in each future                       1
+      herds followed                               1
+      bad seasons that they met                    1
+      animals needed to live on                   50
+      budget, KSh a household a season       300,000
+      premium limit, KSh an animal a season      200
+
+      contract      premium  herds stayed  share  at end  bad, unpaid  bad, late
+      x                 100             0   0.0%  100.0%            0          0
+      no insurance        0             0   0.0%    0.0%            1          0
+
+      No recommendation: nothing within the limit keeps more herds than no insurance.
+
+      animals       at start  + born  + bought  - died  - sold  = at end
+      x                   60       0        58      60       0        58
+      no insurance        60       0         0      60       0         0
+
+      KSh           payouts  + sales  - feed  - food  - restocking  = left
+      x             300,000        0       0   6,000       290,000   4,000
+      no insurance        0        0       0       0             0       0
+
+      payouts       awarded  - on the way  = received
+      x             300,000             0     300,000
+      no insurance        0             0           0
+
+      """
+    expect_report("study --futures 1 --seasons 1", expected)
+  })
+}
+
+// In the first season, births bring one herd to just 50. The other gets there only by restocking.
+test "a season's births count toward staying, and its restocking doesn't" with scenarios {
+  with_small_study(() => {
+    write_readings([("fair", [60, 60])])
+    write_simple_study("36\n40", ["x,70,40,1,0,100,0"])
+    write_file(
+      "study/scheme.json",
+      """
+        \{"budget": 30000, "premium_limit": 200, "herding": \{
+          "viable_herd": 50, "largest_herd": 60, "living_cost": 0, "milk_value": 70,
+          "restock_price": 5000, "birth_percent": 25, "hunger_line": 50, "bare_death_percent": 25,
+          "bad_season_percent": 15, "local_spread": 0
+        }}
+        """,
+    )
+
+    expected = """
+      households                                  2
+      past seasons                                1
+      past seasons of 2 months                    1  fair
+      futures                                     1
+      seasons in each future                      2
+      herds followed                              2
+      bad seasons that they met                   0
+      animals needed to live on                  50
+      budget, KSh a household a season       30,000
+      premium limit, KSh an animal a season     200
+
+      contract      premium  herds stayed  share  at end  bad, unpaid  bad, late
+      x                  33             1  50.0%  100.0%            0          0
+      no insurance        0             1  50.0%  100.0%            0          0
+
+      No recommendation: nothing within the limit keeps more herds than no insurance.
+
+      animals       at start  + born  + bought  - died  - sold  = at end
+      x                   76      32        12       0       0       120
+      no insurance        76      40         0       0       0       116
+
+      KSh           payouts  + sales  - feed  - food  - restocking  = left
+      x             120,000        0       0       0        60,000  60,000
+      no insurance        0        0       0       0             0       0
+
+      payouts       awarded  - on the way  = received
+      x             120,000             0     120,000
+      no insurance        0             0           0
+
+      """
+    expect_report("study --futures 1 --seasons 2", expected)
+  })
+}

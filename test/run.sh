@@ -41,3 +41,6 @@ cp -R "$example" short
 sed 88d "$example/pasture.csv" > short/pasture.csv
 "$PROGRAM" short | tr -s ' ' > slipped
 grep -qx 'past seasons of 6 months 1 2009 long' slipped
+
+# With long droughts, "worst only" replaces many herds, but "early" keeps more.
+"$PROGRAM" "$example" --block 8 | grep -qx 'Recommended: early'
