@@ -142,14 +142,17 @@ pub spec fn Means.born(self, end: Ending) -> Int {
   min(struck(@herd, end.birth_chance, end.roll), max(end.largest_herd - @herd, 0))
 }
 
+// The herd after the births, and before any animals are bought.
+pub spec fn Means.grown(self, end: Ending) -> Int { @herd + @born(end) }
+
 pub spec fn Means.after_ending(self, end: Ending) -> Means {
   opaque
 
-  claim @herd + @born(end) <= result.herd <= max(@herd, end.largest_herd)
+  claim @grown(end) <= result.herd <= max(@herd, end.largest_herd)
   claim result.fund <= @fund and result.savings == @savings
   claim result.herd >= end.largest_herd or result.fund < end.price
 
-  grown = @herd + @born(end)
+  grown = @grown(end)
   bought = affordable(@fund, end.price, max(end.largest_herd - grown, 0))
   Means { herd: grown + bought, fund: @fund - bought * end.price, savings: @savings }
 }

@@ -16,9 +16,9 @@ import ./rows { Lane, Row, width }
 import ./terms { MonthTerms, Rules, Terms }
 import ./truth { World }
 
-// Whether the herd is viable at the end of every season from this one on.
+// Whether the herd stays viable in every season from this one on.
 pub spec fn stays_after(world: World, paid: [Int], household: Int, season: Int) -> Bool {
-  every done in season + 1..world.future.size + 1 { world.is_viable(paid, household, done) }
+  every later in season..world.future.size { world.stays_in(paid, household, later) }
 }
 
 // Whether a family that starts a season with this many animals or more is viable at the end of that

@@ -41,8 +41,9 @@ test "a family that starts on or just above the line stays viable, whatever it's
       season = district.history[draw.season]
       arrivals = season.months.map(_ => Size(Sim.below(2) * Sim.below(most_paid + 1)))
       own = luck.draw(draw.key, household, district.herding.local_spread)
-      holdings = district.herding.live_season(holdings, season, arrivals, own).closing
-      expect holdings.herd >= district.herding.viable_herd
+      ledger = district.herding.live_season(holdings, season, arrivals, own)
+      holdings = ledger.closing
+      expect holdings.herd - ledger.total.bought >= district.herding.viable_herd
     }
   }
 }

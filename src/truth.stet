@@ -112,9 +112,34 @@ pub spec fn World.is_viable(self, paid: [Int], household: Int, seasons: Int) -> 
   @life(paid, household, seasons).means.herd >= @rules().viable_herd
 }
 
-// Whether the herd is large enough at the end of each of the first seasons.
+// The herd at a season's end, after the births and before restocking.
+pub spec fn World.kept_herd(self, paid: [Int], household: Int, season: Int) -> Int {
+  opaque
+
+  @life_at(paid, household, season, @months(season)).means.grown(@ending(household, season))
+}
+
+pub spec fn World.stays_in(self, paid: [Int], household: Int, season: Int) -> Bool {
+  @kept_herd(paid, household, season) >= @rules().viable_herd
+}
+
+// Whether the herd is large enough at the end of each of the first seasons, before restocking.
 pub spec fn World.has_stayed(self, paid: [Int], household: Int, seasons: Int) -> Bool {
-  every done in 1..seasons + 1 { @is_viable(paid, household, done) }
+  every season in 0..seasons { @stays_in(paid, household, season) }
+}
+
+// Buying animals never makes a herd large enough for that season. It has stayed in a season just if
+// it's viable without those that the books show as bought in it.
+pub proof fn World.buying_is_not_staying(self, paid: [Int], household: Int, season: Int) {
+  require season >= 0
+
+  spec (before, after) = (@life(paid, household, season), @life(paid, household, season + 1))
+  claim @stays_in(paid, household, season)
+    == (after.means.herd - (after.bought - before.bought) >= @rules().viable_herd)
+  claim after.bought >= before.bought
+
+  @season_ends(paid, household, season)
+  @months_buy_nothing(paid, household, season, @months(season))
 }
 
 pub spec fn World.award(self, policy: Policy, season: Int) -> Award {

@@ -56,6 +56,15 @@ proof fn World.months_agree(self, paid: [Int], household: Int, season: Int, mont
   }
 }
 
+proof fn World.months_buy_nothing(self, paid: [Int], household: Int, season: Int, month: Int) {
+  require month >= 0
+  decreases month
+
+  claim @life_at(paid, household, season, month).bought == @life(paid, household, season).bought
+
+  if month > 0 { @months_buy_nothing(paid, household, season, month - 1) }
+}
+
 // No herd of the district is ever larger than this.
 pub spec fn herd_limit(district: District) -> Int {
   claim every herd in district.herds { herd <= result }
