@@ -16,13 +16,14 @@
 10. No contract's cost a season exceeds the budget times all households, and only rounding keeps one that has shares and triggers below that.
 11. A deadline never changes what a contract awards, its cost or its premium.
 12. A deadline never makes a payout arrive later than it would without one.
+13. Buying animals at a season's end never makes a herd count as large enough for that season in `herds stayed`.
 
 ## Other rules
 - The premium limit is on the premium for one animal. Every contract has the budget times all households, covered or not, which buys less cover of a dearer contract. So contracts can cost the same while one is above the limit.
 - Without `max_insured`, a lower `sum_insured` can bring a contract within the limit, while families get the same but for rounding. Such a contract has its premium even if it covers nobody.
 - With `max_insured`, the premium is the cost a season over the animals insured, or 0 if there are none. The cost is rounded up first, and then the premium.
 - The scheme pays the premium. It never comes out of a family's money.
-- A herd has stayed large enough if it's so at the end of every season. One that falls short and recovers hasn't stayed.
+- A herd that falls short at one season's end hasn't stayed, even if it recovers.
 - A bad season is one in which the monthly risks of an unfed animal, on the family's own grazing, add up to a set percentage. It doesn't depend on the contract, so all contracts face the same bad seasons.
 - The designer supplies all the rates by which herds behave.
 - Milk is rounded down to a shilling for each animal in each month, and not for the herd. So at a `milk_value` of 1, an animal gives nothing on any pasture below normal.

@@ -21,12 +21,12 @@ nothing.
     premium limit, KSh an animal a season      200
 
     contract           premium  herds stayed  share  at end  bad, unpaid  bad, late
-    early                  150       165,467  82.1%   85.0%       50,198          0
-    worst only              32       164,593  81.6%   84.0%      285,777          0
-    generous               277       160,197  79.5%   82.4%       35,771          0  above the limit
-    early but slow         150       158,958  78.8%   81.9%       50,198    268,416
-    first month            110       155,428  77.1%   79.9%       43,626          0
-    season's end           217       146,039  72.4%   77.6%       56,792    537,494  above the limit
+    early                  150       165,439  82.1%   85.0%       50,198          0
+    worst only              32       161,969  80.3%   84.0%      285,777          0
+    generous               277       160,146  79.4%   82.4%       35,771          0  above the limit
+    early but slow         150       156,565  77.7%   81.9%       50,198    268,416
+    first month            110       155,402  77.1%   79.9%       43,626          0
+    season's end           217       146,037  72.4%   77.6%       56,792    537,494  above the limit
     cash every season      158       142,617  70.7%   74.8%            0          0
     no insurance             0       133,089  66.0%   68.1%      594,286          0
 
@@ -39,8 +39,9 @@ about any real scheme.
   length. Where just one season has a length, its row ends with its name.
 - **premium** is the contract's mean past payout for one animal and season, with its loading. With
   `max_insured`, it's what's really paid for an insured animal.
-- **herds stayed** and **share** count the herds that were large enough at the end of every season.
-  Each household counts once in each future. **at end** looks only at the last season.
+- **herds stayed** and **share** count the herds that were large enough at the end of every season,
+  after the births and before restocking. Animals bought in earlier seasons count. Each household
+  counts once in each future. **at end** looks only at the last season, after its restocking.
 - **bad, unpaid** counts the households' bad seasons that paid them nothing, and **bad, late** those
   that paid them only after the season was over. Every household counts, covered or not.
 
@@ -87,10 +88,10 @@ With these as the example's contracts,
 the report gains a table:
 
     contract             premium  herds stayed  share  at end  bad, unpaid  bad, late
-    small herds              150       173,665  86.1%   88.7%      270,687          0
-    middling and capped      108       172,196  85.4%   87.7%      205,127          0
-    early                    150       165,467  82.1%   85.0%       50,198          0
-    by the animal             50       159,788  79.3%   81.6%       50,198          0
+    small herds              150       172,699  85.7%   88.7%      270,687          0
+    middling and capped      108       171,958  85.3%   87.7%      205,127          0
+    early                    150       165,439  82.1%   85.0%       50,198          0
+    by the animal             50       159,770  79.3%   81.6%       50,198          0
     no insurance               0       133,089  66.0%   68.1%      594,286          0
 
     cover                households  animals insured  cost a season  largest payout
@@ -121,7 +122,7 @@ missing column or a blank cell sets no deadline, and so does a misspelled headin
 A payout that would miss its deadline is hurried to meet it, and one that's in time isn't moved. The
 herds, `bad, late` and the books follow the month in which the money really arrives. The awards, the
 cost and the premium don't change. With a deadline of 2, the example's "early but slow" is never
-late, and keeps 84.5% of herds where it kept 78.8%.
+late, and keeps 84.1% of herds where it kept 77.7%.
 
 **A payout never arrives before its watched months end,** since its index isn't known until then. If
 the deadline is earlier, the payout comes as soon as they end, and misses it with no message. So to
@@ -229,10 +230,10 @@ counts, read those two. For what a contract pays and when, read the claims in sr
 src/pricing.stet. The long arguments are in src/proofs/.
 
 Proved, for every run that finishes:
-- **The counts.** A herd has stayed just if it's large enough at the end of every season. A bad
-  season is unpaid just if the household's own award is nothing, and late just if that's something
-  and is due after the season's last month. Each contract's counts are the sums of these over every
-  household and future.
+- **The counts.** A herd has stayed just if it's large enough at the end of every season, without
+  the animals bought in that season. A bad season is unpaid just if the household's own award is
+  nothing, and late just if that's something and is due after the season's last month. Each
+  contract's counts are the sums of these over every household and future.
 - **Drought's rates.** A season is bad just if its monthly risks add up to `bad_season_percent`, and
   feed is worth buying just if it's no dearer than the animals that it saves, with no rounding. An
   unfed animal's chance of dying is within one in 65,536 of the straight line.

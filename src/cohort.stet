@@ -15,6 +15,9 @@ import ./truth { World }
 // The herds that a group starts with, which decide its payouts.
 pub type Herds = [u16; width]
 
+// For each policy, the lanes whose herds were viable before a season's restocking.
+pub type Stayed = [u64; batch_size]
+
 // What one family owns. `cash` is its fund and its savings together. Both amounts are held with a
 // month's living cost added, and anything below that counts as nothing. That saves stopping them at
 // zero each month.
@@ -199,6 +202,7 @@ inline fn Stock.pay_for_living(
   }
 }
 
+// Returns the herds before restocking.
 inline fn Stock.grow(
   edit self,
   has_fund: Bool,
@@ -207,12 +211,15 @@ inline fn Stock.grow(
   rolls: Row<T>,
   now: ProofOnly<Scene>,
   slot: ProofOnly<Int>,
-) {
+) -> Row<T> {
   proved require now.has_births(rules, chances, rolls)
   proved require @is_at(now, slot, :starting) and (has_fund or @has_no_fund(now.cost()))
   claim @is_at(now.next_season(), slot, :starting) and (has_fund or @fund == old @fund)
+  claim every k, herd in result { herd.wide() == now.kept_herd(slot, k) }
 
+  var kept = rows.filled<T>(0)
   for k in 0..width {
+    invariant every j in 0..k { kept[j].wide() == now.kept_herd(slot, j) }
     invariant every j in 0..k {
       @shows(j, now.next_season().means(slot, j, :starting), now.world())
     }
@@ -222,7 +229,8 @@ inline fn Stock.grow(
     spec end = now.place.ending(k)
     prove family.stands_for(means, now.world())
     room = family.give_birth(rules.largest_herd, chances[k], rolls[k])
-    prove family.herd.wide() == means.herd + means.born(end)
+    kept[k] = family.herd
+    prove family.herd.wide() == means.grown(end) == now.kept_herd(slot, k)
     prove room.wide() == max(end.largest_herd - family.herd.wide(), 0)
     if has_fund {
       bought = family.buy(rules.living_cost, rules.restock, room)
@@ -233,6 +241,8 @@ inline fn Stock.grow(
     proof now.world().season_ends(now.paid(slot, k), now.place.households[k], now.place.season)
     @put(k, family, has_fund)
   }
+
+  kept
 }
 
 inline fn convert<T: Lane, U: Lane>(from: Stock<T>, edit to: Stock<U>) {
@@ -361,14 +371,17 @@ inline fn Stocks.grow(
   rules: Rules<T>,
   chances: Row<T>,
   rolls: Row<T>,
+  edit stayed: Stayed,
   now: ProofOnly<Scene>,
 ) {
   proved require now.has_births(rules, chances, rolls)
   proved require @all_hold(now, slots, :starting) and @have_fund(slots, has_fund)
   claim @all_hold(now.next_season(), slots, :starting) and @keeps_all_but(old self, slots)
+  claim now.has_noted(stayed, old stayed, slots, batch_size)
 
   var spent: u64 = 0
   for slot in bits(slots) {
+    invariant now.has_noted(stayed, old stayed, slots, _rest.from)
     invariant @are_between(slots, _rest.from, (now, :starting), (now.next_season(), :starting))
     invariant every other in 0..batch_size {
       if has_bit(spent, other) {
@@ -376,7 +389,9 @@ inline fn Stocks.grow(
       }
     }
 
-    @by_slot[slot].grow(has_fund, rules, chances, rolls, now, proof_only(slot))
+    kept = @by_slot[slot].grow(has_fund, rules, chances, rolls, now, proof_only(slot))
+    stayed[slot] = rows.at_least(kept, rules.viable_herd)
+    prove now.are_staying(stayed[slot], slot)
     if has_fund {
       spent |= rows.bit_if(not rows.any_above(@by_slot[slot].fund, rules.living_cost), slot)
     }
@@ -391,18 +406,20 @@ inline fn Stocks.close_season(
   rules: Rules<T>,
   months: [MonthTerms<T>],
   land: Grazing<T>,
+  edit stayed: Stayed,
   now: ProofOnly<Scene>,
 ) {
   proved require now.is_end() and land.place == now.place and rules.are_for(now.world().district)
   proved require terms.are_months_of(months, now.world(), now.place.season)
   proved require @all_hold(now, slots, :starting)
   claim @all_hold(now.next_season(), slots, :starting)
+  claim now.has_noted(stayed, old stayed, slots, batch_size)
 
   chances = birth_chances(rules, land.total_hunger(rules, months))
   rolls = land.birth_rolls()
   (unfunded, funded) = (slots & ~@funded, slots & @funded)
-  @grow(unfunded, false, rules, chances, rolls, now)
-  @grow(funded, true, rules, chances, rolls, now)
+  @grow(unfunded, false, rules, chances, rolls, edit stayed, now)
+  @grow(funded, true, rules, chances, rolls, edit stayed, now)
 }
 
 // A policy whose money is too much for a T moves to wide lanes, until enough of it is spent.
@@ -625,6 +642,7 @@ simd fn Cohort.close_wide_season(
   wide_terms: Terms<i32>,
   season: Size,
   land: Grazing<T>,
+  edit stayed: Stayed,
   now: ProofOnly<Scene>,
 ) {
   proved require now.is_end() and now.place == land.place and now.world() == wide_terms.world
@@ -633,9 +651,10 @@ simd fn Cohort.close_wide_season(
   claim @is_at(now.next_season(), :starting)
     and @has_herds(now.next_season())
     and @slots == old @slots
+  claim now.has_noted(stayed, old stayed, old @wide_slots, batch_size)
 
-  rules = copy wide_terms.rules
-  @wide.close_season(@wide_slots, rules, wide_terms.months_of(season), land.widened(), now)
+  (rules, months) = (copy wide_terms.rules, wide_terms.months_of(season))
+  @wide.close_season(@wide_slots, rules, months, land.widened(), edit stayed, now)
   @narrow(proof_only(now.next_season()))
 }
 
@@ -649,13 +668,17 @@ pub simd fn Cohort.live_season(
   households: Households,
   opening: Herds,
   policies: ProofOnly<List<Policy>>,
-) {
+) -> Stayed {
   spec world = own_terms.world
   spec start = Scene { place: Place { world, households, season }, tree: plan.tree, policies }
   proved require wide_terms.world == world and start.is_sound()
   proved require dues.are_all_for(all_dues, world, policies) and start.starts_with(opening)
   proved require @is_at(start, :starting) and are_forked(@slots, plan.tree, world.start(season))
   claim @is_at(start.next_season(), :starting) and @has_herds(start.next_season())
+  claim every slot in 0..batch_size {
+    if has_bit(@slots, slot) { start.are_staying(result[slot], slot) }
+  }
+
   claim are_forked(@slots, plan.tree, world.start(season + 1))
   claim follows_the_same(
     @slots,
@@ -690,10 +713,15 @@ pub simd fn Cohort.live_season(
   }
 
   end: ProofOnly<Scene> = proof_only(Scene { ..start, month: months.size })
-  @own.close_season(@slots & ~@wide_slots, rules, months, land, end)
+  var stayed: Stayed = [0; batch_size]
+  @own.close_season(@slots & ~@wide_slots, rules, months, land, edit stayed, end)
   prove @is_between((end, :starting), end.next_season())
-  if @wide_slots != 0 { @close_wide_season(wide_terms, season, land, end) }
+  if @wide_slots != 0 {
+    @close_wide_season(wide_terms, season, land, edit stayed, end)
+  }
+
   proof @own_herds_are_right(end.next_season())
+  stayed
 }
 
 // Stops following these policies, and any that would fork from them.

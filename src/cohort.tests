@@ -51,7 +51,7 @@ fn check_seasons<T: Lane>(district: District, policies: [Policy], future: [Draw]
   )
   var expected = policies.map(_ => herds.map(herd => Holdings { herd }))
   for at, draw in future {
-    cohort.live_season(
+    stayed = cohort.live_season(
       lane_terms,
       wide_terms,
       plan,
@@ -72,7 +72,10 @@ fn check_seasons<T: Lane>(district: District, policies: [Policy], future: [Draw]
         arriving = amounts[lane_terms.bounds[at]..lane_terms.bounds[at + 1]]
         own = luck.draw(draw.key, k, district.herding.local_spread)
         season = district.history[draw.season]
-        holdings = district.herding.live_season(holdings, season, arriving, own).closing
+        ledger = district.herding.live_season(holdings, season, arriving, own)
+        holdings = ledger.closing
+        expect rows.has(stayed[leader], k)
+          == (holdings.herd - ledger.total.bought >= district.herding.viable_herd)
         expect stock.holdings(k, district.herding.living_cost) == holdings
         expect cohort.herds(leader)[k].wide() == holdings.herd
       }

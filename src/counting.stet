@@ -5,7 +5,7 @@
 part proofs/counting
 
 import masks
-import ./cohort { Cohort, Scene }
+import ./cohort { Cohort, Scene, Stayed }
 import ./dues { Dues }
 import ./futures { Draw }
 import ./grazing { Households, Place }
@@ -304,11 +304,11 @@ simd fn follow<T: Lane>(
       continue
     }
 
-    stocks.live_season(
+    stayed = stocks.live_season(
       own_terms, wide_terms, batch.plan, batch.dues, season, group.households, opening,
       batch.policies,
     )
-    settled = settle(edit fates, stocks, own_terms, batch, group, season, proof_only(trial))
+    settled = settle(edit fates, stocks, stayed, batch, group, season, proof_only(trial))
     stocks.drop(settled, proof_only(trial.scene(season + 1)))
   }
 
@@ -361,18 +361,18 @@ inline fn inherit(
   proof forks_have_the_same(fates, old fates, tree, month, end)
 }
 
-// Notes who is viable at a season's end. Returns the policies under which every household is now
+// Notes who has stayed viable in a season. Returns the policies under which every household is now
 // either safe or without hope.
 inline fn settle<T: Lane>(
   edit fates: Fates,
   stocks: Cohort<T>,
-  own_terms: Terms<T>,
+  stayed: Stayed,
   batch: Batch<T>,
   group: Group<T>,
   season: Size,
   trial: ProofOnly<Trial>,
 ) -> u64 {
-  spec world = own_terms.world
+  spec world = trial.world
   spec month = world.start(season + 1)
   proved require trial == Trial {
     world,
@@ -385,22 +385,21 @@ inline fn settle<T: Lane>(
   proved require season < world.future.size and batch.is_for(world) and group.is_for(world)
   proved require stocks.has_herds(trial.scene(season + 1))
     and cohort.are_forked(stocks.slots, trial.tree, month)
+  proved require every slot in 0..batch_size {
+    if has_bit(stocks.slots, slot) { trial.scene(season).are_staying(stayed[slot], slot) }
+  }
+
   proved require trial.knows_all(season, month, stocks.slots, fates)
   claim trial.knows_all(season + 1, month, stocks.slots & ~result, fates)
   claim season + 1 < world.future.size or stocks.slots & ~result == 0
 
-  (viable, line) = (own_terms.rules.viable_herd, copy group.safe_herds[season])
+  line = copy group.safe_herds[season]
   least_herds = batch.least_herds[season + 1]
   var settled: u64 = 0
   for slot in bits(stocks.slots) {
     invariant every other in 0..batch_size {
       if other < _rest.from and has_bit(stocks.slots, other) {
-        are_still_viable(
-          fates[other].stayed,
-          (old fates)[other].stayed,
-          stocks.herds(other),
-          viable,
-        )
+        fates[other].stayed == (old fates)[other].stayed & stayed[other]
           and has_bit(settled, other)
             == is_decided(stocks.herds(other), least_herds[other], line, group.used)
       } else {
@@ -409,7 +408,7 @@ inline fn settle<T: Lane>(
     }
 
     (herds, least) = (stocks.herds(slot), least_herds[slot])
-    fates[slot].stayed &= rows.at_least(herds, viable)
+    fates[slot].stayed &= stayed[slot]
     is_open = masks.bitmask_x64(k => (least <= herds[k]) & (herds[k] < line[k]))
 
     // With no lane open, each herd is either safe or too small to recover.
@@ -432,7 +431,6 @@ inline fn settle<T: Lane>(
     fates[slot].safe = masks.bitmask_x64(k => herds[k] >= line[k]) & group.used
   }
 
-  prove viable.wide() == world.rules().viable_herd
   prove batch.plan.forks.ended.size == world.start(world.future.size)
     and trial.tree.is_for(world, batch.policies)
   prove hope.are_least(least_herds, world, trial.tree, season + 1)
@@ -453,6 +451,7 @@ inline fn settle<T: Lane>(
     trial.tree.leader_stands_for(slot, month, batch.plan.forks.ended.size)
     if has_bit(stocks.slots, own) {
       trial.leader_has_the_herds(slot, season + 1, stocks.herds(own), batch.plan.forks.ended.size)
+      trial.leader_stays_alike(slot, season, stayed[own], batch.plan.forks.ended.size)
       trial.judges_rightly(
         slot,
         batch.policies[slot],
@@ -461,7 +460,7 @@ inline fn settle<T: Lane>(
         has_bit(settled, own),
         (old fates)[own],
         stocks.herds(own),
-        viable,
+        stayed[own],
         least_herds[own],
         line,
         group.used,

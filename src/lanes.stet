@@ -526,8 +526,8 @@ inline fn close_season(
 
   for policy, edit group in groups {
     stage: ProofOnly<Stage> = proof_only(now.of(policy))
-    group.grow(chances, rolls, rates.largest_herd, rates.restock, stage)
-    group.count_season(is_bad, timings[policy], rates.viable_herd, stage)
+    kept = group.grow(chances, rolls, rates.largest_herd, rates.restock, stage)
+    group.count_season(kept, is_bad, timings[policy], rates.viable_herd, stage)
   }
 }
 
@@ -635,6 +635,7 @@ inline fn Group.pay_for_living(
   }
 }
 
+// Returns the herds before restocking.
 inline fn Group.grow(
   edit self,
   chances: Row,
@@ -642,7 +643,7 @@ inline fn Group.grow(
   largest_herd: i32,
   restock: WideDivisor,
   stage: ProofOnly<Stage>,
-) {
+) -> Row {
   proved require stage.is_end() and @is_at(stage, :starting)
   proved require every k in 0..width {
     stage.world.ending(stage.first + k, stage.season).birth_chance == chances[k]
@@ -652,8 +653,11 @@ inline fn Group.grow(
   proved require largest_herd == stage.world.rules().largest_herd
   proved require i32.price_of(restock) == stage.world.rules().restock_price
   claim @is_at(stage, :grown)
+  claim every k, herd in result { herd == stage.kept_herd(k) }
 
+  var kept = zeros
   for k in 0..width {
+    invariant every j in 0..k { kept[j] == stage.kept_herd(j) }
     invariant every j in 0..width {
       @shows(j, if j < k { stage.life(:grown, j) } else { stage.life(:starting, j) })
     }
@@ -663,6 +667,7 @@ inline fn Group.grow(
     room = max(largest_herd -% herd, 0)
     born = min(herd.struck(chances[k], rolls[k]), room)
     (bought, cost) = @fund[k].afford(restock, room -% born)
+    kept[k] = herd +% born
     @herd[k] = herd +% born +% bought
     @fund[k] = @fund[k] -% cost
     @born[k] = @born[k] +% born
@@ -676,16 +681,20 @@ inline fn Group.grow(
 
     prove @shows(k, stage.life(:grown, k))
   }
+
+  kept
 }
 
 inline fn Group.count_season(
   edit self,
+  kept: Row,
   is_bad: Row,
   timing: Timing,
   viable_herd: i32,
   stage: ProofOnly<Stage>,
 ) {
   proved require stage.is_end() and @is_at(stage, :grown)
+  proved require every k, herd in kept { herd == stage.kept_herd(k) }
   proved require every k in 0..width {
     is_bad[k] == Int(stage.world.is_bad(stage.first + k, stage.season))
   }
@@ -698,7 +707,7 @@ inline fn Group.count_season(
     invariant every j in 0..k { @has_counted(j, stage.next_season()) }
     invariant every j in k..width { @has_counted(j, stage) }
 
-    @fell_short[k] |= if @herd[k] < viable_herd { 1 } else { 0 }
+    @fell_short[k] |= if kept[k] < viable_herd { 1 } else { 0 }
     @bad_seasons[k] = @bad_seasons[k] +% is_bad[k]
     is_paid = @shares[k] >= timing.least_shares
     @bad_unpaid[k] = @bad_unpaid[k] +% (if is_paid { 0 } else { is_bad[k] })

@@ -874,7 +874,7 @@ test "a deadline follows each season's own length" with scenarios {
 
       contract      premium  herds stayed  share  at end  bad, unpaid  bad, late
       slow by 2          31            70  35.0%   49.5%            0          0
-      slow by 1          31            51  25.5%   30.5%            0          0
+      slow by 1          31            49  24.5%   30.5%            0          0
       slow               31            32  16.0%   22.0%            0        300
       no insurance        0             6   3.0%    5.0%          600          0
 
@@ -1021,10 +1021,10 @@ test "a deadline works with the columns of cover" with scenarios {
       premium limit, KSh an animal a season    200
 
       contract            premium  herds stayed  share  at end  bad, unpaid  bad, late
-      by the animal by 1       81            92  42.6%   47.2%            0          0
-      small herds by 2         26            64  29.6%   41.7%          270          0
+      by the animal by 1       81            91  42.1%   47.2%            0          0
+      small herds by 2         26            63  29.2%   41.7%          270          0
       by the animal            81            18   8.3%   19.9%            0        540
-      small herds              26            16   7.4%   21.3%          270        270
+      small herds              26            15   6.9%   21.3%          270        270
       no insurance              0             9   4.2%   10.2%          540          0
 
       cover               households  animals insured  cost a season  largest payout

@@ -4,8 +4,8 @@ import ./truth { Figure, figure_of }
 
 pub data Outcome {
   herds: Size = 0,
-  stayed_viable: Size = 0,  // These herds were large enough at the end of every season,
-  ended_viable: Size = 0,   // and these at the end of the last one.
+  stayed_viable: Size = 0,  // These herds were large enough before every season's restocking,
+  ended_viable: Size = 0,   // and these after the last one's.
   bad_seasons: Size = 0,    // Each household counts its own.
   bad_unpaid: Size = 0,
   bad_paid_late: Size = 0,  // These paid, but only after they were over.

@@ -87,9 +87,9 @@ fn household_outcome(
     prove ledger.is_bad == world.is_bad(household, at)
     flows = flows.plus(ledger.total)
 
-    // This is the herd that the model tests at the season's end.
-    prove ledger.closing.herd == world.life(arrivals, household, at + 1).means.herd
-    if ledger.closing.herd < viable_herd { outcome.stayed_viable = 0 }
+    proof world.buying_is_not_staying(arrivals, household, at)
+    prove life_of(flows, family.holdings) == world.life(arrivals, household, at + 1)
+    if ledger.closing.herd - ledger.total.bought < viable_herd { outcome.stayed_viable = 0 }
     if not ledger.is_bad { continue }
 
     award = policy.awards[draw.season]

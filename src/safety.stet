@@ -48,11 +48,13 @@ pub inline fn Line.new(own_terms: Terms<T>, households: ProofOnly<Households>) -
 
 inline fn Line.raise_to(edit self, viable_herd: T, place: ProofOnly<Place>) {
   spec next = Place { ..place, season: place.season + 1 }
-  proved require viable_herd.wide() == place.world.rules().viable_herd
+  spec end = place.world.months(place.season)
+  proved require place.season >= 0 and viable_herd.wide() == place.world.rules().viable_herd
   proved require every k in 0..width { @holds(k, next, 0, :starting) }
-  claim every k in 0..width { @holds(k, place, 0, :closed) }
+  claim every k in 0..width { @holds(k, place, end, :grown) }
 
   for k in 0..width {
+    proof line_before_restocking(point(place, k, end, :grown), @herd[k].wide(), @savings[k].wide())
     @savings[k] = if @herd[k] < viable_herd { T.from_int(0) } else { @savings[k] }
     @herd[k] = max(@herd[k], viable_herd)
   }
@@ -70,14 +72,14 @@ inline fn Line.undo_births(
   spec end = place.world.months(place.season)
   proved require place.season >= 0 and rules.are_for(place.world.district)
   proved require place.has_births(chances, rolls)
-  proved require every k in 0..width { @holds(k, place, 0, :closed) }
+  proved require every k in 0..width { @holds(k, place, end, :grown) }
   claim every k in 0..width { @holds(k, place, end, :starting) }
 
   zero = T.from_int(0)
   proof unfold rules.are_for(place.world.district)
   for k in 0..width {
     invariant every j in 0..k { @holds(j, place, end, :starting) }
-    invariant every j in k..width { @holds(j, place, 0, :closed) }
+    invariant every j in k..width { @holds(j, place, end, :grown) }
 
     herd = @herd[k]
     proof enough_are_born(
@@ -100,7 +102,7 @@ inline fn Line.undo_births(
     }
 
     proof line_before_births(
-      point(place, k, 0, :closed),
+      point(place, k, end, :grown),
       herd.wide(),
       @savings[k].wide(),
       herd.wide() - @herd[k].wide(),

@@ -136,7 +136,6 @@ pub proof fn World.buying_is_not_staying(self, paid: [Int], household: Int, seas
   spec (before, after) = (@life(paid, household, season), @life(paid, household, season + 1))
   claim @stays_in(paid, household, season)
     == (after.means.herd - (after.bought - before.bought) >= @rules().viable_herd)
-  claim after.bought >= before.bought
 
   @season_ends(paid, household, season)
   @months_buy_nothing(paid, household, season, @months(season))

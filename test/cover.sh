@@ -30,7 +30,7 @@ budget, KSh a household a season       6,000
 premium limit, KSh an animal a season    200
 
 contract             premium  herds stayed  share  at end  bad, unpaid  bad, late
-slow and capped          104           284  25.4%   26.7%        1,197        705
+slow and capped          104           280  25.0%   26.7%        1,197        705
 early by the animal       48           279  24.9%   25.5%          247          0
 early                    371           259  23.1%   24.7%          247          0  above the limit
 five animals           1,200           259  23.1%   24.7%          247          0  above the limit

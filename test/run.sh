@@ -34,7 +34,7 @@ cp -R "$example" hurried
 sed '1s/$/,deadline_months/; 2,$s/$/,/; /^early but slow/s/$/2/' "$example/contracts.csv" \
   > hurried/contracts.csv
 "$PROGRAM" hurried | tr -s ' ' > hurried.out
-grep -qx 'early but slow 150 170,450 84.5% 86.9% 50,198 0' hurried.out
+grep -qx 'early but slow 150 169,456 84.1% 86.9% 50,198 0' hurried.out
 
 # A month that's missing from the example shows as a season with a length of its own.
 cp -R "$example" short

@@ -49,6 +49,30 @@ spec fn Scene.means(self, slot: Int, k: Int, phase: Phase) -> Means {
   }
 }
 
+spec fn Scene.kept_herd(self, slot: Int, k: Int) -> Int {
+  require 0 <= k < width
+
+  @world().kept_herd(@paid(slot, k), @place.households[k], @place.season)
+}
+
+// Whether the mask has the lanes whose herds stay viable in this season.
+pub spec fn Scene.are_staying(self, mask: u64, slot: Int) -> Bool {
+  every k in 0..width {
+    has_bit(mask, k) == (@kept_herd(slot, k) >= @world().rules().viable_herd)
+  }
+}
+
+// Whether those of the slots that are before `end` have their masks, and no other has changed.
+spec fn Scene.has_noted(self, stayed: Stayed, before: Stayed, slots: u64, end: Int) -> Bool {
+  every slot in 0..batch_size {
+    if slot < end and has_bit(slots, slot) {
+      @are_staying(stayed[slot], slot)
+    } else {
+      stayed[slot] == before[slot]
+    }
+  }
+}
+
 spec fn Scene.is_month(self) -> Bool { @place.has_month(@month) }
 
 spec fn Scene.is_end(self) -> Bool {

@@ -55,7 +55,6 @@ proof fn household_makes_sense(world: World, policy: Policy, other: Policy, hous
   )
 
   world.books_balance(world.paid(policy, household), household, world.future.size, 0)
-  world.buying_is_not_staying(world.paid(policy, household), household, world.future.size - 1)
 }
 
 proof fn households_make_sense(world: World, policy: Policy, other: Policy, households: Int) {

@@ -124,14 +124,6 @@ proof fn forks_have_the_same(fates: Fates, before: Fates, tree: Tree, month: Int
   }
 }
 
-spec fn are_still_viable<T: Lane>(stayed: u64, before: u64, herds: Row<T>, viable: T) -> Bool {
-  opaque
-
-  every k in 0..width {
-    has_bit(stayed, k) == (has_bit(before, k) and herds[k] >= viable)
-  }
-}
-
 spec fn is_decided<T: Lane>(herds: Row<T>, least: T, line: Row<T>, used: u64) -> Bool {
   opaque
 
@@ -157,7 +149,7 @@ proof fn Trial.judges_rightly<T: Lane>(
   is_settled: Bool,
   before: Fate,
   herds: Row<T>,
-  viable: T,
+  stayed: u64,
   least: T,
   line: Row<T>,
   used: u64,
@@ -168,7 +160,7 @@ proof fn Trial.judges_rightly<T: Lane>(
   require 1 <= seasons <= end,
     @policies.get(slot) == policy,
     dues.are_largest(most, @world, policy),
-    viable.wide() == @world.rules().viable_herd
+    @scene(seasons - 1).are_staying(stayed, slot)
   require every k in 0..width { has_bit(used, k) == (k < @size) }
   require every k, herd in herds {
     herd.wide() == @world.life(@paid(slot, k), @households[k], seasons).means.herd
@@ -180,7 +172,7 @@ proof fn Trial.judges_rightly<T: Lane>(
 
   require hope.is_hopeless(@world, most, seasons, least.wide())
   require @knows(slot, seasons - 1, true, before)
-  require are_still_viable(fate.stayed, before.stayed, herds, viable)
+  require fate.stayed == before.stayed & stayed
   require is_settled == is_decided(herds, least, line, used)
   require not is_settled or are_safe(fate.safe, herds, line, used)
 
@@ -206,6 +198,31 @@ proof fn Trial.leader_has_the_herds<T: Lane>(
     @tree.leader_stands_for(slot, @world.start(seasons), end)
     @tree.pay_alike(@world, @policies, slot, leader, @households[k], @world.start(seasons))
     @world.only_past_payouts_count(@paid(slot, k), @paid(leader, k), @households[k], seasons, 0)
+  }
+}
+
+proof fn Trial.leader_stays_alike(self, slot: Int, season: Int, stayed: u64, end: Int) {
+  spec month = @world.start(season + 1)
+  spec leader = @tree.leader(slot, month)
+
+  require @tree.is_sound(end), 0 <= slot < @tree.size(), season >= 0, month <= end
+  require @tree.is_for(@world, @policies), @scene(season).are_staying(stayed, leader)
+
+  claim @scene(season).are_staying(stayed, slot)
+
+  prove every k in 0..width {
+    @world.kept_herd(@paid(slot, k), @households[k], season)
+      == @world.kept_herd(@paid(leader, k), @households[k], season)
+  } by {
+    @tree.leader_stands_for(slot, month, end)
+    @tree.pay_alike(@world, @policies, slot, leader, @households[k], month)
+    @world.only_past_payouts_count(
+      @paid(slot, k),
+      @paid(leader, k),
+      @households[k],
+      season,
+      @world.months(season),
+    )
   }
 }
 

@@ -29,6 +29,10 @@ spec fn Stage.life(self, phase: Phase, k: Int) -> Life {
   }
 }
 
+spec fn Stage.kept_herd(self, k: Int) -> Int {
+  @world.kept_herd(@world.paid(@policy, @first + k), @first + k, @season)
+}
+
 spec fn Stage.next_month(self) -> Stage { Stage { ..self, month: @month + 1 } }
 spec fn Stage.next_season(self) -> Stage { Stage { ..self, season: @season + 1, month: 0 } }
 

@@ -56,6 +56,16 @@ proof fn World.months_agree(self, paid: [Int], household: Int, season: Int, mont
   }
 }
 
+pub proof fn World.restocking_only_adds(self, paid: [Int], household: Int, season: Int) {
+  require season >= 0
+
+  about @kept_herd(paid, household, season)
+
+  claim @kept_herd(paid, household, season) <= @life(paid, household, season + 1).means.herd
+
+  @season_ends(paid, household, season)
+}
+
 proof fn World.months_buy_nothing(self, paid: [Int], household: Int, season: Int, month: Int) {
   require month >= 0
   decreases month

@@ -5,8 +5,8 @@ spec fn is_above(means: Means, herd: Int, savings: Int) -> Bool {
   means.herd > herd or (means.herd == herd and means.savings >= savings)
 }
 
-// A point in a household's month. `closed` is after the births at a season's end.
-spec type Phase = starting | fed | closed
+// A point in a household's month. `grown` is after a season's births, and before its restocking.
+spec type Phase = starting | fed | grown
 
 spec data Point { world: World, household: Int, season: Int, month: Int, phase: Phase }
 
@@ -19,7 +19,7 @@ spec fn Point.means(self, policy: Policy) -> Means {
     :starting => means
     :fed =>
       means.paid(truth.amount(paid, @world.start(@season) + @month)).after_drought(@conditions())
-    :closed => @world.life(paid, @household, @season + 1).means
+    :grown => Means { ..means, herd: means.grown(@world.ending(@household, @season)) }
   }
 }
 
@@ -78,22 +78,41 @@ proof fn enough_are_born(herd: Int, chance: Int, roll: Int, newborn: Int, parent
   scaling_keeps_order(born * certain, herd * newborn + part, whole)
 }
 
+// Restocking only adds animals, and leaves the savings alone.
+proof fn line_before_restocking(at: Point, herd: Int, savings: Int) {
+  spec next = Point { ..at, season: at.season + 1, month: 0, phase: :starting }
+  spec viable = at.world.rules().viable_herd
+
+  require at.phase is :grown, at.season >= 0, at.month == at.world.months(at.season)
+  require next.is_line(herd, savings)
+
+  spec (least, saved) = (max(herd, viable), if herd < viable { 0 } else { savings })
+  claim at.is_line(least, saved)
+
+  prove every policy: Policy {
+    if is_above(at.means(policy), least, saved) {
+      is_above(next.means(policy), herd, savings)
+        and at.world.stays_in(at.world.paid(policy, at.household), at.household, at.season)
+    }
+  } by {
+    at.world.season_ends(at.world.paid(policy, at.household), at.household, at.season)
+  }
+}
+
 proof fn line_before_births(at: Point, herd: Int, savings: Int, born: Int) {
   spec end = at.world.ending(at.household, at.season)
 
-  require at.phase is :closed, at.season >= 0, at.is_line(herd, savings), 0 <= born <= herd
+  require at.phase is :grown, at.is_line(herd, savings), 0 <= born <= herd
   require born == 0
     or (herd < end.largest_herd and model.struck(herd - born, end.birth_chance, end.roll) >= born)
 
-  spec before = Point { ..at, month: at.world.months(at.season), phase: :starting }
+  spec before = Point { ..at, phase: :starting }
   claim before.is_line(herd - born, savings)
 
   prove every policy: Policy {
     if is_above(before.means(policy), herd - born, savings) {
       is_above(at.means(policy), herd, savings)
     }
-  } by {
-    at.world.season_ends(at.world.paid(policy, at.household), at.household, at.season)
   }
 }
 
