@@ -1236,3 +1236,29 @@ test "a season's births count toward staying, and its restocking doesn't" with s
     expect_report("study --futures 1 --seasons 2", expected)
   })
 }
+
+// Each row has a season, a month and a reading.
+fn write_months(rows: [Str]) {
+  lines = rows.map(row => "{row},100,2000\n")
+  write_file("study/pasture.csv", "season,month,pasture,fodder_cost,sale_price\n" + lines.join(""))
+}
+
+test "a pasture.csv that's sorted by month name, or newest first, exits with 1" with scenarios {
+  with_small_study(() => {
+    write_months([
+      "2008 long,Mar,100", "2008 long,Apr,90", "2008 long,May,80", "2008 long,Jun,70",
+      "2008 short,Dec,40", "2008 short,Feb,0", "2008 short,Jan,20", "2008 short,Nov,50",
+      "2008 short,Oct,60",
+    ])
+    expect run_command("study") == CommandResult {
+      exit_code: 1,
+      stderr: "payouts: pasture.csv: in season \"2008 short\", Feb isn't the month after Dec\n",
+    }
+
+    write_months(["2009 long,06,0", "2009 long,05,20", "2009 long,04,50", "2009 long,03,60"])
+    expect run_command("study") == CommandResult {
+      exit_code: 1,
+      stderr: "payouts: pasture.csv: in season \"2009 long\", 05 isn't the month after 06\n",
+    }
+  })
+}
