@@ -93,6 +93,52 @@ test "seasons are read as they're written, unless two have one name, however it'
   expect message.contains("\"{first}\"") and message.contains("\"{second}\"")
 }
 
+const calendar: List<Text> = [
+  "January", "February", "March", "April", "May", "June", "July", "August", "September", "October",
+  "November", "December",
+]
+
+// One of the ways to write a month, counting January as 0.
+fn any_spelling(month: Size) -> Text {
+  (name, number) = (calendar[month], month + 1)
+  cell = sim.one_of([name, Text(name[..3]), "{number}", number.zero_pad(2)])
+  sim.one_of([cell, cell.lower_ascii(), cell.upper_ascii(), " {cell} "])
+}
+
+const unknown_months: List<Text> = ["", "Mei", "Sept", "Ja", "0", "13", "-1", "3.5", "2009-03"]
+
+test "a pasture.csv is read as written just if no season has a known month out of turn" (
+  _run: u32,
+) {
+  var text = "season,month,pasture,fodder_cost,sale_price\n"
+  var lengths = List<Int>(), jumbled = List<Text>()
+  for season in 0..1 + Sim.below(3) {
+    // A season may start in any month, and now and then a row has a month that's drawn afresh.
+    (start, length) = (Sim.below(12), 1 + Sim.below(12))
+    var previous: Int? = none
+    for at in 0..length {
+      month = if Sim.below(12) == 0 { Sim.below(12) } else { (start + at) % 12 }
+      is_known = Sim.below(5) > 0
+      cell = if is_known { any_spelling(month) } else { sim.one_of(unknown_months) }
+      text.add("year {season},{cell},100,1,1\n")
+      if is_known and previous is some(earlier) and month - earlier is not (1 | -11) {
+        jumbled.push("year {season}")
+      }
+
+      previous = if is_known { month } else { none }
+    }
+
+    lengths.push(length)
+  }
+
+  if jumbled.first() is some(name) {
+    expect complaint(:pasture, small_file(:pasture), text)
+      .starts_with("pasture.csv: in season \"{name}\", ")
+  } else {
+    expect parse_history(text).map(season => season.months.size) == lengths
+  }
+}
+
 test "a month with no season isn't taken for a season of its own" {
   expect complaint(:pasture, "good,110", ",110") == "pasture.csv: season: can't be blank, on line 3"
 }
