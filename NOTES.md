@@ -48,4 +48,5 @@
 - The files have to be UTF-8, and none can be a link that leads out of the study's folder. Blank rows are skipped.
 - Two contracts can't share a name, and none can be named "no insurance". Names count as the same if they differ only in case, in spaces at either end, or in which control characters they have.
 - Every month needs its season's name, which can't come back later in pasture.csv. Two seasons whose names count as the same, by the rule for contracts, are refused wherever they are, and the message gives both spellings. Any other spelling starts a new season.
+- A month's number is known only if it's all digits, so `3.0` is unchecked. Spaces of any kind around a month are ignored.
 - A season's name in a row of lengths is printed as a contract's is, less any no-break or other Unicode space at its end, so that no line ends in a space.

@@ -137,10 +137,16 @@ money is in shillings. Other CSV columns are ignored.
 make a season. `pasture` is the reading as a percentage of normal, `fodder_cost` feeds one animal for
 the month, and `sale_price` is what a forced sale brings.
 
+It can also have a `month`. A known month is an English month's name or its first three letters, in
+any case, or a number from 1 to 12, such as `3` or `03`. Where two adjacent rows of one season both
+have known months, the second has to be the month after the first, or the file is refused. January
+follows December. **Any other cell is accepted unchecked, and so is the order of the seasons.**
+
 Two seasons whose names count as the same, such as `2009 long` and `2009 Long`, are refused. But
-**a misspelled name or a missing month isn't refused,** since it can't be told from a real season,
-and it can change the recommendation. Look for one in the report's `past seasons` rows. With
-`2009 lnog` in one season's first month, the example has 49 seasons, and gains these rows:
+**a misspelled name or a missing month isn't refused,** unless it leaves a gap between a season's
+known months. It can't be told from a real season, and it can change the recommendation. Look for
+one in the report's `past seasons` rows. With `2009 lnog` in one season's first month, the example
+has 49 seasons, and gains these rows:
 
     past seasons of 1 month                      1  2009 lnog
     past seasons of 6 months                     1  2009 long

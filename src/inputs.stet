@@ -19,7 +19,14 @@ pub table Input | file_name: Str {
 
 pub data Invalid { input: Input, message: Text }
 
-data MonthRow { season: Name, pasture: Pasture, fodder_cost: Price, sale_price: Price }
+data MonthRow {
+  season: Name,
+  month: Text = "",  // This is only for checking the rows' order.
+  pasture: Pasture,
+  fodder_cost: Price,
+  sale_price: Price,
+}
+
 data HerdRow { animals: Animals }
 data Scheme { budget: Price, premium_limit: Shillings, herding: Herding }
 
@@ -53,7 +60,7 @@ fn name_key(name: Str) -> Text { unicode.name_key(contracts.printed(name)) }
 
 // Each row is a month, and a run of rows with the same name is a season.
 fn parse_history(text: Str) -> History {
-  rows = parse_rows<MonthRow>(:pasture, text)
+  rows = parse_rows<MonthRow>(:pasture, text, ["month"])
   var seasons = List<Season>(), names_by_key = Map<Text, Text>()
   for run in rows.chunks_by(row => row.season) {
     name = run[0].season
@@ -79,10 +86,37 @@ fn parse_history(text: Str) -> History {
         message: "season \"{name}\" has more than {max_season_months} months",
       }
 
+    check_month_order(run)
     seasons.push(Season { name, months })
   }
 
   seasons
+}
+
+const month_names: List<Text> = [
+  "january", "february", "march", "april", "may", "june", "july", "august", "september", "october",
+  "november", "december",
+]
+
+// The month that a cell names, from 1 to 12, if it's a known one.
+fn month_number(cell: Str) -> Int? {
+  key = unicode.name_key(cell)
+  if month_names.find_where(name => key == name or key == name[..3]) is some(at) { return at + 1 }
+
+  number = try key.parse_digits(10)
+  if 1 <= number <= 12 { Int(number) } else { none }
+}
+
+fn check_month_order(season: [MonthRow]) {
+  for at in 1..season.size {
+    (before, row) = (season[at - 1], season[at])
+    earlier = month_number(before.month) else continue
+    later = month_number(row.month) else continue
+    if later != earlier % 12 + 1 {
+      message = "in season \"{row.season}\", {row.month} isn't the month after {before.month}"
+      fail Invalid { input: :pasture, message }
+    }
+  }
 }
 
 fn parse_contracts(text: Str) -> List<Contract> {

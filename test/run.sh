@@ -36,9 +36,16 @@ sed '1s/$/,deadline_months/; 2,$s/$/,/; /^early but slow/s/$/2/' "$example/contr
 "$PROGRAM" hurried | tr -s ' ' > hurried.out
 grep -qx 'early but slow 150 169,456 84.1% 86.9% 50,198 0' hurried.out
 
-# A month that's missing from the example shows as a season with a length of its own.
+# A month that's missing from the middle of a season is refused.
 cp -R "$example" short
 sed 88d "$example/pasture.csv" > short/pasture.csv
+status=0
+"$PROGRAM" short 2> refusal || status=$?
+test $status = 1
+grep -q 'pasture.csv: in season "2009 long"' refusal
+
+# With no column of months, it shows as a season with a length of its own.
+sed 88d "$example/pasture.csv" | cut -d, -f1,3- > short/pasture.csv
 "$PROGRAM" short | tr -s ' ' > slipped
 grep -qx 'past seasons of 6 months 1 2009 long' slipped
 
