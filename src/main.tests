@@ -1262,3 +1262,69 @@ test "a pasture.csv that's sorted by month name, or newest first, exits with 1" 
     }
   })
 }
+
+test "a contract that can't meet its deadline is marked, whether or not it pays" with scenarios {
+  with_small_study(() => {
+    write_months([
+      "2008 short,october,60",
+      "2008 short,NOV,50",
+      "2008 short,12,40",
+      "2008 short,January,0",
+      "2008 short,02,0",
+      "2009 long,Apr,100",
+      "2009 long,Mei,100",
+      "2009 long,Jul,100",
+      "2009 long,,90",
+      "2009 long,Mar,90",
+      "2009 long,4,80",
+      "2009 long,May,80",
+    ])
+    write_file("study/herds.csv", "animals\n56\n64\n80\n")
+    write_contracts("deadline_months,deadline notes", [
+      "just meets it,70,40,3,3,100,0,2,ok",
+      "one short,70,40,4,3,100,0,2,",
+      "dear and late,70,40,12,0,1000,0,1,",
+      "dear,70,40,2,0,1000,0,3,",
+      "no deadline,70,40,12,0,100,0,,",
+      "never pays,10,5,3,0,100,0,3,",
+    ])
+    write_file(
+      "study/scheme.json",
+      """
+        \{"budget": 6000, "premium_limit": 200, "herding": \{
+          "viable_herd": 50, "largest_herd": 400, "living_cost": 0, "milk_value": 70,
+          "restock_price": 5000, "birth_percent": 10, "hunger_line": 50, "bare_death_percent": 25,
+          "bad_season_percent": 15, "local_spread": 0
+        }}
+        """,
+    )
+
+    expected = """
+      households                                 3
+      past seasons                               2
+      past seasons of 5 months                   1  2008 short
+      past seasons of 7 months                   1  2009 long
+      futures                                    6
+      seasons in each future                     3
+      herds followed                            18
+      bad seasons that they met                 27
+      animals needed to live on                 50
+      budget, KSh a household a season       6,000
+      premium limit, KSh an animal a season    200
+
+      contract       premium  herds stayed   share  at end  bad, unpaid  bad, late
+      just meets it       33            18  100.0%  100.0%            0          0
+      one short           50             5   27.8%   44.4%            0          0  misses its deadline
+      dear               250             3   16.7%   50.0%            0          0  above the limit
+      dear and late      500             0    0.0%   16.7%            0         27  above the limit, misses its deadline
+      no deadline         50             0    0.0%   16.7%            0         27
+      never pays           0             0    0.0%   16.7%           27          0  misses its deadline
+      no insurance         0             0    0.0%   16.7%           27          0
+
+      Recommended: just meets it
+
+      """
+    expect run_command("study --futures 6 --seasons 3 {each("", "--plain")}")
+      == CommandResult { stdout: expected }
+  })
+}

@@ -36,6 +36,13 @@ sed '1s/$/,deadline_months/; 2,$s/$/,/; /^early but slow/s/$/2/' "$example/contr
 "$PROGRAM" hurried | tr -s ' ' > hurried.out
 grep -qx 'early but slow 150 169,456 84.1% 86.9% 50,198 0' hurried.out
 
+# A contract that misses its deadline is marked, and can still be recommended.
+{ head -n 1 hurried/contracts.csv; echo w4,70,40,4,3,1400,20,2; } > missed.csv
+mv missed.csv hurried/contracts.csv
+"$PROGRAM" hurried > missed.out
+grep -q '^w4 .* 0  misses its deadline$' missed.out
+grep -qx 'Recommended: w4' missed.out
+
 # A month that's missing from the middle of a season is refused.
 cp -R "$example" short
 sed 88d "$example/pasture.csv" > short/pasture.csv
