@@ -176,3 +176,41 @@ test "every shilling is received or on its way, and no delay or deadline changes
 
   expect rows_named("no insurance", printed)[2] == [0, 0, 0]
 }
+
+test "a row is marked just if some past season's payout would be due after its deadline" (
+  seed: Int,
+) {
+  var district = any_district(400, 10_000)
+  district.herds.truncate(2)
+  candidates = List.filled_by(4, at => Contract {
+    ..early_contract(),
+    name: "rule {at}",
+    trigger: any_between(41, 1000),
+    watch_months: any_between(1, 12),
+    delay_months: any_between(0, 12),
+    deadline_months: if Sim.below(4) == 0 { none } else { any_between(1, 12) },
+  })
+
+  study = Study { district, contracts: candidates, budget: 6000, premium_limit: 500 }
+  sampling = Sampling { futures: 1, seasons: 1, block: 1, seed }
+  compared = comparison.compare(study, sampling, :plain)
+  lines = ranking(compared, study.premium_limit).lines().map(line => Text(line))
+  for at, contract in candidates {
+    is_missed = contract.deadline_months is some(months_ahead)
+      and district.history.any(
+        season => season.months.size - month_of_arrival(contract, season.months.size) < months_ahead
+      )
+
+    row = lines.first_where(line => line.starts_with(contract.name)) else panic("each has a row")
+    marks = match (compared.candidates[at].premium > study.premium_limit, is_missed) {
+      (true, true) => "  above the limit, misses its deadline"
+      (true, false) => "  above the limit"
+      (false, true) => "  misses its deadline"
+      (false, false) => ""
+    }
+
+    expect row.ends_with(marks) and row[row.size - marks.size - 1].is_digit()
+  }
+
+  expect lines.last() is some(row) and row.starts_with("no insurance") and row.ends_with(" 0")
+}
