@@ -1,7 +1,7 @@
 # Notes
 
 ## Open questions
-- Should a contract be refused, or marked in the report, if it can't meet its deadline? A deadline can fall before the watched months are over, as 2 does for a contract that watches 4 months of a 5-month season. The ticket hurries every payout to its deadline, but rule 4 forbids that there. So today the payout arrives as soon as the watched months end, and misses its deadline with no message.
+None.
 
 ## Rules that must always hold
 1. No animal and no shilling appears or vanishes. Both are whole numbers, never negative, and the books balance every season.
@@ -17,6 +17,7 @@
 11. A deadline never changes what a contract awards, its cost or its premium.
 12. A deadline never makes a payout arrive later than it would without one.
 13. Buying animals at a season's end never makes a herd count as large enough for that season in `herds stayed`.
+14. A contract is marked `misses its deadline` just if some past season's payout would be due after its deadline.
 
 ## Other rules
 - The premium limit is on the premium for one animal. Every contract has the budget times all households, covered or not, which buys less cover of a dearer contract. So contracts can cost the same while one is above the limit.

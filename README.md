@@ -125,8 +125,11 @@ cost and the premium don't change. With a deadline of 2, the example's "early bu
 late, and keeps 84.1% of herds where it kept 77.7%.
 
 **A payout never arrives before its watched months end,** since its index isn't known until then. If
-the deadline is earlier, the payout comes as soon as they end, and misses it with no message. So to
-meet a deadline in every season, keep `watch_months` plus `deadline_months` within the shortest
+the deadline is earlier, the payout comes as soon as they end. A contract for which that's so in any
+past season, paid or not, has `misses its deadline` at the end of its row in the ranking, after any
+`above the limit`. The mark changes no number, and the contract can still be recommended.
+
+To meet a deadline in every season, keep `watch_months` plus `deadline_months` within the shortest
 season's length. A contract that watches a whole season is late for it, whatever its deadline.
 
 ## A study's folder
@@ -261,7 +264,8 @@ Proved, for every run that finishes:
 - **Deadlines.** A payout that's in time, or has no deadline, is due `delay_months` after the watched
   months end. Any other is due just at its deadline, unless the watched months aren't over by then.
   In that case it's due when they end, and misses the deadline. A deadline never makes a payout
-  later, and never changes a contract's awards, its cost or its premium.
+  later, and never changes a contract's awards, its cost or its premium. A contract is marked just
+  if some past season's payout would be due after its deadline.
 - **Cover.** A household's shares follow from the three columns and its starting herd, and its award
   is exactly the formula above. So its payouts depend on the seasons and those shares, and never on
   luck or on what becomes of any herd. One with no shares is paid, lives and is counted just as with
@@ -294,7 +298,7 @@ Only tested:
   varies with the seed. The model takes both from the same code as the command.
 - That a season's payout for an animal is taken from the straight line at just that season's index.
 - Reading the files and the options, and printing the report, with its percentages, the order of its
-  rows and the recommended contract's name.
+  rows, their marks and the recommended contract's name.
 
 slow/totals.sh runs a study whose books pass 2^56 shillings, and slow/covered.sh the full sweep with
 cover, against the clock. `stet test` leaves them out.

@@ -26,6 +26,7 @@ pub data Candidate {
   awarded: Total,  // This is all that the futures' seasons earned, whenever it's due.
   outcome: Outcome,
   coverage: Coverage = Coverage {},
+  misses_deadline: Bool = false,  // It does in some past season, whether or not that one pays.
 }
 
 pub data Comparison {
@@ -124,6 +125,15 @@ pub fn compare(study: Study, sampling: Sampling, engine: Engine = :lanes) -> Com
       and is_right(result.candidates[at].outcome, study.district, sampling, policy, engine)
   }
 
+  // It's marked just if some past season's payout is due with too few of its months ahead.
+  claim every at, contract in study.contracts {
+    policy = pricing.price(contract, study.district.history, study.district.herds, study.budget)
+    result.candidates[at].misses_deadline == any past, season in study.district.history {
+      contract.deadline_months is some(ahead)
+        and season.months.size - policy.awards[past].arrival_month < ahead
+    }
+  }
+
   // Its awards are all that its futures earned, and what families didn't receive is on its way.
   spec count = sampling.future_count(study.district.history)
   claim every at, contract in study.contracts {
@@ -166,6 +176,7 @@ pub fn compare(study: Study, sampling: Sampling, engine: Engine = :lanes) -> Com
     awarded: awarded(study.district, sampling, policies[at]),
     outcome: totals[at],
     coverage: policies[at].coverage,
+    misses_deadline: history.any(season => study.contracts[at].misses_deadline(season)),
   })
 
   prove every at, contract in study.contracts {

@@ -114,6 +114,12 @@ pub fn Contract.arrival_month(self, season: Season) -> Size {
   (season.months.size - months_ahead).clamp(watched, watched + @delay_months)
 }
 
+// Whether the deadline falls before this season's watched months are over.
+pub fn Contract.misses_deadline(self, season: Season) -> Bool {
+  months_ahead = @deadline_months else return false
+  season.months.size - months_ahead < @months_watched(season)
+}
+
 // Two seasons with the same readings up to the payout's arrival pay the same. So prices don't
 // matter, and nor does any month that's still to come.
 pub proof fn only_past_pasture_counts(contract: Contract, a: Season, b: Season) {

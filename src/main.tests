@@ -1112,7 +1112,10 @@ test "a deadline that can't be met brings the money when the watched months end"
       "all,70,40,12,3,100,0,{deadline}",
     ])
 
-    expect_report("study --futures 1 --seasons 1", undelayed)
+    // Only the marks are new.
+    var lines = undelayed.split('\n').map(line => Text(line))
+    for edit row in lines[12..14] { row.add("  misses its deadline") }
+    expect_report("study --futures 1 --seasons 1", lines.join("\n"))
   })
 }
 

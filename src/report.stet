@@ -85,7 +85,10 @@ fn ranking(compared: Comparison, premium_limit: Shillings) -> Text {
       outcome.bad_paid_late.with_commas(),
     ]
 
-    if not candidate.is_within(premium_limit) { row.push("above the limit") }
+    var marks = List<Text>()
+    if not candidate.is_within(premium_limit) { marks.push("above the limit") }
+    if candidate.misses_deadline { marks.push("misses its deadline") }
+    if not marks.is_empty() { row.push(marks.join(", ")) }
     rows.push(row)
   }
 
