@@ -1331,3 +1331,20 @@ test "a contract that can't meet its deadline is marked, whether or not it pays"
       == CommandResult { stdout: expected }
   })
 }
+
+test "a heading that's nearly an optional column's exits with 1" with scenarios {
+  with_small_study(() => {
+    write_contracts("Deadline_months", ["slow,70,40,3,3,1400,20,2"])
+    expect run_command("study") == CommandResult {
+      exit_code: 1,
+      stderr: "payouts: contracts.csv: the heading \"Deadline_months\" has to be spelled "
+        + "\"deadline_months\"\n",
+    }
+
+    write_contracts("min_herd,max herds", ["small,70,40,3,0,1400,20,1,120"])
+    expect run_command("study") == CommandResult {
+      exit_code: 1,
+      stderr: "payouts: contracts.csv: the heading \"max herds\" has to be spelled \"max_herd\"\n",
+    }
+  })
+}
