@@ -206,17 +206,73 @@ fn deadline_in(headings: Str, cells: Str) -> contracts.DeadlineMonths? {
   parse_contracts(with_columns(headings, cells))[0].deadline_months
 }
 
-test "a deadline that's missing, blank or under a misspelled heading sets none" {
+test "a deadline that's missing, blank or under some other heading sets none" {
   expect deadline_in("deadline_months", "1") == 1
   expect deadline_in("deadline_months,max_herd", " 12 ,5") == 12
   expect deadline_in("deadline_months", each("", " ")) is none
-  expect deadline_in(each("max_herd", "deadline_month"), "2") is none
+  expect deadline_in(each("max_herd", "deadline"), "2") is none
 }
 
 test "any other deadline is refused" {
   text = with_columns("deadline_months", each("0", "13", "-1", "1.5", "none", "-"))
   expect complaint(:contracts, small_file(:contracts), text)
     .starts_with("contracts.csv: deadline_months: must be ")
+}
+
+const optional: List<(Input, Text)> = [
+  (:pasture, "month"),
+  (:contracts, "deadline_months"),
+  (:contracts, "min_herd"),
+  (:contracts, "max_herd"),
+  (:contracts, "max_insured"),
+]
+
+// Adds a blank column to one file of the small study, and returns the complaint.
+fn complaint_of_heading(input: Input, heading: Str) -> Text {
+  text = small_file(input)
+  lines = text.lines()
+  rows = lines[1..].map(row => "{row},\n")
+  complaint(input, text, "{lines[0]},{heading}\n" + rows.join(""))
+}
+
+// The column's name, perhaps with other capitals, other marks between its letters, or its last "s"
+// added or dropped.
+fn any_variant(column: Str) -> Text {
+  letters = sim.one_of([Text(column), "{column}s", Text(column.trim_suffix("s"))])
+  var variant = ""
+  for letter in letters.chars {
+    if Sim.below(12) == 0 {
+      variant.add(sim.one_of([" ", "-", "_", "\u{a0}", "\u{2011}"]))
+    }
+
+    if letter == '_' and Sim.below(2) == 0 { continue }
+    variant.add(if Sim.below(8) == 0 { "{letter}".upper_ascii() } else { "{letter}" })
+  }
+
+  variant + sim.one_of(["", "", " ", "_", "\u{a0}"])
+}
+
+test "an optional column's heading is exact, or is refused with both spellings" (_run: u32) {
+  for (input, column) in optional {
+    heading = any_variant(column)
+    expect complaint_of_heading(input, heading)
+      == if heading.trim() == column {
+        "none"
+      } else {
+        "{input.file_name}: the heading \"{heading.trim()}\" has to be spelled \"{column}\""
+      }
+
+    // It means nothing in any other file.
+    for other in [Input.pasture, Input.herds, Input.contracts] {
+      if other != input { expect complaint_of_heading(other, heading) == "none" }
+    }
+  }
+}
+
+test "any other heading is ignored" {
+  heading =
+    each("", "s", "deadline notes", "max.herd", "max_herdss", "maxs_herd", "monthly", "Name")
+  expect complaint_of_heading(each(Input.pasture, Input.contracts), heading) == "none"
 }
 
 test "a mistake in the scheme is refused" {
