@@ -45,7 +45,7 @@ None.
 - A herd may start above `largest_herd`. It can't grow until it's below.
 - To keep a family's arithmetic in 64 bits, a herd is at most 1,000,000 animals, an amount 10,000,000 shillings, and a reading, a delay or a loading 1,000. Anything larger is refused.
 - A study that pays one household over 2^56 shillings in a future needn't run.
-- A misspelled heading is ignored like any other column, so `max_herds` covers everyone and `deadline_month` sets no deadline.
+- A near spelling of an optional heading is refused even if the file has the right one too. Only plain spaces and tabs around a heading are ignored, so a no-break space there makes it a near spelling.
 - The files have to be UTF-8, and none can be a link that leads out of the study's folder. Blank rows are skipped.
 - Two contracts can't share a name, and none can be named "no insurance". Names count as the same if they differ only in case, in spaces at either end, or in which control characters they have.
 - Every month needs its season's name, which can't come back later in pasture.csv. Two seasons whose names count as the same, by the rule for contracts, are refused wherever they are, and the message gives both spellings. Any other spelling starts a new season.

@@ -110,14 +110,14 @@ the report gains a table:
   **animals insured**, rounded up.
 - **largest payout** is the most that one household is awarded for one past season.
 
-**A misspelled heading isn't refused,** since other columns are ignored. Look in this table to see
-that each contract covers the households that you meant.
+Not every misspelled heading is refused (see "A study's folder"). So look in this table to see that
+each contract covers the households that you meant.
 
 ## Setting a deadline
 contracts.csv can also have `deadline_months`, from 1 to 12. It's how many months of its own season
 should still be ahead when a payout arrives. With 1, the deadline is the start of the season's last
 month. With 2, it's the start of month 6 in a 7-month season, and of month 4 in a 5-month one. A
-missing column or a blank cell sets no deadline, and so does a misspelled heading.
+missing column or a blank cell sets no deadline.
 
 A payout that would miss its deadline is hurried to meet it, and one that's in time isn't moved. The
 herds, `bad, late` and the books follow the month in which the money really arrives. The awards, the
@@ -134,7 +134,12 @@ season's length. A contract that watches a whole season is late for it, whatever
 
 ## A study's folder
 A study covers one district, whose households share a satellite reading. All numbers are whole, and
-money is in shillings. Other CSV columns are ignored.
+money is in shillings.
+
+A heading is refused if it differs from one of its file's optional columns only in case, spaces,
+hyphens, underscores or a last "s", as `Deadline_months`, `max herds` and `Month` do. Spaces around
+a heading are ignored. **So is a column with any other heading,** so `deadline` or `dedline_months`
+sets no deadline.
 
 **pasture.csv** has a row for each month, oldest first. Up to 12 adjacent rows with the same `season`
 make a season. `pasture` is the reading as a percentage of normal, `fodder_cost` feeds one animal for

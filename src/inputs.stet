@@ -48,11 +48,40 @@ fn parse_rows<T: csv.Csv + Owned>(
   text: Str,
   optional_columns: [Str] = [],
 ) -> List<T> {
+  header = csv.named_reader(text, ',') catch e { fail Invalid { input, message: "{e}" } }
+  for heading in header.names {
+    check_heading(input, heading.trim_chars(padding), optional_columns)
+  }
+
   options = csv.RecordOptions { allow_missing: optional_columns, trim_cells: true }
   rows = csv.decode<T>(text, ',', options) catch e { fail Invalid { input, message: "{e}" } }
 
   if rows.is_empty() { fail Invalid { input, message: "it has no rows" } }
   rows
+}
+
+// This is what `trim_cells` ignores around a heading.
+const padding = ascii_set(" \t")
+
+// A column that may be missing would be lost without a word if its heading were slightly off.
+fn check_heading(input: Input, heading: Str, optional_columns: [Str]) {
+  for column in optional_columns {
+    (found, wanted) = (heading_key(heading), heading_key(column))
+    if heading != column and (found == wanted or found == "{wanted}s" or "{found}s" == wanted) {
+      fail Invalid { input, message: "the heading \"{heading}\" has to be spelled \"{column}\"" }
+    }
+  }
+}
+
+// A heading in lower case, less its spaces, hyphens and underscores.
+fn heading_key(heading: Str) -> Text {
+  var key = ""
+  for c in heading.chars {
+    if c.is_space() or c is '_' | '-' | '\u{2010}' | '\u{2011}' { continue }
+    key.push_char(c.lower_ascii())
+  }
+
+  key
 }
 
 // Two contracts or two seasons count as having the same name if their keys are equal.
