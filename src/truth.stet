@@ -1,5 +1,5 @@
 // What the report's numbers mean. Like model.stet, this is only for claims.
-part proofs/awards, proofs/lives
+part proofs/awards, proofs/limits, proofs/lives
 
 import ./futures { Draw }
 import ./herding { Herding }
@@ -272,6 +272,40 @@ pub proof fn World.only_past_payouts_count(
 
 pub spec fn are_alike(paid: [Int], other: [Int], months: Int) -> Bool {
   every month in 0..months { amount(paid, month) == amount(other, month) }
+}
+
+// Whether the herd is below `largest_herd` at the end of each of the first seasons.
+pub spec fn World.is_below_limit(self, paid: [Int], household: Int, seasons: Int) -> Bool {
+  every done in 1..seasons + 1 {
+    @life(paid, household, done).means.herd < @rules().largest_herd
+  }
+}
+
+pub spec fn World.is_limit_unreached(self, policy: Policy) -> Bool {
+  every household in 0..@district.herds.size {
+    @is_below_limit(@paid(policy, household), household, @future.size)
+  }
+}
+
+// Whether the other district is this one, but perhaps with a higher `largest_herd`.
+pub spec fn has_higher_limit(other: District, district: District) -> Bool {
+  other.history == district.history
+    and other.herds == district.herds
+    and other.herding.largest_herd >= district.herding.largest_herd
+    and other.herding == Herding { ..district.herding, largest_herd: other.herding.largest_herd }
+}
+
+// A `largest_herd` that no herd reaches changes no number: any higher one gives the same.
+pub proof fn World.unreached_limit_changes_nothing(self, other: World, policy: Policy) {
+  require has_higher_limit(other.district, @district), other.future == @future
+  require @is_limit_unreached(policy)
+
+  claim every figure: Figure {
+    other.total(policy, @district.herds.size, figure)
+      == @total(policy, @district.herds.size, figure)
+  }
+
+  @totals_are_alike(other, policy, @district.herds.size)
 }
 
 // At the end of every month, a household's animals and shillings reconcile, it has had just the

@@ -20,7 +20,7 @@ check_limits() {
   set_limit 32767
   ("$PROGRAM" study "$@" > expected; times > spent)
   seconds=$(awk -F '[ms]' 'NR == 2 { print int(2 * (60 * $1 + $2)) + 2 }' spent)
-  for limit in 1000000; do
+  for limit in 32768 100000 1000000; do
     set_limit $limit
     (ulimit -t "$seconds"; exec "$PROGRAM" study "$@" > out) ||
       { echo "at $limit, $* failed or took over $seconds s"; exit 1; }
@@ -44,3 +44,21 @@ no insurance             0     2,644,719  66.1%   67.9%   11,808,993           0
 
 Recommended: early
 END
+
+# Births alone would take a herd past 32,767 in these long futures, but droughts hold it back.
+write_study 's/"birth_percent": 14/"birth_percent": 6/'
+check_limits --futures 2000 --seasons 80
+check_limits --futures 300 --seasons 80 --books
+
+# These have 3,000 households and 60 contracts, which pay evenly or choose their cover.
+write_study ''
+awk 'BEGIN { print "animals"; for (i = 0; i < 3000; i++) print 20 + i % 381 }' > study/herds.csv
+for cover in , 120, ,400; do
+  awk -v cover=$cover 'BEGIN {
+    print "name,trigger,exit,watch_months,delay_months,sum_insured,loading,max_herd,max_insured"
+    for (i = 0; i < 60; i++) print i "," 60 + i % 5 * 5 ",35," 1 + i % 4 "," i % 3 ",1400,20," cover
+  }' > study/contracts.csv
+
+  check_limits --futures 240
+  check_limits --futures 1 --books
+done
