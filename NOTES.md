@@ -18,6 +18,7 @@ None.
 12. A deadline never makes a payout arrive later than it would without one.
 13. Buying animals at a season's end never makes a herd count as large enough for that season in `herds stayed`.
 14. A contract is marked `misses its deadline` just if some past season's payout would be due after its deadline.
+15. A `largest_herd` that no herd reaches changes no number.
 
 ## Other rules
 - The premium limit is on the premium for one animal. Every contract has the budget times all households, covered or not, which buys less cover of a dearer contract. So contracts can cost the same while one is above the limit.

@@ -229,10 +229,19 @@ work:
   about three times as long.
 
 With `--books`, src/lanes.stet follows every herd to the end, 16 at once. Either way, a future whose
-numbers don't fit in 32-bit lanes, as with a herd or a `largest_herd` above 32,767, or payouts of
-over a billion shillings to a family, gets the plain version, which is 20 to 40 times slower still.
-But where it's only contracts that choose their cover that pay so much, just the households that
-they cover get the plain version (src/windfall.stet).
+numbers don't fit in 32-bit lanes, as with a herd above 32,767, or payouts of over a billion
+shillings to a family, gets the plain version, which is 20 to 40 times slower still. But where it's
+only contracts that choose their cover that pay so much, just the households that they cover get the
+plain version (src/windfall.stet).
+
+A `largest_herd` above 32,767 takes less than twice as long as 32,767 does, and usually about a
+tenth longer. src/reach.stet first works out how large each herd could grow in a future, with its
+own grazing and luck. **A future gets the plain version if some herd could reach 32,767 in it.**
+That's judged generously: in each season, every family is taken to have the most that any contract
+pays any household, to spend afresh on each month's feed and living, and again on restocking. So it
+can happen with long futures, fast births or a district's budget paid to a few households, even
+where no herd quite gets there. The example has no such future at `--seasons 35`, and a few at 40.
+Every future gets the plain version if `viable_herd` or a herd in herds.csv is above 32,767.
 
 Memory grows with the months in a future times the contracts. The example takes about 600 MB on four
 cores with `--seasons 100000`.
@@ -256,6 +265,8 @@ Proved, for every run that finishes:
 - **The default run's shortcuts.** A herd that's called safe stays viable under any payouts, and one
   that's given up on doesn't end viable. Contracts are followed as one only while they've paid
   alike.
+- **A limit that no herd reaches.** If every herd ends every season below `largest_herd`, any higher
+  limit gives the same counts and books. The lanes use a lower limit only in such a future.
 - **Reconciling.** In the model, each household's animals and shillings are whole, never negative,
   and reconcile every month and season. The default run keeps no books, but its counts are those of
   the same households.
@@ -298,6 +309,7 @@ The proofs start at a study that has been read, and stop at the comparison, befo
 
 Only tested:
 - That a run ends without a panic. The lanes are tested to return whenever the plain version does.
+- That a `largest_herd` above 32,767 costs little time, which test/limit.sh checks.
 - That the rest of the model, with its births, milk and sales, is the one that this page describes.
 - That the luck is fair and differs between households and seasons, and that the order of the blocks
   varies with the seed. The model takes both from the same code as the command.

@@ -10,6 +10,7 @@ import ./lanes
 import ./outcomes { Outcome }
 import ./plain { District }
 import ./pricing { Coverage, Policy }
+import ./reach
 import ./truth { Figure, World, figure_of }
 import ./units { Price, Shillings }
 
@@ -287,15 +288,24 @@ fn run_part(
   spec run = Run { district, policies, sampling, engine }
   claim run.adds_up(result, first, end)
 
+  // The plain version keeps the real limit, so that it checks the others.
+  lowered = if engine is :plain { none } else { reach.lowered(district) }
   var totals = List.filled(policies.size, Outcome {})
   for number in first..end {
     future = sampling.future(district.history, number)
-    found = match engine {
-      :counting => counting.run_future(district, policies, future)
-      :lanes => lanes.run_future(district, policies, future)
-      :plain => plain.run_future(district, policies, future)
+    followed = if lowered is some(other) and reach.is_unreached(other, policies, future) {
+      other
+    } else {
+      district
     }
 
+    found = match engine {
+      :counting => counting.run_future(followed, policies, future)
+      :lanes => lanes.run_future(followed, policies, future)
+      :plain => plain.run_future(followed, policies, future)
+    }
+
+    proof run.limit_changes_nothing(followed, found, future)
     proof run.future_adds_up(found, number, future)
     add_outcomes(edit totals, found)
   }

@@ -50,6 +50,10 @@ write_study 's/"birth_percent": 14/"birth_percent": 6/'
 check_limits --futures 2000 --seasons 80
 check_limits --futures 300 --seasons 80 --books
 
+# And here forced sales do.
+write_study 's/"living_cost": 6000/"living_cost": 200000/'
+check_limits --futures 2000 --seasons 80
+
 # These have 3,000 households and 60 contracts, which pay evenly or choose their cover.
 write_study ''
 awk 'BEGIN { print "animals"; for (i = 0; i < 3000; i++) print 20 + i % 381 }' > study/herds.csv

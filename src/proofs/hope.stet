@@ -189,28 +189,6 @@ proof fn Rates.is_needed_before_births(self, world: World, most: [Int], season: 
   }
 }
 
-proof fn savings_are_small(
-  world: World,
-  paid: [Int],
-  household: Int,
-  season: Int,
-  month: Int,
-  best_sale: Int,
-) {
-  require best_sale >= 1, terms.is_best_sale(best_sale, world, world.future.size)
-  require 0 <= season < world.future.size, 0 <= month <= world.months(season)
-  decreases (season, month)
-
-  claim world.life_at(paid, household, season, month).means.savings < best_sale
-
-  if month > 0 {
-    savings_are_small(world, paid, household, season, month - 1, best_sale)
-  } else if season > 0 {
-    savings_are_small(world, paid, household, season - 1, world.months(season - 1), best_sale)
-    world.season_ends(paid, household, season - 1)
-  }
-}
-
 proof fn Rates.too_few_have_no_hope(
   self,
   world: World,
@@ -236,7 +214,7 @@ proof fn Rates.too_few_have_no_hope(
       }
     }
   } by {
-    savings_are_small(world, world.paid(policy, household), household, season, 0, @best_sale)
+    terms.savings_are_small(world, world.paid(policy, household), household, season, 0, @best_sale)
   }
 }
 

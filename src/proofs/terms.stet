@@ -138,6 +138,28 @@ pub spec fn is_best_sale(price: Int, world: World, seasons: Int) -> Bool {
   }
 }
 
+pub proof fn savings_are_small(
+  world: World,
+  paid: [Int],
+  household: Int,
+  season: Int,
+  month: Int,
+  best_sale: Int,
+) {
+  require best_sale >= 1, is_best_sale(best_sale, world, world.future.size)
+  require 0 <= season < world.future.size, 0 <= month <= world.months(season)
+  decreases (season, month)
+
+  claim world.life_at(paid, household, season, month).means.savings < best_sale
+
+  if month > 0 {
+    savings_are_small(world, paid, household, season, month - 1, best_sale)
+  } else if season > 0 {
+    savings_are_small(world, paid, household, season - 1, world.months(season - 1), best_sale)
+    world.season_ends(paid, household, season - 1)
+  }
+}
+
 pub proof fn milk_fits<T: Lane>(district: District, herd: Int, milk: Int) {
   require rules_fit<T>(district), 0 <= herd <= truth.herd_limit(district) + 1
   require 0 <= milk <= district.herding.milk_value
