@@ -234,7 +234,7 @@ shillings to a family, gets the plain version, which is 20 to 40 times slower st
 only contracts that choose their cover that pay so much, just the households that they cover get the
 plain version (src/windfall.stet).
 
-A `largest_herd` above 32,767 takes less than twice as long as 32,767 does, and usually about a
+A `largest_herd` above 32,767 takes at most about twice as long as 32,767 does, and usually a
 tenth longer. src/reach.stet first works out how large each herd could grow in a future, with its
 own grazing and luck. **A future gets the plain version if some herd could reach 32,767 in it.**
 That's judged generously: in each season, every family is taken to have the most that any contract

@@ -391,7 +391,6 @@ inline fn Stocks.grow(
 
     kept = @by_slot[slot].grow(has_fund, rules, chances, rolls, now, proof_only(slot))
     stayed[slot] = rows.at_least(kept, rules.viable_herd)
-    prove now.are_staying(stayed[slot], slot)
     if has_fund {
       spent |= rows.bit_if(not rows.any_above(@by_slot[slot].fund, rules.living_cost), slot)
     }

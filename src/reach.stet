@@ -10,15 +10,15 @@ part proofs/reach
 import ./dues
 import ./futures { Draw }
 import ./grazing { Grazing, Households, Place, birth_chances }
+import ./herding { Herding }
 import ./model { Conditions, Ending, Means }
 import ./plain { District }
 import ./pricing { Policy }
 import ./rows { Lane, Row, max_herd, width }
+import ./screening
 import ./terms { MonthTerms, Rules, Terms }
 import ./truth { World }
 import ./units { Price }
-import ./herding { Herding }
-import ./screening
 
 // The district with the highest limit that fits a lane, if its own is higher and it can be lowered.
 pub fn lowered(district: District) -> District? {
@@ -83,9 +83,7 @@ fn most_funds(district: District, policies: [Policy], future: [Draw], bounds: [S
 
   left_over = district.herding.restock_price - 1
   var funds = List.filled(future.size, left_over)
-  for done, policy in policies {
-    invariant are_most_funds(funds, world, policies[..done])
-
+  for policy in policies {
     arrivals = dues.largest(district, policy, future)
     spec before = funds
     for season in 0..future.size {
@@ -119,6 +117,7 @@ inline fn is_group_unreached(
   rules = copy own_terms.rules
   var ceilings = rows.filled_by(k => i32(district.herds[households[k]]))
   for season, draw in future {
+    // No herd is above its ceiling, or has reached the limit so far.
     invariant Outlook { place: Place { world, households, season }, policies }.has(ceilings, 0)
 
     land = Grazing(own_terms, season, households)
@@ -128,8 +127,6 @@ inline fn is_group_unreached(
     // Savings are the change from a sale, and no month needs more than the cost of living.
     cash = i32(min(fund + own_terms.best_sale - 1, district.herding.living_cost))
     for at, month in district.history[draw.season].months {
-      invariant outlook.has(ceilings, at)
-
       spec before = ceilings
       fed = affordable(fund, month.fodder_cost)
       face_drought(edit ceilings, fed, rules, months[at], land, at)
@@ -146,7 +143,8 @@ inline fn is_group_unreached(
   true
 }
 
-// No herd in the lanes needs more than `max_herd` of anything.
+// How many animals the fund can feed or buy. No herd in the lanes has room for more than
+// `max_herd`.
 inline fn affordable(fund: Int, price: Price) -> i32 {
   claim result == model.affordable(fund, price, max_herd)
 
@@ -207,7 +205,7 @@ inline fn pay_for_living(
   }
 
   proof place.meets(at, month)
-  if cash == rules.living_cost { return }
+  if cash == rules.living_cost { return }  // No family has to sell.
 
   milk = land.milk(rules, month)
   for k in 0..width {

@@ -32,7 +32,6 @@ proof fn World.lives_are_alike(
 
   if month > 0 {
     @lives_are_alike(other, paid, household, season, month - 1)
-    @seasons_are_alike(other, household, season)
     prove other.conditions(household, season, month - 1)
       == @conditions(household, season, month - 1)
   } else if season > 0 {

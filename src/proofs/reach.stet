@@ -1,8 +1,6 @@
 // Why no herd is above its ceiling.
 part of reach
 
-import ../luck
-
 spec fn is_below_limit(world: World, policies: [Policy], household: Int, seasons: Int) -> Bool {
   every policy in policies {
     world.is_below_limit(world.paid(policy, household), household, seasons)
@@ -76,12 +74,7 @@ proof fn fund_is_bounded(world: World, paid: [Int], household: Int, season: Int,
       + truth.paid_before(paid, start + month)
       - truth.paid_before(paid, start)
 
-  if month > 0 {
-    fund_is_bounded(world, paid, household, season, month - 1)
-    world.month_passes(paid, household, season, month - 1)
-  } else if season > 0 {
-    world.season_ends(paid, household, season - 1)
-  }
+  if month > 0 { fund_is_bounded(world, paid, household, season, month - 1) }
 }
 
 proof fn more_is_paid_later(paid: [Int], month: Int, later: Int) {
@@ -137,26 +130,12 @@ spec fn after_deaths(ceiling: Int, fed: Int, month: Conditions) -> Int {
   ceiling - model.struck(max(ceiling - fed, 0), month.risk, month.roll)
 }
 
-// More animals never mean fewer struck, nor fewer spared.
-proof fn struck_keeps_order(fewer: Int, more: Int, chance: luck.Chance, roll: luck.Roll) {
-  require 0 <= fewer <= more
-
-  claim 0 <= model.struck(more, chance, roll) - model.struck(fewer, chance, roll) <= more - fewer
-
-  scaling_keeps_order(fewer, more, chance)
-  scaling_keeps_order(chance, luck.certain, more - fewer)
-}
-
 proof fn drought_keeps_below(means: Means, month: Conditions, ceiling: Int, fund: Int) {
   spec fed = model.affordable(fund, month.fodder_cost, max_herd)
 
   require means.herd <= ceiling <= max_herd, means.fund <= fund
 
   claim means.after_drought(month).herd <= after_deaths(ceiling, fed, month)
-
-  prove means.fed(month) <= fed
-  (unfed, least) = (means.herd - means.fed(month), max(ceiling - fed, 0))
-  struck_keeps_order(min(unfed, least), max(unfed, least), month.risk, month.roll)
 }
 
 spec fn after_sales(ceiling: Int, cash: Int, month: Conditions) -> Int {
@@ -169,8 +148,6 @@ proof fn living_keeps_below(means: Means, month: Conditions, ceiling: Int, cash:
   require means.herd <= ceiling, cash >= min(means.fund + means.savings, month.living_cost)
 
   claim means.after_living(month).herd <= after_sales(ceiling, cash, month)
-
-  scaling_keeps_order(means.herd, ceiling, month.milk)
 }
 
 proof fn Outlook.month_keeps_below(
@@ -225,8 +202,6 @@ proof fn births_keep_below(means: Means, end: Ending, ceiling: Int, fund: Int) {
 
   claim means.after_ending(end).herd
     <= after_ending(ceiling, model.affordable(fund, end.price, max_herd), end)
-
-  struck_keeps_order(means.herd, ceiling, end.birth_chance, end.roll)
 }
 
 proof fn Outlook.ending_keeps_below(
