@@ -86,7 +86,7 @@ pub inline fn Grazing.milk(self, rules: Rules<T>, month: MonthTerms<T>) -> Row<T
     }
 
     points = min(pasture[k], T.from_int(100))
-    values[k] = points.times(rules.milk_per_point).plus(points.share(rules.milk_remainder))
+    values[k] = points.times(rules.milk_per_point).plus(points.times_chance(rules.milk_remainder))
     proof milk_is_exact(@place.world.rules().milk_value, points.wide())
   }
 

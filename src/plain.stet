@@ -53,7 +53,7 @@ fn household_outcome(
   proved require arrivals == world.paid(policy, household)
 
   claim every figure: Figure {
-    figure_of(result, figure) == world.share(policy, household, figure)
+    figure_of(result, figure) == world.contribution(policy, household, figure)
   }
 
   claim result.books is some(kept)
@@ -116,7 +116,7 @@ pub fn run_household(
   spec world = World { district, future }
   claim (result.books is not none) == with_books and every figure: Figure {
     if with_books or truth.is_count(figure) {
-      figure_of(result, figure) == world.share(policy, household, figure)
+      figure_of(result, figure) == world.contribution(policy, household, figure)
     }
   }
 

@@ -47,7 +47,7 @@ pub trait Lane: Plain + Ordered {
     }
 
   // This number times `chance / certain`, rounded down. Both are below `certain`.
-  share(self, chance: Self) -> Self
+  times_chance(self, chance: Self) -> Self
     claim if 0 <= @wide() < certain and 0 <= chance.wide() < certain {
       result.wide() == @wide() * chance.wide() / certain
     }
@@ -196,7 +196,10 @@ pub i32 is Lane {
   inline fn times(self, other: i32) -> i32 { self *% other }
   inline fn excess_over(self, other: i32) -> i32 { max(self -% other, 0) }
   inline fn struck(self, chance: i32, roll: i32) -> i32 { (self *% chance +% roll) >> 16 }
-  inline fn share(self, chance: i32) -> i32 { i32((u32.wrap(self) *% u32.wrap(chance)) >> 16) }
+
+  inline fn times_chance(self, chance: i32) -> i32 {
+    i32((u32.wrap(self) *% u32.wrap(chance)) >> 16)
+  }
 
   inline fn afford(self, price: WideDivisor, most: i32) -> (i32, i32) {
     estimate = min(price.estimate(self), most)
@@ -270,7 +273,7 @@ pub u16 is Lane {
   // The compiler widens the lanes where one `saturating_sub` feeds another, and not for this.
   inline fn excess_over(self, other: u16) -> u16 { self -% min(self, other) }
 
-  inline fn share(self, chance: u16) -> u16 { high_half(self, chance) }
+  inline fn times_chance(self, chance: u16) -> u16 { high_half(self, chance) }
 
   // The roll adds one if it carries out of the product's low half.
   inline fn struck(self, chance: u16, roll: u16) -> u16 {

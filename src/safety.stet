@@ -86,14 +86,14 @@ inline fn Line.undo_births(
       herd.wide(),
       rules.birth_chance.wide(),
       rolls[k].wide(),
-      rules.newborn_share.wide(),
-      rules.parent_share.wide(),
+      rules.newborn_fraction.wide(),
+      rules.parent_fraction.wide(),
     )
-    born = herd.struck(rules.newborn_share, rolls[k].share(rules.parent_share))
+    born = herd.struck(rules.newborn_fraction, rolls[k].times_chance(rules.parent_fraction))
     prove born.wide() == model.struck(
       herd.wide(),
-      rules.newborn_share.wide(),
-      rolls[k].wide() * rules.parent_share.wide() / certain,
+      rules.newborn_fraction.wide(),
+      rolls[k].wide() * rules.parent_fraction.wide() / certain,
     )
     @herd[k] = if (chances[k] > zero) & (herd < rules.largest_herd) {
       herd.minus(born)
@@ -187,7 +187,7 @@ inline fn Line.undo_deaths(
     rough_odds = points.times(month.odds_per_point)
     prove risk.wide() == points.wide() * rules.risk_per_point.wide()
     prove rough_odds.wide() == points.wide() * month.odds_per_point.wide()
-    odds = risk.plus(risk.share(rough_odds)).plus(min(points, one))
+    odds = risk.plus(risk.times_chance(rough_odds)).plus(min(points, one))
     prove odds.wide()
       == risk.wide() + risk.wide() * rough_odds.wide() / certain + min(points.wide(), 1)
     spare = herd.plus(one).struck(odds, rolls[k])

@@ -216,8 +216,9 @@ pub inline fn Block.fill(self, edit group: Group<T>, done: Size, herds: [Animals
   claim group.is_for(@world)
   claim every policy: Policy {
     every figure: Figure {
-      @shares_left(done, policy, figure)
-        == @shares_left(done + width, policy, figure) + group.shares(@world, policy, figure)
+      @contribution_left(done, policy, figure)
+        == @contribution_left(done + width, policy, figure)
+          + group.contribution(@world, policy, figure)
     }
   }
 
@@ -243,10 +244,11 @@ pub inline fn Block.fill(self, edit group: Group<T>, done: Size, herds: [Animals
 
   prove every policy: Policy {
     every figure: Figure {
-      @shares_left(done, policy, figure)
-        == @shares_left(done + width, policy, figure) + group.shares(@world, policy, figure)
+      @contribution_left(done, policy, figure)
+        == @contribution_left(done + width, policy, figure)
+          + group.contribution(@world, policy, figure)
     }
   } by {
-    group.takes_shares(@world, @first, @at_risk, start, policy, figure)
+    group.takes_contributions(@world, @first, @at_risk, start, policy, figure)
   }
 }

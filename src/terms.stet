@@ -20,8 +20,8 @@ pub data Rules<T: Lane> {
   milk_remainder: T,  // and this chance of another.
   living_cost: T,
   birth_chance: T,
-  newborn_share: T,  // After births, at least this much of a herd is newborn,
-  parent_share: T,   // and at least this much isn't.
+  newborn_fraction: T,  // After births, at least this much of a herd is newborn,
+  parent_fraction: T,   // and at least this much isn't.
   largest_herd: T,
   out_of_reach: T,  // No herd is ever this large.
   viable_herd: T,
@@ -68,8 +68,8 @@ pub fn Rules.new(district: District) -> Rules<T> {
     milk_remainder: T.from_int((rules.milk_value % 100 * certain).ceil_div(100)),
     living_cost: T.from_int(rules.living_cost),
     birth_chance: T.from_int(births),
-    newborn_share: T.from_int(certain * births / (certain + births)),
-    parent_share: T.from_int((certain * certain - 1) / (certain + births)),
+    newborn_fraction: T.from_int(certain * births / (certain + births)),
+    parent_fraction: T.from_int((certain * certain - 1) / (certain + births)),
     largest_herd: T.from_int(rules.largest_herd),
     out_of_reach: T.from_int(herd_limit(district) + 1),
     viable_herd: T.from_int(rules.viable_herd),
@@ -79,7 +79,7 @@ pub fn Rules.new(district: District) -> Rules<T> {
 
 // An unfed animal's monthly risk, this many points below the hunger line.
 pub inline fn death_risk<T: Lane>(points: T, per_point: T, excess: T) -> T {
-  points.times(per_point).minus(points.share(excess))
+  points.times(per_point).minus(points.times_chance(excess))
 }
 
 pub data MonthTerms<T: Lane> {

@@ -197,7 +197,7 @@ pub proof fn World.awards_balance(self, policy: Policy, household: Int) {
   require every draw in @future { draw.season < @district.history.size }
 
   claim @awarded(policy, household)
-    == @share(policy, household, :payouts) + @on_the_way(policy, household)
+    == @contribution(policy, household, :payouts) + @on_the_way(policy, household)
 
   @books_balance(@paid(policy, household), household, @future.size, 0)
   @paid_or_still_due(policy, household, @start(@future.size))
@@ -210,7 +210,7 @@ pub proof fn World.no_shares_is_no_insurance(self, policy: Policy, household: In
   spec uninsured = pricing.no_insurance(@district.history)
   claim @paid(policy, household) == @paid(uninsured, household)
   claim every figure: Figure {
-    @share(policy, household, figure) == @share(uninsured, household, figure)
+    @contribution(policy, household, figure) == @contribution(uninsured, household, figure)
   }
 
   prove every season: Int {
@@ -355,7 +355,7 @@ pub spec fn is_count(figure: Figure) -> Bool {
 }
 
 // What one household adds to a figure.
-pub spec fn World.share(self, policy: Policy, household: Int, figure: Figure) -> Int {
+pub spec fn World.contribution(self, policy: Policy, household: Int, figure: Figure) -> Int {
   opaque
 
   (paid, end) = (@paid(policy, household), @future.size)
@@ -387,7 +387,7 @@ pub spec fn World.share(self, policy: Policy, household: Int, figure: Figure) ->
 
 // A figure, summed over the first households.
 pub spec fn World.total(self, policy: Policy, households: Int, figure: Figure) -> Int {
-  range_list(0, households).sum(household => @share(policy, household, figure))
+  range_list(0, households).sum(household => @contribution(policy, household, figure))
 }
 
 // Whether an outcome has the counts and the books of the first households.

@@ -69,9 +69,9 @@ proof fn household_makes_sense(world: World, policy: Policy, other: Policy, hous
   require world.future.size > 0
 
   claim make_sense(
-    figure => world.share(policy, household, figure),
+    figure => world.contribution(policy, household, figure),
     1,
-    world.share(other, household, :bad_seasons),
+    world.contribution(other, household, :bad_seasons),
   )
 
   world.books_balance(world.paid(policy, household), household, world.future.size, 0)

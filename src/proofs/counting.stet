@@ -232,8 +232,8 @@ proof fn Trial.masks_count<T: Lane>(self, slot: Int, policy: Policy, fate: Fate,
   require @knows(slot, end, false, fate), @policies.get(slot) == policy
   require group.households == @households, group.size == @size, 0 <= @size <= width
 
-  claim (fate.stayed & fate.safe).count_ones() == group.shares(@world, policy, :stayed_viable)
-  claim fate.safe.count_ones() == group.shares(@world, policy, :ended_viable)
+  claim (fate.stayed & fate.safe).count_ones() == group.contribution(@world, policy, :stayed_viable)
+  claim fate.safe.count_ones() == group.contribution(@world, policy, :ended_viable)
 
   prove every k in 0..width {
     has_bit(fate.stayed & fate.safe, k) == @has_stayed(slot, k, end)
@@ -245,12 +245,12 @@ proof fn Trial.masks_count<T: Lane>(self, slot: Int, policy: Policy, fate: Fate,
   prove every count in 0..@size + 1 {
     range_list(0, count).count(k => has_bit(fate.stayed & fate.safe, k))
       == range_list(0, count)
-        .sum(k => @world.share(policy, group.households.get(k) else 0, :stayed_viable))
+        .sum(k => @world.contribution(policy, group.households.get(k) else 0, :stayed_viable))
   }
 
   prove every count in 0..@size + 1 {
     range_list(0, count).count(k => has_bit(fate.safe, k)) == range_list(0, count)
-      .sum(k => @world.share(policy, group.households.get(k) else 0, :ended_viable))
+      .sum(k => @world.contribution(policy, group.households.get(k) else 0, :ended_viable))
   }
 }
 
@@ -265,8 +265,8 @@ spec fn has_added<T: Lane>(
 ) -> Bool {
   survivors.size == before.size and every at, own in survivors {
     if at < min(end, policies.size) {
-      own.stayed == before[at].stayed + group.shares(world, policies[at], :stayed_viable)
-        and own.ended == before[at].ended + group.shares(world, policies[at], :ended_viable)
+      own.stayed == before[at].stayed + group.contribution(world, policies[at], :stayed_viable)
+        and own.ended == before[at].ended + group.contribution(world, policies[at], :ended_viable)
     } else {
       own == before[at]
     }
@@ -289,9 +289,9 @@ spec fn are_survivors(
 // Whether all that's missing is the households at risk after the first `done`.
 spec fn Survivors.lacks<T: Lane>(self, block: Block<T>, done: Int, policy: Policy) -> Bool {
   end = block.first + block.size
-  @stayed + block.shares_left(done, policy, :stayed_viable)
+  @stayed + block.contribution_left(done, policy, :stayed_viable)
       == block.world.total(policy, end, :stayed_viable)
-    and @ended + block.shares_left(done, policy, :ended_viable)
+    and @ended + block.contribution_left(done, policy, :ended_viable)
       == block.world.total(policy, end, :ended_viable)
 }
 

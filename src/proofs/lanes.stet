@@ -373,7 +373,8 @@ proof fn Group.sums_are_right(self, end: Stage, herds: [Animals], viable_herd: I
     prove @shows(k, end.life(:starting, k)) and @has_counted(k, end)
     prove every figure: Figure {
       @sum(figure, herds, viable_herd, used)
-        == @sum(figure, herds, viable_herd, k) + world.share(end.policy, end.first + k, figure)
+        == @sum(figure, herds, viable_herd, k)
+          + world.contribution(end.policy, end.first + k, figure)
     }
   }
 }

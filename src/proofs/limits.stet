@@ -56,13 +56,13 @@ proof fn endings_are_alike(means: Means, end: Ending, largest_herd: Animals) {
     and means.after_ending(other) == means.after_ending(end)
 }
 
-proof fn World.shares_are_alike(self, other: World, policy: Policy, household: Int) {
+proof fn World.contributions_are_alike(self, other: World, policy: Policy, household: Int) {
   spec (paid, end) = (@paid(policy, household), @future.size)
 
   require other.has_higher_limit(self), @is_below_limit(paid, household, end)
 
   claim every figure: Figure {
-    other.share(policy, household, figure) == @share(policy, household, figure)
+    other.contribution(policy, household, figure) == @contribution(policy, household, figure)
   }
 
   prove other.paid(policy, household) == paid
@@ -90,6 +90,6 @@ proof fn World.totals_are_alike(self, other: World, policy: Policy, households: 
 
   if households > 0 {
     @totals_are_alike(other, policy, households - 1)
-    @shares_are_alike(other, policy, households - 1)
+    @contributions_are_alike(other, policy, households - 1)
   }
 }

@@ -63,7 +63,7 @@ proof fn seasons_add_up(world: World, policy: Policy, households: Int, figure: F
           + range_list(0, end).count(at => counts(world, policy, last, at, figure))
     }
 
-    prove world.share(policy, last, figure) == range_list(0, world.future.size)
+    prove world.contribution(policy, last, figure) == range_list(0, world.future.size)
         .count(at => counts(world, policy, last, at, figure)) by {
       cases figure
     }

@@ -6,8 +6,14 @@ pub spec fn is_survival(figure: Figure) -> Bool { figure is :stayed_viable | :en
 spec fn position(entry: u32) -> Int { entry & 0xffff }
 
 // What these households add to a figure.
-spec fn shares(world: World, first: Int, entries: [u32], policy: Policy, figure: Figure) -> Int {
-  entries.sum(entry => world.share(policy, first + position(entry), figure))
+spec fn contribution_of(
+  world: World,
+  first: Int,
+  entries: [u32],
+  policy: Policy,
+  figure: Figure,
+) -> Int {
+  entries.sum(entry => world.contribution(policy, first + position(entry), figure))
 }
 
 // Whether all of the first `count` households survive under every policy, but for these.
@@ -18,7 +24,7 @@ spec fn are_all_at_risk(world: World, first: Int, count: Int, entries: [u32]) ->
     every figure: Figure {
       if is_survival(figure) {
         world.total(policy, first + count, figure) - world.total(policy, first, figure)
-          == count - entries.size + shares(world, first, entries, policy, figure)
+          == count - entries.size + contribution_of(world, first, entries, policy, figure)
       }
     }
   }
@@ -29,7 +35,7 @@ spec fn starts_safe(world: World, household: Int) -> Bool {
 
   every policy: Policy {
     every figure: Figure {
-      if is_survival(figure) { world.share(policy, household, figure) == 1 }
+      if is_survival(figure) { world.contribution(policy, household, figure) == 1 }
     }
   }
 }
@@ -131,27 +137,33 @@ pub spec fn Group.has_safe_lane(self, world: World, k: Int) -> Bool {
 }
 
 // What the group's households add to a figure.
-pub spec fn Group.shares(self, world: World, policy: Policy, figure: Figure) -> Int {
+pub spec fn Group.contribution(self, world: World, policy: Policy, figure: Figure) -> Int {
   range_list(0, @size.clamp(0, width))
-    .sum(k => world.share(policy, @households.get(k) else 0, figure))
+    .sum(k => world.contribution(policy, @households.get(k) else 0, figure))
 }
 
 // What's still to be added to a figure, once this many households at risk have been followed.
-pub spec fn Block.shares_left(self, done: Int, policy: Policy, figure: Figure) -> Int {
-  shares(@world, @first, @at_risk[..(@at_risk.size - done).clamp(0, @at_risk.size)], policy, figure)
+pub spec fn Block.contribution_left(self, done: Int, policy: Policy, figure: Figure) -> Int {
+  contribution_of(
+    @world,
+    @first,
+    @at_risk[..(@at_risk.size - done).clamp(0, @at_risk.size)],
+    policy,
+    figure,
+  )
 }
 
 pub proof fn Block.rest_are_safe(self, policy: Policy, figure: Figure) {
   require is_survival(figure)
 
   claim @world.total(policy, @first + @size, figure) - @world.total(policy, @first, figure)
-    == @size - @count_at_risk() + @shares_left(0, policy, figure)
+    == @size - @count_at_risk() + @contribution_left(0, policy, figure)
   claim every done: Int {
-    if done >= @count_at_risk() { @shares_left(done, policy, figure) == 0 }
+    if done >= @count_at_risk() { @contribution_left(done, policy, figure) == 0 }
   }
 }
 
-proof fn Group.takes_shares(
+proof fn Group.takes_contributions(
   self,
   world: World,
   first: Int,
@@ -163,6 +175,7 @@ proof fn Group.takes_shares(
   require 0 <= @size <= width, 0 <= start, start + @size <= entries.size
   require every k in 0..@size { @households[k] == first + position(entries[start + k]) }
 
-  claim shares(world, first, entries[..start + @size], policy, figure)
-    == shares(world, first, entries[..start], policy, figure) + @shares(world, policy, figure)
+  claim contribution_of(world, first, entries[..start + @size], policy, figure)
+    == contribution_of(world, first, entries[..start], policy, figure)
+      + @contribution(world, policy, figure)
 }

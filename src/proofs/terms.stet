@@ -41,8 +41,8 @@ pub spec fn Rules.are_for(self, district: District) -> Bool {
     and @milk_remainder.wide() == (rules.milk_value % 100 * certain).ceil_div(100)
     and @living_cost.wide() == rules.living_cost
     and @birth_chance.wide() == births
-    and @newborn_share.wide() == certain * births / (certain + births)
-    and @parent_share.wide() == (certain * certain - 1) / (certain + births)
+    and @newborn_fraction.wide() == certain * births / (certain + births)
+    and @parent_fraction.wide() == (certain * certain - 1) / (certain + births)
     and @largest_herd.wide() == rules.largest_herd
     and @out_of_reach.wide() == truth.herd_limit(district) + 1
     and @viable_herd.wide() == rules.viable_herd
