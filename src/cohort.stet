@@ -66,7 +66,7 @@ inline fn Family.pay_for_living(
 
   proof terms.milk_fits<T>(world.district, means.herd, month.milk)
   left = @cash.excess_over(living_cost.excess_over(@herd.times(milk)))
-  (sold, sales) = left.raise_to(living_cost, sale, @herd)
+  (sold, sales) = left.sell_to_meet(living_cost, sale, @herd)
   @herd = @herd.minus(sold)
   @cash = left.plus(sales)
   @fund = min(@fund, left)

@@ -5,7 +5,7 @@
 part proofs/counting
 
 import masks
-import ./cohort { Cohort, Scene, Stayed }
+import ./cohort { Cohort, Herds, Scene, Stayed, are_forked, are_herds }
 import ./dues { Dues }
 import ./futures { Draw }
 import ./grazing { Households, Place }
@@ -162,7 +162,7 @@ simd fn count<T: Lane>(
   batches = make_batches(district, future, own_terms, arrivals, policies)
   var bad_seasons = List.filled(future.size, Size(0))
   var survivors = List.filled(arrivals.size, Survivors {})
-  var stocks = Cohort<T>.new(), group = Group(own_terms)
+  var cohort = Cohort<T>.new(), group = Group(own_terms)
   least_herd = batches.map(batch => batch.least_herds[0][0]).min() else T.from_int(0)
   var first: Size = 0
   while first < district.herds.size {
@@ -181,7 +181,7 @@ simd fn count<T: Lane>(
       block,
       herds,
       edit group,
-      edit stocks,
+      edit cohort,
       edit survivors,
       proof_only(policies),
     )
@@ -199,7 +199,7 @@ inline fn count_block<T: Lane>(
   block: Block<T>,
   herds: [Animals],
   edit group: Group<T>,
-  edit stocks: Cohort<T>,
+  edit cohort: Cohort<T>,
   edit survivors: [Survivors],
   policies: ProofOnly<List<Policy>>,
 ) {
@@ -223,7 +223,7 @@ inline fn count_block<T: Lane>(
     invariant every at, own in survivors { own.lacks(block, number * width, policies[at]) }
 
     block.fill(edit group, number * width, herds)
-    follow_all(own_terms, wide_terms, batches, group, edit stocks, edit survivors, policies)
+    follow_all(own_terms, wide_terms, batches, group, edit cohort, edit survivors, policies)
   }
 }
 
@@ -232,7 +232,7 @@ inline fn follow_all<T: Lane>(
   wide_terms: Terms<i32>,
   batches: [Batch<T>],
   group: Group<T>,
-  edit stocks: Cohort<T>,
+  edit cohort: Cohort<T>,
   edit survivors: [Survivors],
   policies: ProofOnly<List<Policy>>,
 ) {
@@ -244,7 +244,7 @@ inline fn follow_all<T: Lane>(
   for at, batch in batches {
     invariant has_added(survivors, old survivors, group, world, policies, at * batch_size)
 
-    follow(own_terms, wide_terms, batch, group, edit stocks, edit survivors[at * batch_size..])
+    follow(own_terms, wide_terms, batch, group, edit cohort, edit survivors[at * batch_size..])
   }
 }
 
@@ -262,7 +262,7 @@ simd fn follow<T: Lane>(
   wide_terms: Terms<i32>,
   batch: Batch<T>,
   group: Group<T>,
-  edit stocks: Cohort<T>,
+  edit cohort: Cohort<T>,
   edit survivors: [Survivors],
 ) {
   spec world = own_terms.world
@@ -284,32 +284,32 @@ simd fn follow<T: Lane>(
     and tree.is_for(world, batch.policies)
     and dues.are_all_for(batch.dues, world, batch.policies)
 
-  var opening: cohort.Herds = [0; width]
+  var opening: Herds = [0; width]
   for k in 0..width { opening[k] = u16.wrap(group.herds[k].wide()) }
   prove trial.scene(0).starts_with(opening)
 
   var fates: Fates = [Fate { stayed: group.used }; batch_size]
-  stocks.start(group.herds, own_terms.rules.living_cost, proof_only(trial.scene(0)))
+  cohort.start(group.herds, own_terms.rules.living_cost, proof_only(trial.scene(0)))
   proof trial.starts(fates, group.used, end)
   for season in 0..own_terms.keys.size {
-    invariant trial.knows_all(season, world.start(season), stocks.slots, fates)
+    invariant trial.knows_all(season, world.start(season), cohort.slots, fates)
 
     // The policies that are still followed have the model's holdings.
-    invariant stocks.slots == 0 or stocks.is_at(trial.scene(season), :starting)
-    invariant season < world.future.size or stocks.slots == 0
+    invariant cohort.slots == 0 or cohort.is_at(trial.scene(season), :starting)
+    invariant season < world.future.size or cohort.slots == 0
 
     inherit_all(edit fates, batch.plan, own_terms.bounds[season], own_terms.bounds[season + 1])
-    if stocks.slots == 0 {
+    if cohort.slots == 0 {
       proof trial.stays_settled(season, world.start(season + 1), fates)
       continue
     }
 
-    stayed = stocks.live_season(
+    stayed = cohort.live_season(
       own_terms, wide_terms, batch.plan, batch.dues, season, group.households, opening,
       batch.policies,
     )
-    settled = settle(edit fates, stocks, stayed, batch, group, season, proof_only(trial))
-    stocks.drop(settled, proof_only(trial.scene(season + 1)))
+    settled = settle(edit fates, cohort, stayed, batch, group, season, proof_only(trial))
+    cohort.drop(settled, proof_only(trial.scene(season + 1)))
   }
 
   inherit(edit fates, batch.plan.twins, batch.plan.tree, proof_only(end), proof_only(end))
@@ -365,7 +365,7 @@ inline fn inherit(
 // either safe or without hope.
 inline fn settle<T: Lane>(
   edit fates: Fates,
-  stocks: Cohort<T>,
+  cohort: Cohort<T>,
   stayed: Stayed,
   batch: Batch<T>,
   group: Group<T>,
@@ -383,31 +383,31 @@ inline fn settle<T: Lane>(
   }
 
   proved require season < world.future.size and batch.is_for(world) and group.is_for(world)
-  proved require stocks.has_herds(trial.scene(season + 1))
-    and cohort.are_forked(stocks.slots, trial.tree, month)
+  proved require cohort.has_herds(trial.scene(season + 1))
+    and are_forked(cohort.slots, trial.tree, month)
   proved require every slot in 0..batch_size {
-    if has_bit(stocks.slots, slot) { trial.scene(season).are_staying(stayed[slot], slot) }
+    if has_bit(cohort.slots, slot) { trial.scene(season).are_staying(stayed[slot], slot) }
   }
 
-  proved require trial.knows_all(season, month, stocks.slots, fates)
-  claim trial.knows_all(season + 1, month, stocks.slots & ~result, fates)
-  claim season + 1 < world.future.size or stocks.slots & ~result == 0
+  proved require trial.knows_all(season, month, cohort.slots, fates)
+  claim trial.knows_all(season + 1, month, cohort.slots & ~result, fates)
+  claim season + 1 < world.future.size or cohort.slots & ~result == 0
 
   line = copy group.safe_herds[season]
   least_herds = batch.least_herds[season + 1]
   var settled: u64 = 0
-  for slot in bits(stocks.slots) {
+  for slot in bits(cohort.slots) {
     invariant every other in 0..batch_size {
-      if other < _rest.from and has_bit(stocks.slots, other) {
+      if other < _rest.from and has_bit(cohort.slots, other) {
         fates[other].stayed == (old fates)[other].stayed & stayed[other]
           and has_bit(settled, other)
-            == is_decided(stocks.herds(other), least_herds[other], line, group.used)
+            == is_decided(cohort.herds(other), least_herds[other], line, group.used)
       } else {
         fates[other] == (old fates)[other] and not has_bit(settled, other)
       }
     }
 
-    (herds, least) = (stocks.herds(slot), least_herds[slot])
+    (herds, least) = (cohort.herds(slot), least_herds[slot])
     fates[slot].stayed &= stayed[slot]
     is_open = masks.bitmask_x64(k => (least <= herds[k]) & (herds[k] < line[k]))
 
@@ -421,13 +421,13 @@ inline fn settle<T: Lane>(
     invariant every other in 0..batch_size {
       if other < _rest.from and has_bit(settled, other) {
         fates[other].stayed == judged[other].stayed
-          and are_safe(fates[other].safe, stocks.herds(other), line, group.used)
+          and are_safe(fates[other].safe, cohort.herds(other), line, group.used)
       } else {
         fates[other] == judged[other]
       }
     }
 
-    herds = stocks.herds(slot)
+    herds = cohort.herds(slot)
     fates[slot].safe = masks.bitmask_x64(k => herds[k] >= line[k]) & group.used
   }
 
@@ -442,15 +442,15 @@ inline fn settle<T: Lane>(
 
   prove every slot in 0..trial.tree.size() {
     leader = trial.tree.leader(slot, month)
-    trial.knows(slot, season + 1, has_bit(stocks.slots & ~settled, leader), fate_of(fates, leader))
-      and (season + 1 < world.future.size or not has_bit(stocks.slots & ~settled, leader))
+    trial.knows(slot, season + 1, has_bit(cohort.slots & ~settled, leader), fate_of(fates, leader))
+      and (season + 1 < world.future.size or not has_bit(cohort.slots & ~settled, leader))
   } by {
     own = trial.tree.leader(slot, month)
 
     // A contract that hasn't forked yet has paid just as its leader has.
     trial.tree.leader_stands_for(slot, month, batch.plan.forks.ended.size)
-    if has_bit(stocks.slots, own) {
-      trial.leader_has_the_herds(slot, season + 1, stocks.herds(own), batch.plan.forks.ended.size)
+    if has_bit(cohort.slots, own) {
+      trial.leader_has_the_herds(slot, season + 1, cohort.herds(own), batch.plan.forks.ended.size)
       trial.leader_stays_alike(slot, season, stayed[own], batch.plan.forks.ended.size)
       trial.judges_rightly(
         slot,
@@ -459,7 +459,7 @@ inline fn settle<T: Lane>(
         fates[own],
         has_bit(settled, own),
         (old fates)[own],
-        stocks.herds(own),
+        cohort.herds(own),
         stayed[own],
         least_herds[own],
         line,
@@ -471,11 +471,11 @@ inline fn settle<T: Lane>(
   }
 
   prove every slot in 0..batch_size {
-    not has_bit(stocks.slots, slot) or trial.tree.leader(slot, month) == slot
+    not has_bit(cohort.slots, slot) or trial.tree.leader(slot, month) == slot
   }
 
   prove every slot in 0..batch_size {
-    season + 1 < world.future.size or not has_bit(stocks.slots & ~settled, slot)
+    season + 1 < world.future.size or not has_bit(cohort.slots & ~settled, slot)
   }
 
   settled

@@ -607,7 +607,7 @@ inline fn Group.pay_for_living(
     need = max(living_cost -% herd *% milk[k], 0)
     after_savings = max(need -% savings, 0)
     from_fund = min(after_savings, fund)
-    (sold, sales) = from_fund.raise_to(after_savings, sale, herd)
+    (sold, sales) = from_fund.sell_to_meet(after_savings, sale, herd)
     from_savings = min(need -% from_fund, savings +% sales)
     @herd[k] = herd -% sold
     @fund[k] = fund -% from_fund

@@ -43,10 +43,10 @@ pub simd fn count<T: Lane>(
       continue
     }
 
-    struck: List<Animals> = if are_even {
+    affected: List<Animals> = if are_even {
       []
     } else {
-      struck_herds(district.herds, own_terms, season)
+      affected_herds(district.herds, own_terms, season)
     }
 
     for at, policy in policies {
@@ -61,7 +61,7 @@ pub simd fn count<T: Lane>(
         if award.amount > 0 { bad } else { 0 }
       } else {
         least = award.least_shares()
-        struck.count(herd => policy.cover.shares(herd) >= least)
+        affected.count(herd => policy.cover.shares(herd) >= least)
       }
 
       proof season_splits(world, policy, households, season)
@@ -84,19 +84,19 @@ pub simd fn count<T: Lane>(
 }
 
 // The starting herds of the households for which the season is bad.
-inline fn struck_herds<T: Lane>(
+inline fn affected_herds<T: Lane>(
   herds: [Animals],
   own_terms: Terms<T>,
   season: Size,
 ) -> List<Animals> {
   spec world = own_terms.world
   proved require herds == world.district.herds and herds.size <= screening.max_households
-  claim result == struck_among(world, herds.size, season)
+  claim result == affected_among(world, herds.size, season)
 
   (rules, months) = (copy own_terms.rules, own_terms.months_of(season))
-  var struck = List<Animals>(), households = [u32(0); width]
+  var affected = List<Animals>(), households = [u32(0); width]
   for group in 0..herds.size.ceil_div(width) {
-    invariant struck == struck_among(world, min(group * width, herds.size), season)
+    invariant affected == affected_among(world, min(group * width, herds.size), season)
 
     first = group * width
     for k in 0..width { households[k] = u32.wrap(first) +% u32(k) }
@@ -111,15 +111,15 @@ inline fn struck_herds<T: Lane>(
     spec var done = 0
     for k in rows.bits(is_bad) {
       invariant _rest.all == is_bad and _rest.from == done and done <= used
-      invariant struck == struck_among(world, first + done, season)
+      invariant affected == affected_among(world, first + done, season)
 
-      proof none_are_struck(world, first + done, first + k, season)
-      struck.push(herds[first + k])
+      proof none_are_affected(world, first + done, first + k, season)
+      affected.push(herds[first + k])
       spec done = k + 1
     }
 
-    proof none_are_struck(world, first + done, first + used, season)
+    proof none_are_affected(world, first + done, first + used, season)
   }
 
-  struck
+  affected
 }

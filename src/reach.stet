@@ -217,7 +217,8 @@ inline fn pay_for_living(
 
     herd = ceilings[k]
     proof terms.milk_fits<i32>(place.world.district, herd, milk[k])
-    (sold, _) = cash.raise_to(rules.living_cost.excess_over(herd.times(milk[k])), month.sale, herd)
+    (sold, _) =
+      cash.sell_to_meet(rules.living_cost.excess_over(herd.times(milk[k])), month.sale, herd)
     ceilings[k] = herd.minus(sold)
   }
 }

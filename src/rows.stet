@@ -60,7 +60,7 @@ pub trait Lane: Plain + Ordered {
     }
 
   // How many have to be sold, up to `most`, to bring this money up to `need`, and what they fetch.
-  raise_to(self, need: Self, price: Self.Divisor, most: Self) -> (Self, Self)
+  sell_to_meet(self, need: Self, price: Self.Divisor, most: Self) -> (Self, Self)
     claim if 0 <= @wide() <= Self.max_money
         and need.wide() + Self.price_of(price) <= Self.max_money
         and need.wide() >= 0
@@ -211,7 +211,7 @@ pub i32 is Lane {
     )
   }
 
-  inline fn raise_to(self, need: i32, price: WideDivisor, most: i32) -> (i32, i32) {
+  inline fn sell_to_meet(self, need: i32, price: WideDivisor, most: i32) -> (i32, i32) {
     (need +% (price.price -% 1) -% self).afford(price, most)
   }
 }
@@ -285,7 +285,7 @@ pub u16 is Lane {
     price.count_and_cost(self +% price.bias, most)
   }
 
-  inline fn raise_to(self, need: u16, price: NarrowDivisor, most: u16) -> (u16, u16) {
+  inline fn sell_to_meet(self, need: u16, price: NarrowDivisor, most: u16) -> (u16, u16) {
     price.count_and_cost((need +% (price.price -% 1) +% price.bias).excess_over(self), most)
   }
 }

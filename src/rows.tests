@@ -8,8 +8,9 @@ fn check_afford<T: Lane>(money: Int, price: Price, most: Int) {
   expect (Int(count.wide()), Int(cost.wide())) == (expected, expected * price)
 }
 
-fn check_raise<T: Lane>(money: Int, need: Int, price: Price, most: Int) {
-  (count, sales) = T.from_int(money).raise_to(T.from_int(need), T.divisor(price), T.from_int(most))
+fn check_sale<T: Lane>(money: Int, need: Int, price: Price, most: Int) {
+  (count, sales) =
+    T.from_int(money).sell_to_meet(T.from_int(need), T.divisor(price), T.from_int(most))
   expected = min(max(need - money, 0).ceil_div(price), most)
   expect (Int(count.wide()), Int(sales.wide())) == (expected, expected * price)
 }
@@ -41,8 +42,8 @@ test "a family sells just enough, or all that it has" (_run: u32) {
   most = any_between(0, max_herd)
   exact = max(need - price * Sim.below(need / price + 1), 0)
   for money in [any_between(0, max_narrow), exact, exact + 1, max(exact - 1, 0)] {
-    check_raise<u16>(money, need, price, most)
-    check_raise<i32>(money, need, price, most)
+    check_sale<u16>(money, need, price, most)
+    check_sale<i32>(money, need, price, most)
   }
 }
 

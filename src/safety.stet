@@ -46,7 +46,8 @@ pub inline fn Line.new(own_terms: Terms<T>, households: ProofOnly<Households>) -
   Line { herd: rows.filled<T>(0), savings: rows.filled<T>(0) }
 }
 
-inline fn Line.raise_to(edit self, viable_herd: T, place: ProofOnly<Place>) {
+// Animals that are bought don't count for their season, so the herd has to be viable without them.
+inline fn Line.undo_restocking(edit self, viable_herd: T, place: ProofOnly<Place>) {
   spec next = Place { ..place, season: place.season + 1 }
   spec end = place.world.months(place.season)
   proved require place.season >= 0 and viable_herd.wide() == place.world.rules().viable_herd
@@ -227,7 +228,7 @@ pub inline fn Line.undo_season(
   land = Grazing(own_terms, season, households)
   months = own_terms.months_of(season)
   total_hunger = land.total_hunger(rules, months)
-  @raise_to(rules.viable_herd, land.place)
+  @undo_restocking(rules.viable_herd, land.place)
   @undo_births(rules, birth_chances(rules, total_hunger), land.birth_rolls(), land.place)
   for at in reverse 0..months.size {
     // A family that's above the line as this month starts stays viable.

@@ -190,7 +190,7 @@ proof fn Trial.leader_has_the_herds<T: Lane>(
 
   require @tree.is_sound(end), 0 <= slot < @tree.size(), seasons >= 0, @world.start(seasons) <= end
   require @tree.is_for(@world, @policies)
-  require cohort.are_herds(herds, @scene(seasons), leader, :starting)
+  require are_herds(herds, @scene(seasons), leader, :starting)
 
   claim every k, herd in herds {
     herd.wide() == @world.life(@paid(slot, k), @households[k], seasons).means.herd

@@ -71,27 +71,27 @@ proof fn seasons_add_up(world: World, policy: Policy, households: Int, figure: F
 }
 
 // The starting herds of those of the first households for which a season is bad.
-spec fn struck_among(world: World, households: Int, season: Int) -> [Animals] {
+spec fn affected_among(world: World, households: Int, season: Int) -> [Animals] {
   if households <= 0 { return [] }
 
   last = households - 1
-  before = struck_among(world, last, season)
+  before = affected_among(world, last, season)
   if world.is_bad(last, season) { before + [world.district.herds.get(last) else 0] } else { before }
 }
 
-proof fn none_are_struck(world: World, first: Int, end: Int, season: Int) {
+proof fn none_are_affected(world: World, first: Int, end: Int, season: Int) {
   require 0 <= first <= end, every household in first..end { not world.is_bad(household, season) }
   decreases end - first
 
-  claim struck_among(world, end, season) == struck_among(world, first, season)
+  claim affected_among(world, end, season) == affected_among(world, first, season)
 
-  if first < end { none_are_struck(world, first, end - 1, season) }
+  if first < end { none_are_affected(world, first, end - 1, season) }
 }
 
 // How many of the first households have an award for a season that's bad for them.
 spec fn paid_for(world: World, policy: Policy, households: Int, season: Int) -> Int {
   least = world.award(policy, season).least_shares()
-  struck_among(world, households, season).count(herd => policy.cover.shares(herd) >= least)
+  affected_among(world, households, season).count(herd => policy.cover.shares(herd) >= least)
 }
 
 proof fn season_splits(world: World, policy: Policy, households: Int, season: Int) {
