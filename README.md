@@ -228,7 +228,7 @@ work:
 - The lanes have 16 bits where the numbers allow, as the example's do, and otherwise 32. That takes
   about three times as long.
 
-With `--books`, src/lanes.stet follows every herd to the end, 16 at once. Either way, a future whose
+With `--books`, src/bookkeeping.stet follows every herd to the end, 16 at once. Either way, a future whose
 numbers don't fit in 32-bit lanes, as with a herd above 32,767, or payouts of over a billion
 shillings to a family, gets the plain version, which is 20 to 40 times slower still. But where it's
 only contracts that choose their cover that pay so much, just the households that they cover get the

@@ -6,7 +6,7 @@ import ./books { Total }
 import ./contracts { Contract }
 import ./counting
 import ./futures { Draw, Sampling }
-import ./lanes
+import ./bookkeeping
 import ./outcomes { Outcome }
 import ./plain { District }
 import ./pricing { Coverage, Policy }
@@ -37,7 +37,7 @@ pub data Comparison {
 }
 
 // All give the same counts. Counting is the fastest by far, but it doesn't keep the books.
-pub type Engine = counting | lanes | plain
+pub type Engine = counting | bookkeeping | plain
 
 // A figure, summed over every household of the first futures. Those futures and their luck come
 // from the sampling alone, so they're the same for every policy.
@@ -113,7 +113,7 @@ pub spec fn is_affordable(study: Study, contract: Contract) -> Bool {
     <= allowed * herds.sum(herd => contract.cover().shares(herd))
 }
 
-pub fn compare(study: Study, sampling: Sampling, engine: Engine = :lanes) -> Comparison {
+pub fn compare(study: Study, sampling: Sampling, engine: Engine = :bookkeeping) -> Comparison {
   claim result.candidates.size == study.contracts.size
   claim every at, candidate in result.candidates { candidate.name == study.contracts[at].name }
   claim result.recommended == recommend(result.candidates, result.uninsured, study.premium_limit)
@@ -301,7 +301,7 @@ fn run_part(
 
     found = match engine {
       :counting => counting.run_future(followed, policies, future)
-      :lanes => lanes.run_future(followed, policies, future)
+      :bookkeeping => bookkeeping.run_future(followed, policies, future)
       :plain => plain.run_future(followed, policies, future)
     }
 

@@ -1,6 +1,6 @@
 // One family's season, written plainly. It's proved against model.stet, so a change to the model
-// starts there. It also has to be made here and in lanes.stet and cohort.stet, and must keep the
-// bounds in safety.stet, hope.stet and reach.stet true. `stet prove` fails until they all agree.
+// starts there. It also has to be made here and in bookkeeping.stet and cohort.stet, and must keep
+// the bounds in safety.stet, hope.stet and reach.stet true. `stet prove` fails until all agree.
 import ./books { Flows, Holdings, reconciles }
 import ./history { Month, Season }
 import ./luck { Chance, Luck, Offset, Roll, certain, count_struck }

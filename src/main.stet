@@ -34,7 +34,7 @@ fn run(options: Options) -> Text {
   engine: comparison.Engine = if options.plain {
     :plain
   } else if options.books {
-    :lanes
+    :bookkeeping
   } else {
     :counting
   }

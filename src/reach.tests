@@ -76,7 +76,7 @@ test "herds that pass the lanes' limit in some futures are followed to their rea
 
   sampling = Sampling { futures: 8, seasons: 3, block: 1, seed: 1 }
   var expected = comparison.compare(study, sampling, :plain)
-  expect comparison.compare(study, sampling, :lanes) == expected
+  expect comparison.compare(study, sampling, :bookkeeping) == expected
 
   (expected.uninsured.books, expected.candidates[0].outcome.books) = (none, none)
   expect comparison.compare(study, sampling, :counting) == expected

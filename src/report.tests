@@ -164,7 +164,7 @@ test "every shilling is received or on its way, and no delay or deadline changes
     seed,
   }
 
-  printed = books(comparison.compare(study, sampling, sim.one_of([:lanes, :plain])))
+  printed = books(comparison.compare(study, sampling, sim.one_of([:bookkeeping, :plain])))
   awarded = awarded_and_on_the_way(study, sampling, prompt).0
   for contract in study.contracts {
     on_the_way = awarded_and_on_the_way(study, sampling, contract).1

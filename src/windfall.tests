@@ -1,12 +1,12 @@
 import ./counting
 import ./cover { Cover }
-import ./lanes
+import ./bookkeeping
 import ./pricing { Award }
 import ./rows { max_total }
 import ./samples { any_future, any_marginal_district, any_policy_with_cover, goats, season_of }
 
 fn check_agreement(district: District, policies: [Policy], future: [Draw]) {
-  expect lanes.run_future(district, policies, future)
+  expect bookkeeping.run_future(district, policies, future)
     == plain.run_future(district, policies, future)
   expect counting.run_future(district, policies, future)
     == plain.count_future(district, policies, future)

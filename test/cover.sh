@@ -49,6 +49,6 @@ Recommended: slow and capped
 END
 
 "$PROGRAM" study --futures 16 --seasons 10 | diff expected -
-"$PROGRAM" study --futures 16 --seasons 10 --books > lanes.out
-"$PROGRAM" study --futures 16 --seasons 10 --books --plain | diff lanes.out -
-sed '/^Recommended/q' lanes.out | diff expected -
+"$PROGRAM" study --futures 16 --seasons 10 --books > books.out
+"$PROGRAM" study --futures 16 --seasons 10 --books --plain | diff books.out -
+sed '/^Recommended/q' books.out | diff expected -

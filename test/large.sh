@@ -5,9 +5,9 @@ set -eu
 example=$(dirname "$0")/../example
 
 check_agreement() {
-  "$PROGRAM" --books "$@" > lanes.out
+  "$PROGRAM" --books "$@" > books.out
   "$PROGRAM" --books --plain "$@" > plain.out
-  diff lanes.out plain.out
+  diff books.out plain.out
   "$PROGRAM" "$@" > counts.out
   sed '/ecommend/q' plain.out | diff counts.out -
 }

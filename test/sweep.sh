@@ -32,9 +32,9 @@ awk 'BEGIN {
   done
 } > sweep/contracts.csv
 
-"$PROGRAM" sweep --futures 1 > lanes.out
+"$PROGRAM" sweep --futures 1 > counts.out
 "$PROGRAM" sweep --futures 1 --plain > plain.out
-diff lanes.out plain.out
+diff counts.out plain.out
 
 # The contracts take these covers in turn. The last gives the whole budget to the one smallest herd.
 cp -R sweep covered

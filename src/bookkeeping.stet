@@ -1,9 +1,10 @@
-// Follows 16 households through a future at once, one in each 32-bit lane. It gives the same
-// outcomes as plain.stet, and herding.stet explains each step.
+// The engine for `--books`. It follows every household to a future's end and keeps its books, 16 at
+// once in 32-bit lanes. It gives the same outcomes as plain.stet, and herding.stet explains each
+// step.
 //
 // The arithmetic uses wrapping operators because they need no overflow test. Nothing does wrap,
 // since `fits_in_lanes` sends any future whose numbers are too large to the plain version.
-part proofs/lanes
+part proofs/bookkeeping
 
 import ./books { Books }
 import ./cover { Cover }

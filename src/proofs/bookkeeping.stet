@@ -1,5 +1,5 @@
 // What the lanes and the plan stand for.
-part of lanes
+part of bookkeeping
 
 // Where a group is in a future, under one policy.
 spec data Stage { world: World, policy: Policy, first: Int, season: Int, month: Int }
