@@ -1,14 +1,9 @@
 // A candidate payout rule: what it pays for an insured animal, when, and to whom.
 import csv
-import printf
 import ./cover { Cover, MaxInsured }
 import ./history { Season, max_season_months }
+import ./names { Name }
 import ./units { Animals, Pasture, Price, Shillings, max_animals }
-
-pub type Name = Text where not it.is_blank(), "can't be blank"
-
-// A name as the report prints it, with nothing that could control the terminal.
-pub fn printed(name: Str) -> Text { printf.replace_control_chars(name) }
 
 pub type WatchMonths = Int where 1 <= it <= max_season_months
 pub type DelayMonths = Int where 0 <= it <= 1000

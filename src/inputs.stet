@@ -3,9 +3,10 @@ import csv
 import json { Json }
 import unicode
 import ./comparison { Study }
-import ./contracts { Contract, Name }
+import ./contracts { Contract }
 import ./herding { Herding }
 import ./history { History, Month, Months, Season, max_season_months }
+import ./names { Name }
 import ./plain { District }
 import ./pricing { uninsured_name }
 import ./units { Animals, Pasture, Price, Shillings }
@@ -84,16 +85,13 @@ fn heading_key(heading: Str) -> Text {
   key
 }
 
-// Two contracts or two seasons count as having the same name if their keys are equal.
-fn name_key(name: Str) -> Text { unicode.name_key(contracts.printed(name)) }
-
 // Each row is a month, and a run of rows with the same name is a season.
 fn parse_history(text: Str) -> History {
   rows = parse_rows<MonthRow>(:pasture, text, ["month"])
   var seasons = List<Season>(), names_by_key = Map<Text, Text>()
   for run in rows.chunks_by(row => row.season) {
     name = run[0].season
-    key = name_key(name)
+    key = names.key_of(name)
     if names_by_key.get(key) is some(earlier) {
       message = if earlier == name {
         "the months of season \"{name}\" aren't together"
@@ -151,15 +149,15 @@ fn check_month_order(season: [MonthRow]) {
 fn parse_contracts(text: Str) -> List<Contract> {
   optional_columns = ["deadline_months", "min_herd", "max_herd", "max_insured"]
   candidates = parse_rows<Contract>(:contracts, text, optional_columns)
-  var names = Set<Text>()
+  var keys = Set<Text>()
   for contract in candidates {
     // A reader has to be able to tell the report's rows apart.
-    key = name_key(contract.name)
+    key = names.key_of(contract.name)
     if key == uninsured_name {
       fail Invalid { input: :contracts, message: "a contract can't be named \"{uninsured_name}\"" }
     }
 
-    if not names.add(key) {
+    if not keys.add(key) {
       fail Invalid { input: :contracts, message: "two contracts are named \"{contract.name}\"" }
     }
   }

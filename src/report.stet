@@ -2,9 +2,9 @@
 import unicode
 import ./books { Total }
 import ./comparison { Candidate, Comparison, Study }
-import ./contracts
 import ./futures { Sampling }
 import ./history { Length }
+import ./names
 import ./outcomes { Outcome }
 import ./pricing
 import ./units { Shillings }
@@ -50,7 +50,7 @@ fn length_row(length: Length) -> List<Text> {
 
   if length.names is [name] {
     // A cell can still end in a no-break space, and a line mustn't.
-    row.push(unicode.split_suffix_where(contracts.printed(name), c => c.is_space()).0)
+    row.push(unicode.split_suffix_where(names.printed(name), c => c.is_space()).0)
   }
 
   row
@@ -76,7 +76,7 @@ fn ranking(compared: Comparison, premium_limit: Shillings) -> Text {
   for candidate in in_order(compared) {
     outcome = candidate.outcome
     var row: List<Text> = [
-      contracts.printed(candidate.name),
+      names.printed(candidate.name),
       candidate.premium.with_commas(),
       outcome.stayed_viable.with_commas(),
       percentage(outcome.stayed_viable, outcome.herds),
@@ -104,7 +104,7 @@ fn coverage(compared: Comparison) -> Text {
   for candidate in in_order(compared) {
     covered = candidate.coverage
     rows.push([
-      contracts.printed(candidate.name),
+      names.printed(candidate.name),
       covered.households.with_commas(),
       covered.animals?.with_commas() else "-",
       covered.cost.with_commas(),
@@ -154,7 +154,7 @@ pub fn books(compared: Comparison) -> Text {
 }
 
 fn books_row(name: Str, amounts: [Total]) -> List<Text> {
-  [contracts.printed(name)] + amounts.map(amount => amount.text().with_commas())
+  [names.printed(name)] + amounts.map(amount => amount.text().with_commas())
 }
 
 // A row has a name and up to six numbers.
@@ -169,7 +169,7 @@ fn percentage(part: Size, whole: Size) -> Text {
 
 fn verdict(compared: Comparison, premium_limit: Shillings) -> Text {
   if compared.recommended is some(at) {
-    return "Recommended: {contracts.printed(compared.candidates[at].name)}\n"
+    return "Recommended: {names.printed(compared.candidates[at].name)}\n"
   }
 
   if compared.candidates.any(candidate => candidate.is_within(premium_limit)) {
