@@ -113,7 +113,7 @@ pub spec fn is_affordable(study: Study, contract: Contract) -> Bool {
     <= allowed * herds.sum(herd => contract.cover().shares(herd))
 }
 
-pub fn compare(study: Study, sampling: Sampling, engine: Engine = :bookkeeping) -> Comparison {
+pub fn compare(study: Study, sampling: Sampling, engine: Engine) -> Comparison {
   claim result.candidates.size == study.contracts.size
   claim every at, candidate in result.candidates { candidate.name == study.contracts[at].name }
   claim result.recommended == recommend(result.candidates, result.uninsured, study.premium_limit)

@@ -45,7 +45,7 @@ const short_run = Sampling { futures: 6, seasons: 4, block: 2, seed: 1 }
 test "contracts pay the same in all, meet the same bad seasons, and the prompt one wins" {
   prompt = Contract { ..early_contract(), watch_months: 1 }
   slow = Contract { ..early_contract(), sum_insured: 700 }
-  comparison = compare(study_of([slow, prompt]), short_run)
+  comparison = compare(study_of([slow, prompt]), short_run, :bookkeeping)
   for each_one in comparison.candidates {
     expect each_one.outcome.herds == 5 * 6
     expect each_one.outcome.books?.payouts == 24_000 * 5 * 6 * 4
@@ -58,8 +58,8 @@ test "contracts pay the same in all, meet the same bad seasons, and the prompt o
 
 test "a contract's outcome doesn't depend on the other candidates" {
   other = Contract { ..early_contract(), trigger: 99, delay_months: 4 }
-  alone = compare(study_of([early_contract()]), short_run)
-  expect compare(study_of([other, early_contract()]), short_run).candidates[1]
+  alone = compare(study_of([early_contract()]), short_run, :bookkeeping)
+  expect compare(study_of([other, early_contract()]), short_run, :bookkeeping).candidates[1]
     == alone.candidates[0]
 }
 

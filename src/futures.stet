@@ -112,7 +112,7 @@ pub spec fn due_by_month(policy: Policy, shares: Animals, past: History, future:
 
 // The money that reaches a household with these shares at the start of each month of a future. An
 // award that's still on its way when the future ends is left out.
-pub fn arrivals(policy: Policy, past: History, future: [Draw], shares: Animals = 1) -> List<Size> {
+pub fn arrivals(policy: Policy, past: History, future: [Draw], shares: Animals) -> List<Size> {
   claim result.size == months_in(past, future)
   claim every month, amount in result {
     amount == range_list(0, future.size).sum(at => paid_in(policy, shares, past, future, at, month))

@@ -6,7 +6,7 @@ import ./samples { any_future, any_marginal_district, any_policy, goats, season_
 
 fn least_for(district: District, future: [Draw], arrivals: [List<Size>]) -> List<Int> {
   wide_terms = Terms<i32>.new(district, future)
-  least_herds(district, future, wide_terms, Schedule(arrivals, wide_terms.months.size))
+  least_herds(district, future, wide_terms, Schedule(arrivals, wide_terms.months.size, uneven: 0))
     .map(herds => Int(herds[0]))
 }
 
@@ -16,7 +16,7 @@ test "a herd without hope doesn't end viable, with the most cash and the best lu
   future = any_future(district, 1 + Sim.below(6))
   arrivals = List.filled_by(1 + Sim.below(3), _ => {
     policy = any_policy(district, rules.restock_price / sim.one_of([1, 10, 1000]))
-    futures.arrivals(policy, district.history, future)
+    futures.arrivals(policy, district.history, future, shares: 1)
   })
 
   least = least_for(district, future, arrivals)[0]

@@ -298,5 +298,9 @@ test "a damaged file is refused or compared, and never crashes" (
     return
   }
 
-  _ = comparison.compare(study, Sampling { futures: 1, seasons: 3, block: 1, seed: 1 })
+  _ = comparison.compare(
+    study,
+    Sampling { futures: 1, seasons: 3, block: 1, seed: 1 },
+    :bookkeeping,
+  )
 }

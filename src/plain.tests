@@ -90,15 +90,15 @@ test "a household with no shares lives as it does with no insurance" (_run: u32)
   for household, herd in district.herds.first_items(10) {
     if policy.cover.shares(herd) > 0 { continue }
 
-    arrivals = futures.arrivals(policy, district.history, future, 0)
-    nothing = futures.arrivals(uninsured, district.history, future)
+    arrivals = futures.arrivals(policy, district.history, future, shares: 0)
+    nothing = futures.arrivals(uninsured, district.history, future, shares: 1)
     expect household_outcome(district, policy, future, household, arrivals)
       == household_outcome(district, uninsured, future, household, nothing)
   }
 }
 
 fn months_under(policy: Policy, district: District, future: [Draw]) -> List<herding.Entry> {
-  arrivals = futures.arrivals(policy, district.history, future)
+  arrivals = futures.arrivals(policy, district.history, future, shares: 1)
   var family = Family { household: 0, holdings: Holdings { herd: district.herds[0] } }
   var months = List<herding.Entry>()
   for draw in future { months.extend(family.live(district, draw, arrivals).months) }

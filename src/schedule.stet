@@ -65,8 +65,9 @@ pub type Schedule {
   claim every slot in 0..@size { @tree.month(slot) <= @forks.ended.size }
   claim @tree.has_runs(@forks.ended, @payments.ended) and @tree.has_forks(@twins, @forks.ended.size)
 
-// `arrivals` has the most that each policy pays a household, by month.
-pub simd fn Schedule.new(arrivals: [List<Size>], months: Size, uneven: u64 = 0) -> Schedule {
+// `arrivals` has the most that each policy pays a household, by month. `uneven` has a bit for each
+// policy that doesn't pay them all alike.
+pub simd fn Schedule.new(arrivals: [List<Size>], months: Size, uneven: u64) -> Schedule {
   require 1 <= arrivals.size <= batch_size
 
   claim result.tree.paid == arrivals

@@ -6,7 +6,7 @@ test "a policy forks in the month in which its payments first differ from all th
     [0, 0, 7, 1],
     [0, 5, 0, 0],
   ]
-  plan = Schedule(arrivals, 4)
+  plan = Schedule(arrivals, 4, uneven: 0)
   expect plan.forks.run(0).is_empty() and plan.forks.run(3).is_empty()
   expect plan.forks.run(1) == [Fork { slot: 1, parent: 0 }]
   expect plan.forks.run(2) == [Fork { slot: 2, parent: 1 }, Fork { slot: 3, parent: 0 }]
@@ -17,7 +17,7 @@ test "a policy forks in the month in which its payments first differ from all th
 
 test "a policy that doesn't pay all households alike forks as soon as it pays any" {
   arrivals: List<List<Size>> = List.filled(4, [0, 5])
-  plan = Schedule(arrivals, 2, 0b0110)
+  plan = Schedule(arrivals, 2, uneven: 0b0110)
   expect plan.forks.run(0).is_empty()
   expect plan.forks.run(1) == [Fork { slot: 1, parent: 0 }, Fork { slot: 2, parent: 0 }]
   expect plan.twins == [Fork { slot: 3, parent: 0 }]
