@@ -21,17 +21,18 @@ pub data Study {
   premium_limit: Shillings,  // This is for one animal and one season.
 }
 
+// A row of the report: a policy, and what came of it.
 pub data Candidate {
   name: Text,
   premium: Int,
   awarded: Total,  // This is all that the futures' seasons earned, whenever it's due.
   outcome: Outcome,
-  coverage: Coverage = Coverage {},
-  misses_deadline: Bool = false,  // It does in some past season, whether or not that one pays.
+  coverage: Coverage,
+  misses_deadline: Bool,  // It does in some past season, whether or not that one pays.
 }
 
 pub data Comparison {
-  uninsured: Outcome,
+  uninsured: Candidate,         // The others are measured against this one.
   candidates: List<Candidate>,  // These are in the order of the study's contracts.
   recommended: Int?,
 }
@@ -116,7 +117,8 @@ pub spec fn is_affordable(study: Study, contract: Contract) -> Bool {
 pub fn compare(study: Study, sampling: Sampling, engine: Engine) -> Comparison {
   claim result.candidates.size == study.contracts.size
   claim every at, candidate in result.candidates { candidate.name == study.contracts[at].name }
-  claim result.recommended == recommend(result.candidates, result.uninsured, study.premium_limit)
+  claim result.recommended
+    == recommend(result.candidates, result.uninsured.outcome, study.premium_limit)
 
   // Each contract's outcome is that of the cover that the budget buys.
   claim every at, contract in study.contracts {
@@ -156,28 +158,27 @@ pub fn compare(study: Study, sampling: Sampling, engine: Engine) -> Comparison {
     }
   }
 
-  claim is_right(
-    result.uninsured,
-    study.district,
-    sampling,
-    pricing.no_insurance(study.district.history),
-    engine,
-  )
+  // No insurance is a policy like the others, which pays nothing.
+  spec nothing = pricing.no_insurance(study.district.history)
+  claim is_right(result.uninsured.outcome, study.district, sampling, nothing, engine)
+  claim result.uninsured.awarded
+    == over_futures(study.district, sampling, count, (world, own) => world.awarded(nothing, own))
 
   claim if result.recommended is some(at) { is_affordable(study, study.contracts[at]) }
 
-  history = study.district.history
-  policies = study.contracts.map(
-    contract => pricing.price(contract, history, study.district.herds, study.budget)
-  )
-  totals = run_futures(study.district, policies + [pricing.no_insurance(history)], sampling, engine)
-  candidates = List.filled_by(policies.size, at => Candidate {
+  (district, history) = (study.district, study.district.history)
+  priced =
+    study.contracts.map(contract => pricing.price(contract, history, district.herds, study.budget))
+  policies = priced + [pricing.no_insurance(history)]
+  totals = run_futures(district, policies, sampling, engine)
+  var candidates = List.filled_by(policies.size, at => Candidate {
     name: policies[at].name,
     premium: policies[at].premium,
-    awarded: awarded(study.district, sampling, policies[at]),
+    awarded: awarded(district, sampling, policies[at]),
     outcome: totals[at],
     coverage: policies[at].coverage,
-    misses_deadline: history.any(season => study.contracts[at].misses_deadline(season)),
+    misses_deadline: study.contracts.get(at) is some(contract)
+      and history.any(season => contract.misses_deadline(season)),
   })
 
   prove every at, contract in study.contracts {
@@ -186,12 +187,9 @@ pub fn compare(study: Study, sampling: Sampling, engine: Engine) -> Comparison {
     premium_covers_payouts(study, contract)
   }
 
-  uninsured = totals[policies.size]
-  Comparison {
-    uninsured,
-    candidates,
-    recommended: recommend(candidates, uninsured, study.premium_limit),
-  }
+  uninsured = candidates.remove(study.contracts.size)
+  recommended = recommend(candidates, uninsured.outcome, study.premium_limit)
+  Comparison { uninsured, candidates, recommended }
 }
 
 // What a policy awards over all households and futures. A round of futures has each past season

@@ -1,15 +1,10 @@
 import ./herding { Herding }
 import ./history { History }
-import ./samples { early_contract, goats, season_of }
+import ./samples { candidate_of, early_contract, goats, season_of }
 import ./units { Animals }
 
 fn candidate(premium: Int, stayed_viable: Size, bad_unpaid: Size = 0) -> Candidate {
-  Candidate {
-    name: "candidate",
-    premium,
-    awarded: 0,
-    outcome: Outcome { stayed_viable, bad_unpaid },
-  }
+  candidate_of("candidate", premium, 0, Outcome { stayed_viable, bad_unpaid })
 }
 
 test "the best contract is passed over if it's a shilling above the limit" {
@@ -49,10 +44,10 @@ test "contracts pay the same in all, meet the same bad seasons, and the prompt o
   for each_one in comparison.candidates {
     expect each_one.outcome.herds == 5 * 6
     expect each_one.outcome.books?.payouts == 24_000 * 5 * 6 * 4
-    expect each_one.outcome.bad_seasons == comparison.uninsured.bad_seasons
+    expect each_one.outcome.bad_seasons == comparison.uninsured.outcome.bad_seasons
   }
 
-  expect comparison.uninsured.bad_unpaid == 5 * 6 * 4 / 3
+  expect comparison.uninsured.outcome.bad_unpaid == 5 * 6 * 4 / 3
   expect comparison.recommended == 1
 }
 
@@ -66,7 +61,7 @@ test "a contract's outcome doesn't depend on the other candidates" {
 test "counting gives the same comparison, less the books" {
   study = study_of([Contract { ..early_contract(), watch_months: 1 }, early_contract()])
   var expected = compare(study, short_run, :plain)
-  expected.uninsured.books = none
+  expected.uninsured.outcome.books = none
   for edit each_one in expected.candidates { each_one.outcome.books = none }
   expect compare(study, short_run, :counting) == expected
 }

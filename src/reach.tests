@@ -78,6 +78,6 @@ test "herds that pass the lanes' limit in some futures are followed to their rea
   var expected = comparison.compare(study, sampling, :plain)
   expect comparison.compare(study, sampling, :bookkeeping) == expected
 
-  (expected.uninsured.books, expected.candidates[0].outcome.books) = (none, none)
+  (expected.uninsured.outcome.books, expected.candidates[0].outcome.books) = (none, none)
   expect comparison.compare(study, sampling, :counting) == expected
 }

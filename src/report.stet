@@ -6,13 +6,12 @@ import ./futures { Sampling }
 import ./history { Length }
 import ./names
 import ./outcomes { Outcome }
-import ./pricing
 import ./units { Shillings }
 
 // Sets out the study, ranks the contracts, and ends with the recommendation.
 pub fn summary(study: Study, sampling: Sampling, compared: Comparison) -> Text {
   var parts: List<Text> = [
-    introduction(study, sampling, compared.uninsured),
+    introduction(study, sampling, compared.uninsured.outcome),
     ranking(compared, study.premium_limit),
   ]
 
@@ -58,14 +57,7 @@ fn length_row(length: Length) -> List<Text> {
 
 // The candidates from best to worst, and then no insurance.
 fn in_order(compared: Comparison) -> List<Candidate> {
-  uninsured = Candidate {
-    name: pricing.uninsured_name,
-    premium: 0,
-    awarded: 0,
-    outcome: compared.uninsured,
-  }
-
-  compared.candidates.sorted_by(candidate => candidate.rank()) + [uninsured]
+  compared.candidates.sorted_by(candidate => candidate.rank()) + [compared.uninsured]
 }
 
 fn ranking(compared: Comparison, premium_limit: Shillings) -> Text {

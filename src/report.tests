@@ -3,7 +3,10 @@ import ./books { Books, Flows, Holdings }
 import ./contracts { Contract }
 import ./history { History }
 import ./plain { District }
-import ./samples { any_between, any_cover, any_district, early_contract, goats, season_of }
+import ./samples {
+  any_between, any_cover, any_district, candidate_of, early_contract, goats, season_of,
+}
+import ./pricing
 
 // No two of its numbers are the same, so none can stand in for another.
 fn outcome_of(stayed_viable: Size, bad_unpaid: Size) -> Outcome {
@@ -34,13 +37,14 @@ fn outcome_of(stayed_viable: Size, bad_unpaid: Size) -> Outcome {
 // They're listed from worst to best, and the best is above the limit.
 fn sample_comparison() -> Comparison {
   candidates: List<Candidate> = [
-    Candidate { name: "weak", premium: 10, awarded: 9600, outcome: outcome_of(600, 1) },
-    Candidate { name: "patchy", premium: 20, awarded: 9600, outcome: outcome_of(700, 3) },
-    Candidate { name: "steady", premium: 50, awarded: 9600, outcome: outcome_of(700, 2) },
-    Candidate { name: "dear", premium: 51, awarded: 9600, outcome: outcome_of(800, 5) },
+    candidate_of("weak", premium: 10, awarded: 9600, outcome: outcome_of(600, 1)),
+    candidate_of("patchy", premium: 20, awarded: 9600, outcome: outcome_of(700, 3)),
+    candidate_of("steady", premium: 50, awarded: 9600, outcome: outcome_of(700, 2)),
+    candidate_of("dear", premium: 51, awarded: 9600, outcome: outcome_of(800, 5)),
   ]
 
-  Comparison { uninsured: outcome_of(650, 2500), candidates, recommended: 2 }
+  uninsured = candidate_of("no insurance", premium: 0, awarded: 0, outcome: outcome_of(650, 2500))
+  Comparison { uninsured, candidates, recommended: 2 }
 }
 
 test "the summary has each number in its own place, and the best contract first" {
@@ -73,8 +77,9 @@ test "the summary has each number in its own place, and the best contract first"
 }
 
 test "so do the books" {
-  slow = Candidate { name: "slow", premium: 10, awarded: 9600, outcome: outcome_of(0, 0) }
-  uninsured = Outcome { books: Frozen.of(Books { opening_herd: 300, died: 99, closing_herd: 201 }) }
+  slow = candidate_of("slow", premium: 10, awarded: 9600, outcome: outcome_of(0, 0))
+  outcome = Outcome { books: Frozen.of(Books { opening_herd: 300, died: 99, closing_herd: 201 }) }
+  uninsured = candidate_of("no insurance", premium: 0, awarded: 0, outcome: outcome)
   compared = Comparison { uninsured, candidates: [slow], recommended: none }
   expect books(compared) == """
     animals       at start  + born  + bought  - died  - sold  = at end

@@ -1,13 +1,16 @@
 // Small values and generators that several modules' tests share.
 import sim
+import ./books { Total }
+import ./comparison { Candidate }
 import ./contracts { Contract }
 import ./cover { Cover }
 import ./futures { Draw }
 import ./herding { Herding }
 import ./history { Month, Season }
 import ./inputs { Input }
+import ./outcomes { Outcome }
 import ./plain { District }
-import ./pricing { Award, Policy }
+import ./pricing { Award, Coverage, Policy }
 import ./rows { max_herd, max_narrow, max_total }
 import ./terms
 import ./units { Animals, Pasture }
@@ -43,6 +46,10 @@ pub fn goats() -> Herding {
     bad_season_percent: 25,
     local_spread: 0,
   }
+}
+
+pub fn candidate_of(name: Str, premium: Int, awarded: Total, take outcome: Outcome) -> Candidate {
+  Candidate { name, premium, awarded, outcome, coverage: Coverage {}, misses_deadline: false }
 }
 
 // The files of a study with one good season and one drought, and goats whose families need no
