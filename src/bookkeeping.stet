@@ -3,7 +3,7 @@
 // step.
 //
 // The arithmetic uses wrapping operators because they need no overflow test. Nothing does wrap,
-// since `fits_in_lanes` sends any future whose numbers are too large to the plain version.
+// since engines.stet sends any future whose numbers are too large to the plain version.
 part proofs/bookkeeping
 
 import ./books { Books }
@@ -21,7 +21,6 @@ import ./rows { Lane, WideDivisor, max_herd, max_total }
 import ./terms
 import ./truth { Figure, World, figure_of }
 import ./units { Animals, Pasture }
-import ./windfall
 
 const width = 16
 
@@ -33,45 +32,33 @@ const zeros: Row = [0; width]
 // The herds that a group starts with, which decide its payouts.
 type Herds = [u16; width]
 
-// Returns an outcome for each policy.
-pub fn run_future(district: District, policies: [Policy], future: [Draw]) -> List<Outcome> {
-  require every draw in future { draw.season < district.history.size }
-  require every policy in policies { policy.awards.size == district.history.size }
+// Whether the lanes have room for everything but the payouts.
+pub spec fn has_room(world: World) -> Bool {
+  limit = world.herd_limit()
+  limit <= max_herd and limit * world.rules().milk_value <= max_total and totals_fit(world)
+}
 
+pub spec fn totals_fit(world: World) -> Bool {
+  seasons = world.future.size
+  seasons <= max_total
+    and world.herd_limit() * seasons <= max_total
+    and world.rules().living_cost * world.start(seasons) <= max_total
+}
+
+// Returns an outcome for each policy. `arrivals` has the most that each pays a household, by month.
+pub fn run_future(
+  district: District,
+  policies: [Policy],
+  future: [Draw],
+  arrivals: [List<Size>],
+) -> List<Outcome> {
   spec world = World { district, future }
+  proved require every draw in future { draw.season < district.history.size }
+  proved require has_room(world) and dues.are_paid(arrivals, world, policies)
   claim world.are_right(policies, result, true)
-  claim if plain.run_future(district, policies, future) returns expected { result == expected } by {
-    world.only_one_is_right(policies, result, plain.run_future(district, policies, future), true)
-  }
 
-  // This adds that it returns whenever the plain version does.
-  tested claim same as plain.run_future
-
-  arrivals = policies.map(policy => dues.largest(district, policy, future))
-  if not fits_in_lanes(district, future, arrivals) {
-    if not windfall.is_needed(policies, arrivals) {
-      return plain.run_future(district, policies, future)
-    }
-
-    followed = windfall.stand_ins(district, policies, arrivals)
-    found = run_future(district, followed, future)
-    return windfall.put_right(
-      district,
-      policies,
-      future,
-      arrivals,
-      found,
-      true,
-      proof_only(followed),
-    )
-  }
-
-  prove every at, amounts in arrivals { dues.are_largest(amounts, world, policies[at]) }
   proof world.months_add_up(future.size)
-  prove every at, policy in policies { is_small(world, policy) } by {
-    dues.all_fit(arrivals[at], world, policy)
-  }
-
+  proof dues.paid_are_modest(arrivals, world, policies)
   plan = Plan(district, policies, future, arrivals)
   var totals = List.filled(policies.size, Outcome {}), groups = List<Group>()
   for number in 0..district.herds.size.ceil_div(width) {
@@ -122,18 +109,6 @@ fn add_group(
     proof group.sums_are_right(end, herds, plan.rates.viable_herd, herds.size)
     totals[at] = totals[at].plus(group.outcome(herds, plan.rates.viable_herd))
   }
-}
-
-fn fits_in_lanes(district: District, future: [Draw], arrivals: [List<Size>]) -> Bool {
-  rules = district.herding
-  largest = max(rules.largest_herd, district.herds.max() else 0)
-  months = future.sum(draw => district.history[draw.season].months.size)
-  largest <= max_herd
-    and largest * rules.milk_value <= max_total
-    and future.size <= max_total
-    and largest * future.size <= max_total
-    and rules.living_cost * months <= max_total
-    and arrivals.all(amounts => dues.fit(amounts))
 }
 
 // The district's rules, in the lanes' size.

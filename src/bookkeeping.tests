@@ -1,11 +1,8 @@
 import sim
+import ./engines { expect_agreement, route_of }
 import ./history { History, Season }
 import ./pricing { Award }
 import ./samples { any_district, any_future, any_policy, any_policy_with_cover, goats, season_of }
-
-fn fits(district: District, policies: [Policy], future: [Draw]) -> Bool {
-  fits_in_lanes(district, future, policies.map(policy => dues.largest(district, policy, future)))
-}
 
 // Every study at these scales fits in the lanes, and the last fills them.
 table Scale | animals: Int | money: Int {
@@ -18,29 +15,26 @@ test "the lanes match the plain version after every season" (scale: Scale) {
   district = any_district(scale.animals, scale.money)
   policies = List.filled_by(1 + Sim.below(3), _ => any_policy(district, scale.money))
   future = any_future(district, 5)
-  expect fits(district, policies, future)
-  for seasons in 0..=future.size {
-    expect run_future(district, policies, future[..seasons])
-      == plain.run_future(district, policies, future[..seasons])
-  }
+  expect route_of(:bookkeeping, district, policies, future) is :lanes
+  for seasons in 0..=future.size { expect_agreement(district, policies, future[..seasons]) }
 }
 
 test "and they do where each household has its own payouts" (scale: Scale) {
   district = any_district(scale.animals, scale.money)
   policies = List.filled_by(1 + Sim.below(3), _ => any_policy_with_cover(district, scale.money))
   future = any_future(district, 5)
-  expect fits(district, policies, future)
-  expect run_future(district, policies, future) == plain.run_future(district, policies, future)
+  expect route_of(:bookkeeping, district, policies, future) is :lanes
+  expect_agreement(district, policies, future)
 }
 
 // Runs three years of one pasture reading, and returns whether they fitted in the lanes.
-fn check_agreement(rules: Herding, herd: Animals, pasture: units.Pasture, amount: Size) -> Bool {
+fn fits_and_agrees(rules: Herding, herd: Animals, pasture: units.Pasture, amount: Size) -> Bool {
   history: History = [season_of(List.filled(12, pasture))]
   district = District { history, herds: [herd, 1], herding: rules }
   policies = [Policy { name: "policy", premium: 1, awards: [Award { amount, arrival_month: 1 }] }]
   future = List.filled(3, Draw { season: 0, key: 7 })
-  expect run_future(district, policies, future) == plain.run_future(district, policies, future)
-  fits(district, policies, future)
+  expect_agreement(district, policies, future)
+  route_of(:bookkeeping, district, policies, future) is :lanes
 }
 
 test "the largest herd fits when all of it dies or gives birth, and a larger one falls back" {
@@ -52,22 +46,22 @@ test "the largest herd fits when all of it dies or gives birth, and a larger one
   }
 
   for pasture in [0, 100] {
-    expect check_agreement(extreme, max_herd, pasture, 0)
-    expect not check_agreement(extreme, max_herd + 1, pasture, 0)
-    expect not check_agreement(Herding { ..extreme, largest_herd: 1_000_000 }, max_herd, pasture, 0)
+    expect fits_and_agrees(extreme, max_herd, pasture, 0)
+    expect not fits_and_agrees(extreme, max_herd + 1, pasture, 0)
+    expect not fits_and_agrees(Herding { ..extreme, largest_herd: 1_000_000 }, max_herd, pasture, 0)
   }
 }
 
 test "money that would overflow a lane falls back" {
-  expect check_agreement(goats(), 400, 100, max_total / 3)
-  expect not check_agreement(goats(), 400, 100, max_total)
-  expect not check_agreement(Herding { ..goats(), milk_value: 10_000_000 }, 400, 100, 0)
+  expect fits_and_agrees(goats(), 400, 100, max_total / 3)
+  expect not fits_and_agrees(goats(), 400, 100, max_total)
+  expect not fits_and_agrees(Herding { ..goats(), milk_value: 10_000_000 }, 400, 100, 0)
 }
 
 // On pasture of 60, one animal in 32 dies, and fodder costs 100.
 test "the lanes agree when feed exactly breaks even, and on either side" {
   for restock_price in 3199..=3201 {
-    expect check_agreement(Herding { ..goats(), restock_price }, 400, 60, 50_000)
+    expect fits_and_agrees(Herding { ..goats(), restock_price }, 400, 60, 50_000)
   }
 }
 
@@ -76,5 +70,5 @@ test "payouts whose sum overflows an Int fall back" {
   awards = [Award { amount: 1 << 56, arrival_month: 0 }]
   policies = [Policy { name: "policy", premium: 1, awards }]
   future = List.filled(128, Draw { season: 0, key: 7 })
-  expect run_future(district, policies, future) == plain.run_future(district, policies, future)
+  expect_agreement(district, policies, future)
 }

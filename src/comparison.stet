@@ -4,13 +4,11 @@ part proofs/comparison
 import parallel
 import ./books { Total }
 import ./contracts { Contract }
-import ./counting
+import ./engines { Engine, Runner }
 import ./futures { Draw, Sampling }
-import ./bookkeeping
 import ./outcomes { Outcome }
 import ./plain { District }
 import ./pricing { Coverage, Policy }
-import ./reach
 import ./truth { Figure, World, figure_of }
 import ./units { Price, Shillings }
 
@@ -36,9 +34,6 @@ pub data Comparison {
   candidates: List<Candidate>,  // These are in the order of the study's contracts.
   recommended: Int?,
 }
-
-// All give the same counts. Counting is the fastest by far, but it doesn't keep the books.
-pub type Engine = counting | bookkeeping | plain
 
 // A figure, summed over every household of the first futures. Those futures and their luck come
 // from the sampling alone, so they're the same for every policy.
@@ -286,24 +281,11 @@ fn run_part(
   spec run = Run { district, policies, sampling, engine }
   claim run.adds_up(result, first, end)
 
-  // The plain version keeps the real limit, so that it checks the others.
-  lowered = if engine is :plain { none } else { reach.lowered(district) }
+  runner = Runner(engine, district)
   var totals = List.filled(policies.size, Outcome {})
   for number in first..end {
     future = sampling.future(district.history, number)
-    followed = if lowered is some(other) and reach.is_unreached(other, policies, future) {
-      other
-    } else {
-      district
-    }
-
-    found = match engine {
-      :counting => counting.run_future(followed, policies, future)
-      :bookkeeping => bookkeeping.run_future(followed, policies, future)
-      :plain => plain.run_future(followed, policies, future)
-    }
-
-    proof run.limit_changes_nothing(followed, found, future)
+    found = runner.run_future(policies, future)
     proof run.future_adds_up(found, number, future)
     add_outcomes(edit totals, found)
   }

@@ -21,43 +21,25 @@ import ./screening { Block, Group }
 import ./terms { Terms }
 import ./truth { Figure, World, figure_of }
 import ./units { Animals }
-import ./windfall
 
-// Returns an outcome for each policy.
-pub fn run_future(district: District, policies: [Policy], future: [Draw]) -> List<Outcome> {
-  require every draw in future { draw.season < district.history.size }
-  require every policy in policies { policy.awards.size == district.history.size }
+// Whether the lanes have room for everything but the payouts.
+pub spec fn has_room(world: World) -> Bool {
+  terms.rules_fit<i32>(world.district)
+    and world.district.herds.size <= screening.max_households
+    and world.future.size > 0
+}
 
+// Returns an outcome for each policy. `arrivals` has the most that each pays a household, by month.
+pub fn run_future(
+  district: District,
+  policies: [Policy],
+  future: [Draw],
+  arrivals: [List<Size>],
+) -> List<Outcome> {
   spec world = World { district, future }
+  proved require every draw in future { draw.season < district.history.size }
+  proved require has_room(world) and dues.are_paid(arrivals, world, policies)
   claim world.are_right(policies, result, false)
-  claim if plain.count_future(district, policies, future) returns expected {
-    result == expected
-  } by {
-    world.only_one_is_right(policies, result, plain.count_future(district, policies, future), false)
-  }
-
-  // This adds that it returns whenever the plain version does.
-  tested claim same as plain.count_future
-
-  arrivals = policies.map(policy => dues.largest(district, policy, future))
-  payouts_fit = arrivals.all(amounts => dues.fit(amounts))
-  if not payouts_fit and windfall.is_needed(policies, arrivals) {
-    followed = windfall.stand_ins(district, policies, arrivals)
-    found = run_future(district, followed, future)
-    return windfall.put_right(
-      district,
-      policies,
-      future,
-      arrivals,
-      found,
-      false,
-      proof_only(followed),
-    )
-  }
-
-  fits =
-    terms.fits_wide(district) and district.herds.size <= screening.max_households and payouts_fit
-  if not fits or future.is_empty() { return plain.count_future(district, policies, future) }
 
   counts = if terms.fits_narrow(district, future) {
     count<u16>(district, future, arrivals, policies)
@@ -111,7 +93,7 @@ fn make_batches<T: Lane>(
   policies: [Policy],
 ) -> List<Batch<T>> {
   spec world = World { district, future }
-  proved require own_terms.world == world and are_paid(arrivals, world, policies)
+  proved require own_terms.world == world and dues.are_paid(arrivals, world, policies)
   claim are_batches(result, world, policies)
 
   var batches = List<Batch<T>>()
@@ -122,7 +104,7 @@ fn make_batches<T: Lane>(
     end = min(first + batch_size, arrivals.size)
     own_dues = policies[first..end].map(policy => Dues(district, policy, future))
     plan = Schedule(arrivals[first..end], own_terms.months.size, find_uneven(own_dues))
-    proof paid_are_modest(plan.tree.paid, world, policies[first..end])
+    proof dues.paid_are_modest(plan.tree.paid, world, policies[first..end])
     prove plan.tree.is_for(world, policies[first..end])
     least_herds = hope.least_herds(district, future, own_terms, plan)
     batch = Batch { policies: proof_only(policies[first..end]), plan, dues: own_dues, least_herds }
@@ -153,7 +135,7 @@ simd fn count<T: Lane>(
   spec households = district.herds.size
   proved require terms.fits<T>(world) and terms.fits<i32>(world)
   proved require future.size > 0 and households <= screening.max_households
-  proved require are_paid(arrivals, world, policies)
+  proved require dues.are_paid(arrivals, world, policies)
   claim are_survivors(result.survivors, world, policies, households)
   claim result.misses.size == policies.size
   claim every at, own in result.misses { own.are_for(world, policies[at]) }

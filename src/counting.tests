@@ -1,5 +1,6 @@
 import sim
 import ./cover { Cover }
+import ./engines { expect_agreement }
 import ./herding { Herding }
 import ./rows { max_total }
 import ./units { Animals }
@@ -9,30 +10,26 @@ import ./samples {
   any_policy_with_cover, goats, season_of,
 }
 
-fn check_agreement(district: District, policies: [Policy], future: [Draw]) {
-  expect run_future(district, policies, future) == plain.count_future(district, policies, future)
-}
-
 test "the counts match the plain version's after every season" (is_narrow: Bool) {
   (animals, money) = sim.one_of([(5, 5), (400, 5000), (rows.max_herd, 10_000_000)])
   district = if is_narrow { any_narrow_district() } else { any_district(animals, money) }
   policies = List.filled_by(Sim.below(4), _ => any_policy(district, money))
   future = any_future(district, 5)
-  for seasons in 0..=future.size { check_agreement(district, policies, future[..seasons]) }
+  for seasons in 0..=future.size { expect_agreement(district, policies, future[..seasons]) }
 }
 
 test "and they do where families live near the edge" (_run: u32) {
   district = any_marginal_district()
   price = district.herding.restock_price
   policies = [0, price / 20, price].map(money => any_policy(district, money))
-  check_agreement(district, policies, any_future(district, 1 + Sim.below(8)))
+  expect_agreement(district, policies, any_future(district, 1 + Sim.below(8)))
 }
 
 test "and where each household has its own payouts" (_run: u32) {
   district = any_marginal_district()
   price = district.herding.restock_price
   policies = [price / 20, price].map(money => any_policy_with_cover(district, money))
-  check_agreement(district, policies, any_future(district, 1 + Sim.below(6)))
+  expect_agreement(district, policies, any_future(district, 1 + Sim.below(6)))
 }
 
 // Each is an earlier one with one season's award changed, if that.
@@ -53,7 +50,7 @@ test "and where many policies pay alike for a while" (_run: u32) {
   var district = any_marginal_district()
   district.herds.truncate(6)
   policies = related_policies(district, sim.one_of([9, batch_size, batch_size + 1, 140]))
-  check_agreement(district, policies, any_future(district, 4))
+  expect_agreement(district, policies, any_future(district, 4))
 }
 
 test "and where policies have the same largest payouts, but cover different households" (
@@ -66,7 +63,7 @@ test "and where policies have the same largest payouts, but cover different hous
     policy.cover = Cover { ..any_cover(district.herds), max_insured: sim.one_of([none, 1]) }
   }
 
-  check_agreement(district, policies, any_future(district, 3))
+  expect_agreement(district, policies, any_future(district, 3))
 }
 
 // Without births, nothing happens between the few droughts, so a household's luck decides its fate.
@@ -87,7 +84,7 @@ test "and over several blocks of households, with a long future making them smal
   gap = if herding.birth_percent == 0 { 150 } else { 2 }
   future = List.filled_by(each(400, 520), at => Draw { season: Int(at % gap == 1), key: u32(at) })
   expect screening.block_size(future.size) < herds.size
-  check_agreement(district, [policy, pricing.no_insurance(district.history)], future)
+  expect_agreement(district, [policy, pricing.no_insurance(district.history)], future)
 }
 
 test "the counts match on either side of each limit of the lanes" {
@@ -110,12 +107,12 @@ test "the counts match on either side of each limit of the lanes" {
   })
 
   future = List.filled_by(4, at => Draw { season: Int(at == 2), key: 7 })
-  check_agreement(district, policies, future)
+  expect_agreement(district, policies, future)
 }
 
 test "payouts whose sum overflows an Int are counted plainly" {
   district = District { history: [season_of([100])], herds: [], herding: goats() }
   awards = [Award { amount: 1 << 56, arrival_month: 0 }]
   policies = [Policy { name: "policy", premium: 1, awards }]
-  check_agreement(district, policies, List.filled(128, Draw { season: 0, key: 7 }))
+  expect_agreement(district, policies, List.filled(128, Draw { season: 0, key: 7 }))
 }

@@ -3,6 +3,7 @@ import cli
 import io
 import system
 import ./comparison
+import ./engines { Engine }
 import ./futures { Count, Sampling }
 import ./inputs
 import ./report
@@ -21,6 +22,10 @@ data Options {
 
 Options is cli.Cli { folder as "FOLDER" }
 
+fn Options.engine(self) -> Engine {
+  if @plain { :plain } else if @books { :bookkeeping } else { :counting }
+}
+
 fn run(options: Options) -> Text {
   folder = options.folder.path()
   study = inputs.read_study(input => io.read_text("{folder}/{input.file_name}"))
@@ -31,15 +36,7 @@ fn run(options: Options) -> Text {
     seed: options.seed,
   }
 
-  engine: comparison.Engine = if options.plain {
-    :plain
-  } else if options.books {
-    :bookkeeping
-  } else {
-    :counting
-  }
-
-  compared = comparison.compare(study, sampling, engine)
+  compared = comparison.compare(study, sampling, options.engine())
   summary = report.summary(study, sampling, compared)
   if options.books { "{summary}\n{report.books(compared)}" } else { summary }
 }

@@ -187,6 +187,9 @@ pub fn herd_limit(district: District) -> Size {
 // Whether the herds and their milk fit in an i32. Prices always do, and payouts may not.
 pub fn fits_wide(district: District) -> Bool {
   claim if result { rules_fit<i32>(district) }
+  claim if result {
+    truth.herd_limit(district) * district.herding.milk_value <= max_total
+  }
 
   limit = herd_limit(district)
   limit <= max_herd and limit * district.herding.milk_value <= max_total

@@ -47,6 +47,30 @@ pub spec fn stand_in_for(
   }
 }
 
+// Those stand-ins' own largest payments.
+pub fn stand_in_arrivals(
+  arrivals: [List<Size>],
+  world: ProofOnly<World>,
+  policies: ProofOnly<List<Policy>>,
+  followed: ProofOnly<List<Policy>>,
+) -> List<List<Size>> {
+  proved require dues.are_all_largest(arrivals, world, policies)
+  proved require stand_in_for(followed, world.district, policies, arrivals)
+  claim dues.are_paid(result, world, followed) by {
+    prove every at, amounts in result {
+      dues.are_largest(amounts, world, followed[at]) and amounts.sum() <= rows.max_total
+    } by {
+      if arrivals[at].sum() > rows.max_total { dues.no_insurance_pays_nothing(amounts, world) }
+    }
+  }
+
+  arrivals.map(amounts => if dues.fit(amounts) {
+    amounts
+  } else {
+    List.filled(amounts.size, Size(0))
+  })
+}
+
 // Turns the outcomes of those stand-ins into the policies' own.
 pub fn put_right(
   district: District,

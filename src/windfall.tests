@@ -1,16 +1,8 @@
-import ./counting
 import ./cover { Cover }
-import ./bookkeeping
+import ./engines { expect_agreement, route_of }
 import ./pricing { Award }
 import ./rows { max_total }
 import ./samples { any_future, any_marginal_district, any_policy_with_cover, goats, season_of }
-
-fn check_agreement(district: District, policies: [Policy], future: [Draw]) {
-  expect bookkeeping.run_future(district, policies, future)
-    == plain.run_future(district, policies, future)
-  expect counting.run_future(district, policies, future)
-    == plain.count_future(district, policies, future)
-}
 
 test "payouts that just fill a lane stay in it, and a shilling more is followed plainly" {
   district = District {
@@ -31,14 +23,14 @@ test "payouts that just fill a lane stay in it, and a shilling more is followed 
     Policy { name: "few", premium: 1, awards, cover },
     pricing.no_insurance(district.history),
   ]
-  arrivals = policies.map(policy => dues.largest(district, policy, future))
-  expect is_needed(policies, arrivals) == (extra == 1)
-  check_agreement(district, policies, future)
+  expect route_of(each(:counting, :bookkeeping), district, policies, future)
+    == if extra == 1 { :windfalls } else { :lanes }
+  expect_agreement(district, policies, future)
 }
 
 test "the engines agree when some policies pay too much for a lane" (_run: u32) {
   var district = any_marginal_district()
   district.herds.truncate(12)
   policies = [max_total, 1000, max_total].map(money => any_policy_with_cover(district, money))
-  check_agreement(district, policies, any_future(district, 3))
+  expect_agreement(district, policies, any_future(district, 3))
 }

@@ -37,13 +37,7 @@ spec fn Stage.next_month(self) -> Stage { Stage { ..self, month: @month + 1 } }
 spec fn Stage.next_season(self) -> Stage { Stage { ..self, season: @season + 1, month: 0 } }
 
 spec fn is_small(world: World, policy: Policy) -> Bool {
-  (rules, limit, seasons) = (world.rules(), world.herd_limit(), world.future.size)
-  limit <= max_herd
-    and limit * rules.milk_value <= max_total
-    and seasons <= max_total
-    and limit * seasons <= max_total
-    and rules.living_cost * world.start(seasons) <= max_total
-    and dues.is_modest(world, policy)
+  has_room(world) and dues.is_modest(world, policy)
 }
 
 spec fn Stage.is_month(self) -> Bool {

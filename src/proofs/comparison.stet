@@ -33,26 +33,6 @@ proof fn Run.future_adds_up(self, found: [Outcome], number: Size, future: [Draw]
   claim @adds_up(found, number, number + 1)
 }
 
-// Outcomes that are right for a lower limit, which no herd reached, are right for the real one.
-proof fn Run.limit_changes_nothing(self, followed: District, found: [Outcome], future: [Draw]) {
-  spec (world, real) = (World { district: followed, future }, World { district: @district, future })
-
-  require world.are_right(@policies, found, @engine is not :counting)
-  require followed == @district
-    or (truth.has_higher_limit(@district, followed)
-      and every policy in @policies { world.is_limit_unreached(policy) })
-
-  claim real.are_right(@policies, found, @engine is not :counting)
-
-  if followed != @district {
-    prove every at, outcome in found {
-      real.is_right(@policies[at], outcome, @engine is not :counting)
-    } by {
-      world.unreached_limit_changes_nothing(real, @policies[at])
-    }
-  }
-}
-
 // The same rules, for any source of figures.
 spec fn make_sense(of: fn(Figure) -> Int, herds: Int, bad_seasons: Int) -> Bool {
   0 <= of(:stayed_viable) <= of(:ended_viable) <= of(:herds)

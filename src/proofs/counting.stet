@@ -1,20 +1,6 @@
 // Why a policy's fate is settled when it's dropped, and how the counts add up.
 part of counting
 
-spec fn are_paid(arrivals: [List<Int>], world: World, policies: [Policy]) -> Bool {
-  arrivals.size == policies.size and every at, amounts in arrivals {
-    dues.are_largest(amounts, world, policies[at]) and amounts.sum() <= rows.max_total
-  }
-}
-
-proof fn paid_are_modest(arrivals: [List<Int>], world: World, policies: [Policy]) {
-  require are_paid(arrivals, world, policies)
-
-  claim every at, policy in policies { dues.is_modest(world, policy) } by {
-    dues.all_fit(arrivals[at], world, policy)
-  }
-}
-
 spec fn Batch.is_for(self, world: World) -> Bool {
   opaque
 

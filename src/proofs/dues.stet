@@ -121,7 +121,7 @@ pub spec fn is_modest(world: World, policy: Policy) -> Bool {
   }
 }
 
-pub proof fn all_fit(amounts: [Int], world: World, policy: Policy) {
+proof fn all_fit(amounts: [Int], world: World, policy: Policy) {
   require are_largest(amounts, world, policy), amounts.sum() <= max_total
 
   claim is_modest(world, policy)
@@ -149,4 +149,36 @@ pub proof fn one_fits(world: World, policy: Policy, household: Int, month: Int) 
 
   is_paid_alike(world, policy, household)
   truth.no_more_than_all(paid, month + 1)
+}
+
+pub spec fn are_all_largest(arrivals: [List<Int>], world: World, policies: [Policy]) -> Bool {
+  arrivals.size == policies.size
+    and every at, amounts in arrivals { are_largest(amounts, world, policies[at]) }
+}
+
+// Whether these are each policy's largest payments, and a lane has room for them.
+pub spec fn are_paid(arrivals: [List<Int>], world: World, policies: [Policy]) -> Bool {
+  arrivals.size == policies.size and every at, amounts in arrivals {
+    are_largest(amounts, world, policies[at]) and amounts.sum() <= max_total
+  }
+}
+
+pub proof fn paid_are_modest(arrivals: [List<Int>], world: World, policies: [Policy]) {
+  require are_paid(arrivals, world, policies)
+
+  claim every at, policy in policies { is_modest(world, policy) } by {
+    all_fit(arrivals[at], world, policy)
+  }
+}
+
+pub proof fn no_insurance_pays_nothing(zeros: [Int], world: World) {
+  require zeros.size == futures.months_in(world.district.history, world.future)
+  require every amount in zeros { amount == 0 }
+
+  spec nothing = pricing.no_insurance(world.district.history)
+  claim are_largest(zeros, world, nothing) and zeros.sum() == 0
+
+  futures.nothing_is_due(nothing, 1, world.district.history, world.future)
+  most_shares_get_most(world, nothing, 1)
+  prove zeros == futures.due_by_month(nothing, 1, world.district.history, world.future)
 }
