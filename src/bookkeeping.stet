@@ -10,15 +10,13 @@ import ./books { Books }
 import ./cover { Cover }
 import ./dues { Dues }
 import ./futures { Draw }
-import ./herding { Herding, chance_of }
-import ./history { Month }
-import ./luck { certain }
+import ./luck
 import ./model { Conditions, Life }
 import ./outcomes { Outcome }
 import ./plain { District }
 import ./pricing { Policy }
 import ./rows { Lane, WideDivisor, max_herd, max_total }
-import ./terms
+import ./terms { MonthTerms, Rules, Terms }
 import ./truth { Figure, World, figure_of }
 import ./units { Animals, Pasture }
 
@@ -84,7 +82,7 @@ fn add_group(
 ) {
   spec world = stages.world
   spec first = stages.first
-  proved require plan.is_for(world, stages.policies, world.future.size)
+  proved require plan.is_for(world, stages.policies)
   proved require stages.fit() and first_household == first % (1 << 32) and 0 < herds.size <= width
   proved require every k in 0..width { herds.get(k) == world.district.herds.get(first + k) }
   proved require stages.add_up_to(totals, first)
@@ -106,62 +104,8 @@ fn add_group(
     }
 
     spec end = stages.at(world.future.size, 0).of(at)
-    proof group.sums_are_right(end, herds, plan.rates.viable_herd, herds.size)
-    totals[at] = totals[at].plus(group.outcome(herds, plan.rates.viable_herd))
-  }
-}
-
-// The district's rules, in the lanes' size.
-data Rates {
-  local_spread: Pasture,
-  hunger_line: i32,
-  bare_death_percent: i32,
-  risk_per_point: i32,
-  risk_excess: i32,
-  milk_value: u32,
-  living_cost: i32,
-  bad_risk: i32,  // A season is bad if its exact risks add up to this.
-  birth_chance: i32,
-  largest_herd: i32,
-  viable_herd: i32,
-  restock: WideDivisor,
-}
-
-fn Rates.new(rules: Herding) -> Rates {
-  claim result.are_for(rules)
-
-  Rates {
-    local_spread: rules.local_spread,
-    hunger_line: i32(rules.hunger_line),
-    bare_death_percent: i32(rules.bare_death_percent),
-    risk_per_point: i32(terms.risk_per_point(rules)),
-    risk_excess: i32(terms.risk_excess(rules)),
-    milk_value: u32(rules.milk_value),
-    living_cost: i32(rules.living_cost),
-    bad_risk: i32(rules.bad_season_percent * rules.hunger_line),
-    birth_chance: i32(chance_of(rules.birth_percent)),
-    largest_herd: i32(rules.largest_herd),
-    viable_herd: i32(rules.viable_herd),
-    restock: i32.divisor(rules.restock_price),
-  }
-}
-
-data MonthPlan {
-  pasture: i32,
-  feeding_risk: i32,  // Feed is worth buying from this exact risk up.
-  fodder: WideDivisor,
-  sale: WideDivisor,
-}
-
-fn MonthPlan.new(month: Month, rules: Herding) -> MonthPlan {
-  claim result.is_for(month, rules)
-
-  break_even = (month.fodder_cost * 100 * rules.hunger_line).ceil_div(rules.restock_price)
-  MonthPlan {
-    pasture: i32(month.pasture),
-    feeding_risk: i32(min(break_even, certain + 1)),  // No risk is above `certain`.
-    fodder: i32.divisor(month.fodder_cost),
-    sale: i32.divisor(month.sale_price),
+    proof group.sums_are_right(end, herds, plan.terms.rules.viable_herd, herds.size)
+    totals[at] = totals[at].plus(group.outcome(herds, plan.terms.rules.viable_herd))
   }
 }
 
@@ -172,12 +116,10 @@ data Timing {
 
 // All that the households of a future have in common, in the order that it's read.
 data Plan {
-  rates: Rates,
-  dues: List<Dues>,                 // Each policy has its own.
-  seasons: List<(u32, Size)> = [],  // Each has its key and its number of months.
-  months: List<MonthPlan> = [],
-  timings: List<Timing> = [],  // Each season has one for each policy,
-  arrivals: List<i32> = [],    // and each month has the most that each pays a household.
+  terms: Terms<i32>,
+  dues: List<Dues>,       // Each policy has its own.
+  timings: List<Timing>,  // Each season has one for each policy,
+  arrivals: List<i32>,    // and each month has the most that each pays a household.
 }
 
 fn Plan.new(
@@ -187,58 +129,67 @@ fn Plan.new(
   arrivals: [List<Size>],
 ) -> Plan {
   spec world = World { district, future }
-  proved require arrivals.size == policies.size
-  proved require every at, amounts in arrivals { dues.are_largest(amounts, world, policies[at]) }
-  claim result.is_for(world, policies, future.size)
+  proved require has_room(world) and dues.are_all_largest(arrivals, world, policies)
+  claim result.is_for(world, policies)
 
-  var plan = Plan {
-    rates: Rates(district.herding),
+  own_terms = Terms<i32>.new(district, future)
+  months = own_terms.months.size
+  Plan {
+    terms: own_terms,
     dues: policies.map(policy => Dues(district, policy, future)),
+    timings: timings_by_season(district, policies, future),
+    arrivals: arrivals_by_month(arrivals, months, proof_only(world), proof_only(policies)),
   }
+}
 
+fn timings_by_season(district: District, policies: [Policy], future: [Draw]) -> List<Timing> {
+  spec world = World { district, future }
+  claim has_timings(result, world, policies, future.size)
+
+  var timings = List<Timing>()
+  timings.reserve(future.size * policies.size)
   for season, draw in future {
-    invariant plan.months.size == world.start(season)
-    invariant plan.timings.size == season * policies.size
+    invariant timings.size == season * policies.size
 
-    months = district.history[draw.season].months
-    plan.seasons.push((draw.key, months.size))
+    months = district.history[draw.season].months.size
     for policy in policies {
-      invariant has_timings(plan.timings, world, policies, season)
+      invariant has_timings(timings, world, policies, season)
 
       award = policy.awards[draw.season]
-      is_late = award.arrival_month >= months.size
-      plan.timings.push(Timing { least_shares: i32(award.least_shares()), is_late: i32(is_late) })
-    }
-
-    for lived, month in months {
-      invariant plan.months.size == world.start(season) + lived
-      invariant plan.arrivals.size == plan.months.size * policies.size
-      invariant has_months(plan.months, world, season)
-      invariant every at in 0..lived {
-        plan.months[world.start(season) + at].is_for(months[at], district.herding)
-      }
-
-      invariant has_arrivals(plan.arrivals, world, policies, plan.months.size)
-
-      for done, amounts in arrivals {
-        invariant has_arrivals(plan.arrivals, world, policies, plan.months.size)
-        invariant every at in 0..done {
-          dues.is_largest(
-            plan.arrivals[plan.months.size * policies.size + at],
-            world,
-            policies[at],
-            plan.months.size,
-          )
-        }
-
-        plan.arrivals.push(i32(amounts[plan.months.size]))
-      }
-
-      plan.months.push(MonthPlan(month, district.herding))
+      is_late = award.arrival_month >= months
+      timings.push(Timing { least_shares: i32(award.least_shares()), is_late: i32(is_late) })
     }
   }
 
-  plan
+  timings
+}
+
+fn arrivals_by_month(
+  arrivals: [List<Size>],
+  months: Size,
+  world: ProofOnly<World>,
+  policies: ProofOnly<List<Policy>>,
+) -> List<i32> {
+  proved require dues.are_all_largest(arrivals, world, policies)
+  claim has_arrivals(result, world, policies, months)
+
+  var by_month = List<i32>()
+  by_month.reserve(months * arrivals.size)
+  for month in 0..months {
+    invariant by_month.size == month * policies.size
+    invariant has_arrivals(by_month, world, policies, month)
+
+    for done, amounts in arrivals {
+      invariant has_arrivals(by_month, world, policies, month)
+      invariant every at in 0..done {
+        dues.is_largest(by_month[month * policies.size + at], world, policies[at], month)
+      }
+
+      by_month.push(i32(amounts[month]))
+    }
+  }
+
+  by_month
 }
 
 // The holdings and running totals of a group of households, under one policy.
@@ -288,45 +239,49 @@ simd fn follow_groups(
   start: ProofOnly<Stages>,
 ) {
   spec world = start.world
-  proved require plan.is_for(world, start.policies, world.future.size)
+  proved require plan.is_for(world, start.policies)
   proved require start.fit()
     and first_household == start.first % (1 << 32)
     and start.start_with(opening)
   proved require start.at(0, 0).are_reached_by(groups, :starting)
   claim start.at(world.future.size, 0).are_reached_by(groups, :starting)
 
-  rates = copy plan.rates
-  var month_number = 0
-  for season, (season_key, month_count) in plan.seasons {
-    invariant month_number == world.start(season)
-
-    land = Land(season_key, first_household, rates.local_spread, proof_only(start.at(season, 0)))
-    var season_risk = zeros
-    for at in 0..month_count {
-      invariant month_number == world.start(season) + at
+  rules = copy plan.terms.rules
+  for season, key in plan.terms.keys {
+    land = Grazing(key, first_household, rules.local_spread, proof_only(start.at(season, 0)))
+    months = plan.terms.months_of(season)
+    var total_hunger = zeros
+    for at in 0..months.size {
       invariant start.at(season, at).are_reached_by(groups, :starting)
+      invariant start.at(season, at).have_hungered(total_hunger)
 
       spec now = start.at(season, at)
-      month = plan.months[month_number]
-      arrivals = plan.arrivals[month_number * groups.size..][..groups.size]
+      (month, number) = (copy months[at], plan.terms.bounds[season] + at)
+      arrivals = plan.arrivals[number * groups.size..][..groups.size]
 
       prove every policy, amount in arrivals { now.of(policy).has_largest(amount) }
-      weather = land.weather(rates, month, edit season_risk, proof_only(now))
-      receive_all(edit groups, arrivals, plan.dues, month_number, opening, proof_only(now))
-      live_month(edit groups, rates, month, land, weather, at, proof_only(now))
-      month_number += 1
+      weather = land.weather(rules, month, edit total_hunger, proof_only(now))
+      receive_all(edit groups, arrivals, plan.dues, number, opening, proof_only(now))
+      live_month(edit groups, rules, month, land, weather, at, proof_only(now))
     }
 
     timings = plan.timings[season * groups.size..][..groups.size]
-    end: ProofOnly<Stages> = proof_only(start.at(season, month_count))
-    close_season(edit groups, rates, land, season_risk, timings, end)
+    end: ProofOnly<Stages> = proof_only(start.at(season, months.size))
+    close_season(edit groups, rules, land, total_hunger, timings, end)
   }
 }
 
-// The households' luck in one season.
-data Land { keys: [u32; width], offsets: Row }
+// The households' luck in one season. grazing.stet has the same for 64 households, but this engine
+// is slower at that width, by about three times for a very small district. Both work from the same
+// `Terms`.
+data Grazing { keys: [u32; width], offsets: Row }
 
-inline fn Land.new(season_key: u32, first: u32, spread: Pasture, now: ProofOnly<Stages>) -> Land {
+inline fn Grazing.new(
+  season_key: u32,
+  first: u32,
+  spread: Pasture,
+  now: ProofOnly<Stages>,
+) -> Grazing {
   proved require now.fit() and first == now.first % (1 << 32)
   proved require season_key == now.world.draw(now.season).key
     and spread == now.world.rules().local_spread
@@ -339,43 +294,49 @@ inline fn Land.new(season_key: u32, first: u32, spread: Pasture, now: ProofOnly<
     proof now.world.luck_comes_from(now.first + k, now.season, first +% u32(k))
   }
 
-  Land { keys, offsets }
+  Grazing { keys, offsets }
 }
 
 data Weather {
-  exact_risk: Row,  // This is in percent, times the hunger line,
-  risk: Row,        // and this is a chance.
+  hunger: Row,  // This is in points below the hunger line,
+  risk: Row,    // and this is an unfed animal's chance of dying.
   milk: Row,
   has_risk: Bool,
 }
 
-// Also adds the month's exact risks to the season's.
-inline fn Land.weather(
+// Also adds the month's hunger to the season's.
+inline fn Grazing.weather(
   self,
-  rates: Rates,
-  month: MonthPlan,
-  edit season_risk: Row,
+  rules: Rules<i32>,
+  month: MonthTerms<i32>,
+  edit total_hunger: Row,
   now: ProofOnly<Stages>,
 ) -> Weather {
-  proved require now.is_month(rates, month, self) and now.have_risked(season_risk)
-  claim result.is_for(now) and now.at(now.season, now.month + 1).have_risked(season_risk)
+  proved require now.is_month(rules, month, self) and now.have_hungered(total_hunger)
+  claim result.is_for(now) and now.at(now.season, now.month + 1).have_hungered(total_hunger)
 
-  var exact_risk = zeros, risk = zeros, milk = zeros, any_risk: i32 = 0
+  var hunger = zeros, risk = zeros, milk = zeros
   for k in 0..width {
-    // `any_risk` is 0 only if no lane so far has any.
-    invariant every j in 0..k { any_risk != 0 or exact_risk[j] == 0 }
+    invariant every j in 0..k { hunger[j] == now.hunger(j) and risk[j] == now.risk(j) }
 
     pasture = max(month.pasture +% @offsets[k], 0)
-    hunger = max(rates.hunger_line -% pasture, 0)
-    exact_risk[k] = hunger *% rates.bare_death_percent
-    risk[k] = terms.death_risk(hunger, rates.risk_per_point, rates.risk_excess)
-    milk[k] = i32.wrap(rates.milk_value *% u32.wrap(min(pasture, 100)) / 100)
-    proof terms.risk_is_exact(now.world.rules(), hunger)
-    season_risk[k] = season_risk[k] +% exact_risk[k]
-    any_risk |= exact_risk[k]
+    hunger[k] = rules.hunger_line.excess_over(pasture)
+    risk[k] = terms.death_risk(hunger[k], rules.risk_per_point, rules.risk_excess)
+    milk[k] = rules.milk(pasture, proof_only(now.world.district))
+    prove hunger[k] == now.hunger(k)
+    proof terms.risk_is_exact(now.world.rules(), hunger[k])
+    prove risk[k] == now.risk(k)
+    total_hunger[k] = total_hunger[k] +% hunger[k]
   }
 
-  Weather { exact_risk, risk, milk, has_risk: any_risk != 0 }
+  var most_risk: i32 = 0
+  for k in 0..width {
+    invariant every j in 0..k { risk[j] <= most_risk }
+
+    most_risk = max(most_risk, risk[k])
+  }
+
+  Weather { hunger, risk, milk, has_risk: most_risk > 0 }
 }
 
 inline fn receive_all(
@@ -437,18 +398,18 @@ inline fn own_amounts(
 
 inline fn live_month(
   edit groups: [Group],
-  rates: Rates,
-  month: MonthPlan,
-  land: Land,
+  rules: Rules<i32>,
+  month: MonthTerms<i32>,
+  land: Grazing,
   weather: Weather,
   at: Size,
   now: ProofOnly<Stages>,
 ) {
-  proved require now.is_month(rates, month, land) and weather.is_for(now) and at == now.month
+  proved require now.is_month(rules, month, land) and weather.is_for(now) and at == now.month
   proved require now.are_reached_by(groups, :paid)
   claim now.at(now.season, at + 1).are_reached_by(groups, :starting)
 
-  proof now.meet(rates, month, land, weather)
+  proof now.meet(rules, month, land, weather)
 
   // In most months no household's animals are hungry.
   if weather.has_risk {
@@ -470,15 +431,15 @@ inline fn live_month(
   for policy, edit group in groups {
     invariant every p in 0..policy { groups[p].is_at(now.of(p).next_month(), :starting) }
 
-    group.pay_for_living(rates.living_cost, weather.milk, month.sale, proof_only(now.of(policy)))
+    group.pay_for_living(rules.living_cost, weather.milk, month.sale, proof_only(now.of(policy)))
   }
 }
 
 inline fn close_season(
   edit groups: [Group],
-  rates: Rates,
-  land: Land,
-  season_risk: Row,
+  rules: Rules<i32>,
+  land: Grazing,
+  total_hunger: Row,
   timings: [Timing],
   now: ProofOnly<Stages>,
 ) {
@@ -486,24 +447,24 @@ inline fn close_season(
   proved require now.fit()
     and 0 <= now.season < world.future.size
     and now.month == world.months(now.season)
-  proved require rates.are_for(world.rules()) and land.is_for(world, now.first, now.season)
-  proved require now.have_risked(season_risk) and now.are_reached_by(groups, :starting)
+  proved require rules.are_for(world.district) and land.is_for(world, now.first, now.season)
+  proved require now.have_hungered(total_hunger) and now.are_reached_by(groups, :starting)
   proved require timings.size == groups.size
   proved require every p, timing in timings { timing.is_for(world, now.policies[p], now.season) }
   claim now.at(now.season + 1, 0).are_reached_by(groups, :starting)
 
   var is_bad = zeros, chances = zeros, rolls = zeros
   for k in 0..width {
-    proof world.risks_make_it_bad(now.first + k, now.season)
-    is_bad[k] = if season_risk[k] >= rates.bad_risk { 1 } else { 0 }
-    chances[k] = if season_risk[k] >= rates.bad_risk { 0 } else { rates.birth_chance }
+    proof rules.find_bad_season(world, now.first + k, now.season)
+    is_bad[k] = if total_hunger[k] >= rules.bad_points { 1 } else { 0 }
+    chances[k] = if total_hunger[k] >= rules.bad_points { 0 } else { rules.birth_chance }
     rolls[k] = luck.birth_roll(land.keys[k])
   }
 
   for policy, edit group in groups {
     stage: ProofOnly<Stage> = proof_only(now.of(policy))
-    kept = group.grow(chances, rolls, rates.largest_herd, rates.restock, stage)
-    group.count_season(kept, is_bad, timings[policy], rates.viable_herd, stage)
+    kept = group.grow(chances, rolls, rules.largest_herd, rules.restock, stage)
+    group.count_season(kept, is_bad, timings[policy], rules.viable_herd, stage)
   }
 }
 
@@ -521,7 +482,7 @@ inline fn Group.receive(edit self, amounts: Row, stage: ProofOnly<Stage>) {
 
 inline fn Group.face_drought(
   edit self,
-  month: MonthPlan,
+  month: MonthTerms<i32>,
   weather: Weather,
   rolls: Row,
   stage: ProofOnly<Stage>,
@@ -530,7 +491,7 @@ inline fn Group.face_drought(
   proved require every k in 0..width {
     stage.conditions(k).risk == weather.risk[k]
       and stage.conditions(k).roll == rolls[k]
-      and stage.conditions(k).is_worth_feeding == (weather.exact_risk[k] >= month.feeding_risk)
+      and stage.conditions(k).is_worth_feeding == (weather.hunger[k] >= month.feeding_points)
       and stage.conditions(k).fodder_cost == i32.price_of(month.fodder)
   }
 
@@ -543,7 +504,7 @@ inline fn Group.face_drought(
 
     proof stage.month_fits(k)
     herd = @herd[k]
-    to_feed = if weather.exact_risk[k] >= month.feeding_risk { herd } else { 0 }
+    to_feed = if weather.hunger[k] >= month.feeding_points { herd } else { 0 }
     (fed, cost) = @fund[k].afford(month.fodder, to_feed)
     died = (herd -% fed).struck(weather.risk[k], rolls[k])
     @herd[k] = herd -% died

@@ -3,6 +3,7 @@ import ./engines { expect_agreement, route_of }
 import ./history { History, Season }
 import ./pricing { Award }
 import ./samples { any_district, any_future, any_policy, any_policy_with_cover, goats, season_of }
+import ./herding
 
 // Every study at these scales fits in the lanes, and the last fills them.
 table Scale | animals: Int | money: Int {
@@ -28,7 +29,12 @@ test "and they do where each household has its own payouts" (scale: Scale) {
 }
 
 // Runs three years of one pasture reading, and returns whether they fitted in the lanes.
-fn fits_and_agrees(rules: Herding, herd: Animals, pasture: units.Pasture, amount: Size) -> Bool {
+fn fits_and_agrees(
+  rules: herding.Herding,
+  herd: Animals,
+  pasture: units.Pasture,
+  amount: Size,
+) -> Bool {
   history: History = [season_of(List.filled(12, pasture))]
   district = District { history, herds: [herd, 1], herding: rules }
   policies = [Policy { name: "policy", premium: 1, awards: [Award { amount, arrival_month: 1 }] }]
@@ -38,7 +44,7 @@ fn fits_and_agrees(rules: Herding, herd: Animals, pasture: units.Pasture, amount
 }
 
 test "the largest herd fits when all of it dies or gives birth, and a larger one falls back" {
-  extreme = Herding {
+  extreme = herding.Herding {
     ..goats(),
     bare_death_percent: 100,
     birth_percent: 100,
@@ -48,20 +54,25 @@ test "the largest herd fits when all of it dies or gives birth, and a larger one
   for pasture in [0, 100] {
     expect fits_and_agrees(extreme, max_herd, pasture, 0)
     expect not fits_and_agrees(extreme, max_herd + 1, pasture, 0)
-    expect not fits_and_agrees(Herding { ..extreme, largest_herd: 1_000_000 }, max_herd, pasture, 0)
+    expect not fits_and_agrees(
+      herding.Herding { ..extreme, largest_herd: 1_000_000 },
+      max_herd,
+      pasture,
+      0,
+    )
   }
 }
 
 test "money that would overflow a lane falls back" {
   expect fits_and_agrees(goats(), 400, 100, max_total / 3)
   expect not fits_and_agrees(goats(), 400, 100, max_total)
-  expect not fits_and_agrees(Herding { ..goats(), milk_value: 10_000_000 }, 400, 100, 0)
+  expect not fits_and_agrees(herding.Herding { ..goats(), milk_value: 10_000_000 }, 400, 100, 0)
 }
 
 // On pasture of 60, one animal in 32 dies, and fodder costs 100.
 test "the lanes agree when feed exactly breaks even, and on either side" {
   for restock_price in 3199..=3201 {
-    expect fits_and_agrees(Herding { ..goats(), restock_price }, 400, 60, 50_000)
+    expect fits_and_agrees(herding.Herding { ..goats(), restock_price }, 400, 60, 50_000)
   }
 }
 

@@ -1,4 +1,5 @@
 // What a season brings to 64 households, one in each lane. It's the same under every policy.
+// bookkeeping.stet is faster with 16 lanes, so it has a smaller `Grazing` of its own.
 part proofs/grazing
 
 import ./history { Month, max_season_months }
@@ -85,9 +86,7 @@ pub inline fn Grazing.milk(self, rules: Rules<T>, month: MonthTerms<T>) -> Row<T
       values[j].wide() == model.milk(@place.world.rules(), month.source, @place.offset(j))
     }
 
-    points = min(pasture[k], T.from_int(100))
-    values[k] = points.times(rules.milk_per_point).plus(points.times_chance(rules.milk_remainder))
-    proof milk_is_exact(@place.world.rules().milk_value, points.wide())
+    values[k] = rules.milk(pasture[k], proof_only(@place.world.district))
   }
 
   values
@@ -103,11 +102,11 @@ pub inline fn Grazing.total_hunger(self, rules: Rules<T>, months: [MonthTerms<T>
 
   var total = rows.filled<T>(0)
   for at, month in months {
-    invariant every k, points in total { points.wide() == hunger_before(@place, k, at) }
+    invariant every k, points in total { points.wide() == @place.hunger_before(k, at) }
 
     prove every k in 0..width {
-      hunger_before(@place, k, at + 1)
-        == hunger_before(@place, k, at) + @place.hunger(k, month.source)
+      @place.hunger_before(k, at + 1)
+        == @place.hunger_before(k, at) + @place.hunger(k, month.source)
     }
 
     if not month.is_lean { continue }
@@ -119,14 +118,7 @@ pub inline fn Grazing.total_hunger(self, rules: Rules<T>, months: [MonthTerms<T>
     (total[k].wide() >= rules.bad_points.wide())
       == world.is_bad(@place.households[k], @place.season)
   } by {
-    risk_follows_hunger(@place, k, months.size)
-    terms.use_threshold(
-      rules.bad_points.wide(),
-      world.rules().bare_death_percent,
-      world.rules().bad_season_percent * world.rules().hunger_line,
-      max_season_months * world.rules().hunger_line,
-      total[k].wide(),
-    )
+    rules.find_bad_season(world, @place.households[k], @place.season)
   }
 
   total

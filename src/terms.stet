@@ -1,4 +1,5 @@
-// A district's rules and a future's months, as numbers of one size of lane.
+// A district's rules and a future's months, as numbers of one size of lane. All code with lanes
+// reads them from here.
 part proofs/terms
 
 import ./futures { Draw }
@@ -82,6 +83,16 @@ pub inline fn death_risk<T: Lane>(points: T, per_point: T, excess: T) -> T {
   points.times(per_point).minus(points.times_chance(excess))
 }
 
+// What an animal's milk is worth on this pasture.
+pub inline fn Rules.milk(self, pasture: T, district: ProofOnly<District>) -> T {
+  proved require @are_for(district) and pasture.wide() >= 0
+  claim result.wide() == district.herding.milk_value * min(pasture.wide(), 100) / 100
+
+  points = min(pasture, T.from_int(100))
+  proof milk_is_exact(district.herding.milk_value, points.wide())
+  points.times(@milk_per_point).plus(points.times_chance(@milk_remainder))
+}
+
 pub data MonthTerms<T: Lane> {
   source: ProofOnly<Month>,
   pasture: T,
@@ -93,7 +104,8 @@ pub data MonthTerms<T: Lane> {
   sale: T.Divisor,
 }
 
-pub fn MonthTerms.new(month: Month, rules: Herding) -> MonthTerms<T> {
+fn MonthTerms.new(month: Month, rules: Herding, per_point: Chance) -> MonthTerms<T> {
+  proved require per_point == risk_per_point(rules)
   claim result.source == month
   claim if month_fits<T>(month, rules) { result.are_for(rules) }
 
@@ -103,10 +115,14 @@ pub fn MonthTerms.new(month: Month, rules: Herding) -> MonthTerms<T> {
     rules.hunger_line,
   )
 
-  per_point = risk_per_point(rules)
   most_points = max(rules.hunger_line - max(month.pasture - rules.local_spread, 0), 0)
-  bearable_points = min(certain / 3 / max(per_point, 1), most_points)
-  odds_per_point = (per_point * certain).ceil_div(certain - per_point * bearable_points)
+
+  // Most months aren't lean. Sparing them these divisions shows in a study of few households.
+  var bearable_points = 0, odds_per_point = per_point
+  if most_points > 0 {
+    bearable_points = min(certain / 3 / max(per_point, 1), most_points)
+    odds_per_point = (per_point * certain).ceil_div(certain - per_point * bearable_points)
+  }
 
   MonthTerms {
     source: proof_only(month),
@@ -143,6 +159,8 @@ pub fn Terms.new(district: District, future: [Draw]) -> Terms<T> {
 
   var months = List<MonthTerms<T>>(), bounds: List<Size> = [0], best_sale: Price = 1
   months.reserve(future.sum(draw => district.history[draw.season].months.size))
+  bounds.reserve(future.size)
+  per_point = risk_per_point(district.herding)
   for season, draw in future {
     invariant months.size == world.start(season) and has_months(months, world, season)
     invariant bounds.size == season + 1 and every at, bound in bounds { bound == world.start(at) }
@@ -154,7 +172,7 @@ pub fn Terms.new(district: District, future: [Draw]) -> Terms<T> {
           and world.season(season).months[at].sale_price <= best_sale
       }
 
-      months.push(MonthTerms(month, district.herding))
+      months.push(MonthTerms(month, district.herding, per_point))
       best_sale = max(best_sale, month.sale_price)
     }
 

@@ -137,16 +137,6 @@ spec fn Group.is_at(self, stage: Stage, phase: Phase) -> Bool {
   every k in 0..width { @shows(k, stage.life(phase, k)) and @has_counted(k, stage) }
 }
 
-spec fn MonthPlan.is_for(self, month: Month, rules: Herding) -> Bool {
-  @pasture == month.pasture
-    and i32.price_of(@fodder) == month.fodder_cost
-    and i32.price_of(@sale) == month.sale_price
-    and @feeding_risk == min(
-      (month.fodder_cost * 100 * rules.hunger_line).ceil_div(rules.restock_price),
-      certain + 1,
-    )
-}
-
 spec fn Timing.is_for(self, world: World, policy: Policy, season: Int) -> Bool {
   award = world.award(policy, season)
   @least_shares == award.least_shares()
@@ -172,27 +162,13 @@ spec fn has_arrivals(arrivals: [i32], world: World, policies: [Policy], months: 
   }
 }
 
-spec fn has_months(months: [MonthPlan], world: World, seasons: Int) -> Bool {
-  every season in 0..seasons {
-    every at in 0..world.months(season) {
-      months.get(world.start(season) + at) is some(month)
-        and month.is_for(world.month(season, at), world.rules())
-    }
-  }
-}
-
-spec fn Plan.is_for(self, world: World, policies: [Policy], seasons: Int) -> Bool {
+spec fn Plan.is_for(self, world: World, policies: [Policy]) -> Bool {
   opaque
 
-  @rates.are_for(world.rules())
+  @terms.world == world
     and dues.are_all_for(@dues, world, policies)
-    and @seasons.size == seasons
-    and (every at, (key, months) in @seasons {
-      key == world.draw(at).key and months == world.months(at)
-    })
-    and has_months(@months, world, seasons)
-    and has_timings(@timings, world, policies, seasons)
-    and has_arrivals(@arrivals, world, policies, world.start(seasons))
+    and has_timings(@timings, world, policies, world.future.size)
+    and has_arrivals(@arrivals, world, policies, world.start(world.future.size))
 }
 
 // The stages of one group of households, under each policy.
@@ -233,25 +209,23 @@ spec fn Stages.is_in_season(self) -> Bool {
   0 <= @season < @world.future.size and 0 <= @month < @world.months(@season)
 }
 
-spec fn Stages.is_month(self, rates: Rates, month: MonthPlan, land: Land) -> Bool {
+spec fn Stages.is_month(self, rules: Rules<i32>, month: MonthTerms<i32>, land: Grazing) -> Bool {
   @fit()
     and @is_in_season()
-    and rates.are_for(@world.rules())
-    and month.is_for(@world.month(@season, @month), @world.rules())
+    and rules.are_for(@world.district)
+    and month.source == @world.month(@season, @month)
+    and month.are_for(@world.rules())
     and land.is_for(@world, @first, @season)
 }
 
-spec fn Stages.have_risked(self, season_risk: Row) -> Bool {
-  0 <= @month <= @world.months(@season)
-    and every k, risk in season_risk { risk == @world.risk_before(@first + k, @season, @month) }
+spec fn Stages.have_hungered(self, total_hunger: Row) -> Bool {
+  0 <= @month <= @world.months(@season) and every k, points in total_hunger {
+    points == terms.hunger_before(@world, @first + k, @season, @month)
+  }
 }
 
-spec fn Stages.exact_risk(self, k: Int) -> Int {
-  model.exact_risk(
-    @world.rules(),
-    @world.month(@season, @month),
-    @world.offset(@first + k, @season),
-  )
+spec fn Stages.hunger(self, k: Int) -> Int {
+  model.hunger(@world.rules(), @world.month(@season, @month), @world.offset(@first + k, @season))
 }
 
 spec fn Stages.risk(self, k: Int) -> Int {
@@ -262,22 +236,7 @@ spec fn Stages.milk(self, k: Int) -> Int {
   model.milk(@world.rules(), @world.month(@season, @month), @world.offset(@first + k, @season))
 }
 
-spec fn Rates.are_for(self, rules: Herding) -> Bool {
-  @local_spread == rules.local_spread
-    and @hunger_line == rules.hunger_line
-    and @bare_death_percent == rules.bare_death_percent
-    and @risk_per_point == terms.risk_per_point(rules)
-    and @risk_excess == terms.risk_excess(rules)
-    and @milk_value == rules.milk_value
-    and @living_cost == rules.living_cost
-    and @bad_risk == rules.bad_season_percent * rules.hunger_line
-    and @birth_chance == rules.birth_percent * certain / 100
-    and @largest_herd == rules.largest_herd
-    and @viable_herd == rules.viable_herd
-    and i32.price_of(@restock) == rules.restock_price
-}
-
-spec fn Land.is_for(self, world: World, first: Int, season: Int) -> Bool {
+spec fn Grazing.is_for(self, world: World, first: Int, season: Int) -> Bool {
   every k in 0..width {
     luck.is_from(world.luck(first + k, season), @keys[k])
       and @offsets[k] == world.offset(first + k, season)
@@ -286,28 +245,36 @@ spec fn Land.is_for(self, world: World, first: Int, season: Int) -> Bool {
 
 spec fn Weather.is_for(self, now: Stages) -> Bool {
   every k in 0..width {
-    @exact_risk[k] == now.exact_risk(k)
+    @hunger[k] == now.hunger(k)
       and @risk[k] == now.risk(k)
       and @milk[k] == now.milk(k)
-      and (@has_risk or @exact_risk[k] == 0)
+      and (@has_risk or @risk[k] <= 0)
   }
 }
 
 // Each lane has its own household's conditions.
-proof fn Stages.meet(self, rates: Rates, month: MonthPlan, land: Land, weather: Weather) {
-  require @is_month(rates, month, land), weather.is_for(self)
+proof fn Stages.meet(
+  self,
+  rules: Rules<i32>,
+  month: MonthTerms<i32>,
+  land: Grazing,
+  weather: Weather,
+) {
+  require @is_month(rules, month, land), weather.is_for(self)
 
   claim every k in 0..width {
     own = @world.conditions(@first + k, @season, @month)
     own.risk == weather.risk[k]
       and own.roll == luck.death_roll(land.keys[k], @month)
-      and own.is_worth_feeding == (weather.exact_risk[k] >= month.feeding_risk)
+      and own.is_worth_feeding == (weather.hunger[k] >= month.feeding_points)
       and own.fodder_cost == i32.price_of(month.fodder)
-      and own.living_cost == rates.living_cost
+      and own.living_cost == rules.living_cost
       and own.milk == weather.milk[k]
-      and own.milk <= rates.milk_value
+      and own.milk <= @world.rules().milk_value
       and own.sale_price == i32.price_of(month.sale)
       and (weather.has_risk or (own.risk == 0 and not own.is_worth_feeding))
+  } by {
+    month.find_worth_feeding(@world.rules(), @hunger(k))
   }
 }
 

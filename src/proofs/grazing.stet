@@ -17,34 +17,10 @@ pub spec fn Grazing.goes_with(self, rules: Rules<T>, month: MonthTerms<T>) -> Bo
   rules.are_for(@place.world.district) and month.are_for(@place.world.rules())
 }
 
-// Rounding the remainder up adds less than a hundredth of a shilling.
-proof fn milk_is_exact(value: Int, points: Int) {
-  require value >= 0, 0 <= points <= 100
-
-  spec remainder = (value % 100 * luck.certain).ceil_div(100)
-  claim points * (value / 100) + points * remainder / luck.certain == value * points / 100
-  claim 0 <= points * (value / 100) <= value * points / 100 <= value
-}
-
-spec fn hunger_before(place: Place, k: Int, month: Int) -> Int {
+spec fn Place.hunger_before(self, k: Int, month: Int) -> Int {
   require 0 <= k < width, 0 <= month <= max_season_months
 
-  claim 0
-    <= result
-    <= month * place.world.rules().hunger_line
-    <= max_season_months * place.world.rules().hunger_line
-
-  if month == 0 { return 0 }
-  hunger_before(place, k, month - 1) + place.hunger(k, place.world.month(place.season, month - 1))
-}
-
-proof fn risk_follows_hunger(place: Place, k: Int, month: Int) {
-  require 0 <= k < width, 0 <= month <= place.world.months(place.season)
-
-  claim place.world.risk_before(place.households[k], place.season, month)
-    == hunger_before(place, k, month) * place.world.rules().bare_death_percent
-
-  if month > 0 { risk_follows_hunger(place, k, month - 1) }
+  terms.hunger_before(@world, @households[k], @season, month)
 }
 
 pub spec fn Place.conditions(self, k: Int, month: Int) -> model.Conditions {
@@ -108,12 +84,6 @@ pub proof fn Place.meets<T: Lane>(self, at: Int, month: MonthTerms<T>) {
       and (month.is_lean or (own.risk == 0 and not own.is_worth_feeding))
   } by {
     terms.risk_is_exact(rules, @hunger(k, month.source))
-    terms.use_threshold(
-      month.feeding_points.wide(),
-      rules.bare_death_percent * rules.restock_price,
-      month.source.fodder_cost * 100 * rules.hunger_line,
-      rules.hunger_line,
-      @hunger(k, month.source),
-    )
+    month.find_worth_feeding(rules, @hunger(k, month.source))
   }
 }

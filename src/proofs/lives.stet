@@ -124,26 +124,10 @@ pub spec fn World.risk_before(self, household: Int, season: Int, month: Int) -> 
     .sum(each_one => model.exact_risk(@rules(), each_one, @offset(household, season)))
 }
 
-pub proof fn World.risk_adds_up(self, household: Int, season: Int, month: Int) {
-  require 0 <= month < @months(season)
-
-  claim 0 <= @risk_before(household, season, month) <= month * luck.certain
-  claim @risk_before(household, season, month + 1)
-    == @risk_before(household, season, month)
-      + model.exact_risk(@rules(), @month(season, month), @offset(household, season))
-}
-
 pub proof fn World.risks_make_it_bad(self, household: Int, season: Int) {
   claim @is_bad(household, season)
     == (@risk_before(household, season, @months(season))
       >= @rules().bad_season_percent * @rules().hunger_line)
-}
-
-// A product reaches a goal just when one factor reaches the goal over the other, rounded up.
-pub proof fn reaches_quotient(factor: Int, other: Int, goal: Int) {
-  require other > 0, goal > 0
-
-  claim (factor * other >= goal) == (factor >= goal.ceil_div(other)) and goal.ceil_div(other) > 0
 }
 
 pub proof fn World.offset_is_within_spread(self, household: Int, season: Int) {

@@ -1,6 +1,8 @@
 // What the terms stand for.
 part of terms
 
+import ../model
+
 // Whether everything but the payouts fits in a T.
 pub spec fn fits<T: Lane>(world: World) -> Bool {
   rules = world.rules()
@@ -80,10 +82,61 @@ pub spec fn is_threshold(least: Int, per_point: Int, goal: Int, most: Int) -> Bo
   least > 0 and every points in 0..most + 1 { (points * per_point >= goal) == (points >= least) }
 }
 
-pub proof fn use_threshold(least: Int, per_point: Int, goal: Int, most: Int, points: Int) {
+proof fn use_threshold(least: Int, per_point: Int, goal: Int, most: Int, points: Int) {
   require is_threshold(least, per_point, goal, most), 0 <= points <= most
 
   claim (points * per_point >= goal) == (points >= least)
+}
+
+// Rounding the remainder up adds less than a hundredth of a shilling.
+proof fn milk_is_exact(value: Int, points: Int) {
+  require value >= 0, 0 <= points <= 100
+
+  spec remainder = (value % 100 * certain).ceil_div(100)
+  claim points * (value / 100) + points * remainder / certain == value * points / 100
+  claim 0 <= points * (value / 100) <= value * points / 100 <= value
+}
+
+// A household's hunger over a season's first months.
+pub spec fn hunger_before(world: World, household: Int, season: Int, month: Int) -> Int {
+  require 0 <= month <= max_season_months
+
+  claim 0
+    <= result
+    <= month * world.rules().hunger_line
+    <= max_season_months * world.rules().hunger_line
+
+  if month == 0 { return 0 }
+  hunger_before(world, household, season, month - 1)
+    + model.hunger(world.rules(), world.month(season, month - 1), world.offset(household, season))
+}
+
+proof fn risk_follows_hunger(world: World, household: Int, season: Int, month: Int) {
+  require 0 <= month <= world.months(season)
+
+  claim world.risk_before(household, season, month)
+    == hunger_before(world, household, season, month) * world.rules().bare_death_percent
+
+  if month > 0 { risk_follows_hunger(world, household, season, month - 1) }
+}
+
+// A season is bad just when its hunger reaches `bad_points`.
+pub proof fn Rules.find_bad_season(self, world: World, household: Int, season: Int) {
+  require @are_for(world.district)
+
+  spec points = hunger_before(world, household, season, world.months(season))
+  claim world.is_bad(household, season) == (points >= @bad_points.wide())
+
+  rules = world.rules()
+  risk_follows_hunger(world, household, season, world.months(season))
+  world.risks_make_it_bad(household, season)
+  use_threshold(
+    @bad_points.wide(),
+    rules.bare_death_percent,
+    rules.bad_season_percent * rules.hunger_line,
+    max_season_months * rules.hunger_line,
+    points,
+  )
 }
 
 pub spec fn MonthTerms.are_for(self, rules: Herding) -> Bool {
@@ -106,6 +159,18 @@ pub spec fn MonthTerms.are_for(self, rules: Herding) -> Bool {
     and bearable * @odds_per_point.wide() <= 40_000
     and T.price_of(@fodder) == @source.fodder_cost
     and T.price_of(@sale) == @source.sale_price
+}
+
+// Feed is worth buying just when the hunger reaches `feeding_points`.
+pub proof fn MonthTerms.find_worth_feeding(self, rules: Herding, points: Int) {
+  require @are_for(rules), 0 <= points <= rules.hunger_line
+
+  spec cost = @source.fodder_cost * 100 * rules.hunger_line
+  claim (points * rules.bare_death_percent * rules.restock_price >= cost)
+    == (points >= @feeding_points.wide())
+
+  per_point = rules.bare_death_percent * rules.restock_price
+  use_threshold(@feeding_points.wide(), per_point, cost, rules.hunger_line, points)
 }
 
 pub spec fn are_months_of<T: Lane>(months: [MonthTerms<T>], world: World, season: Int) -> Bool {
