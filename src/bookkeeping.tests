@@ -1,8 +1,9 @@
 import sim
 import ./engines { expect_agreement, route_of }
 import ./history { History, Season }
-import ./pricing { Award }
-import ./samples { any_district, any_future, any_policy, any_policy_with_cover, goats, season_of }
+import ./samples {
+  any_district, any_future, any_policy, any_policy_with_cover, goats, policy_paying, season_of,
+}
 import ./herding
 
 // Every study at these scales fits in the lanes, and the last fills them.
@@ -37,7 +38,7 @@ fn fits_and_agrees(
 ) -> Bool {
   history: History = [season_of(List.filled(12, pasture))]
   district = District { history, herds: [herd, 1], herding: rules }
-  policies = [Policy { name: "policy", premium: 1, awards: [Award { amount, arrival_month: 1 }] }]
+  policies = [policy_paying([amount], arrival_month: 1)]
   future = List.filled(3, Draw { season: 0, key: 7 })
   expect_agreement(district, policies, future)
   route_of(:bookkeeping, district, policies, future) is :lanes
@@ -78,8 +79,7 @@ test "the lanes agree when feed exactly breaks even, and on either side" {
 
 test "payouts whose sum overflows an Int fall back" {
   district = District { history: [season_of([100])], herds: [], herding: goats() }
-  awards = [Award { amount: 1 << 56, arrival_month: 0 }]
-  policies = [Policy { name: "policy", premium: 1, awards }]
+  policies = [policy_paying([1 << 56], arrival_month: 0)]
   future = List.filled(128, Draw { season: 0, key: 7 })
   expect_agreement(district, policies, future)
 }

@@ -5,10 +5,9 @@ import ./herding { Herding }
 import ./history { Month, Season }
 import ./luck
 import ./plain { District }
-import ./pricing { Award }
 import ./samples {
   any_district, any_future, any_narrow_district, any_policy, any_policy_with_cover, goats,
-  season_of,
+  policy_paying, season_of,
 }
 
 fn Stock.holdings(self, k: Size, living_cost: Int) -> Holdings {
@@ -114,7 +113,7 @@ test "money that fills a narrow lane stays, and a shilling more moves to a wide 
   district = District { history: [season_of([100])], herds: [400], herding }
   future = List.filled(2, Draw { season: 0, key: 7 })
   for (amount, times_wide) in [(32_000, 0), (32_001, 1), (64_000, 1), (64_001, 2)] {
-    policy = Policy { name: "policy", premium: 1, awards: [Award { amount, arrival_month: 0 }] }
+    policy = policy_paying([amount], arrival_month: 0)
     expect check_seasons<u16>(district, [policy], future) == times_wide
   }
 }
@@ -123,12 +122,7 @@ test "there's room for a payout on top of the change from a sale" {
   months: history.Months =
     List.filled(2, Month { pasture: 100, fodder_cost: 1, sale_price: 32_000 })
   district = District { history: [Season { name: "dear", months }], herds: [5], herding: goats() }
-  policy = Policy {
-    name: "policy",
-    premium: 1,
-    awards: [Award { amount: 60_000, arrival_month: 1 }],
-  }
-
+  policy = policy_paying([60_000], arrival_month: 1)
   _ = check_seasons<u16>(district, [policy], [Draw { season: 0, key: 7 }])
 }
 
@@ -136,11 +130,6 @@ test "there's room for a payout on top of the change from a sale" {
 test "the lanes agree when feed exactly breaks even, and on either side" {
   herding = Herding { ..goats(), restock_price: each(3199, 3200, 3201) }
   district = District { history: [season_of([60, 60])], herds: [400, 1], herding }
-  policy = Policy {
-    name: "policy",
-    premium: 1,
-    awards: [Award { amount: 50_000, arrival_month: 0 }],
-  }
-
+  policy = policy_paying([50_000], arrival_month: 0)
   _ = check_seasons<u16>(district, [policy], [Draw { season: 0, key: 7 }])
 }

@@ -7,7 +7,7 @@ import ./units { Animals }
 import ./pricing { Award }
 import ./samples {
   any_cover, any_district, any_future, any_marginal_district, any_narrow_district, any_policy,
-  any_policy_with_cover, goats, season_of,
+  any_policy_with_cover, goats, policy_paying, season_of,
 }
 
 test "the counts match the plain version's after every season" (is_narrow: Bool) {
@@ -75,12 +75,7 @@ test "and over several blocks of households, with a long future making them smal
 
   herds = List.filled_by(140, at => Animals(60 + at))
   district = District { history: [season_of([100]), season_of([45])], herds, herding }
-  policy = Policy {
-    name: "policy",
-    premium: 1,
-    awards: [0, 30_000].map(amount => Award { amount, arrival_month: 0 }),
-  }
-
+  policy = policy_paying([0, 30_000], arrival_month: 0)
   gap = if herding.birth_percent == 0 { 150 } else { 2 }
   future = List.filled_by(each(400, 520), at => Draw { season: Int(at % gap == 1), key: u32(at) })
   expect screening.block_size(future.size) < herds.size
@@ -100,11 +95,9 @@ test "the counts match on either side of each limit of the lanes" {
 
   herds: List<Animals> = [0, 60, 150, 399, herding.largest_herd]
   district = District { history: [season_of([100, 100]), season_of([60, 0])], herds, herding }
-  policies = [0, 70_000, each(max_total / 4, max_total)].map(amount => Policy {
-    name: "policy",
-    premium: 1,
-    awards: List.filled(2, Award { amount, arrival_month: 1 }),
-  })
+  policies = [0, 70_000, each(max_total / 4, max_total)].map(
+    amount => policy_paying([amount, amount], arrival_month: 1)
+  )
 
   future = List.filled_by(4, at => Draw { season: Int(at == 2), key: 7 })
   expect_agreement(district, policies, future)
@@ -112,7 +105,6 @@ test "the counts match on either side of each limit of the lanes" {
 
 test "payouts whose sum overflows an Int are counted plainly" {
   district = District { history: [season_of([100])], herds: [], herding: goats() }
-  awards = [Award { amount: 1 << 56, arrival_month: 0 }]
-  policies = [Policy { name: "policy", premium: 1, awards }]
+  policies = [policy_paying([1 << 56], arrival_month: 0)]
   expect_agreement(district, policies, List.filled(128, Draw { season: 0, key: 7 }))
 }

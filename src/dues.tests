@@ -1,5 +1,5 @@
 import ./history { History }
-import ./samples { any_district, any_future, any_policy_with_cover, goats, season_of }
+import ./samples { any_district, any_future, any_policy_with_cover, goats, policy_of, season_of }
 
 test "each lane gets what the plain version pays, and none more than the largest" (_run: u32) {
   district = any_district(rows.max_herd, 1_000_000)
@@ -22,7 +22,7 @@ test "two awards that arrive together are each rounded down" {
   history: History = [season_of([0]), season_of([0])]
   district = District { history, herds: [1, 2, 3], herding: goats() }
   awards = [1, 0].map(arrival_month => Award { amount: 10, fraction: shilling / 2, arrival_month })
-  policy = Policy { name: "policy", premium: 1, awards, cover: Cover { max_insured: 9 } }
+  policy = policy_of(awards, Cover { max_insured: 9 })
   future = [0, 1].map(season => Draw { season, key: 0 })
   expect Dues(district, policy, future).to_each<3>(1, [1, 2, 3]) == [20, 42, 62]
 }

@@ -1,5 +1,5 @@
 import ./pricing { Award }
-import ./samples { season_of }
+import ./samples { policy_of, season_of }
 
 type Few = Int where 1 <= it <= 9
 
@@ -50,6 +50,5 @@ test "awards arrive in later seasons, add up in one month, and can miss the end"
   past: History = [season_of([50, 50, 50]), season_of([50, 50])]
   awards = [Award { amount: 700, arrival_month: 4 }, Award { amount: 20, arrival_month: 1 }]
   future = [0, 1, 1, 0].map(season => Draw { season, key: 0 })
-  expect arrivals(Policy { name: "slow", premium: 1, awards }, past, future, shares: 1)
-    == [0, 0, 0, 0, 720, 0, 20, 0, 0, 0]
+  expect arrivals(policy_of(awards), past, future, shares: 1) == [0, 0, 0, 0, 720, 0, 20, 0, 0, 0]
 }

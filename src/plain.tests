@@ -2,7 +2,8 @@ import ./contracts { Contract }
 import ./cover { Cover }
 import ./pricing { Award }
 import ./samples {
-  any_future, any_marginal_district, any_policy_with_cover, early_contract, goats, season_of,
+  any_future, any_marginal_district, any_policy_with_cover, early_contract, goats, policy_of,
+  season_of,
 }
 
 // The first season is good. The second starts poorly and ends in drought, and the third looks good
@@ -68,7 +69,7 @@ test "a herd of exactly the viable size has stayed" {
 // Every season pays three eighths of a shilling for each share, after it's over.
 fn outcome_under(cover: Cover, take herds: List<Animals>, seasons: [Size]) -> Outcome {
   award = Award { amount: 0, fraction: pricing.shilling * 3 / 8, arrival_month: 4 }
-  policy = Policy { name: "policy", premium: 1, awards: List.filled(3, award), cover }
+  policy = policy_of(List.filled(3, award), cover)
   run_future(district_of(herds), [policy], future_of(seasons))[0]
 }
 

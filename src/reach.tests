@@ -3,9 +3,9 @@ import ./comparison { Study }
 import ./contracts { Contract }
 import ./futures { Sampling }
 import ./history { History }
-import ./pricing { Award }
 import ./samples {
-  any_future, any_marginal_district, any_policy_with_cover, early_contract, goats, season_of,
+  any_future, any_marginal_district, any_policy_with_cover, early_contract, goats, policy_paying,
+  season_of,
 }
 import ./units { Animals }
 
@@ -38,8 +38,10 @@ fn may_reach(limit: Animals, seasons: [Size], amount: Size = 0, living_cost: Int
   }
 
   district = District { history: [season_of([100]), season_of([32])], herds, herding: rules }
-  awards = List.filled(2, Award { amount, arrival_month: 0 })
-  policies = [pricing.no_insurance(district.history), Policy { name: "policy", premium: 1, awards }]
+  policies = [
+    pricing.no_insurance(district.history),
+    policy_paying([amount, amount], arrival_month: 0),
+  ]
   not is_unreached(district, policies, seasons.map(season => Draw { season, key: 7 }))
 }
 

@@ -48,6 +48,15 @@ pub fn goats() -> Herding {
   }
 }
 
+pub fn policy_of(take awards: List<Award>, cover: Cover = Cover {}) -> Policy {
+  Policy { name: "policy", premium: 1, awards, cover }
+}
+
+// One that pays a share these amounts for the past seasons, always in the same month.
+pub fn policy_paying(amounts: [Size], arrival_month: Size, cover: Cover = Cover {}) -> Policy {
+  policy_of(amounts.map(amount => Award { amount, arrival_month }), cover)
+}
+
 pub fn candidate_of(name: Str, premium: Int, awarded: Total, take outcome: Outcome) -> Candidate {
   Candidate { name, premium, awarded, outcome, coverage: Coverage {}, misses_deadline: false }
 }
@@ -179,7 +188,7 @@ pub fn any_policy(district: District, most_money: Int) -> Policy {
     arrival_month: Sim.below(14),
   })
 
-  Policy { name: "policy", premium: 1, awards }
+  policy_of(awards)
 }
 
 // Its ends and its cap are often at or beside some household's herd.

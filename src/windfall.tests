@@ -1,8 +1,9 @@
 import ./cover { Cover }
 import ./engines { expect_agreement, route_of }
-import ./pricing { Award }
 import ./rows { max_total }
-import ./samples { any_future, any_marginal_district, any_policy_with_cover, goats, season_of }
+import ./samples {
+  any_future, any_marginal_district, any_policy_with_cover, goats, policy_paying, season_of,
+}
 
 test "payouts that just fill a lane stay in it, and a shilling more is followed plainly" {
   district = District {
@@ -18,9 +19,8 @@ test "payouts that just fill a lane stay in it, and a shilling more is followed 
   )
 
   extra = each(0, 1)
-  awards = [Award { amount: amount + extra, arrival_month: 0 }]
   policies = [
-    Policy { name: "few", premium: 1, awards, cover },
+    policy_paying([amount + extra], arrival_month: 0, cover: cover),
     pricing.no_insurance(district.history),
   ]
   expect route_of(each(:counting, :bookkeeping), district, policies, future)
