@@ -92,14 +92,16 @@ test "narrow lanes hold what the plain version does after every season" (_run: u
   _ = check_seasons<u16>(district, policies, future)
 }
 
-test "and so do wide lanes" (_run: u32) {
+test "wide lanes hold what the plain version does after every season" (_run: u32) {
   (animals, money) = sim.one_of([(5, 5), (400, 5000), (rows.max_herd, 5_000_000)])
   district = any_district(animals, money)
   policies = List.filled_by(2, _ => any_policy(district, money))
   expect check_seasons<i32>(district, policies, any_future(district, 6)) == 0
 }
 
-test "and both do where each household has its own payouts" (_run: u32) {
+test "both sizes of lane hold what the plain version does when households are paid unevenly" (
+  _run: u32,
+) {
   district = any_narrow_district()
   policies = [100, 100_000].map(money => any_policy_with_cover(district, money))
   future = any_future(district, 3)
@@ -127,7 +129,7 @@ test "there's room for a payout on top of the change from a sale" {
 }
 
 // On pasture of 60, one animal in 32 dies, and fodder costs 100.
-test "the lanes agree when feed exactly breaks even, and on either side" {
+test "narrow lanes buy feed as the plain version does, at and beside the break-even price" {
   herding = Herding { ..goats(), restock_price: each(3199, 3200, 3201) }
   district = District { history: [season_of([60, 60])], herds: [400, 1], herding }
   policy = policy_paying([50_000], arrival_month: 0)

@@ -8,7 +8,7 @@ test "a household in the range has one share, and both ends are in it" {
   expect all_shares(Cover { max_herd: 0 }) == [1, 0, 0, 0, 0, 0]
 }
 
-test "or one for each animal, up to the cap" {
+test "with max_insured, a household in the range has a share for each animal up to the cap" {
   expect all_shares(Cover { max_insured: 20 }) == [0, 19, 20, 20, 20, 20]
   expect all_shares(Cover { min_herd: 20, max_herd: 25, max_insured: 24 }) == [0, 0, 20, 24, 24, 0]
 }

@@ -24,7 +24,7 @@ pub table Engine | keeps_books: Bool {
   plain          | true
 }
 
-pub type LaneEngine = Engine where it is not :plain
+type LaneEngine = Engine where it is not :plain
 
 // An engine that's ready for one district's futures.
 pub type Runner {
@@ -81,13 +81,13 @@ proof fn limit_changes_nothing(
   }
 }
 
-pub type Route =
+type Route =
   | lanes      // Every number fits in a 32-bit lane.
   | windfalls  // All do but what some policies pay to those they cover, who are followed plainly.
   | plain      // Every household is followed plainly.
 
 // `arrivals` has the most that each policy pays a household, by month.
-pub fn route(
+fn route(
   engine: LaneEngine,
   district: District,
   policies: [Policy],

@@ -192,7 +192,7 @@ test "a column of cover that's missing or blank sets nothing" {
     == Cover { max_herd: 7, max_insured: 1_000_000 }
 }
 
-test "any other value there is refused, and so is a range that's backward" {
+test "a cell of cover that's out of range is refused, and so is a range that's backward" {
   column = each("min_herd", "max_herd", "max_insured")
   too_low = if column == "max_insured" { "0" } else { "-1" }
   text = with_columns(column, each(too_low, "1000001", "2.5", "all", "-"))
@@ -213,7 +213,7 @@ test "a deadline that's missing, blank or under some other heading sets none" {
   expect deadline_in(each("max_herd", "deadline"), "2") is none
 }
 
-test "any other deadline is refused" {
+test "a deadline that isn't a whole number from 1 to 12 is refused" {
   text = with_columns("deadline_months", each("0", "13", "-1", "1.5", "none", "-"))
   expect complaint(:contracts, small_file(:contracts), text)
     .starts_with("contracts.csv: deadline_months: must be ")
@@ -269,7 +269,7 @@ test "an optional column's heading is exact, or is refused with both spellings" 
   }
 }
 
-test "any other heading is ignored" {
+test "a heading that isn't near an optional column's is ignored" {
   heading =
     each("", "s", "deadline notes", "max.herd", "max_herdss", "maxs_herd", "monthly", "Name")
   expect complaint_of_heading(each(Input.pasture, Input.contracts), heading) == "none"

@@ -50,7 +50,7 @@ test "the ceiling follows births and restocking" {
   expect may_reach(170, [0], 4000) and not may_reach(171, [0], 4000)
 }
 
-test "droughts and forced sales hold it down, however long the future" {
+test "droughts and forced sales hold the ceiling down, however long the future" {
   expect not may_reach(161, List.filled_by(1000, at => Size(at % 2)))
   expect not may_reach(129, List.filled(1000, 0), living_cost: 100_000)
 }

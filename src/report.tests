@@ -76,7 +76,7 @@ test "the summary has each number in its own place, and the best contract first"
     """
 }
 
-test "so do the books" {
+test "the books have each number in its own place" {
   slow = candidate_of("slow", premium: 10, awarded: 9600, outcome: outcome_of(0, 0))
   outcome = Outcome { books: Frozen.of(Books { opening_herd: 300, died: 99, closing_herd: 201 }) }
   uninsured = candidate_of("no insurance", premium: 0, awarded: 0, outcome: outcome)

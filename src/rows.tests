@@ -25,7 +25,7 @@ test "dividing by a price is exact on both sides of every multiple" (price: Pric
 
 // A quotient never falls as the money grows, so it's right everywhere if it's right at these
 // points.
-test "in a u16, that holds for every price and every multiple" {
+test "dividing in a u16 is exact for every price, on both sides of every multiple" {
   for price in 1..=max_narrow {
     for multiple in price..=max_narrow by price {
       check_afford<u16>(multiple - 1, price, max_narrow)
