@@ -1,13 +1,14 @@
 import sim
 import ./cover { Cover }
 import ./futures { Sampling }
-import ./samples { goats, small_file }
+import ./samples { goats }
+import ./studies { contracts_csv, small_study }
+
+fn small_file(input: Input) -> Text { small_study().text(input) }
 
 // Makes one change to one file of the small study, and returns the complaint.
-fn complaint(changed: Input, from: Str, to: Str) -> Text {
-  _ = read_study(input => {
-    if input == changed { small_file(input).replace(from, to) } else { small_file(input) }
-  }) catch e {
+fn complaint(input: Input, from: Str, to: Str) -> Text {
+  _ = small_study().changed(input, from, to).parse() catch e {
     return "{e.input.file_name}: {e.message}"
   }
 
@@ -15,7 +16,7 @@ fn complaint(changed: Input, from: Str, to: Str) -> Text {
 }
 
 test "the four files make a study" {
-  study = read_study(input => small_file(input))
+  study = small_study().parse()
   seasons = study.district.history
   expect seasons.map(season => season.name) == ["good", "dry"]
   expect seasons[0].months[1] == Month { pasture: 110, fodder_cost: 100, sale_price: 2000 }
@@ -174,8 +175,7 @@ test "a mistake in the contracts is refused" {
 
 // A contracts.csv with one contract, which has these columns too.
 fn with_columns(headings: Str, cells: Str) -> Text {
-  "name,trigger,exit,watch_months,delay_months,sum_insured,loading,{headings}\n"
-    + "some,80,40,1,0,1000,0,{cells}\n"
+  contracts_csv(["some,80,40,1,0,1000,0,{cells}"], headings)
 }
 
 fn cover_in(headings: Str, cells: Str) -> Cover {

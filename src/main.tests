@@ -1,9 +1,75 @@
-// These tests run the real main on a simulated machine.
+// These tests, and those in end_to_end/, run the real main on a simulated machine.
 import sim
 import unicode
 import server/scenarios { CommandResult, run_command, write_file }
 import ./inputs { Input }
-import ./samples { small_file }
+import ./studies { StudyFiles, small_study }
+import ./samples
+
+// Runs the command on a new machine that has just this study, in a folder named "study".
+fn run_with(study: StudyFiles, arguments: Str) -> CommandResult {
+  var outcome = CommandResult {}
+  scenarios.run(main, autostart: false, () => {
+    for input in Input.all { write_file("study/{input.file_name}", study.text(input)) }
+    outcome = run_command(arguments)
+  })
+
+  outcome
+}
+
+pub fn output_of(study: StudyFiles, options: Str) -> Text {
+  run_with(study, "study {options}").stdout
+}
+
+// Runs the study on every engine, with and without `--books`. If `expected` stops before the books,
+// they only have to be the same on both engines that keep them.
+pub fn expect_report(study: StudyFiles, options: Str, expected: Str) {
+  (summary, books) = expected.cut_text("\nanimals  ")
+  expect run_with(study, "study {options}") == CommandResult { stdout: summary }
+  expect run_with(study, "study {options} --plain") == CommandResult { stdout: summary }
+
+  with_books = run_with(study, "study {options} --books")
+  expect with_books == run_with(study, "study {options} --books --plain")
+  expect with_books.stdout.starts_with("{summary}\nanimals  ")
+  if books is not none { expect with_books == CommandResult { stdout: expected } }
+}
+
+pub fn expect_refusal(study: StudyFiles, message: Str) {
+  expect run_with(study, "study") == CommandResult { exit_code: 1, stderr: "payouts: {message}\n" }
+}
+
+// What `--books --plain` should print, worked out without main.
+pub fn plain_report(study: comparison.Study, sampling: Sampling) -> Text {
+  compared = comparison.compare(study, sampling, :plain)
+  "{report.summary(study, sampling, compared)}\n{report.books(compared)}"
+}
+
+test "each option reaches the futures that are drawn" with scenarios {
+  study = small_study().parse()
+  printed = plain_report(study, Sampling { futures: 9, seasons: 5, block: 3, seed: 8 })
+  expect_report(small_study(), "--futures 9 --seasons 5 --block 3 --seed 8", printed)
+
+  // Another block or seed would have shown.
+  expect printed != plain_report(study, Sampling { futures: 9, seasons: 5, block: 4, seed: 8 })
+  expect printed != plain_report(study, Sampling { futures: 9, seasons: 5, block: 3, seed: 1 })
+}
+
+test "a mistake in a file exits with 1, and one on the command line with 2" with scenarios {
+  expect_refusal(
+    small_study().changed(:herds, "40", "many"),
+    "herds.csv: animals: must be a whole number, on line 3",
+  )
+
+  expect run_with(small_study(), "elsewhere") == CommandResult {
+    exit_code: 2,
+    stderr: "payouts: \"elsewhere/pasture.csv\": no such file or folder\n",
+  }
+
+  expect run_with(small_study(), "study --seasons 0").exit_code == 2
+  expect run_with(small_study(), "--help").stdout.contains("usage")
+}
+
+fn small_file(input: Input) -> Text { small_study().text(input) }
 
 fn with_small_study(scene: fn()) {
   scenarios.run(main, autostart: false, () => {
@@ -29,34 +95,6 @@ fn write_pasture(runs: [(Str, Int, Int)]) {
 // There are two futures: the good season, and the drought. In the drought, only the prompt payout
 // comes in time to keep the larger herd above 100.
 const one_round = "study --futures 2 --seasons 1"
-
-test "the contracts are ranked, and the best is recommended" with scenarios {
-  with_small_study(() => {
-    expected = """
-      households                                  2
-      past seasons                                2
-      past seasons of 2 months                    1  good
-      past seasons of 3 months                    1  dry
-      futures                                     2
-      seasons in each future                      1
-      herds followed                              4
-      bad seasons that they met                   2
-      animals needed to live on                 100
-      budget, KSh a household a season       16,000
-      premium limit, KSh an animal a season     250
-
-      contract      premium  herds stayed  share  at end  bad, unpaid  bad, late
-      prompt            250             2  50.0%   50.0%            0          0
-      slow              244             1  25.0%   25.0%            0          2
-      no insurance        0             1  25.0%   25.0%            2          0
-
-      Recommended: prompt
-
-      """
-    expect run_command(one_round) == CommandResult { stdout: expected }
-    expect run_command("{one_round} --plain") == CommandResult { stdout: expected }
-  })
-}
 
 // In the drought, the prompt contract pays each family 32,000 after the first month has cost the
 // larger herd a few animals. The slow one's 25,600 is still on its way when the future ends.
@@ -84,67 +122,11 @@ test "the books show where the animals and the money went" with scenarios {
   })
 }
 
-test "a contract above the limit is marked, and isn't recommended" with scenarios {
-  with_small_study(() => {
-    change(:scheme, "250", "249")
-    lines = run_command(one_round).stdout.lines().map(line => Text(line))
-    expect lines[13].starts_with("prompt") and lines[13].ends_with("above the limit")
-    expect lines.last()
-      == "No recommendation: nothing within the limit keeps more herds than no insurance."
-
-    change(:scheme, "250", "243")
-    expect run_command(one_round).stdout
-      .ends_with("No recommendation: every contract is above the premium limit.\n")
-  })
-}
-
-test "the recommendation names the winner, wherever it's listed" with scenarios {
-  with_small_study(() => {
-    change(:contracts, "prompt,", "dear,80,40,1,0,9000,0\nnever,10,0,1,0,1000,0\nprompt,")
-    expect run_command(one_round).stdout.ends_with("Recommended: prompt\n")
-  })
-}
-
-test "each option reaches the futures that are drawn" with scenarios {
-  with_small_study(() => {
-    study = inputs.read_study(input => small_file(input))
-    printed = sampling_report(study, Sampling { futures: 9, seasons: 5, block: 3, seed: 8 })
-    expect run_command("study --books --futures 9 --seasons 5 --block 3 --seed 8").stdout == printed
-
-    // Another block or seed would have shown.
-    expect printed != sampling_report(study, Sampling { futures: 9, seasons: 5, block: 4, seed: 8 })
-    expect printed != sampling_report(study, Sampling { futures: 9, seasons: 5, block: 3, seed: 1 })
-  })
-}
-
-fn sampling_report(study: comparison.Study, sampling: Sampling) -> Text {
-  compared = comparison.compare(study, sampling, :plain)
-  "{report.summary(study, sampling, compared)}\n{report.books(compared)}"
-}
-
 test "a name can't send control codes to the terminal" with scenarios {
   with_small_study(() => {
     change(:contracts, "prompt", "pro\u{1b}mpt")
     output = run_command(one_round).stdout
     expect output.count("pro\u{fffd}mpt") == 2
-  })
-}
-
-test "a mistake in a file exits with 1, and one on the command line with 2" with scenarios {
-  with_small_study(() => {
-    expect run_command("elsewhere") == CommandResult {
-      exit_code: 2,
-      stderr: "payouts: \"elsewhere/pasture.csv\": no such file or folder\n",
-    }
-
-    expect run_command("study --seasons 0").exit_code == 2
-    expect run_command("--help").stdout.contains("usage")
-
-    change(:herds, "40", "many")
-    expect run_command("study") == CommandResult {
-      exit_code: 1,
-      stderr: "payouts: herds.csv: animals: must be a whole number, on line 3\n",
-    }
   })
 }
 
@@ -288,7 +270,7 @@ test "the rows of lengths account for every season and month of any pasture.csv"
   }
 
   study = inputs.read_study(input => if input is :pasture { pasture } else { small_file(input) })
-  printed = sampling_report(study, Sampling { futures: 1, seasons: 1, block: 1, seed: 1 })
+  printed = plain_report(study, Sampling { futures: 1, seasons: 1, block: 1, seed: 1 })
   lines = printed.lines().map(line => Text(line))
   expect lines[1..][..expected.size] == expected
   expect lines[1 + expected.size].starts_with("futures ")
@@ -426,7 +408,7 @@ test "a study is refused, or its rows read differently and the winner's is recom
     return
   }
 
-  printed = sampling_report(study, Sampling { futures: 2, seasons: 1, block: 1, seed })
+  printed = plain_report(study, Sampling { futures: 2, seasons: 1, block: 1, seed })
   lines = printed.lines()
   names = lines[13..16].map(row => Text(row.cut_text("  ").0))
   expect Set.of(names.map(name => unicode.name_key(name))).size == 3
@@ -792,7 +774,7 @@ fn write_two_years(herds: [Int] = [55, 62, 70, 85, 120]) {
 }
 
 // The lanes and the plain version print this report, and the default run all of it but the books.
-fn expect_report(command: Str, expected: Str) {
+fn expect_old_report(command: Str, expected: Str) {
   expect run_command("{command} --books") == CommandResult { stdout: expected }
   expect run_command("{command} --books --plain") == CommandResult { stdout: expected }
   expect run_command(command) == CommandResult { stdout: expected.cut_text("\nanimals  ").0 }
@@ -846,7 +828,7 @@ test "a deadline brings the money in time for the driest months" with scenarios 
       no insurance        0             0           0
 
       """
-    expect_report("study --futures 1 --seasons 1", expected)
+    expect_old_report("study --futures 1 --seasons 1", expected)
   })
 }
 
@@ -945,7 +927,7 @@ test "a deadline changes nothing for payouts that already meet it" with scenario
       no insurance          0             0           0
 
       """
-    expect_report("study --futures 8 --seasons 5", expected)
+    expect_old_report("study --futures 8 --seasons 5", expected)
   })
 }
 
@@ -993,7 +975,7 @@ test "a deadline hurries a payout that would never have come" with scenarios {
       no insurance        0             0           0
 
       """
-    expect_report("study --futures 8 --seasons 4", expected)
+    expect_old_report("study --futures 8 --seasons 4", expected)
   })
 }
 
@@ -1058,7 +1040,7 @@ test "a deadline works with the columns of cover" with scenarios {
       no insurance                0             0           0
 
       """
-    expect_report("study --futures 12 --seasons 5 --seed 7", expected)
+    expect_old_report("study --futures 12 --seasons 5 --seed 7", expected)
   })
 }
 
@@ -1115,7 +1097,7 @@ test "a deadline that can't be met brings the money when the watched months end"
     // Only the marks are new.
     var lines = undelayed.split('\n').map(line => Text(line))
     for edit row in lines[12..14] { row.add("  misses its deadline") }
-    expect_report("study --futures 1 --seasons 1", lines.join("\n"))
+    expect_old_report("study --futures 1 --seasons 1", lines.join("\n"))
   })
 }
 
@@ -1133,110 +1115,6 @@ test "a deadline outside 1 to 12 exits with 1" with scenarios {
       exit_code: 1,
       stderr: "payouts: contracts.csv: deadline_months: must be 1 to 12, on line 3\n",
     }
-  })
-}
-
-test "a herd that died out and was bought back hasn't stayed" with scenarios {
-  with_small_study(() => {
-    write_file(
-      "study/pasture.csv",
-      "season,pasture,fodder_cost,sale_price\n" + "dry,0,9999,100\n".repeat(2),
-    )
-    write_simple_study("60", ["x,70,40,1,0,100,0"])
-    write_file(
-      "study/scheme.json",
-      """
-        \{"budget": 300000, "premium_limit": 200, "herding": \{
-          "viable_herd": 50, "largest_herd": 400, "living_cost": 6000, "milk_value": 70,
-          "restock_price": 5000, "birth_percent": 14, "hunger_line": 65, "bare_death_percent": 100,
-          "bad_season_percent": 15, "local_spread": 0
-        }}
-        """,
-    )
-
-    expected = """
-      households                                   1
-      past seasons                                 1
-      past seasons of 2 months                     1  dry
-      futures                                      1
-      seasons in each future                       1
-      herds followed                               1
-      bad seasons that they met                    1
-      animals needed to live on                   50
-      budget, KSh a household a season       300,000
-      premium limit, KSh an animal a season      200
-
-      contract      premium  herds stayed  share  at end  bad, unpaid  bad, late
-      x                 100             0   0.0%  100.0%            0          0
-      no insurance        0             0   0.0%    0.0%            1          0
-
-      No recommendation: nothing within the limit keeps more herds than no insurance.
-
-      animals       at start  + born  + bought  - died  - sold  = at end
-      x                   60       0        58      60       0        58
-      no insurance        60       0         0      60       0         0
-
-      KSh           payouts  + sales  - feed  - food  - restocking  = left
-      x             300,000        0       0   6,000       290,000   4,000
-      no insurance        0        0       0       0             0       0
-
-      payouts       awarded  - on the way  = received
-      x             300,000             0     300,000
-      no insurance        0             0           0
-
-      """
-    expect_report("study --futures 1 --seasons 1", expected)
-  })
-}
-
-// In the first season, births bring one herd to just 50. The other gets there only by restocking.
-test "a season's births count toward staying, and its restocking doesn't" with scenarios {
-  with_small_study(() => {
-    write_readings([("fair", [60, 60])])
-    write_simple_study("36\n40", ["x,70,40,1,0,100,0"])
-    write_file(
-      "study/scheme.json",
-      """
-        \{"budget": 30000, "premium_limit": 200, "herding": \{
-          "viable_herd": 50, "largest_herd": 60, "living_cost": 0, "milk_value": 70,
-          "restock_price": 5000, "birth_percent": 25, "hunger_line": 50, "bare_death_percent": 25,
-          "bad_season_percent": 15, "local_spread": 0
-        }}
-        """,
-    )
-
-    expected = """
-      households                                  2
-      past seasons                                1
-      past seasons of 2 months                    1  fair
-      futures                                     1
-      seasons in each future                      2
-      herds followed                              2
-      bad seasons that they met                   0
-      animals needed to live on                  50
-      budget, KSh a household a season       30,000
-      premium limit, KSh an animal a season     200
-
-      contract      premium  herds stayed  share  at end  bad, unpaid  bad, late
-      x                  33             1  50.0%  100.0%            0          0
-      no insurance        0             1  50.0%  100.0%            0          0
-
-      No recommendation: nothing within the limit keeps more herds than no insurance.
-
-      animals       at start  + born  + bought  - died  - sold  = at end
-      x                   76      32        12       0       0       120
-      no insurance        76      40         0       0       0       116
-
-      KSh           payouts  + sales  - feed  - food  - restocking  = left
-      x             120,000        0       0       0        60,000  60,000
-      no insurance        0        0       0       0             0       0
-
-      payouts       awarded  - on the way  = received
-      x             120,000             0     120,000
-      no insurance        0             0           0
-
-      """
-    expect_report("study --futures 1 --seasons 2", expected)
   })
 }
 

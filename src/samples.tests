@@ -7,7 +7,6 @@ import ./cover { Cover }
 import ./futures { Draw }
 import ./herding { Herding }
 import ./history { Month, Season }
-import ./inputs { Input }
 import ./outcomes { Outcome }
 import ./plain { District }
 import ./pricing { Award, Coverage, Policy }
@@ -59,34 +58,6 @@ pub fn policy_paying(amounts: [Size], arrival_month: Size, cover: Cover = Cover 
 
 pub fn candidate_of(name: Str, premium: Int, awarded: Total, take outcome: Outcome) -> Candidate {
   Candidate { name, premium, awarded, outcome, coverage: Coverage {}, misses_deadline: false }
-}
-
-// The files of a study with one good season and one drought, and goats whose families need no
-// money.
-pub fn small_file(input: Input) -> Text {
-  match input {
-    :pasture => """
-      season,pasture,fodder_cost,sale_price
-      good,100,100,2000
-      good,110,100,2000
-      dry,60,100,2000
-      dry,32,100,2000
-      dry,32,100,2000
-      """
-    :herds => "household,animals\nGalgallo,160\nHalake,40\n"
-    :contracts => """
-      name,trigger,exit,watch_months,delay_months,sum_insured,loading
-      prompt,80,40,1,0,1000,0
-      slow,80,40,3,0,400,25
-      """
-    :scheme => """
-      \{"budget": 16000, "premium_limit": 250, "herding": \{
-        "viable_herd": 100, "largest_herd": 400, "living_cost": 0, "milk_value": 10,
-        "restock_price": 4000, "birth_percent": 25, "hunger_line": 64, "bare_death_percent": 50,
-        "bad_season_percent": 25, "local_spread": 0
-      }}
-      """
-  }
 }
 
 // A number in the range, of any magnitude, and often at one of its ends.
