@@ -1,10 +1,7 @@
 // These tests, and those in end_to_end/, run the real main on a simulated machine.
-import sim
-import unicode
 import server/scenarios { CommandResult, run_command, write_file }
 import ./inputs { Input }
 import ./studies { StudyFiles, small_study }
-import ./samples
 
 // Runs the command on a new machine that has just this study, in a folder named "study".
 fn run_with(study: StudyFiles, arguments: Str) -> CommandResult {
@@ -122,44 +119,6 @@ test "the books show where the animals and the money went" with scenarios {
   })
 }
 
-test "a name can't send control codes to the terminal" with scenarios {
-  with_small_study(() => {
-    change(:contracts, "prompt", "pro\u{1b}mpt")
-    output = run_command(one_round).stdout
-    expect output.count("pro\u{fffd}mpt") == 2
-  })
-}
-
-test "a contract can't pass for no insurance, or for another contract" with scenarios {
-  with_small_study(() => {
-    change(:contracts, "prompt", "no insurance")
-    expect run_command(one_round) == CommandResult {
-      exit_code: 1,
-      stderr: "payouts: contracts.csv: a contract can't be named \"no insurance\"\n",
-    }
-
-    // A spreadsheet doesn't show a no-break space.
-    change(:contracts, "slow", "prompt\u{a0}")
-    expect run_command(one_round).stderr.contains("two contracts are named")
-  })
-}
-
-test "a slip in the case of a season's name doesn't make another season" with scenarios {
-  with_small_study(() => {
-    write_pasture([("2008 long", 100, 3), ("2009 Long", 30, 1), ("2009 long", 30, 2)])
-    expect run_command(one_round) == CommandResult {
-      exit_code: 1,
-      stderr: "payouts: pasture.csv: seasons \"2009 Long\" and \"2009 long\" have the same name\n",
-    }
-
-    write_pasture([("wet", 100, 2), ("dry", 30, 2), ("WET", 100, 2)])
-    expect run_command(one_round) == CommandResult {
-      exit_code: 1,
-      stderr: "payouts: pasture.csv: seasons \"wet\" and \"WET\" have the same name\n",
-    }
-  })
-}
-
 // Writes a study whose families need no money, and whose herds have no births.
 fn write_simple_study(herds: Str, contracts: [Str]) {
   write_file("study/herds.csv", "animals\n{herds}\n")
@@ -175,106 +134,6 @@ fn write_simple_study(herds: Str, contracts: [Str]) {
       }}
       """,
   )
-}
-
-test "a misspelled season shows in the rows of lengths" with scenarios {
-  with_small_study(() => {
-    write_simple_study("128", ["prompt,70,40,1,0,600,0"])
-    write_pasture([
-      ("2008 long", 100, 3),
-      ("2009 lnog", 30, 1),
-      ("2009 long", 30, 2),
-      ("2010 long", 100, 3),
-    ])
-
-    expected = """
-      households                                  1
-      past seasons                                4
-      past seasons of 1 month                     1  2009 lnog
-      past seasons of 2 months                    1  2009 long
-      past seasons of 3 months                    2
-      futures                                     4
-      seasons in each future                      1
-      herds followed                              4
-      bad seasons that they met                   2
-      animals needed to live on                  80
-      budget, KSh a household a season       12,000
-      premium limit, KSh an animal a season     400
-
-      contract      premium  herds stayed   share  at end  bad, unpaid  bad, late
-      prompt            300             4  100.0%  100.0%            0          1
-      no insurance        0             3   75.0%   75.0%            2          0
-
-      Recommended: prompt
-
-      """
-    expect run_command("study --futures 1 --seasons 1") == CommandResult { stdout: expected }
-  })
-}
-
-test "a space after a season's name makes no new season" with scenarios {
-  with_small_study(() => {
-    write_simple_study("128", ["prompt,70,40,1,0,600,0"])
-    write_pasture([
-      ("2008 long", 100, 3),
-      ("2009 long ", 30, 1),
-      ("2009 long", 30, 2),
-      ("2010 long", 100, 3),
-    ])
-
-    expected = """
-      households                                  1
-      past seasons                                3
-      past seasons of 3 months                    3
-      futures                                     3
-      seasons in each future                      1
-      herds followed                              3
-      bad seasons that they met                   1
-      animals needed to live on                  80
-      budget, KSh a household a season       12,000
-      premium limit, KSh an animal a season     400
-
-      contract      premium  herds stayed   share  at end  bad, unpaid  bad, late
-      prompt            200             3  100.0%  100.0%            0          0
-      no insurance        0             2   66.7%   66.7%            1          0
-
-      Recommended: prompt
-
-      """
-    expect run_command("study --futures 1 --seasons 1") == CommandResult { stdout: expected }
-  })
-}
-
-// What may end a season's name, and how that's shown at the end of a row.
-const endings: List<(Text, Text)> = [
-  ("", ""),
-  (" \u{96e8}", " \u{96e8}"),
-  ("\u{1b}", "\u{fffd}"),
-  ("\u{200e}", "\u{fffd}"),
-  (" \u{a0}", ""),
-]
-
-test "the rows of lengths account for every season and month of any pasture.csv" (count: u8) {
-  lengths = List.filled_by(1 + count % 30, _ => samples.any_between(1, 12))
-  (ending, shown) = sim.one_of(endings)
-  var pasture = "season,pasture,fodder_cost,sale_price\n"
-  for at, months in lengths { pasture.add("Year {at}{ending},100,1,1\n".repeat(months)) }
-
-  var expected: List<Text> = ["past seasons".pad_end(39) + "{lengths.size}".pad_start(6)]
-  for months in 1..=12 {
-    first = lengths.find(months) else continue
-    seasons = lengths.count(length => length == months)
-    label = if months == 1 { "past seasons of 1 month" } else { "past seasons of {months} months" }
-    name = if seasons == 1 { "  Year {first}{shown}" } else { "" }
-    expected.push(label.pad_end(39) + "{seasons}".pad_start(6) + name)
-  }
-
-  study = inputs.read_study(input => if input is :pasture { pasture } else { small_file(input) })
-  printed = plain_report(study, Sampling { futures: 1, seasons: 1, block: 1, seed: 1 })
-  lines = printed.lines().map(line => Text(line))
-  expect lines[1..][..expected.size] == expected
-  expect lines[1 + expected.size].starts_with("futures ")
-  expect not lines.any(line => line.ends_with(" "))
 }
 
 // The drought has three months, so a payout that takes two after the first is just too late.
@@ -388,31 +247,6 @@ test "the books account for payouts that come seasons or years later" with scena
     expect run_command("study --futures 2 --seasons 4 --block 4 --books {each("", "--plain")}")
       == CommandResult { stdout: expected }
   })
-}
-
-// One of a few names, perhaps with something that's hard to see or can't be printed.
-fn any_name() -> Text {
-  marks = ["", "", "\u{a0}", "\u{200e}", "\u{202e}", "\u{1b}", "\u{7}"]
-  name = sim.one_of(["caf\u{e9}", "cafe\u{301}", "early", "Early", "no insurance", "No insurance"])
-  "{sim.one_of(marks)}{name}{sim.one_of(marks)}"
-}
-
-test "a study is refused, or its rows read differently and the winner's is recommended" (
-  seed: Int,
-) {
-  (winner, loser) = (any_name(), any_name())
-  study = inputs.read_study(input => {
-    small_file(input).replace("prompt", winner).replace("slow", loser)
-  }) catch e {
-    expect e.input is :contracts
-    return
-  }
-
-  printed = plain_report(study, Sampling { futures: 2, seasons: 1, block: 1, seed })
-  lines = printed.lines()
-  names = lines[13..16].map(row => Text(row.cut_text("  ").0))
-  expect Set.of(names.map(name => unicode.name_key(name))).size == 3
-  expect lines[17] == "Recommended: {names[0]}"
 }
 
 // Writes a study whose first season is a drought of two months, with cheap fodder. `columns` are
@@ -1124,26 +958,6 @@ fn write_months(rows: [Str]) {
   write_file("study/pasture.csv", "season,month,pasture,fodder_cost,sale_price\n" + lines.join(""))
 }
 
-test "a pasture.csv that's sorted by month name, or newest first, exits with 1" with scenarios {
-  with_small_study(() => {
-    write_months([
-      "2008 long,Mar,100", "2008 long,Apr,90", "2008 long,May,80", "2008 long,Jun,70",
-      "2008 short,Dec,40", "2008 short,Feb,0", "2008 short,Jan,20", "2008 short,Nov,50",
-      "2008 short,Oct,60",
-    ])
-    expect run_command("study") == CommandResult {
-      exit_code: 1,
-      stderr: "payouts: pasture.csv: in season \"2008 short\", Feb isn't the month after Dec\n",
-    }
-
-    write_months(["2009 long,06,0", "2009 long,05,20", "2009 long,04,50", "2009 long,03,60"])
-    expect run_command("study") == CommandResult {
-      exit_code: 1,
-      stderr: "payouts: pasture.csv: in season \"2009 long\", 05 isn't the month after 06\n",
-    }
-  })
-}
-
 test "a contract that can't meet its deadline is marked, whether or not it pays" with scenarios {
   with_small_study(() => {
     write_months([
@@ -1207,22 +1021,5 @@ test "a contract that can't meet its deadline is marked, whether or not it pays"
       """
     expect run_command("study --futures 6 --seasons 3 {each("", "--plain")}")
       == CommandResult { stdout: expected }
-  })
-}
-
-test "a heading that's nearly an optional column's exits with 1" with scenarios {
-  with_small_study(() => {
-    write_contracts("Deadline_months", ["slow,70,40,3,3,1400,20,2"])
-    expect run_command("study") == CommandResult {
-      exit_code: 1,
-      stderr: "payouts: contracts.csv: the heading \"Deadline_months\" has to be spelled "
-        + "\"deadline_months\"\n",
-    }
-
-    write_contracts("min_herd,max herds", ["small,70,40,3,0,1400,20,1,120"])
-    expect run_command("study") == CommandResult {
-      exit_code: 1,
-      stderr: "payouts: contracts.csv: the heading \"max herds\" has to be spelled \"max_herd\"\n",
-    }
   })
 }

@@ -96,6 +96,25 @@ pub fn small_study() -> StudyFiles {
   }
 }
 
+// Families that need no money, and whose herds have no births. On pasture of 30, a quarter of the
+// unfed animals die each month.
+pub fn frail_scheme() -> Text {
+  herding = Herding {
+    viable_herd: 80,
+    largest_herd: 200,
+    living_cost: 0,
+    milk_value: 0,
+    restock_price: 4000,
+    birth_percent: 0,
+    hunger_line: 60,
+    bare_death_percent: 50,
+    bad_season_percent: 20,
+    local_spread: 0,
+  }
+
+  scheme_json(budget: 12_000, premium_limit: 400, herding: herding)
+}
+
 // Families that need no money, and whose herds have no births and no luck in their grazing. On no
 // pasture, a quarter of the unfed animals die each month.
 pub fn cattle() -> Herding {
