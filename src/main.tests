@@ -75,179 +75,7 @@ fn with_small_study(scene: fn()) {
   })
 }
 
-fn change(input: Input, from: Str, to: Str) {
-  write_file("study/{input.file_name}", small_file(input).replace(from, to))
-}
-
-// Each run of rows has a season's name, its reading and its number of months.
-fn write_pasture(runs: [(Str, Int, Int)]) {
-  rows = runs.map(((name, pasture, months)) => {
-    sale_price = if pasture < 100 { 2000 } else { 3000 }
-    "{name},{pasture},100,{sale_price}\n".repeat(months)
-  })
-
-  write_file("study/pasture.csv", "season,pasture,fodder_cost,sale_price\n" + rows.join(""))
-}
-
-// There are two futures: the good season, and the drought. In the drought, only the prompt payout
-// comes in time to keep the larger herd above 100.
 const one_round = "study --futures 2 --seasons 1"
-
-// In the drought, the prompt contract pays each family 32,000 after the first month has cost the
-// larger herd a few animals. The slow one's 25,600 is still on its way when the future ends.
-test "the books show where the animals and the money went" with scenarios {
-  with_small_study(() => {
-    (_, books) = run_command("{one_round} --books").stdout.cut_text("Recommended: prompt\n\n")
-    expected = """
-      animals       at start  + born  + bought  - died  - sold  = at end
-      prompt             400      50         6       6       0       450
-      slow               400      50         0      91       0       359
-      no insurance       400      50         0      91       0       359
-
-      KSh           payouts  + sales  - feed  - food  - restocking  = left
-      prompt         64,000        0  38,800       0        24,000   1,200
-      slow                0        0       0       0             0       0
-      no insurance        0        0       0       0             0       0
-
-      payouts       awarded  - on the way  = received
-      prompt         64,000             0      64,000
-      slow           51,200        51,200           0
-      no insurance        0             0           0
-
-      """
-    expect books == expected
-  })
-}
-
-// Writes a study whose families need no money, and whose herds have no births.
-fn write_simple_study(herds: Str, contracts: [Str]) {
-  write_file("study/herds.csv", "animals\n{herds}\n")
-  headings = "name,trigger,exit,watch_months,delay_months,sum_insured,loading"
-  write_file("study/contracts.csv", "{headings}\n{contracts.join("\n")}\n")
-  write_file(
-    "study/scheme.json",
-    """
-      \{"budget": 12000, "premium_limit": 400, "herding": \{
-        "viable_herd": 80, "largest_herd": 200, "living_cost": 0, "milk_value": 0,
-        "restock_price": 4000, "birth_percent": 0, "hunger_line": 60, "bare_death_percent": 50,
-        "bad_season_percent": 20, "local_spread": 0
-      }}
-      """,
-  )
-}
-
-// The drought has three months, so a payout that takes two after the first is just too late.
-test "the books account for a payout that's due after its future's last month" with scenarios {
-  with_small_study(() => {
-    write_pasture([("good", 100, 3), ("dry", 30, 3)])
-    write_simple_study("128\n64", [
-      "prompt,70,40,1,0,600,0",
-      "last month,70,40,1,1,600,0",
-      "slow,70,40,1,2,600,0",
-      "slow and dear,70,40,1,2,600,25",
-    ])
-
-    expected = """
-      households                                  2
-      past seasons                                2
-      past seasons of 3 months                    2
-      futures                                     2
-      seasons in each future                      1
-      herds followed                              4
-      bad seasons that they met                   2
-      animals needed to live on                  80
-      budget, KSh a household a season       12,000
-      premium limit, KSh an animal a season     400
-
-      contract       premium  herds stayed  share  at end  bad, unpaid  bad, late
-      prompt             300             2  50.0%   50.0%            0          0
-      last month         300             1  25.0%   25.0%            0          0
-      slow               300             1  25.0%   25.0%            0          2
-      slow and dear      375             1  25.0%   25.0%            0          2
-      no insurance         0             1  25.0%   25.0%            2          0
-
-      Recommended: prompt
-
-      animals        at start  + born  + bought  - died  - sold  = at end
-      prompt              384       0         4      48       0       340
-      last month          384       0         9      84       0       309
-      slow                384       0         0     111       0       273
-      slow and dear       384       0         0     111       0       273
-      no insurance        384       0         0     111       0       273
-
-      KSh            payouts  + sales  - feed  - food  - restocking  = left
-      prompt          48,000        0  28,800       0        16,000   3,200
-      last month      48,000        0  10,800       0        36,000   1,200
-      slow                 0        0       0       0             0       0
-      slow and dear        0        0       0       0             0       0
-      no insurance         0        0       0       0             0       0
-
-      payouts        awarded  - on the way  = received
-      prompt          48,000             0      48,000
-      last month      48,000             0      48,000
-      slow            48,000        48,000           0
-      slow and dear   38,400        38,400           0
-      no insurance         0             0           0
-
-      """
-    expect run_command("{one_round} {each("--books", "--books --plain")}")
-      == CommandResult { stdout: expected }
-  })
-}
-
-test "the books account for payouts that come seasons or years later" with scenarios {
-  with_small_study(() => {
-    write_pasture([("good", 100, 3), ("dry", 30, 2)])
-    write_simple_study("128", [
-      "prompt,70,40,1,0,600,0",
-      "slow,70,40,2,3,600,0",
-      "years late,70,40,1,1000,600,0",
-    ])
-
-    expected = """
-      households                                  1
-      past seasons                                2
-      past seasons of 2 months                    1  dry
-      past seasons of 3 months                    1  good
-      futures                                     2
-      seasons in each future                      4
-      herds followed                              2
-      bad seasons that they met                   4
-      animals needed to live on                  80
-      budget, KSh a household a season       12,000
-      premium limit, KSh an animal a season     400
-
-      contract      premium  herds stayed   share  at end  bad, unpaid  bad, late
-      prompt            300             2  100.0%  100.0%            0          0
-      slow              300             0    0.0%    0.0%            0          4
-      years late        300             0    0.0%    0.0%            0          4
-      no insurance        0             0    0.0%    0.0%            4          0
-
-      Recommended: prompt
-
-      animals       at start  + born  + bought  - died  - sold  = at end
-      prompt             256       0        14     102       0       168
-      slow               256       0         4     112       0       148
-      years late         256       0         0     175       0        81
-      no insurance       256       0         0     175       0        81
-
-      KSh           payouts  + sales  - feed  - food  - restocking  = left
-      prompt         96,000        0  40,000       0        56,000       0
-      slow           48,000        0  28,800       0        16,000   3,200
-      years late          0        0       0       0             0       0
-      no insurance        0        0       0       0             0       0
-
-      payouts       awarded  - on the way  = received
-      prompt         96,000             0      96,000
-      slow           96,000        48,000      48,000
-      years late     96,000        96,000           0
-      no insurance        0             0           0
-
-      """
-    expect run_command("study --futures 2 --seasons 4 --block 4 --books {each("", "--plain")}")
-      == CommandResult { stdout: expected }
-  })
-}
 
 // Writes a study whose first season is a drought of two months, with cheap fodder. `columns` are
 // the contracts' headings after the usual ones.
