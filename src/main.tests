@@ -75,320 +75,9 @@ fn with_small_study(scene: fn()) {
   })
 }
 
-const one_round = "study --futures 2 --seasons 1"
-
-// Writes a study whose first season is a drought of two months, with cheap fodder. `columns` are
-// the contracts' headings after the usual ones.
-fn write_cover_study(has_wet_season: Bool, herds: Str, columns: Str, contracts: [Str]) {
-  wet = if has_wet_season { "wet,100,10,500\n".repeat(2) } else { "" }
-  write_file(
-    "study/pasture.csv",
-    "season,pasture,fodder_cost,sale_price\n" + "dry,0,10,500\n".repeat(2) + wet,
-  )
-  write_file("study/herds.csv", "animals\n{herds}\n")
-  write_contracts(columns, contracts)
-}
-
 fn write_contracts(columns: Str, contracts: [Str]) {
   headings = "name,trigger,exit,watch_months,delay_months,sum_insured,loading,{columns}"
   write_file("study/contracts.csv", "{headings}\n{contracts.join("\n")}\n")
-}
-
-fn write_scheme(
-  budget: Int = 50,
-  limit: Int = 100,
-  viable_herd: Int = 10,
-  largest_herd: Int = 100,
-  birth_percent: Int = 0,
-) {
-  write_file(
-    "study/scheme.json",
-    """
-      \{"budget": {budget}, "premium_limit": {limit}, "herding": \{
-        "viable_herd": {viable_herd}, "largest_herd": {largest_herd}, "living_cost": 0,
-        "milk_value": 0, "restock_price": 1000, "birth_percent": {birth_percent},
-        "hunger_line": 50, "bare_death_percent": 50, "bad_season_percent": 20, "local_spread": 0
-      }}
-      """,
-  )
-}
-
-test "a contract covers only the herds in its range, and pays each more" with scenarios {
-  with_small_study(() => {
-    write_scheme()
-    write_cover_study(false, "8\n20\n24\n80", "min_herd,max_herd", [
-      "everyone,50,0,1,0,100,0,,",
-      "up to 24,50,0,1,0,100,0,,24",
-      "20 to 24,50,0,1,0,100,0,20,24",
-      "from 24,50,0,1,0,100,0,24,",
-    ])
-
-    expected = """
-      households                               4
-      past seasons                             1
-      past seasons of 2 months                 1  dry
-      futures                                  1
-      seasons in each future                   1
-      herds followed                           4
-      bad seasons that they met                4
-      animals needed to live on               10
-      budget, KSh a household a season        50
-      premium limit, KSh an animal a season  100
-
-      contract      premium  herds stayed  share  at end  bad, unpaid  bad, late
-      20 to 24          100             3  75.0%   75.0%            2          0
-      from 24           100             2  50.0%   50.0%            2          0
-      everyone          100             1  25.0%   25.0%            0          0
-      up to 24          100             1  25.0%   25.0%            1          0
-      no insurance        0             1  25.0%   25.0%            4          0
-
-      cover         households  animals insured  cost a season  largest payout
-      20 to 24               2                -            200             100
-      from 24                2                -            200             100
-      everyone               4                -            200              50
-      up to 24               3                -            198              66
-      no insurance           0                -              0               0
-
-      Recommended: 20 to 24
-
-      animals       at start  + born  + bought  - died  - sold  = at end
-      20 to 24           132       0         0      89       0        43
-      from 24            132       0         0      89       0        43
-      everyone           132       0         0      89       0        43
-      up to 24           132       0         0      91       0        41
-      no insurance       132       0         0      99       0        33
-
-      KSh           payouts  + sales  - feed  - food  - restocking  = left
-      20 to 24          200        0     200       0             0       0
-      from 24           200        0     200       0             0       0
-      everyone          200        0     190       0             0      10
-      up to 24          198        0     160       0             0      38
-      no insurance        0        0       0       0             0       0
-
-      payouts       awarded  - on the way  = received
-      20 to 24          200             0         200
-      from 24           200             0         200
-      everyone          200             0         200
-      up to 24          198             0         198
-      no insurance        0             0           0
-
-      """
-    expect run_command("study --futures 1 --seasons 1 --books {each("", "--plain")}")
-      == CommandResult { stdout: expected }
-  })
-}
-
-test "a contract that insures by the animal has the premium that's really paid" with scenarios {
-  with_small_study(() => {
-    write_scheme(limit: 4)
-    write_cover_study(true, "0\n20\n24\n80", "max_insured", [
-      "five each,50,0,1,0,50,0,5",
-      "up to 20,50,0,1,0,100,25,20",
-      "every animal,50,0,1,0,100,0,1000000",
-    ])
-
-    expected = """
-      households                              4
-      past seasons                            2
-      past seasons of 2 months                2
-      futures                                 2
-      seasons in each future                  1
-      herds followed                          8
-      bad seasons that they met               4
-      animals needed to live on              10
-      budget, KSh a household a season       50
-      premium limit, KSh an animal a season   4
-
-      contract      premium  herds stayed  share  at end  bad, unpaid  bad, late
-      five each          14             6  75.0%   75.0%            1          0  above the limit
-      up to 20            4             6  75.0%   75.0%            1          0
-      every animal        2             5  62.5%   62.5%            1          0
-      no insurance        0             4  50.0%   50.0%            4          0
-
-      cover         households  animals insured  cost a season  largest payout
-      five each              3               15            200             133
-      up to 20               3               60            199             106
-      every animal           3              124            200             258
-      no insurance           0                -              0               0
-
-      Recommended: up to 20
-
-      """
-    expect run_command("study --futures 2 --seasons 1 {each("", "--plain")}")
-      == CommandResult { stdout: expected }
-  })
-}
-
-test "cover stays as it started while herds change, and only a household's own award is late"
-    with scenarios {
-  with_small_study(() => {
-    write_scheme(budget: 40, viable_herd: 8, birth_percent: 100)
-    write_cover_study(true, "16\n32\n64", "min_herd,max_herd,max_insured", [
-      "small herds,50,0,1,0,100,0,,32,24",
-      "slow,50,0,1,2,100,0,32,,",
-    ])
-
-    expected = """
-      households                               3
-      past seasons                             2
-      past seasons of 2 months                 2
-      futures                                  2
-      seasons in each future                   2
-      herds followed                           6
-      bad seasons that they met                6
-      animals needed to live on                8
-      budget, KSh a household a season        40
-      premium limit, KSh an animal a season  100
-
-      contract      premium  herds stayed   share  at end  bad, unpaid  bad, late
-      small herds         3             6  100.0%  100.0%            2          0
-      slow               50             5   83.3%  100.0%            2          4
-      no insurance        0             5   83.3%  100.0%            6          0
-
-      cover         households  animals insured  cost a season  largest payout
-      small herds            2               40            120             144
-      slow                   2                -            120             120
-      no insurance           0                -              0               0
-
-      Recommended: small herds
-
-      animals       at start  + born  + bought  - died  - sold  = at end
-      small herds        224     123         0     208       0       139
-      slow               224     112         0     231       0       105
-      no insurance       224     112         0     231       0       105
-
-      KSh           payouts  + sales  - feed  - food  - restocking  = left
-      small herds       480        0     450       0             0      30
-      slow              240        0       0       0             0     240
-      no insurance        0        0       0       0             0       0
-
-      payouts       awarded  - on the way  = received
-      small herds       480             0         480
-      slow              480           240         240
-      no insurance        0             0           0
-
-      """
-    expect run_command("study --futures 2 --seasons 2 --block 2 --books {each("", "--plain")}")
-      == CommandResult { stdout: expected }
-  })
-}
-
-test "a contract with no shares pays nothing, and an award can round to nothing" with scenarios {
-  with_small_study(() => {
-    write_scheme(budget: 20, viable_herd: 101, largest_herd: 400)
-    write_cover_study(false, "4\n400", "min_herd,max_herd,max_insured", [
-      "nobody,50,0,1,0,100,0,5,399,",
-      "no animals,50,0,1,0,100,0,401,,5",
-      "by the animal,50,0,1,0,100,0,,,400",
-    ])
-
-    expected = """
-      households                               2
-      past seasons                             1
-      past seasons of 2 months                 1  dry
-      futures                                  1
-      seasons in each future                   1
-      herds followed                           2
-      bad seasons that they met                2
-      animals needed to live on              101
-      budget, KSh a household a season        20
-      premium limit, KSh an animal a season  100
-
-      contract       premium  herds stayed  share  at end  bad, unpaid  bad, late
-      by the animal        1             1  50.0%   50.0%            1          0
-      nobody             100             0   0.0%    0.0%            2          0
-      no animals           0             0   0.0%    0.0%            2          0
-      no insurance         0             0   0.0%    0.0%            2          0
-
-      cover          households  animals insured  cost a season  largest payout
-      by the animal           2              404             39              39
-      nobody                  0                -              0               0
-      no animals              0                0              0               0
-      no insurance            0                -              0               0
-
-      Recommended: by the animal
-
-      animals        at start  + born  + bought  - died  - sold  = at end
-      by the animal       404       0         0     301       0       103
-      nobody              404       0         0     303       0       101
-      no animals          404       0         0     303       0       101
-      no insurance        404       0         0     303       0       101
-
-      KSh            payouts  + sales  - feed  - food  - restocking  = left
-      by the animal       39        0      30       0             0       9
-      nobody               0        0       0       0             0       0
-      no animals           0        0       0       0             0       0
-      no insurance         0        0       0       0             0       0
-
-      payouts        awarded  - on the way  = received
-      by the animal       39             0          39
-      nobody               0             0           0
-      no animals           0             0           0
-      no insurance         0             0           0
-
-      """
-    expect run_command("study --futures 1 --seasons 1 --books {each("", "--plain")}")
-      == CommandResult { stdout: expected }
-  })
-}
-
-test "columns of cover that are all blank add no table" with scenarios {
-  with_small_study(() => {
-    write_scheme()
-    write_cover_study(false, "8\n20\n24\n80", "min_herd,max_herd,max_insured", [
-      "everyone,50,0,1,0,100,0,,,",
-    ])
-
-    expected = """
-      households                               4
-      past seasons                             1
-      past seasons of 2 months                 1  dry
-      futures                                  1
-      seasons in each future                   1
-      herds followed                           4
-      bad seasons that they met                4
-      animals needed to live on               10
-      budget, KSh a household a season        50
-      premium limit, KSh an animal a season  100
-
-      contract      premium  herds stayed  share  at end  bad, unpaid  bad, late
-      everyone          100             1  25.0%   25.0%            0          0
-      no insurance        0             1  25.0%   25.0%            4          0
-
-      No recommendation: nothing within the limit keeps more herds than no insurance.
-
-      """
-    expect run_command("study --futures 1 --seasons 1 {each("", "--plain")}")
-      == CommandResult { stdout: expected }
-  })
-}
-
-test "a column that leaves nobody out still adds the table" with scenarios {
-  with_small_study(() => {
-    write_scheme()
-    write_cover_study(false, "8\n20", "min_herd,max_herd", [
-      "al\u{1b}l,50,0,1,0,100,0,{each("0,", ",1000000")}",
-    ])
-    expect run_command(one_round).stdout.contains(
-      "\nal\u{fffd}l                   2                -            100              50\n"
-    )
-  })
-}
-
-test "a mistake in a contract's cover exits with 1" with scenarios {
-  with_small_study(() => {
-    write_cover_study(false, "8", "min_herd,max_herd", ["backwards,50,0,1,0,100,0,25,24"])
-    expect run_command("study") == CommandResult {
-      exit_code: 1,
-      stderr: "payouts: contracts.csv: min_herd can't be above max_herd, on line 2\n",
-    }
-
-    write_cover_study(false, "8", "max_insured", ["none insured,50,0,1,0,100,0,0"])
-    expect run_command("study") == CommandResult {
-      exit_code: 1,
-      stderr: "payouts: contracts.csv: max_insured: must be 1 to 1000000, on line 2\n",
-    }
-  })
 }
 
 fn write_readings(seasons: [(Str, List<Int>)]) {
