@@ -65,3 +65,19 @@ test "a mistake in a file exits with 1, and one on the command line with 2" with
   expect run_with(small_study(), "study --seasons 0").exit_code == 2
   expect run_with(small_study(), "--help").stdout.contains("usage")
 }
+
+test "a study that lacks one of its files exits with 2" with scenarios {
+  missing = each(Input.all)
+  scenarios.run(main, autostart: false, () => {
+    for input in Input.all {
+      if input != missing {
+        write_file("study/{input.file_name}", small_study().text(input))
+      }
+    }
+
+    expect run_command("study") == CommandResult {
+      exit_code: 2,
+      stderr: "payouts: \"study/{missing.file_name}\": no such file or folder\n",
+    }
+  })
+}

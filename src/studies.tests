@@ -92,7 +92,10 @@ pub fn small_study() -> StudyFiles {
       prompt,80,40,1,0,1000,0
       slow,80,40,3,0,400,25
       """,
-    scheme: scheme_json(16_000, 250, Herding { ..goats(), living_cost: 0 }),
+    scheme: scheme_json(budget: 16_000, premium_limit: 250, herding: Herding {
+      ..goats(),
+      living_cost: 0,
+    }),
   }
 }
 

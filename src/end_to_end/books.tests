@@ -1,8 +1,10 @@
 // The three tables that `--books` adds.
 import server/scenarios
+import ../herding { Herding }
 import ../main { expect_report, output_of }
 import ../studies {
-  StudyFiles, contracts_csv, frail_scheme, herds_csv, pasture_csv, season, small_study,
+  StudyFiles, cattle, contracts_csv, frail_scheme, herds_csv, pasture_csv, scheme_json, season,
+  small_study,
 }
 
 with scenarios
@@ -144,4 +146,50 @@ test "the books account for payouts that come seasons or years later" {
 
     """
   expect_report(study, "--futures 2 --seasons 4 --block 4", expected)
+}
+
+test "the books balance for herds that are empty, sold off or above the largest" {
+  study = StudyFiles {
+    pasture: pasture_csv([season("fair", [60, 100])]),
+    herds: herds_csv([0, 2, 500]),
+    contracts: contracts_csv(["prompt,70,40,1,0,300,0"]),
+    scheme: scheme_json(budget: 1000, premium_limit: 200, herding: Herding {
+      ..cattle(),
+      living_cost: 3000,
+      birth_percent: 25,
+    }),
+  }
+
+  expected = """
+    households                                 3
+    past seasons                               1
+    past seasons of 2 months                   1  fair
+    futures                                    1
+    seasons in each future                     2
+    herds followed                             3
+    bad seasons that they met                  0
+    animals needed to live on                 50
+    budget, KSh a household a season       1,000
+    premium limit, KSh an animal a season    200
+
+    contract      premium  herds stayed  share  at end  bad, unpaid  bad, late
+    prompt            100             1  33.3%   33.3%            0          0
+    no insurance        0             1  33.3%   33.3%            0          0
+
+    No recommendation: nothing within the limit keeps more herds than no insurance.
+
+    animals       at start  + born  + bought  - died  - sold  = at end
+    prompt             502       0         0       0       2       500
+    no insurance       502       0         0       0       2       500
+
+    KSh           payouts  + sales  - feed  - food  - restocking  = left
+    prompt          6,000    4,000       0   8,000             0   2,000
+    no insurance        0    4,000       0   4,000             0       0
+
+    payouts       awarded  - on the way  = received
+    prompt          6,000             0       6,000
+    no insurance        0             0           0
+
+    """
+  expect_report(study, "--futures 1 --seasons 2", expected)
 }

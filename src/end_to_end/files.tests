@@ -3,10 +3,12 @@ import sim
 import unicode
 import server/scenarios
 import ../futures { Sampling }
+import ../herding { Herding }
 import ../main { expect_refusal, expect_report, output_of, plain_report }
 import ../samples
 import ../studies {
-  PastSeason, StudyFiles, contracts_csv, frail_scheme, herds_csv, pasture_csv, season, small_study,
+  PastSeason, StudyFiles, cattle, contracts_csv, frail_scheme, herds_csv, pasture_csv, scheme_json,
+  season, small_study,
 }
 
 with scenarios
@@ -18,7 +20,7 @@ test "a name can't send control codes to the terminal" {
 
 test "a contract can't pass for no insurance, or for another contract" {
   expect_refusal(
-    small_study().changed(:contracts, "prompt", "no insurance"),
+    small_study().changed(:contracts, "prompt", each("no insurance", "No Insurance")),
     `contracts.csv: a contract can't be named "no insurance"`,
   )
 
@@ -196,5 +198,50 @@ test "a heading that's nearly an optional column's exits with 1" {
   expect_refusal(
     StudyFiles { ..small_study(), contracts: plural },
     `contracts.csv: the heading "max herds" has to be spelled "max_herd"`,
+  )
+}
+
+fn as_exported(csv: Str) -> Text { "\u{feff}" + csv.replace("\n", "\r\n") }
+
+test "a spreadsheet's marks, line endings, quotes and blank rows change nothing" {
+  pasture = pasture_csv([season("wet", [100, 100, 100]), season("dry", [60, 0, 0])])
+  contracts = contracts_csv([`"prompt, dear",70,40,1,0,1206,0`, "slow,70,40,3,1,500,20"])
+  study = StudyFiles {
+    pasture: as_exported(pasture),
+    herds: as_exported("household,animals\n1,64\n\n2,96\n"),
+    contracts: as_exported(contracts),
+    scheme: scheme_json(budget: 12_000, premium_limit: 200, herding: Herding {
+      ..cattle(),
+      birth_percent: 25,
+    }),
+  }
+
+  expected = """
+    households                                  2
+    past seasons                                2
+    past seasons of 3 months                    2
+    futures                                     2
+    seasons in each future                      1
+    herds followed                              4
+    bad seasons that they met                   2
+    animals needed to live on                  50
+    budget, KSh a household a season       12,000
+    premium limit, KSh an animal a season     200
+
+    contract      premium  herds stayed   share  at end  bad, unpaid  bad, late
+    prompt, dear      201             4  100.0%  100.0%            0          0  above the limit
+    slow              300             3   75.0%   75.0%            0          2  above the limit
+    no insurance        0             3   75.0%   75.0%            2          0
+
+    No recommendation: every contract is above the premium limit.
+
+    """
+  expect_report(study, "--futures 2 --seasons 1", expected)
+}
+
+test "a viable herd above the largest exits with 1" {
+  expect_refusal(
+    small_study().changed(:scheme, `"largest_herd": 400`, `"largest_herd": 99`),
+    `scheme.json: "herding": viable_herd can't be above largest_herd`,
   )
 }

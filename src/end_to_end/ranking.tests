@@ -147,3 +147,46 @@ test "a season's births count toward staying, and its restocking doesn't" {
     """
   expect_report(study, "--futures 1 --seasons 2", expected)
 }
+
+test "a tiny sum insured leaves more bad seasons unpaid" {
+  study = StudyFiles {
+    pasture: pasture_csv([
+      season("wet", [100, 100, 100]),
+      season("poor", [60, 25, 25]),
+      season("dry", [45, 0, 0]),
+    ]),
+    herds: herds_csv([64, 96]),
+    contracts: contracts_csv([
+      "insures 1400,70,40,1,0,1400,0",
+      "insures 2,70,40,1,0,2,0",
+      "insures 1,70,40,1,0,1,0",
+    ]),
+    scheme: scheme_json(budget: 8000, premium_limit: 1000, herding: Herding {
+      ..cattle(),
+      birth_percent: 25,
+    }),
+  }
+
+  expected = """
+    households                                 2
+    past seasons                               3
+    past seasons of 3 months                   3
+    futures                                    3
+    seasons in each future                     1
+    herds followed                             6
+    bad seasons that they met                  4
+    animals needed to live on                 50
+    budget, KSh a household a season       8,000
+    premium limit, KSh an animal a season  1,000
+
+    contract      premium  herds stayed   share  at end  bad, unpaid  bad, late
+    insures 1400      544             6  100.0%  100.0%            0          0
+    insures 2           1             5   83.3%   83.3%            2          0
+    insures 1           0             4   66.7%   66.7%            4          0
+    no insurance        0             4   66.7%   66.7%            4          0
+
+    Recommended: insures 1400
+
+    """
+  expect_report(study, "--futures 3 --seasons 1", expected)
+}
