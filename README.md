@@ -5,32 +5,37 @@ herds through thousands of grazing seasons under each candidate payout rule, at 
 the rules by how many herds stay large enough to live on, and counts the bad seasons that paid
 nothing.
 
-    stet build
-    tmp/main example
+## Run the example
+```sh
+stet build
+tmp/main example
+```
 
-    households                                 200
-    past seasons                                48
-    past seasons of 5 months                    24
-    past seasons of 7 months                    24
-    futures                                  1,008
-    seasons in each future                      20
-    herds followed                         201,600
-    bad seasons that they met              594,286
-    animals needed to live on                   50
-    budget, KSh a household a season         6,000
-    premium limit, KSh an animal a season      200
+```text
+households                                 200
+past seasons                                48
+past seasons of 5 months                    24
+past seasons of 7 months                    24
+futures                                  1,008
+seasons in each future                      20
+herds followed                         201,600
+bad seasons that they met              594,286
+animals needed to live on                   50
+budget, KSh a household a season         6,000
+premium limit, KSh an animal a season      200
 
-    contract           premium  herds stayed  share  at end  bad, unpaid  bad, late
-    early                  150       165,439  82.1%   85.0%       50,198          0
-    worst only              32       161,969  80.3%   84.0%      285,777          0
-    generous               277       160,146  79.4%   82.4%       35,771          0  above the limit
-    early but slow         150       156,565  77.7%   81.9%       50,198    268,416
-    first month            110       155,402  77.1%   79.9%       43,626          0
-    season's end           217       146,037  72.4%   77.6%       56,792    537,494  above the limit
-    cash every season      158       142,617  70.7%   74.8%            0          0
-    no insurance             0       133,089  66.0%   68.1%      594,286          0
+contract           premium  herds stayed  share  at end  bad, unpaid  bad, late
+early                  150       165,439  82.1%   85.0%       50,198          0
+worst only              32       161,969  80.3%   84.0%      285,777          0
+generous               277       160,146  79.4%   82.4%       35,771          0  above the limit
+early but slow         150       156,565  77.7%   81.9%       50,198    268,416
+first month            110       155,402  77.1%   79.9%       43,626          0
+season's end           217       146,037  72.4%   77.6%       56,792    537,494  above the limit
+cash every season      158       142,617  70.7%   74.8%            0          0
+no insurance             0       133,089  66.0%   68.1%      594,286          0
 
-    Recommended: early
+Recommended: early
+```
 
 **The example's readings, prices and rates are made up.** They show the formats, and say nothing
 about any real scheme.
@@ -49,9 +54,11 @@ about any real scheme.
 payouts. The last accounts for a slow contract's money, as in these rows from
 `tmp/main example --books --seasons 4`:
 
-    payouts                  awarded   - on the way     = received
-    early              4,031,949,600              0  4,031,949,600
-    season's end       4,031,932,800  1,007,983,200  3,023,949,600
+```text
+payouts                  awarded   - on the way     = received
+early              4,031,949,600              0  4,031,949,600
+season's end       4,031,932,800  1,007,983,200  3,023,949,600
+```
 
 - **awarded** is all that the futures' seasons earned, whenever it's due.
 - **on the way** is what's due only after its future's last month.
@@ -79,29 +86,33 @@ contracts.csv can have three more columns. A missing column or a blank cell sets
 
 With these as the example's contracts,
 
-    name,trigger,exit,watch_months,delay_months,sum_insured,loading,min_herd,max_herd,max_insured
-    early,70,40,3,0,1400,20,,,
-    small herds,70,40,3,0,1400,20,,120,
-    by the animal,70,40,3,0,1400,20,,,400
-    middling and capped,70,40,3,0,1400,20,60,150,80
+```csv
+name,trigger,exit,watch_months,delay_months,sum_insured,loading,min_herd,max_herd,max_insured
+early,70,40,3,0,1400,20,,,
+small herds,70,40,3,0,1400,20,,120,
+by the animal,70,40,3,0,1400,20,,,400
+middling and capped,70,40,3,0,1400,20,60,150,80
+```
 
 the report gains a table:
 
-    contract             premium  herds stayed  share  at end  bad, unpaid  bad, late
-    small herds              150       172,699  85.7%   88.7%      270,687          0
-    middling and capped      108       171,958  85.3%   87.7%      205,127          0
-    early                    150       165,439  82.1%   85.0%       50,198          0
-    by the animal             50       159,770  79.3%   81.6%       50,198          0
-    no insurance               0       133,089  66.0%   68.1%      594,286          0
+```text
+contract             premium  herds stayed  share  at end  bad, unpaid  bad, late
+small herds              150       172,699  85.7%   88.7%      270,687          0
+middling and capped      108       171,958  85.3%   87.7%      205,127          0
+early                    150       165,439  82.1%   85.0%       50,198          0
+by the animal             50       159,770  79.3%   81.6%       50,198          0
+no insurance               0       133,089  66.0%   68.1%      594,286          0
 
-    cover                households  animals insured  cost a season  largest payout
-    small herds                 119                -      1,199,988          78,780
-    middling and capped         143           11,173      1,199,983          67,125
-    early                       200                -      1,199,985          46,874
-    by the animal               200           24,367      1,199,976         132,349
-    no insurance                  0                -              0               0
+cover                households  animals insured  cost a season  largest payout
+small herds                 119                -      1,199,988          78,780
+middling and capped         143           11,173      1,199,983          67,125
+early                       200                -      1,199,985          46,874
+by the animal               200           24,367      1,199,976         132,349
+no insurance                  0                -              0               0
 
-    Recommended: small herds
+Recommended: small herds
+```
 
 - **households** counts those with at least one share. A household in the range has one, or with
   `max_insured`, one for each insured animal. Its shares never change during a future.
@@ -156,8 +167,10 @@ known months. It can't be told from a real season, and it can change the recomme
 one in the report's `past seasons` rows. With `2009 lnog` in one season's first month, the example
 has 49 seasons, and gains these rows:
 
-    past seasons of 1 month                      1  2009 lnog
-    past seasons of 6 months                     1  2009 long
+```text
+past seasons of 1 month                      1  2009 lnog
+past seasons of 6 months                     1  2009 long
+```
 
 **herds.csv** has a row for each household, with its `animals`.
 
@@ -191,8 +204,10 @@ Each contract's payouts are scaled so that, over the past seasons, they and thei
 budget of the whole district. So a contract that pays rarely, or covers few, pays more when it does.
 A household's award for a season, rounded down once, is
 
-    pool × all households × its shares × the season's payout for an animal
-    / (all shares × the sum of the past seasons' payouts for an animal)
+```text
+pool × all households × its shares × the season's payout for an animal
+/ (all shares × the sum of the past seasons' payouts for an animal)
+```
 
 where the pool is budget × past seasons × 100 / (100 + loading), rounded down.
 

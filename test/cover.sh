@@ -1,7 +1,7 @@
 #!/bin/sh
 # Runs contracts that choose their cover on four of the example's years and 70 of its households.
 set -eu
-example=$(dirname "$0")/../example
+. "$(dirname "$0")/helpers.sh"
 
 mkdir study
 cp "$example/scheme.json" study
@@ -48,7 +48,5 @@ no insurance                  0                -              0               0
 Recommended: slow and capped
 END
 
-"$PROGRAM" study --futures 16 --seasons 10 | diff expected -
-"$PROGRAM" study --futures 16 --seasons 10 --books > books.out
-"$PROGRAM" study --futures 16 --seasons 10 --books --plain | diff books.out -
-sed '/^Recommended/q' books.out | diff expected -
+check_engines study --futures 16 --seasons 10
+diff expected counts.out

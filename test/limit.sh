@@ -1,7 +1,7 @@
 #!/bin/sh
 # A largest_herd that no herd reaches changes no number, and costs little time.
 set -eu
-example=$(dirname "$0")/../example
+. "$(dirname "$0")/helpers.sh"
 
 # Copies the example into ./study, with these changes to its scheme.
 write_study() {

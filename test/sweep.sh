@@ -4,7 +4,7 @@
 # ./covered is the same sweep, with contracts that choose their cover. ./hurried adds deadlines.
 # To time one, run `$PROGRAM sweep --futures 5000` afterward.
 set -eu
-example=$(dirname "$0")/../example
+. "$(dirname "$0")/helpers.sh"
 
 mkdir -p sweep
 cp "$example/pasture.csv" "$example/scheme.json" sweep
@@ -42,13 +42,11 @@ awk 'BEGIN { count = split(",, ,120, ,,400 60,150,80 ,,5 100,, ,25,", covers, " 
   { print $0 "," (NR == 1 ? "min_herd,max_herd,max_insured" : covers[NR % count + 1]) }
 ' sweep/contracts.csv > covered/contracts.csv
 
-"$PROGRAM" covered --futures 1 > counts.out
-"$PROGRAM" covered --futures 1 --books | sed '/ecommend/q' | diff counts.out -
+check_lanes covered --futures 1
 
 # Those contracts take each deadline in turn, or none.
 cp -R covered hurried
 awk '{ print $0 "," (NR == 1 ? "deadline_months" : NR % 13 ? NR % 13 : "") }' \
   covered/contracts.csv > hurried/contracts.csv
 
-"$PROGRAM" hurried --futures 1 > counts.out
-"$PROGRAM" hurried --futures 1 --books | sed '/ecommend/q' | diff counts.out -
+check_lanes hurried --futures 1
