@@ -1,15 +1,23 @@
 # Drought payouts that arrive in time
 
-A livestock scheme pays herders when a satellite says that pasture is low. This command follows
-herds through thousands of grazing seasons under each candidate payout rule, at equal cost. It ranks
-the rules by how many herds stay large enough to live on, and counts the bad seasons that paid
-nothing.
+A livestock scheme pays herders when a satellite says that pasture is low. This command helps the
+scheme's designer choose the rule for paying. You give it a district's past pasture readings, its
+herds and some candidate contracts. It follows every herd through thousands of grazing seasons under
+each contract, at equal cost. It then ranks the contracts by how many herds stay large enough to
+live on, and counts the bad seasons that paid nothing.
+
+Read [Before you trust a result](#before-you-trust-a-result) before you act on a report, and see
+[What's proved, and what's tested](#whats-proved-and-whats-tested) for how far the code is checked.
 
 ## Run the example
+From this folder, build the command and give it a study's folder:
+
 ```sh
 stet build
 tmp/main example
 ```
+
+It prints this report:
 
 ```text
 households                                 200
@@ -37,22 +45,37 @@ no insurance             0       133,089  66.0%   68.1%      594,286          0
 Recommended: early
 ```
 
-**The example's readings, prices and rates are made up.** They show the formats, and say nothing
-about any real scheme.
+The example's readings, prices and rates are made up. They show the formats, and say nothing about
+any real scheme. To study your own district, copy example/ and change its four files.
 
-- **past seasons** shows what was read from pasture.csv: how many seasons, and how many of each
-  length. Where just one season has a length, its row ends with its name.
-- **premium** is the contract's mean past payout for one animal and season, with its loading. With
-  `max_insured`, it's what's really paid for an insured animal.
+## Reading the report
+A *future* is a run of past seasons, replayed in a new order with new luck. Every household lives
+through every future once under each contract, and is counted whether the contract covers it or not.
+A season is *bad* for a family if its own grazing puts unfed animals at enough risk, whatever the
+satellite says.
+
+- **past seasons** shows how many seasons were read, and how many there are of each length. Where
+  just one season has a length, its row ends with its name.
+- **premium** is the contract's mean past payout for one animal and season, with its loading.
 - **herds stayed** and **share** count the herds that were large enough at the end of every season,
-  after the births and before restocking. Animals bought in earlier seasons count. Each household
-  counts once in each future. **at end** looks only at the last season, after its restocking.
+  after the births and before restocking. Animals bought in earlier seasons count.
+- **at end** looks only at the last season, after its restocking.
 - **bad, unpaid** counts the households' bad seasons that paid them nothing, and **bad, late** those
-  that paid them only after the season was over. Every household counts, covered or not.
+  that paid them only after the season was over.
 
-`--books` adds three tables, over all households and futures: the animals, the money, and the
-payouts. The last accounts for a slow contract's money, as in these rows from
-`tmp/main example --books --seasons 4`:
+The recommended contract is the one that keeps the most herds, of those that are within the premium
+limit and keep more than no insurance does.
+
+### The books
+`--books` adds three tables, which cover all households and futures. They show where the animals
+went, where the money went, and what became of the payouts. In this run, some of a slow contract's
+money hasn't arrived when the futures end:
+
+```sh
+tmp/main example --books --seasons 4
+```
+
+Its last table has these rows, among others:
 
 ```text
 payouts                  awarded   - on the way     = received
@@ -60,31 +83,89 @@ early              4,031,949,600              0  4,031,949,600
 season's end       4,031,932,800  1,007,983,200  3,023,949,600
 ```
 
-- **awarded** is all that the futures' seasons earned, whenever it's due.
-- **on the way** is what's due only after its future's last month.
-- **received** is what reached families, and is the money table's `payouts`.
+**awarded** is all that the futures' seasons earned, and **on the way** is the part that's due only
+after its future's last month. **received** is what reached families, and is the money table's
+`payouts`.
 
+## Options
 | Option | Default | Meaning |
 |-|-|-|
 | `--futures N` | 1000 | How many futures to draw, rounded up to a multiple of the number of past seasons |
 | `--seasons N` | 20 | How many seasons each future lasts |
 | `--block N` | 4 | How many past seasons are replayed in a row, so that droughts still come in runs |
-| `--seed N` | 1 | Chooses the futures and the luck. If two contracts are close, try another. |
+| `--seed N` | 1 | Chooses the futures and the luck |
 | `--books` | | Also prints where the animals and the money went, which takes much longer |
 | `--plain` | | Follows one household at a time, to check the SIMD lanes |
 
-It exits with 1 for a mistake in a file, 2 for a wrong option or a file that can't be read, and 3 if
-output was lost. A closed pipe, as after `| head`, ends it quietly with 141.
+The command exits with 1 for a mistake in a file, 2 for a wrong option or a file that can't be read,
+and 3 if output was lost. A closed pipe, as after `| head`, ends it quietly with 141.
 
-## Choosing who is covered
-contracts.csv can have three more columns. A missing column or a blank cell sets nothing.
+## A study's folder
+A study covers one district, whose households share a satellite reading. It has four files. All
+their numbers are whole, and money is in shillings.
 
+### pasture.csv
+This has a row for each month, oldest first.
+
+| Column | Meaning |
+|-|-|
+| `season` | Up to 12 adjacent rows with the same name make a season. |
+| `pasture` | This is the satellite's reading, as a percentage of normal. |
+| `fodder_cost` | This much feeds one animal for the month. |
+| `sale_price` | A forced sale brings this much for an animal. |
+| `month` | This is optional, and is only used to check the rows' order. |
+
+A known month is an English month's name or its first three letters, in any case, or a number from 1
+to 12, such as `3` or `03`. Where two adjacent rows of one season both have known months, the second
+has to be the month after the first, or the file is refused. January follows December. Two seasons
+whose names count as the same, such as `2009 long` and `2009 Long`, are refused too.
+
+### herds.csv
+This has a row for each household, with its number of `animals`.
+
+### scheme.json
+This has the `budget` for a household and season, the `premium_limit` for an animal and season, and
+all the rates by which herds behave, under `herding`:
+
+| Setting | Meaning |
+|-|-|
+| `viable_herd` | A family can live on this many animals. |
+| `largest_herd` | Births and restocking stop here. |
+| `living_cost` | A family needs this much each month. |
+| `milk_value` | An animal covers this much of that, and less in proportion on pasture below normal. |
+| `restock_price` | An animal costs this much at a season's end. |
+| `birth_percent` | A herd grows this much in a season that isn't bad. |
+| `hunger_line` | Unfed animals start to die below this pasture. |
+| `bare_death_percent` | Their monthly risk rises in a straight line to this, on no pasture. |
+| `bad_season_percent` | A season is bad for a family if those monthly risks, on its own grazing, add up to this. |
+| `local_spread` | Each season, a family's own grazing is up to this many points above or below the reading. |
+
+### contracts.csv
+This has a row for each candidate.
+
+| Column | Meaning |
+|-|-|
+| `name` | The report calls the contract this. |
+| `watch_months` | A season's index is the mean reading of its first months, up to this many. |
+| `trigger`, `exit` | An animal's payout is nothing at the trigger, and rises in a straight line as the index falls to the exit. |
+| `sum_insured` | This is an animal's payout at the exit or below. |
+| `delay_months` | The payout arrives this long after the watched months end. |
+| `loading` | The insurer adds this percentage. |
+
+The next two sections describe its optional columns. For those, a missing column or a blank cell
+sets nothing.
+
+### Choosing who is covered
 | Column | Values | Meaning |
 |-|-|-|
 | `min_herd`, `max_herd` | 0 to 1,000,000 | Covers only households whose `animals` in herds.csv are in this range, both ends included |
 | `max_insured` | 1 to 1,000,000 | Insures by the animal, up to this many for a household |
 
-With these as the example's contracts,
+A household in the range has one *share* of the contract's money, or with `max_insured`, one for
+each insured animal. Its shares come from herds.csv, and never change during a future. With
+`max_insured`, the premium is what's really paid for an insured animal.
+
+Put these in place of the example's contracts:
 
 ```csv
 name,trigger,exit,watch_months,delay_months,sum_insured,loading,min_herd,max_herd,max_insured
@@ -94,7 +175,7 @@ by the animal,70,40,3,0,1400,20,,,400
 middling and capped,70,40,3,0,1400,20,60,150,80
 ```
 
-the report gains a table:
+The report then gains a table of cover:
 
 ```text
 contract             premium  herds stayed  share  at end  bad, unpaid  bad, late
@@ -114,28 +195,23 @@ no insurance                  0                -              0               0
 Recommended: small herds
 ```
 
-- **households** counts those with at least one share. A household in the range has one, or with
-  `max_insured`, one for each insured animal. Its shares never change during a future.
+- **households** counts those with at least one share.
 - **cost a season** is all households' awards over the past seasons, with their loading, divided by
   the number of past seasons and rounded up. With `max_insured`, the premium is this over the
   **animals insured**, rounded up.
 - **largest payout** is the most that one household is awarded for one past season.
 
-Not every misspelled heading is refused (see "A study's folder"). So look in this table to see that
-each contract covers the households that you meant.
-
-## Setting a deadline
-contracts.csv can also have `deadline_months`, from 1 to 12. It's how many months of its own season
-should still be ahead when a payout arrives. With 1, the deadline is the start of the season's last
-month. With 2, it's the start of month 6 in a 7-month season, and of month 4 in a 5-month one. A
-missing column or a blank cell sets no deadline.
+### Setting a deadline
+`deadline_months`, from 1 to 12, is how many months of its own season should still be ahead when a
+payout arrives. With 1, the deadline is the start of the season's last month. With 2, it's the start
+of month 6 in a 7-month season, and of month 4 in a 5-month one.
 
 A payout that would miss its deadline is hurried to meet it, and one that's in time isn't moved. The
 herds, `bad, late` and the books follow the month in which the money really arrives. The awards, the
 cost and the premium don't change. With a deadline of 2, the example's "early but slow" is never
 late, and keeps 84.1% of herds where it kept 77.7%.
 
-**A payout never arrives before its watched months end,** since its index isn't known until then. If
+A payout never arrives before its watched months end, since its index isn't known until then. If
 the deadline is earlier, the payout comes as soon as they end. A contract for which that's so in any
 past season, paid or not, has `misses its deadline` at the end of its row in the ranking, after any
 `above the limit`. The mark changes no number, and the contract can still be recommended.
@@ -143,66 +219,16 @@ past season, paid or not, has `misses its deadline` at the end of its row in the
 To meet a deadline in every season, keep `watch_months` plus `deadline_months` within the shortest
 season's length. A contract that watches a whole season is late for it, whatever its deadline.
 
-## A study's folder
-A study covers one district, whose households share a satellite reading. All numbers are whole, and
-money is in shillings.
-
+### Headings
 A heading is refused if it differs from one of its file's optional columns only in case, spaces,
 hyphens, underscores or a last "s", as `Deadline_months`, `max herds` and `Month` do. Spaces around
-a heading are ignored. **So is a column with any other heading,** so `deadline` or `dedline_months`
-sets no deadline.
-
-**pasture.csv** has a row for each month, oldest first. Up to 12 adjacent rows with the same `season`
-make a season. `pasture` is the reading as a percentage of normal, `fodder_cost` feeds one animal for
-the month, and `sale_price` is what a forced sale brings.
-
-It can also have a `month`. A known month is an English month's name or its first three letters, in
-any case, or a number from 1 to 12, such as `3` or `03`. Where two adjacent rows of one season both
-have known months, the second has to be the month after the first, or the file is refused. January
-follows December. **Any other cell is accepted unchecked, and so is the order of the seasons.**
-
-Two seasons whose names count as the same, such as `2009 long` and `2009 Long`, are refused. But
-**a misspelled name or a missing month isn't refused,** unless it leaves a gap between a season's
-known months. It can't be told from a real season, and it can change the recommendation. Look for
-one in the report's `past seasons` rows. With `2009 lnog` in one season's first month, the example
-has 49 seasons, and gains these rows:
-
-```text
-past seasons of 1 month                      1  2009 lnog
-past seasons of 6 months                     1  2009 long
-```
-
-**herds.csv** has a row for each household, with its `animals`.
-
-**contracts.csv** has a row for each candidate, with its `name`. A season's index is the mean reading
-of its first `watch_months`. The payout for an animal rises in a straight line, from nothing at the
-`trigger` to the `sum_insured` at the `exit`, and arrives `delay_months` after the watched months
-end, unless a deadline hurries it. `loading` is the percentage that the insurer adds. The columns of
-cover and `deadline_months` are above.
-
-**scheme.json** has the `budget` for a household and season, the `premium_limit` for an animal and
-season, and these under `herding`:
-
-| Setting | Meaning |
-|-|-|
-| `viable_herd` | A family can live on this many animals. |
-| `largest_herd` | Births and restocking stop here. |
-| `living_cost` | A family needs this much each month. |
-| `milk_value` | An animal covers this much of that, and less in proportion on pasture below normal. |
-| `restock_price` | An animal costs this much at a season's end. |
-| `birth_percent` | A herd grows this much in a season that isn't bad. |
-| `hunger_line` | Unfed animals start to die below this pasture. |
-| `bare_death_percent` | Their monthly risk rises in a straight line to this, on no pasture. |
-| `bad_season_percent` | A season is bad for a family if its monthly risks add up to this. |
-| `local_spread` | Each season, a family's own grazing is up to this many points above or below the reading. |
-
-**One household can be paid at most 2^56 shillings in a future,** which is about 72 quadrillion. A
-study that pays more may stop with a panic, and print no report.
+a heading are ignored, and so is a column with any other heading.
 
 ## The model
-Each contract's payouts are scaled so that, over the past seasons, they and their loading cost the
-budget of the whole district. So a contract that pays rarely, or covers few, pays more when it does.
-A household's award for a season, rounded down once, is
+Every contract has the same money, which is the budget times all households, covered or not. Its
+payouts are scaled so that, over the past seasons, they and their loading cost that much. So a
+contract that pays rarely, or covers few, pays more when it does. A household's award for a season,
+rounded down once, is
 
 ```text
 pool × all households × its shares × the season's payout for an animal
@@ -210,11 +236,6 @@ pool × all households × its shares × the season's payout for an animal
 ```
 
 where the pool is budget × past seasons × 100 / (100 + loading), rounded down.
-
-Without `max_insured`, the premium limit is on one animal's premium before that scaling. So **a
-lower `sum_insured` can bring such a contract within the limit while families get the same,** but
-for rounding. The example's "generous" is above the limit at 1,400, and within it at 900. With
-`max_insured`, it can't.
 
 A future starts with no payouts on their way, as a new scheme does, and money that comes after its
 end helps nobody in it.
@@ -224,48 +245,82 @@ dearer than replacing the animals that would die. Some unfed animals die. The fa
 milk, on the change from earlier sales, on payout money, and last by selling animals. At a season's
 end come the births, and the payout money that's left buys animals. src/model.stet has the details.
 
+## Before you trust a result
+The figures here are for the example.
+
+**The premium limit can mislead.** Without `max_insured`, it applies to an animal's premium before
+the payouts are scaled to the budget.
+- It doesn't restrain a contract that has only a range. With a `max_herd` of 70, "early" shows a
+  premium of 150, and really costs 882 an animal.
+- A lower `sum_insured` can bring a contract within the limit while families get nearly the same.
+  "generous" is above the limit at 1,400, and within it at 900.
+
+**A tiny `sum_insured` changes what families get,** since an animal's payout is rounded down before
+it's scaled. At 1, "early" pays nothing. At 2, its unpaid bad seasons go from 50,198 to 285,777.
+
+**Families never hold money back, so a deadline can hurt.** They buy feed as soon as it's worth it,
+even if drier months are ahead. The contract `x,70,40,1,3,1400,20` keeps 81.8% of herds, and 80.4%
+with a deadline of 4.
+
+**A close result isn't marked.** If two contracts are close, try another `--seed` and another
+`--block`. The report shows neither option, so note them beside any report that you keep.
+
+**Some slips in the files are taken as real,** and they can change the recommendation.
+- Every row of herds.csv is a household, even a `Total`. One with no animals takes a share, unless
+  `min_herd` or `max_insured` leaves it out.
+- A heading such as `deadline` or `dedline_months` is ignored, and so sets nothing. If you chose who
+  is covered, check in the table of cover that each contract has the households that you meant.
+- The order of the seasons isn't checked, and nor is a `month` that isn't a known one.
+- A misspelled season's name or a missing month isn't refused, unless it leaves a gap between a
+  season's known months. Look for one in the report's `past seasons` rows. With `2009 lnog` in one
+  season's first month, the example has 49 seasons, and gains rows for a 1-month `2009 lnog` and a
+  6-month `2009 long`.
+
+**One household can be paid at most 2^56 shillings in a future,** which is about 72 quadrillion. A
+study that pays more may stop with a panic, and print no report.
+
 ## Speed
-Each SIMD lane follows one household, and the futures are shared among the cores. test/sweep.sh
-writes a study of 3,000 households and 60 contracts. On four cores with AVX-512, 5,000 futures of it
-take 0.6 s and about 5 MB. They take twice as long with AVX2, and about 13 s with `--books`.
+Each SIMD lane follows one household, and the futures are shared among the cores. These times are
+all from one machine, which has four cores and AVX-512. test/sweep.sh writes the two sweeps, which
+have 3,000 households and 60 contracts.
 
-It also writes the same sweep with contracts that choose their cover. On a slower machine with four
-cores and AVX-512, 5,000 futures of that take 2.3 s, where the first sweep takes 1.5 s. They take
-33 s there with `--books`.
+| Study | Default | `--books` |
+|-|-|-|
+| The example, which takes 1.4 s with `--plain` | 0.02 s | 0.06 s |
+| 5,000 futures of the sweep | 1.2 s | 38 s |
+| 5,000 futures of the sweep whose contracts choose their cover | 1.8 s | 39 s |
 
-Without `--books`, the report needs only counts, and src/counting.stet gets the same ones with less
-work:
-- A herd that will stay viable whatever it's paid isn't followed (src/safety.stet).
-- The rest are followed 64 at once, until each is either safe or too small to recover
-  (src/hope.stet).
-- Contracts are followed as one until their payouts differ, or until one that chooses its cover pays
-  (src/schedule.stet).
-- The lanes have 16 bits where the numbers allow, as the example's do, and otherwise 32. That takes
-  about three times as long.
+Memory grows with the months in a future times the contracts. The sweep takes about 5 MB, and the
+example about 600 MB with `--seasons 100000`.
 
-With `--books`, src/bookkeeping.stet follows every herd to the end, 16 at once. Either way, a future whose
-numbers don't fit in 32-bit lanes, as with a herd above 32,767, or payouts of over a billion
-shillings to a family, gets the plain version, which is 20 to 40 times slower still. But where it's
-only contracts that choose their cover that pay so much, just the households that they cover get the
-plain version (src/windfall.stet).
+The default run uses 16-bit lanes where the numbers allow, as the example's do. Otherwise it uses
+32-bit lanes, which take about three times as long. A future whose numbers don't fit those either
+gets the *plain version*, which follows one household at a time, as `--plain` does. The answers are
+the same, but it's 20 to 40 times slower than `--books`, and the run doesn't say so. These are the
+usual causes:
 
-A `largest_herd` above 32,767 takes at most about twice as long as 32,767 does, and usually a
-tenth longer. src/reach.stet first works out how large each herd could grow in a future, with its
-own grazing and luck. **A future gets the plain version if some herd could reach 32,767 in it.**
-That's judged generously: in each season, every family is taken to have the most that any contract
-pays any household, to spend afresh on each month's feed and living, and again on restocking. So it
-can happen with long futures, fast births or a district's budget paid to a few households, even
-where no herd quite gets there. The example has no such future at `--seasons 35`, and a few at 40.
-Every future gets the plain version if `viable_herd` or a herd in herds.csv is above 32,767.
-
-Memory grows with the months in a future times the contracts. The example takes about 600 MB on four
-cores with `--seasons 100000`.
+- **A herd may pass 32,767.** Every future gets the plain version if `viable_herd` or a herd in
+  herds.csv is above that. If only `largest_herd` is, a future gets it when some herd could grow
+  that far. Where none could, the run usually takes about a tenth longer than with a limit of
+  32,767, and has been seen to take nearly twice as long. But "could" is judged generously, so long
+  futures, fast births, a high cost of living or a budget paid to a few households can be slow
+  though no herd gets there. The example has no such future at `--seasons 35`, and a few at 40.
+  With a `living_cost` of 60,000 and `--seasons 60`, a `largest_herd` of 100,000 took 20 times as
+  long.
+- **A family is paid over a billion shillings in a future.** If only contracts that choose their
+  cover pay that much, just the households that they cover get the plain version.
+- **With `--books`, a future is very long.** It can get the plain version through `living_cost`
+  alone, once that adds up to over a billion shillings. With `--futures 1 --seasons 20000`, the
+  example takes 2 s at a `living_cost` of 8,000, and 72 s at 9,000.
 
 ## What's proved, and what's tested
-src/model.stet says what happens to a family in a season, and src/truth.stet what each number of the
-report means. They're never built, and the code is proved against them. So to check what the command
-counts, read those two. For what a contract pays and when, read the claims in src/contracts.stet and
-src/pricing.stet. The long arguments are in src/proofs/.
+Stet's prover checks the claims in the code for every possible input. The tests try examples and
+random studies. These commands run both:
+
+```sh
+stet prove --thorough
+stet test --thorough --scripts
+```
 
 Proved, for every run that finishes:
 - **The counts.** A herd has stayed just if it's large enough at the end of every season, without
@@ -292,11 +347,11 @@ Proved, for every run that finishes:
   index is on the straight line between the trigger and the exit, both rounded down. That payout
   depends only on the readings of months that are over when it arrives. Of two seasons of one
   length, one whose pasture is no better in any month never pays less.
-- **Deadlines.** A payout that's in time, or has no deadline, is due `delay_months` after the watched
-  months end. Any other is due just at its deadline, unless the watched months aren't over by then.
-  In that case it's due when they end, and misses the deadline. A deadline never makes a payout
-  later, and never changes a contract's awards, its cost or its premium. A contract is marked just
-  if some past season's payout would be due after its deadline.
+- **Deadlines.** A payout that's in time, or has no deadline, is due `delay_months` after the
+  watched months end. Any other is due just at its deadline, unless the watched months aren't over
+  by then. In that case it's due when they end, and misses the deadline. A deadline never makes a
+  payout later, and never changes a contract's awards, its cost or its premium. A contract is marked
+  just if some past season's payout would be due after its deadline.
 - **Cover.** A household's shares follow from the three columns and its starting herd, and its award
   is exactly the formula above. So its payouts depend on the seasons and those shares, and never on
   luck or on what becomes of any herd. One with no shares is paid, lives and is counted just as with
@@ -323,17 +378,30 @@ Proved, for every run that finishes:
 The proofs start at a study that has been read, and stop at the comparison, before it's printed.
 
 Only tested:
-- That a run ends without a panic. The lanes are tested to return whenever the plain version does.
-- That a `largest_herd` above 32,767 costs little time, which test/limit.sh checks.
-- That the rest of the model, with its births, milk and sales, is the one that this page describes.
-- That the luck is fair and differs between households and seasons, and that the order of the blocks
-  varies with the seed. The model takes both from the same code as the command.
-- That a season's payout for an animal is taken from the straight line at just that season's index.
-- Reading the files and the options, and printing the report, with its percentages, the order of its
-  rows, their marks and the recommended contract's name.
+- A run ends without a panic. The lanes are tested to return whenever the plain version does.
+- A `largest_herd` above 32,767 costs little time in the studies of test/limit.sh.
+- The rest of the model, with its births, milk and sales, is the one that this page describes.
+- The luck is fair and differs between households and seasons, and the order of the blocks varies
+  with the seed. The model takes both from the same code as the command.
+- A season's payout for an animal is taken from the straight line at just that season's index.
+- The files and the options are read correctly, and the report is printed correctly, with its
+  percentages, the order of its rows, their marks and the recommended contract's name.
 
-slow/totals.sh runs a study whose books pass 2^56 shillings, and slow/covered.sh the full sweep with
-cover, against the clock. `stet test` leaves them out.
+With `--books` or `--plain`, the command also checks as it runs that each future's totals reconcile.
 
-Checked as it runs: with `--books` or `--plain`, that each future's totals reconcile. That's also
-proved.
+## Finding your way in the code
+| To see | Read, in src/ |
+|-|-|
+| What happens to a family in a season, and what each number of the report means | model.stet and truth.stet, which are never built. The code is proved against them. |
+| What a contract pays, to whom and when | contracts.stet, cover.stet and pricing.stet |
+| How a study is read, compared and printed | inputs.stet, comparison.stet and report.stet |
+| How each future is run, and when it gets the plain version | engines.stet |
+| The plain version | plain.stet and herding.stet |
+| The engine for `--books`, which follows every herd to the end, 16 at once | bookkeeping.stet |
+| The default engine, which follows only the herds whose fate is in doubt, 64 at once | counting.stet |
+| The long arguments behind the claims | proofs/ |
+| Whole runs of the command on small studies | end_to_end/ |
+
+NOTES.md has the rules that any change must keep. The scripts in test/ run the built command, and
+one checks this page's examples. `stet test` leaves out the two in slow/, which add up books of over
+2^56 shillings and time the full sweep with cover.
