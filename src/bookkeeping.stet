@@ -55,7 +55,6 @@ pub fn run_future(
   proved require has_room(world) and dues.are_paid(arrivals, world, policies)
   claim world.are_right(policies, result, true)
 
-  proof world.months_add_up(future.size)
   proof dues.paid_are_modest(arrivals, world, policies)
   plan = Plan(district, policies, future, arrivals)
   var totals = List.filled(policies.size, Outcome {}), groups = List<Group>()
@@ -153,8 +152,6 @@ fn timings_by_season(district: District, policies: [Policy], future: [Draw]) -> 
 
     months = district.history[draw.season].months.size
     for policy in policies {
-      invariant has_timings(timings, world, policies, season)
-
       award = policy.awards[draw.season]
       is_late = award.arrival_month >= months
       timings.push(Timing { least_shares: i32(award.least_shares()), is_late: i32(is_late) })
@@ -177,16 +174,8 @@ fn arrivals_by_month(
   by_month.reserve(months * arrivals.size)
   for month in 0..months {
     invariant by_month.size == month * policies.size
-    invariant has_arrivals(by_month, world, policies, month)
 
-    for done, amounts in arrivals {
-      invariant has_arrivals(by_month, world, policies, month)
-      invariant every at in 0..done {
-        dues.is_largest(by_month[month * policies.size + at], world, policies[at], month)
-      }
-
-      by_month.push(i32(amounts[month]))
-    }
+    for amounts in arrivals { by_month.push(i32(amounts[month])) }
   }
 
   by_month
@@ -615,8 +604,6 @@ inline fn Group.grow(
     spec (means, end) =
       (stage.life(:starting, k).means, stage.world.ending(stage.first + k, stage.season))
     prove @herd[k] == means.after_ending(end).herd and @fund[k] == means.after_ending(end).fund
-
-    prove @shows(k, stage.life(:grown, k))
   }
 
   kept

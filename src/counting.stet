@@ -1,4 +1,4 @@
-// Counts the herds that stay viable and the bad seasons, without keeping any books.
+// The default engine. It counts the herds that stay viable and the bad seasons, and keeps no books.
 //
 // Only a herd whose fate is in doubt needs to be followed. safety.stet says which herds will stay
 // viable whatever they're paid, and hope.stet which can't recover. cohort.stet follows the rest.

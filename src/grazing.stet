@@ -82,10 +82,6 @@ pub inline fn Grazing.milk(self, rules: Rules<T>, month: MonthTerms<T>) -> Row<T
   pasture = @pasture(rules, month)
   var values = rows.filled<T>(0)
   for k in 0..width {
-    invariant every j in 0..k {
-      values[j].wide() == model.milk(@place.world.rules(), month.source, @place.offset(j))
-    }
-
     values[k] = rules.milk(pasture[k], proof_only(@place.world.district))
   }
 

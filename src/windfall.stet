@@ -1,6 +1,6 @@
 // A policy that gives a district's budget to a few households can pay them more than a lane holds.
 // The lanes then follow no insurance in its place, which is right for every household with no
-// shares, and only the others are followed plainly.
+// shares, and only the others are followed plainly. engines.stet puts these steps together.
 import ./dues
 import ./futures { Draw }
 import ./outcomes { Outcome }

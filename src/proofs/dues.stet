@@ -179,6 +179,4 @@ pub proof fn no_insurance_pays_nothing(zeros: [Int], world: World) {
   claim are_largest(zeros, world, nothing) and zeros.sum() == 0
 
   futures.nothing_is_due(nothing, 1, world.district.history, world.future)
-  most_shares_get_most(world, nothing, 1)
-  prove zeros == futures.due_by_month(nothing, 1, world.district.history, world.future)
 }

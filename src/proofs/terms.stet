@@ -127,6 +127,7 @@ pub proof fn Rules.find_bad_season(self, world: World, household: Int, season: I
   spec points = hunger_before(world, household, season, world.months(season))
   claim world.is_bad(household, season) == (points >= @bad_points.wide())
 
+  // The risks are the hunger times a rate, so they reach their limit just when it reaches its own.
   rules = world.rules()
   risk_follows_hunger(world, household, season, world.months(season))
   world.risks_make_it_bad(household, season)
@@ -169,6 +170,7 @@ pub proof fn MonthTerms.find_worth_feeding(self, rules: Herding, points: Int) {
   claim (points * rules.bare_death_percent * rules.restock_price >= cost)
     == (points >= @feeding_points.wide())
 
+  // Each point of hunger risks this much, and `feeding_points` is the first to reach the cost.
   per_point = rules.bare_death_percent * rules.restock_price
   use_threshold(@feeding_points.wide(), per_point, cost, rules.hunger_line, points)
 }
