@@ -400,7 +400,7 @@ With `--books` or `--plain`, the command also checks as it runs that each future
 | The engine for `--books`, which follows every herd to the end, 16 at once | bookkeeping.stet |
 | The default engine, which follows only the herds whose fate is in doubt, 64 at once | counting.stet |
 | The long arguments behind the claims | proofs/ |
-| Whole runs of the command on small studies | end_to_end/ |
+| Whole runs of the command on small studies | main.tests, and main_*.tests by topic |
 
 NOTES.md has the rules that any change must keep. The scripts in test/ run the built command, and
 one checks this page's examples. `stet test` leaves out the two in slow/, which add up books of over

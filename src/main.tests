@@ -1,4 +1,4 @@
-// These tests, and those in end_to_end/, run the real main on a simulated machine.
+// These tests, and those in main_*.tests, run the real main on a simulated machine.
 import server/scenarios { CommandResult, run_command, write_file }
 import ./inputs { Input }
 import ./studies { StudyFiles, small_study }

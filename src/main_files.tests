@@ -2,11 +2,11 @@
 import sim
 import unicode
 import server/scenarios
-import ../futures { Sampling }
-import ../herding { Herding }
-import ../main { expect_refusal, expect_report, output_of, plain_report }
-import ../samples
-import ../studies {
+import ./futures { Sampling }
+import ./herding { Herding }
+import ./main { expect_refusal, expect_report, output_of, plain_report }
+import ./samples
+import ./studies {
   PastSeason, StudyFiles, cattle, contracts_csv, frail_scheme, herds_csv, pasture_csv, scheme_json,
   season, small_study,
 }

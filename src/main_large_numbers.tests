@@ -1,8 +1,8 @@
 // Studies whose payouts or limits are too large for the lanes. engines.tests has the exact edges.
 import server/scenarios
-import ../herding { Herding }
-import ../main { expect_report }
-import ../studies { StudyFiles, cattle, contracts_csv, herds_csv, pasture_csv, scheme_json, season }
+import ./herding { Herding }
+import ./main { expect_report }
+import ./studies { StudyFiles, cattle, contracts_csv, herds_csv, pasture_csv, scheme_json, season }
 
 with scenarios
 

@@ -1,8 +1,8 @@
 // Contracts that choose which households they cover.
 import server/scenarios
-import ../herding { Herding }
-import ../main { expect_refusal, expect_report, output_of }
-import ../studies {
+import ./herding { Herding }
+import ./main { expect_refusal, expect_report, output_of }
+import ./studies {
   StudyFiles, contracts_csv, herds_csv, pasture_csv, scheme_json, season, small_study,
 }
 

@@ -1,8 +1,8 @@
 // Deadlines, which hurry a payout so that some of its season is still ahead.
 import server/scenarios
-import ../herding { Herding }
-import ../main { expect_refusal, expect_report, output_of }
-import ../studies {
+import ./herding { Herding }
+import ./main { expect_refusal, expect_report, output_of }
+import ./studies {
   PastSeason, StudyFiles, cattle, contracts_csv, herds_csv, pasture_csv, scheme_json, season,
 }
 

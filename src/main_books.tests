@@ -1,8 +1,8 @@
 // The three tables that `--books` adds.
 import server/scenarios
-import ../herding { Herding }
-import ../main { expect_report, output_of }
-import ../studies {
+import ./herding { Herding }
+import ./main { expect_report, output_of }
+import ./studies {
   StudyFiles, cattle, contracts_csv, frail_scheme, herds_csv, pasture_csv, scheme_json, season,
   small_study,
 }

@@ -1,8 +1,8 @@
 // Which herds count as having stayed, and which contract is recommended.
 import server/scenarios
-import ../herding { Herding }
-import ../main { expect_report, output_of }
-import ../studies {
+import ./herding { Herding }
+import ./main { expect_report, output_of }
+import ./studies {
   StudyFiles, cattle, contracts_csv, herds_csv, pasture_csv, scheme_json, season, small_study,
 }
 
